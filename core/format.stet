@@ -10,3 +10,9 @@ pub table Channels | count: Int {
 pub type SampleRate = u32 where it >= 2000
 
 pub data Format { sample_rate: SampleRate, channels: Channels }
+
+// The frequency of the electricity where the tape was recorded.
+pub table Mains | hertz: F64 {
+  fifty_hertz   | 50.0
+  sixty_hertz   | 60.0
+}

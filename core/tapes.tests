@@ -1,0 +1,46 @@
+// Made-up tapes for the tests. Their speed is known exactly at every moment.
+
+import math { tau }
+import random
+
+// A regular wobble in speed. A depth of 0.01 is 1% each way.
+pub data Wow { hertz: F64, depth: F64 }
+
+pub data Deck { speed: F64 = 1.0, wows: List<Wow> = [], hiss: F64 = 0.0, seed: Int = 1 }
+
+// The reel, the pinch roller and the capstan of a deck that wavers badly.
+pub const bad_wow: List<Wow> = [
+  Wow { hertz: 0.55, depth: 0.015 },
+  Wow { hertz: 1.9, depth: 0.008 },
+  Wow { hertz: 4.1, depth: 0.003 },
+]
+
+// Returns the moment of the recording that's heard this many seconds into the playback.
+pub fn Deck.recorded_time(self, played: F64) -> F64 {
+  var time = @speed * played
+  for wow in @wows {
+    time += wow.depth * (tau * wow.hertz * played).sin() / (tau * wow.hertz)
+  }
+
+  time
+}
+
+pub fn Deck.speed_at(self, played: F64) -> F64 {
+  var speed = @speed
+  for wow in @wows { speed += wow.depth * (tau * wow.hertz * played).cos() }
+  speed
+}
+
+// Plays a sound, which is a function of the time at which it was recorded.
+pub fn Deck.play(self, seconds: Int, sample_rate: Int, sound: fn(F64) -> F64) -> List<F32> {
+  var rng = random.new(@seed)
+  List.filled_by(seconds * sample_rate, at => {
+    F32(sound(@recorded_time(F64(at) / F64(sample_rate))) + @hiss * rng.normal())
+  })
+}
+
+pub fn tone(time: F64, hertz: F64) -> F64 { (tau * hertz * time).cos() }
+
+pub fn interleave(left: [F32], right: [F32]) -> List<F32> {
+  List.filled_by(2 * left.size, at => if at % 2 == 0 { left[at / 2] } else { right[at / 2] })
+}

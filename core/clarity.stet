@@ -1,9 +1,10 @@
 // Judges where a band holds hum, and how clearly.
 //
-// Hum keeps one level for minutes. Hiss flickers, and a singer breathes and changes note. So this
-// looks only at a band's amplitude. It never sees the phase, which gives the speed, and so a wrong
-// guess at the speed can't make itself look right.
+// Hum goes on for minutes, at much the same level. Hiss flickers, and a singer breathes and changes
+// note. So this looks only at a band's amplitude. It never sees the phase, which gives the speed,
+// and so a wrong guess at the speed can't make itself look right.
 
+import math
 import ./bands { Phasor, band_reach, hops_per_second }
 
 // A tone has to sound for nearly all of this long to count as hum. That outlasts a singer's breath.
@@ -12,42 +13,75 @@ const persistence = 16 * hops_per_second
 // The share of that time for which it may drop out.
 const dropout_share = 0.05
 
-// The hum's level is measured afresh for each block, from the tape on both sides of it.
-const block_size = hops_per_second / 2
-const level_reach = 2 * hops_per_second
+// A recorder's automatic gain moves the hum's level, so it may be this many times its floor.
+const max_swell = 3.0
 
 // A band's neighboring values overlap, so only one in this many is independent.
 pub const overlap = 3
 
-// The level is only believed if this many independent values are free of loud sounds.
+// The level is the median of the independent values within about a quarter of a second.
+const level_reach = 4
+
+// A value that's off its level by this share, beyond the noise, is where the hum starts or stops.
+const max_deviation = 1.0 / 3.0
+
+// The noise is measured afresh for each block, from the tape on both sides of it.
+const block_size = hops_per_second / 2
+const noise_reach = 2 * hops_per_second
+
+// A quiet level is at most this many times the floor. That has to take in all of the hiss, since a
+// narrow slice of it would look steady.
+const max_quiet = 10.0
+
+// The noise is only known if this many independent values are free of loud sounds.
 const min_quiet_values = 10
 
 // Hiss alone has a clarity of about 2. Below 10, the phase starts to slip whole turns.
-const min_clarity = 10.0
+const min_usual_clarity = 10.0
+
+// A band that's usually clear is kept through chance dips, since each time that a band is dropped
+// or taken up again, its noise leaves a lasting error in the timing.
+const min_clarity = 5.0
 
 // Hum with no noise at all would have an infinite clarity.
 const max_clarity = 1e8
 
-// The hum's amplitude, and the variance of the noise in that amplitude.
-data Level { amplitude: F64, variance: F64 }
-
 // Returns the ratio of the hum's power to the noise's at each phasor, or 0 where there's no hum.
+// Noise moves the phase as much as it moves the amplitude, so one shows how far to trust the other.
 pub fn clarity(phasors: [Phasor]) -> List<F64> {
   amplitudes = phasors.map(phasor => phasor.amplitude())
+  levels = running_levels(amplitudes)
+  deviations = List.filled_by(amplitudes.size, at => (amplitudes[at] - levels[at]).abs())
   var ratios = List.filled(amplitudes.size, 0.0)
   for block, floor in lasting_floors(amplitudes) {
     start = block * block_size
-    level = hum_level(around(amplitudes, start + block_size / 2, level_reach), floor) else continue
+    middle = start + block_size / 2
+    near_levels = around(levels, middle, noise_reach)
+    near_deviations = around(deviations, middle, noise_reach)
+    usual = usual_variance(near_levels, near_deviations, floor) else continue
     for at in start..min(start + block_size, amplitudes.size) {
-      ratios[at] = level.clarity_of(around(amplitudes, at, band_reach))
+      if not (floor / 2.0 < levels[at] <= max_swell * floor) { continue }
+      if deviations[at] > max_deviation * levels[at] + usual.sqrt() { continue }
+
+      // So few values often have twice the usual variance by chance. Only more is a disturbance.
+      nearby = around(deviations, at, band_reach)
+      variance = max(usual, math.dot(nearby, nearby) / F64(nearby.size) / 2.0)
+      ratio = signal_to_noise(levels[at], variance)
+      if ratio >= min_clarity { ratios[at] = ratio }
     }
   }
 
   ratios
 }
 
+fn running_levels(amplitudes: [F64]) -> List<F64> {
+  sparse = independent(amplitudes)
+  medians = List.filled_by(sparse.size, at => quantile(around(sparse, at, level_reach), 0.5))
+  List.filled_by(amplitudes.size, at => medians[min((at + overlap / 2) / overlap, sparse.size - 1)])
+}
+
 // Returns the values that are within `reach` of a position.
-pub fn around(values: [F64], at: Size, reach: Size) -> [F64] {
+fn around(values: [F64], at: Size, reach: Size) -> [F64] {
   values[max(at - reach, 0)..min(at + reach + 1, values.size)]
 }
 
@@ -55,39 +89,42 @@ pub fn around(values: [F64], at: Size, reach: Size) -> [F64] {
 // around it. A recording that's shorter than such a window is judged as a whole.
 fn lasting_floors(amplitudes: [F64]) -> List<F64> {
   var floors = List.filled(amplitudes.size.ceil_div(block_size), 0.0)
+  if floors.is_empty() { return floors }
+
   window_blocks = min(persistence / block_size, floors.size)
   for first in 0..floors.size - window_blocks + 1 {
     end = min((first + window_blocks) * block_size, amplitudes.size)
-    floor = quantile(independent(amplitudes[first * block_size..end]), dropout_share) else continue
+    floor = quantile(independent(amplitudes[first * block_size..end]), dropout_share)
     for edit highest in floors[first..first + window_blocks] { highest = max(highest, floor) }
   }
 
   floors
 }
 
-// Returns none if what the band mostly holds here is well above its floor, and so isn't hum.
-fn hum_level(amplitudes: [F64], floor: F64) -> Level? {
-  // This limit is wide enough to keep all of the hiss, which would look steady without its peaks.
-  quiet = independent(amplitudes).filter(amplitude => amplitude < 10.0 * floor)
-  if quiet.size < min_quiet_values { return none }
+// Returns the variance of the amplitude around its level, where the band is quiet.
+// Returns none if what's there is usually unclear, since a moment of hiss can be clear by chance.
+fn usual_variance(levels: [F64], deviations: [F64], floor: F64) -> F64? {
+  var quiet_levels = List<F64>(), quiet_deviations = List<F64>()
+  for at in 0..levels.size by overlap {
+    if floor / 2.0 < levels[at] <= max_quiet * floor {
+      quiet_levels.push(levels[at])
+      quiet_deviations.push(deviations[at])
+    }
+  }
 
-  amplitude = try quantile(quiet, 0.5)
-  if amplitude == 0.0 or amplitude > 2.0 * floor { return none }
+  if quiet_levels.size < min_quiet_values { return none }
 
-  // The standard deviation of normal noise is 1.48 times its median deviation.
-  deviation = 1.48 * try quantile(quiet.map(each => (each - amplitude).abs()), 0.5)
-  Level { amplitude, variance: deviation * deviation }
+  // For normal noise the factor would be 1.48, but a running median follows some of the noise.
+  variance = (1.6 * quantile(quiet_deviations, 0.5)).powi(2)
+  if signal_to_noise(quantile(quiet_levels, 0.5), variance) >= min_usual_clarity {
+    variance
+  } else {
+    none
+  }
 }
 
-// Noise moves the phase as much as it moves the amplitude, so one shows how far to trust the other.
-fn Level.clarity_of(self, nearby: [F64]) -> F64 {
-  var squares = 0.0
-  for amplitude in nearby { squares += (amplitude - @amplitude).powi(2) }
-
-  // So few values often have twice the usual variance by chance, and only more is a disturbance.
-  variance = max(@variance, squares / F64(nearby.size) / 2.0)
-  ratio = min(@amplitude * @amplitude / (2.0 * variance), max_clarity)
-  if ratio >= min_clarity { ratio } else { 0.0 }
+fn signal_to_noise(level: F64, variance: F64) -> F64 {
+  min(level * level / (2.0 * variance), max_clarity)
 }
 
 fn independent(values: [F64]) -> List<F64> {
@@ -95,8 +132,10 @@ fn independent(values: [F64]) -> List<F64> {
 }
 
 // Returns the value that this share of the others are below.
-fn quantile(take values: List<F64>, share: F64) -> F64? {
+fn quantile(take values: List<F64>, share: F64) -> F64 {
+  require not values.is_empty()
+
   var sorted = take values
   sorted.sort_by(value => value)
-  sorted.get((share * F64(sorted.size)).to_int_clamped())
+  sorted[(share * F64(sorted.size)).to_int_clamped(0, sorted.size - 1)]
 }

@@ -16,7 +16,7 @@ fn between(ratios: [F64], from: F64, to: F64) -> [F64] {
 test "steady hum has its own ratio of signal to noise" {
   ratios = clarity(noisy_band(20, 1, _ => 20.0))
   expect ratios.all(ratio => ratio > 0.0)
-  expect quantile(ratios, 0.5) is some(median) and 150.0 < median < 250.0
+  expect 150.0 < quantile(ratios, 0.5) < 250.0
 }
 
 test "hiss and silence hold no hum" (seed: u8) {
@@ -47,4 +47,13 @@ test "hum is heard almost until it stops, and around a short dropout" {
   expect between(ratios, 5.0, 5.3).all(ratio => ratio == 0.0)
   expect between(ratios, 5.4, 19.0).all(ratio => ratio > 0.0)
   expect between(ratios, 20.0, 40.0).all(ratio => ratio == 0.0)
+}
+
+test "hum that swells and sinks with a recorder's automatic gain is still clear" {
+  ratios = clarity(noisy_band(20, 1, second => 100.0 + 40.0 * (1.5 * second).sin()))
+  expect ratios.all(ratio => ratio > 100.0)
+}
+
+test "hiss that once passed for hum doesn't" {
+  expect clarity(noisy_band(20, each(11, 242), _ => 0.0)).all(ratio => ratio == 0.0)
 }

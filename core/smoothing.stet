@@ -16,6 +16,10 @@ const least_wobble = 1e-10
 const wobble_ratio = 4.0
 const wobble_count = 20
 
+// Each rise in wobble has to lower the surprise by this much. Without that, a short run of noisy
+// measurements is too often explained as wobble by chance.
+const cost_of_rise = 1.0
+
 // `variances` has the variance of the timing error at each edge of a hop, in hops squared.
 pub fn smooth(speeds: [F64], variances: [F64]) -> List<F64> {
   require variances.size == speeds.size + 1
@@ -27,11 +31,14 @@ pub fn smooth(speeds: [F64], variances: [F64]) -> List<F64> {
   })
 
   var wobble = least_wobble * (variances.max() else panic("there's always an edge"))
-  var best = Fit(bends, variances, wobble)
-  for _ in 1..wobble_count {
+  var best = Fit(bends, variances, wobble), best_rises = 0
+  for rises in 1..wobble_count {
     wobble *= wobble_ratio
     fit = Fit(bends, variances, wobble)
-    if fit.surprise < best.surprise { best = fit }
+    if fit.surprise + cost_of_rise * F64(rises - best_rises) < best.surprise {
+      best = fit
+      best_rises = rises
+    }
   }
 
   var errors = List.filled(variances.size, 0.0)

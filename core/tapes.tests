@@ -44,3 +44,37 @@ pub fn tone(time: F64, hertz: F64) -> F64 { (tau * hertz * time).cos() }
 pub fn interleave(left: [F32], right: [F32]) -> List<F32> {
   List.filled_by(2 * left.size, at => if at % 2 == 0 { left[at / 2] } else { right[at / 2] })
 }
+
+// The amplitudes of a typical hum's harmonics. The loudest is 54 dB below full scale.
+const hum_amplitudes = [0.0015, 0.002, 0.001, 0.0004, 0.0005, 0.0002, 0.0003]
+
+pub fn hum(time: F64, mains: F64) -> F64 {
+  var total = 0.0
+  for at, amplitude in hum_amplitudes {
+    total += amplitude * tone(time + 0.003 * F64(at * at), F64(at + 1) * mains)
+  }
+
+  total
+}
+
+// The opening of "Sakura", in semitones above its lowest note.
+const melody = [5, 5, 7, 5, 5, 7, 5, 7, 8, 7, 5, 7, 5, 1, 0]
+
+// A voice with vibrato, 40 dB louder than the hum. It sings four notes, and then takes a breath.
+pub fn singing(time: F64, lowest_note: F64) -> F64 {
+  phrase = (time / 4.0).floor()
+  beat = ((time - 4.0 * phrase) / 0.9).floor()
+  if beat >= 4.0 { return 0.0 }
+
+  since = time - 4.0 * phrase - 0.9 * beat
+  note = melody[(4.0 * phrase + beat).to_int_clamped().floor_mod(melody.size)]
+  hertz = lowest_note * (F64(note) / 12.0).exp2()
+  swayed = since + 0.02 * (tau * 5.5 * since).sin() / (tau * 5.5)
+  rise = min(min(since, 0.9 - since) / 0.06, 1.0)
+  var total = 0.0
+  for overtone in 1..=4 {
+    total += 0.2 / F64(overtone) * tone(swayed, F64(overtone) * hertz)
+  }
+
+  total * rise * rise * (3.0 - 2.0 * rise)
+}

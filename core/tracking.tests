@@ -1,0 +1,132 @@
+import ./format { Format }
+import ./tapes { Deck, Wow, bad_wow, hum, interleave, singing, tone }
+
+const sample_rate = 4000
+
+// The same hiss in each hertz as a cassette whose hiss is 55 dB down in all.
+const hiss = 0.0005
+const wavering = Deck { speed: 1.03, wows: bad_wow, hiss }
+const steady = Deck { speed: 0.98, hiss }
+
+fn track_of(deck: Deck, seconds: Int, mains: Mains, sound: fn(F64) -> F64) -> Track {
+  samples = deck.play(seconds, sample_rate, sound)
+  track(LowBand(samples, Format { sample_rate, channels: :mono }), mains)
+}
+
+fn Track.weak_seconds(self) -> F64 { F64(@is_weak.count(is_weak => is_weak)) * 0.02 }
+
+// The root mean square of the error in speed, where the hum is followed and the correction isn't
+// fading. Left uncorrected, the bad wow's would be 1.22%.
+fn Track.error_percent(self, deck: Deck) -> F64 {
+  var errors = List<F64>()
+  for run in runs(@is_weak.map(is_weak => not is_weak)) {
+    for hop in run.start + fade_size..run.end - fade_size {
+      errors.push(@speeds[hop] - deck.speed_at((F64(hop) + 0.5) * 0.02))
+    }
+  }
+
+  100.0 * (math.dot(errors, errors) / F64(errors.size)).sqrt()
+}
+
+fn Track.is_untouched(self) -> Bool {
+  not @is_weak.has(false) and @speeds.all(speed => speed == 1.0)
+}
+
+test "bad wow is followed at either mains frequency, on a fast or a slow tape" {
+  mains = each(Mains.all)
+  deck = Deck { ..wavering, speed: each(0.92, 1.0, 1.08) }
+  found = track_of(deck, 10, mains, time => hum(time, mains.hertz))
+  expect found.weak_seconds() < 0.2
+  expect found.error_percent(deck) < 0.07
+}
+
+test "awful wow is followed" {
+  deck = Deck { wows: [Wow { hertz: 0.7, depth: 0.05 }, Wow { hertz: 3.0, depth: 0.02 }], hiss }
+  found = track_of(deck, 10, :fifty_hertz, time => hum(time, 50.0))
+  expect found.weak_seconds() < 0.2 and found.error_percent(deck) < 0.12
+}
+
+test "any one of the first three harmonics is enough" {
+  hertz = each(50.0, 100.0, 150.0)
+  found = track_of(wavering, 10, :fifty_hertz, time => 0.003 * tone(time, hertz))
+  expect found.weak_seconds() < 0.3 and found.error_percent(wavering) < 0.1
+}
+
+test "hum is followed under a man's or a woman's singing" {
+  lowest_note = each(98.0, 131.0, 220.0)
+  found = track_of(wavering, 20, :fifty_hertz, time => hum(time, 50.0) + singing(time, lowest_note))
+  expect found.weak_seconds() < 0.6 and found.error_percent(wavering) < 0.12
+}
+
+test "hum is followed beside a louder motor" {
+  hertz = each(146.0, 255.0)
+  found = track_of(wavering, 10, :fifty_hertz, time => hum(time, 50.0) + 0.01 * tone(time, hertz))
+  expect found.weak_seconds() < 0.2 and found.error_percent(wavering) < 0.07
+}
+
+test "hum that's in one channel, or in opposite phase in the two, is followed" {
+  gain = each(0.0, -1.0)
+  left = wavering.play(10, sample_rate, time => gain * hum(time, 60.0))
+  right = Deck { ..wavering, seed: 2 }.play(10, sample_rate, time => hum(time, 60.0))
+  low = LowBand(interleave(left, right), Format { sample_rate, channels: :stereo })
+  found = track(low, :sixty_hertz)
+  expect found.weak_seconds() < 0.2 and found.error_percent(wavering) < 0.07
+}
+
+test "a singer's vibrato doesn't get into a steady tape's speed" {
+  lowest_note = each(65.0, 98.0, 131.0)
+  found = track_of(steady, 20, :sixty_hertz, time => hum(time, 60.0) + singing(time, lowest_note))
+  expect found.error_percent(steady) < 0.02
+}
+
+test "hum that's barely followed doesn't make a steady tape waver" {
+  deck = Deck { ..steady, seed: each(1..5) }
+  found = track_of(deck, 20, :fifty_hertz, time => 0.16 * hum(time, 50.0))
+  expect found.weak_seconds() < 18.0 and found.error_percent(deck) < 0.04
+}
+
+test "hiss, or hum that's lost in it, is flagged and left alone" {
+  gain = each(0.0, 0.05)
+  expect track_of(wavering, 20, :fifty_hertz, time => gain * hum(time, 50.0)).is_untouched()
+}
+
+test "singing with no hum is flagged and left alone" {
+  deck = each(wavering, Deck {})
+  lowest_note = each(75.0, 98.0, 112.0)
+  expect track_of(deck, 20, :fifty_hertz, time => singing(time, lowest_note)).is_untouched()
+}
+
+test "a long note at the hum's own pitch is flagged and left alone" {
+  sound = wavering.play(20, sample_rate, time => {
+    if 4.0 < time < 16.0 { 0.2 * tone(time, 100.0) + 0.1 * tone(time, 200.0) } else { 0.0 }
+  })
+
+  expect track(LowBand(sound, Format { sample_rate, channels: :mono }), :fifty_hertz).is_untouched()
+}
+
+test "the wrong mains frequency is flagged and left alone" {
+  (told, real) = each((Mains.fifty_hertz, 60.0), (Mains.sixty_hertz, 50.0))
+  deck = Deck { ..wavering, speed: each(0.96, 1.0, 1.04) }
+  expect track_of(deck, 10, told, time => hum(time, real)).is_untouched()
+}
+
+test "a gap in the hum is flagged, and holds the speed of the tape around it" {
+  found = track_of(wavering, 44, :fifty_hertz, time => {
+    if 20.0 * 1.03 < time < 24.0 * 1.03 { 0.0 } else { hum(time, 50.0) }
+  })
+
+  expect not found.is_weak[1000..1200].has(false) and found.weak_seconds() < 4.6
+  expect found.speeds[1000..1200].all(speed => speed == found.speeds[1000])
+  expect found.speeds[1000].is_near(1.03, 0.002)
+  expect found.error_percent(wavering) < 0.07
+}
+
+test "the correction fades toward a weak stretch" {
+  found =
+    bridge(List.filled_by(50, hop => if hop < 20 { 1.02 } else if hop < 30 { none } else { 1.0 }))
+  expect found.speeds[14] == 1.02 and found.speeds[35] == 1.0
+  expect found.speeds[20..30].all(speed => speed.is_near(1.01, 1e-12))
+  for hop in 1..50 {
+    expect 0.0 <= found.speeds[hop - 1] - found.speeds[hop] < 0.003
+  }
+}

@@ -1,1 +1,153 @@
 // Steadies the pitch of a tape recording, by following the mains hum that was recorded with it.
+//
+// Make a Plan from the recording, ask it how long the output will be, and have it restore the
+// recording into a buffer of that size. A frame is one sample from each channel.
+
+import ./core/bands { LowBand }
+import ./core/format { Format, Mains }
+import ./core/resample { resample }
+import ./core/time_map { FrameCount, Reading, Step, TimeMap }
+import ./core/tracking { track }
+
+// Positions on the tape count in these parts of a frame.
+export const units_per_frame = time_map.units_per_frame
+
+// Samples may have any scale, but the filters' sums would overflow on ones near F32's limit.
+const max_sample: F32 = 1e30
+
+pub type Problem =
+  // A stereo recording has an odd number of samples.
+  | half_frame
+  // The sample at this index isn't a number from -1e30 to 1e30.
+  | bad_sample(Size)
+  // The input isn't as long as the recording that the plan was made from.
+  | wrong_input_size(expected: Size)
+  // The output isn't as long as the plan announced.
+  | wrong_output_size(expected: Size)
+
+Problem is Shown {
+  fn text(self) -> Text {
+    match self {
+      :half_frame => "a stereo recording needs an even number of samples"
+      :bad_sample(at) => "sample {at} isn't a number from -1e30 to 1e30"
+      :wrong_input_size(expected) => "the plan is for a recording of {expected} samples"
+      :wrong_output_size(expected) => "the output needs exactly {expected} samples"
+    }
+  }
+}
+
+// A stretch where the hum was too weak to follow, so that any wobble in it is left as it was.
+// Each range is in frames, and leaves out its end.
+pub data WeakStretch { input_start: Size, input_end: Size, output_start: Size, output_end: Size }
+
+// What was learned from one recording's hum. It doesn't keep the samples.
+pub type Plan { format: Format, mains: Mains, map: TimeMap }
+
+// Follows the hum through a whole recording, and builds the map of the tape's speed.
+export fn Plan.new(input: [F32], format: Format, mains: Mains) -> Plan fails Problem {
+  require input.size <= time_map.max_frames, "a recording can't be over a terabyte"
+
+  claim fails == (input.size % format.channels.count != 0 or not input.all(is_sound))
+  claim if succeeds { result.input_samples() == input.size }
+
+  // The map starts at the tape's first frame, and the output ends just where the tape does.
+  spec tape_end = input.size / format.channels.count * units_per_frame
+  claim if succeeds {
+    result.tape_position(0) == 0
+      and result.tape_position(result.output_frames()) >= tape_end
+      and if result.output_frames() > 0 {
+        result.tape_position(result.output_frames() - 1) < tape_end
+      }
+  }
+
+  if input.size % format.channels.count != 0 { fail :half_frame }
+  check_samples(input)
+
+  low = LowBand(input, format)
+  found = track(low, mains)
+  readings = List.filled_by(low.hop_count, hop => Reading {
+    step: step_for(found.speeds[hop]),
+    is_weak: found.is_weak[hop],
+  })
+
+  Plan {
+    format,
+    mains,
+    map: TimeMap(input.size / format.channels.count, low.frames_per_hop, readings),
+  }
+}
+
+// Where the tape played fast, it has to be read slowly.
+fn step_for(speed: F64) -> Step {
+  (F64(units_per_frame) / speed).round().to_int() else panic("a tracked speed is near 1")
+}
+
+fn is_sound(sample: F32) -> Bool { sample.abs() <= max_sample }
+
+fn check_samples(samples: [F32]) fails Problem {
+  if samples.find_where(sample => not is_sound(sample)) is some(at) { fail :bad_sample(at) }
+}
+
+// The number of samples in the recording that the plan was made from, counting every channel.
+export fn Plan.input_samples(self) -> Size { @map.input_frames * @format.channels.count }
+
+// The exact number of samples that `restore` writes, counting every channel.
+export fn Plan.output_samples(self) -> Size { @map.output_frames * @format.channels.count }
+
+export fn Plan.output_frames(self) -> Size { @map.output_frames }
+
+// Returns the point of the input that a frame of the output is read from, in every channel. Divide
+// it by `units_per_frame` to get frames. The frame may be one past the output's last.
+export fn Plan.tape_position(self, frame: Size) -> Int {
+  require frame <= @output_frames(), "that frame is past the end of the output"
+
+  @map.position(frame)
+}
+
+// From each frame of the output to the next, the tape moves forward by 3/4 to 5/4 of a frame.
+pub proof fn always_moves_forward(plan: Plan, frame: Size) {
+  require frame < plan.output_frames()
+
+  claim units_per_frame * 3 / 4 <= plan.advance(frame) <= units_per_frame * 5 / 4
+
+  prove plan.advance(frame) == plan.map.step(frame)
+}
+
+spec fn Plan.advance(self, frame: Int) -> Int { @tape_position(frame + 1) - @tape_position(frame) }
+
+// Returns the stretches where the hum was too weak to follow, in order.
+export fn Plan.weak_stretches(self) -> List<WeakStretch> {
+  // No wobble is invented: through each of them, the tape moves at one constant speed.
+  claim every stretch in result {
+    stretch.output_start < stretch.output_end <= @output_frames()
+      and every frame in stretch.output_start + 1..stretch.output_end {
+        @advance(frame) == @advance(frame - 1)
+      }
+  }
+
+  @map.weak_spans().map(span => WeakStretch {
+    input_start: @input_frame(span.start),
+    input_end: @input_frame(span.end),
+    output_start: span.start,
+    output_end: span.end,
+  })
+}
+
+// The output's end can fall a fraction of a frame past the input's.
+fn Plan.input_frame(self, frame: Size) -> Size {
+  min(@map.position(frame).ceil_div(units_per_frame), @map.input_frames)
+}
+
+// Writes the steadied recording to `output`, which must hold exactly `output_samples()`. `input` is
+// the recording that the plan was made from.
+export fn Plan.restore(self, input: [F32], edit output: [F32]) fails Problem {
+  claim succeeds
+    == (input.size == @input_samples() and output.size == @output_samples() and input.all(is_sound))
+  claim if fails { identical(output, old output) }
+
+  if input.size != @input_samples() { fail :wrong_input_size(@input_samples()) }
+  if output.size != @output_samples() { fail :wrong_output_size(@output_samples()) }
+  check_samples(input)
+
+  resample(input, @format.channels, @map, edit output)
+}

@@ -78,3 +78,22 @@ pub fn singing(time: F64, lowest_note: F64) -> F64 {
 
   total * rise * rise * (3.0 - 2.0 * rise)
 }
+
+// Returns the pitch of a lone tone in each tenth of a second, from the times at which it crosses 0.
+pub fn pitches(samples: [F32], sample_rate: Int) -> List<F64> {
+  samples.chunks(sample_rate / 10).map(part => {
+    var crossings = List<F64>()
+    for at in 1..part.size {
+      if part[at - 1] < 0.0 <= part[at] {
+        crossings.push(F64(at) - F64(part[at] / (part[at] - part[at - 1])))
+      }
+    }
+
+    cycles = crossings.size - 1
+    if cycles < 1 {
+      0.0
+    } else {
+      F64(cycles * sample_rate) / (crossings[cycles] - crossings[0])
+    }
+  })
+}

@@ -1,0 +1,88 @@
+import ./core/format { Channels }
+import ./core/tapes { Deck, bad_wow, hum, interleave, pitches, tone }
+
+const sample_rate = 8000
+const mono = Format { sample_rate, channels: :mono }
+const stereo = Format { sample_rate, channels: :stereo }
+const wavering = Deck { speed: 1.03, wows: bad_wow, hiss: 0.0007 }
+
+fn restored(plan: Plan, input: [F32]) -> List<F32> {
+  var output = List.filled(plan.output_samples(), F32.nan())
+  plan.restore(input, edit output)
+  output
+}
+
+fn held_note(time: F64) -> F64 { hum(time, 50.0) + 0.3 * tone(time, 523.0) }
+
+test "a wavering note comes out steady, at its true pitch and length" {
+  input = wavering.play(10, sample_rate, held_note)
+  expect pitches(input, sample_rate).any(pitch => pitch > 523.0 * 1.05)
+
+  plan = Plan(input, mono, :fifty_hertz)
+  output = restored(plan, input)
+  expect (F64(output.size) / F64(sample_rate)).is_near(wavering.recorded_time(10.0), 0.005)
+  expect pitches(output, sample_rate)[2..100].all(pitch => pitch.is_near(523.0, 523.0 * 0.001))
+}
+
+test "a channel with no hum is steadied along with the one that has it" {
+  right = wavering.play(10, sample_rate, time => 0.3 * tone(time, 660.0))
+  input = interleave(wavering.play(10, sample_rate, held_note), right)
+  output = restored(Plan(input, stereo, :fifty_hertz), input)
+  new_right = List.filled_by(output.size / 2, frame => output[2 * frame + 1])
+  expect pitches(new_right, sample_rate)[2..100].all(pitch => pitch.is_near(660.0, 660.0 * 0.001))
+}
+
+test "channels that were the same stay the same" {
+  side = wavering.play(3, sample_rate, held_note)
+  input = interleave(side, side)
+  output = restored(Plan(input, stereo, :fifty_hertz), input)
+  expect output.chunks(2).all(frame => frame[0] == frame[1])
+}
+
+test "a recording with no hum is flagged whole, and comes out unchanged" {
+  input = wavering.play(5, sample_rate, time => 0.3 * tone(time, 523.0))
+  plan = Plan(input, mono, :fifty_hertz)
+  whole = WeakStretch { input_start: 0, input_end: 40_000, output_start: 0, output_end: 40_000 }
+  expect plan.weak_stretches() == [whole]
+  expect restored(plan, input) == input
+}
+
+test "a weak stretch is reported where it is in the input and in the output" {
+  input = wavering.play(40, sample_rate, time => if time < 20.0 { hum(time, 60.0) } else { 0.0 })
+  plan = Plan(input, mono, :sixty_hertz)
+  [start, rest] = plan.weak_stretches() else panic("expected two stretches")
+  expect start.input_start == 0 and start.input_end < sample_rate / 10
+  expect (F64(rest.input_start) / F64(sample_rate)).is_near(20.0 / 1.03, 0.1)
+  expect (F64(rest.output_start) / F64(sample_rate)).is_near(20.0, 0.1)
+  expect rest.input_end == input.size and rest.output_end == plan.output_frames()
+}
+
+test "samples may have any scale" {
+  scale = each(1e-20, 32_768.0, 1e30)
+  input = wavering.play(3, sample_rate, held_note).map(sample => F32(scale * F64(sample)))
+  output = restored(Plan(input, mono, :fifty_hertz), input)
+  expect pitches(output, sample_rate)[2..28].all(pitch => pitch.is_near(523.0, 523.0 * 0.001))
+}
+
+test "a recording too short to follow is copied" (samples: List<i16>, rate: u16, mains: Mains) {
+  channels = each(Channels.all)
+  input = samples[..samples.size - samples.size % channels.count].map(sample => F32(sample))
+  plan = Plan(input, Format { sample_rate: 2000 + u32(rate), channels }, mains)
+  expect restored(plan, input) == input
+}
+
+test "half a frame and bad samples are refused" {
+  expect Plan([0.0, 0.0, 0.0], stereo, :fifty_hertz) fails :half_frame
+
+  bad = each(F32.nan(), F32.infinity(), F32(-2e30))
+  expect Plan([0.0, bad], mono, :fifty_hertz) fails :bad_sample(1)
+  expect restored(Plan([0.0, 0.0], mono, :fifty_hertz), [0.0, bad]) fails :bad_sample(1)
+}
+
+test "a buffer of the wrong size is refused, and isn't written" {
+  plan = Plan([0.5, 0.5], mono, :fifty_hertz)
+  var output = List.filled(each(1, 3), F32(7))
+  expect plan.restore([0.5, 0.5], edit output) fails :wrong_output_size(2)
+  expect plan.restore([0.5], edit output) fails :wrong_input_size(2)
+  expect output.all(sample => sample == 7.0)
+}

@@ -4,6 +4,7 @@
 // recording into a buffer of that size. A frame is one sample from each channel.
 
 import ./core/bands { LowBand }
+import ./core/dehum { remove_hum }
 import ./core/format { Format, Mains }
 import ./core/resample { resample }
 import ./core/time_map { FrameCount, Reading, Step, TimeMap }
@@ -138,8 +139,8 @@ fn Plan.input_frame(self, frame: Size) -> Size {
   min(@map.position(frame).ceil_div(units_per_frame), @map.input_frames)
 }
 
-// Writes the steadied recording to `output`, which must hold exactly `output_samples()`. `input` is
-// the recording that the plan was made from.
+// Writes the steadied recording, less its hum, to `output`, which must hold exactly
+// `output_samples()`. `input` is the recording that the plan was made from.
 export fn Plan.restore(self, input: [F32], edit output: [F32]) fails Problem {
   claim succeeds
     == (input.size == @input_samples() and output.size == @output_samples() and input.all(is_sound))
@@ -150,4 +151,5 @@ export fn Plan.restore(self, input: [F32], edit output: [F32]) fails Problem {
   check_samples(input)
 
   resample(input, @format.channels, @map, edit output)
+  remove_hum(edit output, @format, @mains, @map.weak_spans())
 }

@@ -1,5 +1,5 @@
 import ./core/format { Channels }
-import ./core/tapes { Deck, bad_wow, hum, interleave, pitches, tone }
+import ./core/tapes { Deck, bad_wow, decibels_from_hum, hum, interleave, pitches, singing, tone }
 
 const sample_rate = 8000
 const mono = Format { sample_rate, channels: :mono }
@@ -22,6 +22,25 @@ test "a wavering note comes out steady, at its true pitch and length" {
   output = restored(plan, input)
   expect (F64(output.size) / F64(sample_rate)).is_near(wavering.recorded_time(10.0), 0.005)
   expect pitches(output, sample_rate)[2..100].all(pitch => pitch.is_near(523.0, 523.0 * 0.001))
+}
+
+test "wavering hum is taken out" {
+  mains = each(Mains.all)
+  input = Deck { ..wavering, hiss: 0.0 }.play(10, sample_rate, time => hum(time, mains.hertz))
+  middle = restored(Plan(input, mono, mains), input)[sample_rate / 2..sample_rate * 19 / 2]
+  expect decibels_from_hum(middle, List.filled(middle.size, F32(0))) < -40.0
+}
+
+test "singing on a steady tape comes out as it was sung" {
+  input = Deck {}.play(20, sample_rate, time => hum(time, 50.0) + singing(time, 131.0))
+  plan = Plan(input, mono, :fifty_hertz)
+  output = restored(plan, input)
+  sung = List.filled_by(output.size, frame => {
+    F32(singing(F64(plan.tape_position(frame)) / F64(units_per_frame * sample_rate), 131.0))
+  })
+
+  expect (output.size - input.size).abs() <= 2
+  expect decibels_from_hum(output, sung) < -10.0
 }
 
 test "a channel with no hum is steadied along with the one that has it" {

@@ -97,3 +97,9 @@ pub fn pitches(samples: [F32], sample_rate: Int) -> List<F64> {
     }
   })
 }
+
+// Returns the power of the difference between two sounds, in decibels from that of `hum`.
+pub fn decibels_from_hum(a: [F32], b: [F32]) -> F64 {
+  power = math.sum_of_pairs(a, b, (x, y) => F64(x - y).powi(2)) / F64(a.size)
+  10.0 * (power / (math.dot(hum_amplitudes, hum_amplitudes) / 2.0)).log10()
+}

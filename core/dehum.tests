@@ -1,0 +1,50 @@
+import ./tapes { Deck, decibels_from_hum, hum, interleave, singing, tone }
+
+const sample_rate = 4410
+const mono = Format { sample_rate, channels: :mono }
+const deck = Deck { hiss: 0.0003 }
+
+// Returns how much the cleaned sound differs from one that never had hum.
+fn decibels_left(mains: Mains, sound: fn(F64) -> F64) -> F64 {
+  var samples = deck.play(20, sample_rate, time => sound(time) + hum(time, mains.hertz))
+  remove_hum(edit samples, mono, mains, [])
+  decibels_from_hum(samples, deck.play(20, sample_rate, sound))
+}
+
+test "hum is taken out, and the hiss stays" {
+  expect decibels_left(each(Mains.all), _ => 0.0) < -30.0
+}
+
+test "hum is taken out from under singing" {
+  expect decibels_left(:sixty_hertz, time => singing(time, 220.0)) < -18.0
+}
+
+test "a note at a harmonic's own pitch is kept" {
+  left = decibels_left(:fifty_hertz, time => if 5.0 < time < 15.0 {
+    0.2 * tone(time, 200.0)
+  } else {
+    0.0
+  })
+
+  expect left < -15.0
+}
+
+test "each channel has its own hum taken out" {
+  left = Deck {}.play(5, sample_rate, time => hum(time, 50.0))
+  right = Deck {}.play(5, sample_rate, time => -0.5 * hum(time + 0.004, 50.0))
+  var samples = interleave(left, right)
+  remove_hum(edit samples, Format { sample_rate, channels: :stereo }, :fifty_hertz, [])
+  expect decibels_from_hum(samples, List.filled(samples.size, F32(0))) < -40.0
+}
+
+test "a weak span is left alone, and the hum may come back from it in another phase" {
+  input =
+    Deck {}.play(6, sample_rate, time => hum(if time < 3.0 { time } else { time + 0.007 }, 50.0))
+  (start, end) = (12_500, 14_000)
+  var samples = copy input
+  remove_hum(edit samples, mono, :fifty_hertz, [Span { start, end }])
+  expect samples[start..end] == input[start..end]
+
+  after = samples[end + 200..end + 2000]
+  expect decibels_from_hum(after, List.filled(after.size, F32(0))) < -40.0
+}

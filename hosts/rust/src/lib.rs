@@ -1,0 +1,23 @@
+//! The parts of a small transfer program, which keeps the files and calls steadytape for the rest.
+
+pub mod demo;
+
+use std::error::Error;
+use stet_steadytape::{Format, Mains, Plan, WeakStretch};
+
+pub struct Recording {
+    pub format: Format,
+    pub samples: Vec<f32>,
+}
+
+/// Returns the steadied recording, and the stretches where the hum was too weak to follow.
+pub fn steady(
+    tape: &Recording,
+    mains: Mains,
+) -> Result<(Recording, Vec<WeakStretch>), Box<dyn Error>> {
+    let plan = Plan::new(&tape.samples, &tape.format, mains)?;
+    let mut samples = vec![0.0; plan.output_samples()?];
+    plan.restore(&tape.samples, &mut samples)?;
+    let format = tape.format.clone();
+    Ok((Recording { format, samples }, plan.weak_stretches()?))
+}

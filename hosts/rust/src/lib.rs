@@ -1,6 +1,7 @@
 //! The parts of a small transfer program, which keeps the files and calls steadytape for the rest.
 
 pub mod demo;
+pub mod wav;
 
 use std::error::Error;
 use stet_steadytape::{Format, Mains, Plan, WeakStretch};
@@ -18,6 +19,6 @@ pub fn steady(
     let plan = Plan::new(&tape.samples, &tape.format, mains)?;
     let mut samples = vec![0.0; plan.output_samples()?];
     plan.restore(&tape.samples, &mut samples)?;
-    let format = tape.format.clone();
+    let format = tape.format;
     Ok((Recording { format, samples }, plan.weak_stretches()?))
 }

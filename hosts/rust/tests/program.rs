@@ -1,0 +1,79 @@
+//! The built transfer program, run on real files.
+
+use std::{
+    fs,
+    path::{Path, PathBuf},
+    process::Command,
+};
+use transfer::{demo, wav};
+
+/// Makes an empty folder that has the given bytes in tape.wav.
+fn folder_with_tape(name: &str, tape: &[u8]) -> PathBuf {
+    let folder = PathBuf::from(env!("CARGO_TARGET_TMPDIR")).join(name);
+    if folder.exists() {
+        fs::remove_dir_all(&folder).unwrap();
+    }
+    fs::create_dir_all(&folder).unwrap();
+    fs::write(folder.join("tape.wav"), tape).unwrap();
+    folder
+}
+
+/// Returns the exit code, and all that was printed.
+fn transfer(folder: &Path, arguments: [&str; 3]) -> (i32, String) {
+    let mut command = Command::new(env!("CARGO_BIN_EXE_transfer"));
+    let ran = command
+        .args(arguments)
+        .current_dir(folder)
+        .output()
+        .unwrap();
+    let printed = String::from_utf8([ran.stdout, ran.stderr].concat()).unwrap();
+    (ran.status.code().unwrap(), printed)
+}
+
+fn tape() -> Vec<u8> {
+    wav::encode(&demo::cassette(5, 60.0)).unwrap()
+}
+
+#[test]
+fn a_tape_is_saved_at_its_true_length() {
+    let folder = folder_with_tape("steadied", &tape());
+    let (code, printed) = transfer(&folder, ["60", "tape.wav", "out.wav"]);
+    let saved = wav::decode(&fs::read(folder.join("out.wav")).unwrap()).unwrap();
+    assert_eq!(code, 0);
+    assert!(printed.starts_with(&format!("wrote {} samples", saved.samples.len())));
+    let seconds = saved.samples.len() as f64 / f64::from(2 * demo::SAMPLE_RATE);
+    assert!((seconds - demo::recorded_time(5.0)).abs() < 0.005);
+}
+
+#[test]
+fn a_tape_that_cant_be_followed_is_reported_and_copied_exactly() {
+    let folder = folder_with_tape("copied", &tape());
+    let report = "wrote 441000 samples to out.wav\nhum too weak to follow from 0.00 s to 5.00 s\n";
+    assert_eq!(
+        transfer(&folder, ["50", "tape.wav", "out.wav"]),
+        (0, report.into())
+    );
+    assert!(fs::read(folder.join("out.wav")).unwrap() == tape());
+}
+
+#[test]
+fn the_original_is_never_replaced() {
+    let folder = folder_with_tape("kept", &tape());
+    assert_eq!(transfer(&folder, ["60", "tape.wav", "tape.wav"]).0, 1);
+    assert!(fs::read(folder.join("tape.wav")).unwrap() == tape());
+}
+
+#[test]
+fn a_damaged_file_or_an_unknown_mains_is_refused() {
+    let folder = folder_with_tape("refused", &tape()[..1000]);
+    let complaint = "transfer: can't read tape.wav: it's cut short\n";
+    assert_eq!(
+        transfer(&folder, ["60", "tape.wav", "out.wav"]),
+        (1, complaint.into())
+    );
+    assert_eq!(transfer(&folder, ["55", "tape.wav", "out.wav"]).0, 2);
+    assert!(!folder.join("out.wav").exists());
+
+    let whole = tape();
+    assert!((0..100).all(|size| wav::decode(&whole[..size]).is_err()));
+}

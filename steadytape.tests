@@ -12,6 +12,11 @@ fn restored(plan: Plan, input: [F32]) -> List<F32> {
   output
 }
 
+// One second of a tape. Scenes are spliced together with no care for clicks.
+type SpeedPercent = Int where 70 <= it <= 130
+data Scene { speed_percent: SpeedPercent, hum: u8, hiss: u8, note: u8, hertz: u8 }
+type Scenes = List<Scene> where it.size <= 6
+
 fn held_note(time: F64) -> F64 { hum(time, 50.0) + 0.3 * tone(time, 523.0) }
 
 test "a wavering note comes out steady, at its true pitch and length" {
@@ -88,6 +93,38 @@ test "a recording too short to follow is copied" (samples: List<i16>, rate: u16,
   input = samples[..samples.size - samples.size % channels.count].map(sample => F32(sample))
   plan = Plan(input, Format { sample_rate: 2000 + u32(rate), channels }, mains)
   expect restored(plan, input) == input
+}
+
+test "an absurd sample rate costs nothing" {
+  input: List<F32> = [0.1, 0.2, 0.3, 0.4]
+  plan = Plan(input, Format { sample_rate: u32.max_value(), channels: :stereo }, :fifty_hertz)
+  expect restored(plan, input) == input
+}
+
+test "any mix of hum, notes, clicks and silence gives sound of a sane level" (
+  scenes: Scenes,
+  seed: u8,
+) {
+  var input = List<F32>()
+  for scene in scenes {
+    deck = Deck {
+      speed: F64(scene.speed_percent) / 100.0,
+      wows: bad_wow,
+      hiss: F64(scene.hiss) * 1e-5,
+      seed,
+    }
+
+    input.append(deck.play(1, 2000, time => {
+      F64(scene.hum) / 32.0 * hum(time, 50.0)
+        + F64(scene.note) / 512.0 * tone(time, 40.0 + F64(scene.hertz))
+    }))
+  }
+
+  plan = Plan(input, Format { sample_rate: 2000, channels: :mono }, :fifty_hertz)
+  expect restored(plan, input).all(sample => sample.abs() < 2.0)
+  for stretch in plan.weak_stretches() {
+    expect stretch.input_start <= stretch.input_end <= input.size
+  }
 }
 
 test "half a frame and bad samples are refused" {

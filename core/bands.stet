@@ -62,22 +62,15 @@ pub fn LowBand.new(samples: [F32], format: Format) -> LowBand {
   count = format.channels.count
   hop_count = samples.size / count / frames_per_hop + 1
 
-  reach = low_pass_reach * factor
-  taps =
-    List.filled_by(2 * reach, at => F32(low_pass_tap(F64(at - reach), reach, 1.0 / F64(factor))))
-  var channels = List<List<F32>>()
-  for channel in 0..count {
-    var low = List.filled((hop_count + 2 * band_reach) * samples_per_hop, F32(0))
-    low.parallel_chunks(low_samples_per_job, (start, edit part) => {
-      first = start * factor - band_reach * frames_per_hop - reach
-      excerpt = List.filled_by(part.size * factor + taps.size, at => {
-        samples.get((first + at) * count + channel) else F32(0)
-      })
+  lead = band_reach * samples_per_hop
+  var channels = List.filled(count, List.filled(hop_count * samples_per_hop + 2 * lead, F32(0)))
 
-      decimate(excerpt, taps, factor, edit part)
-    })
-
-    channels.push(low)
+  // Less than a hop of sound has no hum to hear. The filter grows with the sample rate, so an
+  // absurd rate in a damaged header would otherwise take minutes over a few samples.
+  if hop_count > 1 {
+    for channel, edit low in channels {
+      filter_channel(samples, count, channel, factor, lead, edit low)
+    }
   }
 
   LowBand {
@@ -87,6 +80,29 @@ pub fn LowBand.new(samples: [F32], format: Format) -> LowBand {
     seconds_per_hop: F64(frames_per_hop) / F64(format.sample_rate),
     hop_count,
   }
+}
+
+// Fills a channel of the low band, which keeps one frame in every `factor` and starts with `lead`
+// samples from before the recording.
+fn filter_channel(
+  samples: [F32],
+  count: Size,
+  channel: Size,
+  factor: Size,
+  lead: Size,
+  edit low: [F32],
+) {
+  reach = low_pass_reach * factor
+  taps =
+    List.filled_by(2 * reach, at => F32(low_pass_tap(F64(at - reach), reach, 1.0 / F64(factor))))
+  low.parallel_chunks(low_samples_per_job, (start, edit part) => {
+    first = (start - lead) * factor - reach
+    excerpt = List.filled_by(part.size * factor + taps.size, at => {
+      samples.get((first + at) * count + channel) else F32(0)
+    })
+
+    decimate(excerpt, taps, factor, edit part)
+  })
 }
 
 simd fn decimate(samples: [F32], taps: [F32], factor: Size, edit low: [F32]) {

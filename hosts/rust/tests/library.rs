@@ -43,6 +43,21 @@ fn the_song_comes_back_in_tune_at_either_mains_frequency() {
 }
 
 #[test]
+fn a_whole_side_of_the_longest_cassette_stays_in_tune_to_its_end() {
+    // These 100 seconds hold whole notes and whole cycles, so their copies join without a seam.
+    let mut tape = demo::cassette(100, 50.0);
+    tape.samples = tape.samples.repeat(36);
+    let (steadied, weak) = steady(&tape, Mains::FiftyHertz).unwrap();
+    let seconds = steadied.samples.len() as f64 / (2 * RATE) as f64;
+    assert!((seconds - 36.0 * 103.0).abs() < 0.02, "{seconds} s");
+    assert_eq!(weak.len(), 2, "only the two ends should be flagged");
+    for copy in 0..36 {
+        let pitch = pitch(&steadied.samples, f64::from(copy) * 103.0 + 3.5);
+        assert!(cents_off(pitch, 440.0) < 3.0, "{pitch} Hz in copy {copy}");
+    }
+}
+
+#[test]
 fn the_map_moves_forward_and_every_announced_sample_is_written() {
     let tape = demo::cassette(3, 50.0);
     let plan = Plan::new(&tape.samples, &tape.format, Mains::FiftyHertz).unwrap();

@@ -13,7 +13,7 @@ import ./core/tracking { track }
 // Positions on the tape count in these parts of a frame.
 export const units_per_frame = time_map.units_per_frame
 
-// Samples may have any scale, but the filters' sums would overflow on ones near F32's limit.
+// Samples may go beyond full scale, which is 1, but near F32's limit the filters would overflow.
 const max_sample: F32 = 1e30
 
 pub type Problem =

@@ -53,6 +53,8 @@ pub type LowBand {
   pub readonly frames_per_hop: Size,
   pub readonly seconds_per_hop: F64,
   pub readonly hop_count: Size,
+  // This is 1, unless the recording has larger samples.
+  pub readonly full_scale: F64,
 }
 
 pub fn LowBand.new(samples: [F32], format: Format) -> LowBand {
@@ -73,12 +75,18 @@ pub fn LowBand.new(samples: [F32], format: Format) -> LowBand {
     }
   }
 
+  var full_scale = F32(1)
+  for sample in samples {
+    if sample.abs() > full_scale { full_scale = sample.abs() }
+  }
+
   LowBand {
     channels,
     samples_per_hop,
     frames_per_hop,
     seconds_per_hop: F64(frames_per_hop) / F64(format.sample_rate),
     hop_count,
+    full_scale: F64(full_scale),
   }
 }
 

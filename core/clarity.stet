@@ -13,6 +13,9 @@ const persistence = 16 * hops_per_second
 // The share of that time for which it may drop out.
 const dropout_share = 0.05
 
+// Hum is faint. A tone within 30 dB of full scale is music, such as a chant, however long it lasts.
+const max_share_of_full_scale = 0.03
+
 // A recorder's automatic gain moves the hum's level, so it may be this many times its floor.
 const max_swell = 3.0
 
@@ -48,12 +51,13 @@ const max_clarity = 1e8
 
 // Returns the ratio of the hum's power to the noise's at each phasor, or 0 where there's no hum.
 // Noise moves the phase as much as it moves the amplitude, so one shows how far to trust the other.
-pub fn clarity(phasors: [Phasor]) -> List<F64> {
+pub fn clarity(phasors: [Phasor], full_scale: F64) -> List<F64> {
   amplitudes = phasors.map(phasor => phasor.amplitude())
   levels = running_levels(amplitudes)
   deviations = List.filled_by(amplitudes.size, at => (amplitudes[at] - levels[at]).abs())
   var ratios = List.filled(amplitudes.size, 0.0)
   for block, floor in lasting_floors(amplitudes) {
+    if floor > max_share_of_full_scale * full_scale { continue }
     start = block * block_size
     middle = start + block_size / 2
     near_levels = around(levels, middle, noise_reach)

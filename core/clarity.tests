@@ -9,35 +9,39 @@ fn noisy_band(seconds: Int, seed: Int, amplitude: fn(F64) -> F64) -> List<Phasor
   })
 }
 
+// Full scale is so high here that no tone is turned away for being loud.
+fn faint_clarity(phasors: [Phasor]) -> List<F64> { clarity(phasors, 1e6) }
+
 fn between(ratios: [F64], from: F64, to: F64) -> [F64] {
   ratios[(from * 50.0).to_int_clamped()..(to * 50.0).to_int_clamped()]
 }
 
 test "steady hum has its own ratio of signal to noise" {
-  ratios = clarity(noisy_band(20, 1, _ => 20.0))
+  ratios = faint_clarity(noisy_band(20, 1, _ => 20.0))
   expect ratios.all(ratio => ratio > 0.0)
   expect 150.0 < quantile(ratios, 0.5) < 250.0
 }
 
 test "hiss and silence hold no hum" (seed: u8) {
-  expect clarity(noisy_band(20, seed, _ => 0.0)).all(ratio => ratio == 0.0)
-  expect clarity(List.filled(Int(seed), Phasor {})).all(ratio => ratio == 0.0)
+  expect faint_clarity(noisy_band(20, seed, _ => 0.0)).all(ratio => ratio == 0.0)
+  expect faint_clarity(List.filled(Int(seed), Phasor {})).all(ratio => ratio == 0.0)
 }
 
 test "hum with no noise has a finite clarity" {
-  expect clarity(List.filled(100, Phasor { im: 1e-30 })).all(ratio => ratio == max_clarity)
+  expect faint_clarity(List.filled(100, Phasor { im: 1e-30 })).all(ratio => ratio == max_clarity)
 }
 
 test "a note that's held for twelve seconds isn't hum" {
   hum = each(0.0, 20.0)
   note = each(50.0, 5000.0)
-  ratios = clarity(noisy_band(30, 1, second => hum + if 9.0 <= second < 21.0 { note } else { 0.0 }))
+  ratios =
+    faint_clarity(noisy_band(30, 1, second => hum + if 9.0 <= second < 21.0 { note } else { 0.0 }))
   expect between(ratios, 9.0, 21.0).all(ratio => ratio == 0.0)
   expect between(ratios, 0.0, 8.0).all(ratio => (ratio > 0.0) == (hum > 0.0))
 }
 
 test "hum is heard almost until it stops, and around a short dropout" {
-  ratios = clarity(noisy_band(40, 1, second => if second >= 20.0 or 5.0 <= second < 5.3 {
+  ratios = faint_clarity(noisy_band(40, 1, second => if second >= 20.0 or 5.0 <= second < 5.3 {
     0.0
   } else {
     20.0
@@ -50,10 +54,10 @@ test "hum is heard almost until it stops, and around a short dropout" {
 }
 
 test "hum that swells and sinks with a recorder's automatic gain is still clear" {
-  ratios = clarity(noisy_band(20, 1, second => 100.0 + 40.0 * (1.5 * second).sin()))
+  ratios = faint_clarity(noisy_band(20, 1, second => 100.0 + 40.0 * (1.5 * second).sin()))
   expect ratios.all(ratio => ratio > 100.0)
 }
 
 test "hiss that once passed for hum doesn't" {
-  expect clarity(noisy_band(20, each(11, 242), _ => 0.0)).all(ratio => ratio == 0.0)
+  expect faint_clarity(noisy_band(20, each(11, 242), _ => 0.0)).all(ratio => ratio == 0.0)
 }

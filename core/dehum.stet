@@ -28,7 +28,11 @@ pub fn remove_hum(edit samples: [F32], format: Format, mains: Mains, weak_spans:
   if followed.is_empty() { return }
 
   bands = low.bands(mains, List.filled(low.hop_count, 1.0), harmonic_count)
-  hums = parallel.map(bands, band => Band { ..band, phasors: hum_in(band.phasors, followed) })
+  hums = parallel.map(bands, band => {
+    clarities = clarity(band.phasors, low.full_scale)
+    Band { ..band, phasors: hum_in(band.phasors, clarities, followed) }
+  })
+
   waves = List.filled_by(harmonic_count, at => {
     Wave(F64(at + 1) * mains.hertz / F64(format.sample_rate), low.frames_per_hop)
   })
@@ -66,8 +70,7 @@ fn followed_edges(low: LowBand, weak_spans: [Span]) -> List<Run> {
 
 // Returns the part of each phasor that's hum. The hum's phase jumps across a weak span, so an
 // average never reaches beyond its own run.
-fn hum_in(phasors: [Phasor], followed: [Run]) -> List<Phasor> {
-  clarities = clarity(phasors)
+fn hum_in(phasors: [Phasor], clarities: [F64], followed: [Run]) -> List<Phasor> {
   var hum = List.filled(phasors.size, Phasor {})
   for run in followed {
     values = List.filled_by(run.end - run.start, at => {

@@ -51,7 +51,7 @@ fn listen(low: LowBand, mains: Mains, speeds: [F64], harmonics: Size) -> List<Me
   bands = low.bands(mains, speeds, harmonics)
   heard = parallel.map(bands, band => {
     turns_per_hop = F64(band.harmonic) * mains.hertz * low.seconds_per_hop
-    measure(band.phasors, clarity(band.phasors), speeds, turns_per_hop)
+    measure(band.phasors, clarity(band.phasors, low.full_scale), speeds, turns_per_hop)
   })
 
   var pool = List.filled(speeds.size, Measurement {})

@@ -93,12 +93,14 @@ test "hiss, or hum that's lost in it, is flagged and left alone" {
 test "singing with no hum is flagged and left alone" {
   deck = each(wavering, Deck {})
   lowest_note = each(75.0, 98.0, 112.0)
-  expect track_of(deck, 20, :fifty_hertz, time => singing(time, lowest_note)).is_untouched()
+  gain = each(1.0, 0.1)
+  expect track_of(deck, 20, :fifty_hertz, time => gain * singing(time, lowest_note)).is_untouched()
 }
 
 test "a long note at the hum's own pitch is flagged and left alone" {
+  level = each(0.2, 0.01)
   sound = wavering.play(20, sample_rate, time => {
-    if 4.0 < time < 16.0 { 0.2 * tone(time, 100.0) + 0.1 * tone(time, 200.0) } else { 0.0 }
+    if 4.0 < time < 16.0 { level * (tone(time, 100.0) + 0.5 * tone(time, 200.0)) } else { 0.0 }
   })
 
   expect track(LowBand(sound, Format { sample_rate, channels: :mono }), :fifty_hertz).is_untouched()
@@ -129,4 +131,9 @@ test "the correction fades toward a weak stretch" {
   for hop in 1..50 {
     expect 0.0 <= found.speeds[hop - 1] - found.speeds[hop] < 0.003
   }
+}
+
+test "a loud drone at the hum's own pitch isn't hum, though it never stops" {
+  seconds = each(5, 20)
+  expect track_of(wavering, seconds, :fifty_hertz, time => 0.2 * tone(time, 147.0)).is_untouched()
 }

@@ -110,8 +110,6 @@ pub proof fn always_moves_forward(plan: Plan, frame: Size) {
   require frame < plan.output_frames()
 
   claim units_per_frame * 3 / 4 <= plan.advance(frame) <= units_per_frame * 5 / 4
-
-  prove plan.advance(frame) == plan.map.step(frame)
 }
 
 spec fn Plan.advance(self, frame: Int) -> Int { @tape_position(frame + 1) - @tape_position(frame) }

@@ -3,7 +3,6 @@
 // The recording is cut into hops of about 20 ms. At each edge of a hop, a band gives the amplitude
 // and phase of what it holds, so a recording of n hops has n + 1 values in each band.
 
-import arrays
 import math { tau }
 import parallel
 import ./filters { low_pass_tap, taper }
@@ -158,10 +157,9 @@ fn LowBand.hum_turns(self, mains: Mains, speeds: [F64]) -> List<F64> {
   var turns = List<F64>(), total = -F64(band_reach) * hop * turns_per_sample * speeds[0]
   for padded_hop in 0..@hop_count + 2 * band_reach {
     // The speed moves in a straight line between the middles of hops, as the time map's does.
-    [before, here, after] = arrays.map([-1, 0, 1], offset => {
-      speeds[(padded_hop - band_reach + offset).clamp(0, speeds.size - 1)]
-    })
-
+    middle = padded_hop - band_reach
+    (before, here) = (nearest_speed(speeds, middle - 1), nearest_speed(speeds, middle))
+    after = nearest_speed(speeds, middle + 1)
     for at in 0..@samples_per_hop {
       turns.push(total)
       offset = (F64(at) + 0.5) / hop - 0.5
@@ -172,6 +170,9 @@ fn LowBand.hum_turns(self, mains: Mains, speeds: [F64]) -> List<F64> {
 
   turns
 }
+
+// Beyond the recording's ends, the speed stays what it was there.
+fn nearest_speed(speeds: [F64], hop: Int) -> F64 { speeds[hop.clamp(0, speeds.size - 1)] }
 
 // The window is scaled so that a tone's phasor has the tone's own amplitude.
 fn band_window(reach: Size) -> List<F32> {

@@ -83,7 +83,11 @@ fn step_for(speed: F64) -> Step {
   (F64(units_per_frame) / speed).round().to_int() else panic("a tracked speed is near 1")
 }
 
-fn is_sound(sample: F32) -> Bool { sample.abs() <= max_sample }
+fn is_sound(sample: F32) -> Bool {
+  claim result == (-1e30 <= sample <= 1e30)
+
+  sample.abs() <= max_sample
+}
 
 fn check_samples(samples: [F32]) fails Problem {
   if samples.find_where(sample => not is_sound(sample)) is some(at) { fail :bad_sample(at) }
@@ -116,6 +120,12 @@ spec fn Plan.advance(self, frame: Int) -> Int { @tape_position(frame + 1) - @tap
 
 // Returns the stretches where the hum was too weak to follow, in order.
 export fn Plan.weak_stretches(self) -> List<WeakStretch> {
+  // They hold just the frames that the map has as weak.
+  claim every frame in 0..@output_frames() {
+    @map.is_weak(frame)
+      == any stretch in result { stretch.output_start <= frame < stretch.output_end }
+  }
+
   // No wobble is invented: through each of them, the tape moves at one constant speed.
   claim every stretch in result {
     stretch.output_start < stretch.output_end <= @output_frames()

@@ -103,3 +103,86 @@ pub fn decibels_from_hum(a: [F32], b: [F32]) -> F64 {
   power = math.sum_of_pairs(a, b, (x, y) => F64(x - y).powi(2)) / F64(a.size)
   10.0 * (power / (math.dot(hum_amplitudes, hum_amplitudes) / 2.0)).log10()
 }
+
+// Sounds that disturb the hum. Each comes again after `period_ms`, and is `decibels` below full
+// scale.
+pub type Disturbance = knocks(Knocks) | plucks(Plucks) | joins(Joins)
+
+type KnockHertz = Int where 40 <= it <= 250
+
+pub data Knocks {
+  // A clap has no pitch.
+  hertz: KnockHertz?,
+  decibels: Int where 6 <= it <= 54,
+  decay_ms: Int where 5 <= it <= 60,
+  period_ms: Int where 900 <= it <= 2000,
+}
+
+// A note is a number of semitones above a bass guitar's lowest.
+type Note = Int where 0 <= it <= 36
+
+pub data Plucks {
+  tune: List<Note> where 1 <= it.size <= 8,
+  decibels: Int where 20 <= it <= 60,
+  decay_ms: Int where 100 <= it <= 500,
+  period_ms: Int where 300 <= it <= 3000,
+}
+
+// A join moves the hum on by part of its cycle.
+pub data Joins {
+  percent_of_cycle: Int where 0 <= it <= 99,
+  has_thump: Bool,
+  period_ms: Int where 2500 <= it <= 6000,
+}
+
+// Returns a hum of four harmonics, with this disturbance.
+pub fn Disturbance.over_hum(self, time: F64, mains: F64) -> F64 {
+  match self {
+    :knocks(knocks) => plain_hum(time, mains) + knocks.sound(time)
+    :plucks(plucks) => plain_hum(time, mains) + plucks.sound(time)
+    :joins(joins) => {
+      (count, since) = repeats(time, joins.period_ms)
+      thump = if joins.has_thump { dying(since, 20, 20) * sine(since, 70.0) } else { 0.0 }
+      plain_hum(time + F64(count * joins.percent_of_cycle) / 100.0 / mains, mains) + thump
+    }
+  }
+}
+
+fn plain_hum(time: F64, mains: F64) -> F64 {
+  0.003 * (sine(time, mains) + sine(time, 2.0 * mains))
+    + 0.002 * sine(time, 3.0 * mains)
+    + 0.001 * sine(time, 4.0 * mains)
+}
+
+fn Knocks.sound(self, time: F64) -> F64 {
+  (_, since) = repeats(time, @period_ms)
+
+  // A sweep this fast is sampled as noise.
+  wave = if @hertz is some(hertz) { sine(since, F64(hertz)) } else { tone(time * time, 987_654.3) }
+  dying(since, @decibels, @decay_ms) * wave
+}
+
+fn Plucks.sound(self, time: F64) -> F64 {
+  (latest, _) = repeats(time, @period_ms)
+  var total = 0.0
+  for pluck in max(latest - 8 * @decay_ms / @period_ms, 0)..latest + 1 {
+    since = time - F64(pluck * @period_ms) / 1000.0
+    hertz = 41.2 * (F64(@tune[pluck % @tune.size]) / 12.0).exp2()
+    overtones = 0.5 * sine(since, 2.0 * hertz) + 0.3 * sine(since, 3.0 * hertz)
+    total += dying(since, @decibels, @decay_ms) * (sine(since, hertz) + overtones)
+  }
+
+  total
+}
+
+// Returns how many whole periods have passed, and the seconds since then.
+fn repeats(time: F64, period_ms: Int) -> (Int, F64) {
+  count = (1000.0 * time / F64(period_ms)).floor()
+  (count.to_int_clamped(), time - count * F64(period_ms) / 1000.0)
+}
+
+fn dying(since: F64, decibels: Int, decay_ms: Int) -> F64 {
+  (10.0).pow(-F64(decibels) / 20.0) * (-1000.0 * since / F64(decay_ms)).exp()
+}
+
+fn sine(time: F64, hertz: F64) -> F64 { (tau * hertz * time).sin() }

@@ -1,5 +1,7 @@
-import ./format { Format }
-import ./tapes { Deck, Wow, bad_wow, hum, interleave, singing, tone }
+import ./format { Channels, Format }
+import ./tapes {
+  Deck, Disturbance, Joins, Knocks, Plucks, Wow, bad_wow, hum, interleave, singing, tone,
+}
 
 const sample_rate = 4000
 
@@ -136,4 +138,60 @@ test "the correction fades toward a weak stretch" {
 test "a loud drone at the hum's own pitch isn't hum, though it never stops" {
   seconds = each(5, 20)
   expect track_of(wavering, seconds, :fifty_hertz, time => 0.2 * tone(time, 147.0)).is_untouched()
+}
+
+// Checks that a disturbance stays out of the pitch, and returns the share of the tape that's
+// flagged.
+fn check_disturbed(disturbance: Disturbance, setup: Setup, max_wavering_error: F64 = 0.5) -> F64 {
+  wows = [Wow { hertz: 0.6, depth: 0.012 }, Wow { hertz: 1.7, depth: 0.007 }]
+  steady_deck = Deck { hiss: 0.00043, seed: setup.seed }
+  deck = if setup.is_wavering { Deck { ..steady_deck, speed: 1.02, wows } } else { steady_deck }
+  var samples = deck.play(12, 2000, time => disturbance.over_hum(time, setup.mains.hertz))
+  if setup.channels == :stereo {
+    hiss_alone = Deck { ..deck, seed: -1 }.play(12, 2000, _ => 0.0)
+    samples =
+      interleave(samples, List.filled_by(samples.size, at => 0.7 * samples[at] + hiss_alone[at]))
+  }
+
+  found =
+    track(LowBand(samples, Format { sample_rate: 2000, channels: setup.channels }), setup.mains)
+  for hop, speed in found.speeds {
+    error_percent = 100.0 * (deck.speed_at((F64(hop) + 0.5) * 0.02) / speed - 1.0).abs()
+    if not setup.is_wavering {
+      expect error_percent <= 0.3
+    } else if not found.is_weak[max(hop - fade_size, 0)..].first_items(2 * fade_size + 1)
+        .has(true) {
+      expect error_percent <= max_wavering_error
+    }
+  }
+
+  found.weak_seconds() / 12.0
+}
+
+data Setup { is_wavering: Bool, mains: Mains, channels: Channels, seed: u8 }
+
+test "no knock or clap gets into the pitch, or costs the song" (knocks: Knocks, setup: Setup) {
+  set_time_limit(120s)
+
+  // The loudest knocks are over the hiss for much of the time, and the bands hear 0.12 s at once.
+  loud_ms = F64(knocks.decay_ms * (67 - knocks.decibels)) / 8.7 + 120.0
+  expect check_disturbed(:knocks(knocks), setup) <= max(0.35, loud_ms / F64(knocks.period_ms))
+}
+
+test "no plucked note gets into the pitch" (plucks: Plucks, setup: Setup) {
+  set_time_limit(120s)
+  _ = check_disturbed(:plucks(plucks), setup)
+}
+
+test "no join gets into the pitch, or costs more than a moment" (joins: Joins, setup: Setup) {
+  set_time_limit(120s)
+
+  // A join that barely shifts the hum can pass for wow, and may then leave a larger error.
+  shift_ms =
+    10.0 * F64(min(joins.percent_of_cycle, 100 - joins.percent_of_cycle)) / setup.mains.hertz
+  weak_seconds =
+    12.0 * check_disturbed(:joins(joins), setup, if shift_ms < 1.5 { 1.5 } else { 0.5 })
+
+  // The tape's start counts as a join, and so does its end.
+  expect weak_seconds <= 0.4 * F64(12_240 / joins.period_ms + 2)
 }

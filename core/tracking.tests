@@ -1,3 +1,4 @@
+import math { tau }
 import ./format { Channels, Format }
 import ./tapes {
   Deck, Disturbance, Joins, Knocks, Plucks, Wow, bad_wow, hum, interleave, singing, tone,
@@ -73,6 +74,34 @@ test "hum that's in one channel, or in opposite phase in the two, is followed" {
   low = LowBand(interleave(left, right), Format { sample_rate, channels: :stereo })
   found = track(low, :sixty_hertz)
   expect found.weak_seconds() < 0.2 and found.error_percent(wavering) < 0.07
+}
+
+test "a jerk of the tape is followed, and isn't flagged" {
+  // The tape loses 3 ms, as it might seem to at a join, but takes 0.3 s to do it.
+  speed = each(0.98, 1.02)
+  found = track_of(Deck { speed, hiss }, 10, :fifty_hertz, time => {
+    part = ((time - 5.0 * speed) / (0.3 * speed)).clamp(0.0, 1.0)
+    hum(time - 0.003 * (part - (tau * part).sin() / tau), 50.0)
+  })
+
+  expect found.weak_seconds() < 0.2 and found.speeds[257].is_near(speed - 0.02, 0.003)
+}
+
+test "hum that a recorder's automatic gain turns down and up is followed" {
+  found = track_of(wavering, 20, :fifty_hertz, time => {
+    since = time - 2.3 * (time / 2.3).floor()
+    (1.0 - 0.4 * min(since / 0.03, 1.0) * (1.0 - since / 2.3).powi(2)) * hum(time, 50.0)
+  })
+
+  expect found.weak_seconds() < 0.2 and found.error_percent(wavering) < 0.07
+}
+
+test "a short dropout in the hum is flagged, even on a steady tape" {
+  found = track_of(Deck { hiss }, 10, :fifty_hertz, time => {
+    if 5.0 < time < 5.16 { 0.0 } else { hum(time, 50.0) }
+  })
+
+  expect not found.is_weak[250..258].has(false) and found.weak_seconds() < 0.5
 }
 
 test "a singer's vibrato doesn't get into a steady tape's speed" {

@@ -55,6 +55,7 @@ pub fn clarity(phasors: [Phasor], full_scale: F64) -> List<F64> {
   amplitudes = phasors.map(phasor => phasor.amplitude())
   levels = running_levels(amplitudes)
   deviations = List.filled_by(amplitudes.size, at => (amplitudes[at] - levels[at]).abs())
+  bends = bends_of(amplitudes)
   var ratios = List.filled(amplitudes.size, 0.0)
   for block, floor in lasting_floors(amplitudes) {
     if floor > max_share_of_full_scale * full_scale { continue }
@@ -62,7 +63,8 @@ pub fn clarity(phasors: [Phasor], full_scale: F64) -> List<F64> {
     middle = start + block_size / 2
     near_levels = around(levels, middle, noise_reach)
     near_deviations = around(deviations, middle, noise_reach)
-    usual = usual_variance(near_levels, near_deviations, floor) else continue
+    near_bends = around(bends, middle, noise_reach)
+    usual = usual_variance(near_levels, near_deviations, near_bends, floor) else continue
     for at in start..min(start + block_size, amplitudes.size) {
       if not (floor / 2.0 < levels[at] <= max_swell * floor) { continue }
       if deviations[at] > max_deviation * levels[at] + usual.sqrt() { continue }
@@ -82,6 +84,14 @@ fn running_levels(amplitudes: [F64]) -> List<F64> {
   sparse = independent(amplitudes)
   medians = List.filled_by(sparse.size, at => quantile(around(sparse, at, level_reach), 0.5))
   List.filled_by(amplitudes.size, at => medians[min((at + overlap / 2) / overlap, sparse.size - 1)])
+}
+
+// Returns the size of the second difference of independent values, or 0 at the ends.
+fn bends_of(amplitudes: [F64]) -> List<F64> {
+  List.filled_by(amplitudes.size, at => {
+    if not (overlap <= at < amplitudes.size - overlap) { return 0.0 }
+    (amplitudes[at - overlap] - 2.0 * amplitudes[at] + amplitudes[at + overlap]).abs()
+  })
 }
 
 // Returns the values that are within `reach` of a position.
@@ -107,19 +117,22 @@ fn lasting_floors(amplitudes: [F64]) -> List<F64> {
 
 // Returns the variance of the amplitude around its level, where the band is quiet.
 // Returns none if what's there is usually unclear, since a moment of hiss can be clear by chance.
-fn usual_variance(levels: [F64], deviations: [F64], floor: F64) -> F64? {
-  var quiet_levels = List<F64>(), quiet_deviations = List<F64>()
+fn usual_variance(levels: [F64], deviations: [F64], bends: [F64], floor: F64) -> F64? {
+  var quiet_levels = List<F64>(), quiet_deviations = List<F64>(), quiet_bends = List<F64>()
   for at in 0..levels.size by overlap {
     if floor / 2.0 < levels[at] <= max_quiet * floor {
       quiet_levels.push(levels[at])
       quiet_deviations.push(deviations[at])
+      quiet_bends.push(bends[at])
     }
   }
 
   if quiet_levels.size < min_quiet_values { return none }
 
   // For normal noise the factor would be 1.48, but a running median follows some of the noise.
-  variance = (1.6 * quantile(quiet_deviations, 0.5)).powi(2)
+  // While the hum swells or sinks it follows nearly all, and then only the bends show the noise.
+  // Their factor would be 0.6, but is lower so that the larger of the two isn't too high by chance.
+  variance = max(1.6 * quantile(quiet_deviations, 0.5), 0.45 * quantile(quiet_bends, 0.5)).powi(2)
   if signal_to_noise(quantile(quiet_levels, 0.5), variance) >= min_usual_clarity {
     variance
   } else {

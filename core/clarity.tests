@@ -58,6 +58,14 @@ test "hum that swells and sinks with a recorder's automatic gain is still clear"
   expect ratios.all(ratio => ratio > 100.0)
 }
 
+test "hum that swells and sinks doesn't seem clearer than it is" {
+  ratios = faint_clarity(noisy_band(20, 1, second => 300.0 + 100.0 * (1.5 * second).sin()))
+  for at, ratio in ratios {
+    level = 300.0 + 100.0 * (1.5 * F64(at) / 50.0).sin()
+    expect ratio < 4.0 * level * level / 2.0
+  }
+}
+
 test "hiss that once passed for hum doesn't" {
   expect faint_clarity(noisy_band(20, each(11, 242), _ => 0.0)).all(ratio => ratio == 0.0)
 }

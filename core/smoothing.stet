@@ -1,17 +1,15 @@
-// Smooths measured speeds, as much as their noise calls for.
+// Turns measured timings into speeds, and smooths them as much as their noise calls for.
 //
-// A measured speed is the true one, plus the timing error at the end of its hop, less the error at
-// the start. The true speed's bends (its second differences) are taken to be random, with a
-// variance that we call the wobble. Of a range of wobbles, we use the one that best explains the
-// measurements. So a wavering tape is followed closely, and a steady one isn't given the noise as
-// wobble. This is a smoothing spline in Reinsch's form, tuned by marginal likelihood.
+// The true speed's bends (its second differences) are taken to be random, with a variance that we
+// call the wobble. Of a range of wobbles, we use the one that best explains the measurements. So a
+// wavering tape is followed closely, and a steady one isn't given the noise as wobble. This is a
+// smoothing spline tuned by marginal likelihood. It's worked out as Durbin and Koopman's Kalman
+// smoother, which can pass over edges where nothing was heard, and says how sure it is.
 
-// How the timing errors at four edges in a row add up to one measured bend.
-const bend_weights = [-1.0, 3.0, -3.0, 1.0]
+import math
 
-// The wobbles to try, as shares of the largest variance. The least passes about 0.2 Hz, and with
-// much less the equations would lose their precision. The most leaves the speeds almost as they
-// are.
+// The wobbles to try, as shares of the timings' variance. The least passes about 0.2 Hz, and the
+// most leaves the speeds almost as they are.
 const least_wobble = 1e-10
 const wobble_ratio = 4.0
 const wobble_count = 20
@@ -20,91 +18,181 @@ const wobble_count = 20
 // measurements is too often explained as wobble by chance.
 const cost_of_rise = 1.0
 
-// `variances` has the variance of the timing error at each edge of a hop, in hops squared.
-pub fn smooth(speeds: [F64], variances: [F64]) -> List<F64> {
-  require variances.size == speeds.size + 1
+// With a much smaller variance than this, the equations would lose their precision.
+const min_variance = 1e-10
 
-  claim result.size == speeds.size
+// What the hum says at one edge of a hop.
+pub data Timing {
+  // How many hops the tape has gained, by running faster than its true speed.
+  lead: F64,
+  // This is 1 over the lead's variance, or 0 if nothing was heard.
+  weight: F64,
+  // The hum came back at another point of its cycle, so earlier leads say nothing of this one.
+  is_restart: Bool = false,
+}
 
-  bends = List.filled_by(max(speeds.size - 2, 0), at => {
-    speeds[at] - 2.0 * speeds[at + 1] + speeds[at + 2]
-  })
+// What's known of one hop. `error` is the speed's standard error.
+pub data Estimate { speed: F64, error: F64 }
 
-  var wobble = least_wobble * (variances.max() else panic("there's always an edge"))
-  var best = Fit(bends, variances, wobble), best_rises = 0
+pub fn likeliest_wobble(timings: [Timing]) -> F64 {
+  heard = timings.count(timing => timing.weight > 0.0)
+  variance = F64(heard) / math.sum_of(timings, timing => timing.weight)
+  var wobble = least_wobble * (variance + min_variance)
+  var best = wobble, least_surprise = surprise(timings, wobble), best_rises = 0
   for rises in 1..wobble_count {
     wobble *= wobble_ratio
-    fit = Fit(bends, variances, wobble)
-    if fit.surprise + cost_of_rise * F64(rises - best_rises) < best.surprise {
-      best = fit
-      best_rises = rises
+    found = surprise(timings, wobble)
+    if found + cost_of_rise * F64(rises - best_rises) < least_surprise {
+      (best, least_surprise, best_rises) = (wobble, found, rises)
     }
   }
 
-  var errors = List.filled(variances.size, 0.0)
-  for at, pull in best.solution() {
-    for offset, weight in bend_weights {
-      errors[at + offset] += variances[at + offset] * weight * pull
-    }
-  }
-
-  List.filled_by(speeds.size, at => speeds[at] - (errors[at + 1] - errors[at]))
+  // The rises are coarse, so the best one may have overshot.
+  if best_rises > 0 and surprise(timings, best / 2.0) < least_surprise { best / 2.0 } else { best }
 }
 
-// A row of the bends' covariance matrix, factored as L D Lᵀ. `lower[n]` is the entry of L that's
-// n + 1 columns left of the diagonal, and `innovation` is the part of this row's bend that the
-// earlier bends don't predict.
-data Row { diagonal: F64, lower: [F64; 3], innovation: F64 }
-
-// `surprise` is -2 times the log of the bends' likelihood, less a constant.
-type Fit { rows: List<Row>, surprise: F64 }
-
-fn Fit.new(bends: [F64], variances: [F64], wobble: F64) -> Fit {
-  var rows = List<Row>(), surprise = 0.0
-  rows.reserve(bends.size)
-  for at, bend in bends {
-    var row = Row {
-      diagonal: wobble + covariance(variances, at, 0),
-      lower: [0.0; 3],
-      innovation: bend,
+// This is -2 times the log of the timings' likelihood, less a constant.
+fn surprise(timings: [Timing], wobble: F64) -> F64 {
+  var filter = Filter(timings, wobble), total = 0.0
+  for timing in timings {
+    step = filter.advance(timing)
+    if step.weight > 0.0 {
+      total += step.miss * step.miss * step.weight - step.weight.ln()
     }
-
-    width = min(at, 3)
-    for near in reverse 0..width {
-      earlier = rows[at - 1 - near]
-      var entry = covariance(variances, at, near + 1)
-      for far in near + 1..width {
-        entry -= row.lower[far] * rows[at - 1 - far].diagonal * earlier.lower[far - near - 1]
-      }
-
-      row.lower[near] = entry / earlier.diagonal
-      row.diagonal -= row.lower[near] * entry
-      row.innovation -= row.lower[near] * earlier.innovation
-    }
-
-    surprise += row.innovation * row.innovation / row.diagonal + row.diagonal.ln()
-    rows.push(row)
-  }
-
-  Fit { rows, surprise }
-}
-
-// The covariance of the noise in one bend with that in the bend `lag` before it.
-inline fn covariance(variances: [F64], at: Size, lag: Size) -> F64 {
-  var total = 0.0
-  for offset in 0..4 - lag {
-    total += variances[at + offset] * bend_weights[offset] * bend_weights[offset + lag]
   }
 
   total
 }
 
-// Returns the x for which the covariance matrix times x gives the bends.
-fn Fit.solution(self) -> List<F64> {
-  var x = @rows.map(row => row.innovation / row.diagonal)
-  for at, row in reverse @rows {
-    for near in 0..min(at, 3) { x[at - 1 - near] -= row.lower[near] * x[at] }
+// Returns an estimate for each hop between two of the timings.
+pub fn smooth(timings: [Timing], wobble: F64) -> List<Estimate> {
+  // `pull` is the way in which the later timings would move the motion, and `firmness` is how much
+  // they know of it.
+  var pull = Motion {}, firmness = Matrix {}, estimates = List<Estimate>()
+  for at, step in reverse steps(timings, wobble) {
+    (pull, firmness) = (pull.backward(), firmness.backward())
+    shared = firmness.times(step.gain)
+    pull.lead += step.miss * step.weight - step.gain.dot(pull)
+    firmness.lead -= shared
+    firmness.lead.lead += step.gain.dot(shared) - shared.lead + step.weight
+    firmness = firmness.mirrored()
+
+    variance = step.speed_spread.speed - step.speed_spread.dot(firmness.times(step.speed_spread))
+    if at < timings.size - 1 {
+      estimates.push(Estimate {
+        speed: 1.0 + step.speed + step.speed_spread.dot(pull),
+        error: max(variance, 0.0).sqrt(),
+      })
+    }
+
+    if timings[at].is_restart {
+      pull.lead = 0.0
+      firmness = Matrix { ..firmness, lead: Motion {} }.mirrored()
+    }
   }
 
-  x
+  estimates.reverse()
+  estimates
+}
+
+fn steps(timings: [Timing], wobble: F64) -> List<Step> {
+  var filter = Filter(timings, wobble), found = List<Step>()
+  for timing in timings { found.push(filter.advance(timing)) }
+  found
+}
+
+// What the filter did at one edge. It missed the lead by `miss`, whose variance is 1 over `weight`,
+// and moved the motion by `gain` times that. The speed and its covariances are from before then.
+data Step { miss: F64, weight: F64, gain: Motion, speed: F64, speed_spread: Motion }
+
+// The motion that the timings so far predict, and its covariances.
+type Filter { wobble: F64, motion: Motion, spread: Matrix }
+
+const unknown_lead = Motion { lead: 1.0 }
+
+fn Filter.new(timings: [Timing], wobble: F64) -> Filter {
+  Filter {
+    wobble,
+    motion: Motion { lead: timings[0].lead },
+    spread: Matrix {
+      lead: unknown_lead,
+      speed: Motion { speed: 1.0 },
+      slope: Motion { slope: 1e-3 },
+    },
+  }
+}
+
+inline fn Filter.advance(edit self, timing: Timing) -> Step {
+  (@motion, @spread) = (@motion.forward(), @spread.forward())
+  @spread.slope.slope += @wobble
+  if timing.is_restart {
+    @motion.lead = timing.lead
+    @spread = Matrix { ..@spread, lead: unknown_lead }.mirrored()
+  }
+
+  with_lead = @spread.lead
+  weight = timing.weight / (1.0 + timing.weight * (with_lead.lead + min_variance))
+  step = Step {
+    miss: timing.lead - @motion.lead,
+    weight,
+    gain: with_lead * weight,
+    speed: @motion.speed,
+    speed_spread: @spread.speed,
+  }
+
+  @motion += step.gain * step.miss
+  @spread.lead -= with_lead * step.gain.lead
+  @spread.speed -= with_lead * step.gain.speed
+  @spread.slope -= with_lead * step.gain.slope
+  step
+}
+
+// The lead at an edge, how much it gains in the next hop, and how much more in the one after.
+data Motion { lead: F64 = 0.0, speed: F64 = 0.0, slope: F64 = 0.0 }
+Motion is vector
+
+fn Motion.dot(self, other: Motion) -> F64 {
+  @lead * other.lead + @speed * other.speed + @slope * other.slope
+}
+
+// Moves on by one hop.
+fn Motion.forward(self) -> Motion {
+  Motion { lead: @lead + @speed, speed: @speed + @slope, slope: @slope }
+}
+
+// This is the transpose of `forward`.
+fn Motion.backward(self) -> Motion {
+  Motion { lead: @lead, speed: @speed + @lead, slope: @slope + @speed }
+}
+
+// A symmetric matrix, with a row and a column for each part of a motion.
+data Matrix { lead: Motion = Motion {}, speed: Motion = Motion {}, slope: Motion = Motion {} }
+
+fn Matrix.times(self, motion: Motion) -> Motion {
+  Motion { lead: @lead.dot(motion), speed: @speed.dot(motion), slope: @slope.dot(motion) }
+}
+
+fn Matrix.forward(self) -> Matrix {
+  Matrix {
+    lead: (@lead + @speed).forward(),
+    speed: (@speed + @slope).forward(),
+    slope: @slope.forward(),
+  }.mirrored()
+}
+
+fn Matrix.backward(self) -> Matrix {
+  Matrix {
+    lead: @lead.backward(),
+    speed: (@speed + @lead).backward(),
+    slope: (@slope + @speed).backward(),
+  }.mirrored()
+}
+
+// Copies what's above the diagonal to below it. Rounding would otherwise pull the two halves apart.
+fn Matrix.mirrored(self) -> Matrix {
+  Matrix {
+    lead: @lead,
+    speed: Motion { ..@speed, lead: @lead.speed },
+    slope: Motion { lead: @lead.slope, speed: @speed.slope, slope: @slope.slope },
+  }
 }

@@ -7,7 +7,7 @@ import ./clarity { clarity, overlap }
 import ./evidence { Measurement, add_band, highest_anchor, measure }
 import ./format { Mains }
 import ./runs { Run, runs }
-import ./smoothing { smooth }
+import ./smoothing { Timing, likeliest_wobble, smooth }
 
 // Each pass tunes the bands to the last one's speeds. That brings higher harmonics into their
 // bands.
@@ -74,12 +74,15 @@ fn followed_speeds(pool: [Measurement], min_weight: F64) -> List<F64?> {
   for run in runs(pool.map(pooled => pooled.weight > min_weight)) {
     part = pool[run.start..run.end]
     if part.size < min_run or run_speed_error(part) > max_run_speed_error { continue }
-    variances = List.filled_by(part.size + 1, edge => {
-      F64(overlap) / min(part[max(edge - 1, 0)].weight, part[min(edge, part.size - 1)].weight)
-    })
+    var lead = 0.0, timings = List<Timing>()
+    for edge in 0..part.size + 1 {
+      (before, after) = (part[max(edge - 1, 0)], part[min(edge, part.size - 1)])
+      timings.push(Timing { lead, weight: min(before.weight, after.weight) / F64(overlap) })
+      lead += after.speed - 1.0
+    }
 
-    for at, speed in smooth(part.map(pooled => pooled.speed), variances) {
-      if min_speed <= speed <= max_speed { speeds[run.start + at] = speed }
+    for at, estimate in smooth(timings, likeliest_wobble(timings)) {
+      if min_speed <= estimate.speed <= max_speed { speeds[run.start + at] = estimate.speed }
     }
   }
 

@@ -1,7 +1,8 @@
-// Pools what the harmonics of the hum say about the tape's speed.
+// Gathers what each band hears of the hum, and sets aside the tones that can't be hum.
 
 import math { tau }
-import ./bands { Phasor, hops_per_second }
+import ./bands { Band, Phasor, band_reach, hops_per_second }
+import ./clarity { clarity }
 
 // A tone that would put the tape's speed further off than this is something else, such as the hum
 // of the other mains frequency.
@@ -17,30 +18,83 @@ const agreement_reach = 2 * hops_per_second
 const min_shared_hops = 15
 const max_disagreement = 0.005
 
+// This is far below any sample, and gives digital silence a finite level.
+const silence = 1e-100
+
+// What one band holds at one edge of a hop.
+pub data Tone {
+  // The log of the amplitude.
+  level: F64,
+  // The phase.
+  turns: F64,
+  // This is 1 over the variance that noise gives the level, or the phase in radians. It's 0 where
+  // there's no hum.
+  weight: F64,
+}
+
+// One harmonic in one channel. At the true speed, it makes `turns_per_hop`.
+pub data Heard { channel: Size, harmonic: Size, turns_per_hop: F64, tones: List<Tone> }
+
+pub fn Heard.new(band: Band, hum_turns_per_hop: F64, full_scale: F64) -> Heard {
+  clarities = clarity(band.phasors, full_scale)
+  Heard {
+    channel: band.channel,
+    harmonic: band.harmonic,
+    turns_per_hop: F64(band.harmonic) * hum_turns_per_hop,
+    tones: List.filled_by(clarities.size, edge => {
+      weight = if is_inner(edge, clarities.size) { 2.0 * clarities[edge] } else { 0.0 }
+      Tone {
+        level: (band.phasors[edge].amplitude() + silence).ln(),
+        turns: band.phasors[edge].turns_from(Phasor { re: 1.0 }),
+        weight,
+      }
+    }),
+  }
+}
+
+// Turns the weight of a phase into that of a time in hops.
+pub fn Heard.sharpness(self) -> F64 { (tau * @turns_per_hop).powi(2) }
+
+// The bands can't be trusted where they hear the recording start or stop.
+pub fn is_inner(edge: Int, edge_count: Size) -> Bool {
+  band_reach <= edge < edge_count - 1 - band_reach
+}
+
+// Returns the same phase, from -0.5 to 0.5 of a turn.
+pub fn wrapped(turns: F64) -> F64 { turns - turns.round() }
+
+// Takes the weight from the tones that give a speed which can't be believed. The bands were tuned
+// to `speeds`, and come lowest first, since those are the least likely to be a voice or a motor.
+pub fn drop_unbelievable(edit bands: [Heard], speeds: [F64]) {
+  var pool = List.filled(speeds.size, Measurement {})
+  for edit band in bands {
+    verdicts = add_band(edit pool, measure(band, speeds), band.harmonic)
+    for edge, edit tone in band.tones[..speeds.size] {
+      if not verdicts[edge / block_size] { tone.weight = 0.0 }
+    }
+  }
+}
+
 // The tape's speed in one hop. The weight is 1 over the variance of the timing error, in hops
 // squared, and is 0 if nothing was heard.
-pub data Measurement { speed: F64 = 0.0, weight: F64 = 0.0 }
+data Measurement { speed: F64 = 0.0, weight: F64 = 0.0 }
 
-// Returns what one band says of each hop. It was tuned to `speeds`, and its harmonic makes
-// `turns_per_hop` at the true speed.
-pub fn measure(
-  phasors: [Phasor],
-  clarities: [F64],
-  speeds: [F64],
-  turns_per_hop: F64,
-) -> List<Measurement> {
-  require phasors.size == speeds.size + 1, clarities.size == phasors.size
+// Returns what one band says of each hop. It was tuned to `speeds`.
+fn measure(band: Heard, speeds: [F64]) -> List<Measurement> {
+  require band.tones.size == speeds.size + 1
 
-  List.filled_by(speeds.size, hop => Measurement {
-    speed: speeds[hop] + phasors[hop + 1].turns_from(phasors[hop]) / turns_per_hop,
-    // The variance of a phase, in radians squared, is 1 over twice the clarity.
-    weight: 2.0 * min(clarities[hop], clarities[hop + 1]) * (tau * turns_per_hop).powi(2),
+  List.filled_by(speeds.size, hop => {
+    (start, end) = (band.tones[hop], band.tones[hop + 1])
+    Measurement {
+      speed: speeds[hop] + wrapped(end.turns - start.turns) / band.turns_per_hop,
+      weight: min(start.weight, end.weight) * band.sharpness(),
+    }
   })
 }
 
-// Adds a band's measurements to the pool, wherever they can be believed. Add the lowest harmonics
-// first, since they're the least likely to be a voice or a motor.
-pub fn add_band(edit pool: [Measurement], band: [Measurement], harmonic: Size) {
+// Adds a band's measurements to the pool, wherever they can be believed. Returns whether they were,
+// for each block.
+fn add_band(edit pool: [Measurement], band: [Measurement], harmonic: Size) -> List<Bool> {
   require band.size == pool.size
 
   verdicts = List.filled_by(band.size.ceil_div(block_size), block => {
@@ -56,6 +110,8 @@ pub fn add_band(edit pool: [Measurement], band: [Measurement], harmonic: Size) {
       pooled.speed += (heard.speed - pooled.speed) * heard.weight / pooled.weight
     }
   }
+
+  verdicts
 }
 
 fn is_believable(pool: [Measurement], band: [Measurement], harmonic: Size) -> Bool {

@@ -2,10 +2,11 @@
 
 import math { pi }
 import parallel
-import ./bands { LowBand, band_reach, harmonic_count, hops_per_second }
-import ./clarity { clarity, overlap }
-import ./evidence { Measurement, add_band, highest_anchor, measure }
+import ./bands { LowBand, harmonic_count, hops_per_second }
+import ./clarity { overlap }
+import ./evidence { Heard, drop_unbelievable, highest_anchor }
 import ./format { Mains }
+import ./pooling { pool_timings }
 import ./runs { Run, runs }
 import ./smoothing { Timing, likeliest_wobble, smooth }
 
@@ -39,49 +40,38 @@ pub data Track { speeds: List<F64>, is_weak: List<Bool> }
 pub fn track(low: LowBand, mains: Mains) -> Track {
   var found = bridge(List.filled(low.hop_count, none))
   for pass, harmonics in harmonics_by_pass {
+    timings = listen(low, mains, found.speeds, harmonics, is_tuned: pass > 0)
     is_last = pass == harmonics_by_pass.size - 1
     min_weight = if is_last { (low.seconds_per_hop / max_timing_error).powi(2) } else { 0.0 }
-    found = bridge(followed_speeds(listen(low, mains, found.speeds, harmonics), min_weight))
+    found = bridge(followed_speeds(timings, min_weight / F64(overlap)))
   }
 
   found
 }
 
-fn listen(low: LowBand, mains: Mains, speeds: [F64], harmonics: Size) -> List<Measurement> {
-  bands = low.bands(mains, speeds, harmonics)
-  heard = parallel.map(bands, band => {
-    turns_per_hop = F64(band.harmonic) * mains.hertz * low.seconds_per_hop
-    measure(band.phasors, clarity(band.phasors, low.full_scale), speeds, turns_per_hop)
+fn listen(
+  low: LowBand,
+  mains: Mains,
+  speeds: [F64],
+  harmonics: Size,
+  is_tuned: Bool,
+) -> List<Timing> {
+  var bands = parallel.map(low.bands(mains, speeds, harmonics), band => {
+    Heard(band, mains.hertz * low.seconds_per_hop, low.full_scale)
   })
 
-  var pool = List.filled(speeds.size, Measurement {})
-  for at, band in bands { add_band(edit pool, heard[at], band.harmonic) }
-
-  // Two channels often carry the same noise, so together they only count as one.
-  channel_count = F64(bands.size / harmonics)
-  for hop, edit pooled in pool {
-    // The bands can't be trusted where they hear the recording start or stop.
-    is_at_end = hop < band_reach or hop >= speeds.size - 1 - band_reach
-    pooled.weight = if is_at_end { 0.0 } else { pooled.weight / channel_count }
-  }
-
-  pool
+  drop_unbelievable(edit bands, speeds)
+  pool_timings(bands, speeds, is_tuned)
 }
 
 // Returns the smoothed speed of each hop, or none where the hum is too weak.
-fn followed_speeds(pool: [Measurement], min_weight: F64) -> List<F64?> {
-  var speeds = List<F64?>.filled(pool.size, none)
-  for run in runs(pool.map(pooled => pooled.weight > min_weight)) {
-    part = pool[run.start..run.end]
-    if part.size < min_run or run_speed_error(part) > max_run_speed_error { continue }
-    var lead = 0.0, timings = List<Timing>()
-    for edge in 0..part.size + 1 {
-      (before, after) = (part[max(edge - 1, 0)], part[min(edge, part.size - 1)])
-      timings.push(Timing { lead, weight: min(before.weight, after.weight) / F64(overlap) })
-      lead += after.speed - 1.0
-    }
+fn followed_speeds(timings: [Timing], min_weight: F64) -> List<F64?> {
+  var speeds = List<F64?>.filled(timings.size - 1, none)
+  for run in runs(timings.map(timing => timing.weight > min_weight)) {
+    part = timings[run.start..run.end]
+    if part.size <= min_run or run_speed_error(part) > max_run_speed_error { continue }
 
-    for at, estimate in smooth(timings, likeliest_wobble(timings)) {
+    for at, estimate in smooth(part, likeliest_wobble(part)) {
       if min_speed <= estimate.speed <= max_speed { speeds[run.start + at] = estimate.speed }
     }
   }
@@ -90,8 +80,8 @@ fn followed_speeds(pool: [Measurement], min_weight: F64) -> List<F64?> {
 }
 
 // Returns the standard error of a run's average speed, as the slope of a line through its timings.
-fn run_speed_error(run: [Measurement]) -> F64 {
-  (12.0 * F64(overlap) / math.sum_of(run, pooled => pooled.weight)).sqrt() / F64(run.size)
+fn run_speed_error(run: [Timing]) -> F64 {
+  (12.0 / math.sum_of(run, timing => timing.weight)).sqrt() / F64(run.size)
 }
 
 // Gives each weak stretch one constant speed.

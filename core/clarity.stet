@@ -149,7 +149,7 @@ fn independent(values: [F64]) -> List<F64> {
 }
 
 // Returns the value that this share of the others are below.
-fn quantile(take values: List<F64>, share: F64) -> F64 {
+pub fn quantile(take values: List<F64>, share: F64) -> F64 {
   require not values.is_empty()
 
   var sorted = take values

@@ -11,7 +11,7 @@ import ./evidence { Heard, wrapped }
 import ./smoothing { Timing }
 
 // The hum can be picked up again after it has been hidden for this many hops.
-const max_gap = hops_per_second * 3 / 10
+pub const max_gap = hops_per_second * 3 / 10
 
 // A memory's weight halves in about half a second, so a band whose hum has changed is soon learned
 // again. Below the least weight, it's forgotten.
@@ -30,6 +30,9 @@ const min_jump = 0.04
 
 // The hum has stopped, and isn't just hidden, if its bands have less than this share of its power.
 const min_power_share = 0.25
+
+// A timing is disturbed if it's left with no more than this share of its bands' weight.
+const disturbed_share = 0.25
 
 // How far the hum's lead may wander in a hop from that of the speeds it was tuned to.
 const tuned_drift = 0.01
@@ -69,10 +72,12 @@ pub fn pool_timings(bands: [Heard], speeds: [F64], is_tuned: Bool) -> List<Timin
     if vote.weight > 0.0 { pool.learn(vote, votes, edge) }
     gap = if vote.weight > 0.0 { 0 } else { gap + 1 }
 
+    full_weight = math.sum_of(bands, band => band.tones[edge].weight * band.sharpness())
     timings.push(Timing {
       lead: tuned_lead + if vote.weight > 0.0 { vote.lead } else { pool.expected_lead },
       weight: vote.weight / copies,
       is_restart,
+      is_disturbed: vote.weight == 0.0 or own_weight <= disturbed_share * full_weight,
     })
   }
 

@@ -29,6 +29,8 @@ pub data Timing {
   weight: F64,
   // The hum came back at another point of its cycle, so earlier leads say nothing of this one.
   is_restart: Bool = false,
+  // Another sound has spoiled most of what the bands would have said.
+  is_disturbed: Bool = false,
 }
 
 // What's known of one hop. `error` is the speed's standard error.

@@ -2,13 +2,13 @@
 
 import math { pi }
 import parallel
-import ./bands { LowBand, harmonic_count, hops_per_second }
-import ./clarity { overlap }
+import ./bands { LowBand, band_reach, harmonic_count, hops_per_second }
+import ./clarity { overlap, quantile }
 import ./evidence { Heard, drop_unbelievable, highest_anchor }
 import ./format { Mains }
-import ./pooling { pool_timings }
+import ./pooling { max_gap, pool_timings }
 import ./runs { Run, runs }
-import ./smoothing { Timing, likeliest_wobble, smooth }
+import ./smoothing { Estimate, Timing, likeliest_wobble, smooth }
 
 // Each pass tunes the bands to the last one's speeds. That brings higher harmonics into their
 // bands.
@@ -23,6 +23,18 @@ const min_run = hops_per_second * 3 / 5
 
 // A short run of faint hum gives a noisy speed, and following that would invent wobble.
 const max_run_speed_error = 1e-4
+
+// A scrap of hum between two doubtful stretches has to give its own speed this well.
+const max_piece_speed_error = 4e-4
+
+// The hum is followed through a disturbance if the speed's standard error stays below these. They
+// keep the pitch within 0.3% on a tape that seems steady, and within 0.5% on one that plainly
+// wavers.
+const max_steady_error = 0.0006
+const max_wavering_error = 0.00125
+
+// Disturbances are rare if they take up less than this share of a run.
+const rare_share = 0.1
 
 // No deck is this far off, so such a speed means that the hum was lost.
 const min_speed = 0.85
@@ -41,9 +53,12 @@ pub fn track(low: LowBand, mains: Mains) -> Track {
   var found = bridge(List.filled(low.hop_count, none))
   for pass, harmonics in harmonics_by_pass {
     timings = listen(low, mains, found.speeds, harmonics, is_tuned: pass > 0)
-    is_last = pass == harmonics_by_pass.size - 1
-    min_weight = if is_last { (low.seconds_per_hop / max_timing_error).powi(2) } else { 0.0 }
-    found = bridge(followed_speeds(timings, min_weight / F64(overlap)))
+    found = if pass < harmonics_by_pass.size - 1 {
+      bridge(followed_speeds(timings, min_weight: 0.0, is_final: false))
+    } else {
+      min_weight = (low.seconds_per_hop / max_timing_error).powi(2) / F64(overlap)
+      bridge(followed_speeds(timings, min_weight, is_final: true))
+    }
   }
 
   found
@@ -64,24 +79,82 @@ fn listen(
   pool_timings(bands, speeds, is_tuned)
 }
 
-// Returns the smoothed speed of each hop, or none where the hum is too weak.
-fn followed_speeds(timings: [Timing], min_weight: F64) -> List<F64?> {
+// Returns the smoothed speed of each hop, or none where the hum is too weak. A doubtful speed is
+// still the best one to tune the bands to, so it's only left out of the final pass.
+fn followed_speeds(timings: [Timing], min_weight: F64, is_final: Bool) -> List<F64?> {
   var speeds = List<F64?>.filled(timings.size - 1, none)
-  for run in runs(timings.map(timing => timing.weight > min_weight)) {
+  for run in runs_across_gaps(timings.map(timing => timing.weight > min_weight)) {
     part = timings[run.start..run.end]
-    if part.size <= min_run or run_speed_error(part) > max_run_speed_error { continue }
+    heard = part.count(timing => timing.weight > min_weight)
+    if heard <= min_run or run_speed_error(part) > max_run_speed_error { continue }
 
-    for at, estimate in smooth(part, likeliest_wobble(part)) {
-      if min_speed <= estimate.speed <= max_speed { speeds[run.start + at] = estimate.speed }
+    estimates = smooth(part, likeliest_wobble(part))
+    is_doubtful = doubtful_hops(part, estimates, min_weight)
+    for at, estimate in estimates {
+      if min_speed <= estimate.speed <= max_speed and not (is_final and is_doubtful[at]) {
+        speeds[run.start + at] = estimate.speed
+      }
     }
   }
 
   speeds
 }
 
+// Returns the runs of hum, which go on through any gap that's shorter than a run has to be.
+fn runs_across_gaps(is_heard: [Bool]) -> List<Run> {
+  var is_linked = copy is_heard
+  for gap in runs(is_heard.map(heard => not heard)) {
+    if gap.start > 0 and gap.end < is_heard.size and gap.end - gap.start < min_run {
+      is_linked[gap.start..gap.end].fill(true)
+    }
+  }
+
+  runs(is_linked)
+}
+
 // Returns the standard error of a run's average speed, as the slope of a line through its timings.
 fn run_speed_error(run: [Timing]) -> F64 {
   (12.0 / math.sum_of(run, timing => timing.weight)).sqrt() / F64(run.size)
+}
+
+// Returns whether the sound leaves it unsettled, in each hop of a run, how the tape moved.
+fn doubtful_hops(run: [Timing], estimates: [Estimate], min_weight: F64) -> List<Bool> {
+  max_error = allowed_error(run, estimates)
+  is_covered = run.map(timing => timing.is_disturbed or timing.weight <= min_weight)
+  var is_doubtful = List.filled_by(estimates.size, hop => {
+    // A run's ends are always unsure, but the correction fades there.
+    band_reach <= hop < estimates.size - band_reach
+      and estimates[hop].error > max_error
+      and is_covered[hop - 1..hop + 3].has(true)
+  })
+
+  // In a long gap, or where the hum starts again, the tape may have moved, however steady it seems.
+  is_unheard = List.filled_by(estimates.size, hop => {
+    min(run[hop].weight, run[hop + 1].weight) <= min_weight or run[hop + 1].is_restart
+  })
+
+  for gap in runs(is_unheard) {
+    has_restart = run[gap.start + 1..gap.end + 1].any(timing => timing.is_restart)
+    if has_restart or gap.end - gap.start > max_gap { is_doubtful[gap.start..gap.end].fill(true) }
+  }
+
+  for piece in runs(is_doubtful.map(doubtful => not doubtful)) {
+    if run_speed_error(run[piece.start..piece.end + 1]) > max_piece_speed_error {
+      is_doubtful[piece.start..piece.end].fill(true)
+    }
+  }
+
+  is_doubtful
+}
+
+// Faint hum is always unsure, and a rare disturbance only counts there if it makes things worse.
+fn allowed_error(run: [Timing], estimates: [Estimate]) -> F64 {
+  is_rare = F64(run.count(timing => timing.is_disturbed)) < rare_share * F64(run.size)
+  undisturbed_error = quantile(estimates.map(estimate => estimate.error), 0.1)
+  average = math.sum_of(estimates, estimate => estimate.speed) / F64(estimates.size)
+  wow = math.sum_of(estimates, estimate => (estimate.speed - average).powi(2)) / F64(estimates.size)
+  disturbed_error = (wow.sqrt() / 2.0).clamp(max_steady_error, max_wavering_error)
+  max(disturbed_error, if is_rare { 1.5 * undisturbed_error } else { 0.0 })
 }
 
 // Gives each weak stretch one constant speed.

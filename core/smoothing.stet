@@ -33,8 +33,9 @@ pub data Timing {
   is_disturbed: Bool = false,
 }
 
-// What's known of one hop. `error` is the speed's standard error.
-pub data Estimate { speed: F64, error: F64 }
+// What's known of one hop. `error` is the speed's standard error. `jump` is how much it would lower
+// the surprise if the lead could jump in this hop.
+pub data Estimate { speed: F64, error: F64, jump: F64 }
 
 pub fn likeliest_wobble(timings: [Timing]) -> F64 {
   heard = timings.count(timing => timing.weight > 0.0)
@@ -66,12 +67,18 @@ fn surprise(timings: [Timing], wobble: F64) -> F64 {
   total
 }
 
+// Returns how far each lead is from what the earlier ones predict, in standard errors.
+pub fn misses(timings: [Timing], wobble: F64) -> List<F64> {
+  steps(timings, wobble).map(step => step.miss * step.weight.sqrt())
+}
+
 // Returns an estimate for each hop between two of the timings.
 pub fn smooth(timings: [Timing], wobble: F64) -> List<Estimate> {
   // `pull` is the way in which the later timings would move the motion, and `firmness` is how much
   // they know of it.
   var pull = Motion {}, firmness = Matrix {}, estimates = List<Estimate>()
   for at, step in reverse steps(timings, wobble) {
+    jump = if firmness.lead.lead > 0.0 { pull.lead * pull.lead / firmness.lead.lead } else { 0.0 }
     (pull, firmness) = (pull.backward(), firmness.backward())
     shared = firmness.times(step.gain)
     pull.lead += step.miss * step.weight - step.gain.dot(pull)
@@ -84,6 +91,7 @@ pub fn smooth(timings: [Timing], wobble: F64) -> List<Estimate> {
       estimates.push(Estimate {
         speed: 1.0 + step.speed + step.speed_spread.dot(pull),
         error: max(variance, 0.0).sqrt(),
+        jump,
       })
     }
 

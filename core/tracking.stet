@@ -6,9 +6,10 @@ import ./bands { LowBand, band_reach, harmonic_count, hops_per_second }
 import ./clarity { overlap, quantile }
 import ./evidence { Heard, drop_unbelievable, highest_anchor }
 import ./format { Mains }
+import ./joins { smooth_between_joins }
 import ./pooling { max_gap, pool_timings }
 import ./runs { Run, runs }
-import ./smoothing { Estimate, Timing, likeliest_wobble, smooth }
+import ./smoothing { Estimate, Timing }
 
 // Each pass tunes the bands to the last one's speeds. That brings higher harmonics into their
 // bands.
@@ -84,11 +85,11 @@ fn listen(
 fn followed_speeds(timings: [Timing], min_weight: F64, is_final: Bool) -> List<F64?> {
   var speeds = List<F64?>.filled(timings.size - 1, none)
   for run in runs_across_gaps(timings.map(timing => timing.weight > min_weight)) {
-    part = timings[run.start..run.end]
+    var part = copy timings[run.start..run.end]
     heard = part.count(timing => timing.weight > min_weight)
     if heard <= min_run or run_speed_error(part) > max_run_speed_error { continue }
 
-    estimates = smooth(part, likeliest_wobble(part))
+    estimates = smooth_between_joins(edit part)
     is_doubtful = doubtful_hops(part, estimates, min_weight)
     for at, estimate in estimates {
       if min_speed <= estimate.speed <= max_speed and not (is_final and is_doubtful[at]) {

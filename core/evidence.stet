@@ -18,6 +18,9 @@ const agreement_reach = 2 * hops_per_second
 const min_shared_hops = 15
 const max_disagreement = 0.005
 
+// A tone that has lost more trust than this may be a ringing note, and mustn't outvote the hum.
+const min_trusted_share = 0.25
+
 // This is far below any sample, and gives digital silence a finite level.
 const silence = 1e-100
 
@@ -30,6 +33,8 @@ pub data Tone {
   // This is 1 over the variance that noise gives the level, or the phase in radians. It's 0 where
   // there's no hum.
   weight: F64,
+  // The weight that's left, given the other sounds that may have disturbed it.
+  trust: F64,
 }
 
 // One harmonic in one channel. At the true speed, it makes `turns_per_hop`.
@@ -47,6 +52,7 @@ pub fn Heard.new(band: Band, hum_turns_per_hop: F64, full_scale: F64) -> Heard {
         level: (band.phasors[edge].amplitude() + silence).ln(),
         turns: band.phasors[edge].turns_from(Phasor { re: 1.0 }),
         weight,
+        trust: weight,
       }
     }),
   }
@@ -70,7 +76,7 @@ pub fn drop_unbelievable(edit bands: [Heard], speeds: [F64]) {
   for edit band in bands {
     verdicts = add_band(edit pool, measure(band, speeds), band.harmonic)
     for edge, edit tone in band.tones[..speeds.size] {
-      if not verdicts[edge / block_size] { tone.weight = 0.0 }
+      if not verdicts[edge / block_size] { (tone.weight, tone.trust) = (0.0, 0.0) }
     }
   }
 }
@@ -85,9 +91,10 @@ fn measure(band: Heard, speeds: [F64]) -> List<Measurement> {
 
   List.filled_by(speeds.size, hop => {
     (start, end) = (band.tones[hop], band.tones[hop + 1])
+    is_trusted = start.trust > min_trusted_share * start.weight
     Measurement {
       speed: speeds[hop] + wrapped(end.turns - start.turns) / band.turns_per_hop,
-      weight: min(start.weight, end.weight) * band.sharpness(),
+      weight: if is_trusted { min(start.trust, end.trust) * band.sharpness() } else { 0.0 },
     }
   })
 }

@@ -9,6 +9,7 @@ test "a band's turning corrects the speed that it was tuned to" {
     level: 0.0,
     turns,
     weight,
+    trust: weight,
   })
 
   band = Heard { channel: 0, harmonic: 2, turns_per_hop: 2.0, tones }

@@ -124,7 +124,7 @@ fn Pool.has_stopped(self, edge: Size) -> Bool {
 
 // Returns the weight that a band has by itself, as a lead.
 fn Pool.own_weight(self, at: Size, edge: Size) -> F64 {
-  @bands[at].tones[edge].weight * @bands[at].sharpness()
+  @bands[at].tones[edge].trust * @bands[at].sharpness()
 }
 
 // Returns how far a band is ahead of where it would stand at this lead.
@@ -173,8 +173,9 @@ fn Pool.learn(edit self, pooled: Lead, votes: [Vote], edge: Size) {
   @expected_lead += share * (pooled.lead - @expected_lead)
   @expected_variance *= 1.0 - share
   for vote in votes {
+    // A disturbance doesn't average out, so a doubted band teaches less than its weight suggests.
     tone = @bands[vote.band].tones[edge]
-    weight = @own_weight(vote.band, edge)
+    weight = @own_weight(vote.band, edge) * tone.trust / tone.weight
     miss = @miss(vote.band, edge, pooled.lead)
     edit memory = @memories[vote.band]
     memory.weight += weight

@@ -10,6 +10,7 @@ fn bands_of(lead: fn(Size) -> F64) -> List<Heard> {
       level: 0.0,
       turns: wrapped(F64(at + 1) * lead(edge) + 0.3 * F64(at * at)),
       weight: 1000.0,
+      trust: 1000.0,
     }),
   })
 }
@@ -17,7 +18,7 @@ fn bands_of(lead: fn(Size) -> F64) -> List<Heard> {
 fn pooled(bands: [Heard]) -> List<Timing> { pool_timings(bands, List.filled(100, 1.0), true) }
 
 fn hide(edit band: Heard, start: Size, end: Size) {
-  for edit tone in band.tones[start..end] { tone.weight = 0.0 }
+  for edit tone in band.tones[start..end] { (tone.weight, tone.trust) = (0.0, 0.0) }
 }
 
 fn restarts_after_first(timings: [Timing]) -> Bool { timings[1..].any(timing => timing.is_restart) }

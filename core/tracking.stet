@@ -4,6 +4,7 @@ import math { pi }
 import parallel
 import ./bands { LowBand, band_reach, harmonic_count, hops_per_second }
 import ./clarity { overlap, quantile }
+import ./disturbance { distrust_disturbed }
 import ./evidence { Heard, drop_unbelievable, highest_anchor }
 import ./format { Mains }
 import ./joins { smooth_between_joins }
@@ -76,6 +77,8 @@ fn listen(
     Heard(band, mains.hertz * low.seconds_per_hop, low.full_scale)
   })
 
+  // Until the bands are tuned, the wow itself would look like a disturbance.
+  if is_tuned { distrust_disturbed(edit bands) }
   drop_unbelievable(edit bands, speeds)
   pool_timings(bands, speeds, is_tuned)
 }
@@ -98,7 +101,21 @@ fn followed_speeds(timings: [Timing], min_weight: F64, is_final: Bool) -> List<F
     }
   }
 
+  if not is_final { carry_into_gaps(edit speeds) }
   speeds
+}
+
+// A fade in the speeds that the bands are tuned to would look like a jolt. This keeps the fades out
+// of the bands' hearing.
+fn carry_into_gaps(edit speeds: [F64?]) {
+  for gap in runs(speeds.map(speed => speed is none)) {
+    reach = min(fade_size + band_reach, gap.end - gap.start)
+    if gap.start > 0 {
+      speeds[gap.start..gap.start + reach].fill(speeds[gap.start - 1])
+    }
+
+    if gap.end < speeds.size { speeds[gap.end - reach..gap.end].fill(speeds[gap.end]) }
+  }
 }
 
 // Returns the runs of hum, which go on through any gap that's shorter than a run has to be.

@@ -238,6 +238,12 @@ test "no plucked note gets into the pitch" (plucks: Plucks, setup: Setup) {
   _ = check_disturbed(:plucks(plucks), setup)
 }
 
+test "a busy bass line that once made a steady tape waver doesn't" {
+  plucks = Plucks { tune: [12, 9, 10, 0], decibels: 31, decay_ms: 130, period_ms: 301 }
+  setup = Setup { is_wavering: false, mains: :sixty_hertz, channels: :mono, seed: 0 }
+  _ = check_disturbed(:plucks(plucks), setup)
+}
+
 test "no join gets into the pitch, or costs more than a moment" (joins: Joins, setup: Setup) {
   set_time_limit(120s)
 

@@ -36,6 +36,22 @@ test "wavering hum is taken out" {
   expect decibels_from_hum(middle, List.filled(middle.size, F32(0))) < -40.0
 }
 
+test "a join is reported, and the hum is taken out on both sides of it" {
+  shift = each(0.002, 0.01)
+  input =
+    Deck {}.play(6, sample_rate, time => hum(if time < 3.0 { time } else { time + shift }, 50.0))
+  plan = Plan(input, mono, :fifty_hertz)
+  [_, join, _] = plan.weak_stretches() else panic("expected the two ends and the join")
+  expect join.input_start < 3 * sample_rate < join.input_end < join.input_start + sample_rate / 4
+
+  output = restored(plan, input)
+  silence = List.filled(sample_rate / 4, F32(0))
+  expect decibels_from_hum(output[..join.output_start - 400].last_items(silence.size), silence)
+    < -30.0
+  expect decibels_from_hum(output[join.output_end + 400..].first_items(silence.size), silence)
+    < -30.0
+}
+
 test "singing on a steady tape comes out as it was sung" {
   input = Deck {}.play(20, sample_rate, time => hum(time, 50.0) + singing(time, 131.0))
   plan = Plan(input, mono, :fifty_hertz)

@@ -228,8 +228,9 @@ data Setup { is_wavering: Bool, mains: Mains, channels: Channels, seed: u8 }
 test "no knock or clap gets into the pitch, or costs the song" (knocks: Knocks, setup: Setup) {
   set_time_limit(120s)
 
-  // The loudest knocks are over the hiss for much of the time, and the bands hear 0.12 s at once.
-  loud_ms = F64(knocks.decay_ms * (67 - knocks.decibels)) / 8.7 + 120.0
+  // The loudest knocks are over the hiss for much of the time. The bands hear 0.12 s at once, and
+  // their noise is judged from 0.06 s further on.
+  loud_ms = F64(knocks.decay_ms * (67 - knocks.decibels)) / 8.7 + 180.0
   expect check_disturbed(:knocks(knocks), setup) <= max(0.35, loud_ms / F64(knocks.period_ms))
 }
 

@@ -1,12 +1,10 @@
 # Notes
 
 ## Open questions
-- **Should a tape that runs steadily fast or slow be corrected too?** The spec asks for "a steady
-  pitch". The hum gives the true speed, so we restore the true pitch, and the output is longer or
-  shorter than the input.
-- **At what speed does a flagged stretch play?** The spec only says that no wobble is invented. We
-  hold the average speed of the followed tape around it, since going back to the transfer's own
-  speed would make the pitch jump on a tape that runs fast or slow.
+- **Is a low sung note, or a motor right on a harmonic, a disturbance?** Tapes without disturbances are
+  to have no more flagged than before, but these bend the hum just as a guitar does. We judge by the
+  sound alone. So a bass voice on a badly wavering tape can have a few percent more flagged, and a loud
+  motor within 0.5% of a harmonic can have most of the tape flagged, where it used to set the pitch.
 
 ## Rules that must always hold
 1. The recording never stalls or runs backward, and none of it is cut off: the time map always moves
@@ -15,17 +13,24 @@
 3. Where the hum is too weak to follow, the stretch is flagged, and it plays at one constant speed.
 4. The output has exactly the sample count that was announced beforehand, and a call that's refused
    writes nothing.
-5. Where the hum is followed, a note that was sung steadily comes out steady, at its true pitch.
+5. Where the hum is reported as followed, a note that was sung steadily comes out steady, at its true
+   pitch.
 6. The singing isn't mistaken for hum: its vibrato stays, and its notes aren't removed.
+7. A steady tape never comes out wavering, beyond the limits that README.md gives.
 
 ## Other rules
+- A tape that runs steadily fast or slow is corrected too, so the output can be longer or shorter than
+  the input.
 - A tone counts as hum if it's at least 30 dB below full scale, and sounds for 95% of some 16 seconds,
   or of the whole recording if that's shorter. Hum that comes in shorter bursts is flagged. A quiet
   drone that meets this near one of the first three harmonics can't be told from hum.
 - If the recording has samples beyond 1, its largest sample counts as full scale.
 - One of the first three harmonics has to be heard. Those up to the twelfth then refine the speed.
-- Hum is too weak if it can't time the tape to 0.25 ms, or is clear for under 0.6 s at a time. The
-  faintest hum has to be clear for longer.
+- Hum is too weak if it can't time the tape to 0.25 ms, or is clear for under 0.6 s in all between
+  two gaps of 0.6 s. The faintest hum has to be clear for longer.
+- The hum is followed through a sound that hides it for up to 0.3 s, if the speed there is sure enough.
+  So the worse a tape wavers, the more of its taps are flagged. Hum that stops is always flagged.
+- A join is flagged for about 0.1 to 0.3 s. So is a jerk of the tape that's too quick to tell from one.
 - The first and last 60 to 80 ms of every recording are flagged.
 - A flagged stretch plays at the average speed of the nearest 4 seconds of followed tape on each side,
   or at the transfer's own speed if no hum was followed. The correction fades over the 0.1 s beside it.

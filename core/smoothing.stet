@@ -74,9 +74,14 @@ pub fn misses(timings: [Timing], wobble: F64) -> List<F64> {
 
 // Returns an estimate for each hop between two of the timings.
 pub fn smooth(timings: [Timing], wobble: F64) -> List<Estimate> {
+  require not timings.is_empty()
+
+  claim result.size == timings.size - 1
+
   // `pull` is the way in which the later timings would move the motion, and `firmness` is how much
   // they know of it.
-  var pull = Motion {}, firmness = Matrix {}, estimates = List<Estimate>()
+  var pull = Motion {}, firmness = Matrix {}
+  var estimates = List.filled(timings.size - 1, Estimate { speed: 1.0, error: 0.0, jump: 0.0 })
   for at, step in reverse steps(timings, wobble) {
     jump = if firmness.lead.lead > 0.0 { pull.lead * pull.lead / firmness.lead.lead } else { 0.0 }
     (pull, firmness) = (pull.backward(), firmness.backward())
@@ -87,12 +92,12 @@ pub fn smooth(timings: [Timing], wobble: F64) -> List<Estimate> {
     firmness = firmness.mirrored()
 
     variance = step.speed_spread.speed - step.speed_spread.dot(firmness.times(step.speed_spread))
-    if at < timings.size - 1 {
-      estimates.push(Estimate {
+    if at < estimates.size {
+      estimates[at] = Estimate {
         speed: 1.0 + step.speed + step.speed_spread.dot(pull),
         error: max(variance, 0.0).sqrt(),
         jump,
-      })
+      }
     }
 
     if timings[at].is_restart {
@@ -101,7 +106,6 @@ pub fn smooth(timings: [Timing], wobble: F64) -> List<Estimate> {
     }
   }
 
-  estimates.reverse()
   estimates
 }
 

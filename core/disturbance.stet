@@ -26,8 +26,7 @@ const chance_jolt = 10.0
 const jolt_gap = 4
 const jolt_span = 9
 
-// A click can jolt all the bands alike, so this share of a jolt is doubted even if they all have
-// it.
+// A click can jolt all the bands alike, so even a shared jolt is doubted this much.
 const shared_jolt_doubt = 0.03
 
 // A sound may ring for this long after a clear jolt, or after it has hidden the hum.
@@ -108,8 +107,7 @@ fn trusts_in(watched: Watched, witnesses: [Watched]) -> List<F64> {
   trusts
 }
 
-// A knock jolts every band, and two may be jolted alike by chance, so all the witnesses must share
-// it.
+// A knock may jolt two bands alike by chance, so all the witnesses have to share a jolt.
 fn unshared_jolt(watched: Watched, witnesses: [Watched], edge: Size) -> F64 {
   var jolt = 0.0, unseen = F64.infinity()
   for witness in witnesses {

@@ -8,6 +8,7 @@ import ./disturbance { distrust_disturbed }
 import ./evidence { Heard, drop_unbelievable, highest_anchor }
 import ./format { Mains }
 import ./joins { smooth_between_joins }
+import ./other_mains { fits_other_mains }
 import ./pooling { max_gap, pool_timings }
 import ./runs { Run, runs }
 import ./smoothing { Estimate, Timing }
@@ -52,18 +53,25 @@ const fade_size = 5
 pub data Track { speeds: List<F64>, is_weak: List<Bool> }
 
 pub fn track(low: LowBand, mains: Mains) -> Track {
-  var found = bridge(List.filled(low.hop_count, none))
+  var followed = follow(low, mains)
+  if fits_other_mains(followed, mains) { followed.fill(none) }
+  bridge(followed)
+}
+
+// Returns the speed of each hop, or none where the hum is too weak.
+fn follow(low: LowBand, mains: Mains) -> List<F64?> {
+  var followed = List<F64?>.filled(low.hop_count, none)
   for pass, harmonics in harmonics_by_pass {
-    timings = listen(low, mains, found.speeds, harmonics, is_tuned: pass > 0)
-    found = if pass < harmonics_by_pass.size - 1 {
-      bridge(followed_speeds(timings, min_weight: 0.0, is_final: false))
+    timings = listen(low, mains, bridge(followed).speeds, harmonics, is_tuned: pass > 0)
+    followed = if pass < harmonics_by_pass.size - 1 {
+      followed_speeds(timings, min_weight: 0.0, is_final: false)
     } else {
       min_weight = (low.seconds_per_hop / max_timing_error).powi(2) / F64(overlap)
-      bridge(followed_speeds(timings, min_weight, is_final: true))
+      followed_speeds(timings, min_weight, is_final: true)
     }
   }
 
-  found
+  followed
 }
 
 fn listen(

@@ -10,6 +10,7 @@ const sample_rate = 4000
 const hiss = 0.0005
 const wavering = Deck { speed: 1.03, wows: bad_wow, hiss }
 const steady = Deck { speed: 0.98, hiss }
+const awful_wow: List<Wow> = [Wow { hertz: 0.7, depth: 0.05 }, Wow { hertz: 3.0, depth: 0.02 }]
 
 fn track_of(deck: Deck, seconds: Int, mains: Mains, sound: fn(F64) -> F64) -> Track {
   samples = deck.play(seconds, sample_rate, sound)
@@ -44,7 +45,7 @@ test "bad wow is followed at either mains frequency, on a fast or a slow tape" {
 }
 
 test "awful wow is followed" {
-  deck = Deck { wows: [Wow { hertz: 0.7, depth: 0.05 }, Wow { hertz: 3.0, depth: 0.02 }], hiss }
+  deck = Deck { wows: awful_wow, hiss }
   found = track_of(deck, 10, :fifty_hertz, time => hum(time, 50.0))
   expect found.weak_seconds() < 0.2 and found.error_percent(deck) < 0.12
 }
@@ -141,6 +142,12 @@ test "the wrong mains frequency is flagged and left alone" {
   (told, real) = each((Mains.fifty_hertz, 60.0), (Mains.sixty_hertz, 50.0))
   deck = Deck { ..wavering, speed: each(0.96, 1.0, 1.04) }
   expect track_of(deck, 10, told, time => hum(time, real)).is_untouched()
+}
+
+test "the wrong mains is flagged on a tape whose speed brings its hum within 10% of the other's" {
+  (told, real, speed) = each((Mains.sixty_hertz, 50.0, 1.08), (Mains.fifty_hertz, 60.0, 0.92))
+  deck = Deck { speed, wows: each([], bad_wow, awful_wow), hiss }
+  expect track_of(deck, 10, told, time => hum(time, real) + singing(time, 220.0)).is_untouched()
 }
 
 test "a gap in the hum is flagged, and holds the speed of the tape around it" {

@@ -1,5 +1,8 @@
 import ./core/format { Channels }
-import ./core/tapes { Deck, bad_wow, decibels_from_hum, hum, interleave, pitches, singing, tone }
+import ./core/tapes {
+  Deck, Voice, Wow, bad_wow, decibels_from_hum, hum, hum_of, interleave, pitches, singing, tone,
+  usual_wow,
+}
 
 const sample_rate = 8000
 const mono = Format { sample_rate, channels: :mono }
@@ -85,6 +88,56 @@ test "a recording with no hum is flagged whole, and comes out unchanged" {
   whole = WeakStretch { input_start: 0, input_end: 40_000, output_start: 0, output_end: 40_000 }
   expect plan.weak_stretches() == [whole]
   expect restored(plan, input) == input
+}
+
+fn is_flagged_whole_and_unchanged(input: [F32], format: Format, mains: Mains) -> Bool {
+  plan = Plan(input, format, mains)
+  frames = input.size / format.channels.count
+  whole = WeakStretch { input_start: 0, input_end: frames, output_start: 0, output_end: frames }
+  plan.weak_stretches() == [whole] and restored(plan, input) == input
+}
+
+test "the fourth harmonic of a slow 50 Hz tape isn't taken for the third of 60 Hz" {
+  deck = Deck { speed: each(0.93, 0.96), wows: usual_wow, hiss: 0.0007 }
+  input = deck.play(20, sample_rate, time => {
+    hum_of([0.003, 0.003, 0.002, 0.001, 0.0007, 0.0005], time, 50.0) + singing(time, 220.0)
+  })
+
+  expect is_flagged_whole_and_unchanged(input, mono, :sixty_hertz)
+}
+
+// A tape that runs up to 8% fast or slow. Each of its hum's harmonics is missing or plain to hear,
+// and one of the first three is there, as NOTES.md asks.
+type Level = Int where 0 <= it <= 6
+
+data HummingTape {
+  mains: Mains,
+  levels: [Level; 7] where it[0] + it[1] + it[2] > 0,
+  speed_per_mille: Int where 920 <= it <= 1080,
+  is_wavering: Bool,
+  voice: Voice?,
+  seed: u8,
+}
+
+const low_rate = Format { sample_rate: 2000, channels: :mono }
+
+fn HummingTape.deck(self) -> Deck {
+  wows: List<Wow> = if @is_wavering { usual_wow } else { [] }
+  Deck { speed: F64(@speed_per_mille) / 1000.0, wows, hiss: 0.0003, seed: @seed }
+}
+
+fn HummingTape.play(self) -> List<F32> {
+  amplitudes = @levels.map(level => 0.0005 * F64(level))
+  @deck().play(6, 2000, time => {
+    sung = if @voice is some(voice) { singing(time, voice.lowest_note) } else { 0.0 }
+    hum_of(amplitudes, time, @mains.hertz) + sung
+  })
+}
+
+test "with the wrong mains, any tape is flagged whole and comes out unchanged" (tape: HummingTape) {
+  set_time_limit(120s)
+  told: Mains = if tape.mains == :fifty_hertz { :sixty_hertz } else { :fifty_hertz }
+  expect is_flagged_whole_and_unchanged(tape.play(), low_rate, told)
 }
 
 test "a weak stretch is reported where it is in the input and in the output" {

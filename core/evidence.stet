@@ -1,8 +1,11 @@
 // Gathers what each band hears of the hum, and sets aside the tones that can't be hum.
 
 import math { tau }
-import ./bands { Band, Phasor, band_reach, hops_per_second }
+import parallel
+import ./bands { Band, LowBand, Phasor, band_reach, hops_per_second }
 import ./clarity { clarity }
+import ./format { Mains }
+import ./runs { Run }
 
 // A tone that would put the tape's speed further off than this is something else, such as the hum
 // of the other mains frequency.
@@ -56,6 +59,13 @@ pub fn Heard.new(band: Band, hum_turns_per_hop: F64, full_scale: F64) -> Heard {
       }
     }),
   }
+}
+
+// Returns what's heard of the first few harmonics, in bands that are tuned to these speeds.
+pub fn hear(low: LowBand, mains: Mains, speeds: [F64], harmonics: Size) -> List<Heard> {
+  parallel.map(low.bands(mains, speeds, harmonics), band => {
+    Heard(band, mains.hertz * low.seconds_per_hop, low.full_scale)
+  })
 }
 
 // Turns the weight of a phase into that of a time in hops.
@@ -122,20 +132,38 @@ fn add_band(edit pool: [Measurement], band: [Measurement], harmonic: Size) -> Li
 }
 
 fn is_believable(pool: [Measurement], band: [Measurement], harmonic: Size) -> Bool {
-  var heard_hops = 0, speed_error = 0.0, shared_hops = 0, disagreement = 0.0
+  agrees(pool, band) else (harmonic <= highest_anchor and is_near_true_speed(band))
+}
+
+// Returns none if the two were seldom heard together.
+fn agrees(pool: [Measurement], band: [Measurement]) -> Bool? {
+  var shared_hops = 0, disagreement = 0.0
   for hop, heard in band {
-    if heard.weight == 0.0 { continue }
-    heard_hops += 1
-    speed_error += heard.speed - 1.0
-    if pool[hop].weight > 0.0 {
+    if heard.weight > 0.0 and pool[hop].weight > 0.0 {
       shared_hops += 1
       disagreement += heard.speed - pool[hop].speed
     }
   }
 
-  if shared_hops >= min_shared_hops {
-    disagreement.abs() <= max_disagreement * F64(shared_hops)
-  } else {
-    harmonic <= highest_anchor and speed_error.abs() <= max_speed_error * F64(heard_hops)
+  if shared_hops < min_shared_hops { return none }
+  disagreement.abs() <= max_disagreement * F64(shared_hops)
+}
+
+fn is_near_true_speed(band: [Measurement]) -> Bool {
+  var heard_hops = 0, speed_error = 0.0
+  for heard in band {
+    if heard.weight == 0.0 { continue }
+    heard_hops += 1
+    speed_error += heard.speed - 1.0
   }
+
+  speed_error.abs() <= max_speed_error * F64(heard_hops)
+}
+
+// Returns whether, through any of these runs of hops, the band holds hum that has the speeds that
+// it was tuned to.
+pub fn Heard.keeps_to(self, speeds: [F64], hops: [Run]) -> Bool {
+  tuned = speeds.map(speed => Measurement { speed, weight: 1.0 })
+  measured = measure(self, speeds)
+  hops.any(run => agrees(tuned[run.start..run.end], measured[run.start..run.end]) == true)
 }

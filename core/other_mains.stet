@@ -2,7 +2,13 @@
 // caller named the wrong one. Following it would put the pitch 10% to 20% off.
 
 import math
+import ./bands { LowBand }
+import ./evidence { Heard, hear }
 import ./format { Mains }
+import ./runs { Run, runs }
+
+// The other harmonics of a 50 Hz hum are sought up to this one.
+const highest_witness = 7
 
 // 50 Hz that's played 8% fast is also 60 Hz that's played 10% slow, and wow takes it to and fro
 // across any limit on a moment's speed. So this goes by the average of all the followed speeds, and
@@ -13,4 +19,38 @@ pub fn fits_other_mains(followed: [F64?], mains: Mains) -> Bool {
 
   hertz = mains.hertz * math.sum(speeds) / F64(speeds.size)
   Mains.all.any(other => (hertz / other.hertz - 1.0).abs() < (hertz / mains.hertz - 1.0).abs())
+}
+
+// On a slow tape, the fourth harmonic of 50 Hz passes for the third of 60 Hz on a fast one. This
+// returns the followed runs where it may have. `bands` are the ones that were followed, and
+// `speeds` are `followed` with its gaps bridged.
+pub fn mistaken_runs(
+  low: LowBand,
+  mains: Mains,
+  bands: [Heard],
+  followed: [F64?],
+  speeds: [F64],
+) -> List<Run> {
+  if mains != :sixty_hertz { return [] }
+  suspects =
+    runs(followed.map(speed => speed is not none)).filter(run => rests_on_third(bands, run))
+  if suspects.is_empty() { return [] }
+
+  // If that tone is a fourth harmonic, the others waver along with it, where 60 Hz has none.
+  // Singing may hide them in some runs, so what's found in one counts against all.
+  other_speeds = speeds.map(speed => speed * (3.0 * 60.0) / (4.0 * 50.0))
+  has_witness = hear(low, :fifty_hertz, other_speeds, highest_witness)
+    .any(band => { band.harmonic != 4 and band.keeps_to(other_speeds, suspects) })
+
+  if has_witness { suspects } else { [] }
+}
+
+// Returns whether the first two harmonics are missing from most of a run.
+fn rests_on_third(bands: [Heard], run: Run) -> Bool {
+  var vouched_hops = 0
+  for hop in run.start..run.end {
+    if bands.any(band => band.harmonic < 3 and band.tones[hop].weight > 0.0) { vouched_hops += 1 }
+  }
+
+  2 * vouched_hops < run.end - run.start
 }

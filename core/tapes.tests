@@ -15,6 +15,12 @@ pub const bad_wow: List<Wow> = [
   Wow { hertz: 4.1, depth: 0.003 },
 ]
 
+// This is 1% RMS.
+pub const usual_wow: List<Wow> = [
+  Wow { hertz: 0.6, depth: 0.012 },
+  Wow { hertz: 1.7, depth: 0.007 },
+]
+
 // Returns the moment of the recording that's heard this many seconds into the playback.
 pub fn Deck.recorded_time(self, played: F64) -> F64 {
   var time = @speed * played
@@ -48,9 +54,11 @@ pub fn interleave(left: [F32], right: [F32]) -> List<F32> {
 // The amplitudes of a typical hum's harmonics. The loudest is 54 dB below full scale.
 const hum_amplitudes = [0.0015, 0.002, 0.001, 0.0004, 0.0005, 0.0002, 0.0003]
 
-pub fn hum(time: F64, mains: F64) -> F64 {
+pub fn hum(time: F64, mains: F64) -> F64 { hum_of(hum_amplitudes, time, mains) }
+
+pub fn hum_of(amplitudes: [F64], time: F64, mains: F64) -> F64 {
   var total = 0.0
-  for at, amplitude in hum_amplitudes {
+  for at, amplitude in amplitudes {
     total += amplitude * tone(time + 0.003 * F64(at * at), F64(at + 1) * mains)
   }
 
@@ -77,6 +85,12 @@ pub fn singing(time: F64, lowest_note: F64) -> F64 {
   }
 
   total * rise * rise * (3.0 - 2.0 * rise)
+}
+
+pub table Voice | lowest_note: F64 {
+  bass          | 98.0
+  tenor         | 131.0
+  alto          | 220.0
 }
 
 // Returns the pitch of a lone tone in each tenth of a second, from the times at which it crosses 0.

@@ -1,21 +1,20 @@
 // Follows the hum through a recording, to find the tape's speed in each hop.
 
 import math { pi }
-import parallel
 import ./bands { LowBand, band_reach, harmonic_count, hops_per_second }
 import ./clarity { overlap, quantile }
 import ./disturbance { distrust_disturbed }
-import ./evidence { Heard, drop_unbelievable, highest_anchor }
+import ./evidence { Heard, drop_unbelievable, hear, highest_anchor }
 import ./format { Mains }
 import ./joins { smooth_between_joins }
-import ./other_mains { fits_other_mains }
+import ./other_mains { fits_other_mains, mistaken_runs }
 import ./pooling { max_gap, pool_timings }
 import ./runs { Run, runs }
 import ./smoothing { Estimate, Timing }
 
 // Each pass tunes the bands to the last one's speeds. That brings higher harmonics into their
-// bands.
-const harmonics_by_pass = [highest_anchor, 6, harmonic_count, harmonic_count]
+// bands. The final pass hears them all.
+const harmonics_by_early_pass = [highest_anchor, 6, harmonic_count]
 
 // Hum that can't time the tape this well, in seconds, is too weak to follow. The early passes take
 // any hum, since it may lead them to clearer harmonics.
@@ -53,25 +52,23 @@ const fade_size = 5
 pub data Track { speeds: List<F64>, is_weak: List<Bool> }
 
 pub fn track(low: LowBand, mains: Mains) -> Track {
-  var followed = follow(low, mains)
-  if fits_other_mains(followed, mains) { followed.fill(none) }
-  bridge(followed)
-}
-
-// Returns the speed of each hop, or none where the hum is too weak.
-fn follow(low: LowBand, mains: Mains) -> List<F64?> {
-  var followed = List<F64?>.filled(low.hop_count, none)
-  for pass, harmonics in harmonics_by_pass {
-    timings = listen(low, mains, bridge(followed).speeds, harmonics, is_tuned: pass > 0)
-    followed = if pass < harmonics_by_pass.size - 1 {
-      followed_speeds(timings, min_weight: 0.0, is_final: false)
-    } else {
-      min_weight = (low.seconds_per_hop / max_timing_error).powi(2) / F64(overlap)
-      followed_speeds(timings, min_weight, is_final: true)
-    }
+  var speeds = List.filled(low.hop_count, 1.0)
+  for pass, harmonics in harmonics_by_early_pass {
+    bands = listen(low, mains, speeds, harmonics, is_tuned: pass > 0)
+    timings = pool_timings(bands, speeds, is_tuned: pass > 0)
+    speeds = bridge(followed_speeds(timings, min_weight: 0.0, is_final: false)).speeds
   }
 
-  followed
+  bands = listen(low, mains, speeds, harmonic_count, is_tuned: true)
+  timings = pool_timings(bands, speeds, is_tuned: true)
+  min_weight = (low.seconds_per_hop / max_timing_error).powi(2) / F64(overlap)
+  var followed = followed_speeds(timings, min_weight, is_final: true)
+  for run in mistaken_runs(low, mains, bands, followed, bridge(followed).speeds) {
+    followed[run.start..run.end].fill(none)
+  }
+
+  if fits_other_mains(followed, mains) { followed.fill(none) }
+  bridge(followed)
 }
 
 fn listen(
@@ -80,15 +77,13 @@ fn listen(
   speeds: [F64],
   harmonics: Size,
   is_tuned: Bool,
-) -> List<Timing> {
-  var bands = parallel.map(low.bands(mains, speeds, harmonics), band => {
-    Heard(band, mains.hertz * low.seconds_per_hop, low.full_scale)
-  })
+) -> List<Heard> {
+  var bands = hear(low, mains, speeds, harmonics)
 
   // Until the bands are tuned, the wow itself would look like a disturbance.
   if is_tuned { distrust_disturbed(edit bands) }
   drop_unbelievable(edit bands, speeds)
-  pool_timings(bands, speeds, is_tuned)
+  bands
 }
 
 // Returns the smoothed speed of each hop, or none where the hum is too weak. A doubtful speed is

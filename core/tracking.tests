@@ -1,7 +1,7 @@
 import math { tau }
 import ./format { Channels, Format }
 import ./tapes {
-  Deck, Disturbance, Joins, Knocks, Plucks, Wow, bad_wow, hum, interleave, singing, tone,
+  Deck, Disturbance, Joins, Knocks, Plucks, Wow, bad_wow, hum, hum_of, interleave, singing, tone,
 }
 
 const sample_rate = 4000
@@ -148,6 +148,37 @@ test "the wrong mains is flagged on a tape whose speed brings its hum within 10%
   (told, real, speed) = each((Mains.sixty_hertz, 50.0, 1.08), (Mains.fifty_hertz, 60.0, 0.92))
   deck = Deck { speed, wows: each([], bad_wow, awful_wow), hiss }
   expect track_of(deck, 10, told, time => hum(time, real) + singing(time, 220.0)).is_untouched()
+}
+
+test "any one harmonic of 50 Hz gives away its fourth, which would pass for the third of 60 Hz" {
+  deck = Deck { ..wavering, speed: 0.96 }
+  witness = each(50.0, 100.0, 150.0, 250.0, 300.0, 350.0)
+  found =
+    track_of(deck, 10, :sixty_hertz, time => 0.002 * (tone(time, 200.0) + tone(time, witness)))
+  expect found.is_untouched()
+}
+
+test "the third harmonic of 60 Hz is still enough, with higher ones or beside a steady 50 Hz" {
+  // A tape from the west that's transferred in the east gets the player's hum too.
+  deck = Deck { ..wavering, speed: each(0.95, 1.05) }
+  (higher, player) = each((0.0, 0.0), (0.002, 0.0), (0.0, 0.002))
+  var samples =
+    deck.play(10, sample_rate, time => hum_of([0.0, 0.0, 0.003, higher, higher], time, 60.0))
+  for at, edit sample in samples {
+    sample += F32(player * tone(F64(at) / F64(sample_rate), 50.0))
+  }
+
+  found = track(LowBand(samples, Format { sample_rate, channels: :mono }), :sixty_hertz)
+  expect found.weak_seconds() < 0.3 and found.error_percent(deck) < 0.1
+}
+
+test "on a tape from both halves of Japan, just the half with the other mains is flagged" {
+  deck = Deck { ..wavering, speed: 0.96 }
+  found = track_of(deck, 40, :sixty_hertz, time => {
+    hum_of([0.003, 0.003, 0.002, 0.002], time, if time < 20.0 * 0.96 { 60.0 } else { 50.0 })
+  })
+
+  expect not found.is_weak[10..980].has(true) and not found.is_weak[1005..].has(false)
 }
 
 test "a gap in the hum is flagged, and holds the speed of the tape around it" {

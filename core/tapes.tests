@@ -2,6 +2,7 @@
 
 import math { tau }
 import random
+import ./format { Channels, Mains }
 
 // A regular wobble in speed. A depth of 0.01 is 1% each way.
 pub data Wow { hertz: F64, depth: F64 }
@@ -160,6 +161,50 @@ pub fn Disturbance.over_hum(self, time: F64, mains: F64) -> F64 {
       plain_hum(time + F64(count * joins.percent_of_cycle) / 100.0 / mains, mains) + thump
     }
   }
+}
+
+// Returns the most of a 12-second tape that this may get flagged, if nothing else hides the hum.
+pub fn Disturbance.max_flagged_share(self) -> F64 {
+  match self {
+    :knocks(knocks) => max(0.35, loud_share(knocks.decibels, knocks.decay_ms, knocks.period_ms))
+    :plucks(plucks) => loud_share(plucks.decibels, plucks.decay_ms, plucks.period_ms)
+    // The tape's start counts as a join, and so does its end.
+    :joins(joins) => 0.4 * F64(12_240 / joins.period_ms + 2) / 12.0
+  }
+}
+
+// Returns the share of the time for which a repeated sound is over the hiss. The bands hear 0.12 s
+// at once, and their noise is judged from 0.06 s further on.
+fn loud_share(decibels: Int, decay_ms: Int, period_ms: Int) -> F64 {
+  (F64(decay_ms * (67 - decibels)) / 8.7 + 180.0) / F64(period_ms)
+}
+
+// Returns the most that this may move the pitch where a wavering tape is followed, in percent.
+pub fn Disturbance.max_wavering_error(self, mains: F64) -> F64 {
+  :joins(joins) = self else return 0.5
+
+  // A join that barely shifts the hum can pass for wow, and may then leave a larger error.
+  shift_ms = 10.0 * F64(min(joins.percent_of_cycle, 100 - joins.percent_of_cycle)) / mains
+  if shift_ms < 1.5 { 1.5 } else { 0.5 }
+}
+
+// The tape that a disturbance is tried on.
+pub data Setup { is_wavering: Bool, mains: Mains, channels: Channels, seed: u8 }
+
+// Its hiss is as loud in each hertz at any sample rate.
+pub fn Setup.deck(self, sample_rate: Int) -> Deck {
+  steady = Deck { hiss: 0.00043 * (F64(sample_rate) / 2000.0).sqrt(), seed: @seed }
+  if @is_wavering { Deck { ..steady, speed: 1.02, wows: usual_wow } } else { steady }
+}
+
+// Plays 12 seconds of a sound. In stereo, the right channel is quieter and has more hiss.
+pub fn Setup.play(self, sample_rate: Int, sound: fn(F64) -> F64) -> List<F32> {
+  deck = @deck(sample_rate)
+  left = deck.play(12, sample_rate, sound)
+  if @channels == :mono { return left }
+
+  hiss = Deck { ..deck, seed: -1 }.play(12, sample_rate, _ => 0.0)
+  interleave(left, List.filled_by(left.size, at => 0.7 * left[at] + hiss[at]))
 }
 
 fn plain_hum(time: F64, mains: F64) -> F64 {

@@ -1,7 +1,8 @@
 import math { tau }
-import ./format { Channels, Format }
+import ./format { Format }
 import ./tapes {
-  Deck, Disturbance, Joins, Knocks, Plucks, Wow, bad_wow, hum, hum_of, interleave, singing, tone,
+  Deck, Disturbance, Joins, Knocks, Plucks, Setup, Wow, bad_wow, hum, hum_of, interleave, singing,
+  tone,
 }
 
 const sample_rate = 4000
@@ -233,19 +234,10 @@ test "a long gap or a restart is flagged, however steady the tape" {
   expect runs(weak_around_gap(steady, gap, has_restart)) == [Run { start: 249, end: 250 + gap }]
 }
 
-// Checks that a disturbance stays out of the pitch, and returns the share of the tape that's
-// flagged.
-fn check_disturbed(disturbance: Disturbance, setup: Setup, max_wavering_error: F64 = 0.5) -> F64 {
-  wows = [Wow { hertz: 0.6, depth: 0.012 }, Wow { hertz: 1.7, depth: 0.007 }]
-  steady_deck = Deck { hiss: 0.00043, seed: setup.seed }
-  deck = if setup.is_wavering { Deck { ..steady_deck, speed: 1.02, wows } } else { steady_deck }
-  var samples = deck.play(12, 2000, time => disturbance.over_hum(time, setup.mains.hertz))
-  if setup.channels == :stereo {
-    hiss_alone = Deck { ..deck, seed: -1 }.play(12, 2000, _ => 0.0)
-    samples =
-      interleave(samples, List.filled_by(samples.size, at => 0.7 * samples[at] + hiss_alone[at]))
-  }
-
+// Checks that a disturbance stays out of the pitch, and doesn't get too much of the tape flagged.
+fn check_disturbed(disturbance: Disturbance, setup: Setup) {
+  deck = setup.deck(2000)
+  samples = setup.play(2000, time => disturbance.over_hum(time, setup.mains.hertz))
   found =
     track(LowBand(samples, Format { sample_rate: 2000, channels: setup.channels }), setup.mains)
   for hop, speed in found.speeds {
@@ -254,44 +246,33 @@ fn check_disturbed(disturbance: Disturbance, setup: Setup, max_wavering_error: F
       expect error_percent <= 0.3
     } else if not found.is_weak[max(hop - fade_size, 0)..].first_items(2 * fade_size + 1)
         .has(true) {
-      expect error_percent <= max_wavering_error
+      expect error_percent <= disturbance.max_wavering_error(setup.mains.hertz)
     }
   }
 
-  found.weak_seconds() / 12.0
+  expect found.weak_seconds() / 12.0 <= disturbance.max_flagged_share()
 }
-
-data Setup { is_wavering: Bool, mains: Mains, channels: Channels, seed: u8 }
 
 test "no knock or clap gets into the pitch, or costs the song" (knocks: Knocks, setup: Setup) {
   set_time_limit(120s)
-
-  // The loudest knocks are over the hiss for much of the time. The bands hear 0.12 s at once, and
-  // their noise is judged from 0.06 s further on.
-  loud_ms = F64(knocks.decay_ms * (67 - knocks.decibels)) / 8.7 + 180.0
-  expect check_disturbed(:knocks(knocks), setup) <= max(0.35, loud_ms / F64(knocks.period_ms))
+  check_disturbed(:knocks(knocks), setup)
 }
 
-test "no plucked note gets into the pitch" (plucks: Plucks, setup: Setup) {
+test "no plucked note gets into the pitch, or costs more than it rings for" (
+  plucks: Plucks,
+  setup: Setup,
+) {
   set_time_limit(120s)
-  _ = check_disturbed(:plucks(plucks), setup)
+  check_disturbed(:plucks(plucks), setup)
 }
 
 test "a busy bass line that once made a steady tape waver doesn't" {
   plucks = Plucks { tune: [12, 9, 10, 0], decibels: 31, decay_ms: 130, period_ms: 301 }
   setup = Setup { is_wavering: false, mains: :sixty_hertz, channels: :mono, seed: 0 }
-  _ = check_disturbed(:plucks(plucks), setup)
+  check_disturbed(:plucks(plucks), setup)
 }
 
 test "no join gets into the pitch, or costs more than a moment" (joins: Joins, setup: Setup) {
   set_time_limit(120s)
-
-  // A join that barely shifts the hum can pass for wow, and may then leave a larger error.
-  shift_ms =
-    10.0 * F64(min(joins.percent_of_cycle, 100 - joins.percent_of_cycle)) / setup.mains.hertz
-  weak_seconds =
-    12.0 * check_disturbed(:joins(joins), setup, if shift_ms < 1.5 { 1.5 } else { 0.5 })
-
-  // The tape's start counts as a join, and so does its end.
-  expect weak_seconds <= 0.4 * F64(12_240 / joins.period_ms + 2)
+  check_disturbed(:joins(joins), setup)
 }

@@ -1,7 +1,7 @@
 import ./core/format { Channels }
 import ./core/tapes {
-  Deck, Voice, Wow, bad_wow, decibels_from_hum, hum, hum_of, interleave, pitches, singing, tone,
-  usual_wow,
+  Deck, Disturbance, Joins, Knocks, Plucks, Setup, Voice, Wow, bad_wow, decibels_from_hum, hum,
+  hum_of, interleave, pitches, singing, tone, usual_wow,
 }
 
 const sample_rate = 8000
@@ -119,16 +119,16 @@ data HummingTape {
   seed: u8,
 }
 
-const low_rate = Format { sample_rate: 2000, channels: :mono }
+const low_rate = Format { sample_rate: 4000, channels: :mono }
 
 fn HummingTape.deck(self) -> Deck {
   wows: List<Wow> = if @is_wavering { usual_wow } else { [] }
-  Deck { speed: F64(@speed_per_mille) / 1000.0, wows, hiss: 0.0003, seed: @seed }
+  Deck { speed: F64(@speed_per_mille) / 1000.0, wows, hiss: 0.0005, seed: @seed }
 }
 
 fn HummingTape.play(self) -> List<F32> {
   amplitudes = @levels.map(level => 0.0005 * F64(level))
-  @deck().play(6, 2000, time => {
+  @deck().play(6, 4000, time => {
     sung = if @voice is some(voice) { singing(time, voice.lowest_note) } else { 0.0 }
     hum_of(amplitudes, time, @mains.hertz) + sung
   })
@@ -138,6 +138,99 @@ test "with the wrong mains, any tape is flagged whole and comes out unchanged" (
   set_time_limit(120s)
   told: Mains = if tape.mains == :fifty_hertz { :sixty_hertz } else { :fifty_hertz }
   expect is_flagged_whole_and_unchanged(tape.play(), low_rate, told)
+}
+
+// The errors are in the output's pitch over 10 ms, in percent. The followed error leaves out the
+// flagged stretches, and the 0.1 s fades beside them.
+data Outcome { worst_error: F64 = 0.0, worst_followed_error: F64 = 0.0, flagged_share: F64 = 0.0 }
+
+// Judges a plan by its map, since `restore` reads the tape just where the map says.
+fn outcome_of(plan: Plan, deck: Deck) -> Outcome {
+  rate = Int(plan.format.sample_rate)
+  (window, fade, stretches) = (rate / 100, rate / 10, plan.weak_stretches())
+  flagged = stretches.sum(stretch => stretch.output_end - stretch.output_start)
+  var outcome = Outcome { flagged_share: F64(flagged) / F64(plan.output_frames()) }
+  for start in 0..plan.output_frames() - window by window / 4 {
+    seconds = recorded_time(plan, deck, start + window) - recorded_time(plan, deck, start)
+    error = 100.0 * (seconds * F64(rate) / F64(window) - 1.0).abs()
+    outcome.worst_error = max(outcome.worst_error, error)
+    is_near_flag = stretches.any(stretch => {
+      stretch.output_start < start + window + fade and start < stretch.output_end + fade
+    })
+
+    if not is_near_flag {
+      outcome.worst_followed_error = max(outcome.worst_followed_error, error)
+    }
+  }
+
+  outcome
+}
+
+// Returns the moment of the recording that a frame of the output holds.
+fn recorded_time(plan: Plan, deck: Deck, frame: Size) -> F64 {
+  units_per_second = units_per_frame * Int(plan.format.sample_rate)
+  deck.recorded_time(F64(plan.tape_position(frame)) / F64(units_per_second))
+}
+
+test "with the right mains, any tape comes out at its true pitch" (tape: HummingTape) {
+  set_time_limit(120s)
+  outcome = outcome_of(Plan(tape.play(), low_rate, tape.mains), tape.deck())
+  expect outcome.worst_followed_error <= if tape.is_wavering { 0.5 } else { 0.3 }
+  if not (tape.voice?.hides_hum else false) { expect outcome.flagged_share < 0.05 }
+}
+
+// Holds a disturbance beneath singing to README.md's limits, and returns the share that's flagged.
+// A long search can find the rare exceptions that README.md lists.
+fn check_sung(disturbance: Disturbance, voice: Voice, setup: Setup) -> F64 {
+  input = setup.play(4000, time => {
+    disturbance.over_hum(time, setup.mains.hertz) + singing(time, voice.lowest_note)
+  })
+
+  plan = Plan(input, Format { sample_rate: 4000, channels: setup.channels }, setup.mains)
+  outcome = outcome_of(plan, setup.deck(4000))
+  if setup.is_wavering {
+    expect outcome.worst_followed_error <= disturbance.max_wavering_error(setup.mains.hertz)
+  } else {
+    expect outcome.worst_error <= 0.3
+  }
+
+  if not voice.hides_hum {
+    expect outcome.flagged_share <= disturbance.max_flagged_share()
+  }
+
+  outcome.flagged_share
+}
+
+test "knocks under singing stay out of the pitch" (knocks: Knocks, voice: Voice, setup: Setup) {
+  set_time_limit(240s)
+  _ = check_sung(:knocks(knocks), voice, setup)
+}
+
+test "plucks under singing stay out of the pitch" (plucks: Plucks, voice: Voice, setup: Setup) {
+  set_time_limit(240s)
+  _ = check_sung(:plucks(plucks), voice, setup)
+}
+
+test "joins under singing stay out of the pitch" (joins: Joins, voice: Voice, setup: Setup) {
+  set_time_limit(240s)
+  _ = check_sung(:joins(joins), voice, setup)
+}
+
+test "most of any voice's song is followed through taps, a guitar or joins" {
+  // A guitar's open strings, and taps as loud as the singing.
+  disturbance = each(
+    Disturbance.plucks(Plucks {
+      tune: [12, 17, 22, 27],
+      decibels: 40,
+      decay_ms: 250,
+      period_ms: 500,
+    }),
+    Disturbance.knocks(Knocks { hertz: 80, decibels: 20, decay_ms: 30, period_ms: 1013 }),
+    Disturbance.joins(Joins { percent_of_cycle: 15, has_thump: true, period_ms: 5000 }),
+  )
+
+  setup = Setup { is_wavering: each(false, true), mains: each(Mains.all), channels: :mono, seed: 1 }
+  expect check_sung(disturbance, each(Voice.all), setup) < 0.35
 }
 
 test "a weak stretch is reported where it is in the input and in the output" {

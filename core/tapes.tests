@@ -88,10 +88,11 @@ pub fn singing(time: F64, lowest_note: F64) -> F64 {
   total * rise * rise * (3.0 - 2.0 * rise)
 }
 
-pub table Voice | lowest_note: F64 {
-  bass          | 98.0
-  tenor         | 131.0
-  alto          | 220.0
+// A man's notes hide the second and third harmonics of the hum, and a woman's are above them.
+pub table Voice | lowest_note: F64 | hides_hum: Bool {
+  bass          | 98.0             | true
+  tenor         | 131.0            | true
+  alto          | 220.0            | false
 }
 
 // Returns the pitch of a lone tone in each tenth of a second, from the times at which it crosses 0.

@@ -216,6 +216,19 @@ test "joins under singing stay out of the pitch" (joins: Joins, voice: Voice, se
   _ = check_sung(:joins(joins), voice, setup)
 }
 
+test "a quiet note beside the first harmonic, while a man's voice hides the rest, isn't followed" {
+  // The second pluck's decay and its beat cancel out, and once left 1.5% on this steady tape.
+  plucks = Plucks { tune: [29, 3, 32, 19, 36, 10], decibels: 37, decay_ms: 185, period_ms: 2489 }
+  setup = Setup {
+    is_wavering: false,
+    mains: :fifty_hertz,
+    channels: each(Channels.all),
+    seed: each(0, 1, 2),
+  }
+
+  expect check_sung(:plucks(plucks), :tenor, setup) < 0.1
+}
+
 test "most of any voice's song is followed through taps, a guitar or joins" {
   // A guitar's open strings, and taps as loud as the singing.
   disturbance = each(

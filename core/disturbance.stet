@@ -148,11 +148,29 @@ data Tail { level: F64 = -F64.infinity(), fall: F64 = 0.0 }
 // Returns the tail at the last of these tones.
 fn Tail.new(tones: [Tone]) -> Tail {
   [early, _, _, _, late, _, _, last] = tones.last_items(8) else return Tail {}
+
+  // A quiet note only hides the hum for a moment, so its fall has to be taken from the very end.
+  if is_quiet_pluck(early, late, last) {
+    return Tail { level: last.level, fall: (late.level - last.level) / 3.0 }
+  }
+
   fall = (early.level - late.level) / 4.0
   level = late.level - 3.0 * fall
   was_damped = last.level < level - 1.0
   if early.weight > 0.0 or late.weight > 0.0 or fall < min_fall or was_damped { return Tail {} }
   Tail { level, fall }
+}
+
+// Returns whether a note close to the hum's pitch began after `early`, and rings on at `last`,
+// which is three hops after `late`. It has doubled the level and pulled the phase aside, and is
+// slow both to turn and to fall. That leaves out knocks and sung notes, which would cost far more
+// flags.
+fn is_quiet_pluck(early: Tone, late: Tone, last: Tone) -> Bool {
+  late.weight == 0.0
+    and late.level > early.level + 0.7
+    and wrapped(last.turns - early.turns).abs() > 0.15
+    and wrapped(last.turns - late.turns).abs() < 0.25
+    and 0.15 < late.level - last.level < 0.75
 }
 
 // A band's usual level, and the share of its noise that's hiss. Where notes never let up, their

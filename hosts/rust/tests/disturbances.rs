@@ -11,6 +11,12 @@ const DRAWS_OF_HISS: u64 = 3;
 const WINDOW: usize = RATE / 100;
 const FADE: usize = RATE / 10;
 
+const NOTE_HERTZ: f64 = 880.0;
+const NOTE_LEVEL: f64 = 0.2;
+
+/// A slip of this many radians in 10 ms would be under 0.03% in the note's pitch.
+const MAX_SLIP: f64 = 0.015;
+
 /// A deck gives the moment of the recording that's heard this many seconds into the playback.
 type Deck = fn(f64) -> f64;
 
@@ -81,7 +87,7 @@ struct Outcome {
 fn check(deck: Deck, sound: impl Fn(f64) -> f64, is_good: impl Fn(&Outcome) -> bool) {
     let clean: Vec<f64> = (0..SECONDS * RATE)
         .map(|frame| deck(frame as f64 / RATE as f64))
-        .map(|time| sound(time) + 0.2 * sine(880.0, time))
+        .map(|time| sound(time) + NOTE_LEVEL * sine(NOTE_HERTZ, time))
         .collect();
     for draw in 0..DRAWS_OF_HISS {
         let mut hiss = hiss(draw);
@@ -89,6 +95,18 @@ fn check(deck: Deck, sound: impl Fn(f64) -> f64, is_good: impl Fn(&Outcome) -> b
         let outcome = outcome(deck, &tape);
         assert!(is_good(&outcome), "draw {draw}: {outcome:.3?}");
     }
+}
+
+/// How far the held note is from the one that was recorded at these times, as a share of its level.
+fn note_slip(samples: &[f32], recorded_time: impl Fn(usize) -> f64) -> f64 {
+    let (mut in_phase, mut out_of_phase) = (0.0, 0.0);
+    for (at, &sample) in samples.iter().enumerate() {
+        let weight = 2.0 * (1.0 - (TAU * at as f64 / WINDOW as f64).cos()) / WINDOW as f64;
+        let (sin, cos) = (TAU * NOTE_HERTZ * recorded_time(at)).sin_cos();
+        in_phase += weight * f64::from(sample) * sin;
+        out_of_phase += weight * f64::from(sample) * cos;
+    }
+    (in_phase - NOTE_LEVEL).hypot(out_of_phase) / NOTE_LEVEL
 }
 
 fn outcome(deck: Deck, tape: &[f32]) -> Outcome {
@@ -104,6 +122,16 @@ fn outcome(deck: Deck, tape: &[f32]) -> Outcome {
     let recorded_time = |frame: usize| {
         deck(plan.tape_position(frame).unwrap() as f64 / UNITS_PER_FRAME as f64 / RATE as f64)
     };
+
+    // The errors are read off the map, so the output's note has to be just where the map says.
+    let mut output = vec![0.0; frames];
+    plan.restore(tape, &mut output).unwrap();
+    for start in (WINDOW..frames - 2 * WINDOW).step_by(WINDOW) {
+        let slip = note_slip(&output[start..start + WINDOW], |at| {
+            recorded_time(start + at)
+        });
+        assert!(slip < MAX_SLIP, "{slip} off the map at frame {start}");
+    }
 
     let (mut all, mut followed) = (Vec::new(), Vec::new());
     for start in (0..frames - WINDOW).step_by(WINDOW / 7) {
@@ -148,13 +176,15 @@ fn a_wavering_tape_is_followed_between_taps() {
 
 #[test]
 fn a_guitar_leaves_a_steady_tape_steady() {
-    check(steady, hum_with_guitar, |it| it.worst_error <= 0.3);
+    check(steady, hum_with_guitar, |it| {
+        it.worst_error <= 0.3 && it.flagged <= 10.0
+    });
 }
 
 #[test]
 fn a_guitar_stays_out_of_a_wavering_tapes_correction() {
     check(wavering, hum_with_guitar, |it| {
-        it.worst_followed_error <= 0.5
+        it.worst_followed_error <= 0.5 && it.flagged <= 10.0
     });
 }
 

@@ -134,7 +134,35 @@ export fn Plan.weak_stretches(self) -> List<WeakStretch> {
       }
   }
 
-  @map.weak_spans().map(span => WeakStretch {
+  // A stretch's range in the input holds just the frames that the map passes over during it.
+  claim every stretch in result {
+    stretch.input_start <= stretch.input_end <= @map.input_frames
+      and every frame in 0..@map.input_frames {
+        (stretch.input_start <= frame < stretch.input_end)
+          == (@tape_position(stretch.output_start)
+            <= frame * units_per_frame
+            < @tape_position(stretch.output_end))
+      }
+  }
+
+  // They're in order and never overlap, and there's followed output between each and the next.
+  claim every at in 1..result.size {
+    result[at - 1].output_end < result[at].output_start
+      and result[at - 1].input_end <= result[at].input_start
+  }
+
+  spans = @map.weak_spans()
+  prove every span in spans { @map.position(span.start) <= @map.position(span.end) } by {
+    time_map.keeps_order(@map, span.start, span.end)
+  }
+
+  prove every at in 1..spans.size {
+    @map.position(spans[at - 1].end) <= @map.position(spans[at].start)
+  } by {
+    time_map.keeps_order(@map, spans[at - 1].end, spans[at].start)
+  }
+
+  spans.map(span => WeakStretch {
     input_start: @input_frame(span.start),
     input_end: @input_frame(span.end),
     output_start: span.start,

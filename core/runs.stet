@@ -15,6 +15,8 @@ pub fn runs(flags: [Bool]) -> List<Run> {
     }
   }
 
+  claim every at in 1..result.size { result[at - 1].end < result[at].start }
+
   var found = List<Run>(), start: Size = 0
   for at, flag in flags {
     if not flag {

@@ -102,6 +102,19 @@ pub fn TimeMap.step(self, frame: Size) -> Step {
   @blocks[frame / block_size].step
 }
 
+// A later frame of the output is never read from earlier on the tape.
+pub proof fn keeps_order(map: TimeMap, earlier: Size, later: Size) {
+  require earlier <= later <= map.output_frames
+
+  claim map.position(earlier) <= map.position(later)
+  decreases later
+
+  if earlier < later {
+    keeps_order(map, earlier, later - 1)
+    prove map.step(later - 1) > 0
+  }
+}
+
 pub fn TimeMap.largest_step(self) -> Step {
   var largest = @blocks[0].step
   for block in @blocks { largest = max(largest, block.step) }
@@ -125,6 +138,8 @@ pub fn TimeMap.weak_spans(self) -> List<Span> {
     span.start < span.end <= @output_frames
       and every frame in span.start + 1..span.end { @step(frame) == @step(frame - 1) }
   }
+
+  claim every at in 1..result.size { result[at - 1].end < result[at].start }
 
   used_blocks = @blocks[..@output_frames.ceil_div(block_size)]
   runs(used_blocks.map(block => block.is_weak)).map(run => Span {

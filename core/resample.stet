@@ -36,37 +36,56 @@ pub fn resample(input: [F32], channels: Channels, map: TimeMap, edit output: [F3
   require input.size == map.input_frames * channels.count
   require output.size == map.output_frames * channels.count
 
-  // Both samples of each stereo frame are read at the one position that the map gives for it.
-  claim every frame in 0..map.output_frames {
-    is_read_at(output, frame, Kernel(map, channels), input, map.position(frame))
+  // Every channel of each frame is read at the one position that the map gives for it.
+  claim every at in 0..output.size {
+    identical(
+      output[at],
+      sound_at(input, channels, map, map.position(at / channels.count), at % channels.count),
+    )
   }
 
   kernel = Kernel(map, channels)
   output.parallel_chunks(frames_per_job * channels.count, (start, edit part) => {
-    invariant every frame in 0..min(start / 2, map.output_frames) {
-      is_read_at(output, frame, kernel, input, map.position(frame))
+    invariant every at in 0..min(start, output.size) {
+      identical(
+        output[at],
+        kernel.sample_at(input, map.position(at / channels.count), at % channels.count),
+      )
     }
 
     resample_part(input, kernel, map, start / channels.count, edit part)
   })
 }
 
-spec fn is_read_at(output: [F32], frame: Int, kernel: Kernel, input: [F32], position: Int) -> Bool {
-  if kernel.channels is :stereo {
-    0 <= frame < output.size / 2
-      and identical((output[2 * frame], output[2 * frame + 1]), kernel.frame_at(input, position))
-  }
+// The tape's sound in one channel, at a position of a map.
+pub spec fn sound_at(
+  input: [F32],
+  channels: Channels,
+  map: TimeMap,
+  position: Int,
+  channel: Int,
+) -> F32 {
+  Kernel(map, channels).sample_at(input, position, channel)
+}
+
+spec fn Kernel.sample_at(self, input: [F32], position: Int, channel: Int) -> F32 {
+  (left, right) = @frame_at(input, position)
+  if @channels is :mono { left + right } else if channel == 0 { left } else { right }
 }
 
 simd fn resample_part(input: [F32], kernel: Kernel, map: TimeMap, first: Size, edit part: [F32]) {
-  claim every at in 0..part.size / 2 {
-    is_read_at(part, at, kernel, input, map.position(first + at))
+  spec width = kernel.channels.count
+  claim every at in 0..part.size / width * width {
+    identical(part[at], kernel.sample_at(input, map.position(first + at / width), at % width))
   }
 
   count = kernel.channels.count
   for at in 0..part.size / count {
-    invariant every done in 0..at {
-      is_read_at(part, done, kernel, input, map.position(first + done))
+    invariant every done in 0..at * count {
+      identical(
+        part[done],
+        kernel.sample_at(input, map.position(first + done / count), done % count),
+      )
     }
 
     (left, right) = kernel.frame_at(input, map.position(first + at))

@@ -1,5 +1,7 @@
 // Reads a recording along a time map, with a windowed sinc filter.
 
+part resample_model
+
 import ./filters { low_pass_tap }
 import ./format { Channels }
 import ./time_map { TimeMap, units_per_frame }
@@ -18,6 +20,10 @@ const frames_per_job = 8192
 
 // A row of taps for each phase. In stereo each tap is doubled, to line up with the samples.
 type Kernel { channels: Channels, taps: List<F32> }
+  claim @taps.size == (phases + 1) * 2 * reach * @channels.count
+  claim if @channels is :stereo {
+    every at in 0..@taps.size / 2 { identical(@taps[2 * at], @taps[2 * at + 1]) }
+  }
 
 fn Kernel.new(map: TimeMap, channels: Channels) -> Kernel {
   // Speeding the tape up raises every pitch, so what would be raised too high is filtered out.
@@ -57,22 +63,6 @@ pub fn resample(input: [F32], channels: Channels, map: TimeMap, edit output: [F3
   })
 }
 
-// The tape's sound in one channel, at a position of a map.
-pub spec fn sound_at(
-  input: [F32],
-  channels: Channels,
-  map: TimeMap,
-  position: Int,
-  channel: Int,
-) -> F32 {
-  Kernel(map, channels).sample_at(input, position, channel)
-}
-
-spec fn Kernel.sample_at(self, input: [F32], position: Int, channel: Int) -> F32 {
-  (left, right) = @frame_at(input, position)
-  if @channels is :mono { left + right } else if channel == 0 { left } else { right }
-}
-
 simd fn resample_part(input: [F32], kernel: Kernel, map: TimeMap, first: Size, edit part: [F32]) {
   spec width = kernel.channels.count
   claim every at in 0..part.size / width * width {
@@ -98,6 +88,12 @@ simd fn resample_part(input: [F32], kernel: Kernel, map: TimeMap, first: Size, e
 
 // Returns the left and right samples at one position. In mono they're two halves of one sum.
 inline fn Kernel.frame_at(self, input: [F32], position: Int) -> (F32, F32) {
+  spec reached = excerpt(input, @channels, position)
+  claim if position >= 0 {
+    identical(result.0, @total(position % units_per_frame, reached, 0, lanes / 2))
+      and identical(result.1, @total(position % units_per_frame, reached, 1, lanes / 2))
+  }
+
   width = 2 * reach * @channels.count
   first = (position / units_per_frame - (reach - 1)) * @channels.count
   fraction = position % units_per_frame
@@ -108,12 +104,33 @@ inline fn Kernel.frame_at(self, input: [F32], position: Int) -> (F32, F32) {
 }
 
 inline fn Kernel.apply(self, samples: [F32], fraction: Int) -> (F32, F32) {
+  claim if samples.size % lanes == 0 and fraction >= 0 {
+    identical(result.0, @total(fraction, samples, 0, lanes / 2))
+      and identical(result.1, @total(fraction, samples, 1, lanes / 2))
+  }
+
   below = @taps.chunk(fraction / units_per_phase, samples.size)
   above = @taps.chunk(fraction / units_per_phase + 1, samples.size)
   share = F32(fraction % units_per_phase) / F32(units_per_phase)
   var sums = [F32(0); lanes], at: Size = 0
   while at + lanes <= samples.size {
+    invariant at % lanes == 0 and at <= samples.size
+    invariant if fraction >= 0 {
+      every lane in 0..lanes {
+        identical(sums[lane], @lane_sum(fraction, samples, lane, at))
+      }
+    }
+
     for lane in 0..lanes {
+      invariant if fraction >= 0 {
+        every other in 0..lanes {
+          identical(
+            sums[other],
+            @lane_sum(fraction, samples, other, if other < lane { at + lanes } else { at }),
+          )
+        }
+      }
+
       tap = below[at + lane] + share * (above[at + lane] - below[at + lane])
       sums[lane] += tap * samples[at + lane]
     }
@@ -123,6 +140,11 @@ inline fn Kernel.apply(self, samples: [F32], fraction: Int) -> (F32, F32) {
 
   var left = F32(0), right = F32(0)
   for pair in 0..lanes / 2 {
+    invariant if samples.size % lanes == 0 and fraction >= 0 {
+      identical(left, @total(fraction, samples, 0, pair))
+        and identical(right, @total(fraction, samples, 1, pair))
+    }
+
     left += sums[2 * pair]
     right += sums[2 * pair + 1]
   }

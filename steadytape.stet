@@ -4,7 +4,7 @@
 // recording into a buffer of that size. A frame is one sample from each channel.
 
 import ./core/bands { LowBand }
-import ./core/dehum { remove_hum }
+import ./core/dehum { Hum }
 import ./core/format { Format, Mains }
 import ./core/resample { resample }
 import ./core/time_map { FrameCount, Reading, Step, TimeMap }
@@ -187,5 +187,5 @@ export fn Plan.restore(self, input: [F32], edit output: [F32]) fails Problem {
   check_samples(input)
 
   resample(input, @format.channels, @map, edit output)
-  remove_hum(edit output, @format, @mains, @map.weak_spans())
+  Hum(output, @format, @mains, @map.weak_spans()).remove_from(edit output)
 }

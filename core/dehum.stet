@@ -7,7 +7,7 @@
 import parallel
 import ./bands { Band, LowBand, Phasor, harmonic_count }
 import ./clarity { clarity }
-import ./format { Format, Mains }
+import ./format { Channels, Format, Mains }
 import ./runs { Run, runs }
 import ./time_map { Span }
 
@@ -18,54 +18,148 @@ const decay = 0.933
 // With less weight than this, the subtraction fades out. That's 2 s from the last clear hum.
 const full_weight = 0.015
 
-const hops_per_job = 16
+// The hum that was measured in a recording.
+pub type Hum {
+  channels: Channels,
+  frames_per_hop: Int where it > 0,
+  // For each edge of a hop, whether the hops on both sides of it are free of weak frames.
+  is_followed: List<Bool>,
+  bands: List<Band> = [],
+  waves: List<Wave> = [],
+}
 
-// Leaves the weak spans as they are. The hum's phase isn't known there, so subtracting a tone could
-// add hum instead.
-pub fn remove_hum(edit samples: [F32], format: Format, mains: Mains, weak_spans: [Span]) {
+// The hum isn't known in the weak spans. Its phase is lost there, so subtracting a tone could add
+// hum instead.
+pub fn Hum.new(samples: [F32], format: Format, mains: Mains, weak_spans: [Span]) -> Hum {
+  claim result.channels == format.channels
+  claim every span in weak_spans {
+    every frame in span.start..span.end { not result.is_known(frame / result.frames_per_hop) }
+  }
+
   low = LowBand(samples, format)
-  followed = followed_edges(low, weak_spans)
-  if followed.is_empty() { return }
+  is_followed = followed_edges(low.hop_count, low.frames_per_hop, weak_spans)
+  followed = runs(is_followed)
+  var hum = Hum { channels: format.channels, frames_per_hop: low.frames_per_hop, is_followed }
+  if followed.is_empty() { return hum }
 
   bands = low.bands(mains, List.filled(low.hop_count, 1.0), harmonic_count)
-  hums = parallel.map(bands, band => {
+  hum.bands = parallel.map(bands, band => {
     clarities = clarity(band.phasors, low.full_scale)
     Band { ..band, phasors: hum_in(band.phasors, clarities, followed) }
   })
 
-  waves = List.filled_by(harmonic_count, at => {
+  hum.waves = List.filled_by(harmonic_count, at => {
     Wave(F64(at + 1) * mains.hertz / F64(format.sample_rate), low.frames_per_hop)
   })
 
-  count = format.channels.count
-  samples_per_hop = low.frames_per_hop * count
-  samples.parallel_chunks(hops_per_job * samples_per_hop, (start, edit part) => {
-    var tone = List.filled(low.frames_per_hop, F32(0))
-    for offset in 0..part.size by samples_per_hop {
-      hop = (start + offset) / samples_per_hop
-      for channel in 0..count {
-        tone.fill(0.0)
-        for hum in hums {
-          if hum.channel == channel { waves[hum.harmonic - 1].add(hum.phasors, hop, edit tone) }
-        }
+  hum
+}
 
-        for frame in 0..min(part.size - offset, samples_per_hop) / count {
-          part[offset + frame * count + channel] -= tone[frame]
-        }
-      }
+fn Hum.is_known(self, hop: Size) -> Bool {
+  @is_followed.get(hop) == true or @is_followed.get(hop + 1) == true
+}
+
+// Returns one hop of the hum in one channel.
+fn Hum.tone(self, hop: Size, channel: Size) -> List<F32> {
+  var tone = List.filled(@frames_per_hop, F32(0))
+  for band in @bands {
+    if band.channel == channel { @waves[band.harmonic - 1].add(band.phasors, hop, edit tone) }
+  }
+
+  tone
+}
+
+// A sample less the hum at its own frame and channel, or just as it was if the hum isn't known
+// there.
+pub spec fn Hum.taken_from(self, sample: F32, frame: Int, channel: Int) -> F32 {
+  hop = frame / @frames_per_hop
+  if @is_known(hop) { sample - @tone(hop, channel)[frame % @frames_per_hop] } else { sample }
+}
+
+pub fn Hum.remove_from(self, edit samples: [F32]) {
+  require samples.size % @channels.count == 0
+
+  spec count = @channels.count
+  claim every at in 0..samples.size {
+    identical(samples[at], @taken_from((old samples)[at], at / count, at % count))
+  }
+
+  samples_per_hop = @frames_per_hop * @channels.count
+  samples.parallel_chunks(samples_per_hop, (start, edit part) => {
+    invariant every at in 0..samples.size {
+      identical(
+        samples[at],
+        if at < start {
+          @taken_from((old samples)[at], at / count, at % count)
+        } else {
+          (old samples)[at]
+        },
+      )
     }
+
+    @remove_from_hop(start / samples_per_hop, edit part)
   })
 }
 
-// Returns the runs of edges whose hops on both sides are free of weak frames.
-fn followed_edges(low: LowBand, weak_spans: [Span]) -> List<Run> {
-  var is_followed = List.filled(low.hop_count + 1, true)
+fn Hum.remove_from_hop(self, hop: Size, edit samples: [F32]) {
+  require samples.size % @channels.count == 0, samples.size <= @frames_per_hop * @channels.count
+
+  spec width = @channels.count
+  claim every at in 0..samples.size {
+    identical(
+      samples[at],
+      @taken_from((old samples)[at], hop * @frames_per_hop + at / width, at % width),
+    )
+  }
+
+  if not @is_known(hop) { return }
+
+  count = @channels.count
+  for channel in 0..count {
+    invariant every at in 0..samples.size {
+      identical(
+        samples[at],
+        if at % count < channel {
+          (old samples)[at] - @tone(hop, at % count)[at / count]
+        } else {
+          (old samples)[at]
+        },
+      )
+    }
+
+    tone = @tone(hop, channel)
+    spec before = samples
+    for frame in 0..samples.size / count {
+      invariant every at in 0..samples.size {
+        identical(
+          samples[at],
+          if at % count == channel and at / count < frame {
+            before[at] - tone[at / count]
+          } else {
+            before[at]
+          },
+        )
+      }
+
+      samples[frame * count + channel] -= tone[frame]
+    }
+  }
+}
+
+fn followed_edges(hop_count: Size, frames_per_hop: Size, weak_spans: [Span]) -> List<Bool> {
+  claim every span in weak_spans {
+    every edge in span.start / frames_per_hop..span.end.ceil_div(frames_per_hop) + 1 {
+      result.get(edge) == false
+    }
+  }
+
+  var is_followed = List.filled(hop_count + 1, true)
   for span in weak_spans {
-    (first, last) = (span.start / low.frames_per_hop, span.end.ceil_div(low.frames_per_hop))
+    (first, last) = (span.start / frames_per_hop, span.end.ceil_div(frames_per_hop))
     is_followed[first..last + 1].fill(false)
   }
 
-  runs(is_followed)
+  is_followed
 }
 
 // Returns the part of each phasor that's hum. The hum's phase jumps across a weak span, so an

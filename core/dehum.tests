@@ -4,6 +4,10 @@ const sample_rate = 4410
 const mono = Format { sample_rate, channels: :mono }
 const deck = Deck { hiss: 0.0003 }
 
+fn remove_hum(edit samples: [F32], format: Format, mains: Mains, weak_spans: [Span]) {
+  Hum(samples, format, mains, weak_spans).remove_from(edit samples)
+}
+
 // Returns how much the cleaned sound differs from one that never had hum.
 fn decibels_left(mains: Mains, sound: fn(F64) -> F64) -> F64 {
   var samples = deck.play(20, sample_rate, time => sound(time) + hum(time, mains.hertz))

@@ -6,7 +6,7 @@
 import ./core/bands { LowBand }
 import ./core/dehum { Hum }
 import ./core/format { Format, Mains }
-import ./core/resample { resample }
+import ./core/resample { resample, sound_at }
 import ./core/time_map { FrameCount, Reading, Step, TimeMap }
 import ./core/tracking { track }
 
@@ -182,10 +182,58 @@ export fn Plan.restore(self, input: [F32], edit output: [F32]) fails Problem {
     == (input.size == @input_samples() and output.size == @output_samples() and input.all(is_sound))
   claim if fails { identical(output, old output) }
 
+  // Each sample is its own channel of the tape, at the position that `tape_position` reports for
+  // its frame, less the hum that's measured there.
+  spec count = @format.channels.count
+  claim if succeeds {
+    every at in 0..output.size {
+      identical(
+        output[at],
+        @hum_of(@steadied(input)).taken_from(@sound(input, at), at / count, at % count),
+      )
+    }
+  }
+
+  // Nothing is taken from a stretch that `weak_stretches` reports.
+  claim if succeeds {
+    every stretch in @weak_stretches() {
+      every at in stretch.output_start * count..stretch.output_end * count {
+        identical(output[at], @sound(input, at))
+      }
+    }
+  }
+
   if input.size != @input_samples() { fail :wrong_input_size(@input_samples()) }
   if output.size != @output_samples() { fail :wrong_output_size(@output_samples()) }
   check_samples(input)
 
   resample(input, @format.channels, @map, edit output)
-  Hum(output, @format, @mains, @map.weak_spans()).remove_from(edit output)
+  prove identical(output, @steadied(input))
+  hum = @hum_of(output)
+  prove every stretch in @weak_stretches() {
+    any span in @map.weak_spans() {
+      span.start == stretch.output_start and span.end == stretch.output_end
+    }
+  }
+
+  prove every frame in 0..@output_frames() {
+    if @map.is_weak(frame) { not hum.knows(frame) }
+  }
+
+  hum.remove_from(edit output)
+  prove every at in 0..output.size {
+    if @map.is_weak(at / count) { identical(output[at], @sound(input, at)) }
+  }
+}
+
+fn Plan.hum_of(self, steadied: [F32]) -> Hum { Hum(steadied, @format, @mains, @map.weak_spans()) }
+
+// The tape's sound for one sample of the output, with its hum still in it.
+spec fn Plan.sound(self, input: [F32], at: Int) -> F32 {
+  count = @format.channels.count
+  sound_at(input, @format.channels, @map, @tape_position(at / count), at % count)
+}
+
+spec fn Plan.steadied(self, input: [F32]) -> [F32] {
+  range_list(0, @output_samples()).map(at => @sound(input, at))
 }

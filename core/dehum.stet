@@ -33,7 +33,7 @@ pub type Hum {
 pub fn Hum.new(samples: [F32], format: Format, mains: Mains, weak_spans: [Span]) -> Hum {
   claim result.channels == format.channels
   claim every span in weak_spans {
-    every frame in span.start..span.end { not result.is_known(frame / result.frames_per_hop) }
+    every frame in span.start..span.end { not result.knows(frame) }
   }
 
   low = LowBand(samples, format)
@@ -59,6 +59,8 @@ fn Hum.is_known(self, hop: Size) -> Bool {
   @is_followed.get(hop) == true or @is_followed.get(hop + 1) == true
 }
 
+pub spec fn Hum.knows(self, frame: Int) -> Bool { @is_known(frame / @frames_per_hop) }
+
 // Returns one hop of the hum in one channel.
 fn Hum.tone(self, hop: Size, channel: Size) -> List<F32> {
   var tone = List.filled(@frames_per_hop, F32(0))
@@ -73,7 +75,7 @@ fn Hum.tone(self, hop: Size, channel: Size) -> List<F32> {
 // there.
 pub spec fn Hum.taken_from(self, sample: F32, frame: Int, channel: Int) -> F32 {
   hop = frame / @frames_per_hop
-  if @is_known(hop) { sample - @tone(hop, channel)[frame % @frames_per_hop] } else { sample }
+  if @knows(frame) { sample - @tone(hop, channel)[frame % @frames_per_hop] } else { sample }
 }
 
 pub fn Hum.remove_from(self, edit samples: [F32]) {

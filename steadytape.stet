@@ -203,11 +203,16 @@ export fn Plan.restore(self, input: [F32], edit output: [F32]) fails Problem {
     }
   }
 
+  // A tape that's flagged whole comes out unchanged.
+  claim if succeeds and @is_flagged_whole() { identical(output, input) }
+
   if input.size != @input_samples() { fail :wrong_input_size(@input_samples()) }
   if output.size != @output_samples() { fail :wrong_output_size(@output_samples()) }
   check_samples(input)
 
   resample(input, @format.channels, @map, edit output)
+  prove if @is_flagged_whole() { @map.is_untouched } by { time_map.is_untouched_if_all_weak(@map) }
+  prove if @map.is_untouched { identical(output, input) }
   prove identical(output, @steadied(input))
   hum = @hum_of(output)
   prove every stretch in @weak_stretches() {
@@ -227,6 +232,12 @@ export fn Plan.restore(self, input: [F32], edit output: [F32]) fails Problem {
 }
 
 fn Plan.hum_of(self, steadied: [F32]) -> Hum { Hum(steadied, @format, @mains, @map.weak_spans()) }
+
+spec fn Plan.is_flagged_whole(self) -> Bool {
+  any stretch in @weak_stretches() {
+    stretch.output_start == 0 and stretch.output_end == @output_frames()
+  }
+}
 
 // The tape's sound for one sample of the output, with its hum still in it.
 spec fn Plan.sound(self, input: [F32], at: Int) -> F32 {

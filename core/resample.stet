@@ -54,6 +54,13 @@ pub fn resample(input: [F32], channels: Channels, map: TimeMap, edit output: [F3
     )
   }
 
+  claim if map.is_untouched { identical(output, input) }
+
+  if map.is_untouched {
+    output.copy_from(input)
+    return
+  }
+
   kernel = Kernel(map, channels)
   output.parallel_chunks(frames_per_job * channels.count, (start, edit part) => {
     invariant every at in 0..min(start, output.size) {

@@ -11,6 +11,10 @@ pub spec fn sound_at(
   position: Int,
   channel: Int,
 ) -> F32 {
+  if map.is_untouched {
+    return input.get(position / units_per_frame * channels.count + channel) else F32(0)
+  }
+
   Kernel(map, channels).sample_at(input, position, channel)
 }
 

@@ -30,10 +30,18 @@ pub type TimeMap {
   blocks: List<Block>,
   pub readonly input_frames: FrameCount,
   pub readonly output_frames: Size,
+  // No hum was followed anywhere, so each frame is read from just where it is.
+  pub readonly is_untouched: Bool,
 }
   claim @blocks.size == @output_frames / block_size + 1
   claim @blocks[0].start == 0
   claim every at in 1..@blocks.size { follows(@blocks[at - 1], @blocks[at]) }
+  claim @is_untouched == every at in 0..@output_frames.ceil_div(block_size) { @blocks[at].is_weak }
+  claim if @is_untouched {
+    @output_frames == @input_frames and every at, block in @blocks {
+      block.start == at * block_size * units_per_frame and block.step == units_per_frame
+    }
+  }
 
 spec fn follows(before: Block, after: Block) -> Bool {
   after.start == before.start + block_size * before.step
@@ -64,7 +72,21 @@ pub fn TimeMap.new(input_frames: FrameCount, hop: Size, readings: [Reading]) -> 
   frames_left = max(tape_end - block.start, 0).ceil_div(block.step)
   output_frames = blocks.size * block_size + frames_left
   blocks.push(block)
-  TimeMap { blocks, input_frames, output_frames }
+  if blocks[..output_frames.ceil_div(block_size)].all(each => each.is_weak) {
+    return TimeMap.untouched(input_frames)
+  }
+
+  TimeMap { blocks, input_frames, output_frames, is_untouched: false }
+}
+
+fn TimeMap.untouched(frames: FrameCount) -> TimeMap {
+  blocks = List.filled_by(frames / block_size + 1, at => Block {
+    start: at * block_size * units_per_frame,
+    step: units_per_frame,
+    is_weak: true,
+  })
+
+  TimeMap { blocks, input_frames: frames, output_frames: frames, is_untouched: true }
 }
 
 // Returns the block that begins at a position. It has the step of the tape at its own middle.
@@ -125,6 +147,16 @@ pub fn TimeMap.is_weak(self, frame: Size) -> Bool {
   require frame < @output_frames
 
   @blocks[frame / block_size].is_weak
+}
+
+pub proof fn is_untouched_if_all_weak(map: TimeMap) {
+  require every frame in 0..map.output_frames { map.is_weak(frame) }
+
+  claim map.is_untouched
+
+  prove every at in 0..map.output_frames.ceil_div(block_size) {
+    map.is_weak(at * block_size) and map.blocks[at].is_weak
+  }
 }
 
 // Returns the parts of the output where the hum couldn't be followed, in order.

@@ -33,6 +33,13 @@ test "weak readings are flagged, and keep one step even if they differ" {
   expect map.step(480) == one
 }
 
+test "a tape that's weak throughout maps to itself, whatever its readings' steps" {
+  map = TimeMap(1000, 600, [weak(fast), weak(slow)])
+  expect map.is_untouched and map.position(1000) == 1000 * units_per_frame
+  expect map.weak_spans() == [Span { start: 0, end: 1000 }]
+  expect not TimeMap(1000, 600, [weak(fast), followed(slow)]).is_untouched
+}
+
 test "any readings give a map that covers the tape" (
   first: Reading,
   rest: List<Reading>,

@@ -50,6 +50,7 @@ export fn Plan.new(input: [F32], format: Format, mains: Mains) -> Plan fails Pro
 
   claim fails == (input.size % format.channels.count != 0 or not input.all(is_sound))
   claim if succeeds { result.input_samples() == input.size }
+  claim if succeeds { result.format == format and result.mains == mains }
 
   // The map starts at the tape's first frame, and the output ends just where the tape does.
   spec tape_end = input.size / format.channels.count * units_per_frame
@@ -59,6 +60,17 @@ export fn Plan.new(input: [F32], format: Format, mains: Mains) -> Plan fails Pro
       and if result.output_frames() > 0 {
         result.tape_position(result.output_frames() - 1) < tape_end
       }
+  }
+
+  // Wherever the tracker finds the hum too weak, the map has it as weak.
+  claim if succeeds {
+    every frame in 0..result.output_frames() {
+      if track(LowBand(input, format), mains).is_weak[
+        result.map.hop_of(frame, LowBand(input, format).frames_per_hop)
+      ] {
+        result.map.is_weak(frame)
+      }
+    }
   }
 
   if input.size % format.channels.count != 0 { fail :half_frame }

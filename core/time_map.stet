@@ -60,9 +60,17 @@ pub fn TimeMap.new(input_frames: FrameCount, hop: Size, readings: [Reading]) -> 
     result.position(result.output_frames - 1) < input_frames * units_per_frame
   }
 
+  // A frame is flagged if its reading is weak, and only then, unless the whole tape is flagged.
+  claim every frame in 0..result.output_frames {
+    result.is_weak(frame) == (result.is_untouched or readings[result.hop_of(frame, hop)].is_weak)
+  }
+
   tape_end = input_frames * units_per_frame
   var blocks = List<Block>(), block = block_at(0, hop, readings)
   while block.start + (block_size - 1) * block.step < tape_end {
+    invariant is_judged(block, hop, readings)
+      and every done in blocks { is_judged(done, hop, readings) }
+
     blocks.push(block)
     var next = block_at(block.start + block_size * block.step, hop, readings)
     if block.is_weak and next.is_weak { next.step = block.step }
@@ -77,6 +85,20 @@ pub fn TimeMap.new(input_frames: FrameCount, hop: Size, readings: [Reading]) -> 
   }
 
   TimeMap { blocks, input_frames, output_frames, is_untouched: false }
+}
+
+spec fn is_judged(block: Block, hop: Int, readings: [Reading]) -> Bool {
+  hop > 0
+    and readings.get(
+      min((block.start / units_per_frame + block_size / 2) / hop, readings.size - 1)
+    )?.is_weak == block.is_weak
+}
+
+// The hop of the tape that decides whether a frame of the output is weak. It's the one at the
+// middle of the frame's block.
+pub spec fn TimeMap.hop_of(self, frame: Int, hop: Int) -> Int {
+  middle = @position(frame - frame % block_size) / units_per_frame + block_size / 2
+  min(middle / hop, @input_frames / hop)
 }
 
 fn TimeMap.untouched(frames: FrameCount) -> TimeMap {
@@ -94,6 +116,7 @@ fn block_at(start: Size, hop: Size, readings: [Reading]) -> Block {
   require hop > 0, readings.size > 0
 
   claim result.start == start
+  claim is_judged(result, hop, readings)
 
   middle = start / units_per_frame + block_size / 2
   last = readings.size - 1

@@ -179,6 +179,43 @@ test "with the right mains, any tape comes out at its true pitch" (tape: Humming
   if not (tape.voice?.hides_hum else false) { expect outcome.flagged_share < 0.05 }
 }
 
+test "any singing comes out as it was sung, and never with more hum" (
+  tape: HummingTape,
+  voice: Voice,
+) {
+  set_time_limit(120s)
+  input = HummingTape { ..tape, voice }.play()
+  plan = Plan(input, low_rate, tape.mains)
+  output = restored(plan, input)
+  deck = tape.deck()
+  sung = List.filled_by(
+    output.size,
+    frame => F32(singing(recorded_time(plan, deck, frame), voice.lowest_note)),
+  )
+
+  // The filter hears the tape start and stop, so its ends are left out.
+  left = decibels_from_hum(output[40..output.size - 40], sung[40..sung.size - 40])
+  hum_and_hiss = HummingTape { ..tape, voice: none }.play()
+  expect left < decibels_from_hum(hum_and_hiss, List.filled(input.size, F32(0))) + 0.5
+}
+
+test "a tape comes out steady and without its hum at any sample rate" {
+  // Most of these don't divide into whole hops.
+  rate = each(2000, 3999, 11_025, 22_050, 48_000, 96_000)
+  mains = each(Mains.all)
+  deck = Deck { ..wavering, hiss: 0.0 }
+  input = deck.play(4, rate, time => hum(time, mains.hertz))
+  plan = Plan(input, Format { sample_rate: u32(rate), channels: :mono }, mains)
+  expect outcome_of(plan, deck).worst_followed_error < 0.1
+
+  // With no hiss at all, 80 ms more can be flagged at the start, whatever the rate.
+  [start, end] = plan.weak_stretches() else panic("expected only the two ends")
+  expect start.input_end < rate * 15 / 100 and end.input_start > input.size - rate * 8 / 100
+
+  middle = restored(plan, input)[rate / 2..rate * 7 / 2]
+  expect decibels_from_hum(middle, List.filled(middle.size, F32(0))) < -35.0
+}
+
 // Holds a disturbance beneath singing to README.md's limits, and returns the share that's flagged.
 // A long search can find the rare exceptions that README.md lists.
 fn check_sung(disturbance: Disturbance, voice: Voice, setup: Setup) -> F64 {

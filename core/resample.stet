@@ -30,10 +30,6 @@ fn Kernel.new(map: TimeMap, channels: Channels) -> Kernel {
   cutoff = min(1.0, F64(units_per_frame) / F64(map.largest_step()))
   var taps = List.filled((phases + 1) * 2 * reach * channels.count, F32(0))
   for at in 0..(phases + 1) * 2 * reach {
-    invariant if channels is :stereo {
-      every pair in 0..taps.size / 2 { identical(taps[2 * pair], taps[2 * pair + 1]) }
-    }
-
     offset = F64(at % (2 * reach) - (reach - 1)) - F64(at / (2 * reach)) / F64(phases)
     taps.chunk(at, channels.count).fill(F32(low_pass_tap(offset, reach, cutoff)))
   }

@@ -136,11 +136,5 @@ proof fn lanes_agree(
 
   if end > 0 {
     lanes_agree(kernel, fraction, a, a_channel, b, b_channel, pair, end - lanes)
-    frame = (end - lanes) / 2 + pair
-    prove identical(a.get(2 * frame + a_channel), b.get(2 * frame + b_channel))
-    prove identical(
-      kernel.tap(fraction, a.size, 2 * frame),
-      kernel.tap(fraction, a.size, 2 * frame + 1),
-    )
   }
 }

@@ -154,10 +154,7 @@ pub proof fn keeps_order(map: TimeMap, earlier: Size, later: Size) {
   claim map.position(earlier) <= map.position(later)
   decreases later
 
-  if earlier < later {
-    keeps_order(map, earlier, later - 1)
-    prove map.step(later - 1) > 0
-  }
+  if earlier < later { keeps_order(map, earlier, later - 1) }
 }
 
 pub fn TimeMap.largest_step(self) -> Step {

@@ -106,7 +106,7 @@ test "the fourth harmonic of a slow 50 Hz tape isn't taken for the third of 60 H
   expect is_flagged_whole_and_unchanged(input, mono, :sixty_hertz)
 }
 
-// A tape that runs up to 8% fast or slow. Each of its hum's harmonics is missing or plain to hear,
+// A tape that runs up to 8% fast or slow. Each of its hum's harmonics is missing or over the hiss,
 // and one of the first three is there, as NOTES.md asks.
 type Level = Int where 0 <= it <= 6
 
@@ -176,7 +176,28 @@ test "with the right mains, any tape comes out at its true pitch" (tape: Humming
   set_time_limit(120s)
   outcome = outcome_of(Plan(tape.play(), low_rate, tape.mains), tape.deck())
   expect outcome.worst_followed_error <= if tape.is_wavering { 0.5 } else { 0.3 }
-  if not (tape.voice?.hides_hum else false) { expect outcome.flagged_share < 0.05 }
+
+  // Fainter hum may rightly be flagged as too weak.
+  is_plain = tape.levels[..3].any(level => level >= 3) and not (tape.voice?.hides_hum else false)
+  if is_plain { expect outcome.flagged_share < 0.05 }
+}
+
+test "a lone faint harmonic that's far off its true pitch is too weak, and is left alone" {
+  // The bands start at the true speed, and hear this one 9 dB down.
+  tape = HummingTape {
+    mains: :sixty_hertz,
+    levels: [0, 0, 1, 0, 0, 0, 0],
+    speed_per_mille: 1069,
+    is_wavering: false,
+    voice: none,
+    seed: 0,
+  }
+
+  expect is_flagged_whole_and_unchanged(tape.play(), low_rate, :sixty_hertz)
+  expect outcome_of(
+    Plan(HummingTape { ..tape, speed_per_mille: 1000 }.play(), low_rate, :sixty_hertz),
+    Deck {},
+  ).flagged_share < 0.05
 }
 
 test "any singing comes out as it was sung, and never with more hum" (

@@ -140,6 +140,19 @@ test "with the wrong mains, any tape is flagged whole and comes out unchanged" (
   expect is_flagged_whole_and_unchanged(tape.play(), low_rate, told)
 }
 
+test "no scrap of the wrong mains is followed where the wow brings it nearest" {
+  tape = HummingTape {
+    mains: :sixty_hertz,
+    levels: [2, 1, 3, 3, 0, 0, 0],
+    speed_per_mille: 920,
+    is_wavering: true,
+    voice: none,
+    seed: 60,
+  }
+
+  expect is_flagged_whole_and_unchanged(tape.play(), low_rate, :fifty_hertz)
+}
+
 // The errors are in the output's pitch over 10 ms, in percent. The followed error leaves out the
 // flagged stretches, and the 0.1 s fades beside them.
 data Outcome { worst_error: F64 = 0.0, worst_followed_error: F64 = 0.0, flagged_share: F64 = 0.0 }

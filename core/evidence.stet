@@ -8,8 +8,9 @@ import ./format { Mains }
 import ./runs { Run }
 
 // A tone that would put the tape's speed further off than this is something else, such as the hum
-// of the other mains frequency.
-const max_speed_error = 0.1
+// of the other mains frequency. A tape may be 8% off, and 50 Hz on such a tape passes for 60 Hz on
+// one that's 10% off, so this lies midway.
+const max_speed_error = 0.09
 
 // The higher harmonics are so close together that one could be taken for its neighbor. They only
 // count where they agree with lower ones.

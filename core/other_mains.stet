@@ -1,7 +1,6 @@
 // Notices when the hum that was followed belongs to the other mains frequency, as it can if the
-// caller named the wrong one. Following it would put the pitch 10% to 20% off.
+// caller named the wrong one. Following it would put the pitch 10% off.
 
-import math
 import ./bands { LowBand }
 import ./evidence { Heard, hear }
 import ./format { Mains }
@@ -9,17 +8,6 @@ import ./runs { Run, runs }
 
 // The other harmonics of a 50 Hz hum are sought up to this one.
 const highest_witness = 7
-
-// 50 Hz that's played 8% fast is also 60 Hz that's played 10% slow, and wow takes it to and fro
-// across any limit on a moment's speed. So this goes by the average of all the followed speeds, and
-// returns whether the tape would be nearer its true speed with the other frequency.
-pub fn fits_other_mains(followed: [F64?], mains: Mains) -> Bool {
-  speeds = followed.filter_map(speed => speed)
-  if speeds.is_empty() { return false }
-
-  hertz = mains.hertz * math.sum(speeds) / F64(speeds.size)
-  Mains.all.any(other => (hertz / other.hertz - 1.0).abs() < (hertz / mains.hertz - 1.0).abs())
-}
 
 // On a slow tape, the fourth harmonic of 50 Hz passes for the third of 60 Hz on a fast one. This
 // returns the followed runs where it may have. `bands` are the ones that were followed, and
@@ -40,7 +28,7 @@ pub fn mistaken_runs(
   // Singing may hide them in some runs, so what's found in one counts against all.
   other_speeds = speeds.map(speed => speed * (3.0 * 60.0) / (4.0 * 50.0))
   has_witness = hear(low, :fifty_hertz, other_speeds, highest_witness)
-    .any(band => { band.harmonic != 4 and band.keeps_to(other_speeds, suspects) })
+    .any(band => band.harmonic != 4 and band.keeps_to(other_speeds, suspects))
 
   if has_witness { suspects } else { [] }
 }

@@ -7,7 +7,7 @@ import ./disturbance { distrust_disturbed }
 import ./evidence { Heard, drop_unbelievable, hear, highest_anchor }
 import ./format { Mains }
 import ./joins { smooth_between_joins }
-import ./other_mains { fits_other_mains, mistaken_runs }
+import ./other_mains { mistaken_runs }
 import ./pooling { max_gap, pool_timings }
 import ./runs { Run, runs }
 import ./smoothing { Estimate, Timing }
@@ -67,7 +67,6 @@ pub fn track(low: LowBand, mains: Mains) -> Track {
     followed[run.start..run.end].fill(none)
   }
 
-  if fits_other_mains(followed, mains) { followed.fill(none) }
   bridge(followed)
 }
 

@@ -5,6 +5,8 @@
   to have no more flagged than before, but these bend the hum just as a guitar does. We judge by the
   sound alone. So a bass voice on a badly wavering tape can have a few percent more flagged, and a loud
   motor within 0.5% of a harmonic can have most of the tape flagged, where it used to set the pitch.
+- **Should a lone third harmonic of 60 Hz be trusted on a fast tape?** It sounds just like the lone fourth
+  of 50 Hz on a slow one. We take the caller's word, unless another harmonic of 50 Hz wavers along with it.
 
 ## Rules that must always hold
 1. The recording never stalls or runs backward, and none of it is cut off: the time map always moves
@@ -17,6 +19,7 @@
    pitch.
 6. The singing isn't mistaken for hum: its vibrato stays, and its notes aren't removed.
 7. A steady tape never comes out wavering, beyond the limits that README.md gives.
+8. No hum is taken out of a flagged stretch, and a tape that's flagged whole comes out unchanged.
 
 ## Other rules
 - A tape that runs steadily fast or slow is corrected too, so the output can be longer or shorter than
@@ -26,15 +29,19 @@
   drone that meets this near one of the first three harmonics can't be told from hum.
 - If the recording has samples beyond 1, its largest sample counts as full scale.
 - One of the first three harmonics has to be heard. Those up to the twelfth then refine the speed.
+- A tone that would put the tape over 9% fast or slow isn't taken for hum. On a tape with both mains
+  frequencies, the parts with the other one are flagged.
 - Hum is too weak if it can't time the tape to 0.25 ms, or is clear for under 0.6 s in all between
-  two gaps of 0.6 s. The faintest hum has to be clear for longer.
+  two gaps of 0.6 s. The faintest hum has to be clear for longer. A lone third harmonic has to be
+  about three times as loud on a tape that's 7% or 8% off speed.
 - The hum is followed through a sound that hides it for up to 0.3 s, if the speed there is sure enough.
   So the worse a tape wavers, the more of its taps are flagged. Hum that stops is always flagged.
 - A join is flagged for about 0.1 to 0.3 s. So is a jerk of the tape that's too quick to tell from one.
-- The first and last 60 to 80 ms of every recording are flagged.
+- The first and last 60 to 80 ms of every recording are flagged, and up to 140 ms at the start of one
+  with no hiss.
 - A flagged stretch plays at the average speed of the nearest 4 seconds of followed tape on each side,
   or at the transfer's own speed if no hum was followed. The correction fades over the 0.1 s beside it.
-- The first twelve harmonics are removed, and only outside flagged stretches. A harmonic that a loud
+- The first twelve harmonics are removed. A harmonic that a loud
   note has covered for over 2 seconds is left in until it's clear again.
 - The mains is taken to be exactly 50 or 60 Hz, so its own small drift is corrected as if it were the
   tape's.

@@ -77,3 +77,20 @@ fn a_damaged_file_or_an_unknown_mains_is_refused() {
     let whole = tape();
     assert!((0..100).all(|size| wav::decode(&whole[..size]).is_err()));
 }
+
+#[test]
+fn a_recording_whose_header_was_never_finished_is_refused() {
+    // A recorder that's stopped by a crash leaves the size that it last wrote.
+    for size in [0_u32, 176_400] {
+        let mut file = tape();
+        file[4..8].copy_from_slice(&(36 + size).to_le_bytes());
+        file[40..44].copy_from_slice(&size.to_le_bytes());
+        let folder = folder_with_tape("unfinished", &file);
+        let complaint = "transfer: can't read tape.wav: its header leaves out some of its sound\n";
+        assert_eq!(
+            transfer(&folder, ["60", "tape.wav", "out.wav"]),
+            (1, complaint.into())
+        );
+        assert!(!folder.join("out.wav").exists());
+    }
+}

@@ -10,9 +10,8 @@ pub fn decode(file: &[u8]) -> Result<Recording, &'static str> {
     if !file.starts_with(b"RIFF") || file.get(8..12) != Some(b"WAVE") {
         return Err("it isn't a WAV file");
     }
-    let header = chunk(file, b"fmt ")?
-        .get(..16)
-        .ok_or("its format is cut short")?;
+    let (header, _) = chunk(file, b"fmt ")?;
+    let header = header.get(..16).ok_or("its format is cut short")?;
     let u16_at = |at: usize| u16::from_le_bytes([header[at], header[at + 1]]);
     let channels = match (u16_at(0), u16_at(2), u16_at(14)) {
         (PCM, 1, 16) => Channels::Mono,
@@ -20,7 +19,13 @@ pub fn decode(file: &[u8]) -> Result<Recording, &'static str> {
         _ => return Err("it isn't 16-bit PCM in mono or stereo"),
     };
     let sample_rate = u32::from_le_bytes([header[4], header[5], header[6], header[7]]);
-    let samples = chunk(file, b"data")?
+
+    // A recorder that crashes leaves too small a size in the header.
+    let (data, rest) = chunk(file, b"data")?;
+    if !holds_no_sound(rest) {
+        return Err("its header leaves out some of its sound");
+    }
+    let samples = data
         .chunks_exact(2)
         .map(|pair| f32::from(i16::from_le_bytes([pair[0], pair[1]])) / FULL_SCALE)
         .collect();
@@ -31,16 +36,37 @@ pub fn decode(file: &[u8]) -> Result<Recording, &'static str> {
     Ok(Recording { format, samples })
 }
 
-fn chunk<'a>(file: &'a [u8], name: &[u8; 4]) -> Result<&'a [u8], &'static str> {
+/// Returns the body of the chunk with this name, and all that comes after it.
+fn chunk<'a>(file: &'a [u8], name: &[u8; 4]) -> Result<(&'a [u8], &'a [u8]), &'static str> {
     let mut at = 12;
     while let Some(head) = file.get(at..at + 8) {
-        let size = u32::from_le_bytes([head[4], head[5], head[6], head[7]]) as usize;
+        let size = body_size(head);
         if head.starts_with(name) {
-            return file[at + 8..].get(..size).ok_or("it's cut short");
+            let body = file[at + 8..].split_at_checked(size);
+            return body.ok_or("it's cut short");
         }
         at += 8 + size.next_multiple_of(2);
     }
     Err("it has no format or no sound")
+}
+
+fn body_size(head: &[u8]) -> usize {
+    u32::from_le_bytes([head[4], head[5], head[6], head[7]]) as usize
+}
+
+/// Returns whether the end of a file has only whole chunks, and then padding or an ID3 tag.
+fn holds_no_sound(mut rest: &[u8]) -> bool {
+    while let Some((head, body)) = rest.split_at_checked(8) {
+        let is_named = head[..4].iter().all(|byte| (b' '..=b'~').contains(byte));
+        let size = body_size(head);
+        if !is_named || size > body.len() {
+            break;
+        }
+        rest = &body[size.next_multiple_of(2).min(body.len())..];
+    }
+    let is_tag = matches!(rest, [b'I', b'D', b'3', 2..=4, 0, ..])
+        || (rest.starts_with(b"TAG") && rest.len() == 128);
+    is_tag || rest.iter().all(|&byte| byte == 0)
 }
 
 /// A sample beyond full scale is clipped.

@@ -72,3 +72,15 @@ fn labels_and_padding_around_the_sound_are_passed_over() {
         assert!(read(file) == Ok(sound()), "file {at}");
     }
 }
+
+/// The longer header, which gives the encoding as the start of a GUID.
+fn extensible_format(encoding: u8, channels: u16) -> Vec<u8> {
+    let guid = b"\0\0\0\0\0\x10\0\x80\0\0\xaa\0\x38\x9b\x71";
+    let extension = [&[22, 0, 16, 0, 0, 0, 0, 0, encoding][..], guid].concat();
+    format(0xfffe, channels, &extension)
+}
+
+#[test]
+fn a_file_with_the_extensible_header_is_read() {
+    assert!(read(&riff(&[&extensible_format(1, 2), &data()])) == Ok(sound()));
+}

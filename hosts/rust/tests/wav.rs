@@ -84,3 +84,19 @@ fn extensible_format(encoding: u8, channels: u16) -> Vec<u8> {
 fn a_file_with_the_extensible_header_is_read() {
     assert!(read(&riff(&[&extensible_format(1, 2), &data()])) == Ok(sound()));
 }
+
+#[test]
+fn every_form_of_header_is_read_just_if_it_holds_pcm_in_mono_or_stereo() {
+    for (encoding, channels) in (0..=u8::MAX).flat_map(|it| [0, 1, 2, 3].map(|n| (it, n))) {
+        let expected = (encoding == 1 && matches!(channels, 1 | 2)).then(sound);
+        for format in [
+            format(encoding.into(), channels, &[]),
+            format(encoding.into(), channels, &[0, 0]),
+            extensible_format(encoding, channels),
+        ] {
+            let found = read(&riff(&[&format, &data()])).ok();
+            assert!(found == expected, "{format:x?}");
+        }
+    }
+    assert!(read(&riff(&[&format(0xfffe, 2, &[]), &data()])).is_err());
+}

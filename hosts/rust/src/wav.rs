@@ -6,14 +6,24 @@ use stet_steadytape::{Channels, Format};
 const FULL_SCALE: f32 = 32_768.0;
 const PCM: u16 = 1;
 
+/// A header with this encoding gives the real one further on, as a GUID.
+const EXTENSIBLE: u16 = 0xfffe;
+const PCM_GUID: &[u8] = b"\x01\0\0\0\0\0\x10\0\x80\0\0\xaa\0\x38\x9b\x71";
+
 pub fn decode(file: &[u8]) -> Result<Recording, &'static str> {
     if !file.starts_with(b"RIFF") || file.get(8..12) != Some(b"WAVE") {
         return Err("it isn't a WAV file");
     }
     let (header, _) = chunk(file, b"fmt ")?;
-    let header = header.get(..16).ok_or("its format is cut short")?;
+    if header.len() < 16 {
+        return Err("its format is cut short");
+    }
     let u16_at = |at: usize| u16::from_le_bytes([header[at], header[at + 1]]);
-    let channels = match (u16_at(0), u16_at(2), u16_at(14)) {
+    let encoding = match u16_at(0) {
+        EXTENSIBLE if header.get(24..40) == Some(PCM_GUID) => PCM,
+        other => other,
+    };
+    let channels = match (encoding, u16_at(2), u16_at(14)) {
         (PCM, 1, 16) => Channels::Mono,
         (PCM, 2, 16) => Channels::Stereo,
         _ => return Err("it isn't 16-bit PCM in mono or stereo"),

@@ -7,6 +7,8 @@ use std::{
 };
 use transfer::{demo, wav};
 
+const TRANSFER: &str = env!("CARGO_BIN_EXE_transfer");
+
 /// Makes an empty folder that has the given bytes in tape.wav.
 fn folder_with_tape(name: &str, tape: &[u8]) -> PathBuf {
     let folder = PathBuf::from(env!("CARGO_TARGET_TMPDIR")).join(name);
@@ -20,12 +22,11 @@ fn folder_with_tape(name: &str, tape: &[u8]) -> PathBuf {
 
 /// Returns the exit code, and all that was printed.
 fn transfer(folder: &Path, arguments: [&str; 3]) -> (i32, String) {
-    let mut command = Command::new(env!("CARGO_BIN_EXE_transfer"));
-    let ran = command
-        .args(arguments)
-        .current_dir(folder)
-        .output()
-        .unwrap();
+    finish(folder, Command::new(TRANSFER).args(arguments))
+}
+
+fn finish(folder: &Path, command: &mut Command) -> (i32, String) {
+    let ran = command.current_dir(folder).output().unwrap();
     let printed = String::from_utf8([ran.stdout, ran.stderr].concat()).unwrap();
     (ran.status.code().unwrap(), printed)
 }
@@ -93,4 +94,18 @@ fn a_recording_whose_header_was_never_finished_is_refused() {
         );
         assert!(!folder.join("out.wav").exists());
     }
+}
+
+/// Runs the program as if the disk had room for only this many blocks of 512 bytes.
+fn transfer_with_room(folder: &Path, blocks: usize) -> (i32, String) {
+    let script = format!("trap '' XFSZ; ulimit -f {blocks}; exec \"$0\" 60 tape.wav out.wav");
+    finish(folder, Command::new("sh").args(["-c", &script, TRANSFER]))
+}
+
+#[test]
+fn a_transfer_that_filled_the_disk_can_be_tried_again() {
+    let folder = folder_with_tape("full", &tape());
+    let (code, printed) = transfer_with_room(&folder, 200);
+    assert!(code == 1 && printed.starts_with("transfer: can't write out.wav: "));
+    assert_eq!(transfer(&folder, ["60", "tape.wav", "out.wav"]).0, 0);
 }

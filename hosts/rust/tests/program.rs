@@ -109,3 +109,21 @@ fn a_transfer_that_filled_the_disk_can_be_tried_again() {
     assert!(code == 1 && printed.starts_with("transfer: can't write out.wav: "));
     assert_eq!(transfer(&folder, ["60", "tape.wav", "out.wav"]).0, 0);
 }
+
+#[test]
+fn wherever_the_disk_fills_the_output_is_whole_or_absent() {
+    let folder = folder_with_tape("whole_or_absent", &tape());
+    let output = folder.join("out.wav");
+    assert_eq!(transfer(&folder, ["60", "tape.wav", "out.wav"]).0, 0);
+    let whole = fs::read(&output).unwrap();
+    fs::remove_file(&output).unwrap();
+
+    let needed = whole.len().div_ceil(512);
+    for blocks in (0..needed).step_by(needed / 8).chain([needed - 1]) {
+        assert_eq!(transfer_with_room(&folder, blocks).0, 1);
+        assert!(!output.exists(), "with room for {blocks} blocks");
+    }
+    assert_eq!(transfer_with_room(&folder, needed).0, 0);
+    assert!(fs::read(&output).unwrap() == whole);
+    assert!(fs::read(folder.join("tape.wav")).unwrap() == tape());
+}

@@ -1,6 +1,6 @@
 //! Steadies a WAV file, and lists the stretches where the hum was too weak to follow.
 
-use std::{env, error::Error, fs, io::Write, process::ExitCode};
+use std::{env, error::Error, fs, io, io::Write, process::ExitCode};
 use stet_steadytape::Mains;
 use transfer::{steady, wav};
 
@@ -29,11 +29,8 @@ fn run(mains: Mains, from: &str, to: &str) -> Result<(), Box<dyn Error>> {
     drop(file);
     let (steadied, weak_stretches) = steady(&tape, mains)?;
 
-    // A transfer may be the only copy, so no file is ever replaced.
     let bytes = wav::encode(&steadied).map_err(|why| format!("can't write {to}: {why}"))?;
-    fs::File::create_new(to)
-        .and_then(|mut file| file.write_all(&bytes))
-        .map_err(|why| format!("can't write {to}: {why}"))?;
+    save_new(to, &bytes).map_err(|why| format!("can't write {to}: {why}"))?;
 
     println!("wrote {} samples to {to}", steadied.samples.len());
     let seconds = |frame: usize| frame as f64 / f64::from(tape.format.sample_rate);
@@ -42,4 +39,13 @@ fn run(mains: Mains, from: &str, to: &str) -> Result<(), Box<dyn Error>> {
         println!("hum too weak to follow from {start:.2} s to {end:.2} s");
     }
     Ok(())
+}
+
+/// A transfer may be the only copy, so no file is ever replaced, and a failed write leaves none.
+fn save_new(path: &str, bytes: &[u8]) -> io::Result<()> {
+    let mut file = fs::File::create_new(path)?;
+    let saved = file.write_all(bytes).and_then(|()| file.sync_all());
+    drop(file);
+    // The write's own error is the one to report.
+    saved.inspect_err(|_| _ = fs::remove_file(path))
 }

@@ -127,3 +127,29 @@ fn wherever_the_disk_fills_the_output_is_whole_or_absent() {
     assert!(fs::read(&output).unwrap() == whole);
     assert!(fs::read(folder.join("tape.wav")).unwrap() == tape());
 }
+
+#[test]
+#[cfg(target_os = "linux")]
+fn a_file_may_be_named_in_shift_jis() {
+    use std::{ffi::OsStr, os::unix::ffi::OsStrExt};
+
+    let [mains, from, to] = [&b"60"[..], b"\x89\xcc.wav", b"\x89\xcc2.wav"].map(OsStr::from_bytes);
+    let folder = folder_with_tape("named", &tape());
+    fs::rename(folder.join("tape.wav"), folder.join(from)).unwrap();
+    let (code, _) = finish(&folder, Command::new(TRANSFER).args([mains, from, to]));
+    assert_eq!(code, 0);
+    assert!(folder.join(to).exists());
+}
+
+#[test]
+#[cfg(target_os = "linux")]
+fn a_report_that_cant_be_printed_is_a_plain_failure_and_the_song_is_kept() {
+    let folder = folder_with_tape("unreported", &tape());
+    let mut command = Command::new(TRANSFER);
+    command.args(["60", "tape.wav", "out.wav"]);
+    command.stdout(fs::File::create("/dev/full").unwrap());
+    let (code, printed) = finish(&folder, &mut command);
+    assert_eq!(code, 1);
+    assert!(printed.starts_with("transfer: wrote out.wav, but can't print the report: "));
+    assert!(wav::decode(&fs::read(folder.join("out.wav")).unwrap()).is_ok());
+}

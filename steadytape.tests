@@ -75,6 +75,14 @@ test "a channel with no hum is steadied along with the one that has it" {
   expect pitches(new_right, sample_rate)[2..100].all(pitch => pitch.is_near(660.0, 660.0 * 0.001))
 }
 
+test "a channel that falls silent stays silent, while the other hums on" {
+  left = Deck { hiss: 0.0007 }.play(24, sample_rate, time => hum(time, 50.0))
+  right = Deck {}.play(24, sample_rate, time => if time < 20.0 { hum(time, 50.0) } else { 0.0 })
+  input = interleave(left, right)
+  output = restored(Plan(input, stereo, :fifty_hertz), input)
+  expect output[2 * sample_rate * 201 / 10..].chunks(2).all(frame => frame[1] == 0.0)
+}
+
 test "channels that were the same stay the same" {
   side = wavering.play(3, sample_rate, held_note)
   input = interleave(side, side)

@@ -1,3 +1,4 @@
+import math
 import ./tapes { Deck, decibels_from_hum, hum, interleave, singing, tone }
 
 const sample_rate = 4410
@@ -51,4 +52,38 @@ test "a weak span is left alone, and the hum may come back from it in another ph
 
   after = samples[end + 200..end + 2000]
   expect decibels_from_hum(after, List.filled(after.size, F32(0))) < -40.0
+}
+
+// An appliance that adds to one harmonic, and is switched on or off after 20 seconds.
+data Buzz {
+  harmonic: Int where 1 <= it <= 12,
+  decibels: Int where 32 <= it <= 60,
+  percent_of_cycle: Int where 0 <= it <= 99,
+  starts_on: Bool,
+}
+
+fn Buzz.sound(self, time: F64, mains: Mains) -> F64 {
+  if (time < 20.0) != @starts_on { return 0.0 }
+  hertz = F64(@harmonic) * mains.hertz
+  (10.0).pow(-F64(@decibels) / 20.0) * tone(time + F64(@percent_of_cycle) / 100.0 / hertz, hertz)
+}
+
+test "whatever is switched on or off, no moment comes out louder than it went in" (
+  buzz: Buzz,
+  has_hum: Bool,
+  mains: Mains,
+) {
+  set_time_limit(120s)
+  input = deck.play(40, 2000, time => {
+    buzz.sound(time, mains) + if has_hum { hum(time, mains.hertz) } else { 0.0 }
+  })
+
+  var output = copy input
+  remove_hum(edit output, Format { sample_rate: 2000, channels: :mono }, mains, [])
+
+  // The bands blur the switch by 60 ms each way, and each of these moments is 0.2 s.
+  for start in 200..input.size - 400 by 400 {
+    (before, after) = (input[start..start + 400], output[start..start + 400])
+    expect math.dot(after, after) <= 1.1 * math.dot(before, before)
+  }
 }

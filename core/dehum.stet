@@ -174,12 +174,14 @@ fn hum_in(phasors: [Phasor], clarities: [F64], followed: [Run]) -> List<Phasor> 
       if clarities[edge] > 0.0 { Sum { total: phasors[edge], weight: 1.0 } } else { Sum {} }
     })
 
+    heard = phasors[run.start..run.end]
     var later = List.filled(values.size + 1, Sum {}), earlier = Sum {}
-    for at, value in reverse values { later[at] = value + later[at + 1] * decay }
+    for at, value in reverse values { later[at] = value + later[at + 1].carried_to(heard, at) }
     for at, value in values {
+      earlier = earlier.carried_to(heard, at)
       both = earlier + later[at]
       hum[run.start + at] = both.total / max(both.weight, full_weight)
-      earlier = (earlier + value) * decay
+      earlier += value
     }
   }
 
@@ -188,6 +190,17 @@ fn hum_in(phasors: [Phasor], clarities: [F64], followed: [Run]) -> List<Phasor> 
 
 data Sum { total: Phasor = Phasor {}, weight: F64 = 0.0 }
 Sum is vector
+
+// Carries an average on by one hop, unless its hum has stopped there. Subtracting a tone from a
+// band that holds under half as much can only add sound. A note may cancel the hum, but only for a
+// moment.
+fn Sum.carried_to(self, heard: [Phasor], at: Size) -> Sum {
+  has_stopped = heard[max(at - 1, 0)..min(at + 2, heard.size)].all(phasor => {
+    2.0 * phasor.amplitude() * @weight < @total.amplitude()
+  })
+
+  if has_stopped { Sum {} } else { self * decay }
+}
 
 // One hop of a harmonic, starting at a phase of 0. `ramp` rises from 0 toward 1.
 type Wave { turns_per_hop: F64, cosines: List<F32>, sines: List<F32>, ramp: List<F32> }

@@ -105,6 +105,12 @@ fn is_flagged_whole_and_unchanged(input: [F32], format: Format, mains: Mains) ->
   plan.weak_stretches() == [whole] and restored(plan, input) == input
 }
 
+test "a clean note with no hum or hiss keeps its pitch" {
+  hertz = each(196.0, 261.6, 440.0)
+  input = Deck {}.play(5, 4000, time => 0.5 * tone(time, hertz))
+  expect is_flagged_whole_and_unchanged(input, low_rate, :fifty_hertz)
+}
+
 test "the fourth harmonic of a slow 50 Hz tape isn't taken for the third of 60 Hz" {
   deck = Deck { speed: each(0.93, 0.96), wows: usual_wow, hiss: 0.0007 }
   input = deck.play(20, sample_rate, time => {

@@ -1,7 +1,8 @@
+import math
 import ./core/format { Channels }
 import ./core/tapes {
-  Deck, Disturbance, Joins, Knocks, Plucks, Setup, Voice, Wow, bad_wow, decibels_from_hum, hum,
-  hum_of, interleave, pitches, singing, tone, usual_wow,
+  Deck, Disturbance, Joins, Knocks, Plucks, Setup, Voice, Wow, amplitude_of, bad_wow,
+  decibels_from_hum, hum, hum_of, interleave, pitches, singing, tone, usual_wow,
 }
 
 const sample_rate = 8000
@@ -109,6 +110,28 @@ test "a clean note with no hum or hiss keeps its pitch" {
   hertz = each(196.0, 261.6, 440.0)
   input = Deck {}.play(5, 4000, time => 0.5 * tone(time, hertz))
   expect is_flagged_whole_and_unchanged(input, low_rate, :fifty_hertz)
+}
+
+// A note that's too loud to be hum, and never stops.
+data Drone { decihertz: Int where 300 <= it <= 19_000, decibels: Int where 6 <= it <= 28 }
+type Drones = List<Drone> where 1 <= it.size <= 3
+type HissDecibels = Int where 60 <= it <= 160
+
+test "loud notes with no hum come out unchanged, however clean the tape" (
+  drones: Drones,
+  hiss_decibels: HissDecibels?,
+  mains: Mains,
+) {
+  set_time_limit(120s)
+  deck = Deck { hiss: hiss_decibels.map(decibels => amplitude_of(decibels)) else 0.0 }
+  input = deck.play(4, 4000, time => {
+    math.sum_of(
+      drones,
+      drone => amplitude_of(drone.decibels) * tone(time, F64(drone.decihertz) / 10.0),
+    )
+  })
+
+  expect is_flagged_whole_and_unchanged(input, low_rate, mains)
 }
 
 test "the fourth harmonic of a slow 50 Hz tape isn't taken for the third of 60 Hz" {

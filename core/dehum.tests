@@ -1,5 +1,5 @@
 import math
-import ./tapes { Deck, decibels_from_hum, hum, interleave, singing, tone }
+import ./tapes { Deck, amplitude_of, decibels_from_hum, hum, interleave, singing, tone }
 
 const sample_rate = 4410
 const mono = Format { sample_rate, channels: :mono }
@@ -65,7 +65,7 @@ data Buzz {
 fn Buzz.sound(self, time: F64, mains: Mains) -> F64 {
   if (time < 20.0) != @starts_on { return 0.0 }
   hertz = F64(@harmonic) * mains.hertz
-  (10.0).pow(-F64(@decibels) / 20.0) * tone(time + F64(@percent_of_cycle) / 100.0 / hertz, hertz)
+  amplitude_of(@decibels) * tone(time + F64(@percent_of_cycle) / 100.0 / hertz, hertz)
 }
 
 test "whatever is switched on or off, no moment comes out louder than it went in" (

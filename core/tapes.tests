@@ -48,6 +48,9 @@ pub fn Deck.play(self, seconds: Int, sample_rate: Int, sound: fn(F64) -> F64) ->
 
 pub fn tone(time: F64, hertz: F64) -> F64 { (tau * hertz * time).cos() }
 
+// The amplitude of a sound that's this far below full scale.
+pub fn amplitude_of(decibels: Int) -> F64 { (10.0).pow(-F64(decibels) / 20.0) }
+
 pub fn interleave(left: [F32], right: [F32]) -> List<F32> {
   List.filled_by(2 * left.size, at => if at % 2 == 0 { left[at / 2] } else { right[at / 2] })
 }
@@ -242,7 +245,7 @@ fn repeats(time: F64, period_ms: Int) -> (Int, F64) {
 }
 
 fn dying(since: F64, decibels: Int, decay_ms: Int) -> F64 {
-  (10.0).pow(-F64(decibels) / 20.0) * (-1000.0 * since / F64(decay_ms)).exp()
+  amplitude_of(decibels) * (-1000.0 * since / F64(decay_ms)).exp()
 }
 
 fn sine(time: F64, hertz: F64) -> F64 { (tau * hertz * time).sin() }

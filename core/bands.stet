@@ -20,6 +20,9 @@ const low_pass_reach = 20
 // A band hears this many hops on each side. That passes wow, and shuts out what's 33 Hz away.
 pub const band_reach = 3
 
+// The filters let in 93 dB less of a sound that they shut out. This allows for two such sounds.
+const leak_share = 5e-5
+
 const low_samples_per_job = 2048
 const edges_per_job = 64
 
@@ -49,6 +52,8 @@ pub type LowBand {
   // Each channel has `band_reach` hops of silence at both ends.
   channels: List<List<F32>>,
   samples_per_hop: Size,
+  // The largest sample in each hop, at any pitch.
+  peaks: List<F32>,
   pub readonly frames_per_hop: Size,
   pub readonly seconds_per_hop: F64,
   pub readonly hop_count: Size,
@@ -74,19 +79,33 @@ pub fn LowBand.new(samples: [F32], format: Format) -> LowBand {
     }
   }
 
-  var full_scale = F32(1)
-  for sample in samples {
-    if sample.abs() > full_scale { full_scale = sample.abs() }
-  }
-
+  peaks = samples.chunks(frames_per_hop * count).map(hop => peak_of(hop))
+  full_scale = max(F64(peak_of(peaks)), 1.0)
   LowBand {
     channels,
     samples_per_hop,
+    peaks,
     frames_per_hop,
     seconds_per_hop: F64(frames_per_hop) / F64(format.sample_rate),
     hop_count,
-    full_scale: F64(full_scale),
+    full_scale,
   }
+}
+
+fn peak_of(samples: [F32]) -> F32 {
+  var peak = F32(0)
+  for sample in samples {
+    if sample.abs() > peak { peak = sample.abs() }
+  }
+
+  peak
+}
+
+// Returns the most that can leak into a band at this edge. A leak from a steady note is as steady
+// as hum, and where there's no hiss to cover it, it's as clear.
+pub fn LowBand.leak(self, edge: Size) -> F64 {
+  end = min(edge + band_reach + 1, @peaks.size)
+  leak_share * F64(peak_of(@peaks[max(edge - band_reach - 1, 0)..end]))
 }
 
 // Fills a channel of the low band, which keeps one frame in every `factor` and starts with `lead`

@@ -41,6 +41,8 @@ pub data Tone {
   trust: F64,
 }
 
+fn Tone.drop(edit self) { (@weight, @trust) = (0.0, 0.0) }
+
 // One harmonic in one channel. At the true speed, it makes `turns_per_hop`.
 pub data Heard { channel: Size, harmonic: Size, turns_per_hop: F64, tones: List<Tone> }
 
@@ -65,7 +67,12 @@ pub fn Heard.new(band: Band, hum_turns_per_hop: F64, full_scale: F64) -> Heard {
 // Returns what's heard of the first few harmonics, in bands that are tuned to these speeds.
 pub fn hear(low: LowBand, mains: Mains, speeds: [F64], harmonics: Size) -> List<Heard> {
   parallel.map(low.bands(mains, speeds, harmonics), band => {
-    Heard(band, mains.hertz * low.seconds_per_hop, low.full_scale)
+    var heard = Heard(band, mains.hertz * low.seconds_per_hop, low.full_scale)
+    for edge, edit tone in heard.tones {
+      if band.phasors[edge].amplitude() < low.leak(edge) { tone.drop() }
+    }
+
+    heard
   })
 }
 
@@ -87,7 +94,7 @@ pub fn drop_unbelievable(edit bands: [Heard], speeds: [F64]) {
   for edit band in bands {
     verdicts = add_band(edit pool, measure(band, speeds), band.harmonic)
     for edge, edit tone in band.tones[..speeds.size] {
-      if not verdicts[edge / block_size] { (tone.weight, tone.trust) = (0.0, 0.0) }
+      if not verdicts[edge / block_size] { tone.drop() }
     }
   }
 }

@@ -112,6 +112,15 @@ test "a clean note with no hum or hiss keeps its pitch" {
   expect is_flagged_whole_and_unchanged(input, low_rate, :fifty_hertz)
 }
 
+test "two loud notes aren't hum, though each is faint in a band that's tuned to the other" {
+  input = Deck { hiss: 0.0005 }.play(
+    4,
+    4000,
+    time => 0.444 * tone(time, 140.2) + 0.042 * tone(time, 108.3),
+  )
+  expect is_flagged_whole_and_unchanged(input, low_rate, :fifty_hertz)
+}
+
 // A note that's too loud to be hum, and never stops.
 data Drone { decihertz: Int where 300 <= it <= 19_000, decibels: Int where 6 <= it <= 28 }
 type Drones = List<Drone> where 1 <= it.size <= 3

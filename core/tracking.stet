@@ -42,6 +42,10 @@ const rare_share = 0.1
 const min_speed = 0.85
 const max_speed = 1.15
 
+// A tone that's further than this from the speed its band was tuned to is heard well below its own
+// level, so it may be a note that's too loud to be hum.
+const max_mistuning = 0.03
+
 // A weak stretch takes the average speed of this many followed hops on each side.
 const hold_reach = 4 * hops_per_second
 
@@ -63,6 +67,10 @@ pub fn track(low: LowBand, mains: Mains) -> Track {
   timings = pool_timings(bands, speeds, is_tuned: true)
   min_weight = (low.seconds_per_hop / max_timing_error).powi(2) / F64(overlap)
   var followed = followed_speeds(timings, min_weight, is_final: true)
+  for hop, edit speed in followed {
+    if speed is some(found) and (found - speeds[hop]).abs() > max_mistuning { speed = none }
+  }
+
   for run in mistaken_runs(low, mains, bands, followed, bridge(followed).speeds) {
     followed[run.start..run.end].fill(none)
   }

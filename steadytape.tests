@@ -1,7 +1,7 @@
 import math
 import ./core/format { Channels }
 import ./core/tapes {
-  Deck, Disturbance, Joins, Knocks, Plucks, Setup, Voice, Wow, amplitude_of, bad_wow,
+  Deck, Disturbance, Joins, Knocks, Patch, Plucks, Setup, Voice, Wow, amplitude_of, bad_wow,
   decibels_from_hum, hum, hum_of, interleave, pitches, singing, tone, usual_wow,
 }
 
@@ -239,6 +239,15 @@ test "with the right mains, any tape comes out at its true pitch" (tape: Humming
   // Fainter hum may rightly be flagged as too weak.
   is_plain = tape.levels[..3].any(level => level >= 3) and not (tape.voice?.hides_hum else false)
   if is_plain { expect outcome.flagged_share < 0.05 }
+}
+
+test "a second of bad wow is steadied, though the five minutes around it are steady" {
+  patch = Patch { start: 20.0, seconds: 1.0, wow: Wow { hertz: 3.0, depth: 0.03 } }
+  deck = Deck { patches: [patch], hiss: 0.0005 }
+  input = deck.play(300, 4000, time => hum(time, 50.0) + singing(time, 220.0))
+  outcome = outcome_of(Plan(input, low_rate, :fifty_hertz), deck)
+  expect outcome.worst_followed_error <= 0.5
+  expect outcome.flagged_share < 0.001
 }
 
 test "a lone faint harmonic that's far off its true pitch is too weak, and is left alone" {

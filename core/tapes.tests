@@ -7,7 +7,16 @@ import ./format { Channels, Mains }
 // A regular wobble in speed. A depth of 0.01 is 1% each way.
 pub data Wow { hertz: F64, depth: F64 }
 
-pub data Deck { speed: F64 = 1.0, wows: List<Wow> = [], hiss: F64 = 0.0, seed: Int = 1 }
+// A creased or sticky length of tape, where a wobble swells and dies away.
+pub data Patch { start: F64, seconds: F64, wow: Wow }
+
+pub data Deck {
+  speed: F64 = 1.0,
+  wows: List<Wow> = [],
+  patches: List<Patch> = [],
+  hiss: F64 = 0.0,
+  seed: Int = 1,
+}
 
 // The reel, the pinch roller and the capstan of a deck that wavers badly.
 pub const bad_wow: List<Wow> = [
@@ -25,17 +34,24 @@ pub const usual_wow: List<Wow> = [
 // Returns the moment of the recording that's heard this many seconds into the playback.
 pub fn Deck.recorded_time(self, played: F64) -> F64 {
   var time = @speed * played
-  for wow in @wows {
-    time += wow.depth * (tau * wow.hertz * played).sin() / (tau * wow.hertz)
-  }
+  for wow in @wows { time += wow.lead(played) }
 
-  time
+  time + math.sum_of(@patches, patch => patch.lead(played))
+}
+
+// Returns how many seconds the tape has gained.
+fn Wow.lead(self, played: F64) -> F64 { @depth * (tau * @hertz * played).sin() / (tau * @hertz) }
+
+fn Patch.lead(self, played: F64) -> F64 {
+  if not (@start < played < @start + @seconds) { return 0.0 }
+  (0.5 - 0.5 * (tau * (played - @start) / @seconds).cos()) * @wow.lead(played)
 }
 
 pub fn Deck.speed_at(self, played: F64) -> F64 {
   var speed = @speed
   for wow in @wows { speed += wow.depth * (tau * wow.hertz * played).cos() }
   speed
+    + math.sum_of(@patches, patch => (patch.lead(played + 1e-5) - patch.lead(played - 1e-5)) / 2e-5)
 }
 
 // Plays a sound, which is a function of the time at which it was recorded.

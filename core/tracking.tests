@@ -1,8 +1,8 @@
 import math { tau }
 import ./format { Format }
 import ./tapes {
-  Deck, Disturbance, Joins, Knocks, Plucks, Setup, Wow, bad_wow, hum, hum_of, interleave, singing,
-  tone,
+  Deck, Disturbance, Joins, Knocks, Patch, Plucks, Setup, Wow, bad_wow, hum, hum_of, interleave,
+  singing, tone,
 }
 
 const sample_rate = 4000
@@ -87,6 +87,42 @@ test "a jerk of the tape is followed, and isn't flagged" {
   })
 
   expect found.weak_seconds() < 0.2 and found.speeds[257].is_near(speed - 0.02, 0.003)
+}
+
+// Returns the worst error in the pitch through these hops, in percent.
+fn Track.worst_percent(self, deck: Deck, hops: Run) -> F64 {
+  var worst = 0.0
+  for hop in hops.start..hops.end {
+    worst = max(worst, (deck.speed_at((F64(hop) + 0.5) * 0.02) / @speeds[hop] - 1.0).abs())
+  }
+
+  100.0 * worst
+}
+
+data Roughness {
+  seconds: Int where 1 <= it <= 6,
+  decihertz: Int where 5 <= it <= 30,
+  depth_per_mille: Int where 5 <= it <= 30,
+}
+
+test "any rough patch is followed, and the steady tape around it stays steady" (
+  rough: Roughness,
+  mains: Mains,
+  seed: u8,
+) {
+  set_time_limit(240s)
+  wow = Wow { hertz: F64(rough.decihertz) / 10.0, depth: F64(rough.depth_per_mille) / 1000.0 }
+  deck = Deck {
+    patches: [Patch { start: 20.0, seconds: F64(rough.seconds), wow }],
+    hiss: 0.00035,
+    seed,
+  }
+
+  samples = deck.play(180, 2000, time => hum_of([0.002, 0.002, 0.001], time, mains.hertz))
+  found = track(LowBand(samples, Format { sample_rate: 2000, channels: :mono }), mains)
+  expect found.weak_seconds() < 0.5
+  expect found.worst_percent(deck, Run { start: 500, end: 1800 }) <= 0.5
+  expect found.worst_percent(deck, Run { start: 1800, end: 9000 }) <= 0.3
 }
 
 test "hum that a recorder's automatic gain turns down and up is followed" {

@@ -4,7 +4,7 @@
 // or loses time too, but not all at once. So we fit steps of several widths, and see which is best.
 
 import math
-import ./smoothing { Estimate, Timing, likeliest_wobble, misses, smooth }
+import ./smoothing { Estimate, Timing, likeliest_wobble, local_wobbles, misses, smooth }
 
 // Joins make the tape seem to waver more, which hides the slighter ones until the others are cut.
 const max_rounds = 3
@@ -34,10 +34,11 @@ const lurch_size = 0.025
 
 // Makes the timings restart at each join, and returns their smoothed speeds.
 pub fn smooth_between_joins(edit timings: [Timing]) -> List<Estimate> {
-  var estimates = smooth(timings, likeliest_wobble(timings))
+  // Joins are sought with one wobble for the whole run, since a local one would explain them away.
+  var wobble = likeliest_wobble(timings)
   for _ in 0..max_rounds {
     var has_cut = false
-    for hop in suspects(timings, estimates) {
+    for hop in suspects(timings, smooth(timings, List.filled(timings.size, wobble))) {
       start = max(hop - reach, 0)
       if is_join(timings[start..min(hop + 2 + reach, timings.size)], hop - start) {
         cut(edit timings, hop)
@@ -46,10 +47,10 @@ pub fn smooth_between_joins(edit timings: [Timing]) -> List<Estimate> {
     }
 
     if not has_cut { break }
-    estimates = smooth(timings, likeliest_wobble(timings))
+    wobble = likeliest_wobble(timings)
   }
 
-  estimates
+  smooth(timings, local_wobbles(timings, wobble))
 }
 
 // Returns the hops where a jump would explain more than it would beside them, the likeliest first.

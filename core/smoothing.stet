@@ -18,6 +18,16 @@ const wobble_count = 20
 // measurements is too often explained as wobble by chance.
 const cost_of_rise = 1.0
 
+// The wobble may change after each block of this many timings, if that lowers the surprise by this
+// much. A lower cost lets other sounds pass for rough patches, and a higher one misses slight ones.
+const block_size = 10
+const cost_of_change = 25.0
+
+// As a disturbance dies away, the lead swings back as if the tape had lurched. So for this many
+// hops, the timings have only this share of their weight in finding rough patches.
+const settling_time = 8
+const settling_share = 0.1
+
 // With a much smaller variance than this, the equations would lose their precision.
 const min_variance = 1e-10
 
@@ -37,10 +47,14 @@ pub data Timing {
 // the surprise if the lead could jump in this hop.
 pub data Estimate { speed: F64, error: F64, jump: F64 }
 
-pub fn likeliest_wobble(timings: [Timing]) -> F64 {
+fn first_wobble(timings: [Timing]) -> F64 {
   heard = timings.count(timing => timing.weight > 0.0)
   variance = F64(heard) / math.sum_of(timings, timing => timing.weight)
-  var wobble = least_wobble * (variance + min_variance)
+  least_wobble * (variance + min_variance)
+}
+
+pub fn likeliest_wobble(timings: [Timing]) -> F64 {
+  var wobble = first_wobble(timings)
   var best = wobble, least_surprise = surprise(timings, wobble), best_rises = 0
   for rises in 1..wobble_count {
     wobble *= wobble_ratio
@@ -54,11 +68,74 @@ pub fn likeliest_wobble(timings: [Timing]) -> F64 {
   if best_rises > 0 and surprise(timings, best / 2.0) < least_surprise { best / 2.0 } else { best }
 }
 
-// This is -2 times the log of the timings' likelihood, less a constant.
+// Returns a wobble for each timing. A tape can be steady for minutes and then creased for a second,
+// and no one wobble suits both. If the tape is all alike, it keeps the `overall` one.
+pub fn local_wobbles(timings: [Timing], overall: F64) -> List<F64> {
+  passages = likeliest_passages(discount_disturbed(timings))
+  if passages.size == 1 { return List.filled(timings.size, overall) }
+
+  var wobbles = List.filled(timings.size, 0.0)
+  for passage in passages {
+    // A rough patch swells and dies away, so it's wider than the part that stands out.
+    (start, end) = (max(passage.start - block_size, 0), min(passage.end + block_size, timings.size))
+    for edit wobble in wobbles[start..end] { wobble = max(wobble, passage.wobble) }
+  }
+
+  wobbles
+}
+
+fn discount_disturbed(timings: [Timing]) -> List<Timing> {
+  List.filled_by(timings.size, at => {
+    is_settling = timings[max(at - settling_time, 0)..at + 1].any(timing => timing.is_disturbed)
+    share = if is_settling { settling_share } else { 1.0 }
+    Timing { ..timings[at], weight: share * timings[at].weight }
+  })
+}
+
+// The timings from `start` up to `end`. The cost is that of explaining them and all before them.
+data Passage { wobble: F64, start: Size = 0, end: Size = 0, cost: F64 = 0.0 }
+
+// Cuts the timings into the passages that best explain them, by Viterbi's algorithm, and returns
+// those from last to first.
+fn likeliest_passages(timings: [Timing]) -> List<Passage> {
+  first = first_wobble(timings)
+  var latest =
+    List.filled_by(wobble_count, rises => Passage { wobble: first * wobble_ratio.powi(rises) })
+  var filters = latest.map(passage => Filter(timings, passage.wobble))
+  var best = latest[0], best_before = List<Passage>()
+  for block in timings.chunks(block_size) {
+    best_before.push(best)
+    for at, edit passage in latest {
+      if best.cost + cost_of_change < passage.cost {
+        (passage.start, passage.cost) = (best.end, best.cost + cost_of_change)
+      }
+
+      passage.end += block.size
+      passage.cost += filters[at].surprise(block)
+    }
+
+    best = latest.min_by(passage => passage.cost) else panic("there are wobbles to try")
+  }
+
+  var passages: List<Passage> = [best]
+  while best.start > 0 {
+    best = best_before[best.start / block_size]
+    passages.push(best)
+  }
+
+  passages
+}
+
 fn surprise(timings: [Timing], wobble: F64) -> F64 {
-  var filter = Filter(timings, wobble), total = 0.0
+  var filter = Filter(timings, wobble)
+  filter.surprise(timings)
+}
+
+// This is -2 times the log of the next timings' likelihood, less a constant.
+fn Filter.surprise(edit self, timings: [Timing]) -> F64 {
+  var total = 0.0
   for timing in timings {
-    step = filter.advance(timing)
+    step = @advance(timing)
     if step.weight > 0.0 {
       total += step.miss * step.miss * step.weight - step.weight.ln()
     }
@@ -69,12 +146,12 @@ fn surprise(timings: [Timing], wobble: F64) -> F64 {
 
 // Returns how far each lead is from what the earlier ones predict, in standard errors.
 pub fn misses(timings: [Timing], wobble: F64) -> List<F64> {
-  steps(timings, wobble).map(step => step.miss * step.weight.sqrt())
+  steps(timings, List.filled(timings.size, wobble)).map(step => step.miss * step.weight.sqrt())
 }
 
-// Returns an estimate for each hop between two of the timings.
-pub fn smooth(timings: [Timing], wobble: F64) -> List<Estimate> {
-  require not timings.is_empty()
+// Returns an estimate for each hop between two of the timings, each of which has its own wobble.
+pub fn smooth(timings: [Timing], wobbles: [F64]) -> List<Estimate> {
+  require not timings.is_empty(), wobbles.size == timings.size
 
   claim result.size == timings.size - 1
 
@@ -82,7 +159,7 @@ pub fn smooth(timings: [Timing], wobble: F64) -> List<Estimate> {
   // they know of it.
   var pull = Motion {}, firmness = Matrix {}
   var estimates = List.filled(timings.size - 1, Estimate { speed: 1.0, error: 0.0, jump: 0.0 })
-  for at, step in reverse steps(timings, wobble) {
+  for at, step in reverse steps(timings, wobbles) {
     jump = if firmness.lead.lead > 0.0 { pull.lead * pull.lead / firmness.lead.lead } else { 0.0 }
     (pull, firmness) = (pull.backward(), firmness.backward())
     shared = firmness.times(step.gain)
@@ -109,9 +186,13 @@ pub fn smooth(timings: [Timing], wobble: F64) -> List<Estimate> {
   estimates
 }
 
-fn steps(timings: [Timing], wobble: F64) -> List<Step> {
-  var filter = Filter(timings, wobble), found = List<Step>()
-  for timing in timings { found.push(filter.advance(timing)) }
+fn steps(timings: [Timing], wobbles: [F64]) -> List<Step> {
+  var filter = Filter(timings, wobbles[0]), found = List<Step>()
+  for at, timing in timings {
+    filter.wobble = wobbles[at]
+    found.push(filter.advance(timing))
+  }
+
   found
 }
 

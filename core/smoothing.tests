@@ -20,8 +20,12 @@ fn unsmoothed(timings: [Timing]) -> List<F64> {
   List.filled_by(timings.size - 1, hop => 1.0 + timings[hop + 1].lead - timings[hop].lead)
 }
 
+fn estimates_of(timings: [Timing]) -> List<Estimate> {
+  smooth(timings, local_wobbles(timings, likeliest_wobble(timings)))
+}
+
 fn smoothed(timings: [Timing]) -> List<F64> {
-  smooth(timings, likeliest_wobble(timings)).map(estimate => estimate.speed)
+  estimates_of(timings).map(estimate => estimate.speed)
 }
 
 fn rms_difference(a: [F64], b: [F64]) -> F64 {
@@ -43,7 +47,8 @@ test "the filter gives the solution of the plain equations" (seed: u8) {
   })
 
   var leads: List<F64> = [0.0]
-  for hop, estimate in smooth(timings, 3e-7) { leads.push(leads[hop] + estimate.speed - 1.0) }
+  wobbles = List.filled(timings.size, 3e-7)
+  for hop, estimate in smooth(timings, wobbles) { leads.push(leads[hop] + estimate.speed - 1.0) }
   offset = math.sum_of_pairs(timings, leads, (timing, lead) => timing.weight * (timing.lead - lead))
     / math.sum_of(timings, timing => timing.weight)
 
@@ -65,6 +70,14 @@ test "a steady tape isn't given the noise as wobble" {
   expect rms_difference(smoothed(timings), speeds) < 1e-4
 }
 
+test "nor is the steady half of a tape whose other half wavers" {
+  wow = true_speeds(Deck { wows: bad_wow })
+  speeds = wow + List.filled(1000, wow[999])
+  found = smoothed(measured(speeds, List.filled(2001, 1e-5)))
+  expect rms_difference(found[..1000], speeds[..1000]) < 2e-3
+  expect rms_difference(found[1200..], speeds[1200..]) < 1e-4
+}
+
 test "wow is kept, even where some measurements are poor" {
   speeds = true_speeds(Deck { wows: bad_wow })
   timings = measured(speeds, List.filled_by(1001, at => if at % 50 == 25 { 1e-3 } else { 1e-7 }))
@@ -76,7 +89,7 @@ test "wow is carried through a gap, within the error that's given for it" {
   speeds = true_speeds(Deck { wows: bad_wow })
   var timings = measured(speeds, List.filled(1001, 1e-7))
   timings[500..508].fill(Timing { lead: 99.0, weight: 0.0 })
-  estimates = smooth(timings, likeliest_wobble(timings))
+  estimates = estimates_of(timings)
   expect estimates[499].error > 2.0 * estimates[450].error
   for hop, estimate in estimates {
     expect estimate.speed.is_near(speeds[hop], 4.0 * estimate.error)

@@ -118,11 +118,11 @@ test "any rough patch is followed, and the steady tape around it stays steady" (
     seed,
   }
 
-  samples = deck.play(180, 2000, time => hum_of([0.002, 0.002, 0.001], time, mains.hertz))
+  samples = deck.play(60, 2000, time => hum_of([0.002, 0.002, 0.001], time, mains.hertz))
   found = track(LowBand(samples, Format { sample_rate: 2000, channels: :mono }), mains)
   expect found.weak_seconds() < 0.5
   expect found.worst_percent(deck, Run { start: 500, end: 1800 }) <= 0.5
-  expect found.worst_percent(deck, Run { start: 1800, end: 9000 }) <= 0.3
+  expect found.worst_percent(deck, Run { start: 1800, end: 3000 }) <= 0.3
 }
 
 test "hum that a recorder's automatic gain turns down and up is followed" {

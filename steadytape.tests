@@ -250,6 +250,16 @@ test "a second of bad wow is steadied, though the five minutes around it are ste
   expect outcome.flagged_share < 0.001
 }
 
+test "a refrigerator that drowns the hum's first harmonic doesn't set the pitch" {
+  (hertz, level) = each((48.5, 0.025), (49.5, 0.003))
+  deck = Deck { hiss: 0.0005 }
+  input =
+    deck.play(30, 4000, time => hum(time, 50.0) + level * tone(time, hertz) + singing(time, 220.0))
+  outcome = outcome_of(Plan(input, low_rate, :fifty_hertz), deck)
+  expect outcome.worst_error <= 0.3
+  expect outcome.flagged_share < 0.05
+}
+
 test "a lone faint harmonic that's far off its true pitch is too weak, and is left alone" {
   // The bands start at the true speed, and hear this one 9 dB down.
   tape = HummingTape {

@@ -260,6 +260,42 @@ test "a refrigerator that drowns the hum's first harmonic doesn't set the pitch"
   expect outcome.flagged_share < 0.05
 }
 
+// A quiet motor beside one of the first three harmonics, and maybe switched on partway through.
+// NOTES.md has an open question about one that's nearer still.
+data Motor {
+  harmonic: Int where 1 <= it <= 3,
+  per_mille_off: Int where 7 <= it <= 90,
+  is_sharp: Bool,
+  decibels: Int where 31 <= it <= 60,
+  starts_late: Bool,
+}
+
+fn Motor.sound(self, time: F64, mains: Mains) -> F64 {
+  if @starts_late and time < 5.0 { return 0.0 }
+  off = F64(if @is_sharp { @per_mille_off } else { -@per_mille_off }) / 1000.0
+  amplitude_of(@decibels) * tone(time, F64(@harmonic) * mains.hertz * (1.0 + off))
+}
+
+test "no motor sets the pitch, where the other harmonics can be heard" (
+  motor: Motor,
+  voice: Voice?,
+  setup: Setup,
+) {
+  set_time_limit(240s)
+  deck = setup.deck(4000)
+  input = deck.play(24, 4000, time => {
+    sung = if voice is some(singer) { singing(time, singer.lowest_note) } else { 0.0 }
+    hum(time, setup.mains.hertz) + motor.sound(time, setup.mains) + sung
+  })
+
+  outcome = outcome_of(Plan(input, low_rate, setup.mains), deck)
+  if setup.is_wavering {
+    expect outcome.worst_followed_error <= 0.5
+  } else {
+    expect outcome.worst_error <= 0.3
+  }
+}
+
 test "a lone faint harmonic that's far off its true pitch is too weak, and is left alone" {
   // The bands start at the true speed, and hear this one 9 dB down.
   tape = HummingTape {

@@ -20,7 +20,7 @@ pub const highest_anchor = 3
 const block_size = hops_per_second / 2
 const agreement_reach = 2 * hops_per_second
 const min_shared_hops = 15
-const max_disagreement = 0.005
+pub const max_disagreement = 0.005
 
 // A tone that has lost more trust than this may be a ringing note, and mustn't outvote the hum.
 const min_trusted_share = 0.25
@@ -41,7 +41,7 @@ pub data Tone {
   trust: F64,
 }
 
-fn Tone.drop(edit self) { (@weight, @trust) = (0.0, 0.0) }
+pub fn Tone.drop(edit self) { (@weight, @trust) = (0.0, 0.0) }
 
 // One harmonic in one channel. At the true speed, it makes `turns_per_hop`.
 pub data Heard { channel: Size, harmonic: Size, turns_per_hop: F64, tones: List<Tone> }
@@ -76,6 +76,16 @@ pub fn hear(low: LowBand, mains: Mains, speeds: [F64], harmonics: Size) -> List<
   })
 }
 
+// Returns what's heard in the hops from `start` up to `end`.
+pub fn Heard.excerpt(self, start: Size, end: Size) -> Heard {
+  Heard {
+    channel: @channel,
+    harmonic: @harmonic,
+    turns_per_hop: @turns_per_hop,
+    tones: @tones[start..end + 1],
+  }
+}
+
 // Turns the weight of a phase into that of a time in hops.
 pub fn Heard.sharpness(self) -> F64 { (tau * @turns_per_hop).powi(2) }
 
@@ -101,10 +111,10 @@ pub fn drop_unbelievable(edit bands: [Heard], speeds: [F64]) {
 
 // The tape's speed in one hop. The weight is 1 over the variance of the timing error, in hops
 // squared, and is 0 if nothing was heard.
-data Measurement { speed: F64 = 0.0, weight: F64 = 0.0 }
+pub data Measurement { speed: F64 = 0.0, weight: F64 = 0.0 }
 
 // Returns what one band says of each hop. It was tuned to `speeds`.
-fn measure(band: Heard, speeds: [F64]) -> List<Measurement> {
+pub fn measure(band: Heard, speeds: [F64]) -> List<Measurement> {
   require band.tones.size == speeds.size + 1
 
   List.filled_by(speeds.size, hop => {
@@ -143,18 +153,23 @@ fn is_believable(pool: [Measurement], band: [Measurement], harmonic: Size) -> Bo
   agrees(pool, band) else (harmonic <= highest_anchor and is_near_true_speed(band))
 }
 
-// Returns none if the two were seldom heard together.
 fn agrees(pool: [Measurement], band: [Measurement]) -> Bool? {
-  var shared_hops = 0, disagreement = 0.0
+  (try disagreement(pool, band)).abs() <= max_disagreement
+}
+
+// Returns how much faster the band's speed is than the pool's on average, or none if the two were
+// seldom heard together.
+pub fn disagreement(pool: [Measurement], band: [Measurement]) -> F64? {
+  var shared_hops = 0, total = 0.0
   for hop, heard in band {
     if heard.weight > 0.0 and pool[hop].weight > 0.0 {
       shared_hops += 1
-      disagreement += heard.speed - pool[hop].speed
+      total += heard.speed - pool[hop].speed
     }
   }
 
   if shared_hops < min_shared_hops { return none }
-  disagreement.abs() <= max_disagreement * F64(shared_hops)
+  total / F64(shared_hops)
 }
 
 fn is_near_true_speed(band: [Measurement]) -> Bool {

@@ -7,6 +7,7 @@ import ./disturbance { distrust_disturbed }
 import ./evidence { Heard, drop_unbelievable, hear, highest_anchor }
 import ./format { Mains }
 import ./joins { smooth_between_joins }
+import ./motors { drop_motors }
 import ./other_mains { mistaken_runs }
 import ./pooling { max_gap, pool_timings }
 import ./runs { Run, runs }
@@ -89,6 +90,7 @@ fn listen(
 
   // Until the bands are tuned, the wow itself would look like a disturbance.
   if is_tuned { distrust_disturbed(edit bands) }
+  drop_motors(edit bands, speeds)
   drop_unbelievable(edit bands, speeds)
   bands
 }

@@ -69,6 +69,14 @@ test "hum is followed beside a louder motor" {
   expect found.weak_seconds() < 0.2 and found.error_percent(wavering) < 0.07
 }
 
+test "a quiet drone and its overtones don't outvote a lone harmonic of the hum" {
+  found = track_of(wavering, 10, :fifty_hertz, time => {
+    0.003 * (tone(time, 50.0) + tone(time, 103.0) + tone(time, 206.0) + tone(time, 309.0))
+  })
+
+  expect found.weak_seconds() < 0.3 and found.error_percent(wavering) < 0.1
+}
+
 test "hum that's in one channel, or in opposite phase in the two, is followed" {
   gain = each(0.0, -1.0)
   left = wavering.play(10, sample_rate, time => gain * hum(time, 60.0))

@@ -261,10 +261,9 @@ test "a refrigerator that drowns the hum's first harmonic doesn't set the pitch"
 }
 
 // A quiet motor beside one of the first three harmonics, and maybe switched on partway through.
-// NOTES.md has an open question about one that's nearer still.
 data Motor {
   harmonic: Int where 1 <= it <= 3,
-  per_mille_off: Int where 7 <= it <= 90,
+  per_mille_off: Int where 0 <= it <= 90,
   is_sharp: Bool,
   decibels: Int where 31 <= it <= 60,
   starts_late: Bool,

@@ -20,7 +20,7 @@ pub const highest_anchor = 3
 const block_size = hops_per_second / 2
 const agreement_reach = 2 * hops_per_second
 const min_shared_hops = 15
-pub const max_disagreement = 0.005
+const max_disagreement = 0.005
 
 // A tone that has lost more trust than this may be a ringing note, and mustn't outvote the hum.
 const min_trusted_share = 0.25

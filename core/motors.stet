@@ -5,7 +5,7 @@
 
 import parallel
 import ./bands { hops_per_second }
-import ./evidence { Heard, Measurement, disagreement, highest_anchor, max_disagreement, measure }
+import ./evidence { Heard, Measurement, disagreement, highest_anchor, measure }
 
 // A vote is taken for each block, which is long enough for a singer to breathe in.
 const block_size = 4 * hops_per_second
@@ -13,6 +13,10 @@ const block_size = 4 * hops_per_second
 // The other harmonics are often hidden, so a tone that loses is left out of this many blocks on
 // each side too.
 const verdict_reach = 2
+
+// Two tones agree if their speeds are this close. Following either then keeps the pitch within
+// 0.3%.
+const max_offset = 0.0025
 
 // The bands were tuned to `speeds`.
 pub fn drop_motors(edit bands: [Heard], speeds: [F64]) {
@@ -47,7 +51,7 @@ fn is_outvoted(suspect: Voter, voters: [Voter]) -> Bool {
   })
 
   allies = harmonics_near(0.0, votes)
-  against = votes.filter(vote => vote.offset.abs() > max_disagreement)
+  against = votes.filter(vote => vote.offset.abs() > max_offset)
   against.any(vote => {
     rivals = harmonics_near(vote.offset, against)
     rivals.size > allies.size and not are_overtones(rivals)
@@ -58,7 +62,7 @@ fn is_outvoted(suspect: Voter, voters: [Voter]) -> Bool {
 fn harmonics_near(offset: F64, votes: [Vote]) -> List<Size> {
   var harmonics = List<Size>()
   for vote in votes {
-    if (vote.offset - offset).abs() <= max_disagreement { harmonics.push_unique(vote.harmonic) }
+    if (vote.offset - offset).abs() <= max_offset { harmonics.push_unique(vote.harmonic) }
   }
 
   harmonics

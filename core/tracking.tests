@@ -77,6 +77,20 @@ test "a quiet drone and its overtones don't outvote a lone harmonic of the hum" 
   expect found.weak_seconds() < 0.3 and found.error_percent(wavering) < 0.1
 }
 
+test "a player's own buzz doesn't outvote a lone harmonic that wavers" {
+  mains = each(Mains.all)
+  deck = Deck { ..wavering, speed: each(0.95, 1.03) }
+  var samples = deck.play(20, sample_rate, time => 0.003 * tone(time, mains.hertz))
+  for at, edit sample in samples {
+    sample += F32(
+      hum_of([0.0, 0.002, 0.002, 0.001, 0.001], F64(at) / F64(sample_rate), mains.hertz)
+    )
+  }
+
+  found = track(LowBand(samples, Format { sample_rate, channels: :mono }), mains)
+  expect found.weak_seconds() < 0.3 and found.error_percent(deck) < 0.1
+}
+
 test "hum that's in one channel, or in opposite phase in the two, is followed" {
   gain = each(0.0, -1.0)
   left = wavering.play(10, sample_rate, time => gain * hum(time, 60.0))

@@ -3,6 +3,7 @@
 // Such a tone is as faint and lasting as hum, and the lowest tone is the one that's believed. But
 // the hum's other harmonics are still there, and they agree with each other and not with it.
 
+import math
 import parallel
 import ./bands { hops_per_second }
 import ./evidence { Heard, Measurement, disagreement, highest_anchor, measure }
@@ -18,16 +19,15 @@ const verdict_reach = 2
 // 0.3%.
 const max_offset = 0.0025
 
+// A tone plainly wavers if its speed has this many times the variance that's otherwise explained.
+const plain_waver = 4.0
+
 // The bands were tuned to `speeds`.
 pub fn drop_motors(edit bands: [Heard], speeds: [F64]) {
   verdicts = parallel.filled_by(speeds.size.ceil_div(block_size), block => {
     (start, end) = (block * block_size, min((block + 1) * block_size, speeds.size))
-    voters = bands.map(band => Voter {
-      harmonic: band.harmonic,
-      heard: measure(band.excerpt(start, end), speeds[start..end]),
-    })
-
-    voters.map(voter => voter.harmonic <= highest_anchor and is_outvoted(voter, voters))
+    voters = bands.map(band => Voter(band.excerpt(start, end), speeds[start..end]))
+    voters.map(voter => voter.band.harmonic <= highest_anchor and is_outvoted(voter, voters))
   })
 
   for at, edit band in bands {
@@ -40,14 +40,20 @@ pub fn drop_motors(edit bands: [Heard], speeds: [F64]) {
   }
 }
 
-data Voter { harmonic: Size, heard: List<Measurement> }
+data Voter { band: Heard, heard: List<Measurement> }
+
+fn Voter.new(take band: Heard, speeds: [F64]) -> Voter {
+  Voter { heard: measure(band, speeds), band }
+}
 
 // How much faster a harmonic says that the tape ran than the suspect does.
 data Vote { harmonic: Size, offset: F64 }
 
 fn is_outvoted(suspect: Voter, voters: [Voter]) -> Bool {
   votes = voters.filter_map(voter => {
-    Vote { harmonic: voter.harmonic, offset: try disagreement(suspect.heard, voter.heard) }
+    offset = try disagreement(suspect.heard, voter.heard)
+    if offset.abs() > max_offset and wavers_alone(suspect, voter) { return none }
+    Vote { harmonic: voter.band.harmonic, offset }
   })
 
   allies = harmonics_near(0.0, votes)
@@ -56,6 +62,26 @@ fn is_outvoted(suspect: Voter, voters: [Voter]) -> Bool {
     rivals = harmonics_near(vote.offset, against)
     rivals.size > allies.size and not are_overtones(rivals)
   })
+}
+
+// All that's on the tape wavers together, so a tone that holds still is the player's own hum, and
+// has no vote. Noise and beats make a tone waver too, but they move its level as much as its phase.
+fn wavers_alone(suspect: Voter, voter: Voter) -> Bool {
+  var own = List<F64>(), other = List<F64>(), level_changes = List<F64>()
+  for hop, heard in suspect.heard {
+    if heard.weight == 0.0 or voter.heard[hop].weight == 0.0 { continue }
+    own.push(heard.speed)
+    other.push(voter.heard[hop].speed)
+    level_changes.push(suspect.band.tones[hop + 1].level - suspect.band.tones[hop].level)
+  }
+
+  noise = variance(level_changes) / suspect.band.sharpness()
+  variance(own) > plain_waver * max(variance(other), noise)
+}
+
+fn variance(values: [F64]) -> F64 {
+  mean = math.sum(values) / F64(values.size)
+  math.sum_of(values, value => (value - mean).powi(2)) / F64(values.size)
 }
 
 // Each harmonic counts once, in however many channels it's heard.

@@ -2,7 +2,7 @@ import math
 import ./core/format { Channels }
 import ./core/tapes {
   Deck, Disturbance, Joins, Knocks, Patch, Plucks, Setup, Voice, Wow, amplitude_of, bad_wow,
-  decibels_from_hum, hum, hum_of, interleave, pitches, singing, tone, usual_wow,
+  decibels_from_hum, hum, hum_of, interleave, pitches, plain_hum, sine, singing, tone, usual_wow,
 }
 
 const sample_rate = 8000
@@ -398,6 +398,18 @@ test "a quiet note beside the first harmonic, while a man's voice hides the rest
   }
 
   expect check_sung(:plucks(plucks), :tenor, setup) < 0.1
+}
+
+test "a bass's lowest note, plucked now and then, leaves a steady minute steady" {
+  deck = Deck { hiss: 0.0006, seed: each(0..12) }
+  input = deck.play(60, 4000, time => {
+    since = time - 18.9 * (time / 18.9).floor()
+    note = 0.05 * (-since / 0.43).exp()
+      * (sine(since, 41.2) + 0.5 * sine(since, 82.4) + 0.3 * sine(since, 123.6))
+    plain_hum(time, 50.0) + note + singing(time, 220.0)
+  })
+
+  expect outcome_of(Plan(input, low_rate, :fifty_hertz), deck).worst_error <= 0.3
 }
 
 test "most of any voice's song is followed through taps, a guitar or joins" {

@@ -227,7 +227,7 @@ pub fn Setup.play(self, sample_rate: Int, sound: fn(F64) -> F64) -> List<F32> {
   interleave(left, List.filled_by(left.size, at => 0.7 * left[at] + hiss[at]))
 }
 
-fn plain_hum(time: F64, mains: F64) -> F64 {
+pub fn plain_hum(time: F64, mains: F64) -> F64 {
   0.003 * (sine(time, mains) + sine(time, 2.0 * mains))
     + 0.002 * sine(time, 3.0 * mains)
     + 0.001 * sine(time, 4.0 * mains)
@@ -264,4 +264,4 @@ fn dying(since: F64, decibels: Int, decay_ms: Int) -> F64 {
   amplitude_of(decibels) * (-1000.0 * since / F64(decay_ms)).exp()
 }
 
-fn sine(time: F64, hertz: F64) -> F64 { (tau * hertz * time).sin() }
+pub fn sine(time: F64, hertz: F64) -> F64 { (tau * hertz * time).sin() }

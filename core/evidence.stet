@@ -12,6 +12,10 @@ import ./runs { Run }
 // one that's 10% off, so this lies midway.
 const max_speed_error = 0.09
 
+// No deck is this far off, even for a moment, so such a speed doesn't come from the hum.
+pub const min_speed = 0.85
+pub const max_speed = 1.15
+
 // The higher harmonics are so close together that one could be taken for its neighbor. They only
 // count where they agree with lower ones.
 pub const highest_anchor = 3
@@ -102,10 +106,21 @@ pub fn wrapped(turns: F64) -> F64 { turns - turns.round() }
 pub fn drop_unbelievable(edit bands: [Heard], speeds: [F64]) {
   var pool = List.filled(speeds.size, Measurement {})
   for edit band in bands {
-    verdicts = add_band(edit pool, measure(band, speeds), band.harmonic)
+    measured = measure(band, speeds)
+    verdicts = add_band(edit pool, measured, band.harmonic)
+    drop_impossible(edit band, measured)
     for edge, edit tone in band.tones[..speeds.size] {
       if not verdicts[edge / block_size] { tone.drop() }
     }
+  }
+}
+
+// The tail of a note can pass for hum for a moment, which hardly shows in a block's average. Noise
+// or a join can put one hop far off, so it takes both of an edge's hops to drop its tone.
+fn drop_impossible(edit band: Heard, measured: [Measurement]) {
+  for edge in 1..measured.size {
+    (before, after) = (measured[edge - 1].speed, measured[edge].speed)
+    if max(before, after) < min_speed or min(before, after) > max_speed { band.tones[edge].drop() }
   }
 }
 

@@ -4,7 +4,7 @@ import math { pi }
 import ./bands { LowBand, band_reach, harmonic_count, hops_per_second }
 import ./clarity { overlap, quantile }
 import ./disturbance { distrust_disturbed }
-import ./evidence { Heard, drop_unbelievable, hear, highest_anchor }
+import ./evidence { Heard, drop_unbelievable, hear, highest_anchor, max_speed, min_speed }
 import ./format { Mains }
 import ./joins { smooth_between_joins }
 import ./motors { drop_motors }
@@ -38,10 +38,6 @@ const max_wavering_error = 0.00125
 
 // Disturbances are rare if they take up less than this share of a run.
 const rare_share = 0.1
-
-// No deck is this far off, so such a speed means that the hum was lost.
-const min_speed = 0.85
-const max_speed = 1.15
 
 // A tone that's further than this from the speed its band was tuned to is heard well below its own
 // level, so it may be a note that's too loud to be hum.

@@ -1,10 +1,21 @@
 # Notes
 
 ## Open questions
-- **Is a low sung note, or a motor right on a harmonic, a disturbance?** Tapes without disturbances are
-  to have no more flagged than before, but these bend the hum just as a guitar does. We judge by the
-  sound alone. So a bass voice on a badly wavering tape can have a few percent more flagged, and a loud
-  motor within 0.5% of a harmonic can have most of the tape flagged, where it used to set the pitch.
+- **What should happen when the deck that makes the transfer hums too?** Its hum doesn't waver, so it
+  sounds like a steady tape. At a third of the tape's own hum it can get most of the tape flagged. As loud
+  or louder, or alone, it can be followed, and the wow is then left in with no flag. We could flag all hum
+  that's dead steady at the true speed, but that would flag a perfect tape too, and leave its hum in.
+- **Should quick wow that faint hum can't show be flagged?** It's left in, and reported as followed.
+  Flagging it would mean calling all such hum too weak, and giving up the slow wow that it does correct.
+- **Need a tape that's far beyond 8% off be recognized?** Up to 18% slow or 36% fast, it's flagged whole.
+  Beyond that, one harmonic often passes for another, and the pitch comes out 25% or more off with no flag.
+- **Should hum within 30 dB of full scale count?** We take it for music, so such a harmonic is left in,
+  and the tape is flagged if there's no other. Counting it would let a long chant set the pitch.
+- **Should `restore` refuse another recording of the same length?** It doesn't, and gives that one the
+  first one's map. A checksum would catch the mistake, but a caller then couldn't clean a tape in between.
+- **Is a low sung note a disturbance?** Tapes without disturbances are to have no more flagged than
+  before, but it bends the hum just as a guitar does. We judge by the sound alone. So a bass voice on a
+  badly wavering tape can have a few percent more flagged.
 - **Should a lone third harmonic of 60 Hz be trusted on a fast tape?** It sounds just like the lone fourth
   of 50 Hz on a slow one. We take the caller's word, unless another harmonic of 50 Hz wavers along with it.
 
@@ -25,8 +36,10 @@
 - A tape that runs steadily fast or slow is corrected too, so the output can be longer or shorter than
   the input.
 - A tone counts as hum if it's at least 30 dB below full scale, and sounds for 95% of some 16 seconds,
-  or of the whole recording if that's shorter. Hum that comes in shorter bursts is flagged. A quiet
-  drone that meets this near one of the first three harmonics can't be told from hum.
+  or of the whole recording if that's shorter. Hum that comes in shorter bursts is flagged. A tone
+  that's over 86 dB below the sound around it doesn't count.
+- A quiet drone near one of the first three harmonics, such as a motor's, is set aside if more harmonics
+  agree against it than with it. Otherwise the lowest tone sets the pitch, even if that's the drone.
 - If the recording has samples beyond 1, its largest sample counts as full scale.
 - One of the first three harmonics has to be heard. Those up to the twelfth then refine the speed.
 - A tone that would put the tape over 9% fast or slow isn't taken for hum. On a tape with both mains
@@ -42,8 +55,11 @@
 - A flagged stretch plays at the average speed of the nearest 4 seconds of followed tape on each side,
   or at the transfer's own speed if no hum was followed. The correction fades over the 0.1 s beside it.
 - The first twelve harmonics are removed. A harmonic that a loud
-  note has covered for over 2 seconds is left in until it's clear again.
+  note has covered for over 2 seconds is left in until it's clear again. One that stops is no longer
+  subtracted, unless a note covers it just as it stops.
 - The mains is taken to be exactly 50 or 60 Hz, so its own small drift is corrected as if it were the
   tape's.
 - The library doesn't clip its output, which can go a little beyond the input's peak. The transfer
-  program clips at 16 bits, and never replaces a file.
+  program clips at 16 bits, never replaces a file, and removes its output if it can't write all of it.
+- The transfer program refuses a WAV file whose header gives too large or too small a size for its sound,
+  as after a crash or from a pipe.

@@ -236,7 +236,8 @@ pub fn plain_hum(time: F64, mains: F64) -> F64 {
 fn Knocks.sound(self, time: F64) -> F64 {
   (_, since) = repeats(time, @period_ms)
 
-  // A sweep this fast is sampled as noise.
+  // A sweep this fast is sampled as a buzz. Its overtones lie close to those of 50 Hz, so it's
+  // harder than a real clap.
   wave = if @hertz is some(hertz) { sine(since, F64(hertz)) } else { tone(time * time, 987_654.3) }
   dying(since, @decibels, @decay_ms) * wave
 }

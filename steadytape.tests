@@ -260,6 +260,13 @@ test "a refrigerator that drowns the hum's first harmonic doesn't set the pitch"
   expect outcome.flagged_share < 0.05
 }
 
+test "nor does one beneath a bass, who seldom lets the other harmonics be heard" {
+  deck = Deck { hiss: 0.0006, seed: 61 }
+  input =
+    deck.play(24, 4000, time => hum(time, 60.0) + 0.028 * tone(time, 63.78) + singing(time, 98.0))
+  expect outcome_of(Plan(input, low_rate, :sixty_hertz), deck).worst_error <= 0.3
+}
+
 // A quiet motor beside one of the first three harmonics, and maybe switched on partway through.
 data Motor {
   harmonic: Int where 1 <= it <= 3,

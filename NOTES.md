@@ -39,7 +39,8 @@
   or of the whole recording if that's shorter. Hum that comes in shorter bursts is flagged. A tone
   that's over 86 dB below the sound around it doesn't count.
 - A quiet drone near one of the first three harmonics, such as a motor's, is set aside if more harmonics
-  agree against it than with it. Otherwise the lowest tone sets the pitch, even if that's the drone.
+  agree against it than with it. Its band is then ignored until another harmonic agrees with it again.
+  Otherwise the lowest tone sets the pitch, even if that's the drone.
 - If the recording has samples beyond 1, its largest sample counts as full scale.
 - One of the first three harmonics has to be heard. Those up to the twelfth then refine the speed.
 - A tone that would put the tape over 9% fast or slow isn't taken for hum. On a tape with both mains

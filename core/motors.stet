@@ -7,13 +7,10 @@ import math
 import parallel
 import ./bands { hops_per_second }
 import ./evidence { Heard, Measurement, disagreement, highest_anchor, measure }
+import ./runs { runs }
 
-// A vote is taken for each block, which is long enough for a singer to breathe in.
-const block_size = 4 * hops_per_second
-
-// The other harmonics are often hidden, so a tone that loses is left out of this many blocks on
-// each side too.
-const verdict_reach = 2
+// A vote is taken for each block, in which a singer breathes once or twice.
+const block_size = 8 * hops_per_second
 
 // Two tones agree if their speeds are this close. Following either then keeps the pitch within
 // 0.3%.
@@ -27,18 +24,28 @@ pub fn drop_motors(edit bands: [Heard], speeds: [F64]) {
   verdicts = parallel.filled_by(speeds.size.ceil_div(block_size), block => {
     (start, end) = (block * block_size, min((block + 1) * block_size, speeds.size))
     voters = bands.map(band => Voter(band.excerpt(start, end), speeds[start..end]))
-    voters.map(voter => voter.band.harmonic <= highest_anchor and is_outvoted(voter, voters))
+    voters.map(voter => if voter.band.harmonic <= highest_anchor {
+      verdict_on(voter, voters)
+    } else {
+      Verdict.open
+    })
   })
 
+  // Singing hides the other harmonics for long stretches, and the motor runs on meanwhile. So a
+  // tone that loses is left out until it's upheld, and for a block more, in which the motor may
+  // have started or stopped.
   for at, edit band in bands {
-    for block, is_motor in verdicts {
-      if not is_motor[at] { continue }
-      start = max(block - verdict_reach, 0) * block_size
-      end = min((block + 1 + verdict_reach) * block_size, band.tones.size)
+    for doubted in runs(verdicts.map(block => block[at] != :upheld)) {
+      if not verdicts[doubted.start..doubted.end].any(block => block[at] == :outvoted) { continue }
+      start = max(doubted.start - 1, 0) * block_size
+      end = min((doubted.end + 1) * block_size, band.tones.size)
       for edit tone in band.tones[start..end] { tone.drop() }
     }
   }
 }
+
+// A tone is upheld if another harmonic agrees with it, and no more agree against it.
+type Verdict = outvoted | upheld | open
 
 data Voter { band: Heard, heard: List<Measurement> }
 
@@ -49,7 +56,7 @@ fn Voter.new(take band: Heard, speeds: [F64]) -> Voter {
 // How much faster a harmonic says that the tape ran than the suspect does.
 data Vote { harmonic: Size, offset: F64 }
 
-fn is_outvoted(suspect: Voter, voters: [Voter]) -> Bool {
+fn verdict_on(suspect: Voter, voters: [Voter]) -> Verdict {
   votes = voters.filter_map(voter => {
     offset = try disagreement(suspect.heard, voter.heard)
     if offset.abs() > max_offset and wavers_alone(suspect, voter) { return none }
@@ -58,10 +65,12 @@ fn is_outvoted(suspect: Voter, voters: [Voter]) -> Bool {
 
   allies = harmonics_near(0.0, votes)
   against = votes.filter(vote => vote.offset.abs() > max_offset)
-  against.any(vote => {
+  is_outvoted = against.any(vote => {
     rivals = harmonics_near(vote.offset, against)
     rivals.size > allies.size and not are_overtones(rivals)
   })
+
+  if is_outvoted { :outvoted } else if allies.size > 1 { :upheld } else { :open }
 }
 
 // All that's on the tape wavers together, so a tone that holds still is the player's own hum, and

@@ -1,7 +1,7 @@
 import math
 import ./core/format { Channels }
 import ./core/tapes {
-  Deck, Disturbance, Joins, Knocks, Patch, Plucks, Setup, Voice, Wow, amplitude_of, bad_wow,
+  Claps, Deck, Disturbance, Joins, Knocks, Patch, Plucks, Setup, Voice, Wow, amplitude_of, bad_wow,
   decibels_from_hum, hum, hum_of, interleave, pitches, plain_hum, sine, singing, tone, usual_wow,
 }
 
@@ -392,6 +392,36 @@ test "plucks under singing stay out of the pitch" (plucks: Plucks, voice: Voice,
 test "joins under singing stay out of the pitch" (joins: Joins, voice: Voice, setup: Setup) {
   set_time_limit(240s)
   _ = check_sung(:joins(joins), voice, setup)
+}
+
+// Only about one clap in 2,000 moves the hum just as the tape would, so this takes a great many.
+test "no claps make a steady tape lurch" (
+  claps: Claps,
+  has_one_harmonic: Bool,
+  voice: Voice?,
+  mains: Mains,
+  channels: Channels,
+  seed: u16,
+) {
+  set_time_limit(240s)
+  deck = Deck { hiss: 0.0006, seed }
+  var left = deck.play(60, 4000, time => {
+    sung = if voice is some(singer) { singing(time, singer.lowest_note) } else { 0.0 }
+    sung
+      + if has_one_harmonic {
+        0.004 * sine(time, mains.hertz)
+      } else {
+        plain_hum(time, mains.hertz)
+      }
+  })
+
+  // Each microphone hears its own noise.
+  var right = copy left
+  claps.add_to(edit left, 4000, -1 - Int(seed))
+  if channels == :stereo { claps.add_to(edit right, 4000, 70_000 + Int(seed)) }
+  input = if channels == :stereo { interleave(left, right) } else { left }
+  plan = Plan(input, Format { sample_rate: 4000, channels }, mains)
+  expect outcome_of(plan, deck).worst_error <= 0.3
 }
 
 test "a quiet note beside the first harmonic, while a man's voice hides the rest, isn't followed" {

@@ -139,6 +139,22 @@ pub fn decibels_from_hum(a: [F32], b: [F32]) -> F64 {
   10.0 * (power / (math.dot(hum_amplitudes, hum_amplitudes) / 2.0)).log10()
 }
 
+// Hand claps, each of which is a fresh burst of noise.
+pub data Claps {
+  decibels: Int where 0 <= it <= 54,
+  decay_ms: Int where 2 <= it <= 120,
+  period_ms: Int where 200 <= it <= 2000,
+}
+
+// Adds the claps to one channel of a steady tape.
+pub fn Claps.add_to(self, edit samples: [F32], sample_rate: Int, seed: Int) {
+  var rng = random.new(seed)
+  for at, edit sample in samples {
+    (_, since) = repeats(F64(at) / F64(sample_rate), @period_ms)
+    sample += F32(dying(since, @decibels, @decay_ms) * (2.0 * rng.float() - 1.0))
+  }
+}
+
 // Sounds that disturb the hum. Each comes again after `period_ms`, and is `decibels` below full
 // scale.
 pub type Disturbance = knocks(Knocks) | plucks(Plucks) | joins(Joins)

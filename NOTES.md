@@ -50,6 +50,8 @@
   about three times as loud on a tape that's 7% or 8% off speed.
 - The hum is followed through a sound that hides it for up to 0.3 s, if the speed there is sure enough.
   So the worse a tape wavers, the more of its taps are flagged. Hum that stops is always flagged.
+- A clap on a steady tape is passed over. In a rough patch, it's flagged if it may have moved the pitch
+  by over 0.3%.
 - A join is flagged for about 0.1 to 0.3 s. So is a jerk of the tape that's too quick to tell from one.
 - The first and last 60 to 80 ms of every recording are flagged, and up to 140 ms at the start of one
   with no hiss.

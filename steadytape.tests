@@ -250,6 +250,16 @@ test "a second of bad wow is steadied, though the five minutes around it are ste
   expect outcome.flagged_share < 0.001
 }
 
+test "a bass's notes aren't taken for claps, which would hide a rough patch" {
+  patch = Patch { start: 20.0, seconds: 6.0, wow: Wow { hertz: 2.5, depth: each(0.01, 0.025) } }
+  deck = Deck { patches: [patch], hiss: 0.0005 }
+  mains = each(Mains.all)
+  input = deck.play(60, 4000, time => hum(time, mains.hertz) + singing(time, 98.0))
+  outcome = outcome_of(Plan(input, low_rate, mains), deck)
+  expect outcome.worst_followed_error <= 0.5
+  expect outcome.flagged_share < 0.01
+}
+
 test "a refrigerator that drowns the hum's first harmonic doesn't set the pitch" {
   (hertz, level) = each((48.5, 0.025), (49.5, 0.003))
   deck = Deck { hiss: 0.0005 }

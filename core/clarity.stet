@@ -95,7 +95,7 @@ fn bends_of(amplitudes: [F64]) -> List<F64> {
 }
 
 // Returns the values that are within `reach` of a position.
-fn around(values: [F64], at: Size, reach: Size) -> [F64] {
+pub fn around(values: [F64], at: Size, reach: Size) -> [F64] {
   values[max(at - reach, 0)..min(at + reach + 1, values.size)]
 }
 
@@ -144,7 +144,8 @@ fn signal_to_noise(level: F64, variance: F64) -> F64 {
   min(level * level / (2.0 * variance), max_clarity)
 }
 
-fn independent(values: [F64]) -> List<F64> {
+// Leaves out the values that overlap their neighbors.
+pub fn independent(values: [F64]) -> List<F64> {
   List.filled_by(values.size.ceil_div(overlap), at => values[at * overlap])
 }
 

@@ -4,7 +4,7 @@
 // or loses time too, but not all at once. So we fit steps of several widths, and see which is best.
 
 import math
-import ./smoothing { Estimate, Timing, likeliest_wobble, local_wobbles, misses, smooth }
+import ./smoothing { Estimate, Timing, likeliest_wobble, misses, smooth, smooth_by_passage }
 
 // Joins make the tape seem to waver more, which hides the slighter ones until the others are cut.
 const max_rounds = 3
@@ -50,7 +50,7 @@ pub fn smooth_between_joins(edit timings: [Timing]) -> List<Estimate> {
     wobble = likeliest_wobble(timings)
   }
 
-  smooth(timings, local_wobbles(timings, wobble))
+  smooth_by_passage(timings, wobble)
 }
 
 // Returns the hops where a jump would explain more than it would beside them, the likeliest first.

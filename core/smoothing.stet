@@ -28,6 +28,10 @@ const cost_of_change = 25.0
 const settling_time = 8
 const settling_share = 0.1
 
+// Other sounds can make a whole tape seem to waver. So its wobble is at most this many times the
+// one that's found when they're discounted.
+const max_wobble_excess = 16.0
+
 // With a much smaller variance than this, the equations would lose their precision.
 const min_variance = 1e-10
 
@@ -41,11 +45,14 @@ pub data Timing {
   is_restart: Bool = false,
   // Another sound has spoiled most of what the bands would have said.
   is_disturbed: Bool = false,
+  // The share of the weight that's left if what seemed to be a clap here was one.
+  share_under_clap: F64 = 1.0,
 }
 
 // What's known of one hop. `error` is the speed's standard error. `jump` is how much it would lower
-// the surprise if the lead could jump in this hop.
-pub data Estimate { speed: F64, error: F64, jump: F64 }
+// the surprise if the lead could jump in this hop. In a rough patch, `clap_sway` is how far a clap
+// may have moved the speed.
+pub data Estimate { speed: F64, error: F64, jump: F64, clap_sway: F64 = 0.0 }
 
 fn first_wobble(timings: [Timing]) -> F64 {
   heard = timings.count(timing => timing.weight > 0.0)
@@ -68,11 +75,29 @@ pub fn likeliest_wobble(timings: [Timing]) -> F64 {
   if best_rises > 0 and surprise(timings, best / 2.0) < least_surprise { best / 2.0 } else { best }
 }
 
+// Returns an estimate for each hop, with the wobble of its own passage of the tape.
+pub fn smooth_by_passage(timings: [Timing], overall: F64) -> List<Estimate> {
+  wobbles = local_wobbles(timings, overall)
+  var estimates = smooth(timings, wobbles)
+  if wobbles.all(wobble => wobble <= overall) { return estimates }
+
+  // A rough patch is followed so closely that a clap in it is followed too.
+  wary = timings.map(timing => Timing { ..timing, weight: timing.share_under_clap * timing.weight })
+  for hop, other in smooth(wary, wobbles) {
+    edit estimate = estimates[hop]
+    if wobbles[hop] > overall { estimate.clap_sway = (estimate.speed - other.speed).abs() }
+  }
+
+  estimates
+}
+
 // Returns a wobble for each timing. A tape can be steady for minutes and then creased for a second,
 // and no one wobble suits both. If the tape is all alike, it keeps the `overall` one.
-pub fn local_wobbles(timings: [Timing], overall: F64) -> List<F64> {
+fn local_wobbles(timings: [Timing], overall: F64) -> List<F64> {
   passages = likeliest_passages(discount_disturbed(timings))
-  if passages.size == 1 { return List.filled(timings.size, overall) }
+  if passages.size == 1 {
+    return List.filled(timings.size, min(overall, max_wobble_excess * passages[0].wobble))
+  }
 
   var wobbles = List.filled(timings.size, 0.0)
   for passage in passages {
@@ -87,7 +112,7 @@ pub fn local_wobbles(timings: [Timing], overall: F64) -> List<F64> {
 fn discount_disturbed(timings: [Timing]) -> List<Timing> {
   List.filled_by(timings.size, at => {
     is_settling = timings[max(at - settling_time, 0)..at + 1].any(timing => timing.is_disturbed)
-    share = if is_settling { settling_share } else { 1.0 }
+    share = min(timings[at].share_under_clap, if is_settling { settling_share } else { 1.0 })
     Timing { ..timings[at], weight: share * timings[at].weight }
   })
 }

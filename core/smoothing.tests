@@ -1,6 +1,6 @@
 import math
 import random
-import ./tapes { Deck, bad_wow }
+import ./tapes { Deck, bad_wow, sine }
 
 fn true_speeds(deck: Deck) -> List<F64> {
   List.filled_by(1000, hop => deck.speed_at(F64(hop) * 0.02))
@@ -21,7 +21,7 @@ fn unsmoothed(timings: [Timing]) -> List<F64> {
 }
 
 fn estimates_of(timings: [Timing]) -> List<Estimate> {
-  smooth(timings, local_wobbles(timings, likeliest_wobble(timings)))
+  smooth_by_passage(timings, likeliest_wobble(timings))
 }
 
 fn smoothed(timings: [Timing]) -> List<F64> {
@@ -76,6 +76,33 @@ test "nor is the steady half of a tape whose other half wavers" {
   found = smoothed(measured(speeds, List.filled(2001, 1e-5)))
   expect rms_difference(found[..1000], speeds[..1000]) < 2e-3
   expect rms_difference(found[1200..], speeds[1200..]) < 1e-4
+}
+
+// A steady tape, but for a rough patch from hop 400 to 500, and a clap that jogs five of its leads.
+fn clapped_at(edge: Size) -> List<Timing> {
+  speeds = List.filled_by(1000, hop => {
+    1.0 + if 400 <= hop < 500 { 0.03 * sine(0.02 * F64(hop), 2.0) } else { 0.0 }
+  })
+
+  var timings = measured(speeds, List.filled(1001, 1e-5))
+  for at, jog in [0.003, 0.02, 0.04, 0.02, 0.003] {
+    timings[edge + at].lead += jog
+    timings[edge + at].share_under_clap = 0.01
+  }
+
+  timings
+}
+
+test "a clap isn't taken for a rough patch" {
+  estimates = estimates_of(clapped_at(200))
+  expect estimates[100..300].all(estimate => estimate.speed.is_near(1.0, 0.001))
+  expect estimates.all(estimate => estimate.clap_sway < 1e-4)
+}
+
+test "a clap in a rough patch shows how far it may have moved the speed" {
+  estimates = estimates_of(clapped_at(450))
+  expect estimates[449..455].any(estimate => estimate.clap_sway > 0.005)
+  expect estimates[..440].all(estimate => estimate.clap_sway < 0.001)
 }
 
 test "wow is kept, even where some measurements are poor" {

@@ -2,6 +2,7 @@
 
 import math { pi }
 import ./bands { LowBand, band_reach, harmonic_count, hops_per_second }
+import ./claps { shares_under_claps }
 import ./clarity { overlap, quantile }
 import ./disturbance { distrust_disturbed }
 import ./evidence { Heard, drop_unbelievable, hear, highest_anchor, max_speed, min_speed }
@@ -36,6 +37,9 @@ const max_piece_speed_error = 4e-4
 const max_steady_error = 0.0006
 const max_wavering_error = 0.00125
 
+// A clap that may have moved the speed further than this leaves it in doubt.
+const max_clap_sway = 0.003
+
 // Disturbances are rare if they take up less than this share of a run.
 const rare_share = 0.1
 
@@ -61,7 +65,11 @@ pub fn track(low: LowBand, mains: Mains) -> Track {
   }
 
   bands = listen(low, mains, speeds, harmonic_count, is_tuned: true)
-  timings = pool_timings(bands, speeds, is_tuned: true)
+  var timings = pool_timings(bands, speeds, is_tuned: true)
+  for edge, share in shares_under_claps(bands, timings.map(timing => timing.weight)) {
+    timings[edge].share_under_clap = share
+  }
+
   min_weight = (low.seconds_per_hop / max_timing_error).powi(2) / F64(overlap)
   var followed = followed_speeds(timings, min_weight, is_final: true)
   for hop, edit speed in followed {
@@ -148,6 +156,8 @@ fn doubtful_hops(run: [Timing], estimates: [Estimate], min_weight: F64) -> List<
   max_error = allowed_error(run, estimates)
   is_covered = run.map(timing => timing.is_disturbed or timing.weight <= min_weight)
   var is_doubtful = List.filled_by(estimates.size, hop => {
+    if estimates[hop].clap_sway > max_clap_sway { return true }
+
     // A run's ends are always unsure, but the correction fades there.
     band_reach <= hop < estimates.size - band_reach
       and estimates[hop].error > max_error

@@ -1,7 +1,6 @@
 //! Tapes with hand claps or a player's buzz, made sample for sample as they were reported.
 
 use std::f64::consts::TAU;
-use std::ops::Range;
 use stet_steadytape::{Channels, Format, Mains, Plan, UNITS_PER_FRAME};
 
 const RATE: usize = 8_000;
@@ -43,27 +42,43 @@ const STEADY: Tape = Tape {
 };
 
 impl Tape {
-    fn play(&self) -> Vec<f32> {
-        let mut state = self.seed;
+    /// All but the hiss and the claps.
+    fn tones(&self) -> Vec<f64> {
         let sample = |at: usize| {
-            state = state.wrapping_mul(1_664_525).wrapping_add(1_013_904_223);
-            let since_clap = (at % FRAMES_PER_CLAP) as f64 / RATE as f64;
-            let noise = (0.0015 + self.claps.0 * (-since_clap / self.claps.1).exp())
-                * (f64::from(state) / 2_f64.powi(31) - 1.0);
-
             let played = at as f64 / RATE as f64;
             let time = (self.deck)(played);
-            let mut sound = 0.2 * sine(880.0, time) + noise;
+            let mut sound = 0.2 * sine(880.0, time);
             for (harmonic, level) in (1..).zip(self.hum) {
                 sound += level * sine(f64::from(harmonic) * self.mains, time);
             }
-            sound as f32
+            sound
         };
         (0..self.seconds * RATE).map(sample).collect()
     }
 
-    /// Judges the tape by its map, since `restore` is proved to read just where the map says.
+    fn with_noise(&self, tones: &[f64]) -> Vec<f32> {
+        let (level, decay) = self.claps;
+        let envelope: Vec<f64> = (0..FRAMES_PER_CLAP)
+            .map(|at| 0.0015 + level * (-(at as f64 / RATE as f64) / decay).exp())
+            .collect();
+        let mut state = self.seed;
+        let sample = |(tone, loudness): (&f64, &f64)| {
+            state = state.wrapping_mul(1_664_525).wrapping_add(1_013_904_223);
+            (tone + loudness * (f64::from(state) / 2_f64.powi(31) - 1.0)) as f32
+        };
+        tones
+            .iter()
+            .zip(envelope.iter().cycle())
+            .map(sample)
+            .collect()
+    }
+
     fn outcome(&self) -> Outcome {
+        self.outcome_with(&self.tones())
+    }
+
+    /// Judges the tape by its map, since `restore` is proved to read just where the map says.
+    fn outcome_with(&self, tones: &[f64]) -> Outcome {
         let format = Format {
             sample_rate: RATE as u32,
             channels: Channels::Mono,
@@ -73,7 +88,7 @@ impl Tape {
         } else {
             Mains::SixtyHertz
         };
-        let plan = Plan::new(&self.play(), &format, mains).unwrap();
+        let plan = Plan::new(&self.with_noise(tones), &format, mains).unwrap();
         let frames = plan.output_frames().unwrap();
         let weak = plan.weak_stretches().unwrap();
         let played = |frame| {
@@ -166,24 +181,17 @@ fn claps_leave_a_steady_tape_steady() {
 
 #[test]
 fn claps_leave_whole_sides_steady() {
-    let check = |seeds: Range<u32>| {
-        for seed in seeds {
-            let tape = Tape {
-                seconds: 30 * 60,
-                claps: (0.05, 0.015),
-                seed,
-                ..STEADY
-            };
-            let outcome = tape.outcome();
-            outcome.check_error(0.3, |_| true);
-            outcome.check_flagged(5.0);
-        }
+    let side = Tape {
+        seconds: 30 * 60,
+        claps: (0.05, 0.015),
+        ..STEADY
     };
-    std::thread::scope(|scope| {
-        for seeds in [1..6, 6..11, 11..16, 16..21] {
-            scope.spawn(move || check(seeds));
-        }
-    });
+    let tones = side.tones();
+    for seed in 1..=20 {
+        let outcome = Tape { seed, ..side }.outcome_with(&tones);
+        outcome.check_error(0.3, |_| true);
+        outcome.check_flagged(5.0);
+    }
 }
 
 const ROUGH: Tape = Tape {

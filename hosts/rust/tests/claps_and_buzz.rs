@@ -27,6 +27,9 @@ struct Tape {
     /// Gives the moment of the recording that's heard this many seconds into the playback.
     deck: fn(f64) -> f64,
     hum: &'static [f64],
+    /// The level of a motor on the tape, and of each harmonic of the player's buzz.
+    motor: f64,
+    buzz: f64,
     /// Their level, and the seconds in which they decay.
     claps: (f64, f64),
     seed: u32,
@@ -37,6 +40,8 @@ const STEADY: Tape = Tape {
     mains: 50.0,
     deck: |played| played,
     hum: &[0.003, 0.003, 0.002, 0.001],
+    motor: 0.0,
+    buzz: 0.0,
     claps: (0.0, 1.0),
     seed: 1,
 };
@@ -47,9 +52,12 @@ impl Tape {
         let sample = |at: usize| {
             let played = at as f64 / RATE as f64;
             let time = (self.deck)(played);
-            let mut sound = 0.2 * sine(880.0, time);
+            let mut sound = 0.2 * sine(880.0, time) + self.motor * sine(48.5, time);
             for (harmonic, level) in (1..).zip(self.hum) {
                 sound += level * sine(f64::from(harmonic) * self.mains, time);
+            }
+            for harmonic in 2..=9 {
+                sound += self.buzz * sine(f64::from(harmonic) * self.mains, played);
             }
             sound
         };
@@ -220,4 +228,51 @@ fn a_rough_patch_is_followed_between_claps() {
         outcome.check_error(0.5, |it| it.is_followed);
         outcome.check_flagged(0.5);
     }
+}
+
+const BUZZING: Tape = Tape {
+    hum: &[0.004],
+    buzz: 0.001,
+    ..STEADY
+};
+
+#[test]
+fn a_players_buzz_never_sets_the_pitch() {
+    let decks: [fn(f64) -> f64; 3] = [
+        |played| 1.03 * played,
+        |played| 0.98 * played,
+        |played| 1.03 * played + wow(0.6, 0.003, played),
+    ];
+    for deck in decks {
+        let outcome = Tape { deck, ..BUZZING }.outcome();
+        outcome.check_error(0.3, |it| it.is_followed);
+    }
+}
+
+#[test]
+fn hum_that_plainly_wavers_is_followed_beside_a_players_buzz() {
+    let tape = Tape {
+        deck: |played| 1.03 * played + wow(0.6, 0.012, played),
+        ..BUZZING
+    };
+    let outcome = tape.outcome();
+    outcome.check_flagged(5.0);
+    outcome.check_error(0.5, |it| it.is_followed);
+}
+
+#[test]
+fn a_motor_never_sets_the_pitch_and_is_outvoted_on_a_fast_tape() {
+    let with_motor = Tape {
+        motor: 0.01,
+        ..STEADY
+    };
+    with_motor.outcome().check_error(0.3, |_| true);
+
+    let fast = Tape {
+        deck: |played| 1.02 * played,
+        ..with_motor
+    };
+    let outcome = fast.outcome();
+    outcome.check_only_the_ends_are_flagged();
+    outcome.check_error(0.3, |_| true);
 }

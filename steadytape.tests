@@ -312,6 +312,46 @@ test "no motor sets the pitch, where the other harmonics can be heard" (
   }
 }
 
+// A tape whose hum is one tone, played on a deck that buzzes at some of the other harmonics.
+data BuzzingTape {
+  mains: Mains,
+  harmonic: Int where 1 <= it <= 3,
+  speed_per_mille: Int where 960 <= it <= 1040,
+  wow_per_mille: Int where 0 <= it <= 15,
+  buzz: [Level; 9],
+  // The mains isn't quite at its own frequency.
+  buzz_per_million_off: Int where -1000 <= it <= 1000,
+  seed: u8,
+}
+
+fn BuzzingTape.deck(self) -> Deck {
+  Deck {
+    speed: F64(@speed_per_mille) / 1000.0,
+    wows: [Wow { hertz: 0.6, depth: F64(@wow_per_mille) / 1000.0 }],
+    hiss: 0.0005,
+    seed: @seed,
+  }
+}
+
+fn BuzzingTape.outcome(self, seconds: Int, song: fn(F64) -> F64) -> Outcome {
+  var input = @deck().play(seconds, 4000, time => {
+    0.004 * tone(time, F64(@harmonic) * @mains.hertz) + song(time)
+  })
+
+  var amplitudes = @buzz.map(level => 0.0005 * F64(level))
+  amplitudes[@harmonic - 1] = 0.0
+  hertz = @mains.hertz * (1.0 + F64(@buzz_per_million_off) / 1e6)
+  for at, edit sample in input { sample += F32(hum_of(amplitudes, F64(at) / 4000.0, hertz)) }
+  outcome_of(Plan(input, low_rate, @mains), @deck())
+}
+
+test "no buzz sets the pitch, and hum that plainly wavers is followed" (tape: BuzzingTape) {
+  set_time_limit(240s)
+  outcome = tape.outcome(17, _ => 0.0)
+  expect outcome.worst_followed_error <= if tape.wow_per_mille > 0 { 0.5 } else { 0.3 }
+  if tape.wow_per_mille >= 8 { expect outcome.flagged_share < 0.05 }
+}
+
 test "a lone faint harmonic that's far off its true pitch is too weak, and is left alone" {
   // The bands start at the true speed, and hear this one 9 dB down.
   tape = HummingTape {

@@ -40,7 +40,10 @@
   that's over 86 dB below the sound around it doesn't count.
 - A quiet drone near one of the first three harmonics, such as a motor's, is set aside if more harmonics
   agree against it than with it. Its band is then ignored until another harmonic agrees with it again.
-  Otherwise the lowest tone sets the pitch, even if that's the drone.
+  Otherwise the lowest tone sets the pitch, even if that's the drone, except as README.md says of a
+  player's buzz.
+- A tone that disagrees with a player's possible buzz is taken to go on while a louder sound hides it.
+  So the stretch stays flagged until that tone's band is heard again or falls quiet.
 - If the recording has samples beyond 1, its largest sample counts as full scale.
 - One of the first three harmonics has to be heard. Those up to the twelfth then refine the speed.
 - A tone that would put the tape over 9% fast or slow isn't taken for hum. On a tape with both mains

@@ -262,12 +262,14 @@ test "a bass's notes aren't taken for claps, which would hide a rough patch" {
 
 test "a refrigerator that drowns the hum's first harmonic doesn't set the pitch" {
   (hertz, level) = each((48.5, 0.025), (49.5, 0.003))
-  deck = Deck { hiss: 0.0005 }
+  deck = Deck { speed: each(1.0, 1.002, 1.02), hiss: 0.0005 }
   input =
     deck.play(30, 4000, time => hum(time, 50.0) + level * tone(time, hertz) + singing(time, 220.0))
   outcome = outcome_of(Plan(input, low_rate, :fifty_hertz), deck)
   expect outcome.worst_error <= 0.3
-  expect outcome.flagged_share < 0.05
+
+  // On a tape that runs true, the hum could be the player's, and the refrigerator the tape's hum.
+  if deck.speed != 1.0 { expect outcome.flagged_share < 0.05 }
 }
 
 test "nor does one beneath a bass, who seldom lets the other harmonics be heard" {
@@ -275,6 +277,36 @@ test "nor does one beneath a bass, who seldom lets the other harmonics be heard"
   input =
     deck.play(24, 4000, time => hum(time, 60.0) + 0.028 * tone(time, 63.78) + singing(time, 98.0))
   expect outcome_of(Plan(input, low_rate, :sixty_hertz), deck).worst_error <= 0.3
+}
+
+test "a motor that's right at the mains' frequency is still outvoted on a fast tape" {
+  deck = Deck { speed: 1.02, hiss: 0.0005 }
+  hertz = each(50.0, 100.0, 150.0) / 1.02
+  input = deck.play(30, 4000, time => plain_hum(time, 50.0) + 0.02 * tone(time, hertz))
+  outcome = outcome_of(Plan(input, low_rate, :fifty_hertz), deck)
+  expect outcome.worst_error <= 0.3
+  expect outcome.flagged_share < 0.05
+}
+
+test "a motor isn't taken for hum that wavers, because it starts up or beats with the hum" {
+  (hertz, level) = (each(45.9, 48.5, 52.5, 54.0), each(0.004, 0.02))
+  deck = Deck { hiss: 0.0005 }
+  input = deck.play(40, 4000, time => {
+    plain_hum(time, 50.0) + if time < 20.0 { 0.0 } else { level * tone(time, hertz) }
+  })
+
+  expect outcome_of(Plan(input, low_rate, :fifty_hertz), deck).worst_error <= 0.3
+}
+
+test "a tape that runs true is followed again once a motor has stopped" {
+  deck = Deck { hiss: 0.0005 }
+  input = deck.play(60, 4000, time => {
+    0.003 * tone(time, 50.0) + if time < 20.0 { 0.01 * tone(time, 97.0) } else { 0.0 }
+  })
+
+  [motor, _] =
+    Plan(input, low_rate, :fifty_hertz).weak_stretches() else panic("expected two stretches")
+  expect motor.input_start == 0 and 20 * 4000 < motor.input_end < 33 * 4000
 }
 
 // A quiet motor beside one of the first three harmonics, and maybe switched on partway through.
@@ -350,6 +382,22 @@ test "no buzz sets the pitch, and hum that plainly wavers is followed" (tape: Bu
   outcome = tape.outcome(17, _ => 0.0)
   expect outcome.worst_followed_error <= if tape.wow_per_mille > 0 { 0.5 } else { 0.3 }
   if tape.wow_per_mille >= 8 { expect outcome.flagged_share < 0.05 }
+}
+
+test "a buzz doesn't take over while a long note hides the tape's hum" {
+  tape = BuzzingTape {
+    mains: :fifty_hertz,
+    harmonic: 2,
+    speed_per_mille: 1030,
+    wow_per_mille: each(0, 12),
+    buzz: [2; 9],
+    buzz_per_million_off: 0,
+    seed: 1,
+  }
+
+  outcome = tape.outcome(100, time => if 25.0 < time < 75.0 { 0.2 * tone(time, 98.0) } else { 0.0 })
+  expect outcome.worst_followed_error <= 0.5
+  if tape.wow_per_mille > 0 { expect outcome.flagged_share < 0.55 }
 }
 
 test "a lone faint harmonic that's far off its true pitch is too weak, and is left alone" {

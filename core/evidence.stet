@@ -10,7 +10,7 @@ import ./runs { Run }
 // A tone that would put the tape's speed further off than this is something else, such as the hum
 // of the other mains frequency. A tape may be 8% off, and 50 Hz on such a tape passes for 60 Hz on
 // one that's 10% off, so this lies midway.
-const max_speed_error = 0.09
+pub const max_speed_error = 0.09
 
 // No deck is this far off, even for a moment, so such a speed doesn't come from the hum.
 pub const min_speed = 0.85
@@ -88,6 +88,10 @@ pub fn Heard.excerpt(self, start: Size, end: Size) -> Heard {
     turns_per_hop: @turns_per_hop,
     tones: @tones[start..end + 1],
   }
+}
+
+pub fn Heard.drop(edit self, edges: Run) {
+  for edit tone in @tones[edges.start..edges.end] { tone.drop() }
 }
 
 // Turns the weight of a phase into that of a time in hops.

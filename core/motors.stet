@@ -7,14 +7,14 @@ import math
 import parallel
 import ./bands { hops_per_second }
 import ./evidence { Heard, Measurement, disagreement, highest_anchor, measure }
-import ./runs { runs }
+import ./runs { Run, runs }
 
 // A vote is taken for each block, in which a singer breathes once or twice.
-const block_size = 8 * hops_per_second
+pub const block_size = 8 * hops_per_second
 
 // Two tones agree if their speeds are this close. Following either then keeps the pitch within
 // 0.3%.
-const max_offset = 0.0025
+pub const max_offset = 0.0025
 
 // A tone plainly wavers if its speed has this many times the variance that's otherwise explained.
 const plain_waver = 4.0
@@ -39,7 +39,7 @@ pub fn drop_motors(edit bands: [Heard], speeds: [F64]) {
       if not verdicts[doubted.start..doubted.end].any(block => block[at] == :outvoted) { continue }
       start = max(doubted.start - 1, 0) * block_size
       end = min((doubted.end + 1) * block_size, band.tones.size)
-      for edit tone in band.tones[start..end] { tone.drop() }
+      band.drop(Run { start, end })
     }
   }
 }
@@ -88,7 +88,7 @@ fn wavers_alone(suspect: Voter, voter: Voter) -> Bool {
   variance(own) > plain_waver * max(variance(other), noise)
 }
 
-fn variance(values: [F64]) -> F64 {
+pub fn variance(values: [F64]) -> F64 {
   mean = math.sum(values) / F64(values.size)
   math.sum_of(values, value => (value - mean).powi(2)) / F64(values.size)
 }
@@ -104,7 +104,7 @@ fn harmonics_near(offset: F64, votes: [Vote]) -> List<Size> {
 }
 
 // A note near the second harmonic has overtones near the fourth and sixth, which all agree too.
-fn are_overtones(harmonics: [Size]) -> Bool {
+pub fn are_overtones(harmonics: [Size]) -> Bool {
   var divisor = 0
   for harmonic in harmonics { divisor = divisor.gcd(harmonic) }
   divisor > 1

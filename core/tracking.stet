@@ -2,6 +2,7 @@
 
 import math { pi }
 import ./bands { LowBand, band_reach, harmonic_count, hops_per_second }
+import ./buzz { drop_buzz }
 import ./claps { shares_under_claps }
 import ./clarity { overlap, quantile }
 import ./disturbance { distrust_disturbed }
@@ -94,7 +95,14 @@ fn listen(
 
   // Until the bands are tuned, the wow itself would look like a disturbance.
   if is_tuned { distrust_disturbed(edit bands) }
+
+  // Tones that nobody can be sure of still get their vote against a motor.
+  unsettled = drop_buzz(edit bands, speeds)
   drop_motors(edit bands, speeds)
+  for edit band in bands {
+    for edges in unsettled { band.drop(edges) }
+  }
+
   drop_unbelievable(edit bands, speeds)
   bands
 }

@@ -79,7 +79,7 @@ test "a quiet drone and its overtones don't outvote a lone harmonic of the hum" 
 
 test "a player's own buzz doesn't outvote a lone harmonic that wavers" {
   mains = each(Mains.all)
-  deck = Deck { ..wavering, speed: each(0.95, 1.03) }
+  deck = Deck { ..wavering, speed: each(0.95, 1.0, 1.03) }
   var samples = deck.play(20, sample_rate, time => 0.003 * tone(time, mains.hertz))
   for at, edit sample in samples {
     sample += F32(

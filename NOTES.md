@@ -1,23 +1,7 @@
 # Notes
 
 ## Open questions
-- **What should happen when the deck that makes the transfer hums too?** Its hum doesn't waver, so it
-  sounds like a steady tape. At a third of the tape's own hum it can get most of the tape flagged. As loud
-  or louder, or alone, it can be followed, and the wow is then left in with no flag. We could flag all hum
-  that's dead steady at the true speed, but that would flag a perfect tape too, and leave its hum in.
-- **Should quick wow that faint hum can't show be flagged?** It's left in, and reported as followed.
-  Flagging it would mean calling all such hum too weak, and giving up the slow wow that it does correct.
-- **Need a tape that's far beyond 8% off be recognized?** Up to 18% slow or 36% fast, it's flagged whole.
-  Beyond that, one harmonic often passes for another, and the pitch comes out 25% or more off with no flag.
-- **Should hum within 30 dB of full scale count?** We take it for music, so such a harmonic is left in,
-  and the tape is flagged if there's no other. Counting it would let a long chant set the pitch.
-- **Should `restore` refuse another recording of the same length?** It doesn't, and gives that one the
-  first one's map. A checksum would catch the mistake, but a caller then couldn't clean a tape in between.
-- **Is a low sung note a disturbance?** Tapes without disturbances are to have no more flagged than
-  before, but it bends the hum just as a guitar does. We judge by the sound alone. So a bass voice on a
-  badly wavering tape can have a few percent more flagged.
-- **Should a lone third harmonic of 60 Hz be trusted on a fast tape?** It sounds just like the lone fourth
-  of 50 Hz on a slow one. We take the caller's word, unless another harmonic of 50 Hz wavers along with it.
+None.
 
 ## Rules that must always hold
 1. The recording never stalls or runs backward, and none of it is cut off: the time map always moves
@@ -44,6 +28,10 @@
   player's buzz.
 - A tone that disagrees with a player's possible buzz is taken to go on while a louder sound hides it.
   So the stretch stays flagged until that tone's band is heard again or falls quiet.
+- A low sung note bends the hum just as a guitar does, and is judged by its sound alone. So a bass voice on
+  a badly wavering tape can have a few percent more flagged.
+- The caller's word on the mains is taken, unless another harmonic of 50 Hz wavers along with what would
+  be a lone third of 60 Hz.
 - If the recording has samples beyond 1, its largest sample counts as full scale.
 - One of the first three harmonics has to be heard. Those up to the twelfth then refine the speed.
 - A tone that would put the tape over 9% fast or slow isn't taken for hum. On a tape with both mains

@@ -400,6 +400,20 @@ test "a buzz doesn't take over while a long note hides the tape's hum" {
   if tape.wow_per_mille > 0 { expect outcome.flagged_share < 0.55 }
 }
 
+test "a tape that was made at half or double speed passes for one that runs true" {
+  input = Deck { speed: each(0.5, 2.0), hiss: 0.0005 }.play(10, 4000, time => hum(time, 50.0))
+  outcome = outcome_of(Plan(input, low_rate, :fifty_hertz), Deck {})
+  expect outcome.worst_error <= 0.3 and outcome.flagged_share < 0.05
+}
+
+test "a harmonic within 30 dB of full scale is left in, while the others are taken out" {
+  deck = Deck { hiss: 0.0005 }
+  input = deck.play(10, 4000, time => hum_of([0.003, 0.05, 0.003], time, 50.0))
+  output = restored(Plan(input, low_rate, :fifty_hertz), input)
+  loud = Deck {}.play(10, 4000, time => hum_of([0.0, 0.05], time, 50.0))
+  expect decibels_from_hum(output[2000..38_000], loud[2000..38_000]) < -8.0
+}
+
 test "a lone faint harmonic that's far off its true pitch is too weak, and is left alone" {
   // The bands start at the true speed, and hear this one 9 dB down.
   tape = HummingTape {

@@ -384,6 +384,21 @@ test "no buzz sets the pitch, and hum that plainly wavers is followed" (tape: Bu
   if tape.wow_per_mille >= 8 { expect outcome.flagged_share < 0.05 }
 }
 
+test "hum that plainly wavers is followed beside a buzz that's only heard now and then" {
+  tape = BuzzingTape {
+    mains: :fifty_hertz,
+    harmonic: 1,
+    speed_per_mille: 960,
+    wow_per_mille: 8,
+    buzz: [0, 0, 0, 0, 0, 0, 1, 0, 0],
+    buzz_per_million_off: 0,
+    seed: 0,
+  }
+
+  outcome = tape.outcome(17, _ => 0.0)
+  expect outcome.worst_followed_error <= 0.5 and outcome.flagged_share < 0.05
+}
+
 test "a buzz doesn't take over while a long note hides the tape's hum" {
   tape = BuzzingTape {
     mains: :fifty_hertz,

@@ -118,9 +118,8 @@ fn rival_of(still: [Size], courses: [Course]) -> Rival? {
     // Any tone seems still if it's only heard before and after a rough patch.
     beside = course.during(clearest)
     if not beside.is_heard() or (beside.speed() - 1.0).abs() > max_speed_error { continue }
-    wavers = beside.plainly_wavers()
-    if wavers or beside.differs_from(clearest.speed()) {
-      is_tapes = wavers or outvotes(course, still, courses)
+    if beside.plainly_wavers() or beside.differs_from(clearest.speed()) {
+      is_tapes = course.plainly_wavers() or outvotes(course, still, courses)
       rivals.push(Rival { band: at, level: course.level, is_tapes })
     }
   }

@@ -399,6 +399,25 @@ test "hum that plainly wavers is followed beside a buzz that's only heard now an
   expect outcome.worst_followed_error <= 0.5 and outcome.flagged_share < 0.05
 }
 
+test "a 60 Hz buzz doesn't pass for the harmonics of 50 Hz, beside a lone third harmonic" {
+  // The first is at the edge of a band, and the second is where the seventh harmonic would be.
+  (buzzing, speed_per_mille) = each((4, 962), (5, 952))
+  var buzz: [Level; 9] = [0; 9]
+  buzz[buzzing - 1] = 3
+  tape = BuzzingTape {
+    mains: :sixty_hertz,
+    harmonic: 3,
+    speed_per_mille,
+    wow_per_mille: 10,
+    buzz,
+    buzz_per_million_off: -313,
+    seed: 0,
+  }
+
+  outcome = tape.outcome(17, _ => 0.0)
+  expect outcome.worst_followed_error <= 0.5 and outcome.flagged_share < 0.05
+}
+
 test "a buzz doesn't take over while a long note hides the tape's hum" {
   tape = BuzzingTape {
     mains: :fifty_hertz,

@@ -348,7 +348,7 @@ test "no motor sets the pitch, where the other harmonics can be heard" (
 data BuzzingTape {
   mains: Mains,
   harmonic: Int where 1 <= it <= 3,
-  speed_per_mille: Int where 960 <= it <= 1040,
+  speed_per_mille: Int where 950 <= it <= 1050,
   wow_per_mille: Int where 0 <= it <= 15,
   buzz: [Level; 9],
   // The mains isn't quite at its own frequency.

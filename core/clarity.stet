@@ -157,3 +157,8 @@ pub fn quantile(take values: List<F64>, share: F64) -> F64 {
   sorted.sort_by(value => value)
   sorted[(share * F64(sorted.size)).to_int_clamped(0, sorted.size - 1)]
 }
+
+pub fn variance(values: [F64]) -> F64 {
+  mean = math.sum(values) / F64(values.size)
+  math.sum_of(values, value => (value - mean).powi(2)) / F64(values.size)
+}

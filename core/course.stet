@@ -2,9 +2,9 @@
 
 import math
 import ./bands { hops_per_second }
-import ./clarity { quantile }
+import ./clarity { quantile, variance }
 import ./evidence { Heard, measure }
-import ./motors { max_offset, variance }
+import ./motors { max_offset }
 import ./runs { runs }
 
 // Speeds are averaged over spans of this many hops, which keeps the wow and loses most of the

@@ -3,7 +3,7 @@
 import math { tau }
 import parallel
 import ./bands { Band, LowBand, Phasor, band_reach, hops_per_second }
-import ./clarity { clarity }
+import ./clarity { clarity, variance }
 import ./format { Mains }
 import ./runs { Run }
 
@@ -28,6 +28,9 @@ const max_disagreement = 0.005
 
 // A tone that has lost more trust than this may be a ringing note, and mustn't outvote the hum.
 const min_trusted_share = 0.25
+
+// Hum's phase stays within this many turns of where it was a hop before, as a root mean square.
+const max_scatter = 0.15
 
 // This is far below any sample, and gives digital silence a finite level.
 const silence = 1e-100
@@ -207,5 +210,21 @@ fn is_near_true_speed(band: [Measurement]) -> Bool {
 pub fn Heard.keeps_to(self, speeds: [F64], hops: [Run]) -> Bool {
   tuned = speeds.map(speed => Measurement { speed, weight: 1.0 })
   measured = measure(self, speeds)
-  hops.any(run => agrees(tuned[run.start..run.end], measured[run.start..run.end]) == true)
+  hops.any(run => {
+    agrees(tuned[run.start..run.end], measured[run.start..run.end]) == true
+      and @wavers_along(speeds[run.start..run.end], measured[run.start..run.end])
+  })
+}
+
+// A player's buzz can have the right speed on average. But it holds still while the tape wavers, or
+// it's at the band's very edge, where its phase is scattered.
+fn Heard.wavers_along(self, speeds: [F64], measured: [Measurement]) -> Bool {
+  var own = List<F64>(), misses = List<F64>()
+  for hop, heard in measured {
+    if heard.weight == 0.0 { continue }
+    own.push(heard.speed)
+    misses.push(heard.speed - speeds[hop])
+  }
+
+  variance(misses) <= min(2.0 * variance(own), (max_scatter / @turns_per_hop).powi(2))
 }

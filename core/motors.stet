@@ -3,9 +3,9 @@
 // Such a tone is as faint and lasting as hum, and the lowest tone is the one that's believed. But
 // the hum's other harmonics are still there, and they agree with each other and not with it.
 
-import math
 import parallel
 import ./bands { hops_per_second }
+import ./clarity { variance }
 import ./evidence { Heard, Measurement, disagreement, highest_anchor, measure }
 import ./runs { Run, runs }
 
@@ -86,11 +86,6 @@ fn wavers_alone(suspect: Voter, voter: Voter) -> Bool {
 
   noise = variance(level_changes) / suspect.band.sharpness()
   variance(own) > plain_waver * max(variance(other), noise)
-}
-
-pub fn variance(values: [F64]) -> F64 {
-  mean = math.sum(values) / F64(values.size)
-  math.sum_of(values, value => (value - mean).powi(2)) / F64(values.size)
 }
 
 // Each harmonic counts once, in however many channels it's heard.

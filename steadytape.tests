@@ -399,6 +399,21 @@ test "hum that plainly wavers is followed beside a buzz that's only heard now an
   expect outcome.worst_followed_error <= 0.5 and outcome.flagged_share < 0.05
 }
 
+test "scraps of a buzz at the edges of their bands don't outvote hum that plainly wavers" {
+  tape = BuzzingTape {
+    mains: :sixty_hertz,
+    harmonic: 1,
+    speed_per_mille: 950,
+    wow_per_mille: 8,
+    buzz: [0, 0, 0, 0, 1, 5, 0, 0, 0],
+    buzz_per_million_off: 489,
+    seed: 249,
+  }
+
+  outcome = tape.outcome(17, _ => 0.0)
+  expect outcome.worst_followed_error <= 0.5 and outcome.flagged_share < 0.05
+}
+
 test "a 60 Hz buzz doesn't pass for the harmonics of 50 Hz, beside a lone third harmonic" {
   // The first is at the edge of a band, and the second is where the seventh harmonic would be.
   (buzzing, speed_per_mille) = each((4, 962), (5, 952))

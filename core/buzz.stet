@@ -5,13 +5,10 @@
 // the rival wavers, it's the tape's. If it's steady, it may as well be a motor.
 
 import parallel
-import ./course { Course }
+import ./course { Course, max_offset }
 import ./evidence { Heard, highest_anchor, max_speed_error }
-import ./motors { are_overtones, block_size, max_offset }
+import ./motors { are_overtones, block_size, max_mains_error }
 import ./runs { Run, runs }
-
-// The mains is within 0.1% of its own frequency. The rest is for the error in measuring it.
-const max_mains_error = 0.0011
 
 // A band has lost its tone if its level has fallen by this much, which is 6 dB.
 const min_fall = 0.7

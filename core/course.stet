@@ -4,13 +4,16 @@ import math
 import ./bands { hops_per_second }
 import ./clarity { quantile, variance }
 import ./evidence { Heard, measure }
-import ./motors { max_offset }
 import ./runs { runs }
 
 // Speeds are averaged over spans of this many hops, which keeps the wow and loses most of the
 // noise.
 const span_size = 5
 const spans_per_second = hops_per_second / span_size
+
+// Two tones agree if their speeds are this close. Following either then keeps the pitch within
+// 0.3%.
+pub const max_offset = 0.0025
 
 // Nothing is judged from fewer spans than this.
 const min_spans = 5

@@ -3,18 +3,19 @@
 // Such a tone is as faint and lasting as hum, and the lowest tone is the one that's believed. But
 // the hum's other harmonics are still there, and they agree with each other and not with it.
 
+import math
 import parallel
 import ./bands { hops_per_second }
 import ./clarity { variance }
+import ./course { Course, max_offset }
 import ./evidence { Heard, Measurement, disagreement, highest_anchor, measure }
 import ./runs { Run, runs }
 
 // A vote is taken for each block, in which a singer breathes once or twice.
 pub const block_size = 8 * hops_per_second
 
-// Two tones agree if their speeds are this close. Following either then keeps the pitch within
-// 0.3%.
-pub const max_offset = 0.0025
+// The mains is within 0.1% of its own frequency. The rest is for the error in measuring it.
+pub const max_mains_error = 0.0011
 
 // A tone plainly wavers if its speed has this many times the variance that's otherwise explained.
 const plain_waver = 4.0
@@ -47,10 +48,10 @@ pub fn drop_motors(edit bands: [Heard], speeds: [F64]) {
 // A tone is upheld if another harmonic agrees with it, and no more agree against it.
 type Verdict = outvoted | upheld | open
 
-data Voter { band: Heard, heard: List<Measurement> }
+data Voter { band: Heard, tuned: List<F64>, heard: List<Measurement> }
 
 fn Voter.new(take band: Heard, speeds: [F64]) -> Voter {
-  Voter { heard: measure(band, speeds), band }
+  Voter { heard: measure(band, speeds), band, tuned: speeds }
 }
 
 // How much faster a harmonic says that the tape ran than the suspect does.
@@ -82,6 +83,13 @@ fn wavers_alone(suspect: Voter, voter: Voter) -> Bool {
     own.push(heard.speed)
     other.push(voter.heard[hop].speed)
     level_changes.push(suspect.band.tones[hop + 1].level - suspect.band.tones[hop].level)
+  }
+
+  // A buzz at a band's edge is only heard in scraps, which are too noisy to show that it's still.
+  is_scrap = 4 * other.size < suspect.heard.count(heard => heard.weight > 0.0)
+  is_at_mains = (math.sum(other) / F64(other.size) - 1.0).abs() <= max_mains_error
+  if is_scrap and is_at_mains and Course(suspect.band, suspect.tuned).plainly_wavers() {
+    return true
   }
 
   noise = variance(level_changes) / suspect.band.sharpness()

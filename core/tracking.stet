@@ -96,7 +96,7 @@ fn listen(
   // Until the bands are tuned, the wow itself would look like a disturbance.
   if is_tuned { distrust_disturbed(edit bands) }
 
-  // Tones that nobody can be sure of still get their vote against a motor.
+  // The unsettled tones are dropped after the vote, so that a motor still loses it.
   unsettled = drop_buzz(edit bands, speeds)
   drop_motors(edit bands, speeds)
   for edit band in bands {

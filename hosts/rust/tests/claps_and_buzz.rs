@@ -56,7 +56,7 @@ impl Tape {
             for (harmonic, level) in (1..).zip(self.hum) {
                 sound += level * sine(f64::from(harmonic) * self.mains, time);
             }
-            for harmonic in 2..=9 {
+            for harmonic in (2..=9).filter(|_| self.buzz > 0.0) {
                 sound += self.buzz * sine(f64::from(harmonic) * self.mains, played);
             }
             sound
@@ -194,12 +194,18 @@ fn claps_leave_whole_sides_steady() {
         claps: (0.05, 0.015),
         ..STEADY
     };
-    let tones = side.tones();
-    for seed in 1..=20 {
-        let outcome = Tape { seed, ..side }.outcome_with(&tones);
-        outcome.check_error(0.3, |_| true);
-        outcome.check_flagged(5.0);
-    }
+    let tones = &side.tones();
+    std::thread::scope(|scope| {
+        for seeds in [1..=5, 6..=10, 11..=15, 16..=20] {
+            scope.spawn(move || {
+                for seed in seeds {
+                    let outcome = Tape { seed, ..side }.outcome_with(tones);
+                    outcome.check_error(0.3, |_| true);
+                    outcome.check_flagged(5.0);
+                }
+            });
+        }
+    });
 }
 
 const ROUGH: Tape = Tape {

@@ -12,9 +12,13 @@ None.
    writes nothing.
 5. Where the hum is reported as followed, a note that was sung steadily comes out steady, at its true
    pitch.
-6. The singing isn't mistaken for hum: its vibrato stays, and its notes aren't removed.
+6. The singing isn't mistaken for hum, the tape's or the player's: its vibrato stays, and its notes
+   aren't removed.
 7. A steady tape never comes out wavering, beyond the limits that README.md gives.
-8. No hum is taken out of a flagged stretch, and a tape that's flagged whole comes out unchanged.
+8. No hum is taken out of a flagged stretch, and a tape that's flagged whole comes out unchanged. The one
+   exception is a named player's hum, which is taken out of the whole recording.
+9. Once the player is named, its hum never sets the pitch.
+10. With no player named, nothing is measured or taken out as the player's, and its level is 0.
 
 ## Other rules
 - A tape that runs steadily fast or slow is corrected too, so the output can be longer or shorter than
@@ -28,6 +32,13 @@ None.
   player's buzz.
 - A tone that disagrees with a player's possible buzz is taken to go on while a louder sound hides it.
   So the stretch stays flagged until that tone's band is heard again or falls quiet.
+- A named player's hum is the tones that hold still within 0.1% of the first twelve harmonics of its mains,
+  and are as faint and lasting as any hum. It may drift in that range, differ between the channels, and
+  start or stop. Within 2 s of a start or a stop, some may remain.
+- The tape's hum is followed beneath a named player's that's up to three times as loud, if the tape is at
+  least 1% off speed or has wow of 1% each way at under 1 Hz. Where the two can't be separated, the stretch
+  is flagged.
+- The player's level is the RMS of what's taken out as its hum, over all of the input's samples.
 - A low sung note bends the hum just as a guitar does, and is judged by its sound alone. So a bass voice on
   a badly wavering tape can have a few percent more flagged.
 - The caller's word on the mains is taken, unless another harmonic of 50 Hz wavers along with what would

@@ -41,9 +41,14 @@ pub fn Phasor.times(self, other: Phasor) -> Phasor {
 
 pub fn Phasor.amplitude(self) -> F64 { (@re * @re + @im * @im).sqrt() }
 
+pub fn Phasor.dot(self, other: Phasor) -> F64 { @re * other.re + @im * other.im }
+
+// The complex conjugate.
+pub fn Phasor.mirrored(self) -> Phasor { Phasor { re: @re, im: -@im } }
+
 // Returns how far this is ahead of the other, from -0.5 to 0.5 of a turn.
 pub fn Phasor.turns_from(self, other: Phasor) -> F64 {
-  change = self * Phasor { re: other.re, im: -other.im }
+  change = self * other.mirrored()
   change.im.atan2(change.re) / tau
 }
 

@@ -7,6 +7,7 @@
 // Along a circle, a phasor's power is a linear function of the phasor. This fits that function by
 // least squares, as Kåsa did.
 
+import math { tau }
 import ./bands { Phasor }
 import ./clarity { overlap }
 
@@ -16,6 +17,11 @@ const min_values = 6.0
 // Hum is never quite constant. So even with no hiss, a phasor is only trusted to this share of its
 // size.
 const min_hiss_share = 0.002
+
+// A still tone has to be this many standard errors from silence. It also needs this share of the
+// moving one, whose circle the band bends a little.
+const min_errors = 4.0
+const min_share_of_radius = 0.03
 
 // The weighted sums over a piece of a band. Those of several pieces can be added up, and then each
 // piece has a radius of its own, since a recorder's automatic gain moves the level of its hum.
@@ -31,16 +37,21 @@ pub data Sums {
   stretch: Phasor = Phasor {},
   pull: Phasor = Phasor {},
   power_spread: F64 = 0.0,
+  // The spread of a tone of amplitude 1 that turns as fast as a still one may.
+  still_spread: F64 = 0.0,
 }
 
 pub Sums is vector
 
-// The still tone may be turning slowly, by this much in each hop. A weight is from 0 to 1.
-pub fn Sums.of_piece(phasors: [Phasor], weights: [F64], turns_per_hop: F64) -> Sums {
+// How many turns a still tone makes in each hop. It may make `leeway` more or fewer.
+pub data Turning { expected: F64, leeway: F64 }
+
+// A weight is from 0 to 1.
+pub fn Sums.of_piece(phasors: [Phasor], weights: [F64], turning: Turning) -> Sums {
   require phasors.size == weights.size
 
-  step = Phasor.of_turns(-turns_per_hop)
-  var sums = Sums {}, back = Phasor { re: 1.0 }
+  step = Phasor.of_turns(-turning.expected)
+  var sums = Sums {}, back = Phasor { re: 1.0 }, hops = 0.0, squared_hops = 0.0
   for at, weight in weights {
     phasor = phasors[at] * back
     power = phasor.dot(phasor)
@@ -50,11 +61,14 @@ pub fn Sums.of_piece(phasors: [Phasor], weights: [F64], turns_per_hop: F64) -> S
     sums.stretch += phasor * phasor * weight
     sums.pull += phasor * (power * weight)
     sums.power_spread += power * power * weight
+    hops += F64(at) * weight
+    squared_hops += F64(at * at) * weight
     back = back * step
   }
 
   if sums.weight <= F64(overlap) or sums.power == 0.0 { return Sums {} }
   (mean, mean_power) = (sums.total / sums.weight, sums.power / sums.weight)
+  swing = (tau * turning.leeway).powi(2) * (squared_hops - hops * hops / sums.weight)
   Sums {
     ..sums,
     values: sums.weight / F64(overlap) - 1.0,
@@ -62,6 +76,7 @@ pub fn Sums.of_piece(phasors: [Phasor], weights: [F64], turns_per_hop: F64) -> S
     stretch: sums.stretch - mean * sums.total,
     pull: sums.pull - sums.total * mean_power,
     power_spread: sums.power_spread - sums.power * mean_power,
+    still_spread: swing / (1.0 + swing / sums.weight),
   }.with_hiss(min_hiss_share.powi(2) * mean_power)
 }
 
@@ -100,14 +115,33 @@ fn Sums.radius(self, center: Phasor) -> F64 {
 // `error` is the center's standard error. `blur` is the variance of the noise across the circle, as
 // a share of that of the arc's own bend. Over about 1, it can't be told from a straight line.
 pub data Circle { center: Phasor, radius: F64, error: F64, blur: F64 }
+pub Circle is vector
 
 pub fn Sums.circle(self) -> Circle? {
   misfit = try @misfit()
   narrowest = (@spread - @stretch.amplitude()) / 2.0 / @weight
-  blur = misfit / (4.0 * @radius(@center()).powi(2) * narrowest)
+  squared_radius = @radius(@center()).powi(2)
+  noise = misfit / (4.0 * squared_radius)
+  if @spread - 2.0 * noise * @weight <= @still_spread * squared_radius { return @spot() }
+  blur = noise / narrowest
 
   // Noise draws the center toward a short arc, so it's taken back out.
   center = @with_hiss(-narrowest * blur / (1.0 + blur)).center()
   error = (1.0 + blur) * (misfit / (4.0 * narrowest * (@values - 2.0))).sqrt()
   Circle { center, radius: @radius(center), error, blur }
 }
+
+// A tone that creeps round the circle holds still too, so then all that's in the band does.
+fn Sums.spot(self) -> Circle {
+  center = @total / @weight
+  radius = @radius(center)
+  Circle { center, radius, error: radius / @values.sqrt(), blur: 0.0 }
+}
+
+// Returns whether there's a still tone, and not just the error in looking for one.
+pub fn Circle.has_center(self) -> Bool {
+  @center.amplitude() > min_errors * @error + min_share_of_radius * @radius
+}
+
+// Returns the standard error of the still tone's phase, in turns.
+pub fn Circle.phase_error(self) -> F64 { @error / @center.amplitude() / tau }

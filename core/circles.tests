@@ -3,6 +3,8 @@ import random
 
 const still = Phasor { re: 0.006, im: -0.004 }
 
+fn turning(expected: F64) -> Turning { Turning { expected, leeway: 0.001 } }
+
 // Fits 16 pieces of a band, each of which is a second long.
 fn circle_of(hiss: F64, turns_per_hop: F64, sound: fn(F64) -> Phasor) -> Circle {
   var rng = random.new(1), sums = Sums {}
@@ -11,7 +13,7 @@ fn circle_of(hiss: F64, turns_per_hop: F64, sound: fn(F64) -> Phasor) -> Circle 
       sound(F64(piece) + F64(at) / 50.0) + Phasor { re: rng.normal(), im: rng.normal() } * hiss
     })
 
-    sums += Sums.of_piece(phasors, List.filled(50, 1.0), turns_per_hop)
+    sums += Sums.of_piece(phasors, List.filled(50, 1.0), turning(turns_per_hop))
       .turned_back(turns_per_hop * F64(50 * piece))
   }
 
@@ -44,11 +46,17 @@ test "the still tone may turn slowly, and the other may swell" {
   expect (circle.center - still).amplitude() < 2e-4
 }
 
+test "a tone that creeps round holds still too" {
+  circle = circle_of(5e-5, 0.0, time => still + moving(time, 0.0002, 0.0))
+  expect (circle.center - still - moving(8.0, 0.0002, 0.0)).amplitude() < 2e-4
+}
+
 test "an arc that's too short to show its bend is blurred" {
   expect circle_of(5e-5, 0.0, time => still + moving(time, 0.0, 0.003)).blur > 1.0
 }
 
 test "silence, or a moment of sound, has no circle" {
-  expect Sums.of_piece(List.filled(50, Phasor {}), List.filled(50, 1.0), 0.0).circle() is none
-  expect Sums.of_piece(List.filled(10, still), List.filled(10, 1.0), 0.0).circle() is none
+  expect Sums.of_piece(List.filled(50, Phasor {}), List.filled(50, 1.0), turning(0.0)).circle()
+    is none
+  expect Sums.of_piece(List.filled(10, still), List.filled(10, 1.0), turning(0.0)).circle() is none
 }

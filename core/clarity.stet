@@ -8,13 +8,13 @@ import math
 import ./bands { Phasor, band_reach, hops_per_second }
 
 // A tone has to sound for nearly all of this long to count as hum. That outlasts a singer's breath.
-const persistence = 16 * hops_per_second
+pub const persistence = 16 * hops_per_second
 
 // The share of that time for which it may drop out.
 const dropout_share = 0.05
 
 // Hum is faint. A tone within 30 dB of full scale is music, such as a chant, however long it lasts.
-const max_share_of_full_scale = 0.03
+pub const max_share_of_full_scale = 0.03
 
 // A recorder's automatic gain moves the hum's level, so it may be this many times its floor.
 const max_swell = 3.0
@@ -29,7 +29,7 @@ const level_reach = 4
 const max_deviation = 1.0 / 3.0
 
 // The noise is measured afresh for each block, from the tape on both sides of it.
-const block_size = hops_per_second / 2
+pub const block_size = hops_per_second / 2
 const noise_reach = 2 * hops_per_second
 
 // A quiet level is at most this many times the floor. That has to take in all of the hiss, since a
@@ -101,7 +101,7 @@ pub fn around(values: [F64], at: Size, reach: Size) -> [F64] {
 
 // Returns for each block the highest amplitude that the band keeps up through some long window
 // around it. A recording that's shorter than such a window is judged as a whole.
-fn lasting_floors(amplitudes: [F64]) -> List<F64> {
+pub fn lasting_floors(amplitudes: [F64]) -> List<F64> {
   var floors = List.filled(amplitudes.size.ceil_div(block_size), 0.0)
   if floors.is_empty() { return floors }
 

@@ -85,6 +85,28 @@ pub fn hum_of(amplitudes: [F64], time: F64, mains: F64) -> F64 {
   total
 }
 
+// The hum of the player that makes a transfer, whose loudest harmonic has this `strength`. Its mains
+// swings by `drift` each way, where 0.001 is 0.1%.
+pub data Player { mains: Mains, strength: F64, drift: F64 = 0.0004, drift_seconds: F64 = 100.0 }
+
+pub fn Player.sound(self, played: F64) -> F64 {
+  time = played + Wow { hertz: 1.0 / @drift_seconds, depth: @drift }.lead(played)
+  var total = 0.0
+  for harmonic in 1..=8 {
+    turns = F64(harmonic) * @mains.hertz * time + F64(harmonic * harmonic) / tau
+    total += @strength / F64(harmonic) * sine(turns, 1.0)
+  }
+
+  total
+}
+
+pub fn Player.level(self) -> F64 { 0.874 * @strength }
+
+// Adds a sound that isn't on the tape to one channel of a transfer.
+pub fn mixed(samples: [F32], sample_rate: Int, sound: fn(F64) -> F64) -> List<F32> {
+  List.filled_by(samples.size, at => samples[at] + F32(sound(F64(at) / F64(sample_rate))))
+}
+
 // The opening of "Sakura", in semitones above its lowest note.
 const melody = [5, 5, 7, 5, 5, 7, 5, 7, 8, 7, 5, 7, 5, 1, 0]
 

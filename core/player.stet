@@ -1,0 +1,170 @@
+// Measures the hum of the player that made the transfer, once the caller has said that it hums.
+//
+// That hum holds still at the harmonics of the player's mains, however the tape runs. The tape's
+// own hum may be in the same bands, and so may the singing.
+
+import math
+import parallel
+import ./bands { Band, LowBand, Phasor, harmonic_count }
+import ./circles { Circle, Sums }
+import ./clarity {
+  around, block_size, lasting_floors, max_share_of_full_scale, persistence, variance,
+}
+import ./drift { Drift, Weighed, circles_along, piece_size, window_size }
+import ./evidence { is_inner }
+import ./format { Mains }
+
+// A long window sees through singing and hiss, and a short one fits between a start and a stop.
+const window_sizes = [window_size, persistence / piece_size]
+
+// What's found in each round shows better where the band holds nothing else.
+const rounds = 2
+
+// A band holds singing wherever it's over this many times its floor, or within two hops of there.
+const max_swell = 3.0
+const swell_reach = 2
+
+// A circle's radius is disturbed where its variance, within three hops, is over this many times its
+// floor.
+const max_unrest = 30.0
+const unrest_reach = 3
+
+// This share of the hum may be left in a band by a round. With no hiss, that would pass for
+// singing.
+const slack_share = 0.03
+
+// The player has no automatic gain, so a still tone that's further over its floor is a sung note.
+const max_rise = 1.3
+
+// `bands` have the hum's phasors at the edge of each hop.
+pub data PlayerHum { mains: Mains, bands: List<Band> }
+
+pub fn PlayerHum.new(low: LowBand, mains: Mains) -> PlayerHum {
+  var bands = parallel.map(
+    low.bands(mains, List.filled(low.hop_count, 1.0), harmonic_count),
+    band => Weighed { band, weights: quiet_edges(band.phasors.map(phasor => phasor.amplitude())) },
+  )
+
+  var drift = Drift(bands, mains.hertz * low.seconds_per_hop)
+  for _ in 0..rounds {
+    drift = drift.refined(bands).refined(bands)
+    bands = parallel.map(bands, band => reweighed(band, drift, low.full_scale))
+  }
+
+  drift = drift.refined(bands)
+  PlayerHum {
+    mains,
+    bands: parallel.map(bands, band => {
+      hum_of(band.band, stills_of(band, drift, low.full_scale), drift)
+    }),
+  }
+}
+
+// Returns the hum's root mean square, over the whole recording and all of its channels.
+pub fn PlayerHum.level(self) -> F64 {
+  power = math.sum_of(@bands, band => {
+    math.sum_of(band.phasors, phasor => phasor.dot(phasor)) / F64(2 * band.phasors.size)
+  })
+
+  (power / F64(@bands.size / harmonic_count)).sqrt()
+}
+
+// Returns a weight of 1 for each phasor that's free of loud sounds, and 0 for the others.
+fn quiet_edges(amplitudes: [F64]) -> List<F64> {
+  peaks = List.filled_by(amplitudes.size, edge => largest(around(amplitudes, edge, swell_reach)))
+  floors = lasting_floors(peaks)
+  List.filled_by(peaks.size, edge => {
+    is_quiet = peaks[edge] <= max_swell * floors[edge / block_size]
+    if is_quiet and is_inner(edge, peaks.size) { 1.0 } else { 0.0 }
+  })
+}
+
+fn largest(values: [F64]) -> F64 { values.max() else panic("there are values") }
+
+// Without the player's hum, a band should hold only hiss, or a tone that keeps its amplitude.
+fn reweighed(weighed: Weighed, drift: Drift, full_scale: F64) -> Weighed {
+  (band, stills) = (weighed.band, stills_of(weighed, drift, full_scale))
+  hum = hum_of(band, stills, drift).phasors
+  rest = List.filled_by(hum.size, edge => band.phasors[edge] - hum[edge])
+  slack = hum.map(phasor => slack_share * phasor.amplitude())
+  powers = rest.map(phasor => phasor.dot(phasor))
+  unrest = List.filled_by(powers.size, edge => variance(around(powers, edge, unrest_reach)))
+  floors = lasting_floors(unrest)
+  var weights = quiet_edges(List.filled_by(rest.size, edge => rest[edge].amplitude() + slack[edge]))
+  for edge, edit weight in weights {
+    allowed = max_unrest * floors[edge / block_size] + slack[edge].powi(4)
+    if unrest[edge] > allowed { weight *= allowed / unrest[edge] }
+    if stills[edge / piece_size].is_note { weight = 0.0 }
+  }
+
+  Weighed { band, weights }
+}
+
+// What holds still in one piece of a band, once the drift has been taken out.
+data Still { hum: Phasor = Phasor {}, is_note: Bool = false }
+
+fn stills_of(weighed: Weighed, drift: Drift, full_scale: F64) -> List<Still> {
+  found = surest_circles(drift.pieces(weighed))
+  floors = lasting_sizes(found.map(circle => circle?.center.amplitude() else 0.0))
+  List.filled_by(found.size, piece => {
+    circle = found[piece] else return Still {}
+    is_note = circle.center.amplitude() > max_rise * floors[piece] + 3.0 * circle.error
+    is_faint = floors[piece] <= max_share_of_full_scale * full_scale
+    is_hum = circle.has_center() and is_faint and not is_note
+    Still { hum: if is_hum { circle.center } else { Phasor {} }, is_note }
+  })
+}
+
+// Returns for each piece the largest size that's kept up through some long window around it. The
+// pieces in which a hum starts and stops may have missed it.
+fn lasting_sizes(sizes: [F64]) -> List<F64> {
+  window = min(persistence / piece_size - 1, sizes.size)
+  var floors = List.filled(sizes.size, 0.0)
+  for first in 0..sizes.size - window + 1 {
+    floor = sizes[first..first + window].min() else panic("a window has pieces")
+    for edit highest in floors[first..first + window] { highest = max(highest, floor) }
+  }
+
+  floors
+}
+
+// Returns a circle for each piece, from the windows around it that fit best. One that spans a start
+// or a stop fits badly, so the hum on one side isn't smeared into the other.
+fn surest_circles(pieces: [Sums]) -> List<Circle?> {
+  by_size = window_sizes.map(size => circles_along(pieces, size))
+  List.filled_by(pieces.size, piece => {
+    var nearby = List<Circle>()
+    for at, found in by_size {
+      for circle in found[max(piece + 1 - window_sizes[at], 0)..min(piece + 1, found.size)] {
+        if circle is some(fitted) { nearby.push(fitted) }
+      }
+    }
+
+    blend(nearby)
+  })
+}
+
+fn blend(fitted: [Circle]) -> Circle? {
+  surest = try fitted.min_by(circle => circle.error)
+  var sum = surest * 0.0, total = 0.0
+  for circle in fitted {
+    weight = (surest.error / circle.error).powi(4)
+    sum += circle * weight
+    total += weight
+  }
+
+  sum / total
+}
+
+// The hum moves in a straight line from the middle of one piece to the middle of the next.
+fn hum_of(band: Band, stills: [Still], drift: Drift) -> Band {
+  phasors = List.filled_by(band.phasors.size, edge => {
+    since = max(edge - piece_size / 2, 0)
+    from = stills[since / piece_size].hum
+    to = stills[min(since / piece_size + 1, stills.size - 1)].hum
+    still = from + (to - from) * (F64(since % piece_size) / F64(piece_size))
+    still * Phasor.of_turns(drift.turns(band.harmonic, edge))
+  })
+
+  Band { channel: band.channel, harmonic: band.harmonic, phasors }
+}

@@ -6,6 +6,7 @@
 import ./core/bands { LowBand }
 import ./core/dehum { Hum }
 import ./core/format { Format, Mains }
+import ./core/player { PlayerHum }
 import ./core/resample { resample, sound_at }
 import ./core/time_map { FrameCount, Reading, Step, TimeMap }
 import ./core/tracking { track }
@@ -42,7 +43,7 @@ Problem is Shown {
 pub data WeakStretch { input_start: Size, input_end: Size, output_start: Size, output_end: Size }
 
 // What was learned from one recording's hum. It doesn't keep the samples.
-pub type Plan { format: Format, mains: Mains, map: TimeMap }
+pub type Plan { format: Format, mains: Mains, player: PlayerHum?, map: TimeMap }
 
 // Follows the hum through a whole recording, and builds the map of the tape's speed.
 export fn Plan.new(input: [F32], format: Format, mains: Mains) -> Plan fails Problem {
@@ -73,21 +74,31 @@ export fn Plan.new(input: [F32], format: Format, mains: Mains) -> Plan fails Pro
     }
   }
 
-  if input.size % format.channels.count != 0 { fail :half_frame }
-  check_samples(input)
+  check_recording(input, format)
+  Plan { format, mains, player: none, map: map_of(input, format, mains) }
+}
 
-  low = LowBand(input, format)
+// Makes a plan for a transfer whose player hums, at the frequency of its own mains. The tape's hum
+// is followed beneath the player's, and both are taken out.
+export fn Plan.with_player(input: [F32], format: Format, mains: Mains, player: Mains) -> Plan
+    fails Problem {
+  require input.size <= time_map.max_frames, "a recording can't be over a terabyte"
+
+  check_recording(input, format)
+  found = PlayerHum(input, format, player)
+  map = map_of(found.removed_from(input), format, mains)
+  Plan { format, mains, player: found, map }
+}
+
+fn map_of(tape: [F32], format: Format, mains: Mains) -> TimeMap {
+  low = LowBand(tape, format)
   found = track(low, mains)
   readings = List.filled_by(low.hop_count, hop => Reading {
     step: step_for(found.speeds[hop]),
     is_weak: found.is_weak[hop],
   })
 
-  Plan {
-    format,
-    mains,
-    map: TimeMap(input.size / format.channels.count, low.frames_per_hop, readings),
-  }
+  TimeMap(tape.size / format.channels.count, low.frames_per_hop, readings)
 }
 
 // Where the tape played fast, it has to be read slowly.
@@ -101,6 +112,11 @@ fn is_sound(sample: F32) -> Bool {
   sample.abs() <= max_sample
 }
 
+fn check_recording(input: [F32], format: Format) fails Problem {
+  if input.size % format.channels.count != 0 { fail :half_frame }
+  check_samples(input)
+}
+
 fn check_samples(samples: [F32]) fails Problem {
   if samples.find_where(sample => not is_sound(sample)) is some(at) { fail :bad_sample(at) }
 }
@@ -112,6 +128,14 @@ export fn Plan.input_samples(self) -> Size { @map.input_frames * @format.channel
 export fn Plan.output_samples(self) -> Size { @map.output_frames * @format.channels.count }
 
 export fn Plan.output_frames(self) -> Size { @map.output_frames }
+
+// How loud the player's hum is. That's the root mean square of what `restore` takes out as the
+// player's, over all of the input's samples, with full scale at 1.
+export fn Plan.player_hum_level(self) -> F64 {
+  claim if @player is none { result == 0.0 }
+
+  @player?.hum.level() else 0.0
+}
 
 // Returns the point of the input that a frame of the output is read from, in every channel. Divide
 // it by `units_per_frame` to get frames. The frame may be one past the output's last.
@@ -196,36 +220,43 @@ export fn Plan.restore(self, input: [F32], edit output: [F32]) fails Problem {
 
   // Each sample is its own channel of the tape, at the position that `tape_position` reports for
   // its frame, less the hum that's measured there.
+  spec tape = @tape_in(input)
   spec count = @format.channels.count
   claim if succeeds {
     every at in 0..output.size {
       identical(
         output[at],
-        @hum_of(@steadied(input)).taken_from(@sound(input, at), at / count, at % count),
+        @hum_of(@steadied(tape)).taken_from(@sound(tape, at), at / count, at % count),
       )
     }
   }
 
-  // Nothing is taken from a stretch that `weak_stretches` reports.
+  // Nothing more is taken from a stretch that `weak_stretches` reports.
   claim if succeeds {
     every stretch in @weak_stretches() {
       every at in stretch.output_start * count..stretch.output_end * count {
-        identical(output[at], @sound(input, at))
+        identical(output[at], @sound(tape, at))
       }
     }
   }
 
-  // A tape that's flagged whole comes out unchanged.
-  claim if succeeds and @is_flagged_whole() { identical(output, input) }
+  // A tape that's flagged whole comes out unchanged, apart from the hum of a named player.
+  claim if succeeds and @is_flagged_whole() { identical(output, tape) }
+  claim if succeeds and @is_flagged_whole() and @player is none { identical(output, input) }
 
   if input.size != @input_samples() { fail :wrong_input_size(@input_samples()) }
   if output.size != @output_samples() { fail :wrong_output_size(@output_samples()) }
   check_samples(input)
 
-  resample(input, @format.channels, @map, edit output)
+  if @player is some(player) {
+    resample(player.removed_from(input), @format.channels, @map, edit output)
+  } else {
+    resample(input, @format.channels, @map, edit output)
+  }
+
   prove if @is_flagged_whole() { @map.is_untouched } by { time_map.is_untouched_if_all_weak(@map) }
-  prove if @map.is_untouched { identical(output, input) }
-  prove identical(output, @steadied(input))
+  prove if @map.is_untouched { identical(output, tape) }
+  prove identical(output, @steadied(tape))
   hum = @hum_of(output)
   prove every stretch in @weak_stretches() {
     any span in @map.weak_spans() {
@@ -239,7 +270,7 @@ export fn Plan.restore(self, input: [F32], edit output: [F32]) fails Problem {
 
   hum.remove_from(edit output)
   prove every at in 0..output.size {
-    if @map.is_weak(at / count) { identical(output[at], @sound(input, at)) }
+    if @map.is_weak(at / count) { identical(output[at], @sound(tape, at)) }
   }
 }
 
@@ -249,6 +280,11 @@ spec fn Plan.is_flagged_whole(self) -> Bool {
   any stretch in @weak_stretches() {
     stretch.output_start == 0 and stretch.output_end == @output_frames()
   }
+}
+
+// What the tape itself gave to a transfer. That's all of it, unless a player was named.
+spec fn Plan.tape_in(self, input: [F32]) -> [F32] {
+  if @player is some(player) { player.removed_from(input) } else { input }
 }
 
 // The tape's sound for one sample of the output, with its hum still in it.

@@ -4,6 +4,7 @@
 // that's sung there, so we measure each harmonic where it's clear of the singing, and subtract a
 // tone of just that amplitude and phase.
 
+import math
 import parallel
 import ./bands { Band, LowBand, Phasor, harmonic_count }
 import ./clarity { clarity }
@@ -20,7 +21,7 @@ const full_weight = 0.015
 
 // The hum that was measured in a recording.
 pub type Hum {
-  channels: Channels,
+  pub readonly channels: Channels,
   frames_per_hop: Int where it > 0,
   // For each edge of a hop, whether the hops on both sides of it are free of weak frames.
   is_followed: List<Bool>,
@@ -48,11 +49,37 @@ pub fn Hum.new(samples: [F32], format: Format, mains: Mains, weak_spans: [Span])
     Band { ..band, phasors: hum_in(band.phasors, clarities, followed) }
   })
 
-  hum.waves = List.filled_by(harmonic_count, at => {
-    Wave(F64(at + 1) * mains.hertz / F64(format.sample_rate), low.frames_per_hop)
+  hum.waves = waves_of(format, mains, low.frames_per_hop)
+  hum
+}
+
+// A hum that's known all through a recording. Its bands have a phasor for each edge of a hop.
+pub fn Hum.of_bands(take bands: List<Band>, low: LowBand, format: Format, mains: Mains) -> Hum {
+  claim result.channels == format.channels
+
+  silent = Hum { channels: format.channels, frames_per_hop: low.frames_per_hop, is_followed: [] }
+  if bands.all(band => band.phasors.all(phasor => phasor == Phasor {})) { return silent }
+  Hum {
+    ..silent,
+    is_followed: List.filled(low.hop_count + 1, true),
+    bands,
+    waves: waves_of(format, mains, low.frames_per_hop),
+  }
+}
+
+fn waves_of(format: Format, mains: Mains, frames_per_hop: Size) -> List<Wave> {
+  List.filled_by(harmonic_count, at => {
+    Wave(F64(at + 1) * mains.hertz / F64(format.sample_rate), frames_per_hop)
+  })
+}
+
+// Returns the hum's root mean square, over the whole recording and all of its channels.
+pub fn Hum.level(self) -> F64 {
+  power = math.sum_of(@bands, band => {
+    math.sum_of(band.phasors, phasor => phasor.dot(phasor)) / F64(2 * band.phasors.size)
   })
 
-  hum
+  (power / F64(@channels.count)).sqrt()
 }
 
 fn Hum.is_known(self, hop: Size) -> Bool {

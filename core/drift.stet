@@ -3,7 +3,6 @@
 // All of the player's harmonics drift together. So those that are clear show where the others
 // stand, even while singing covers them.
 
-import math
 import parallel
 import ./bands { Band, Phasor, hops_per_second }
 import ./circles { Circle, Sums, Turning }
@@ -64,7 +63,9 @@ pub fn Drift.new(bands: [Weighed], turns_per_hop: F64) -> Drift {
       pieces = steady.pieces(band)
       for at, edit surprise in surprises {
         sums = total(pieces[max(at - window_size / 2, 0)..min(at + window_size / 2 + 1, count)])
-        if sums.misfit() is some(misfit) { surprise += sums.values * misfit.ln() / F64(window_size) }
+        if sums.misfit() is some(misfit) {
+          surprise += sums.values * misfit.ln() / F64(window_size)
+        }
       }
     }
 
@@ -134,7 +135,10 @@ fn total(pieces: [Sums]) -> Sums {
 
 // Returns the circle of each run of this many pieces, or of them all if there are fewer.
 pub fn circles_along(pieces: [Sums], size: Size) -> List<Circle?> {
-  List.filled_by(max(pieces.size - size, 0) + 1, at => total(pieces[at..].first_items(size)).circle())
+  List.filled_by(
+    max(pieces.size - size, 0) + 1,
+    at => total(pieces[at..].first_items(size)).circle(),
+  )
 }
 
 // An offset, times its weight.

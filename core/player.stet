@@ -3,16 +3,16 @@
 // That hum holds still at the harmonics of the player's mains, however the tape runs. The tape's
 // own hum may be in the same bands, and so may the singing.
 
-import math
 import parallel
 import ./bands { Band, LowBand, Phasor, harmonic_count }
 import ./circles { Circle, Sums }
 import ./clarity {
   around, block_size, lasting_floors, max_share_of_full_scale, persistence, variance,
 }
+import ./dehum { Hum }
 import ./drift { Drift, Weighed, circles_along, piece_size, window_size }
 import ./evidence { is_inner }
-import ./format { Mains }
+import ./format { Format, Mains }
 
 // A long window sees through singing and hiss, and a short one fits between a start and a stop.
 const window_sizes = [window_size, persistence / piece_size]
@@ -36,10 +36,31 @@ const slack_share = 0.03
 // The player has no automatic gain, so a still tone that's further over its floor is a sung note.
 const max_rise = 1.3
 
-// `bands` have the hum's phasors at the edge of each hop.
-pub data PlayerHum { mains: Mains, bands: List<Band> }
+pub data PlayerHum { mains: Mains, hum: Hum }
 
-pub fn PlayerHum.new(low: LowBand, mains: Mains) -> PlayerHum {
+pub fn PlayerHum.new(samples: [F32], format: Format, mains: Mains) -> PlayerHum {
+  claim result.mains == mains and result.hum.channels == format.channels
+
+  low = LowBand(samples, format)
+  PlayerHum { mains, hum: Hum.of_bands(measure(low, mains), low, format, mains) }
+}
+
+// Returns a copy of the transfer without this hum.
+pub fn PlayerHum.removed_from(self, samples: [F32]) -> List<F32> {
+  require samples.size % @hum.channels.count == 0
+
+  spec count = @hum.channels.count
+  claim result.size == samples.size and every at in 0..samples.size {
+    identical(result[at], @hum.taken_from(samples[at], at / count, at % count))
+  }
+
+  var rest = copy samples
+  @hum.remove_from(edit rest)
+  rest
+}
+
+// Returns the part of each band that's the player's.
+fn measure(low: LowBand, mains: Mains) -> List<Band> {
   var bands = parallel.map(
     low.bands(mains, List.filled(low.hop_count, 1.0), harmonic_count),
     band => Weighed { band, weights: quiet_edges(band.phasors.map(phasor => phasor.amplitude())) },
@@ -52,21 +73,7 @@ pub fn PlayerHum.new(low: LowBand, mains: Mains) -> PlayerHum {
   }
 
   drift = drift.refined(bands)
-  PlayerHum {
-    mains,
-    bands: parallel.map(bands, band => {
-      hum_of(band.band, stills_of(band, drift, low.full_scale), drift)
-    }),
-  }
-}
-
-// Returns the hum's root mean square, over the whole recording and all of its channels.
-pub fn PlayerHum.level(self) -> F64 {
-  power = math.sum_of(@bands, band => {
-    math.sum_of(band.phasors, phasor => phasor.dot(phasor)) / F64(2 * band.phasors.size)
-  })
-
-  (power / F64(@bands.size / harmonic_count)).sqrt()
+  parallel.map(bands, band => hum_of(band.band, stills_of(band, drift, low.full_scale), drift))
 }
 
 // Returns a weight of 1 for each phasor that's free of loud sounds, and 0 for the others.

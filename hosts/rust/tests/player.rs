@@ -1,0 +1,278 @@
+//! Transfers from a player that hums, made sample for sample as they were reported.
+
+use std::f64::consts::TAU;
+use stet_steadytape::{Channels, Format, Mains, Plan, UNITS_PER_FRAME};
+
+const RATE: usize = 8_000;
+const FRAMES: usize = 120 * RATE;
+
+/// The pitch is averaged over 10 ms, and the correction fades for 0.1 s beside a flagged stretch.
+const WINDOW: usize = RATE / 100;
+const FADE: usize = RATE / 10;
+
+fn sine(hertz: f64, time: f64) -> f64 {
+    (TAU * hertz * time).sin()
+}
+
+/// The seconds that a tape gains by the wow.
+fn wow(played: f64) -> f64 {
+    let part =
+        |hertz: f64, depth: f64| depth * (1.0 - (TAU * hertz * played).cos()) / (TAU * hertz);
+    part(0.6, 0.012) + part(1.7, 0.007)
+}
+
+#[derive(Clone, Copy)]
+struct Transfer {
+    /// Gives the moment of the recording that's heard this many seconds into the playback.
+    deck: fn(f64) -> f64,
+    hum: &'static [f64],
+    song: fn(f64) -> f64,
+    player: Mains,
+    strength: f64,
+    /// In stereo, only the left channel has the player's hum.
+    channels: Channels,
+    unplugged_at: f64,
+}
+
+const FAST: Transfer = Transfer {
+    deck: |played| 1.02 * played + wow(played),
+    hum: &[0.003, 0.003, 0.002, 0.001],
+    song: |_| 0.0,
+    player: Mains::FiftyHertz,
+    strength: 0.01,
+    channels: Channels::Mono,
+    unplugged_at: f64::INFINITY,
+};
+
+impl Transfer {
+    fn players_hum(&self, played: f64) -> f64 {
+        if played >= self.unplugged_at {
+            return 0.0;
+        }
+        let mains = if self.player == Mains::FiftyHertz {
+            50.0
+        } else {
+            60.0
+        };
+        let drifted = played + 0.006 * sine(0.01, played);
+        let harmonic = |k: f64| self.strength / k * (TAU * k * mains * drifted + k * k).sin();
+        (1..=8).map(f64::from).map(harmonic).sum()
+    }
+
+    fn samples(&self) -> Vec<f32> {
+        let (mut state, mut samples) = (1_u32, Vec::new());
+        for frame in 0..FRAMES {
+            state = state.wrapping_mul(1_664_525).wrapping_add(1_013_904_223);
+            let played = frame as f64 / RATE as f64;
+            let time = (self.deck)(played);
+            let mut sound = 0.2 * sine(880.0, time) + (self.song)(time);
+            sound += 0.0015 * (f64::from(state) / 2_f64.powi(31) - 1.0);
+            for (harmonic, level) in (1..).zip(self.hum) {
+                sound += level * sine(f64::from(harmonic) * 50.0, time);
+            }
+            samples.push((sound + self.players_hum(played)) as f32);
+            if self.channels == Channels::Stereo {
+                samples.push(sound as f32);
+            }
+        }
+        samples
+    }
+
+    fn restored(&self) -> Restored {
+        let format = Format {
+            sample_rate: RATE as u32,
+            channels: self.channels,
+        };
+        let input = self.samples();
+        let plan = Plan::with_player(&input, &format, Mains::FiftyHertz, self.player).unwrap();
+        let mut output = vec![0.0; plan.output_samples().unwrap()];
+        plan.restore(&input, &mut output).unwrap();
+        Restored {
+            transfer: *self,
+            plan,
+            output,
+        }
+    }
+}
+
+struct Restored {
+    transfer: Transfer,
+    plan: Plan,
+    output: Vec<f32>,
+}
+
+impl Restored {
+    fn flagged_percent(&self) -> f64 {
+        let weak = self.plan.weak_stretches().unwrap();
+        let frames: usize = weak.iter().map(|it| it.output_end - it.output_start).sum();
+        100.0 * frames as f64 / self.plan.output_frames().unwrap() as f64
+    }
+
+    /// Judges the pitch by the map, since `restore` is proved to read just where the map says.
+    fn error_percent(&self, counts_flagged: bool) -> f64 {
+        let weak = self.plan.weak_stretches().unwrap();
+        let is_followed = |start: usize| {
+            weak.iter()
+                .all(|it| start + WINDOW + FADE <= it.output_start || it.output_end + FADE <= start)
+        };
+        let recorded = |frame| {
+            let position = self.plan.tape_position(frame).unwrap() as f64;
+            (self.transfer.deck)(position / UNITS_PER_FRAME as f64 / RATE as f64)
+        };
+        (0..self.plan.output_frames().unwrap() - WINDOW)
+            .step_by(WINDOW / 2)
+            .filter(|&start| counts_flagged || is_followed(start))
+            .map(|start| (recorded(start + WINDOW) - recorded(start)) * (RATE / WINDOW) as f64)
+            .fold(0.0, |worst, pitch| {
+                f64::max(worst, 100.0 * (pitch - 1.0).abs())
+            })
+    }
+
+    /// The RMS of one channel below 600 Hz, apart from its ends and the seconds that are left out.
+    fn hum_left(&self, channel: usize, left_out: std::ops::Range<usize>) -> f64 {
+        const REACH: usize = 200;
+        let taps: Vec<f64> = (0..2 * REACH)
+            .map(|at| (at as f64 - REACH as f64 + 0.5) / RATE as f64)
+            .map(|time| {
+                let taper = (0.25 * TAU * time * (RATE / REACH) as f64).cos().powi(4);
+                2.0 * sine(600.0, time) / (TAU * time * RATE as f64) * taper
+            })
+            .collect();
+        let frames = self.plan.output_frames().unwrap();
+        let count = self.output.len() / frames;
+        // The stride shares no factor with a cycle of the hum.
+        let powers: Vec<f64> = (2 * RATE..frames - 2 * RATE)
+            .step_by(7)
+            .filter(|frame| !left_out.contains(&(frame / RATE)))
+            .map(|frame| {
+                let near = self.output[(frame - REACH) * count + channel..]
+                    .iter()
+                    .step_by(count);
+                let low: f64 = near.zip(&taps).map(|(&it, tap)| f64::from(it) * tap).sum();
+                low * low
+            })
+            .collect();
+        (powers.iter().sum::<f64>() / powers.len() as f64).sqrt()
+    }
+
+    #[track_caller]
+    fn check_followed(&self, max_error: f64) {
+        check_at_most(self.flagged_percent(), 5.0);
+        check_at_most(self.error_percent(false), max_error);
+        check_at_most(self.hum_left(0, 0..0), 0.001);
+    }
+
+    #[track_caller]
+    fn check_level(&self, expected: f64) {
+        let allowed = if expected == 0.0 {
+            0.0003
+        } else {
+            0.2 * expected
+        };
+        check_at_most(
+            (self.plan.player_hum_level().unwrap() - expected).abs(),
+            allowed,
+        );
+    }
+}
+
+#[track_caller]
+fn check_at_most(found: f64, limit: f64) {
+    assert!(found <= limit, "{found} is over {limit}");
+}
+
+#[test]
+fn a_wavering_tape_is_followed_beneath_the_players_hum_at_any_speed() {
+    for deck in [FAST.deck, |played| played + wow(played)] {
+        for strength in [0.0, 0.001, 0.003, 0.01] {
+            let restored = Transfer {
+                deck,
+                strength,
+                ..FAST
+            }
+            .restored();
+            restored.check_followed(0.5);
+            restored.check_level(0.874 * strength);
+        }
+    }
+}
+
+#[test]
+fn so_is_a_steady_tape_that_is_off_speed() {
+    let sharp = Transfer {
+        deck: |played| 1.01 * played,
+        strength: 0.003,
+        ..FAST
+    };
+    sharp.restored().check_followed(0.3);
+    let flat = Transfer {
+        deck: |played| 0.98 * played,
+        hum: &[0.004],
+        ..sharp
+    };
+    flat.restored().check_followed(0.3);
+}
+
+#[test]
+fn a_tape_with_no_hum_is_flagged_whole_and_loses_the_players() {
+    let restored = Transfer { hum: &[], ..FAST }.restored();
+    assert_eq!(restored.flagged_percent(), 100.0);
+    assert_eq!(restored.output.len(), 960_000);
+    check_at_most(restored.hum_left(0, 0..0), 0.001);
+}
+
+#[test]
+fn the_player_may_have_the_other_mains() {
+    let restored = Transfer {
+        player: Mains::SixtyHertz,
+        ..FAST
+    }
+    .restored();
+    restored.check_followed(0.5);
+    restored.check_level(0.00874);
+}
+
+#[test]
+fn a_note_that_is_sung_at_the_players_pitch_is_kept() {
+    let restored = Transfer {
+        deck: |played| played,
+        song: |time| {
+            if (60.0..63.0).contains(&time) {
+                0.1 * sine(200.0, time)
+            } else {
+                0.0
+            }
+        },
+        strength: 0.003,
+        ..FAST
+    }
+    .restored();
+    check_at_most(restored.error_percent(true), 0.3);
+    for tenth in 605..625 {
+        let part = &restored.output[tenth * RATE / 10..][..RATE / 10];
+        let along = |wave: fn(f64) -> f64| -> f64 {
+            let turned = |(at, &it): (usize, &f32)| {
+                f64::from(it) * wave(TAU * 200.0 * at as f64 / RATE as f64)
+            };
+            part.iter().enumerate().map(turned).sum()
+        };
+        let amplitude = 2.0 * along(f64::sin).hypot(along(f64::cos)) / part.len() as f64;
+        check_at_most((20.0 * (amplitude / 0.1).log10()).abs(), 1.0);
+    }
+}
+
+#[test]
+fn the_players_hum_may_be_in_one_channel_and_stop_partway() {
+    let restored = Transfer {
+        channels: Channels::Stereo,
+        unplugged_at: 60.0,
+        ..FAST
+    }
+    .restored();
+    check_at_most(restored.flagged_percent(), 10.0);
+    check_at_most(restored.error_percent(false), 0.5);
+    for channel in 0..2 {
+        check_at_most(restored.hum_left(channel, 59..64), 0.001);
+    }
+    restored.check_level(0.0044);
+}

@@ -75,7 +75,7 @@ export fn Plan.new(input: [F32], format: Format, mains: Mains) -> Plan fails Pro
   }
 
   check_recording(input, format)
-  Plan { format, mains, player: none, map: map_of(input, format, mains) }
+  Plan { format, mains, player: none, map: map_of(input, format, mains, none) }
 }
 
 // Makes a plan for a transfer whose player hums, at the frequency of its own mains. The tape's hum
@@ -86,13 +86,13 @@ export fn Plan.with_player(input: [F32], format: Format, mains: Mains, player: M
 
   check_recording(input, format)
   found = PlayerHum(input, format, player)
-  map = map_of(found.removed_from(input), format, mains)
+  map = map_of(found.removed_from(input), format, mains, found)
   Plan { format, mains, player: found, map }
 }
 
-fn map_of(tape: [F32], format: Format, mains: Mains) -> TimeMap {
+fn map_of(tape: [F32], format: Format, mains: Mains, player: PlayerHum?) -> TimeMap {
   low = LowBand(tape, format)
-  found = track(low, mains)
+  found = track(low, mains, player)
   readings = List.filled_by(low.hop_count, hop => Reading {
     step: step_for(found.speeds[hop]),
     is_weak: found.is_weak[hop],

@@ -1,8 +1,9 @@
 import math
 import ./core/format { Channels }
 import ./core/tapes {
-  Claps, Deck, Disturbance, Joins, Knocks, Patch, Plucks, Setup, Voice, Wow, amplitude_of, bad_wow,
-  decibels_from_hum, hum, hum_of, interleave, pitches, plain_hum, sine, singing, tone, usual_wow,
+  Claps, Deck, Disturbance, Joins, Knocks, Patch, Player, Plucks, Setup, Voice, Wow, amplitude_of,
+  bad_wow, decibels_from_hum, hum, hum_of, interleave, mixed, pitches, plain_hum, sine, singing,
+  tone, usual_wow,
 }
 
 const sample_rate = 8000
@@ -447,6 +448,38 @@ test "a buzz doesn't take over while a long note hides the tape's hum" {
   outcome = tape.outcome(100, time => if 25.0 < time < 75.0 { 0.2 * tone(time, 98.0) } else { 0.0 })
   expect outcome.worst_followed_error <= 0.5
   if tape.wow_per_mille > 0 { expect outcome.flagged_share < 0.55 }
+}
+
+// Returns the plan for a tape that's transferred by this player, once that has been named.
+fn Player.plan_for(self, tape: [F32], mains: Mains) -> Plan {
+  Plan.with_player(mixed(tape, 4000, played => @sound(played)), low_rate, mains, @mains)
+}
+
+test "a named player never sets the pitch of a tape with no hum, however clean or loud it is" {
+  player = Player {
+    mains: :fifty_hertz,
+    strength: each(0.001, 0.01, 0.035),
+    drift: each(0.0, 0.001),
+  }
+
+  deck = Deck { speed: 1.02, wows: usual_wow, hiss: each(0.0, 0.0005) }
+  plan = player.plan_for(deck.play(30, 4000, _ => 0.0), each(Mains.all))
+  expect outcome_of(plan, deck).flagged_share == 1.0
+}
+
+test "nor does one that's too loud to be taken out, where it beats with the tape's hum" {
+  deck = Deck { speed: 1.02, hiss: 0.0005 }
+  tape = deck.play(30, 4000, time => 0.012 * tone(time, 50.0))
+  plan = Player { mains: :fifty_hertz, strength: 0.035 }.plan_for(tape, :fifty_hertz)
+  expect outcome_of(plan, deck).worst_followed_error <= 0.3
+}
+
+test "a tape that's too close to true for its hum to be separated is flagged, and not misread" {
+  wow = Wow { hertz: each(0.6, 3.0), depth: each(0.001, 0.004, 0.008) }
+  deck = Deck { speed: each(1.0, 1.002), wows: [wow], hiss: 0.0005 }
+  tape = deck.play(24, 4000, time => 0.004 * tone(time, 50.0))
+  plan = Player { mains: :fifty_hertz, strength: 0.01 }.plan_for(tape, :fifty_hertz)
+  expect outcome_of(plan, deck).worst_followed_error <= 0.3
 }
 
 test "a tape that was made at half or double speed passes for one that runs true" {

@@ -17,10 +17,7 @@ const min_fall = 0.7
 // where it can't be told whose hum is whose. The bands were tuned to `speeds`.
 pub fn drop_buzz(edit bands: [Heard], speeds: [F64]) -> List<Run> {
   blocks = parallel.filled_by(speeds.size.ceil_div(block_size), block => {
-    // The last block reaches back, so that it has as much to go on as the others.
-    end = min((block + 1) * block_size, speeds.size)
-    start = max(end - block_size, 0)
-    Block(bands.map(band => Course(band.excerpt(start, end), speeds[start..end])))
+    Block(courses_in(block, bands, speeds))
   })
 
   // What's found in a block holds for its neighbors too, in which the rival may start or stop.
@@ -28,7 +25,7 @@ pub fn drop_buzz(edit bands: [Heard], speeds: [F64]) -> List<Run> {
   for disputed in disputed_runs(blocks) {
     has_doubt = blocks[disputed.start..disputed.end].any(block => block.rival?.is_tapes == false)
     for at in max(disputed.start - 1, 0)..min(disputed.end + 1, blocks.size) {
-      edges = Run { start: at * block_size, end: min((at + 1) * block_size, speeds.size + 1) }
+      edges = edges_of(at, speeds.size)
       nearby = blocks[max(at - 1, 0)..min(at + 2, blocks.size)]
       if has_doubt and not nearby.any(block => block.rival?.is_tapes == true) {
         unsettled.push(edges)
@@ -42,6 +39,28 @@ pub fn drop_buzz(edit bands: [Heard], speeds: [F64]) -> List<Run> {
   }
 
   unsettled
+}
+
+// Drops every tone that holds still. Once the caller has named the player, they need no rival.
+pub fn drop_still(edit bands: [Heard], speeds: [F64]) {
+  blocks = parallel.filled_by(speeds.size.ceil_div(block_size), block => {
+    still_bands(courses_in(block, bands, speeds))
+  })
+
+  for block, still in blocks {
+    for at in still { bands[at].drop(edges_of(block, speeds.size)) }
+  }
+}
+
+fn courses_in(block: Size, bands: [Heard], speeds: [F64]) -> List<Course> {
+  // The last block reaches back, so that it has as much to go on as the others.
+  end = min((block + 1) * block_size, speeds.size)
+  start = max(end - block_size, 0)
+  bands.map(band => Course(band.excerpt(start, end), speeds[start..end]))
+}
+
+fn edges_of(block: Size, hop_count: Size) -> Run {
+  Run { start: block * block_size, end: min((block + 1) * block_size, hop_count + 1) }
 }
 
 // Returns the runs of blocks that have a rival. Singing can hide one for a long time, so it lasts

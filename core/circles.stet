@@ -23,6 +23,12 @@ const min_hiss_share = 0.002
 const min_errors = 4.0
 const min_share_of_radius = 0.03
 
+// The standard error leaves out that the still tone may have changed by this share of itself. It
+// also leaves out that a blurred arc's center is off, by about this share of its radius at a blur
+// of 1.
+const doubted_share = 0.01
+const blur_harm = 0.2
+
 // The weighted sums over a piece of a band. Those of several pieces can be added up, and then each
 // piece has a radius of its own, since a recorder's automatic gain moves the level of its hum.
 pub data Sums {
@@ -145,3 +151,8 @@ pub fn Circle.has_center(self) -> Bool {
 
 // Returns the standard error of the still tone's phase, in turns.
 pub fn Circle.phase_error(self) -> F64 { @error / @center.amplitude() / tau }
+
+// Returns how far the still tone may be from the center.
+pub fn Circle.doubt(self) -> F64 {
+  2.0 * @error + doubted_share * @center.amplitude() + blur_harm * @radius * @blur.powi(2)
+}

@@ -11,7 +11,7 @@ import ./clarity {
 }
 import ./dehum { Hum }
 import ./drift { Drift, Weighed, circles_along, piece_size, window_size }
-import ./evidence { is_inner }
+import ./evidence { Heard, is_inner }
 import ./format { Format, Mains }
 
 // A long window sees through singing and hiss, and a short one fits between a start and a stop.
@@ -36,13 +36,36 @@ const slack_share = 0.03
 // The player has no automatic gain, so a still tone that's further over its floor is a sung note.
 const max_rise = 1.3
 
-pub data PlayerHum { mains: Mains, hum: Hum }
+// What's left of the player's hum pulls the pitch of the tape's toward its own. The tape's has to
+// be this many times as loud.
+const min_clearance = 5.0
+
+// Subtracting the hum spills under this share of it into other bands. With no hiss, that's heard.
+const spilled_share = 0.002
+
+// For each piece of each band, `doubts` has the amplitude of what may be left of the hum.
+pub type PlayerHum { pub readonly mains: Mains, pub readonly hum: Hum, doubts: List<List<F64>> }
 
 pub fn PlayerHum.new(samples: [F32], format: Format, mains: Mains) -> PlayerHum {
   claim result.mains == mains and result.hum.channels == format.channels
 
   low = LowBand(samples, format)
-  PlayerHum { mains, hum: Hum.of_bands(measure(low, mains), low, format, mains) }
+  (bands, drift) = weighed_bands(low, mains)
+  stills = parallel.map(bands, band => stills_of(band, drift, low.full_scale))
+  hums = parallel.filled_by(bands.size, at => hum_of(bands[at].band, stills[at], drift))
+  hum = Hum.of_bands(hums, low, format, mains)
+  spill = spilled_share * hum.level()
+  PlayerHum { mains, hum, doubts: stills.map(pieces => pieces.map(still => still.doubt + spill)) }
+}
+
+// Drops the tones that don't stand well clear of what may be left of this hum. The bands are at the
+// player's own harmonics.
+pub fn PlayerHum.drop_unseparated(self, edit bands: [Heard]) {
+  for at, edit band in bands {
+    for edge, edit tone in band.tones {
+      if tone.level < (min_clearance * @doubts[at][edge / piece_size]).ln() { tone.drop() }
+    }
+  }
 }
 
 // Returns a copy of the transfer without this hum.
@@ -59,8 +82,7 @@ pub fn PlayerHum.removed_from(self, samples: [F32]) -> List<F32> {
   rest
 }
 
-// Returns the part of each band that's the player's.
-fn measure(low: LowBand, mains: Mains) -> List<Band> {
+fn weighed_bands(low: LowBand, mains: Mains) -> (List<Weighed>, Drift) {
   var bands = parallel.map(
     low.bands(mains, List.filled(low.hop_count, 1.0), harmonic_count),
     band => Weighed { band, weights: quiet_edges(band.phasors.map(phasor => phasor.amplitude())) },
@@ -73,7 +95,7 @@ fn measure(low: LowBand, mains: Mains) -> List<Band> {
   }
 
   drift = drift.refined(bands)
-  parallel.map(bands, band => hum_of(band.band, stills_of(band, drift, low.full_scale), drift))
+  (bands, drift)
 }
 
 // Returns a weight of 1 for each phasor that's free of loud sounds, and 0 for the others.
@@ -108,7 +130,7 @@ fn reweighed(weighed: Weighed, drift: Drift, full_scale: F64) -> Weighed {
 }
 
 // What holds still in one piece of a band, once the drift has been taken out.
-data Still { hum: Phasor = Phasor {}, is_note: Bool = false }
+data Still { hum: Phasor = Phasor {}, is_note: Bool = false, doubt: F64 = F64.infinity() }
 
 fn stills_of(weighed: Weighed, drift: Drift, full_scale: F64) -> List<Still> {
   found = surest_circles(drift.pieces(weighed))
@@ -118,7 +140,12 @@ fn stills_of(weighed: Weighed, drift: Drift, full_scale: F64) -> List<Still> {
     is_note = circle.center.amplitude() > max_rise * floors[piece] + 3.0 * circle.error
     is_faint = floors[piece] <= max_share_of_full_scale * full_scale
     is_hum = circle.has_center() and is_faint and not is_note
-    Still { hum: if is_hum { circle.center } else { Phasor {} }, is_note }
+    hum = if is_hum { circle.center } else { Phasor {} }
+
+    // A start or a stop is only placed to within a piece.
+    beside = found[max(piece - 1, 0)..min(piece + 2, found.size)].filter_map(other => other)
+    miss = largest(beside.map(other => (other.center - hum).amplitude()))
+    Still { hum, is_note, doubt: miss + circle.doubt() }
   })
 }
 

@@ -2,7 +2,7 @@
 
 import math { pi }
 import ./bands { LowBand, band_reach, harmonic_count, hops_per_second }
-import ./buzz { drop_buzz }
+import ./buzz { drop_buzz, drop_still }
 import ./claps { shares_under_claps }
 import ./clarity { overlap, quantile }
 import ./disturbance { distrust_disturbed }
@@ -11,6 +11,7 @@ import ./format { Mains }
 import ./joins { smooth_between_joins }
 import ./motors { drop_motors }
 import ./other_mains { mistaken_runs }
+import ./player { PlayerHum }
 import ./pooling { max_gap, pool_timings }
 import ./runs { Run, runs }
 import ./smoothing { Estimate, Timing }
@@ -57,15 +58,16 @@ const fade_size = 5
 // The speed is 1.02 where the tape played 2% too fast.
 pub data Track { speeds: List<F64>, is_weak: List<Bool> }
 
-pub fn track(low: LowBand, mains: Mains) -> Track {
+// If a player was named, its hum has been taken out of the recording already.
+pub fn track(low: LowBand, mains: Mains, player: PlayerHum? = none) -> Track {
   var speeds = List.filled(low.hop_count, 1.0)
   for pass, harmonics in harmonics_by_early_pass {
-    bands = listen(low, mains, speeds, harmonics, is_tuned: pass > 0)
+    bands = listen(low, mains, player, speeds, harmonics, is_tuned: pass > 0)
     timings = pool_timings(bands, speeds, is_tuned: pass > 0)
     speeds = bridge(followed_speeds(timings, min_weight: 0.0, is_final: false)).speeds
   }
 
-  bands = listen(low, mains, speeds, harmonic_count, is_tuned: true)
+  bands = listen(low, mains, player, speeds, harmonic_count, is_tuned: true)
   var timings = pool_timings(bands, speeds, is_tuned: true)
   for edge, share in shares_under_claps(bands, timings.map(timing => timing.weight)) {
     timings[edge].share_under_clap = share
@@ -87,11 +89,18 @@ pub fn track(low: LowBand, mains: Mains) -> Track {
 fn listen(
   low: LowBand,
   mains: Mains,
+  player: PlayerHum?,
   speeds: [F64],
   harmonics: Size,
   is_tuned: Bool,
 ) -> List<Heard> {
   var bands = hear(low, mains, speeds, harmonics)
+
+  // The harmonics of the other mains are too far from the first three to pass for the tape's hum.
+  if player is some(named) and named.mains == mains {
+    named.drop_unseparated(edit bands)
+    drop_still(edit bands, speeds)
+  }
 
   // Until the bands are tuned, the wow itself would look like a disturbance.
   if is_tuned { distrust_disturbed(edit bands) }

@@ -107,9 +107,17 @@ fn Sums.center(self) -> Phasor {
   (@pull * @spread - @stretch * @pull.mirrored()) / (@spread * @spread - @stretch.dot(@stretch))
 }
 
-// Returns the variance that's left in the power, around the best circle. Its log is the surprise of
-// each value, less a constant. Returns none if there's too little to go on.
-pub fn Sums.misfit(self) -> F64? {
+// Returns how badly the best circle fits, as -2 times the log of its likelihood, less a constant.
+// A still tone may stray by this share of the leeway, and fit no worse.
+pub fn Sums.surprise(self, share: F64) -> F64 {
+  stray = share * share * @still_spread * @power / @weight.powi(2)
+  misfit = @with_hiss(stray).misfit() else return 0.0
+  @values * misfit.ln()
+}
+
+// Returns the variance that's left in the power, around the best circle, or none if there's too
+// little to go on.
+fn Sums.misfit(self) -> F64? {
   if @values < min_values { return none }
   (@power_spread - 2.0 * @center().dot(@pull)) / @weight
 }

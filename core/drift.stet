@@ -16,6 +16,7 @@ pub const window_size = 4
 
 // The offsets that are tried are this many steps to each side of the mains' own frequency.
 const steps = 6
+const step_size = max_mains_error / F64(steps)
 
 // The surprise of a change of one step, from one piece to the next.
 const cost_of_step = 4.0
@@ -23,8 +24,10 @@ const cost_of_step = 4.0
 // A tone that's this close to the drift holds still too. The hum of a tape that runs true does.
 const leeway = 0.001
 
-// An offset is averaged over this many pieces on each side.
+// An offset is smoothed over this many pieces on each side. The stiffness keeps the line level
+// where there's only one reading.
 const reach = 4
+const stiffness = 0.1
 
 // A correction counts for little if its standard error is over the worst, and in full if it's under
 // the best.
@@ -63,9 +66,7 @@ pub fn Drift.new(bands: [Weighed], turns_per_hop: F64) -> Drift {
       pieces = steady.pieces(band)
       for at, edit surprise in surprises {
         sums = total(pieces[max(at - window_size / 2, 0)..min(at + window_size / 2 + 1, count)])
-        if sums.misfit() is some(misfit) {
-          surprise += sums.values * misfit.ln() / F64(window_size)
-        }
+        surprise += sums.surprise(step_size / 2.0 / leeway) / F64(window_size)
       }
     }
 
@@ -73,10 +74,10 @@ pub fn Drift.new(bands: [Weighed], turns_per_hop: F64) -> Drift {
   })
 
   path = likeliest_path(surprises).map(step => Reading { total: offset_of(step), weight: 1.0 })
-  Drift.of_offsets(turns_per_hop, List.filled_by(count, piece => average_around(path, piece)))
+  Drift.of_offsets(turns_per_hop, List.filled_by(count, piece => smoothed(path, piece)))
 }
 
-fn offset_of(step: Size) -> F64 { max_mains_error * F64(step - steps) / F64(steps) }
+fn offset_of(step: Size) -> F64 { step_size * F64(step - steps) }
 
 // Returns a step for each piece, by Viterbi's algorithm.
 fn likeliest_path(surprises: [List<F64>]) -> List<Int> {
@@ -145,13 +146,19 @@ pub fn circles_along(pieces: [Sums], size: Size) -> List<Circle?> {
 data Reading { total: F64 = 0.0, weight: F64 = 0.0 }
 Reading is vector
 
-fn average_around(readings: [Reading], piece: Size) -> F64 {
-  var sum = Reading {}
+// Fits a line to the readings nearby, since an average would lag at the recording's ends.
+fn smoothed(readings: [Reading], piece: Size) -> F64 {
+  var sum = Reading {}, moment = Reading {}, inertia = 0.0
   for at in max(piece - reach, 0)..min(piece + reach + 1, readings.size) {
-    sum += readings[at] * F64(reach + 1 - (at - piece).abs())
+    distance = F64(at - piece)
+    reading = readings[at] * (F64(reach + 1) - distance.abs())
+    sum += reading
+    moment += reading * distance
+    inertia += reading.weight * (distance * distance + stiffness)
   }
 
-  sum.total / sum.weight
+  level = sum - moment * (moment.weight / inertia)
+  level.total / level.weight
 }
 
 // Returns the drift, corrected by how the still tones turn once it has been taken out.
@@ -167,7 +174,7 @@ pub fn Drift.refined(self, bands: [Weighed]) -> Drift {
   })
 
   Drift.of_offsets(@turns_per_hop, List.filled_by(slips.size, piece => {
-    (@offsets[piece] + average_around(slips, piece)).clamp(-max_mains_error, max_mains_error)
+    (@offsets[piece] + smoothed(slips, piece)).clamp(-max_mains_error, max_mains_error)
   }))
 }
 

@@ -47,3 +47,16 @@ test "hiss, silence and singing aren't a player's hum" {
     Deck { hiss: each(0.0, hiss) }.play(40, sample_rate, time => gain * singing(time, lowest_note))
   expect measured(tape, each(Mains.all)).hum.level() == 0.0
 }
+
+test "the drift is followed to the recording's ends, even from high harmonics alone" {
+  player = Player { mains: :fifty_hertz, strength: 0.01, drift: 0.001, drift_seconds: 60.0 }
+  tape = Deck { hiss }.play(45, sample_rate, _ => 0.0)
+  transfer = mixed(tape, sample_rate, played => {
+    player.sound(played) - Player { ..player, harmonics: 3 }.sound(played)
+  })
+
+  rest = measured(transfer, :fifty_hertz).removed_from(transfer)
+  for start in 0..tape.size by sample_rate {
+    expect rms_between(rest[start..start + sample_rate], tape[start..start + sample_rate]) < 0.0004
+  }
+}

@@ -43,6 +43,8 @@ pub fn Phasor.amplitude(self) -> F64 { (@re * @re + @im * @im).sqrt() }
 
 pub fn Phasor.dot(self, other: Phasor) -> F64 { @re * other.re + @im * other.im }
 
+pub fn Phasor.power(self) -> F64 { @dot(self) }
+
 // The complex conjugate.
 pub fn Phasor.mirrored(self) -> Phasor { Phasor { re: @re, im: -@im } }
 

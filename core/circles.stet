@@ -60,7 +60,7 @@ pub fn Sums.of_piece(phasors: [Phasor], weights: [F64], turning: Turning) -> Sum
   var sums = Sums {}, back = Phasor { re: 1.0 }, hops = 0.0, squared_hops = 0.0
   for at, weight in weights {
     phasor = phasors[at] * back
-    power = phasor.dot(phasor)
+    power = phasor.power()
     sums.weight += weight
     sums.total += phasor * weight
     sums.power += power * weight
@@ -104,7 +104,7 @@ fn Sums.with_hiss(self, variance: F64) -> Sums {
 }
 
 fn Sums.center(self) -> Phasor {
-  (@pull * @spread - @stretch * @pull.mirrored()) / (@spread * @spread - @stretch.dot(@stretch))
+  (@pull * @spread - @stretch * @pull.mirrored()) / (@spread * @spread - @stretch.power())
 }
 
 // Returns how badly the best circle fits, as -2 times the log of its likelihood, less a constant.
@@ -123,7 +123,7 @@ fn Sums.misfit(self) -> F64? {
 }
 
 fn Sums.radius(self, center: Phasor) -> F64 {
-  ((@power - 2.0 * center.dot(@total)) / @weight + center.dot(center)).sqrt()
+  ((@power - 2.0 * center.dot(@total)) / @weight + center.power()).sqrt()
 }
 
 // `error` is the center's standard error. `blur` is the variance of the noise across the circle, as

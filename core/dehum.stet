@@ -76,7 +76,7 @@ fn waves_of(format: Format, mains: Mains, frames_per_hop: Size) -> List<Wave> {
 // Returns the hum's root mean square, over the whole recording and all of its channels.
 pub fn Hum.level(self) -> F64 {
   power = math.sum_of(@bands, band => {
-    math.sum_of(band.phasors, phasor => phasor.dot(phasor)) / F64(2 * band.phasors.size)
+    math.sum_of(band.phasors, phasor => phasor.power()) / F64(2 * band.phasors.size)
   })
 
   (power / F64(@channels.count)).sqrt()

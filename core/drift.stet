@@ -6,10 +6,14 @@
 import parallel
 import ./bands { Band, Phasor, hops_per_second }
 import ./circles { Circle, Sums, Turning }
+import ./clarity { persistence }
 import ./motors { max_mains_error }
 
 // The bands are cut into pieces of this many hops. The mains keeps one frequency through each.
 pub const piece_size = hops_per_second
+
+// Hum lasts through this many pieces. Those in which it starts and stops may have missed it.
+pub const lasting_pieces = persistence / piece_size - 1
 
 // The drift is judged from this many pieces at a time.
 pub const window_size = 4
@@ -21,8 +25,8 @@ const step_size = max_mains_error / F64(steps)
 // The surprise of a change of one step, from one piece to the next.
 const cost_of_step = 4.0
 
-// A tone that's this close to the drift holds still too. The hum of a tape that runs true does.
-const leeway = 0.001
+// A tone that's this close to the drift holds still, since the drift may be that far out.
+const leeway = 0.0004
 
 // An offset is smoothed over this many pieces on each side. The stiffness keeps the line level
 // where there's only one reading.
@@ -34,12 +38,16 @@ const stiffness = 0.1
 const worst_error = 2e-4
 const best_error = 2e-5
 
+// A tone that's further than this from the mains isn't the player's. That's 0.1%, with room for a
+// jump in its phase.
+const max_offset = 0.0012
+
 // A band, with how far each of its phasors can be trusted to hold only hum.
 pub data Weighed { band: Band, weights: List<F64> }
 
 pub type Drift {
   // The turns that the first harmonic would make in a hop, if it didn't drift.
-  turns_per_hop: F64,
+  pub readonly turns_per_hop: F64,
   // How fast the mains ran in each piece, where 0.001 is 0.1% fast.
   offsets: List<F64>,
   // The turns that the first harmonic had gained at the start of each piece.
@@ -194,4 +202,12 @@ fn Drift.slips(self, weighed: Weighed) -> List<Reading> {
   }
 
   slips
+}
+
+// Returns whether these phasors of a harmonic keep, on average, within the range of the mains'
+// drift.
+pub fn stays_at_mains(phasors: [Phasor], turns_per_hop: F64) -> Bool {
+  var turning = Phasor {}
+  for edge in 1..phasors.size { turning += phasors[edge] * phasors[edge - 1].mirrored() }
+  turning.turns_from(Phasor { re: 1.0 }).abs() <= max_offset * turns_per_hop
 }

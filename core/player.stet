@@ -5,12 +5,15 @@
 
 import parallel
 import ./bands { Band, LowBand, Phasor, harmonic_count }
+import ./beats { Beats }
 import ./circles { Circle, Sums }
 import ./clarity {
   around, block_size, lasting_floors, max_share_of_full_scale, persistence, variance,
 }
 import ./dehum { Hum }
-import ./drift { Drift, Weighed, circles_along, piece_size, window_size }
+import ./drift {
+  Drift, Weighed, circles_along, lasting_pieces, piece_size, stays_at_mains, window_size,
+}
 import ./evidence { Heard, is_inner }
 import ./format { Format, Mains }
 
@@ -51,11 +54,10 @@ pub fn PlayerHum.new(samples: [F32], format: Format, mains: Mains) -> PlayerHum 
 
   low = LowBand(samples, format)
   (bands, drift) = weighed_bands(low, mains)
-  stills = parallel.map(bands, band => stills_of(band, drift, low.full_scale))
-  hums = parallel.filled_by(bands.size, at => hum_of(bands[at].band, stills[at], drift))
-  hum = Hum.of_bands(hums, low, format, mains)
+  shares = parallel.map(bands, band => share_of(band, drift, low.full_scale))
+  hum = Hum.of_bands(shares.map(share => share.hum), low, format, mains)
   spill = spilled_share * hum.level()
-  PlayerHum { mains, hum, doubts: stills.map(pieces => pieces.map(still => still.doubt + spill)) }
+  PlayerHum { mains, hum, doubts: shares.map(share => share.doubts.map(doubt => doubt + spill)) }
 }
 
 // Drops the tones that don't stand well clear of what may be left of this hum. The bands are at the
@@ -116,7 +118,7 @@ fn reweighed(weighed: Weighed, drift: Drift, full_scale: F64) -> Weighed {
   hum = hum_of(band, stills, drift).phasors
   rest = List.filled_by(hum.size, edge => band.phasors[edge] - hum[edge])
   slack = hum.map(phasor => slack_share * phasor.amplitude())
-  powers = rest.map(phasor => phasor.dot(phasor))
+  powers = rest.map(phasor => phasor.power())
   unrest = List.filled_by(powers.size, edge => variance(around(powers, edge, unrest_reach)))
   floors = lasting_floors(unrest)
   var weights = quiet_edges(List.filled_by(rest.size, edge => rest[edge].amplitude() + slack[edge]))
@@ -127,6 +129,37 @@ fn reweighed(weighed: Weighed, drift: Drift, full_scale: F64) -> Weighed {
   }
 
   Weighed { band, weights }
+}
+
+// The player's share of a band, and how much of it may have been missed in each piece.
+data Share { hum: Band, doubts: List<F64> }
+
+fn share_of(weighed: Weighed, drift: Drift, full_scale: F64) -> Share {
+  (band, turns_per_hop) = (weighed.band, F64(weighed.band.harmonic) * drift.turns_per_hop)
+  var stills = stills_of(weighed, drift, full_scale)
+
+  // With no player to follow, the drift is drawn to a tape that's just beyond its range.
+  found = hum_of(band, stills, drift).phasors
+  for piece, edit still in stills {
+    start = max(piece - lasting_pieces / 2, 0) * piece_size
+    nearby = found[start..].first_items(lasting_pieces * piece_size)
+    if not stays_at_mains(nearby, turns_per_hop) { still = Still {} }
+  }
+
+  var hum = hum_of(band, stills, drift)
+  beats = Beats(band.phasors, hum.phasors, turns_per_hop, max_share_of_full_scale * full_scale)
+  shares = beats.is_better.map(is_better => if is_better { 1.0 } else { 0.0 })
+  for edge, edit phasor in hum.phasors {
+    (from, to, way) = between_pieces(edge, stills.size)
+    phasor += (beats.phasors[edge] - phasor) * (shares[from] * (1.0 - way) + shares[to] * way)
+  }
+
+  // Where all that's heard holds still, there's no other tone to follow.
+  doubts = List.filled_by(stills.size, piece => {
+    if beats.is_better[piece] { F64.infinity() } else { stills[piece].doubt }
+  })
+
+  Share { hum, doubts }
 }
 
 // What holds still in one piece of a band, once the drift has been taken out.
@@ -149,10 +182,9 @@ fn stills_of(weighed: Weighed, drift: Drift, full_scale: F64) -> List<Still> {
   })
 }
 
-// Returns for each piece the largest size that's kept up through some long window around it. The
-// pieces in which a hum starts and stops may have missed it.
+// Returns for each piece the largest size that's kept up through some long window around it.
 fn lasting_sizes(sizes: [F64]) -> List<F64> {
-  window = min(persistence / piece_size - 1, sizes.size)
+  window = min(lasting_pieces, sizes.size)
   var floors = List.filled(sizes.size, 0.0)
   for first in 0..sizes.size - window + 1 {
     floor = sizes[first..first + window].min() else panic("a window has pieces")
@@ -193,12 +225,17 @@ fn blend(fitted: [Circle]) -> Circle? {
 // The hum moves in a straight line from the middle of one piece to the middle of the next.
 fn hum_of(band: Band, stills: [Still], drift: Drift) -> Band {
   phasors = List.filled_by(band.phasors.size, edge => {
-    since = max(edge - piece_size / 2, 0)
-    from = stills[since / piece_size].hum
-    to = stills[min(since / piece_size + 1, stills.size - 1)].hum
-    still = from + (to - from) * (F64(since % piece_size) / F64(piece_size))
+    (from, to, way) = between_pieces(edge, stills.size)
+    still = stills[from].hum * (1.0 - way) + stills[to].hum * way
     still * Phasor.of_turns(drift.turns(band.harmonic, edge))
   })
 
   Band { channel: band.channel, harmonic: band.harmonic, phasors }
+}
+
+// Returns the pieces whose middles an edge lies between, and how far it is on the way.
+fn between_pieces(edge: Size, count: Size) -> (Size, Size, F64) {
+  since = max(edge - piece_size / 2, 0)
+  from = since / piece_size
+  (from, min(from + 1, count - 1), F64(since % piece_size) / F64(piece_size))
 }

@@ -60,3 +60,23 @@ test "the drift is followed to the recording's ends, even from high harmonics al
     expect rms_between(rest[start..start + sample_rate], tape[start..start + sample_rate]) < 0.0004
   }
 }
+
+test "the hum of a tape that runs true holds still too, and goes with the player's" {
+  player = Player { mains: :fifty_hertz, strength: each(0.003, 0.01), drift: each(0.0004, 0.001) }
+  tape = Deck { hiss }.play(60, sample_rate, time => plain_hum(time, 50.0))
+  transfer = mixed(tape, sample_rate, played => player.sound(played))
+  rest = measured(transfer, :fifty_hertz).removed_from(transfer)
+  bare = Deck { hiss }.play(60, sample_rate, _ => 0.0)
+  expect rms_between(rest, bare) < 0.001
+
+  // The smoothing can't see past the recording's ends, so it misses more there.
+  (start, end) = (5 * sample_rate, 55 * sample_rate)
+  expect rms_between(rest[start..end], bare[start..end]) < 0.0002
+}
+
+test "that of a steady tape that's just beyond the mains' range is kept" {
+  player = Player { mains: :fifty_hertz, strength: each(0.0, 0.003) }
+  deck = Deck { speed: each(0.998, 1.002, 1.005), hiss }
+  tape = deck.play(60, sample_rate, time => plain_hum(time, 50.0))
+  expect miss(tape, :fifty_hertz, played => player.sound(played)) < 0.0002
+}

@@ -87,7 +87,13 @@ pub fn hum_of(amplitudes: [F64], time: F64, mains: F64) -> F64 {
 
 // The hum of the player that makes a transfer, whose loudest harmonic has this `strength`. Its
 // mains swings by `drift` each way, where 0.001 is 0.1%.
-pub data Player { mains: Mains, strength: F64, harmonics: Int = 8, drift: F64 = 0.0004, drift_seconds: F64 = 100.0 }
+pub data Player {
+  mains: Mains,
+  strength: F64,
+  harmonics: Int = 8,
+  drift: F64 = 0.0004,
+  drift_seconds: F64 = 100.0,
+}
 
 pub fn Player.sound(self, played: F64) -> F64 {
   time = played + Wow { hertz: 1.0 / @drift_seconds, depth: @drift }.lead(played)

@@ -1,0 +1,113 @@
+// Follows a band in which all that's heard holds still, but doesn't keep its level.
+//
+// The hum of a tape that runs true is within 0.1% of the mains too, and so counts as the player's.
+// The two don't drift together, so they beat slowly, and no one still tone accounts for them. With
+// nothing else in the band, they're what's left when it's smoothed.
+
+import math { tau }
+import ./bands { Phasor }
+import ./clarity { around, block_size, lasting_floors }
+import ./drift { lasting_pieces, piece_size, stays_at_mains }
+import ./evidence { is_inner }
+import ./runs { runs }
+import ./smoothing { Timing, smooth }
+
+// The smoothing halves a tone that's this far off. It takes under 2% from one that holds still.
+const cutoff = 0.0022
+
+// Hiss is measured by how it shakes the band within this many hops, and has at most this many times
+// the floor of that as its power.
+const shake_reach = 3
+const max_hiss = 12.0
+
+// Even with no hiss, still tones shake their band by this share of their power, and smoothing may
+// miss this share of it.
+const own_shake = 1e-8
+const missed_share = 1e-3
+
+// The smoothed band is only used where it leaves under this share of the power that was left
+// before, within this many pieces.
+const max_share_left = 0.25
+const judging_reach = 2
+
+// A smoothed band, and whether it's a better account of the hum in each piece.
+pub data Beats { phasors: List<Phasor>, is_better: List<Bool> }
+
+// `hum` is what was found so far. The band's harmonic makes `turns_per_hop`, and no hum is louder
+// than `loudest`.
+pub fn Beats.new(heard: [Phasor], hum: [Phasor], turns_per_hop: F64, loudest: F64) -> Beats {
+  shakes = shakes_of(heard)
+  hiss = lasting_floors(shakes).map(floor => max_hiss * floor)
+  weights = List.filled_by(heard.size, edge => {
+    if not is_inner(edge, heard.size) or heard[edge].amplitude() > 2.0 * loudest { return 0.0 }
+    allowed = hiss[edge / block_size] + own_shake * hum[edge].power()
+    if shakes[edge] > allowed { (allowed / shakes[edge]).powi(2) } else { 1.0 }
+  })
+
+  phasors = smoothed(heard, weights, tau * cutoff * turns_per_hop)
+  left = by_piece(weights, edge => (heard[edge] - phasors[edge]).power())
+  left_before = by_piece(weights, edge => (heard[edge] - hum[edge]).power())
+  powers = by_piece(weights, edge => phasors[edge].power())
+  noises = by_piece(weights, edge => hiss[edge / block_size])
+  is_still = List.filled_by(left.size, piece => {
+    left[piece] <= noises[piece] + missed_share * mean_around(powers, piece)
+  })
+
+  var is_better = List.filled(left.size, false)
+  for run in runs(is_still) {
+    tones = phasors[run.start * piece_size..min(run.end * piece_size, phasors.size)]
+    is_lasting = run.end - run.start >= min(lasting_pieces, left.size)
+    is_faint = math.sum_of(tones, tone => tone.power()) <= loudest.powi(2) * F64(tones.size)
+    if not (is_lasting and is_faint and stays_at_mains(tones, turns_per_hop)) { continue }
+    for piece in run.start..run.end {
+      is_better[piece] = mean_around(left, piece) < max_share_left * mean_around(left_before, piece)
+    }
+  }
+
+  Beats { phasors, is_better }
+}
+
+fn shakes_of(phasors: [Phasor]) -> List<F64> {
+  bends = List.filled_by(phasors.size, edge => {
+    if not is_inner(edge, phasors.size) { return 0.0 }
+    (phasors[edge - 1] - phasors[edge] * 2.0 + phasors[edge + 1]).power()
+  })
+
+  List.filled_by(bends.size, edge => mean(around(bends, edge, shake_reach)))
+}
+
+fn mean(values: [F64]) -> F64 { math.sum(values) / F64(values.size) }
+
+fn mean_around(values: [F64], piece: Size) -> F64 { mean(around(values, piece, judging_reach)) }
+
+// Returns the weighted sum of a value over each piece.
+fn by_piece(weights: [F64], value: fn(Size) -> F64) -> List<F64> {
+  var sums = List.filled(weights.size.ceil_div(piece_size), 0.0)
+  for edge, weight in weights { sums[edge / piece_size] += weight * value(edge) }
+  sums
+}
+
+// Halves what turns by this many radians in each hop, and all but stops what's quicker.
+fn smoothed(phasors: [Phasor], weights: [F64], radians: F64) -> List<Phasor> {
+  power = math.sum_of_pairs(phasors, weights, (phasor, weight) => weight * phasor.power())
+  if power == 0.0 { return List.filled(phasors.size, Phasor {}) }
+
+  // The smoother is made for leads of about 1.
+  scale = (power / math.sum(weights)).sqrt()
+  re = spline(phasors.map(phasor => phasor.re / scale), weights, radians)
+  im = spline(phasors.map(phasor => phasor.im / scale), weights, radians)
+  List.filled_by(phasors.size, edge => Phasor { re: re[edge], im: im[edge] } * scale)
+}
+
+// The tape's smoother does the work, with the values as its leads. It only gives their slopes, but
+// the curve has the same weighted sum as they do.
+fn spline(values: [F64], weights: [F64], radians: F64) -> List<F64> {
+  timings = List.filled_by(values.size, at => Timing { lead: values[at], weight: weights[at] })
+  var curve: List<F64> = [0.0]
+  for hop, estimate in smooth(timings, List.filled(values.size, radians.powi(6))) {
+    curve.push(curve[hop] + estimate.speed - 1.0)
+  }
+
+  lift = (math.dot(values, weights) - math.dot(curve, weights)) / math.sum(weights)
+  curve.map(value => value + lift)
+}

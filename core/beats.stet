@@ -11,18 +11,15 @@ import ./drift { lasting_pieces, piece_size, stays_at_mains }
 import ./evidence { is_inner }
 import ./runs { runs }
 import ./smoothing { Timing, smooth }
+import ./weights { mean, own_shake, shakes_of }
 
 // The smoothing halves a tone that's this far off. It takes under 2% from one that holds still.
 const cutoff = 0.0022
 
-// Hiss is measured by how it shakes the band within this many hops, and has at most this many times
-// the floor of that as its power.
-const shake_reach = 3
+// The power of hiss is at most this many times the floor of its shakes.
 const max_hiss = 12.0
 
-// Even with no hiss, still tones shake their band by this share of their power, and smoothing may
-// miss this share of it.
-const own_shake = 1e-8
+// Even with no hiss, smoothing may miss this share of a still tone's power.
 const missed_share = 1e-3
 
 // The smoothed band is only used where it leaves under this share of the power that was left
@@ -66,17 +63,6 @@ pub fn Beats.new(heard: [Phasor], hum: [Phasor], turns_per_hop: F64, loudest: F6
 
   Beats { phasors, is_better }
 }
-
-fn shakes_of(phasors: [Phasor]) -> List<F64> {
-  bends = List.filled_by(phasors.size, edge => {
-    if not is_inner(edge, phasors.size) { return 0.0 }
-    (phasors[edge - 1] - phasors[edge] * 2.0 + phasors[edge + 1]).power()
-  })
-
-  List.filled_by(bends.size, edge => mean(around(bends, edge, shake_reach)))
-}
-
-fn mean(values: [F64]) -> F64 { math.sum(values) / F64(values.size) }
 
 fn mean_around(values: [F64], piece: Size) -> F64 { mean(around(values, piece, judging_reach)) }
 

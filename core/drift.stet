@@ -4,10 +4,11 @@
 // stand, even while singing covers them.
 
 import parallel
-import ./bands { Band, Phasor, hops_per_second }
+import ./bands { Phasor, hops_per_second }
 import ./circles { Circle, Sums, Turning }
 import ./clarity { persistence }
 import ./motors { max_mains_error }
+import ./weights { Weighed }
 
 // The bands are cut into pieces of this many hops. The mains keeps one frequency through each.
 pub const piece_size = hops_per_second
@@ -41,9 +42,6 @@ const best_error = 2e-5
 // A tone that's further than this from the mains isn't the player's. That's 0.1%, with room for a
 // jump in its phase.
 const max_offset = 0.0012
-
-// A band, with how far each of its phasors can be trusted to hold only hum.
-pub data Weighed { band: Band, weights: List<F64> }
 
 pub type Drift {
   // The turns that the first harmonic would make in a hop, if it didn't drift.

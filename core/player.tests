@@ -1,5 +1,5 @@
 import math
-import ./tapes { Deck, Player, Wow, mixed, plain_hum, singing, usual_wow }
+import ./tapes { Deck, Player, Voice, Wow, hum, mixed, plain_hum, singing, usual_wow }
 
 const sample_rate = 2000
 const mono = Format { sample_rate, channels: :mono }
@@ -79,4 +79,13 @@ test "that of a steady tape that's just beyond the mains' range is kept" {
   deck = Deck { speed: each(0.998, 1.002, 1.005), hiss }
   tape = deck.play(60, sample_rate, time => plain_hum(time, 50.0))
   expect miss(tape, :fifty_hertz, played => player.sound(played)) < 0.0002
+}
+
+test "the player's hum is found beneath a man's or a woman's voice, loud or soft" {
+  (voice, gain) = (each(Voice.all), each(0.05, 1.0))
+  deck = each(Deck { speed: 1.013, hiss }, Deck { wows: usual_wow, hiss })
+  tape =
+    deck.play(60, sample_rate, time => hum(time, 50.0) + gain * singing(time, voice.lowest_note))
+  player = Player { mains: :fifty_hertz, strength: 0.007 }
+  expect miss(tape, :fifty_hertz, played => player.sound(played)) < 0.1 * player.level()
 }

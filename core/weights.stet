@@ -1,0 +1,76 @@
+// Judges how far each phasor of a band can be trusted to hold only hum, the player's and the tape's.
+//
+// The two hums beat, so the band's level isn't steady even where there's nothing else. But singing
+// is louder than they ever are, or moves more quickly.
+
+import math
+import ./bands { Band, Phasor }
+import ./clarity { around, block_size, lasting_floors }
+import ./evidence { is_inner }
+
+// A band holds a loud sound wherever it's over this many times its floor, or within two hops of that.
+const max_swell = 3.0
+const swell_reach = 2
+
+// Shakes are measured within this many hops, and count against a phasor once they're over this many
+// times their floor.
+const shake_reach = 3
+const max_shake = 30.0
+
+// Even with no hiss, a still tone shakes its band by this share of its power.
+pub const own_shake = 1e-8
+
+// A guess at the player's hum may miss this share of it. With no hiss, that would pass for singing.
+const missed_share = 0.03
+
+// Each weight is from 0 to 1. `calm` are the weights that don't depend on the band's level.
+pub type Weighed { pub readonly band: Band, pub readonly weights: List<F64>, calm: List<F64> }
+
+pub fn Weighed.new(take band: Band) -> Weighed {
+  shakes = shakes_of(band.phasors)
+  floors = lasting_floors(shakes)
+  calm = List.filled_by(shakes.size, edge => {
+    allowed = max_shake * floors[edge / block_size] + own_shake * band.phasors[edge].power()
+    if shakes[edge] > allowed { (allowed / shakes[edge]).powi(2) } else { 1.0 }
+  })
+
+  weights = where_quiet(calm, band.phasors.map(phasor => phasor.amplitude()))
+  Weighed { band, weights, calm }
+}
+
+// Weighs the band again, given a guess at the player's hum. Without that, it should hold only hiss,
+// or a tone that keeps its amplitude.
+pub fn Weighed.without(self, hum: [Phasor]) -> Weighed {
+  rest = List.filled_by(hum.size, edge => {
+    (@band.phasors[edge] - hum[edge]).amplitude() + missed_share * hum[edge].amplitude()
+  })
+
+  Weighed { ..self, weights: where_quiet(@calm, rest) }
+}
+
+pub fn Weighed.ignore(edit self, start: Size, end: Size) { @weights[start..end].fill(0.0) }
+
+// Returns the mean square of the band's second differences around each edge.
+pub fn shakes_of(phasors: [Phasor]) -> List<F64> {
+  bends = List.filled_by(phasors.size, edge => {
+    if not is_inner(edge, phasors.size) { return 0.0 }
+    (phasors[edge - 1] - phasors[edge] * 2.0 + phasors[edge + 1]).power()
+  })
+
+  List.filled_by(bends.size, edge => mean(around(bends, edge, shake_reach)))
+}
+
+pub fn mean(values: [F64]) -> F64 { math.sum(values) / F64(values.size) }
+
+// Keeps the weights of the edges that are free of loud sounds.
+fn where_quiet(weights: [F64], amplitudes: [F64]) -> List<F64> {
+  peaks = List.filled_by(amplitudes.size, edge => {
+    around(amplitudes, edge, swell_reach).max() else panic("an edge is around itself")
+  })
+
+  floors = lasting_floors(peaks)
+  List.filled_by(peaks.size, edge => {
+    is_quiet = peaks[edge] <= max_swell * floors[edge / block_size]
+    if is_quiet and is_inner(edge, peaks.size) { weights[edge] } else { 0.0 }
+  })
+}

@@ -474,6 +474,18 @@ test "nor does one that's too loud to be taken out, where it beats with the tape
   expect outcome_of(plan, deck).worst_followed_error <= 0.3
 }
 
+test "nor does one that drops out for a moment, or only hums for a moment" {
+  (seconds, is_gap) = (each(0.6, 1.3, 6.0), each(false, true))
+  deck = Deck { speed: each(0.996, 1.02), wows: [Wow { hertz: 0.95, depth: 0.012 }], hiss: 0.0005 }
+  player = Player { mains: :fifty_hertz, strength: 0.005 }
+  transfer = mixed(deck.play(44, 4000, time => hum(time, 50.0)), 4000, played => {
+    if (19.8 < played < 19.8 + seconds) == is_gap { 0.0 } else { player.sound(played) }
+  })
+
+  outcome = outcome_of(Plan.with_player(transfer, low_rate, :fifty_hertz, :fifty_hertz), deck)
+  expect outcome.worst_followed_error <= 0.5 and outcome.flagged_share < (seconds + 4.0) / 44.0
+}
+
 test "a tape that's too close to true for its hum to be separated is flagged, and not misread" {
   wow = Wow { hertz: each(0.6, 3.0), depth: each(0.001, 0.004, 0.008) }
   deck = Deck { speed: each(1.0, 1.002), wows: [wow], hiss: 0.0005 }

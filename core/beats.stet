@@ -55,7 +55,11 @@ pub fn Beats.new(heard: [Phasor], hum: [Phasor], turns_per_hop: F64, loudest: F6
     tones = phasors[run.start * piece_size..min(run.end * piece_size, phasors.size)]
     is_lasting = run.end - run.start >= min(lasting_pieces, left.size)
     is_faint = math.sum_of(tones, tone => tone.power()) <= loudest.powi(2) * F64(tones.size)
-    if not (is_lasting and is_faint and stays_at_mains(tones, turns_per_hop)) { continue }
+    is_heard = math.sum(powers[run.start..run.end]) > math.sum(noises[run.start..run.end])
+    if not (is_lasting and is_heard and is_faint and stays_at_mains(tones, turns_per_hop)) {
+      continue
+    }
+
     for piece in run.start..run.end {
       is_better[piece] = mean_around(left, piece) < max_share_left * mean_around(left_before, piece)
     }

@@ -128,7 +128,7 @@ fn Sums.radius(self, center: Phasor) -> F64 {
 
 // `error` is the center's standard error. `blur` is the variance of the noise across the circle, as
 // a share of that of the arc's own bend. Over about 1, it can't be told from a straight line.
-pub data Circle { center: Phasor, radius: F64, error: F64, blur: F64 }
+pub data Circle { center: Phasor, radius: F64, error: F64, blur: F64, values: F64 }
 pub Circle is vector
 
 pub fn Sums.circle(self) -> Circle? {
@@ -142,14 +142,14 @@ pub fn Sums.circle(self) -> Circle? {
   // Noise draws the center toward a short arc, so it's taken back out.
   center = @with_hiss(-narrowest * blur / (1.0 + blur)).center()
   error = (1.0 + blur) * (misfit / (4.0 * narrowest * (@values - 2.0))).sqrt()
-  Circle { center, radius: @radius(center), error, blur }
+  Circle { center, radius: @radius(center), error, blur, values: @values }
 }
 
 // A tone that creeps round the circle holds still too, so then all that's in the band does.
 fn Sums.spot(self) -> Circle {
   center = @total / @weight
   radius = @radius(center)
-  Circle { center, radius, error: radius / @values.sqrt(), blur: 0.0 }
+  Circle { center, radius, error: radius / @values.sqrt(), blur: 0.0, values: @values }
 }
 
 // Returns whether there's a still tone, and not just the error in looking for one.

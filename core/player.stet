@@ -11,8 +11,9 @@ import ./dehum { Hum }
 import ./drift { Drift, lasting_pieces, piece_size, stays_at_mains }
 import ./evidence { Heard }
 import ./format { Format, Mains }
-import ./runs { runs }
-import ./stills { Still, between_pieces, phasors_of, stills_of }
+import ./runs { Run, runs }
+import ./stills { Still, between_pieces, phasors_of, stills_of, surest_circles }
+import ./switches { between_switches, broken_pieces }
 import ./weights { Weighed }
 
 // What's left of the player's hum pulls the pitch of the tape's toward its own. The tape's has to
@@ -22,6 +23,9 @@ const min_clearance = 5.0
 // Subtracting the hum spills under this share of it into other bands. With no hiss, that's heard.
 const spilled_share = 0.002
 
+// A ringing note and its overtone can leave still tones in two bands.
+const min_broken_bands = 3
+
 // For each piece of each band, `doubts` has the amplitude of what may be left of the hum.
 pub type PlayerHum { pub readonly mains: Mains, pub readonly hum: Hum, doubts: List<List<F64>> }
 
@@ -29,11 +33,15 @@ pub fn PlayerHum.new(samples: [F32], format: Format, mains: Mains) -> PlayerHum 
   claim result.mains == mains and result.hum.channels == format.channels
 
   low = LowBand(samples, format)
-  (bands, drift) = weighed_bands(low, mains)
-  shares = parallel.map(bands, band => share_of(band, drift, low.full_scale))
+  shares = shares_of(low, mains)
   hum = Hum.of_bands(shares.map(share => share.hum), low, format, mains)
   spill = spilled_share * hum.level()
-  PlayerHum { mains, hum, doubts: shares.map(share => share.doubts.map(doubt => doubt + spill)) }
+  doubts = shares.map(share => List.filled_by(share.doubts.size, piece => {
+    is_broken = is_broken_at(piece, share.hum.channel, shares)
+    if is_broken { F64.infinity() } else { share.doubts[piece] + spill }
+  }))
+
+  PlayerHum { mains, hum, doubts }
 }
 
 // Drops the tones that don't stand well clear of what may be left of this hum. The bands are at the
@@ -60,31 +68,51 @@ pub fn PlayerHum.removed_from(self, samples: [F32]) -> List<F32> {
   rest
 }
 
-fn weighed_bands(low: LowBand, mains: Mains) -> (List<Weighed>, Drift) {
+fn shares_of(low: LowBand, mains: Mains) -> List<Share> {
   var bands = parallel.map(
     low.bands(mains, List.filled(low.hop_count, 1.0), harmonic_count),
     band => Weighed(band),
   )
 
-  var drift = Drift(bands, mains.hertz * low.seconds_per_hop)
+  var survey = Survey(low, mains, bands)
 
   // Each guess at the hum shows better where a band holds nothing else. The first is too rough to
   // show what's a note.
   for finds_notes in [false, true] {
-    drift = drift.refined(bands).refined(bands)
-    bands = parallel.map(bands, band => reweighed(band, drift, low.full_scale, finds_notes))
+    bands = parallel.map(bands, band => survey.reweighed(band, finds_notes))
+    survey.drift = survey.drift.refined(bands).refined(bands)
   }
 
-  drift = drift.refined(bands)
-  (bands, drift)
+  parallel.map(bands, band => survey.share_of(band))
 }
 
-fn reweighed(weighed: Weighed, drift: Drift, full_scale: F64, finds_notes: Bool) -> Weighed {
-  stills = stills_of(weighed, drift, full_scale)
+// What all of the bands have in common. For each channel, `spans` has the runs between its
+// switches.
+type Survey { low: read LowBand, drift: Drift, spans: List<List<Run>> }
+
+fn Survey.new(low: LowBand, mains: Mains, bands: [Weighed]) -> Survey {
+  from low
+
+  drift = Drift(bands, mains.hertz * low.seconds_per_hop).refined(bands).refined(bands)
+  found = parallel.map(bands, band => surest_circles(drift.pieces(band)))
+  channels = bands.size / harmonic_count
+  spans = List.filled_by(channels, channel => {
+    between_switches(List.filled_by(harmonic_count, at => found[at * channels + channel]))
+  })
+
+  Survey { low, drift, spans }
+}
+
+fn Survey.stills_in(self, weighed: Weighed) -> List<Still> {
+  stills_of(@drift.pieces(weighed), @spans[weighed.band.channel], @low)
+}
+
+fn Survey.reweighed(self, weighed: Weighed, finds_notes: Bool) -> Weighed {
+  stills = @stills_in(weighed)
   is_note = stills.map(still => finds_notes and still.is_note)
   guesses =
     List.filled_by(stills.size, at => if is_note[at] { Phasor {} } else { stills[at].center })
-  var better = weighed.without(phasors_of(guesses, weighed.band, drift))
+  var better = weighed.without(phasors_of(guesses, weighed.band, @drift))
   for note in runs(is_note) {
     better.ignore(note.start * piece_size, min(note.end * piece_size, better.weights.size))
   }
@@ -92,33 +120,46 @@ fn reweighed(weighed: Weighed, drift: Drift, full_scale: F64, finds_notes: Bool)
   better
 }
 
-// The player's share of a band, and how much of it may have been missed in each piece.
-data Share { hum: Band, doubts: List<F64> }
+// The player's share of a band. For each piece, it has how much may have been missed, and whether a
+// still tone is left over.
+data Share { hum: Band, doubts: List<F64>, is_broken: List<Bool> }
 
-fn share_of(weighed: Weighed, drift: Drift, full_scale: F64) -> Share {
-  (band, turns_per_hop) = (weighed.band, F64(weighed.band.harmonic) * drift.turns_per_hop)
-  var stills = stills_of(weighed, drift, full_scale)
+fn Survey.share_of(self, weighed: Weighed) -> Share {
+  (band, turns_per_hop) = (weighed.band, F64(weighed.band.harmonic) * @drift.turns_per_hop)
+  var stills = @stills_in(weighed)
 
   // With no player to follow, the drift is drawn to a tape that's just beyond its range.
-  found = phasors_of(stills.map(still => still.hum), band, drift)
+  found = phasors_of(stills.map(still => still.hum), band, @drift)
   for piece, edit still in stills {
     start = max(piece - lasting_pieces / 2, 0) * piece_size
     nearby = found[start..].first_items(lasting_pieces * piece_size)
     if not stays_at_mains(nearby, turns_per_hop) { still = Still {} }
   }
 
-  var hum = Band { ..band, phasors: phasors_of(stills.map(still => still.hum), band, drift) }
-  beats = Beats(band.phasors, hum.phasors, turns_per_hop, max_share_of_full_scale * full_scale)
+  var hum = phasors_of(stills.map(still => still.hum), band, @drift)
+  loudest = max_share_of_full_scale * @low.full_scale
+  beats = Beats(band.phasors, hum, turns_per_hop, loudest)
   shares = beats.is_better.map(is_better => if is_better { 1.0 } else { 0.0 })
-  for edge, edit phasor in hum.phasors {
+  for edge, edit phasor in hum {
     (from, to, way) = between_pieces(edge, stills.size)
     phasor += (beats.phasors[edge] - phasor) * (shares[from] * (1.0 - way) + shares[to] * way)
   }
 
   // Where all that's heard holds still, there's no other tone to follow.
+  is_broken = broken_pieces(weighed, hum, stills.map(still => still.radius), loudest)
   doubts = List.filled_by(stills.size, piece => {
-    if beats.is_better[piece] { F64.infinity() } else { stills[piece].doubt }
+    if beats.is_better[piece] or is_broken[piece] { F64.infinity() } else { stills[piece].doubt }
   })
 
-  Share { hum, doubts }
+  Share {
+    hum: Band { channel: band.channel, harmonic: band.harmonic, phasors: hum },
+    doubts,
+    is_broken,
+  }
+}
+
+// A gap or a burst doesn't show where the tape's hum is as loud, so the other bands speak for
+// those.
+fn is_broken_at(piece: Size, channel: Size, shares: [Share]) -> Bool {
+  shares.count(share => share.hum.channel == channel and share.is_broken[piece]) >= min_broken_bands
 }

@@ -1,5 +1,5 @@
 import math
-import ./tapes { Deck, Player, Voice, Wow, hum, mixed, plain_hum, singing, usual_wow }
+import ./tapes { Deck, Player, Voice, Wow, hum, mixed, plain_hum, singing, tone, usual_wow }
 
 const sample_rate = 2000
 const mono = Format { sample_rate, channels: :mono }
@@ -88,4 +88,52 @@ test "the player's hum is found beneath a man's or a woman's voice, loud or soft
     deck.play(60, sample_rate, time => hum(time, 50.0) + gain * singing(time, voice.lowest_note))
   player = Player { mains: :fifty_hertz, strength: 0.007 }
   expect miss(tape, :fifty_hertz, played => player.sound(played)) < 0.1 * player.level()
+}
+
+test "the hum may stop and start again, and then nothing is subtracted from the gap" {
+  gap = each(5.0, 11.0)
+  voice: Voice? = each(none, Voice.alto, Voice.bass)
+  tape = Deck { speed: 1.02, wows: usual_wow, hiss }.play(60, sample_rate, time => {
+    hum(time, 50.0) + if voice is some(singer) { singing(time, singer.lowest_note) } else { 0.0 }
+  })
+
+  player = Player { mains: :fifty_hertz, strength: 0.008 }
+  transfer = mixed(tape, sample_rate, played => {
+    if 25.3 < played < 25.3 + gap { 0.0 } else { player.sound(played) }
+  })
+
+  rest = measured(transfer, :fifty_hertz).removed_from(transfer)
+  for (from, to) in [(0.0, 23.3), (27.3, 23.3 + gap), (27.3 + gap, 60.0)] {
+    (start, end) = (frame_at(from), frame_at(to))
+    expect rms_between(rest[start..end], tape[start..end]) < 0.15 * player.level()
+  }
+}
+
+fn frame_at(seconds: F64) -> Size { (seconds * F64(sample_rate)).to_int_clamped(0, 1 << 30) }
+
+test "a note at one of the player's pitches is kept, and the hum is taken from beneath it" {
+  (seconds, level, hertz) = (each(3.0, 12.0), each(0.015, 0.2), each(100.0, 250.0))
+  tape = Deck { hiss }.play(50, sample_rate, time => {
+    if 20.0 < time < 20.0 + seconds { level * tone(time, hertz) } else { 0.0 }
+  })
+
+  player = Player { mains: :fifty_hertz, strength: 0.01, drift: 0.0 }
+  expect miss(tape, :fifty_hertz, played => player.sound(played)) < 0.02 * player.level()
+}
+
+test "a hum that's too brief is left in, and so is a harmonic that's too loud" {
+  tape = Deck { hiss }.play(50, sample_rate, _ => 0.0)
+  player = Player { mains: :fifty_hertz, strength: 0.01 }
+  brief = mixed(tape, sample_rate, played => if 20.0 < played < 32.0 {
+    player.sound(played)
+  } else {
+    0.0
+  })
+
+  expect measured(brief, :fifty_hertz).hum.level() == 0.0
+
+  loud = Player { ..player, strength: 0.04 }
+  transfer = mixed(tape, sample_rate, played => loud.sound(played))
+  first = mixed(tape, sample_rate, played => Player { ..loud, harmonics: 1 }.sound(played))
+  expect rms_between(measured(transfer, :fifty_hertz).removed_from(transfer), first) < 0.0002
 }

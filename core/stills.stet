@@ -1,13 +1,17 @@
 // Finds what holds still in each piece of a band, and judges whether that's hum or a sung note.
 
-import ./bands { Band, Phasor }
+import ./bands { Band, LowBand, Phasor }
 import ./circles { Circle, Sums }
 import ./clarity { max_share_of_full_scale }
 import ./drift { Drift, circles_along, lasting_pieces, piece_size, window_size }
-import ./weights { Weighed }
+import ./runs { Run }
 
 // A long window sees through singing and hiss, and a short one fits between a start and a stop.
 const window_sizes = [window_size, 4 * window_size, 12 * window_size]
+
+// A window is needlessly long if it has more than this many independent values, which is about 20
+// seconds of them. It could only smear a change.
+const max_values = 330.0
 
 // The player has no automatic gain, so a still tone that's further over its floor is a sung note.
 const max_rise = 1.3
@@ -17,24 +21,42 @@ pub data Still {
   center: Phasor = Phasor {},
   // This is the center if that counts as hum, or else nothing.
   hum: Phasor = Phasor {},
+  // The amplitude of what else the piece holds.
+  radius: F64 = 0.0,
   is_note: Bool = false,
   doubt: F64 = F64.infinity(),
 }
 
-pub fn stills_of(weighed: Weighed, drift: Drift, full_scale: F64) -> List<Still> {
-  found = surest_circles(drift.pieces(weighed))
+// `spans` are the runs of pieces between switches, which no window may cross.
+pub fn stills_of(pieces: [Sums], spans: [Run], low: LowBand) -> List<Still> {
+  found = spans.flat_map(span => surest_circles(pieces[span.start..span.end]))
   floors = lasting_sizes(found.map(circle => circle?.center.amplitude() else 0.0))
+  clear_floors = lasting_sizes(List.filled_by(found.size, piece => {
+    circle = found[piece] else return 0.0
+    size = circle.center.amplitude()
+    if circle.has_center() and size > low.leak(piece * piece_size) { size } else { 0.0 }
+  }))
+
   List.filled_by(found.size, piece => {
     circle = found[piece] else return Still {}
     is_note = circle.center.amplitude() > max_rise * floors[piece] + 3.0 * circle.error
-    is_faint = floors[piece] <= max_share_of_full_scale * full_scale
-    is_hum = circle.has_center() and is_faint and not is_note
-    hum = if is_hum { circle.center } else { Phasor {} }
+    is_faint = floors[piece] <= max_share_of_full_scale * low.full_scale
+    hum = if clear_floors[piece] > 0.0 and is_faint and not is_note {
+      circle.center
+    } else {
+      Phasor {}
+    }
 
     // A start or a stop is only placed to within a piece.
     beside = found[max(piece - 1, 0)..min(piece + 2, found.size)].filter_map(other => other)
     miss = beside.map(other => (other.center - hum).amplitude()).max() else panic("it has its own")
-    Still { center: circle.center, hum, is_note, doubt: miss + circle.doubt() }
+    Still {
+      center: circle.center,
+      hum,
+      radius: circle.radius,
+      is_note,
+      doubt: miss + circle.doubt(),
+    }
   })
 }
 
@@ -52,13 +74,13 @@ fn lasting_sizes(sizes: [F64]) -> List<F64> {
 
 // Returns a circle for each piece, from the windows around it that fit best. One that spans a start
 // or a stop fits badly, so the hum on one side isn't smeared into the other.
-fn surest_circles(pieces: [Sums]) -> List<Circle?> {
+pub fn surest_circles(pieces: [Sums]) -> List<Circle?> {
   by_size = window_sizes.map(size => circles_along(pieces, size))
   List.filled_by(pieces.size, piece => {
     var nearby = List<Circle>()
     for at, found in by_size {
       for circle in found[max(piece + 1 - window_sizes[at], 0)..min(piece + 1, found.size)] {
-        if circle is some(fitted) { nearby.push(fitted) }
+        if circle is some(fitted) and fitted.values <= max_values { nearby.push(fitted) }
       }
     }
 

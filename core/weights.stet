@@ -1,4 +1,5 @@
-// Judges how far each phasor of a band can be trusted to hold only hum, the player's and the tape's.
+// Judges how far each phasor of a band can be trusted to hold only hum, the player's and the
+// tape's.
 //
 // The two hums beat, so the band's level isn't steady even where there's nothing else. But singing
 // is louder than they ever are, or moves more quickly.
@@ -8,7 +9,8 @@ import ./bands { Band, Phasor }
 import ./clarity { around, block_size, lasting_floors }
 import ./evidence { is_inner }
 
-// A band holds a loud sound wherever it's over this many times its floor, or within two hops of that.
+// A band holds a loud sound wherever it's over this many times its floor, or within two hops of
+// that.
 const max_swell = 3.0
 const swell_reach = 2
 
@@ -24,7 +26,11 @@ pub const own_shake = 1e-8
 const missed_share = 0.03
 
 // Each weight is from 0 to 1. `calm` are the weights that don't depend on the band's level.
-pub type Weighed { pub readonly band: Band, pub readonly weights: List<F64>, calm: List<F64> }
+pub type Weighed {
+  pub readonly band: Band,
+  pub readonly weights: List<F64>,
+  pub readonly calm: List<F64>,
+}
 
 pub fn Weighed.new(take band: Band) -> Weighed {
   shakes = shakes_of(band.phasors)

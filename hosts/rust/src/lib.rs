@@ -16,7 +16,14 @@ pub fn steady(
     tape: &Recording,
     mains: Mains,
 ) -> Result<(Recording, Vec<WeakStretch>), Box<dyn Error>> {
-    let plan = Plan::new(&tape.samples, &tape.format, mains)?;
+    restore(tape, &Plan::new(&tape.samples, &tape.format, mains)?)
+}
+
+/// Does the same by a plan that was made from this recording.
+pub fn restore(
+    tape: &Recording,
+    plan: &Plan,
+) -> Result<(Recording, Vec<WeakStretch>), Box<dyn Error>> {
     let mut samples = vec![0.0; plan.output_samples()?];
     plan.restore(&tape.samples, &mut samples)?;
     let format = tape.format;

@@ -1,7 +1,8 @@
 //! Transfers from a player that hums, made sample for sample as they were reported.
 
-use std::f64::consts::TAU;
+use std::{f64::consts::TAU, fs, path::Path, process::Command};
 use stet_steadytape::{Channels, Format, Mains, Plan, UNITS_PER_FRAME};
+use transfer::{wav, Recording};
 
 const RATE: usize = 8_000;
 const FRAMES: usize = 120 * RATE;
@@ -78,13 +79,17 @@ impl Transfer {
         samples
     }
 
-    fn restored(&self) -> Restored {
-        let format = Format {
+    fn format(&self) -> Format {
+        Format {
             sample_rate: RATE as u32,
             channels: self.channels,
-        };
+        }
+    }
+
+    fn restored(&self) -> Restored {
         let input = self.samples();
-        let plan = Plan::with_player(&input, &format, Mains::FiftyHertz, self.player).unwrap();
+        let plan =
+            Plan::with_player(&input, &self.format(), Mains::FiftyHertz, self.player).unwrap();
         let mut output = vec![0.0; plan.output_samples().unwrap()];
         plan.restore(&input, &mut output).unwrap();
         Restored {
@@ -275,4 +280,57 @@ fn the_players_hum_may_be_in_one_channel_and_stop_partway() {
         check_at_most(restored.hum_left(channel, 59..64), 0.001);
     }
     restored.check_level(0.0044);
+}
+
+#[test]
+fn the_transfer_program_takes_the_players_hum_out_and_gives_its_level() {
+    let transfer = Transfer { hum: &[], ..FAST };
+    let tape = Recording {
+        format: transfer.format(),
+        samples: transfer.samples(),
+    };
+    let folder = Path::new(env!("CARGO_TARGET_TMPDIR")).join("humming_player");
+    if folder.exists() {
+        fs::remove_dir_all(&folder).unwrap();
+    }
+    fs::create_dir_all(&folder).unwrap();
+    fs::write(folder.join("tape.wav"), wav::encode(&tape).unwrap()).unwrap();
+    let run = |player| {
+        let mut command = Command::new(env!("CARGO_BIN_EXE_transfer"));
+        command.args(["--player", player, "50", "tape.wav", "out.wav"]);
+        command.current_dir(&folder).output().unwrap()
+    };
+
+    let refused = run("55");
+    assert_eq!(refused.status.code(), Some(2));
+    assert!(refused.stderr.starts_with(b"usage: ") && !folder.join("out.wav").exists());
+
+    let ran = run("50");
+    assert_eq!(ran.status.code(), Some(0));
+    assert_eq!(
+        String::from_utf8(ran.stdout).unwrap(),
+        "wrote 960000 samples to out.wav\n\
+         hum too weak to follow from 0.00 s to 120.00 s\n\
+         the player's hum was 41.2 dB below full scale\n"
+    );
+    let saved = wav::decode(&fs::read(folder.join("out.wav")).unwrap()).unwrap();
+    let clean = Transfer {
+        strength: 0.0,
+        ..transfer
+    }
+    .samples();
+    assert_eq!(saved.samples.len(), 960_000);
+    assert!(saved
+        .samples
+        .iter()
+        .zip(clean)
+        .all(|(found, wanted)| (found - wanted).abs() < 0.001));
+}
+
+#[test]
+fn with_no_player_named_its_hum_is_still_followed_and_has_no_level() {
+    let transfer = Transfer { hum: &[], ..FAST };
+    let plan = Plan::new(&transfer.samples(), &transfer.format(), Mains::FiftyHertz).unwrap();
+    assert_eq!(plan.weak_stretches().unwrap().len(), 2);
+    assert_eq!(plan.player_hum_level().unwrap(), 0.0);
 }

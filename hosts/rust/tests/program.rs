@@ -21,7 +21,7 @@ fn folder_with_tape(name: &str, tape: &[u8]) -> PathBuf {
 }
 
 /// Returns the exit code, and all that was printed.
-fn transfer(folder: &Path, arguments: [&str; 3]) -> (i32, String) {
+fn transfer<const N: usize>(folder: &Path, arguments: [&str; N]) -> (i32, String) {
     finish(folder, Command::new(TRANSFER).args(arguments))
 }
 
@@ -55,6 +55,46 @@ fn a_tape_that_cant_be_followed_is_reported_and_copied_exactly() {
         (0, report.into())
     );
     assert!(fs::read(folder.join("out.wav")).unwrap() == tape());
+}
+
+#[test]
+fn a_named_player_that_doesnt_hum_is_reported_and_changes_nothing() {
+    let folder = folder_with_tape("silent_player", &tape());
+    let (_, plain) = transfer(&folder, ["60", "tape.wav", "plain.wav"]);
+    let report = plain.replace("plain.wav", "out.wav") + "found no hum from the player\n";
+    assert_eq!(
+        transfer(&folder, ["--player", "50", "60", "tape.wav", "out.wav"]),
+        (0, report)
+    );
+    let saved = |name| fs::read(folder.join(name)).unwrap();
+    assert!(saved("out.wav") == saved("plain.wav"));
+}
+
+#[test]
+fn a_player_with_no_mains_or_an_unknown_one_is_refused() {
+    let folder = folder_with_tape("unknown_player", &tape());
+    let usage = (
+        2,
+        "usage: transfer [--player 50|60] 50|60 INPUT.wav OUTPUT.wav\n".to_string(),
+    );
+    assert_eq!(
+        transfer(&folder, ["--player", "55", "50", "tape.wav", "out.wav"]),
+        usage
+    );
+    assert_eq!(
+        transfer(&folder, ["--player", "50", "tape.wav", "out.wav"]),
+        usage
+    );
+    assert_eq!(
+        transfer(&folder, ["--player", "tape.wav", "out.wav"]),
+        usage
+    );
+    assert_eq!(transfer(&folder, ["--player"]), usage);
+    assert_eq!(
+        transfer(&folder, ["50", "--player", "50", "tape.wav", "out.wav"]),
+        usage
+    );
+    assert_eq!(fs::read_dir(&folder).unwrap().count(), 1);
 }
 
 #[test]

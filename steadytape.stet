@@ -44,6 +44,7 @@ pub data WeakStretch { input_start: Size, input_end: Size, output_start: Size, o
 
 // What was learned from one recording's hum. It doesn't keep the samples.
 pub type Plan { format: Format, mains: Mains, player: PlayerHum?, map: TimeMap }
+  claim if @player is some(named) { named.hum.channels == @format.channels }
 
 // Follows the hum through a whole recording, and builds the map of the tape's speed.
 export fn Plan.new(input: [F32], format: Format, mains: Mains) -> Plan fails Problem {
@@ -51,7 +52,9 @@ export fn Plan.new(input: [F32], format: Format, mains: Mains) -> Plan fails Pro
 
   claim fails == (input.size % format.channels.count != 0 or not input.all(is_sound))
   claim if succeeds { result.input_samples() == input.size }
-  claim if succeeds { result.format == format and result.mains == mains }
+  claim if succeeds {
+    result.format == format and result.mains == mains and result.player is none
+  }
 
   // The map starts at the tape's first frame, and the output ends just where the tape does.
   spec tape_end = input.size / format.channels.count * units_per_frame
@@ -83,6 +86,35 @@ export fn Plan.new(input: [F32], format: Format, mains: Mains) -> Plan fails Pro
 export fn Plan.with_player(input: [F32], format: Format, mains: Mains, player: Mains) -> Plan
     fails Problem {
   require input.size <= time_map.max_frames, "a recording can't be over a terabyte"
+
+  claim fails == (input.size % format.channels.count != 0 or not input.all(is_sound))
+  claim if succeeds { result.input_samples() == input.size }
+  claim if succeeds { result.format == format and result.mains == mains }
+  claim if succeeds {
+    result.player is some(named) and identical(named, PlayerHum(input, format, player))
+  }
+
+  // The map starts at the tape's first frame, and the output ends just where the tape does.
+  spec tape_end = input.size / format.channels.count * units_per_frame
+  claim if succeeds {
+    result.tape_position(0) == 0
+      and result.tape_position(result.output_frames()) >= tape_end
+      and if result.output_frames() > 0 {
+        result.tape_position(result.output_frames() - 1) < tape_end
+      }
+  }
+
+  // Wherever the tracker finds the tape's hum too weak beneath the player's, the map has it as
+  // weak.
+  claim if succeeds {
+    every frame in 0..result.output_frames() {
+      if track(LowBand(result.tape_in(input), format), mains, result.player).is_weak[
+        result.map.hop_of(frame, LowBand(result.tape_in(input), format).frames_per_hop)
+      ] {
+        result.map.is_weak(frame)
+      }
+    }
+  }
 
   check_recording(input, format)
   found = PlayerHum(input, format, player)
@@ -241,8 +273,12 @@ export fn Plan.restore(self, input: [F32], edit output: [F32]) fails Problem {
   }
 
   // A tape that's flagged whole comes out unchanged, apart from the hum of a named player.
-  claim if succeeds and @is_flagged_whole() { identical(output, tape) }
   claim if succeeds and @is_flagged_whole() and @player is none { identical(output, input) }
+  claim if succeeds and @is_flagged_whole() and @player is some(named) {
+    output.size == input.size and every at in 0..input.size {
+      identical(output[at], named.hum.taken_from(input[at], at / count, at % count))
+    }
+  }
 
   if input.size != @input_samples() { fail :wrong_input_size(@input_samples()) }
   if output.size != @output_samples() { fail :wrong_output_size(@output_samples()) }

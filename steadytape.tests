@@ -494,6 +494,145 @@ test "a tape that's too close to true for its hum to be separated is flagged, an
   expect outcome_of(plan, deck).worst_followed_error <= 0.3
 }
 
+// A player whose mains drifts within 0.1%, and whose hum is up to three times as loud as a tape's.
+data HummingPlayer {
+  mains: Mains,
+  tenths: Int where 0 <= it <= 30,
+  harmonics: Int where 1 <= it <= 12,
+  drift_per_million: Int where -1000 <= it <= 1000,
+  drift_seconds: Int where 50 <= it <= 300,
+}
+
+// `amplitudes` are those of the tape's hum.
+fn HummingPlayer.over(self, amplitudes: [F64]) -> Player {
+  shape = List.filled_by(@harmonics, at => 1.0 / F64(at + 1))
+  Player {
+    mains: @mains,
+    strength: F64(@tenths) / 10.0
+      * (math.dot(amplitudes, amplitudes) / math.dot(shape, shape)).sqrt(),
+    harmonics: @harmonics,
+    drift: F64(@drift_per_million) / 1e6,
+    drift_seconds: F64(@drift_seconds),
+  }
+}
+
+type FarOff = Int where 10 <= it <= 80
+type Near = Int where -10 <= it <= 10
+type SlowWow = Int where 10 <= it <= 99
+
+// The tapes whose hum has to be told from a player's.
+type Fault =
+  | fast(per_mille: FarOff)
+  | slow(per_mille: FarOff)
+  | wow(centihertz: SlowWow, per_mille_off: Near)
+
+fn Fault.deck(self, seed: Int) -> Deck {
+  deck = Deck { hiss: 0.0005, seed }
+  match self {
+    :fast(per_mille) => Deck { ..deck, speed: 1.0 + F64(per_mille) / 1000.0 }
+    :slow(per_mille) => Deck { ..deck, speed: 1.0 - F64(per_mille) / 1000.0 }
+    :wow(centihertz, per_mille_off) => Deck {
+      ..deck,
+      speed: 1.0 + F64(per_mille_off) / 1000.0,
+      wows: [Wow { hertz: F64(centihertz) / 100.0, depth: 0.01 }],
+    }
+  }
+}
+
+// Returns how far the output is from a song, in decibels from `hum`, apart from its first and last
+// half second.
+fn decibels_from_song(plan: Plan, input: [F32], deck: Deck, song: fn(F64) -> F64) -> F64 {
+  output = restored(plan, input)
+  margin = Int(plan.format.sample_rate) / 2
+  sung = List.filled_by(
+    output.size - 2 * margin,
+    at => F32(song(recorded_time(plan, deck, at + margin))),
+  )
+  decibels_from_hum(output[margin..output.size - margin], sung)
+}
+
+test "any faulty tape is followed beneath a named player's hum, and comes out as it was sung" (
+  fault: Fault,
+  humming: HummingPlayer,
+  is_lone: Bool,
+  is_sung: Bool,
+  mains: Mains,
+  seed: u8,
+) {
+  set_time_limit(240s)
+  amplitudes: List<F64> = if is_lone { [0.004] } else { [0.003, 0.003, 0.002, 0.001] }
+  (deck, player, gain) =
+    (fault.deck(seed), humming.over(amplitudes), if is_sung { 1.0 } else { 0.0 })
+  tape =
+    deck.play(20, 4000, time => hum_of(amplitudes, time, mains.hertz) + gain * singing(time, 220.0))
+  input = mixed(tape, 4000, played => player.sound(played))
+  plan = Plan.with_player(input, low_rate, mains, player.mains)
+  outcome = outcome_of(plan, deck)
+  expect outcome.worst_followed_error <= if fault is :wow(..) { 0.5 } else { 0.3 }
+  expect outcome.flagged_share < 0.05
+
+  // This is a root mean square of 0.001, of which the hiss is half.
+  expect decibels_from_song(plan, input, deck, time => gain * singing(time, 220.0)) < -5.8
+}
+
+test "any song with no hum is flagged whole, and loses only a named player's" (
+  fault: Fault,
+  humming: HummingPlayer,
+  voice: Voice,
+  mains: Mains,
+  seed: u8,
+) {
+  set_time_limit(240s)
+  (deck, player) = (fault.deck(seed), humming.over([0.005]))
+  tape = deck.play(20, 4000, time => singing(time, voice.lowest_note))
+  input = mixed(tape, 4000, played => player.sound(played))
+  plan = Plan.with_player(input, low_rate, mains, player.mains)
+  expect outcome_of(plan, deck).flagged_share == 1.0
+  expect decibels_from_hum(restored(plan, input), tape) < -5.8
+}
+
+test "no tone is added beneath a long phrase, where it covers one of the player's harmonics" {
+  deck = Deck { speed: 0.989, hiss: 0.0005, seed: 19 }
+  player = Player {
+    mains: :sixty_hertz,
+    strength: 0.005732,
+    harmonics: 6,
+    drift: 0.00097,
+    drift_seconds: 88.0,
+  }
+
+  tape = deck.play(20, 4000, time => singing(time, 131.0))
+  input = mixed(tape, 4000, played => player.sound(played))
+  plan = Plan.with_player(input, low_rate, :fifty_hertz, :sixty_hertz)
+  expect decibels_from_hum(restored(plan, input), tape) < -20.0
+}
+
+test "a tape that's flagged for the wrong mains keeps its own hum, and loses the player's" {
+  deck = Deck { speed: each(1.0, 1.02), wows: usual_wow, hiss: 0.0005 }
+  player = Player { mains: :fifty_hertz, strength: 0.01 }
+  tape = deck.play(30, 4000, time => plain_hum(time, 50.0))
+  input = mixed(tape, 4000, played => player.sound(played))
+  plan = Plan.with_player(input, low_rate, :sixty_hertz, :fifty_hertz)
+  expect outcome_of(plan, deck).flagged_share == 1.0
+  expect decibels_from_hum(restored(plan, input), tape) < -25.0
+}
+
+test "a player's hum is measured and taken out at any sample rate and scale" {
+  (rate, scale) = each((2000, 1.0), (3999, 1e-20), (11_025, 32_768.0), (48_000, 1e29))
+  player = Player { mains: each(Mains.all), strength: 0.004 }
+  input = mixed(wavering.play(6, rate, held_note), rate, played => player.sound(played))
+    .map(sample => F32(scale * F64(sample)))
+  format = Format { sample_rate: u32(rate), channels: :mono }
+  plan = Plan.with_player(input, format, :fifty_hertz, player.mains)
+  expect (plan.player_hum_level() / scale).is_near(player.level(), 0.05 * player.level())
+  expect outcome_of(plan, wavering).worst_followed_error <= 0.5
+
+  unscaled = restored(plan, input).map(sample => F32(F64(sample) / scale))
+  note =
+    List.filled_by(unscaled.size, at => F32(0.3 * tone(recorded_time(plan, wavering, at), 523.0)))
+  expect decibels_from_hum(unscaled[rate..5 * rate], note[rate..5 * rate]) < -5.8
+}
+
 test "a tape that was made at half or double speed passes for one that runs true" {
   input = Deck { speed: each(0.5, 2.0), hiss: 0.0005 }.play(10, 4000, time => hum(time, 50.0))
   outcome = outcome_of(Plan(input, low_rate, :fifty_hertz), Deck {})
@@ -694,12 +833,14 @@ test "a recording too short to follow is copied" (samples: List<i16>, rate: u16,
   input = samples[..samples.size - samples.size % channels.count].map(sample => F32(sample))
   plan = Plan(input, Format { sample_rate: 2000 + u32(rate), channels }, mains)
   expect restored(plan, input) == input
+  expect restored(Plan.with_player(input, plan.format, mains, each(Mains.all)), input) == input
 }
 
 test "an absurd sample rate costs nothing" {
   input: List<F32> = [0.1, 0.2, 0.3, 0.4]
   plan = Plan(input, Format { sample_rate: u32.max_value(), channels: :stereo }, :fifty_hertz)
   expect restored(plan, input) == input
+  expect restored(Plan.with_player(input, plan.format, :fifty_hertz, :fifty_hertz), input) == input
 }
 
 test "any mix of hum, notes, clicks and silence gives sound of a sane level" (
@@ -726,6 +867,10 @@ test "any mix of hum, notes, clicks and silence gives sound of a sane level" (
   for stretch in plan.weak_stretches() {
     expect stretch.input_start <= stretch.input_end <= input.size
   }
+
+  named = Plan.with_player(input, plan.format, :fifty_hertz, :fifty_hertz)
+  expect restored(named, input).all(sample => sample.abs() < 2.0)
+  expect 0.0 <= named.player_hum_level() < 0.1
 }
 
 test "half a frame and bad samples are refused" {
@@ -733,6 +878,7 @@ test "half a frame and bad samples are refused" {
 
   bad = each(F32.nan(), F32.infinity(), F32(-2e30))
   expect Plan([0.0, bad], mono, :fifty_hertz) fails :bad_sample(1)
+  expect Plan.with_player([0.0, bad], mono, :fifty_hertz, :sixty_hertz) fails :bad_sample(1)
   expect restored(Plan([0.0, 0.0], mono, :fifty_hertz), [0.0, bad]) fails :bad_sample(1)
 }
 

@@ -27,6 +27,11 @@ const missed_share = 1e-3
 const max_share_left = 0.25
 const judging_reach = 2
 
+// Smoothing can swing wide beneath a note. So unless this share of the band is clear, it's only
+// used where what was found before missed this share of the power.
+const min_clear_share = 0.75
+const far_off_share = 0.02
+
 // A smoothed band, and whether it's a better account of the hum in each piece.
 pub data Beats { phasors: List<Phasor>, is_better: List<Bool> }
 
@@ -46,6 +51,7 @@ pub fn Beats.new(heard: [Phasor], hum: [Phasor], turns_per_hop: F64, loudest: F6
   left_before = by_piece(weights, edge => (heard[edge] - hum[edge]).power())
   powers = by_piece(weights, edge => phasors[edge].power())
   noises = by_piece(weights, edge => hiss[edge / block_size])
+  clear_hops = by_piece(weights, _ => 1.0)
   is_still = List.filled_by(left.size, piece => {
     left[piece] <= noises[piece] + missed_share * mean_around(powers, piece)
   })
@@ -61,7 +67,11 @@ pub fn Beats.new(heard: [Phasor], hum: [Phasor], turns_per_hop: F64, loudest: F6
     }
 
     for piece in run.start..run.end {
-      is_better[piece] = mean_around(left, piece) < max_share_left * mean_around(left_before, piece)
+      before = mean_around(left_before, piece)
+      is_clear = mean_around(clear_hops, piece) > min_clear_share * F64(piece_size)
+      was_far_off = before > mean_around(noises, piece) + far_off_share * mean_around(powers, piece)
+      is_better[piece] =
+        (is_clear or was_far_off) and mean_around(left, piece) < max_share_left * before
     }
   }
 

@@ -467,7 +467,16 @@ test "a named player never sets the pitch of a tape with no hum, however clean o
   expect outcome_of(plan, deck).flagged_share == 1.0
 }
 
-test "nor does one that's too loud to be taken out, where it beats with the tape's hum" {
+test "no player is followed on a silent tape, where there's no hiss to cover what's left of it" (
+  humming: HummingPlayer,
+  mains: Mains,
+) {
+  set_time_limit(240s)
+  plan = humming.over([0.005]).plan_for(List.filled(20 * 4000, F32(0)), mains)
+  expect outcome_of(plan, Deck {}).flagged_share == 1.0
+}
+
+test "a player that's too loud to be taken out doesn't set the pitch, where it beats with the tape's hum" {
   deck = Deck { speed: 1.02, hiss: 0.0005 }
   tape = deck.play(30, 4000, time => 0.012 * tone(time, 50.0))
   plan = Player { mains: :fifty_hertz, strength: 0.035 }.plan_for(tape, :fifty_hertz)

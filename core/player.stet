@@ -26,8 +26,14 @@ const spilled_share = 0.002
 // A ringing note and its overtone can leave still tones in two bands.
 const min_broken_bands = 3
 
-// For each piece of each band, `doubts` has the amplitude of what may be left of the hum.
-pub type PlayerHum { pub readonly mains: Mains, pub readonly hum: Hum, doubts: List<List<F64>> }
+// For each piece of each band, `doubts` has the amplitude of what may be left of the hum. Any
+// band may have the `spill` too.
+pub type PlayerHum {
+  pub readonly mains: Mains,
+  pub readonly hum: Hum,
+  doubts: List<List<F64>>,
+  spill: F64,
+}
 
 pub fn PlayerHum.new(samples: [F32], format: Format, mains: Mains) -> PlayerHum {
   claim result.mains == mains and result.hum.channels == format.channels
@@ -35,21 +41,21 @@ pub fn PlayerHum.new(samples: [F32], format: Format, mains: Mains) -> PlayerHum 
   low = LowBand(samples, format)
   shares = shares_of(low, mains)
   hum = Hum.of_bands(shares.map(share => share.hum), low, format, mains)
-  spill = spilled_share * hum.level()
   doubts = shares.map(share => List.filled_by(share.doubts.size, piece => {
     is_broken = is_broken_at(piece, share.hum.channel, shares)
-    if is_broken { F64.infinity() } else { share.doubts[piece] + spill }
+    if is_broken { F64.infinity() } else { share.doubts[piece] }
   }))
 
-  PlayerHum { mains, hum, doubts }
+  PlayerHum { mains, hum, doubts, spill: spilled_share * hum.level() }
 }
 
 // Drops the tones that don't stand well clear of what may be left of this hum. The bands are at the
-// player's own harmonics.
-pub fn PlayerHum.drop_unseparated(self, edit bands: [Heard]) {
+// harmonics of `mains`. If that isn't the player's, only its spill could pass for the tape's hum.
+pub fn PlayerHum.drop_unseparated(self, mains: Mains, edit bands: [Heard]) {
   for at, edit band in bands {
     for edge, edit tone in band.tones {
-      if tone.level < (min_clearance * @doubts[at][edge / piece_size]).ln() { tone.drop() }
+      doubt = if mains == @mains { @doubts[at][edge / piece_size] } else { 0.0 }
+      if tone.level < (min_clearance * (doubt + @spill)).ln() { tone.drop() }
     }
   }
 }

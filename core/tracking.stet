@@ -96,10 +96,9 @@ fn listen(
 ) -> List<Heard> {
   var bands = hear(low, mains, speeds, harmonics)
 
-  // The harmonics of the other mains are too far from the first three to pass for the tape's hum.
-  if player is some(named) and named.mains == mains {
-    named.drop_unseparated(edit bands)
-    drop_still(edit bands, speeds)
+  if player is some(named) {
+    named.drop_unseparated(mains, edit bands)
+    if named.mains == mains { drop_still(edit bands, speeds) }
   }
 
   // Until the bands are tuned, the wow itself would look like a disturbance.

@@ -18,6 +18,9 @@ const min_values = 6.0
 // size.
 const min_hiss_share = 0.002
 
+// This power is far below any hum's, and gives digital silence a circle too.
+const silence = 1e-70
+
 // A still tone has to be this many standard errors from silence. It also needs this share of the
 // moving one, whose circle the band bends a little.
 const min_errors = 4.0
@@ -72,7 +75,7 @@ pub fn Sums.of_piece(phasors: [Phasor], weights: [F64], turning: Turning) -> Sum
     back = back * step
   }
 
-  if sums.weight <= F64(overlap) or sums.power == 0.0 { return Sums {} }
+  if sums.weight <= F64(overlap) { return Sums {} }
   (mean, mean_power) = (sums.total / sums.weight, sums.power / sums.weight)
   swing = (tau * turning.leeway).powi(2) * (squared_hops - hops * hops / sums.weight)
   Sums {
@@ -83,7 +86,7 @@ pub fn Sums.of_piece(phasors: [Phasor], weights: [F64], turning: Turning) -> Sum
     pull: sums.pull - sums.total * mean_power,
     power_spread: sums.power_spread - sums.power * mean_power,
     still_spread: swing / (1.0 + swing / sums.weight),
-  }.with_hiss(min_hiss_share.powi(2) * mean_power)
+  }.with_hiss(min_hiss_share.powi(2) * mean_power + silence)
 }
 
 // Returns the sums as they'd be if every phasor were turned back by this much.

@@ -55,8 +55,7 @@ test "an arc that's too short to show its bend is blurred" {
   expect circle_of(5e-5, 0.0, time => still + moving(time, 0.0, 0.003)).blur > 1.0
 }
 
-test "silence, or a moment of sound, has no circle" {
-  expect Sums.of_piece(List.filled(50, Phasor {}), List.filled(50, 1.0), turning(0.0)).circle()
-    is none
+test "silence has no still tone, and a moment of sound has no circle" {
+  expect not circle_of(0.0, 0.0, _ => Phasor {}).has_center()
   expect Sums.of_piece(List.filled(10, still), List.filled(10, 1.0), turning(0.0)).circle() is none
 }

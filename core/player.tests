@@ -137,3 +137,20 @@ test "a hum that's too brief is left in, and so is a harmonic that's too loud" {
   first = mixed(tape, sample_rate, played => Player { ..loud, harmonics: 1 }.sound(played))
   expect rms_between(measured(transfer, :fifty_hertz).removed_from(transfer), first) < 0.0002
 }
+
+test "nothing is subtracted from digital silence, before the hum starts or after it stops" {
+  player = Player { mains: :fifty_hertz, strength: 0.01 }
+  (from, to) = each((-1.0, 25.4), (25.4, 61.0), (20.7, 40.2))
+  silence = List.filled(60 * sample_rate, F32(0))
+  transfer = mixed(silence, sample_rate, played => if from < played < to {
+    player.sound(played)
+  } else {
+    0.0
+  })
+
+  rest = measured(transfer, :fifty_hertz).removed_from(transfer)
+  for at, sample in rest {
+    played = F64(at) / F64(sample_rate)
+    if min((played - from).abs(), (played - to).abs()) > 2.0 { expect sample.abs() < 0.001 }
+  }
+}

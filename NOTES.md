@@ -1,7 +1,9 @@
 # Notes
 
 ## Open questions
-None.
+1. With a player named at the tape's own mains, the hum of a steady tape that runs true holds still too. By the
+   ticket's rule it's the player's, so it's taken out and counted in the level, even if the player doesn't hum.
+   Is that the level that a family should be shown?
 
 ## Rules that must always hold
 1. The recording never stalls or runs backward, and none of it is cut off: the time map always moves
@@ -32,13 +34,12 @@ None.
   player's buzz.
 - A tone that disagrees with a player's possible buzz is taken to go on while a louder sound hides it.
   So the stretch stays flagged until that tone's band is heard again or falls quiet.
-- A named player's hum is the tones that hold still within 0.1% of the first twelve harmonics of its mains,
-  and are as faint and lasting as any hum. It may drift in that range, differ between the channels, and
-  start or stop. Within 2 s of a start or a stop, some may remain.
-- The tape's hum is followed beneath a named player's that's up to three times as loud, if the tape is at
-  least 1% off speed or has wow of 1% each way at under 1 Hz. Where the two can't be separated, the stretch
-  is flagged.
-- The player's level is the RMS of what's taken out as its hum, over all of the input's samples.
+- A named player's hum that's too brief or too loud to count is left in. The tape's isn't followed in a band
+  where what may be left of the player's is over a fifth as loud.
+- With the player named at the other mains, still tones at the tape's own harmonics are judged as with no
+  player named.
+- The player's level is averaged over the input's samples, in all channels. The transfer program prints it to
+  0.1 dB, and says that it found none only if it's exactly 0.
 - A low sung note bends the hum just as a guitar does, and is judged by its sound alone. So a bass voice on
   a badly wavering tape can have a few percent more flagged.
 - The caller's word on the mains is taken, unless another harmonic of 50 Hz wavers along with what would

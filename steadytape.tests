@@ -495,6 +495,14 @@ test "nor does one that drops out for a moment, or only hums for a moment" {
   expect outcome.worst_followed_error <= 0.5 and outcome.flagged_share < (seconds + 4.0) / 44.0
 }
 
+test "a motor on a steady tape that runs true passes for its hum, once the player is named" {
+  tape =
+    Deck { hiss: 0.0005 }.play(30, 4000, time => plain_hum(time, 50.0) + 0.01 * tone(time, 48.5))
+  plan = Player { mains: :fifty_hertz, strength: 0.003, drift: 0.0 }.plan_for(tape, :fifty_hertz)
+  outcome = outcome_of(plan, Deck { speed: 0.97 })
+  expect outcome.worst_followed_error <= 0.3 and outcome.flagged_share < 0.05
+}
+
 test "a tape that's too close to true for its hum to be separated is flagged, and not misread" {
   wow = Wow { hertz: each(0.6, 3.0), depth: each(0.001, 0.004, 0.008) }
   deck = Deck { speed: each(1.0, 1.002), wows: [wow], hiss: 0.0005 }

@@ -624,6 +624,14 @@ test "no tone is added beneath a long phrase, where it covers one of the player'
   expect decibels_from_hum(restored(plan, input), tape) < -20.0
 }
 
+test "a harmonic that a bass only leaves clear in his breaths is measured there" {
+  player = Player { mains: :sixty_hertz, strength: 0.002236, harmonics: 2, drift: 0.0 }
+  tape = Deck { speed: 0.921, hiss: 0.0005, seed: 0 }.play(20, 4000, time => singing(time, 98.0))
+  input = mixed(tape, 4000, played => player.sound(played))
+  plan = Plan.with_player(input, low_rate, :sixty_hertz, :sixty_hertz)
+  expect decibels_from_hum(restored(plan, input), tape) < -20.0
+}
+
 test "a tape that's flagged for the wrong mains keeps its own hum, and loses the player's" {
   deck = Deck { speed: each(1.0, 1.02), wows: usual_wow, hiss: 0.0005 }
   player = Player { mains: :fifty_hertz, strength: 0.01 }

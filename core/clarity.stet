@@ -101,14 +101,14 @@ pub fn around(values: [F64], at: Size, reach: Size) -> [F64] {
 
 // Returns for each block the highest amplitude that the band keeps up through some long window
 // around it. A recording that's shorter than such a window is judged as a whole.
-pub fn lasting_floors(amplitudes: [F64]) -> List<F64> {
+pub fn lasting_floors(amplitudes: [F64], share_below: F64 = dropout_share) -> List<F64> {
   var floors = List.filled(amplitudes.size.ceil_div(block_size), 0.0)
   if floors.is_empty() { return floors }
 
   window_blocks = min(persistence / block_size, floors.size)
   for first in 0..floors.size - window_blocks + 1 {
     end = min((first + window_blocks) * block_size, amplitudes.size)
-    floor = quantile(independent(amplitudes[first * block_size..end]), dropout_share)
+    floor = quantile(independent(amplitudes[first * block_size..end]), share_below)
     for edit highest in floors[first..first + window_blocks] { highest = max(highest, floor) }
   }
 

@@ -19,6 +19,9 @@ const swell_reach = 2
 const shake_reach = 3
 const max_shake = 30.0
 
+// A floor is found from this share of the time, since a singer's breaths may leave no more clear.
+const breath_share = 0.02
+
 // Even with no hiss, a still tone shakes its band by this share of its power.
 pub const own_shake = 1e-8
 
@@ -34,7 +37,7 @@ pub type Weighed {
 
 pub fn Weighed.new(take band: Band) -> Weighed {
   shakes = shakes_of(band.phasors)
-  floors = lasting_floors(shakes)
+  floors = lasting_floors(shakes, breath_share)
   calm = List.filled_by(shakes.size, edge => {
     allowed = max_shake * floors[edge / block_size] + own_shake * band.phasors[edge].power()
     if shakes[edge] > allowed { (allowed / shakes[edge]).powi(2) } else { 1.0 }
@@ -74,7 +77,7 @@ fn where_quiet(weights: [F64], amplitudes: [F64]) -> List<F64> {
     around(amplitudes, edge, swell_reach).max() else panic("an edge is around itself")
   })
 
-  floors = lasting_floors(peaks)
+  floors = lasting_floors(peaks, breath_share)
   List.filled_by(peaks.size, edge => {
     is_quiet = peaks[edge] <= max_swell * floors[edge / block_size]
     if is_quiet and is_inner(edge, peaks.size) { weights[edge] } else { 0.0 }

@@ -20,6 +20,9 @@ const moment_size = 10
 const min_still_share = 0.9
 const min_rise = 2.5
 
+// Such a tone may reach this many hops further, since its start and its end shake the band.
+const blurred_hops = 2 * moment_size
+
 // Returns the runs of pieces between the switches in one channel, given each band's circles.
 pub fn between_switches(bands: [List<Circle?>]) -> List<Run> {
   jumps = List.filled_by(bands[0].size, piece => {
@@ -67,7 +70,9 @@ pub fn broken_pieces(weighed: Weighed, hum: [Phasor], radii: [F64], loudest: F64
     (piece, mean) = (start / piece_size, total / weight)
     is_still = mean.power() > min_still_share * power / weight
     if is_still and min_rise * radii[piece] < mean.amplitude() <= loudest {
-      is_broken[piece] = true
+      (first, last) =
+        (max(start - blurred_hops, 0), min(start + moment_size + blurred_hops, hum.size) - 1)
+      is_broken[first / piece_size..last / piece_size + 1].fill(true)
     }
   }
 

@@ -1,9 +1,7 @@
 # Notes
 
 ## Open questions
-1. With a player named at the tape's own mains, the hum of a steady tape that runs true holds still too. By the
-   ticket's rule it's the player's, so it's taken out and counted in the level, even if the player doesn't hum.
-   Is that the level that a family should be shown?
+None.
 
 ## Rules that must always hold
 1. The recording never stalls or runs backward, and none of it is cut off: the time map always moves
@@ -21,6 +19,9 @@
    exception is a named player's hum, which is taken out of the whole recording.
 9. Once the player is named, its hum never sets the pitch.
 10. With no player named, nothing is measured or taken out as the player's, and its level is 0.
+11. Parts that meet end to end have, between them, exactly as many samples as the whole.
+12. A part that's the whole transfer comes out as `restore` gives it, sample for sample, and a caller that
+    uses no parts needs no change.
 
 ## Other rules
 - A tape that runs steadily fast or slow is corrected too, so the output can be longer or shorter than
@@ -38,8 +39,9 @@
   where what may be left of the player's is over a fifth as loud.
 - With the player named at the other mains, still tones at the tape's own harmonics are judged as with no
   player named.
-- The player's level is averaged over the input's samples, in all channels. The transfer program prints it to
-  0.1 dB, and says that it found none only if it's exactly 0.
+- The player's level is averaged over the whole input's samples, in all channels, even when only a part is
+  saved. With the player named at the tape's own mains, the hum of a steady tape that runs true counts toward
+  it. The transfer program prints it to 0.1 dB, and says that it found none only if it's exactly 0.
 - A low sung note bends the hum just as a guitar does, and is judged by its sound alone. So a bass voice on
   a badly wavering tape can have a few percent more flagged.
 - The caller's word on the mains is taken, unless another harmonic of 50 Hz wavers along with what would
@@ -69,3 +71,11 @@
   program clips at 16 bits, never replaces a file, and removes its output if it can't write all of it.
 - The transfer program refuses a WAV file whose header gives too large or too small a size for its sound,
   as after a crash or from a pipe.
+- A part holds the frames of the whole output that are read from its first frame up to its end. So a part of
+  one frame can have no samples, and it then has no flags. Its ends aren't faded.
+- A part that ends before it starts, or past the transfer's end, is refused. An empty one isn't.
+- A part's hum is judged as the whole side's is, however short or quiet the part is.
+- `--part` takes seconds as digits, with digits on both sides of any point, and rounds them to the nearest frame,
+  with halves going up. FROM and TO are compared with each other as written, and with the file's end once
+  they're rounded. So a FROM just at the end saves an empty file.
+- With `--part`, the flagged times that the transfer program prints are times in the file that it saved.

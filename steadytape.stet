@@ -8,7 +8,7 @@ import ./core/dehum { Hum }
 import ./core/format { Format, Mains }
 import ./core/player { PlayerHum }
 import ./core/resample { resample, sound_at }
-import ./core/time_map { FrameCount, Reading, Step, TimeMap }
+import ./core/time_map { FrameCount, Reading, Span, Step, TimeMap }
 import ./core/tracking { track }
 
 // Positions on the tape count in these parts of a frame.
@@ -34,6 +34,21 @@ Problem is Shown {
       :bad_sample(at) => "sample {at} isn't a number from -1e30 to 1e30"
       :wrong_input_size(expected) => "the plan is for a recording of {expected} samples"
       :wrong_output_size(expected) => "the output needs exactly {expected} samples"
+    }
+  }
+}
+
+// Why a part was refused. These aren't cases of Problem, since Rust callers match all of those.
+pub type BadPart =
+  | ends_before_start
+  // The recording has only this many frames.
+  | ends_past_input(frames: Size)
+
+BadPart is Shown {
+  fn text(self) -> Text {
+    match self {
+      :ends_before_start => "a part can't end before it starts"
+      :ends_past_input(frames) => "a part can't end past the recording's {frames} frames"
     }
   }
 }
@@ -308,6 +323,34 @@ export fn Plan.restore(self, input: [F32], edit output: [F32]) fails Problem {
   prove every at in 0..output.size {
     if @map.is_weak(at / count) { identical(output[at], @sound(tape, at)) }
   }
+}
+
+// The exact number of samples in one part of the output, counting every channel. `start` is the
+// part's first frame and `end` is the frame after its last, both counted in the input.
+export fn Plan.part_samples(self, start: Size, end: Size) -> Size fails BadPart {
+  @span_of(start, end).size() * @format.channels.count
+}
+
+// Returns the weak stretches that fall in a part, cut at its ends. Their frames in the output count
+// from the part's start, and those in the input from the recording's.
+export fn Plan.part_weak_stretches(self, start: Size, end: Size) -> List<WeakStretch>
+    fails BadPart {
+  span = @span_of(start, end)
+  @weak_stretches()
+    .filter(stretch => max(stretch.output_start, span.start) < min(stretch.output_end, span.end))
+    .map(stretch => WeakStretch {
+      input_start: max(stretch.input_start, start),
+      input_end: min(stretch.input_end, end),
+      output_start: max(stretch.output_start, span.start) - span.start,
+      output_end: min(stretch.output_end, span.end) - span.start,
+    })
+}
+
+// Returns the frames of the whole output that are read from a part of the input.
+fn Plan.span_of(self, start: Size, end: Size) -> Span fails BadPart {
+  if end < start { fail :ends_before_start }
+  if end > @map.input_frames { fail :ends_past_input(@map.input_frames) }
+  Span { start: @map.output_frame(start), end: @map.output_frame(end) }
 }
 
 fn Plan.hum_of(self, steadied: [F32]) -> Hum { Hum(steadied, @format, @mains, @map.weak_spans()) }

@@ -914,3 +914,73 @@ test "a buffer of the wrong size is refused, and isn't written" {
   expect plan.restore([0.5], edit output) fails :wrong_input_size(2)
   expect output.all(sample => sample == 7.0)
 }
+
+// A plan for a mono tape with these readings, one for every 64 frames.
+fn plan_of(readings: [Reading]) -> Plan {
+  map = TimeMap(readings.size * 64 - 1, 64, readings)
+  Plan { ..Plan([], mono, :fifty_hertz), map }
+}
+
+type Readings = List<Reading> where 1 <= it.size <= 8
+
+// Returns frames of a plan's input in order, from its start to its end.
+fn cuts_in(plan: Plan, drawn: [u16]) -> List<Size> {
+  frames: Size = plan.map.input_frames
+  var cuts: List<Size> = [0, frames]
+  for cut in drawn { cuts.push(Int(cut) % (frames + 1)) }
+  cuts.sorted()
+}
+
+test "parts that meet end to end share out the whole's frames and flags" (
+  readings: Readings,
+  drawn: List<u16>,
+) {
+  plan = plan_of(readings)
+  cuts = cuts_in(plan, drawn)
+  var done = 0
+  for at in 1..cuts.size {
+    (start, end) = (cuts[at - 1], cuts[at])
+    (size, stretches) = (plan.part_samples(start, end), plan.part_weak_stretches(start, end))
+    for frame in 0..size {
+      expect start <= plan.tape_position(done + frame) / units_per_frame < end
+      expect plan.map.is_weak(done + frame)
+        == stretches.any(stretch => stretch.output_start <= frame < stretch.output_end)
+    }
+
+    for stretch in stretches {
+      expect stretch.output_start < stretch.output_end <= size
+      expect start <= stretch.input_start <= stretch.input_end <= end
+    }
+
+    done += size
+  }
+
+  expect done == plan.output_samples()
+  expect plan.part_weak_stretches(0, plan.input_samples()) == plan.weak_stretches()
+}
+
+test "a part's flags are cut at its ends, and only count from its start in the output" {
+  step = units_per_frame * 3 / 4
+  plan = plan_of([true, false, false, true, true].map(is_weak => Reading { step, is_weak }))
+  expect plan.part_weak_stretches(30, 300) == [
+    WeakStretch { input_start: 30, input_end: 48, output_start: 0, output_end: 24 },
+    WeakStretch { input_start: 192, input_end: 300, output_start: 216, output_end: 360 },
+  ]
+  expect plan.part_weak_stretches(48, 192) == []
+}
+
+test "an empty part has no samples and no flags, even inside a flagged stretch" {
+  plan = Plan(List.filled(8, F32(0.5)), stereo, :fifty_hertz)
+  at = each(0, 2, 4)
+  expect plan.part_samples(at, at) == 0 and plan.part_weak_stretches(at, at) == []
+  expect plan.part_samples(0, at) == 2 * at
+}
+
+test "a part that ends before it starts, or past the recording, is refused" {
+  plan = Plan(List.filled(8, F32(0.5)), stereo, :fifty_hertz)
+  expect plan.part_samples(3, 2) fails :ends_before_start
+  expect plan.part_weak_stretches(3, 2) fails :ends_before_start
+  start = each(0, 5)
+  expect plan.part_samples(start, 5) fails :ends_past_input(4)
+  expect plan.part_weak_stretches(start, 5) fails :ends_past_input(4)
+}

@@ -23,8 +23,10 @@ const block_size = 32
 
 data Block { start: Size, step: Step, is_weak: Bool }
 
-// Frames of the output, from `start` up to `end`, where the hum couldn't be followed.
+// Frames of the output, from `start` up to `end`.
 pub data Span { start: Size, end: Size }
+
+pub fn Span.size(self) -> Size { @end - @start }
 
 pub type TimeMap {
   blocks: List<Block>,
@@ -136,6 +138,14 @@ pub inline fn TimeMap.position(self, frame: Size) -> Int {
 
   block = @blocks[frame / block_size]
   block.start + frame % block_size * block.step
+}
+
+// Returns the first frame of the output that's read from this frame of the tape or beyond it. For
+// the tape's end, that's the output's end.
+pub fn TimeMap.output_frame(self, input_frame: Size) -> Size {
+  require input_frame <= @input_frames
+
+  @output_frames.partition_point(frame => @position(frame) < input_frame * units_per_frame)
 }
 
 // Returns how far the tape moves from this frame of the output to the next.

@@ -17,6 +17,13 @@ test "longer steps make a shorter output" {
   expect TimeMap(1000, 2000, [followed(slow)]).output_frames == 1334
 }
 
+test "a frame of the tape is found in the output, even if the map steps over it" {
+  expect [0, 1, 4, 5, 6, 1000].map(at => TimeMap(1000, 2000, [followed(fast)]).output_frame(at))
+    == [0, 1, 4, 4, 5, 800]
+  expect [0, 1, 3, 1000].map(at => TimeMap(1000, 2000, [followed(slow)]).output_frame(at))
+    == [0, 2, 4, 1334]
+}
+
 test "the step glides from one reading to the next" {
   map = TimeMap(6399, 3200, [followed(slow), followed(fast)])
   expect map.step(0) == slow and map.step(map.output_frames - 1) == fast

@@ -22,7 +22,7 @@ const full_weight = 0.015
 // The hum that was measured in a recording.
 pub type Hum {
   pub readonly channels: Channels,
-  frames_per_hop: Int where it > 0,
+  pub readonly frames_per_hop: Int where it > 0,
   // For each edge of a hop, whether the hops on both sides of it are free of weak frames.
   is_followed: List<Bool>,
   bands: List<Band> = [],
@@ -105,12 +105,14 @@ pub spec fn Hum.taken_from(self, sample: F32, frame: Int, channel: Int) -> F32 {
   if @knows(frame) { sample - @tone(hop, channel)[frame % @frames_per_hop] } else { sample }
 }
 
-pub fn Hum.remove_from(self, edit samples: [F32]) {
+// The samples begin at `first_hop` of the recording that the hum was measured in.
+pub fn Hum.remove_from(self, edit samples: [F32], first_hop: Size = 0) {
   require samples.size % @channels.count == 0
 
   spec count = @channels.count
+  spec first = first_hop * @frames_per_hop
   claim every at in 0..samples.size {
-    identical(samples[at], @taken_from((old samples)[at], at / count, at % count))
+    identical(samples[at], @taken_from((old samples)[at], first + at / count, at % count))
   }
 
   samples_per_hop = @frames_per_hop * @channels.count
@@ -119,14 +121,14 @@ pub fn Hum.remove_from(self, edit samples: [F32]) {
       identical(
         samples[at],
         if at < start {
-          @taken_from((old samples)[at], at / count, at % count)
+          @taken_from((old samples)[at], first + at / count, at % count)
         } else {
           (old samples)[at]
         },
       )
     }
 
-    @remove_from_hop(start / samples_per_hop, edit part)
+    @remove_from_hop(first_hop + start / samples_per_hop, edit part)
   })
 }
 

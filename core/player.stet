@@ -60,17 +60,18 @@ pub fn PlayerHum.drop_unseparated(self, mains: Mains, edit bands: [Heard]) {
   }
 }
 
-// Returns a copy of the transfer without this hum.
-pub fn PlayerHum.removed_from(self, samples: [F32]) -> List<F32> {
+// Returns a copy of some of the transfer without this hum. The samples begin at `first_hop`.
+pub fn PlayerHum.removed_from(self, samples: [F32], first_hop: Size = 0) -> List<F32> {
   require samples.size % @hum.channels.count == 0
 
   spec count = @hum.channels.count
+  spec first = first_hop * @hum.frames_per_hop
   claim result.size == samples.size and every at in 0..samples.size {
-    identical(result[at], @hum.taken_from(samples[at], at / count, at % count))
+    identical(result[at], @hum.taken_from(samples[at], first + at / count, at % count))
   }
 
   var rest = copy samples
-  @hum.remove_from(edit rest)
+  @hum.remove_from(edit rest, first_hop)
   rest
 }
 

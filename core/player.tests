@@ -154,3 +154,14 @@ test "nothing is subtracted from digital silence, before the hum starts or after
     if min((played - from).abs(), (played - to).abs()) > 2.0 { expect sample.abs() < 0.001 }
   }
 }
+
+test "a player's hum comes out of an excerpt just as it does out of the whole" {
+  player = Player { mains: :sixty_hertz, strength: 0.005 }
+  transfer = Deck { hiss }.play(20, sample_rate, played => player.sound(played))
+  found = measured(transfer, :sixty_hertz)
+  first_hop = each(0, 1, 777)
+  start = first_hop * found.hum.frames_per_hop
+  rest = found.removed_from(transfer[start..start + 1001], first_hop)
+  expect rest == found.removed_from(transfer)[start..start + 1001]
+  expect rms_between(rest, transfer[start..start + 1001]) > 0.003
+}

@@ -4,7 +4,7 @@ part resample_model
 
 import ./filters { low_pass_tap }
 import ./format { Channels }
-import ./time_map { TimeMap, units_per_frame }
+import ./time_map { Span, TimeMap, units_per_frame }
 
 // Each frame of output is made from this many frames of the tape on each side.
 const reach = 32
@@ -37,23 +37,43 @@ fn Kernel.new(map: TimeMap, channels: Channels) -> Kernel {
   Kernel { channels, taps }
 }
 
-// Fills the output with the tape's sound at each of the map's positions.
-pub fn resample(input: [F32], channels: Channels, map: TimeMap, edit output: [F32]) {
-  require input.size == map.input_frames * channels.count
-  require output.size == map.output_frames * channels.count
+// Returns the frames of the tape that a span of the output is made from.
+pub fn frames_read(map: TimeMap, span: Span) -> Span {
+  Span {
+    start: max(map.position(span.start) / units_per_frame - reach, 0),
+    end: min(map.position(span.end) / units_per_frame + reach + 1, map.input_frames),
+  }
+}
+
+// Fills the output with the tape's sound at each of the map's positions, from its frame `first` on.
+// The input leaves out the tape's first `skipped` frames, and has to hold all that are read.
+pub fn resample(
+  input: [F32],
+  channels: Channels,
+  map: TimeMap,
+  edit output: [F32],
+  first: Size = 0,
+  skipped: Size = 0,
+) {
+  require output.size % channels.count == 0
+  require first + output.size / channels.count <= map.output_frames
+  require holds_frames_read(input, skipped, channels, map, first, output.size / channels.count)
 
   // Every channel of each frame is read at the one position that the map gives for it.
+  spec count = channels.count
   claim every at in 0..output.size {
     identical(
       output[at],
-      sound_at(input, channels, map, map.position(at / channels.count), at % channels.count),
+      sound_at(input, channels, map, position_in(map, first + at / count, skipped), at % count),
     )
   }
 
-  claim if map.is_untouched { identical(output, input) }
+  claim if map.is_untouched {
+    identical(output, input[(first - skipped) * count..][..output.size])
+  }
 
   if map.is_untouched {
-    output.copy_from(input)
+    output.copy_from(input[(first - skipped) * channels.count..][..output.size])
     return
   }
 
@@ -62,18 +82,45 @@ pub fn resample(input: [F32], channels: Channels, map: TimeMap, edit output: [F3
     invariant every at in 0..min(start, output.size) {
       identical(
         output[at],
-        kernel.sample_at(input, map.position(at / channels.count), at % channels.count),
+        kernel.sample_at(input, position_in(map, first + at / count, skipped), at % count),
       )
     }
 
-    resample_part(input, kernel, map, start / channels.count, edit part)
+    resample_part(input, skipped, kernel, map, first + start / channels.count, edit part)
   })
 }
 
-simd fn resample_part(input: [F32], kernel: Kernel, map: TimeMap, first: Size, edit part: [F32]) {
+fn holds_frames_read(
+  input: [F32],
+  skipped: Size,
+  channels: Channels,
+  map: TimeMap,
+  first: Size,
+  frames: Size,
+) -> Bool {
+  needed = frames_read(map, Span { start: first, end: first + frames })
+  skipped <= needed.start and needed.end <= skipped + input.size / channels.count
+}
+
+// Where a frame of the output is read from, in an input that leaves out some frames of the tape.
+inline fn position_in(map: TimeMap, frame: Size, skipped: Size) -> Int {
+  map.position(frame) - skipped * units_per_frame
+}
+
+simd fn resample_part(
+  input: [F32],
+  skipped: Size,
+  kernel: Kernel,
+  map: TimeMap,
+  first: Size,
+  edit part: [F32],
+) {
   spec width = kernel.channels.count
   claim every at in 0..part.size / width * width {
-    identical(part[at], kernel.sample_at(input, map.position(first + at / width), at % width))
+    identical(
+      part[at],
+      kernel.sample_at(input, position_in(map, first + at / width, skipped), at % width),
+    )
   }
 
   count = kernel.channels.count
@@ -81,11 +128,11 @@ simd fn resample_part(input: [F32], kernel: Kernel, map: TimeMap, first: Size, e
     invariant every done in 0..at * count {
       identical(
         part[done],
-        kernel.sample_at(input, map.position(first + done / count), done % count),
+        kernel.sample_at(input, position_in(map, first + done / count, skipped), done % count),
       )
     }
 
-    (left, right) = kernel.frame_at(input, map.position(first + at))
+    (left, right) = kernel.frame_at(input, position_in(map, first + at, skipped))
     match kernel.channels {
       :mono => part[at] = left + right
       :stereo => (part[2 * at], part[2 * at + 1]) = (left, right)

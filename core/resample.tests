@@ -45,6 +45,23 @@ test "a tone that would be raised too high is filtered out, and doesn't fold bac
   expect output[40..output.size - 40].all(sample => sample.abs() < 1e-4)
 }
 
+test "any span comes out just as in the whole, from only the frames that it reads" (
+  steps: [Step; 3],
+  cuts: [u8; 2],
+  channels: Channels,
+  is_untouched: Bool,
+) {
+  (input, count) = (noise(250 * channels.count, 1), channels.count)
+  map = TimeMap(250, 100, steps.map(step => Reading { step, is_weak: is_untouched }))
+  ends = cuts.map(cut => min(Int(cut), map.output_frames)).sorted()
+  span = Span { start: ends[0], end: ends[1] }
+  needed = frames_read(map, span)
+  var output = List.filled(span.size() * count, F32.nan())
+  held = input[needed.start * count..needed.end * count]
+  resample(held, channels, map, edit output, span.start, needed.start)
+  expect output == resampled(input, channels, map)[span.start * count..span.end * count]
+}
+
 test "each channel of a stereo tape comes out as it would alone" {
   sides = [noise(10_000, 1), noise(10_000, 2)]
   map = wavering_map(10_000)

@@ -23,7 +23,7 @@ const block_size = 32
 
 data Block { start: Size, step: Step, is_weak: Bool }
 
-// Frames of the output, from `start` up to `end`.
+// The frames from `start` up to `end`.
 pub data Span { start: Size, end: Size }
 
 pub fn Span.size(self) -> Size { @end - @start }

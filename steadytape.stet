@@ -1,13 +1,14 @@
 // Steadies the pitch of a tape recording, by following the mains hum that was recorded with it.
 //
 // Make a Plan from the recording, ask it how long the output will be, and have it restore the
-// recording into a buffer of that size. A frame is one sample from each channel.
+// recording, or just a part of it, into a buffer of that size. A frame is one sample from each
+// channel.
 
 import ./core/bands { LowBand }
-import ./core/dehum { Hum }
+import ./core/dehum { Hum, context_of }
 import ./core/format { Format, Mains }
 import ./core/player { PlayerHum }
-import ./core/resample { resample, sound_at }
+import ./core/resample { frames_read, resample, sound_at }
 import ./core/time_map { FrameCount, Reading, Span, Step, TimeMap }
 import ./core/tracking { track }
 
@@ -58,7 +59,7 @@ BadPart is Shown {
 pub data WeakStretch { input_start: Size, input_end: Size, output_start: Size, output_end: Size }
 
 // What was learned from one recording's hum. It doesn't keep the samples.
-pub type Plan { format: Format, mains: Mains, player: PlayerHum?, map: TimeMap }
+pub type Plan { format: Format, mains: Mains, player: PlayerHum?, map: TimeMap, full_scale: F64 }
   claim if @player is some(named) { named.hum.channels == @format.channels }
 
 // Follows the hum through a whole recording, and builds the map of the tape's speed.
@@ -93,7 +94,7 @@ export fn Plan.new(input: [F32], format: Format, mains: Mains) -> Plan fails Pro
   }
 
   check_recording(input, format)
-  Plan { format, mains, player: none, map: map_of(input, format, mains, none) }
+  plan_for(input, format, mains, none)
 }
 
 // Makes a plan for a transfer whose player hums, at the frequency of its own mains. The tape's hum
@@ -133,11 +134,10 @@ export fn Plan.with_player(input: [F32], format: Format, mains: Mains, player: M
 
   check_recording(input, format)
   found = PlayerHum(input, format, player)
-  map = map_of(found.removed_from(input), format, mains, found)
-  Plan { format, mains, player: found, map }
+  plan_for(found.removed_from(input), format, mains, found)
 }
 
-fn map_of(tape: [F32], format: Format, mains: Mains, player: PlayerHum?) -> TimeMap {
+fn plan_for(tape: [F32], format: Format, mains: Mains, take player: PlayerHum?) -> Plan {
   low = LowBand(tape, format)
   found = track(low, mains, player)
   readings = List.filled_by(low.hop_count, hop => Reading {
@@ -145,7 +145,8 @@ fn map_of(tape: [F32], format: Format, mains: Mains, player: PlayerHum?) -> Time
     is_weak: found.is_weak[hop],
   })
 
-  TimeMap(tape.size / format.channels.count, low.frames_per_hop, readings)
+  map = TimeMap(tape.size / format.channels.count, low.frames_per_hop, readings)
+  Plan { format, mains, player, map, full_scale: low.full_scale }
 }
 
 // Where the tape played fast, it has to be read slowly.
@@ -161,11 +162,13 @@ fn is_sound(sample: F32) -> Bool {
 
 fn check_recording(input: [F32], format: Format) fails Problem {
   if input.size % format.channels.count != 0 { fail :half_frame }
-  check_samples(input)
+  check_samples(input, 0, input.size)
 }
 
-fn check_samples(samples: [F32]) fails Problem {
-  if samples.find_where(sample => not is_sound(sample)) is some(at) { fail :bad_sample(at) }
+fn check_samples(samples: [F32], start: Size, end: Size) fails Problem {
+  if samples[start..end].find_where(sample => not is_sound(sample)) is some(at) {
+    fail :bad_sample(start + at)
+  }
 }
 
 // The number of samples in the recording that the plan was made from, counting every channel.
@@ -273,7 +276,7 @@ export fn Plan.restore(self, input: [F32], edit output: [F32]) fails Problem {
     every at in 0..output.size {
       identical(
         output[at],
-        @hum_of(@steadied(tape)).taken_from(@sound(tape, at), at / count, at % count),
+        @hum_of(@steadied(tape), @whole()).taken_from(@sound(tape, at), at / count, at % count),
       )
     }
   }
@@ -297,32 +300,7 @@ export fn Plan.restore(self, input: [F32], edit output: [F32]) fails Problem {
 
   if input.size != @input_samples() { fail :wrong_input_size(@input_samples()) }
   if output.size != @output_samples() { fail :wrong_output_size(@output_samples()) }
-  check_samples(input)
-
-  if @player is some(player) {
-    resample(player.removed_from(input), @format.channels, @map, edit output)
-  } else {
-    resample(input, @format.channels, @map, edit output)
-  }
-
-  prove if @is_flagged_whole() { @map.is_untouched } by { time_map.is_untouched_if_all_weak(@map) }
-  prove if @map.is_untouched { identical(output, tape) }
-  prove identical(output, @steadied(tape))
-  hum = @hum_of(output)
-  prove every stretch in @weak_stretches() {
-    any span in @map.weak_spans() {
-      span.start == stretch.output_start and span.end == stretch.output_end
-    }
-  }
-
-  prove every frame in 0..@output_frames() {
-    if @map.is_weak(frame) { not hum.knows(frame) }
-  }
-
-  hum.remove_from(edit output)
-  prove every at in 0..output.size {
-    if @map.is_weak(at / count) { identical(output[at], @sound(tape, at)) }
-  }
+  @restore_span(input, @whole(), edit output)
 }
 
 // The exact number of samples in one part of the output, counting every channel. `start` is the
@@ -346,6 +324,21 @@ export fn Plan.part_weak_stretches(self, start: Size, end: Size) -> List<WeakStr
     })
 }
 
+// Writes one part of the steadied recording, less its hum, to `output`, which must hold exactly
+// `part_samples(start, end)`. `input` is the whole recording that the plan was made from, but only
+// the part and about half a minute on each side of it are read.
+export fn Plan.restore_part(self, input: [F32], start: Size, end: Size, edit output: [F32])
+    fails BadPart | Problem {
+  (span, count) = (@span_of(start, end), @format.channels.count)
+  if input.size != @input_samples() { fail Problem.wrong_input_size(@input_samples()) }
+  if output.size != span.size() * count { fail Problem.wrong_output_size(span.size() * count) }
+
+  context = context_of(span, @output_frames(), @format)
+  var restored = List.filled(context.size() * count, F32(0))
+  @restore_span(input, context, edit restored)
+  output.copy_from(restored[(span.start - context.start) * count..][..output.size])
+}
+
 // Returns the frames of the whole output that are read from a part of the input.
 fn Plan.span_of(self, start: Size, end: Size) -> Span fails BadPart {
   if end < start { fail :ends_before_start }
@@ -353,7 +346,37 @@ fn Plan.span_of(self, start: Size, end: Size) -> Span fails BadPart {
   Span { start: @map.output_frame(start), end: @map.output_frame(end) }
 }
 
-fn Plan.hum_of(self, steadied: [F32]) -> Hum { Hum(steadied, @format, @mains, @map.weak_spans()) }
+fn Plan.whole(self) -> Span { Span { start: 0, end: @output_frames() } }
+
+// Writes a span of the steadied recording, less the hum that's measured in just that span.
+fn Plan.restore_span(self, input: [F32], span: Span, edit output: [F32]) fails Problem {
+  (channels, needed) = (@format.channels, frames_read(@map, span))
+  check_samples(input, needed.start * channels.count, needed.end * channels.count)
+
+  if @player is some(player) {
+    first_hop = needed.start / player.hum.frames_per_hop
+    skipped = first_hop * player.hum.frames_per_hop
+    excerpt = input[skipped * channels.count..needed.end * channels.count]
+    resample(
+      player.removed_from(excerpt, first_hop),
+      channels,
+      @map,
+      edit output,
+      span.start,
+      skipped,
+    )
+  } else {
+    resample(input, channels, @map, edit output, span.start)
+  }
+
+  @hum_of(output, span).remove_from(edit output)
+}
+
+// Measures the hum in a span of the steadied recording. The whole shows its own full scale.
+fn Plan.hum_of(self, steadied: [F32], span: Span) -> Hum {
+  full_scale = if span == @whole() { 1.0 } else { @full_scale }
+  Hum(steadied, @format, @mains, @map.weak_spans_in(span), full_scale)
+}
 
 spec fn Plan.is_flagged_whole(self) -> Bool {
   any stretch in @weak_stretches() {

@@ -977,10 +977,108 @@ test "an empty part has no samples and no flags, even inside a flagged stretch" 
 }
 
 test "a part that ends before it starts, or past the recording, is refused" {
-  plan = Plan(List.filled(8, F32(0.5)), stereo, :fifty_hertz)
+  input = List.filled(8, F32(0.5))
+  plan = Plan(input, stereo, :fifty_hertz)
+  var output = List.filled(each(0, 2, 10), F32(7))
+  expect plan.restore_part(input, 3, 2, edit output) fails BadPart.ends_before_start
   expect plan.part_samples(3, 2) fails :ends_before_start
   expect plan.part_weak_stretches(3, 2) fails :ends_before_start
   start = each(0, 5)
   expect plan.part_samples(start, 5) fails :ends_past_input(4)
   expect plan.part_weak_stretches(start, 5) fails :ends_past_input(4)
+  expect plan.restore_part(input, start, 5, edit output) fails BadPart.ends_past_input(4)
+  expect output.all(sample => sample == 7.0)
+}
+
+fn restored_part(plan: Plan, input: [F32], start: Size, end: Size) -> List<F32> {
+  var output = List.filled(plan.part_samples(start, end), F32.nan())
+  plan.restore_part(input, start, end, edit output)
+  output
+}
+
+// Returns the most that any sample differs from the whole's, if the parts between these cuts are
+// joined up again.
+fn worst_difference(plan: Plan, input: [F32], cuts: [Size]) -> F64 {
+  var joined = List<F32>(), worst = 0.0
+  for at in 1..cuts.size {
+    joined.append(restored_part(plan, input, cuts[at - 1], cuts[at]))
+  }
+
+  whole = restored(plan, input)
+  expect joined.size == whole.size and joined.all(sample => sample.is_finite())
+  for at, sample in whole { worst = max(worst, F64(sample - joined[at]).abs()) }
+  worst
+}
+
+// A side that's longer than what a short part hears. Its hum has a gap, a note covers its
+// fourth harmonic for a while, and its fifth only just lasts long enough to count.
+data Side { setup: Setup, player: Mains?, gap_at: Second, note_at: Second }
+type Second = Int where 0 <= it <= 48
+type Cut = Int where 0 <= it <= 48 * 2205
+
+fn Side.play(self) -> List<F32> {
+  (deck, hertz) = (@setup.deck(2205), @setup.mains.hertz)
+  tape = deck.play(48, 2205, time => {
+    var sound = if 0.0 < time - F64(@gap_at) < 3.0 { 0.0 } else { plain_hum(time, hertz) }
+    if 0.0 < time - F64(@note_at) < 5.0 { sound += 0.1 * tone(time, 4.0 * hertz) }
+    if 16.0 < time < 32.0 { sound += 0.002 * tone(time, 5.0 * hertz) }
+    sound
+  })
+
+  left = if @player is some(mains) {
+    mixed(tape, 2205, played => Player { mains, strength: 0.005 }.sound(played))
+  } else {
+    tape
+  }
+
+  if @setup.channels == :mono { left } else { interleave(left, tape.map(sample => 0.7 * sample)) }
+}
+
+test "any side can be cut anywhere, and its parts join up to its whole" (side: Side, cut: Cut) {
+  set_time_limit(240s)
+  (input, mains) = (side.play(), side.setup.mains)
+  format = Format { sample_rate: 2205, channels: side.setup.channels }
+  plan = if side.player is some(player) {
+    Plan.with_player(input, format, mains, player)
+  } else {
+    Plan(input, format, mains)
+  }
+
+  // That's under a thirtieth of a 16-bit sample's step.
+  expect worst_difference(plan, input, [0, cut, 48 * 2205]) < 1e-6
+}
+
+test "a part that's the whole transfer is just what `restore` gives, at any scale" {
+  scale = each(1.0, 32_768.0)
+  input = wavering.play(30, 4000, held_note).map(sample => F32(scale * F64(sample)))
+  plan = if each(false, true) {
+    Plan.with_player(input, low_rate, :fifty_hertz, :sixty_hertz)
+  } else {
+    Plan(input, low_rate, :fifty_hertz)
+  }
+
+  expect restored_part(plan, input, 0, input.size) == restored(plan, input)
+}
+
+test "a quiet part loses its hum, though only a far-off sample shows the full scale" {
+  input = wavering
+    .play(60, 4000, time => if time < 5.0 { held_note(time) } else { hum(time, 50.0) })
+    .map(sample => 32_768.0 * sample)
+  plan = Plan(input, low_rate, :fifty_hertz)
+  expect worst_difference(plan, input, [0, 200_000, 204_000, 240_000]) < 32_768.0 * 1e-6
+}
+
+test "a part with a buffer of the wrong size, or a bad sample in it, is refused and isn't written" {
+  var input = List.filled(60 * sample_rate, F32(0.5))
+  plan = Plan(input, mono, :fifty_hertz)
+  var output = List.filled(2, F32(7))
+  expect plan.restore_part(input, 0, 3, edit output) fails Problem.wrong_output_size(3)
+  expect plan.restore_part(input[..2], 0, 2, edit output) fails Problem.wrong_input_size(480_000)
+
+  input[400_001] = F32.nan()
+  expect plan.restore_part(input, 400_000, 400_002, edit output) fails Problem.bad_sample(400_001)
+  expect output == [7.0, 7.0]
+
+  // A part that's far from the bad sample never reads it.
+  expect restored_part(plan, input, 0, 2) == [0.5, 0.5]
 }

@@ -68,10 +68,18 @@ pub type LowBand {
   pub readonly full_scale: F64,
 }
 
+// The low band keeps one frame in this many.
+fn factor_for(format: Format) -> Size { Int(format.sample_rate) / min_low_rate }
+
+// Returns the number of frames in a hop.
+pub fn hop_size(format: Format) -> Size {
+  factor = factor_for(format)
+  Int(format.sample_rate) / factor / hops_per_second * factor
+}
+
 pub fn LowBand.new(samples: [F32], format: Format) -> LowBand {
-  factor = Int(format.sample_rate) / min_low_rate
-  samples_per_hop = Int(format.sample_rate) / factor / hops_per_second
-  frames_per_hop = samples_per_hop * factor
+  (factor, frames_per_hop) = (factor_for(format), hop_size(format))
+  samples_per_hop = frames_per_hop / factor
   count = format.channels.count
   hop_count = samples.size / count / frames_per_hop + 1
 

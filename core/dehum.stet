@@ -6,8 +6,8 @@
 
 import math
 import parallel
-import ./bands { Band, LowBand, Phasor, harmonic_count }
-import ./clarity { clarity }
+import ./bands { Band, LowBand, Phasor, harmonic_count, hop_size, hops_per_second }
+import ./clarity { block_size, clarity, overlap, persistence }
 import ./format { Channels, Format, Mains }
 import ./runs { Run, runs }
 import ./time_map { Span }
@@ -18,6 +18,23 @@ const decay = 0.933
 
 // With less weight than this, the subtraction fades out. That's 2 s from the last clear hum.
 const full_weight = 0.015
+
+// An average carries a millionth of its weight for 4 s beyond where the subtraction fades out, and
+// whether a value is clear depends on the tape for `persistence` beyond that.
+const context_hops = 6 * hops_per_second + persistence
+
+// Clarity is judged in blocks, from one value in every few. Both patterns repeat in this many hops.
+const pattern_hops = block_size * overlap
+
+// Returns the frames that have to be heard for the hum in a span to be measured as it is in the
+// whole recording, which has this many frames.
+pub fn context_of(span: Span, frames: Size, format: Format) -> Span {
+  (margin, pattern) = (context_hops * hop_size(format), pattern_hops * hop_size(format))
+  Span {
+    start: max(span.start - margin, 0) / pattern * pattern,
+    end: min(span.end + margin, frames),
+  }
+}
 
 // The hum that was measured in a recording.
 pub type Hum {
@@ -30,8 +47,14 @@ pub type Hum {
 }
 
 // The hum isn't known in the weak spans. Its phase is lost there, so subtracting a tone could add
-// hum instead.
-pub fn Hum.new(samples: [F32], format: Format, mains: Mains, weak_spans: [Span]) -> Hum {
+// hum instead. An excerpt may leave out the loudest sample, so it's given the whole's `full_scale`.
+pub fn Hum.new(
+  samples: [F32],
+  format: Format,
+  mains: Mains,
+  weak_spans: [Span],
+  full_scale: F64 = 1.0,
+) -> Hum {
   claim result.channels == format.channels
   claim every span in weak_spans {
     every frame in span.start..span.end { not result.knows(frame) }
@@ -45,7 +68,7 @@ pub fn Hum.new(samples: [F32], format: Format, mains: Mains, weak_spans: [Span])
 
   bands = low.bands(mains, List.filled(low.hop_count, 1.0), harmonic_count)
   hum.bands = parallel.map(bands, band => {
-    clarities = clarity(band.phasors, low.full_scale)
+    clarities = clarity(band.phasors, max(low.full_scale, full_scale))
     Band { ..band, phasors: hum_in(band.phasors, clarities, followed) }
   })
 

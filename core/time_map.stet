@@ -209,3 +209,13 @@ pub fn TimeMap.weak_spans(self) -> List<Span> {
     end: min(run.end * block_size, @output_frames),
   })
 }
+
+// Returns the weak spans that fall in a span, cut at its ends and counted from its start.
+pub fn TimeMap.weak_spans_in(self, span: Span) -> List<Span> {
+  @weak_spans()
+    .filter(weak => max(weak.start, span.start) < min(weak.end, span.end))
+    .map(weak => Span {
+      start: max(weak.start, span.start) - span.start,
+      end: min(weak.end, span.end) - span.start,
+    })
+}

@@ -1,91 +1,13 @@
 //! Transfers from a player that hums, made sample for sample as they were reported.
 
+mod side;
+
+use side::{check_at_most, hum_left, sine, wow, Transfer, FADE, FAST, RATE, WINDOW};
 use std::{f64::consts::TAU, fs, path::Path, process::Command};
-use stet_steadytape::{Channels, Format, Mains, Plan, UNITS_PER_FRAME};
+use stet_steadytape::{Channels, Mains, Plan, UNITS_PER_FRAME};
 use transfer::{wav, Recording};
 
-const RATE: usize = 8_000;
-const FRAMES: usize = 120 * RATE;
-
-/// The pitch is averaged over 10 ms, and the correction fades for 0.1 s beside a flagged stretch.
-const WINDOW: usize = RATE / 100;
-const FADE: usize = RATE / 10;
-
-fn sine(hertz: f64, time: f64) -> f64 {
-    (TAU * hertz * time).sin()
-}
-
-/// The seconds that a tape gains by the wow.
-fn wow(played: f64) -> f64 {
-    let part =
-        |hertz: f64, depth: f64| depth * (1.0 - (TAU * hertz * played).cos()) / (TAU * hertz);
-    part(0.6, 0.012) + part(1.7, 0.007)
-}
-
-#[derive(Clone, Copy)]
-struct Transfer {
-    /// Gives the moment of the recording that's heard this many seconds into the playback.
-    deck: fn(f64) -> f64,
-    hum: &'static [f64],
-    song: fn(f64) -> f64,
-    player: Mains,
-    strength: f64,
-    /// In stereo, only the left channel has the player's hum.
-    channels: Channels,
-    unplugged_at: f64,
-}
-
-const FAST: Transfer = Transfer {
-    deck: |played| 1.02 * played + wow(played),
-    hum: &[0.003, 0.003, 0.002, 0.001],
-    song: |_| 0.0,
-    player: Mains::FiftyHertz,
-    strength: 0.01,
-    channels: Channels::Mono,
-    unplugged_at: f64::INFINITY,
-};
-
 impl Transfer {
-    fn players_hum(&self, played: f64) -> f64 {
-        if played >= self.unplugged_at {
-            return 0.0;
-        }
-        let mains = if self.player == Mains::FiftyHertz {
-            50.0
-        } else {
-            60.0
-        };
-        let drifted = played + 0.006 * sine(0.01, played);
-        let harmonic = |k: f64| self.strength / k * (TAU * k * mains * drifted + k * k).sin();
-        (1..=8).map(f64::from).map(harmonic).sum()
-    }
-
-    fn samples(&self) -> Vec<f32> {
-        let (mut state, mut samples) = (1_u32, Vec::new());
-        for frame in 0..FRAMES {
-            state = state.wrapping_mul(1_664_525).wrapping_add(1_013_904_223);
-            let played = frame as f64 / RATE as f64;
-            let time = (self.deck)(played);
-            let mut sound = 0.2 * sine(880.0, time) + (self.song)(time);
-            sound += 0.0015 * (f64::from(state) / 2_f64.powi(31) - 1.0);
-            for (harmonic, level) in (1..).zip(self.hum) {
-                sound += level * sine(f64::from(harmonic) * 50.0, time);
-            }
-            samples.push((sound + self.players_hum(played)) as f32);
-            if self.channels == Channels::Stereo {
-                samples.push(sound as f32);
-            }
-        }
-        samples
-    }
-
-    fn format(&self) -> Format {
-        Format {
-            sample_rate: RATE as u32,
-            channels: self.channels,
-        }
-    }
-
     fn restored(&self) -> Restored {
         let input = self.samples();
         let plan =
@@ -133,31 +55,9 @@ impl Restored {
             })
     }
 
-    /// The RMS of one channel below 600 Hz, apart from its ends and the seconds that are left out.
     fn hum_left(&self, channel: usize, left_out: std::ops::Range<usize>) -> f64 {
-        const REACH: usize = 200;
-        let taps: Vec<f64> = (0..2 * REACH)
-            .map(|at| (at as f64 - REACH as f64 + 0.5) / RATE as f64)
-            .map(|time| {
-                let taper = (0.25 * TAU * time * (RATE / REACH) as f64).cos().powi(4);
-                2.0 * sine(600.0, time) / (TAU * time * RATE as f64) * taper
-            })
-            .collect();
-        let frames = self.plan.output_frames().unwrap();
-        let count = self.output.len() / frames;
-        // The stride shares no factor with a cycle of the hum.
-        let powers: Vec<f64> = (2 * RATE..frames - 2 * RATE)
-            .step_by(7)
-            .filter(|frame| !left_out.contains(&(frame / RATE)))
-            .map(|frame| {
-                let near = self.output[(frame - REACH) * count + channel..]
-                    .iter()
-                    .step_by(count);
-                let low: f64 = near.zip(&taps).map(|(&it, tap)| f64::from(it) * tap).sum();
-                low * low
-            })
-            .collect();
-        (powers.iter().sum::<f64>() / powers.len() as f64).sqrt()
+        let count = self.output.len() / self.plan.output_frames().unwrap();
+        hum_left(&self.output, count, channel, left_out)
     }
 
     #[track_caller]
@@ -179,11 +79,6 @@ impl Restored {
             allowed,
         );
     }
-}
-
-#[track_caller]
-fn check_at_most(found: f64, limit: f64) {
-    assert!(found <= limit, "{found} is over {limit}");
 }
 
 #[test]

@@ -3,7 +3,7 @@
 pub mod demo;
 pub mod wav;
 
-use std::error::Error;
+use std::{error::Error, ops::Range};
 use stet_steadytape::{Format, Mains, Plan, WeakStretch};
 
 pub struct Recording {
@@ -28,4 +28,20 @@ pub fn restore(
     plan.restore(&tape.samples, &mut samples)?;
     let format = tape.format;
     Ok((Recording { format, samples }, plan.weak_stretches()?))
+}
+
+/// Does the same for just these frames of the recording.
+pub fn restore_part(
+    tape: &Recording,
+    plan: &Plan,
+    frames: Range<usize>,
+) -> Result<(Recording, Vec<WeakStretch>), Box<dyn Error>> {
+    let Range { start, end } = frames;
+    let mut samples = vec![0.0; plan.part_samples(start, end)?];
+    plan.restore_part(&tape.samples, start, end, &mut samples)?;
+    let format = tape.format;
+    Ok((
+        Recording { format, samples },
+        plan.part_weak_stretches(start, end)?,
+    ))
 }

@@ -1,7 +1,7 @@
 //! The library, as a Rust program sees it.
 
 use stet_steadytape::{stet, Channels, Format, Mains, Plan, Problem, UNITS_PER_FRAME};
-use transfer::{demo, steady};
+use transfer::{demo, restore, restore_part, steady};
 
 const RATE: usize = demo::SAMPLE_RATE as usize;
 
@@ -47,7 +47,8 @@ fn a_whole_side_of_the_longest_cassette_stays_in_tune_to_its_end() {
     // These 100 seconds hold whole notes and whole cycles, so their copies join without a seam.
     let mut tape = demo::cassette(100, 50.0);
     tape.samples = tape.samples.repeat(36);
-    let (steadied, weak) = steady(&tape, Mains::FiftyHertz).unwrap();
+    let plan = Plan::new(&tape.samples, &tape.format, Mains::FiftyHertz).unwrap();
+    let (steadied, weak) = restore(&tape, &plan).unwrap();
     let seconds = steadied.samples.len() as f64 / (2 * RATE) as f64;
     assert!((seconds - 36.0 * 103.0).abs() < 0.02, "{seconds} s");
     assert_eq!(weak.len(), 2, "only the two ends should be flagged");
@@ -55,6 +56,16 @@ fn a_whole_side_of_the_longest_cassette_stays_in_tune_to_its_end() {
         let pitch = pitch(&steadied.samples, f64::from(copy) * 103.0 + 3.5);
         assert!(cents_off(pitch, 440.0) < 3.0, "{pitch} Hz in copy {copy}");
     }
+
+    // Its last minute is the same when that's saved alone, but for rounding. By then the whole's
+    // running sum of the hum's phase is off by 3e-5 of a turn, which leaves up to 4.2e-6.
+    let (minute, _) = restore_part(&tape, &plan, 3540 * RATE..3600 * RATE).unwrap();
+    let ending = &steadied.samples[plan.part_samples(0, 3540 * RATE).unwrap()..];
+    assert_eq!(minute.samples.len(), ending.len());
+    assert!(ending
+        .iter()
+        .zip(minute.samples)
+        .all(|(a, b)| (a - b).abs() < 4.2e-6));
 }
 
 #[test]

@@ -26,6 +26,7 @@ pub struct Transfer {
     /// Gives the moment of the recording that's heard this many seconds into the playback.
     pub deck: fn(f64) -> f64,
     pub hum: &'static [f64],
+    pub has_hum: fn(f64) -> bool,
     pub song: fn(f64) -> f64,
     pub player: Mains,
     pub strength: f64,
@@ -37,6 +38,7 @@ pub struct Transfer {
 pub const FAST: Transfer = Transfer {
     deck: |played| 1.02 * played + wow(played),
     hum: &[0.003, 0.003, 0.002, 0.001],
+    has_hum: |_| true,
     song: |_| 0.0,
     player: Mains::FiftyHertz,
     strength: 0.01,
@@ -67,7 +69,8 @@ impl Transfer {
             let time = (self.deck)(played);
             let mut sound = 0.2 * sine(880.0, time) + (self.song)(time);
             sound += 0.0015 * (f64::from(state) / 2_f64.powi(31) - 1.0);
-            for (harmonic, level) in (1..).zip(self.hum) {
+            let hum = if (self.has_hum)(time) { self.hum } else { &[] };
+            for (harmonic, level) in (1..).zip(hum) {
                 sound += level * sine(f64::from(harmonic) * 50.0, time);
             }
             samples.push((sound + self.players_hum(played)) as f32);

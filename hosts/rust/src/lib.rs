@@ -1,6 +1,7 @@
 //! The parts of a small transfer program, which keeps the files and calls steadytape for the rest.
 
 pub mod demo;
+pub mod seconds;
 pub mod wav;
 
 use std::{error::Error, ops::Range};

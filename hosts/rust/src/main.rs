@@ -1,26 +1,40 @@
-//! Steadies a WAV file, and lists the stretches where the hum was too weak to follow.
+//! Steadies a WAV file or part of one, and lists the stretches where the hum was too weak to follow.
 
-use std::{env, error::Error, ffi::OsString, fs, io, io::Write, path::Path, process::ExitCode};
-use stet_steadytape::{Mains, Plan, WeakStretch};
-use transfer::{restore, wav, Recording};
+use std::{
+    env, error::Error, ffi::OsString, fs, io, io::Write, ops::Range, path::Path, process::ExitCode,
+};
+use stet_steadytape::{Channels, Mains, Plan, WeakStretch};
+use transfer::{restore, restore_part, seconds::Seconds, wav, Recording};
 
 struct Job<'a> {
     player: Option<Mains>,
+    part: Option<Range<Seconds<'a>>>,
     mains: Mains,
     input: &'a Path,
     output: &'a Path,
 }
 
 fn parse(arguments: &[OsString]) -> Option<Job<'_>> {
-    let (player, rest) = match arguments {
-        [flag, hertz, rest @ ..] if flag == "--player" => (Some(parse_mains(hertz)?), rest),
-        _ => (None, arguments),
-    };
+    let (mut player, mut part, mut rest) = (None, None, arguments);
+    loop {
+        rest = match rest {
+            [flag, hertz, rest @ ..] if flag == "--player" && player.is_none() => {
+                player = Some(parse_mains(hertz)?);
+                rest
+            }
+            [flag, from, to, rest @ ..] if flag == "--part" && part.is_none() => {
+                part = Some(parse_part(from, to)?);
+                rest
+            }
+            _ => break,
+        };
+    }
     let [hertz, input, output] = rest else {
         return None;
     };
     Some(Job {
         player,
+        part,
         mains: parse_mains(hertz)?,
         input: Path::new(input),
         output: Path::new(output),
@@ -35,10 +49,29 @@ fn parse_mains(hertz: &OsString) -> Option<Mains> {
     }
 }
 
+fn parse_part<'a>(from: &'a OsString, to: &'a OsString) -> Option<Range<Seconds<'a>>> {
+    let (from, to) = (
+        Seconds::parse(from.to_str()?)?,
+        Seconds::parse(to.to_str()?)?,
+    );
+    (from <= to).then_some(from..to)
+}
+
+/// A part may run past the tape's end, and then stops there. It can't start past it.
+fn frames_of(part: Range<Seconds>, tape: &Recording) -> Result<Range<usize>, &'static str> {
+    let frames = match tape.format.channels {
+        Channels::Mono => tape.samples.len(),
+        Channels::Stereo => tape.samples.len() / 2,
+    };
+    let frame = |time: Seconds| time.frame(tape.format.sample_rate, frames);
+    let start = frame(part.start).ok_or("the part starts past the end of the recording")?;
+    Ok(start..frame(part.end).unwrap_or(frames))
+}
+
 fn main() -> ExitCode {
     let arguments: Vec<_> = env::args_os().skip(1).collect();
     let Some(job) = parse(&arguments) else {
-        eprintln!("usage: transfer [--player 50|60] 50|60 INPUT.wav OUTPUT.wav");
+        eprintln!("usage: transfer [--player 50|60] [--part FROM TO] 50|60 INPUT.wav OUTPUT.wav");
         return ExitCode::from(2);
     };
     match run(job) {
@@ -56,12 +89,16 @@ fn run(job: Job) -> Result<(), Box<dyn Error>> {
     let file = fs::read(input).map_err(|why| format!("can't read {from}: {why}"))?;
     let tape = wav::decode(&file).map_err(|why| format!("can't read {from}: {why}"))?;
     drop(file);
+    let part = job.part.map(|part| frames_of(part, &tape)).transpose()?;
     let plan = match job.player {
         Some(player) => Plan::with_player(&tape.samples, &tape.format, job.mains, player)?,
         None => Plan::new(&tape.samples, &tape.format, job.mains)?,
     };
     let players_level = job.player.map(|_| plan.player_hum_level()).transpose()?;
-    let (steadied, weak_stretches) = restore(&tape, &plan)?;
+    let (steadied, weak_stretches) = match part {
+        Some(frames) => restore_part(&tape, &plan, frames)?,
+        None => restore(&tape, &plan)?,
+    };
     drop(plan);
 
     let bytes = wav::encode(&steadied).map_err(|why| format!("can't write {to}: {why}"))?;

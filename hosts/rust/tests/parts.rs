@@ -3,12 +3,12 @@
 mod side;
 
 use side::{check_at_most, hum_left, sine, Transfer, FADE, FAST, RATE, WINDOW};
-use std::{f64::consts::TAU, ops::Range};
+use std::{f64::consts::TAU, fs, ops::Range, path::Path, process::Command};
 use stet_steadytape::{
     stet::Error::Failed, BadPart, Channels, Mains, Plan, PlanRestorePartFailure, Problem,
     WeakStretch,
 };
-use transfer::{restore, restore_part, Recording};
+use transfer::{restore, restore_part, wav, Recording};
 
 const SIDE: Transfer = Transfer {
     song: |time| {
@@ -165,6 +165,75 @@ fn a_part_that_runs_backward_or_past_the_end_is_refused() {
         ));
     }
     assert!(output.iter().all(|&sample| sample == 7.0));
+}
+
+#[test]
+fn the_transfer_program_saves_a_part_or_says_why_it_cant() {
+    let folder = Path::new(env!("CARGO_TARGET_TMPDIR")).join("part");
+    if folder.exists() {
+        fs::remove_dir_all(&folder).unwrap();
+    }
+    fs::create_dir_all(&folder).unwrap();
+    fs::write(
+        folder.join("side.wav"),
+        wav::encode(&recording(SIDE)).unwrap(),
+    )
+    .unwrap();
+
+    // Returns the exit code, the complaint, and the number of samples in any file that was saved.
+    let run = |options: &str| {
+        let mut command = Command::new(env!("CARGO_BIN_EXE_transfer"));
+        command
+            .args(options.split(' '))
+            .args(["side.wav", "song.wav"]);
+        let ran = command.current_dir(&folder).output().unwrap();
+        let song = folder.join("song.wav");
+        let saved = song.exists().then(|| {
+            let file = fs::read(&song).unwrap();
+            fs::remove_file(&song).unwrap();
+            wav::decode(&file).unwrap().samples.len()
+        });
+        (
+            ran.status.code().unwrap(),
+            String::from_utf8(ran.stderr).unwrap(),
+            saved,
+        )
+    };
+
+    for (options, samples) in [
+        ("--part 30 90 50", 489_600),
+        ("--part 30.0 90 --player 60 50", 489_600),
+        ("--player 60 --part 30 90 50", 489_600),
+        ("--part 90 500 50", 244_800),
+        ("--part 90 99999999999999999999999999 50", 244_800),
+    ] {
+        let (code, _, saved) = run(options);
+        assert_eq!(code, 0, "{options}");
+        assert!(saved.unwrap().abs_diff(samples) <= 16, "{options}");
+    }
+    for empty in ["--part 30 30.0 50", "--part 120 130 50"] {
+        assert_eq!(run(empty), (0, String::new(), Some(0)), "{empty}");
+    }
+
+    let complaint = "transfer: the part starts past the end of the recording\n";
+    assert_eq!(run("--part 121 130 50"), (1, complaint.into(), None));
+
+    let usage = "usage: transfer [--player 50|60] [--part FROM TO] 50|60 INPUT.wav OUTPUT.wav\n";
+    for options in [
+        "--part 90 30 50",
+        "--part -1 30 50",
+        "--part 1:30 100 50",
+        "--part 130 121 50",
+        "--part 30.00002 30.00001 50",
+        "--part 30 50",
+        "--part 50",
+        "--part 30 --player 60 50",
+        "--part 30 90 --part 30 90 50",
+        "--player 60 --part 30 90 --player 60 50",
+        "50 --part 30 90",
+    ] {
+        assert_eq!(run(options), (2, usage.into(), None), "{options}");
+    }
 }
 
 /// This stops compiling if `Problem` gains a case, as a caller's own match would.

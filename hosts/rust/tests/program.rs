@@ -75,7 +75,8 @@ fn a_player_with_no_mains_or_an_unknown_one_is_refused() {
     let folder = folder_with_tape("unknown_player", &tape());
     let usage = (
         2,
-        "usage: transfer [--player 50|60] 50|60 INPUT.wav OUTPUT.wav\n".to_string(),
+        "usage: transfer [--player 50|60] [--part FROM TO] 50|60 INPUT.wav OUTPUT.wav\n"
+            .to_string(),
     );
     assert_eq!(
         transfer(&folder, ["--player", "55", "50", "tape.wav", "out.wav"]),
@@ -95,6 +96,23 @@ fn a_player_with_no_mains_or_an_unknown_one_is_refused() {
         usage
     );
     assert_eq!(fs::read_dir(&folder).unwrap().count(), 1);
+}
+
+#[test]
+fn a_part_of_a_stereo_tape_is_cut_at_the_nearest_frames_and_reported_in_its_own_time() {
+    let folder = folder_with_tape("cut", &tape());
+    let report = "wrote 352358 samples to out.wav\nhum too weak to follow from 0.00 s to 3.99 s\n";
+    assert_eq!(
+        transfer(
+            &folder,
+            ["--part", "1.005", "7", "50", "tape.wav", "out.wav"]
+        ),
+        (0, report.into())
+    );
+
+    // 1.005 s is 44,320.5 frames, but a little less if it's worked out in floats.
+    let saved = wav::decode(&fs::read(folder.join("out.wav")).unwrap()).unwrap();
+    assert!(saved.samples == wav::decode(&tape()).unwrap().samples[2 * 44_321..]);
 }
 
 #[test]

@@ -8,7 +8,7 @@ import ./core/bands { LowBand }
 import ./core/dehum { Hum, context_of }
 import ./core/format { Format, Mains }
 import ./core/player { PlayerHum }
-import ./core/resample { frames_read, resample, sound_at }
+import ./core/resample { excerpt_is_enough, frames_read, resample, sound_at }
 import ./core/time_map { FrameCount, Reading, Span, Step, TimeMap }
 import ./core/tracking { track }
 
@@ -138,6 +138,8 @@ export fn Plan.with_player(input: [F32], format: Format, mains: Mains, player: M
 }
 
 fn plan_for(tape: [F32], format: Format, mains: Mains, take player: PlayerHum?) -> Plan {
+  proved require if player is some(named) { named.hum.channels == format.channels }
+
   low = LowBand(tape, format)
   found = track(low, mains, player)
   readings = List.filled_by(low.hop_count, hop => Reading {
@@ -276,7 +278,8 @@ export fn Plan.restore(self, input: [F32], edit output: [F32]) fails Problem {
     every at in 0..output.size {
       identical(
         output[at],
-        @hum_of(@steadied(tape), @whole()).taken_from(@sound(tape, at), at / count, at % count),
+        @hum_of(@steadied(tape, @whole()), @whole())
+          .taken_from(@sound(tape, at), at / count, at % count),
       )
     }
   }
@@ -301,6 +304,8 @@ export fn Plan.restore(self, input: [F32], edit output: [F32]) fails Problem {
   if input.size != @input_samples() { fail :wrong_input_size(@input_samples()) }
   if output.size != @output_samples() { fail :wrong_output_size(@output_samples()) }
   @restore_span(input, @whole(), edit output)
+  prove if @is_flagged_whole() { @map.is_untouched } by { time_map.is_untouched_if_all_weak(@map) }
+  prove if @map.is_untouched and @tape_in(input) returns found { identical(output, found) }
 }
 
 // The exact number of samples in one part of the output, counting every channel. `start` is the
@@ -350,26 +355,85 @@ fn Plan.whole(self) -> Span { Span { start: 0, end: @output_frames() } }
 
 // Writes a span of the steadied recording, less the hum that's measured in just that span.
 fn Plan.restore_span(self, input: [F32], span: Span, edit output: [F32]) fails Problem {
-  (channels, needed) = (@format.channels, frames_read(@map, span))
-  check_samples(input, needed.start * channels.count, needed.end * channels.count)
+  spec count = @format.channels.count
+  proved require span.start <= span.end <= @output_frames()
+  proved require input.size == @input_samples() and output.size == span.size() * count
 
+  spec reached = frames_read(@map, span)
+  claim succeeds == every at in reached.start * count..reached.end * count { is_sound(input[at]) }
+  claim if fails { identical(output, old output) }
+
+  spec first = span.start * count
+  claim if succeeds and @tape_in(input) returns tape {
+    every at in 0..output.size {
+      identical(
+        output[at],
+        @hum_of(@steadied(tape, span), span)
+          .taken_from(@sound(tape, first + at), at / count, at % count),
+      )
+    }
+  }
+
+  claim if succeeds and @tape_in(input) returns tape {
+    every at in 0..output.size {
+      if @map.is_weak(span.start + at / count) { identical(output[at], @sound(tape, first + at)) }
+    }
+  }
+
+  needed = frames_read(@map, span)
+  check_samples(input, needed.start * @format.channels.count, needed.end * @format.channels.count)
+  @steady(input, span, edit output)
+  prove if @tape_in(input) returns tape { identical(output, @steadied(tape, span)) }
+  hum = @hum_of(output, span)
+  prove every frame in span.start..span.end {
+    if @map.is_weak(frame) { not hum.knows(frame - span.start) }
+  }
+
+  hum.remove_from(edit output)
+}
+
+// Writes a span of the steadied recording, with the tape's hum still in it. A player's is taken out
+// of a copy of just the frames that are read.
+fn Plan.steady(self, input: [F32], span: Span, edit output: [F32]) {
+  spec count = @format.channels.count
+  proved require span.start <= span.end <= @output_frames()
+  proved require input.size == @input_samples() and output.size == span.size() * count
+
+  spec tape = @tape_in(input)
+  claim if @tape_in(input) returns _ {
+    every at in 0..output.size { identical(output[at], @sound(tape, span.start * count + at)) }
+  }
+
+  channels = @format.channels
   if @player is some(player) {
+    needed = frames_read(@map, span)
     first_hop = needed.start / player.hum.frames_per_hop
     skipped = first_hop * player.hum.frames_per_hop
     excerpt = input[skipped * channels.count..needed.end * channels.count]
-    resample(
-      player.removed_from(excerpt, first_hop),
-      channels,
-      @map,
-      edit output,
-      span.start,
-      skipped,
-    )
+    cleaned = player.removed_from(excerpt, first_hop)
+    resample(cleaned, channels, @map, edit output, span.start, skipped)
+    prove if @tape_in(input) returns _ {
+      every at in 0..output.size { identical(output[at], @sound(tape, span.start * count + at)) }
+    } by {
+      prove every at in 0..cleaned.size { identical(cleaned[at], tape[skipped * count + at]) }
+      prove every at in 0..output.size {
+        identical(output[at], @sound(tape, span.start * count + at))
+      } by {
+        excerpt_is_enough(
+          tape,
+          cleaned,
+          skipped,
+          channels,
+          @map,
+          span,
+          span.start + at / count,
+          at % count,
+        )
+      }
+    }
   } else {
     resample(input, channels, @map, edit output, span.start)
   }
-
-  @hum_of(output, span).remove_from(edit output)
 }
 
 // Measures the hum in a span of the steadied recording. The whole shows its own full scale.
@@ -385,7 +449,7 @@ spec fn Plan.is_flagged_whole(self) -> Bool {
 }
 
 // What the tape itself gave to a transfer. That's all of it, unless a player was named.
-spec fn Plan.tape_in(self, input: [F32]) -> [F32] {
+fn Plan.tape_in(self, input: [F32]) -> List<F32> {
   if @player is some(player) { player.removed_from(input) } else { input }
 }
 
@@ -395,6 +459,7 @@ spec fn Plan.sound(self, input: [F32], at: Int) -> F32 {
   sound_at(input, @format.channels, @map, @tape_position(at / count), at % count)
 }
 
-spec fn Plan.steadied(self, input: [F32]) -> [F32] {
-  range_list(0, @output_samples()).map(at => @sound(input, at))
+spec fn Plan.steadied(self, input: [F32], span: Span) -> [F32] {
+  count = @format.channels.count
+  range_list(0, span.size() * count).map(at => @sound(input, span.start * count + at))
 }

@@ -29,6 +29,10 @@ const pattern_hops = block_size * overlap
 // Returns the frames that have to be heard for the hum in a span to be measured as it is in the
 // whole recording, which has this many frames.
 pub fn context_of(span: Span, frames: Size, format: Format) -> Span {
+  claim if span.end <= frames {
+    result.start <= span.start and span.end <= result.end <= frames
+  }
+
   (margin, pattern) = (context_hops * hop_size(format), pattern_hops * hop_size(format))
   Span {
     start: max(span.start - margin, 0) / pattern * pattern,

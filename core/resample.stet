@@ -77,6 +77,10 @@ pub fn resample(
     return
   }
 
+  prove every frame in first..map.output_frames { position_in(map, frame, skipped) >= 0 } by {
+    time_map.keeps_order(map, first, frame)
+  }
+
   kernel = Kernel(map, channels)
   output.parallel_chunks(frames_per_job * channels.count, (start, edit part) => {
     invariant every at in 0..min(start, output.size) {
@@ -115,6 +119,9 @@ simd fn resample_part(
   first: Size,
   edit part: [F32],
 ) {
+  proved require every frame in first..map.output_frames { position_in(map, frame, skipped) >= 0 }
+
+  proved require first + part.size / kernel.channels.count <= map.output_frames
   spec width = kernel.channels.count
   claim every at in 0..part.size / width * width {
     identical(
@@ -132,6 +139,7 @@ simd fn resample_part(
       )
     }
 
+    prove first + at < map.output_frames
     (left, right) = kernel.frame_at(input, position_in(map, first + at, skipped))
     match kernel.channels {
       :mono => part[at] = left + right

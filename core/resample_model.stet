@@ -54,6 +54,45 @@ spec fn Kernel.total(self, fraction: Int, samples: [F32], channel: Int, pairs: I
     + @lane_sum(fraction, samples, 2 * (pairs - 1) + channel, samples.size)
 }
 
+// An excerpt that holds all the frames that a span reads gives it the same sound as the whole tape.
+pub proof fn excerpt_is_enough(
+  tape: [F32],
+  held: [F32],
+  skipped: Size,
+  channels: Channels,
+  map: TimeMap,
+  span: Span,
+  frame: Size,
+  channel: Size,
+) {
+  require span.start <= frame < span.end <= map.output_frames, channel < channels.count
+  require tape.size == map.input_frames * channels.count
+  require holds_frames_read(held, skipped, channels, map, span.start, span.size())
+  require skipped * channels.count + held.size <= tape.size
+  require every at in 0..held.size { identical(held[at], tape[skipped * channels.count + at]) }
+
+  claim identical(
+    sound_at(held, channels, map, map.position(frame) - skipped * units_per_frame, channel),
+    sound_at(tape, channels, map, map.position(frame), channel),
+  )
+
+  time_map.keeps_order(map, span.start, frame)
+  time_map.keeps_order(map, frame, span.end)
+  (position, shifted) = (map.position(frame), position_in(map, frame, skipped))
+  prove identical(excerpt(held, channels, shifted), excerpt(tape, channels, position)) by {
+    cases channels
+  }
+
+  kernel = Kernel(map, channels)
+  prove identical(
+    kernel.sample_at(held, shifted, channel),
+    kernel.sample_at(tape, position, channel),
+  ) by {
+    unfold kernel.sample_at(held, shifted, channel)
+    unfold kernel.sample_at(tape, position, channel)
+  }
+}
+
 // What comes out of a channel depends only on what went into it, and not on which side that was. So
 // neither channel leaks into the other, or is read earlier or later than it.
 pub proof fn channels_are_read_alike(

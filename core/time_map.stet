@@ -38,12 +38,22 @@ pub type TimeMap {
   claim @blocks.size == @output_frames / block_size + 1
   claim @blocks[0].start == 0
   claim every at in 1..@blocks.size { follows(@blocks[at - 1], @blocks[at]) }
+  // The output ends just where the tape does.
+  claim position_at(@blocks, @output_frames) >= @input_frames * units_per_frame
+  claim if @output_frames > 0 {
+    position_at(@blocks, @output_frames - 1) < @input_frames * units_per_frame
+  }
   claim @is_untouched == every at in 0..@output_frames.ceil_div(block_size) { @blocks[at].is_weak }
   claim if @is_untouched {
     @output_frames == @input_frames and every at, block in @blocks {
       block.start == at * block_size * units_per_frame and block.step == units_per_frame
     }
   }
+
+spec fn position_at(blocks: [Block], frame: Int) -> Int {
+  block = blocks.get(frame / block_size) else return 0
+  block.start + frame % block_size * block.step
+}
 
 spec fn follows(before: Block, after: Block) -> Bool {
   after.start == before.start + block_size * before.step
@@ -145,7 +155,26 @@ pub inline fn TimeMap.position(self, frame: Size) -> Int {
 pub fn TimeMap.output_frame(self, input_frame: Size) -> Size {
   require input_frame <= @input_frames
 
-  @output_frames.partition_point(frame => @position(frame) < input_frame * units_per_frame)
+  claim result <= @output_frames
+  claim every frame in 0..@output_frames {
+    (frame < result) == (@position(frame) < input_frame * units_per_frame)
+  }
+
+  claim @position(result) >= input_frame * units_per_frame
+  claim if input_frame == 0 { result == 0 }
+  claim if input_frame == @input_frames { result == @output_frames }
+  claim if @is_untouched { result == input_frame }
+
+  found = @output_frames.partition_point(frame => @position(frame) < input_frame * units_per_frame)
+  prove every frame in 0..found { @position(frame) <= @position(found - 1) } by {
+    keeps_order(self, frame, found - 1)
+  }
+
+  prove every frame in found..@output_frames { @position(found) <= @position(frame) } by {
+    keeps_order(self, found, frame)
+  }
+
+  found
 }
 
 // Returns how far the tape moves from this frame of the output to the next.
@@ -212,6 +241,12 @@ pub fn TimeMap.weak_spans(self) -> List<Span> {
 
 // Returns the weak spans that fall in a span, cut at its ends and counted from its start.
 pub fn TimeMap.weak_spans_in(self, span: Span) -> List<Span> {
+  claim every frame in span.start..min(span.end, @output_frames) {
+    if @is_weak(frame) {
+      any weak in result { weak.start <= frame - span.start < weak.end }
+    }
+  }
+
   @weak_spans()
     .filter(weak => max(weak.start, span.start) < min(weak.end, span.end))
     .map(weak => Span {

@@ -233,6 +233,11 @@ export fn Plan.weak_stretches(self) -> List<WeakStretch> {
       }
   }
 
+  claim every stretch in result {
+    stretch.input_start == @input_frame(stretch.output_start)
+      and stretch.input_end == @input_frame(stretch.output_end)
+  }
+
   // They're in order and never overlap, and there's followed output between each and the next.
   claim every at in 1..result.size {
     result[at - 1].output_end < result[at].output_start
@@ -311,14 +316,69 @@ export fn Plan.restore(self, input: [F32], edit output: [F32]) fails Problem {
 // The exact number of samples in one part of the output, counting every channel. `start` is the
 // part's first frame and `end` is the frame after its last, both counted in the input.
 export fn Plan.part_samples(self, start: Size, end: Size) -> Size fails BadPart {
+  claim succeeds == @has_part(start, end)
+  claim if succeeds {
+    result == (@map.output_frame(end) - @map.output_frame(start)) * @format.channels.count
+  }
+
   @span_of(start, end).size() * @format.channels.count
+}
+
+// Parts that meet end to end have, between them, exactly as many samples as the whole.
+pub proof fn parts_add_up(plan: Plan, start: Size, cut: Size, end: Size) {
+  require start <= cut <= end <= plan.map.input_frames
+
+  claim plan.part_samples(start, cut) + plan.part_samples(cut, end) == plan.part_samples(start, end)
+  claim plan.part_samples(0, plan.map.input_frames) == plan.output_samples()
+  claim plan.part_samples(cut, cut) == 0
 }
 
 // Returns the weak stretches that fall in a part, cut at its ends. Their frames in the output count
 // from the part's start, and those in the input from the recording's.
 export fn Plan.part_weak_stretches(self, start: Size, end: Size) -> List<WeakStretch>
     fails BadPart {
+  claim succeeds == @has_part(start, end)
+  claim if succeeds and start == end { result.is_empty() }
+  claim if succeeds and start == 0 and end == @map.input_frames { result == @weak_stretches() }
+
+  // They hold just the part's weak frames.
+  spec first = @map.output_frame(start)
+  spec last = @map.output_frame(end)
+  claim if succeeds {
+    every frame in first..last {
+      @map.is_weak(frame)
+        == any stretch in result { stretch.output_start <= frame - first < stretch.output_end }
+    }
+  }
+
+  // None of them is empty in the output, or reaches outside the part.
+  claim if succeeds {
+    every stretch in result {
+      stretch.output_start < stretch.output_end <= last - first
+        and start <= stretch.input_start <= stretch.input_end <= end
+    }
+  }
+
+  // Each is one of the whole's, and has the same frames of the input, apart from what's cut off.
+  claim if succeeds {
+    every stretch in result {
+      any whole in @weak_stretches() {
+        whole.output_start <= first + stretch.output_start < whole.output_end
+          and stretch.input_start == max(whole.input_start, start)
+          and stretch.input_end == min(whole.input_end, end)
+      }
+    }
+  }
+
   span = @span_of(start, end)
+  prove every stretch in @weak_stretches() {
+    if max(stretch.output_start, span.start) < min(stretch.output_end, span.end) {
+      stretch.input_start <= end and start <= stretch.input_end
+    }
+  } by {
+    time_map.keeps_order(@map, min(span.start, stretch.output_end), stretch.output_end)
+  }
+
   @weak_stretches()
     .filter(stretch => max(stretch.output_start, span.start) < min(stretch.output_end, span.end))
     .map(stretch => WeakStretch {
@@ -331,9 +391,52 @@ export fn Plan.part_weak_stretches(self, start: Size, end: Size) -> List<WeakStr
 
 // Writes one part of the steadied recording, less its hum, to `output`, which must hold exactly
 // `part_samples(start, end)`. `input` is the whole recording that the plan was made from, but only
-// the part and about half a minute on each side of it are read.
+// the part and up to half a minute on each side of it are read.
 export fn Plan.restore_part(self, input: [F32], start: Size, end: Size, edit output: [F32])
     fails BadPart | Problem {
+  spec width = @format.channels.count
+  spec fits = @has_part(start, end)
+    and input.size == @input_samples()
+    and output.size == @part_samples(start, end)
+  claim if fits and input.all(is_sound) { succeeds }
+  claim if succeeds {
+    fits and every at in start * width..end * width { is_sound(input[at]) }
+  }
+
+  claim if fails { identical(output, old output) }
+
+  // Each sample is the tape's sound just as the whole has it, less the hum that's measured around
+  // the part.
+  spec tape = @tape_in(input)
+  spec first = @map.output_frame(start)
+  spec heard = context_of(@span_of(start, end), @output_frames(), @format)
+  claim if succeeds and @tape_in(input) returns _ {
+    every at in 0..output.size {
+      identical(
+        output[at],
+        @hum_of(@steadied(tape, heard), heard).taken_from(
+          @sound(tape, first * width + at),
+          first - heard.start + at / width,
+          at % width,
+        ),
+      )
+    }
+  }
+
+  // Nothing more is taken from a stretch that `part_weak_stretches` reports.
+  claim if succeeds and @tape_in(input) returns _ {
+    every stretch in @part_weak_stretches(start, end) {
+      every at in stretch.output_start * width..stretch.output_end * width {
+        identical(output[at], @sound(tape, first * width + at))
+      }
+    }
+  }
+
+  // A part of a tape that's flagged whole is just those samples, less the hum of a named player.
+  claim if succeeds and @tape_in(input) returns _ and @is_flagged_whole() {
+    identical(output, tape[start * width..end * width])
+  }
+
   (span, count) = (@span_of(start, end), @format.channels.count)
   if input.size != @input_samples() { fail Problem.wrong_input_size(@input_samples()) }
   if output.size != span.size() * count { fail Problem.wrong_output_size(span.size() * count) }
@@ -342,10 +445,21 @@ export fn Plan.restore_part(self, input: [F32], start: Size, end: Size, edit out
   var restored = List.filled(context.size() * count, F32(0))
   @restore_span(input, context, edit restored)
   output.copy_from(restored[(span.start - context.start) * count..][..output.size])
+  prove if @is_flagged_whole() { @map.is_untouched } by { time_map.is_untouched_if_all_weak(@map) }
 }
+
+spec fn Plan.has_part(self, start: Int, end: Int) -> Bool { start <= end <= @map.input_frames }
 
 // Returns the frames of the whole output that are read from a part of the input.
 fn Plan.span_of(self, start: Size, end: Size) -> Span fails BadPart {
+  claim succeeds == @has_part(start, end)
+  claim if succeeds {
+    result.start <= result.end <= @output_frames() and every frame in 0..@output_frames() {
+      (result.start <= frame < result.end)
+        == (start * units_per_frame <= @tape_position(frame) < end * units_per_frame)
+    }
+  }
+
   if end < start { fail :ends_before_start }
   if end > @map.input_frames { fail :ends_past_input(@map.input_frames) }
   Span { start: @map.output_frame(start), end: @map.output_frame(end) }
@@ -462,4 +576,14 @@ spec fn Plan.sound(self, input: [F32], at: Int) -> F32 {
 spec fn Plan.steadied(self, input: [F32], span: Span) -> [F32] {
   count = @format.channels.count
   range_list(0, span.size() * count).map(at => @sound(input, span.start * count + at))
+}
+
+// A part that's the whole transfer is what `restore` gives, sample for sample.
+pub fn whole_part_is_restore(plan: Plan, input: [F32]) -> ProofOnly<Bool> {
+  claim if succeeds { result }
+
+  var whole = List.filled(plan.output_samples(), F32(0)), part = copy whole
+  plan.restore(input, edit whole)
+  plan.restore_part(input, 0, plan.map.input_frames, edit part)
+  proof_only(identical(part, whole))
 }

@@ -309,6 +309,12 @@ export fn Plan.restore(self, input: [F32], edit output: [F32]) fails Problem {
   if input.size != @input_samples() { fail :wrong_input_size(@input_samples()) }
   if output.size != @output_samples() { fail :wrong_output_size(@output_samples()) }
   @restore_span(input, @whole(), edit output)
+  prove every stretch in @weak_stretches() {
+    every at in stretch.output_start * count..stretch.output_end * count {
+      @map.is_weak(at / count)
+    }
+  }
+
   prove if @is_flagged_whole() { @map.is_untouched } by { time_map.is_untouched_if_all_weak(@map) }
   prove if @map.is_untouched and @tape_in(input) returns found { identical(output, found) }
 }

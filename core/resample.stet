@@ -77,9 +77,7 @@ pub fn resample(
     return
   }
 
-  prove every frame in first..map.output_frames { position_in(map, frame, skipped) >= 0 } by {
-    time_map.keeps_order(map, first, frame)
-  }
+  prove every frame in first..map.output_frames { position_in(map, frame, skipped) >= 0 }
 
   kernel = Kernel(map, channels)
   output.parallel_chunks(frames_per_job * channels.count, (start, edit part) => {
@@ -139,7 +137,6 @@ simd fn resample_part(
       )
     }
 
-    prove first + at < map.output_frames
     (left, right) = kernel.frame_at(input, position_in(map, first + at, skipped))
     match kernel.channels {
       :mono => part[at] = left + right

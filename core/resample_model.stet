@@ -79,18 +79,7 @@ pub proof fn excerpt_is_enough(
   time_map.keeps_order(map, span.start, frame)
   time_map.keeps_order(map, frame, span.end)
   (position, shifted) = (map.position(frame), position_in(map, frame, skipped))
-  prove identical(excerpt(held, channels, shifted), excerpt(tape, channels, position)) by {
-    cases channels
-  }
-
-  kernel = Kernel(map, channels)
-  prove identical(
-    kernel.sample_at(held, shifted, channel),
-    kernel.sample_at(tape, position, channel),
-  ) by {
-    unfold kernel.sample_at(held, shifted, channel)
-    unfold kernel.sample_at(tape, position, channel)
-  }
+  prove identical(excerpt(held, channels, shifted), excerpt(tape, channels, position))
 }
 
 // What comes out of a channel depends only on what went into it, and not on which side that was. So

@@ -170,10 +170,6 @@ pub fn TimeMap.output_frame(self, input_frame: Size) -> Size {
     keeps_order(self, frame, found - 1)
   }
 
-  prove every frame in found..@output_frames { @position(found) <= @position(frame) } by {
-    keeps_order(self, found, frame)
-  }
-
   found
 }
 

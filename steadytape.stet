@@ -311,7 +311,13 @@ export fn Plan.restore(self, input: [F32], edit output: [F32]) fails Problem {
   @restore_span(input, @whole(), edit output)
   prove every stretch in @weak_stretches() {
     every at in stretch.output_start * count..stretch.output_end * count {
-      @map.is_weak(at / count)
+      at < output.size and @map.is_weak(at / count)
+    }
+  }
+
+  prove if @tape_in(input) returns _ {
+    every at in 0..output.size {
+      if @map.is_weak(at / count) { identical(output[at], @sound(tape, at)) }
     }
   }
 

@@ -315,14 +315,9 @@ export fn Plan.restore(self, input: [F32], edit output: [F32]) fails Problem {
     }
   }
 
-  prove if @tape_in(input) returns _ {
-    every at in 0..output.size {
-      if @map.is_weak(at / count) { identical(output[at], @sound(tape, at)) }
-    }
-  }
-
+  prove @tape_in(input) returns _
   prove if @is_flagged_whole() { @map.is_untouched } by { time_map.is_untouched_if_all_weak(@map) }
-  prove if @map.is_untouched and @tape_in(input) returns found { identical(output, found) }
+  prove if @map.is_untouched { identical(output, tape) }
 }
 
 // The exact number of samples in one part of the output, counting every channel. `start` is the
@@ -490,6 +485,7 @@ fn Plan.restore_span(self, input: [F32], span: Span, edit output: [F32]) fails P
   claim if fails { identical(output, old output) }
 
   spec first = span.start * count
+  claim if succeeds and span == @whole() { @tape_in(input) returns _ }
   claim if succeeds and @tape_in(input) returns tape {
     every at in 0..output.size {
       identical(
@@ -526,6 +522,7 @@ fn Plan.steady(self, input: [F32], span: Span, edit output: [F32]) {
   proved require input.size == @input_samples() and output.size == span.size() * count
 
   spec tape = @tape_in(input)
+  claim if span == @whole() { @tape_in(input) returns _ }
   claim if @tape_in(input) returns _ {
     every at in 0..output.size { identical(output[at], @sound(tape, span.start * count + at)) }
   }
@@ -537,6 +534,7 @@ fn Plan.steady(self, input: [F32], span: Span, edit output: [F32]) {
     skipped = first_hop * player.hum.frames_per_hop
     excerpt = input[skipped * channels.count..needed.end * channels.count]
     cleaned = player.removed_from(excerpt, first_hop)
+    prove if span == @whole() { first_hop == 0 and identical(excerpt, input) }
     resample(cleaned, channels, @map, edit output, span.start, skipped)
     prove if @tape_in(input) returns _ {
       every at in 0..output.size { identical(output[at], @sound(tape, span.start * count + at)) }

@@ -58,7 +58,8 @@ BadPart is Shown {
 // Each range is in frames, and leaves out its end.
 pub data WeakStretch { input_start: Size, input_end: Size, output_start: Size, output_end: Size }
 
-// What was learned from one recording's hum. It doesn't keep the samples.
+// What was learned from one recording's hum. It doesn't keep the samples. `full_scale` is the
+// whole tape's, which a quiet part wouldn't show.
 pub type Plan { format: Format, mains: Mains, player: PlayerHum?, map: TimeMap, full_scale: F64 }
   claim if @player is some(named) { named.hum.channels == @format.channels }
 
@@ -315,7 +316,6 @@ export fn Plan.restore(self, input: [F32], edit output: [F32]) fails Problem {
     }
   }
 
-  prove @tape_in(input) returns _
   prove if @is_flagged_whole() { @map.is_untouched } by { time_map.is_untouched_if_all_weak(@map) }
   prove if @map.is_untouched { identical(output, tape) }
 }
@@ -572,7 +572,9 @@ spec fn Plan.is_flagged_whole(self) -> Bool {
   }
 }
 
-// What the tape itself gave to a transfer. That's all of it, unless a player was named.
+// What the tape itself gave to a transfer. That's all of it, unless a player was named. Only claims
+// call this. It isn't a spec function so that they can ask whether it returns, since a part never
+// cleans the whole transfer.
 fn Plan.tape_in(self, input: [F32]) -> List<F32> {
   if @player is some(player) { player.removed_from(input) } else { input }
 }

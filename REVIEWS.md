@@ -65,3 +65,72 @@ These could hurt a user, and none is flagged or reported. The first three aren't
   restores another recording of the same length, and a part ignores a bad sample that's far off.
 
 README.md's "Try it" says to put `--player 50` before the other arguments. Cargo refuses that unless `--` comes first.
+
+## 2027-01-09, at b7c9965
+The code is the same as in the review above, so its findings stand. I looked where it didn't, with made-up tapes:
+- Melodies, organ chords, repeated notes, and voices that glide or swell, with full, partial and no hum.
+- Wow and flutter from 0.02 to 48 Hz, drifting speed, the wrong mains, rumble, dropouts, crossfades, swapped channels,
+  a copy of a tape with both hums on it, and the program's own output as its input.
+- A named player that's loud, pulsing or cut, or in a transfer of 1 to 20 s. It never set the pitch.
+- Sixteen threads at once, one core, calls after a failed check, six programs saving to one name, odd file names and
+  a full standard output. None went wrong.
+
+Each input is a 16-bit WAV file as above, with the same p, u and player(g). Let note(t) be 0.2 sin(2π·880t), and
+hum(t) be the side's four harmonics. Each bug was seen through the transfer program.
+
+### Bugs, worst first
+**1. A soft, low melody is taken for hum. It's flattened to one pitch and taken out, and the rest goes out of tune.**
+- Input: a steady tape with no hum, note(p) + 0.025 sin(2πφ) + 0.0015u, run with `60`. Before each sample, φ grows
+  by f/8000, where f goes round 110, 123.47, 130.81 and 123.47 Hz (A, B, C, B), for 1.5 s each.
+- Right: it's flagged whole and unchanged. SPEC.md says that no wobble is invented, and rules 6 and 7 in NOTES.md say
+  that notes aren't removed and a steady tape stays steady. README.md only warns of one note that never dies away.
+- Seen: 83% is reported as followed. The 880 Hz note jumps about with the tune, to 855 Hz at 60.5 s, 960 Hz at 62 s and
+  807 Hz at 65 s. The melody falls to about a quarter of its level.
+- It also happens with overtones, 1% vibrato and a breath of 0.6 s every 12 s, at a level of 0.01, and with `50` for
+  tunes around 100 or 150 Hz. With a real hum of 0.003 at 120 Hz and 0.001 at 240 Hz, 96% is followed, and is as wrong.
+- A breath of 0.5 s every 6 s, a wider tune, or hum with all four harmonics kept it away. So did a level of 0.04 or
+  0.06, apart from a second or less on two tapes with that partial hum.
+
+**2. Slight flutter gets a tape with strong, clear hum flagged as too weak, and it keeps much of its wow and hum.**
+- Input: note(t) + 3·hum(t) + 0.0003u, with 0.003 sin(2π·12p) added to the side's speed. Run it with `50`.
+- Right: the wow and the hum are taken out, and only the flutter is left, as README.md says. That's what happens with
+  five times the hiss, which has only its ends flagged. So this hum isn't too weak.
+- Seen: 73 s of 122 are flagged, in 666 pieces. The note still swings from 862 to 898 Hz, and the hum cuts in and out
+  about five times a second.
+- Flutter of 0.2% RMS, spread from 4 to 40 Hz, had 25% flagged. With the side's usual hiss, 8·hum(t) had 31% flagged
+  at 12 Hz. The side's usual hum and hiss were unharmed.
+
+**3. A crossfaded join makes a steady tape lurch by 3%, with no flag.**
+- Input: note(p) + (1 − x)·hum(p) + x·hum(p + 0.003) + 0.0015u, where x is (p − 60)/0.1, kept within 0 to 1. That's
+  two takes that were joined in an editor. Run it with `50`.
+- Right: the join is flagged, or the note stays within 0.3%. README.md only lets a shift of under 0.1 ms pass on a
+  steady tape, and this one is 3 ms.
+- Seen: only the tape's ends are flagged, and the note dips to 853 Hz at 60.05 s.
+- Shifts of 1 to 3 ms were missed with crossfades of 0.1 to 0.3 s, and left 0.4% to 3%. Crossfades of up to 0.05 s
+  were flagged.
+
+**4. With the wrong mains, a tape that's 8% off and has slow wow comes out 20% off, with no flag.**
+- Input: note(t) + hum(t) + 0.0015u, at a speed of 1.08 + 0.02 sin(2π·0.1p). Run it with `60`.
+- Right: it's flagged whole and unchanged. README.md's one exception is a slow tape with only a fourth harmonic.
+- Seen: all but 0.5 s is reported as followed, and the note is at 1,056 Hz. With `50` it's at 880 Hz.
+- A 60 Hz tape at 0.92 that's called 50 comes out at 733 Hz. The range is narrow: with wow of up to 3%, it took a tape
+  at least 7% off, and wow no quicker than 0.15 Hz.
+
+**5. Running a restored side through again can put the wow back.**
+- Input: note(t) + 8·hum(t) + 0.0001u + player(0.006), at the side's speed, run with `--player 50 50`. That comes out
+  within 0.01% of 880 Hz. Then run the output with `50`, as one might to cut a song from it.
+- Right: it's steady and has no hum to speak of, so it stays steady, by rule 7.
+- Seen: 22 s are reported as followed, and the note wavers there, up to 915 Hz at 53.65 s. The flagged rest is about 2%
+  sharp. Naming the player again doesn't help.
+- It took a very clean transfer with a player's hum. With hiss of 0.0003u or more, those sides came out unchanged.
+
+### For the owner to decide
+- **A song with no hum is retuned to the speed of its neighbor.** 100 s at true speed with no hum, as from a recorder
+  on batteries, then 20 s with hum at 0.93, had the first song 7.5% sharp. That's NOTES.md's rule, and the song is
+  flagged, but the report doesn't say that its pitch was changed.
+- **A held note that swells in beside a lone harmonic bends a steady tape.** With only 0.003 of hum at 100 Hz, a 98 Hz
+  note that rose to 0.05 over 2 s left 3.3% for 0.2 s, unflagged. README.md gives such a limit only for a guitar.
+- **"Up to 36% fast, it's flagged whole" fails at its edge.** At 1.36, with wow of 1.5% at 0.1 Hz, 69% was followed, and
+  came out 50% sharp.
+- **Subnormal samples are nine times as slow,** as a caller's own filter may leave in a silence. Half an hour of
+  44.1 kHz stereo that was nearly all 1e-40 took 29 s, against 3 s for zeros. A 16-bit file can't hold them.

@@ -2,9 +2,9 @@
 
 mod side;
 
-use side::{check_at_most, hum_left, sine, wow, Transfer, FADE, FAST, RATE, WINDOW};
+use side::{check_at_most, sine, wow, Restored, Transfer, FAST, RATE};
 use std::{f64::consts::TAU, fs, path::Path, process::Command};
-use stet_steadytape::{Channels, Mains, Plan, UNITS_PER_FRAME};
+use stet_steadytape::{Channels, Mains, Plan};
 use transfer::{wav, Recording};
 
 impl Transfer {
@@ -12,54 +12,11 @@ impl Transfer {
         let input = self.samples();
         let plan =
             Plan::with_player(&input, &self.format(), Mains::FiftyHertz, self.player).unwrap();
-        let mut output = vec![0.0; plan.output_samples().unwrap()];
-        plan.restore(&input, &mut output).unwrap();
-        Restored {
-            transfer: *self,
-            plan,
-            output,
-        }
+        Restored::new(self.deck, plan, &input)
     }
-}
-
-struct Restored {
-    transfer: Transfer,
-    plan: Plan,
-    output: Vec<f32>,
 }
 
 impl Restored {
-    fn flagged_percent(&self) -> f64 {
-        let weak = self.plan.weak_stretches().unwrap();
-        let frames: usize = weak.iter().map(|it| it.output_end - it.output_start).sum();
-        100.0 * frames as f64 / self.plan.output_frames().unwrap() as f64
-    }
-
-    /// Judges the pitch by the map, since `restore` is proved to read just where the map says.
-    fn error_percent(&self, counts_flagged: bool) -> f64 {
-        let weak = self.plan.weak_stretches().unwrap();
-        let is_followed = |start: usize| {
-            weak.iter()
-                .all(|it| start + WINDOW + FADE <= it.output_start || it.output_end + FADE <= start)
-        };
-        let recorded = |frame| {
-            let position = self.plan.tape_position(frame).unwrap() as f64;
-            (self.transfer.deck)(position / UNITS_PER_FRAME as f64 / RATE as f64)
-        };
-        (0..self.plan.output_frames().unwrap() - WINDOW)
-            .step_by(WINDOW / 2)
-            .filter(|&start| counts_flagged || is_followed(start))
-            .map(|start| (recorded(start + WINDOW) - recorded(start)) * (RATE / WINDOW) as f64)
-            .fold(0.0, |worst, pitch| {
-                f64::max(worst, 100.0 * (pitch - 1.0).abs())
-            })
-    }
-
-    fn hum_left(&self, channel: usize, left_out: std::ops::Range<usize>) -> f64 {
-        let count = self.output.len() / self.plan.output_frames().unwrap();
-        hum_left(&self.output, count, channel, left_out)
-    }
-
     #[track_caller]
     fn check_followed(&self, max_error: f64) {
         check_at_most(self.flagged_percent(), 5.0);

@@ -1,7 +1,10 @@
-//! A made-up two-minute transfer, and a measure of the hum that's left in it.
+//! A made-up two-minute transfer, and measures of how it came out.
+
+// Each test file uses only some of this.
+#![allow(dead_code)]
 
 use std::{f64::consts::TAU, ops::Range};
-use stet_steadytape::{Channels, Format, Mains};
+use stet_steadytape::{Channels, Format, Mains, Plan, UNITS_PER_FRAME};
 
 pub const RATE: usize = 8_000;
 const FRAMES: usize = 120 * RATE;
@@ -86,6 +89,51 @@ impl Transfer {
             sample_rate: RATE as u32,
             channels: self.channels,
         }
+    }
+}
+
+pub struct Restored {
+    deck: fn(f64) -> f64,
+    pub plan: Plan,
+    pub output: Vec<f32>,
+}
+
+impl Restored {
+    pub fn new(deck: fn(f64) -> f64, plan: Plan, input: &[f32]) -> Restored {
+        let mut output = vec![0.0; plan.output_samples().unwrap()];
+        plan.restore(input, &mut output).unwrap();
+        Restored { deck, plan, output }
+    }
+
+    pub fn flagged_percent(&self) -> f64 {
+        let weak = self.plan.weak_stretches().unwrap();
+        let frames: usize = weak.iter().map(|it| it.output_end - it.output_start).sum();
+        100.0 * frames as f64 / self.plan.output_frames().unwrap() as f64
+    }
+
+    /// Judges the pitch by the map, since `restore` is proved to read just where the map says.
+    pub fn error_percent(&self, counts_flagged: bool) -> f64 {
+        let weak = self.plan.weak_stretches().unwrap();
+        let is_followed = |start: usize| {
+            weak.iter()
+                .all(|it| start + WINDOW + FADE <= it.output_start || it.output_end + FADE <= start)
+        };
+        let recorded = |frame| {
+            let position = self.plan.tape_position(frame).unwrap() as f64;
+            (self.deck)(position / UNITS_PER_FRAME as f64 / RATE as f64)
+        };
+        (0..self.plan.output_frames().unwrap() - WINDOW)
+            .step_by(WINDOW / 2)
+            .filter(|&start| counts_flagged || is_followed(start))
+            .map(|start| (recorded(start + WINDOW) - recorded(start)) * (RATE / WINDOW) as f64)
+            .fold(0.0, |worst, pitch| {
+                f64::max(worst, 100.0 * (pitch - 1.0).abs())
+            })
+    }
+
+    pub fn hum_left(&self, channel: usize, left_out: Range<usize>) -> f64 {
+        let count = self.output.len() / self.plan.output_frames().unwrap();
+        hum_left(&self.output, count, channel, left_out)
     }
 }
 

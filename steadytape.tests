@@ -1,9 +1,9 @@
 import math
 import ./core/format { Channels }
 import ./core/tapes {
-  Claps, Deck, Disturbance, Joins, Knocks, Patch, Player, Plucks, Setup, Voice, Wow, amplitude_of,
-  bad_wow, decibels_from_hum, hum, hum_of, interleave, mixed, pitches, plain_hum, sine, singing,
-  tone, usual_wow,
+  Claps, Deck, Disturbance, Joins, Knocks, Melody, Patch, Player, Plucks, Setup, Voice, Wow,
+  amplitude_of, bad_wow, decibels_from_hum, hum, hum_of, interleave, mixed, pitches, plain_hum,
+  sine, singing, tone, usual_wow,
 }
 
 const sample_rate = 8000
@@ -167,6 +167,7 @@ data HummingTape {
 }
 
 const low_rate = Format { sample_rate: 4000, channels: :mono }
+const lowest_rate = Format { sample_rate: 2000, channels: :mono }
 
 fn HummingTape.deck(self) -> Deck {
   wows: List<Wow> = if @is_wavering { usual_wow } else { [] }
@@ -343,6 +344,31 @@ test "no motor sets the pitch, where the other harmonics can be heard" (
   } else {
     expect outcome.worst_error <= 0.3
   }
+}
+
+test "no soft tune is taken for hum, on a steady tape or a wavering one" (
+  melody: Melody,
+  setup: Setup,
+) {
+  set_time_limit(240s)
+  input = setup.deck(2000).play(24, 2000, time => melody.sound(time, setup.mains))
+  expect is_flagged_whole_and_unchanged(input, lowest_rate, setup.mains)
+}
+
+test "a steady tape stays steady, where a soft tune covers some of its hum" (
+  melody: Melody,
+  is_partial: Bool,
+  mains: Mains,
+  seed: u8,
+) {
+  set_time_limit(240s)
+  (deck, covered) = (Deck { hiss: 0.00043, seed }, F64(melody.harmonic) * mains.hertz)
+  input = deck.play(24, 2000, time => {
+    partial = hum_of([0.003, 0.001], time, covered)
+    melody.sound(time, mains) + if is_partial { partial } else { plain_hum(time, mains.hertz) }
+  })
+
+  expect outcome_of(Plan(input, lowest_rate, mains), deck).worst_error <= 0.3
 }
 
 // A tape whose hum is one tone, played on a deck that buzzes at some of the other harmonics.

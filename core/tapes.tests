@@ -142,6 +142,32 @@ pub table Voice | lowest_note: F64 | hides_hum: Bool {
   alto          | 220.0            | false
 }
 
+type Interval = Int where -2 <= it <= 2 and it != 0
+
+// A soft tune beside one of the hum's first harmonics, with no rests. It goes from its home note to
+// each of the others in turn, and back. Those are given in semitones.
+pub data Melody {
+  harmonic: Int where 1 <= it <= 3,
+  per_mille_off: Int where -50 <= it <= 50,
+  others: [Interval; 2],
+  note_ms: Int where 400 <= it <= 5000,
+  decibels: Int where 31 <= it <= 50,
+  has_overtones: Bool,
+  has_vibrato: Bool,
+}
+
+pub fn Melody.sound(self, time: F64, mains: Mains) -> F64 {
+  semitones: [Int; 4] = [0, @others[0], 0, @others[1]]
+  ratios = semitones.map(interval => (F64(interval) / 12.0).exp2())
+  (notes, since) = repeats(time, @note_ms)
+  before = F64(notes / 4) * math.sum(ratios) + math.sum(ratios[..notes % 4])
+  vibrato = Wow { hertz: 5.5, depth: if @has_vibrato { 0.01 } else { 0.0 } }
+  swayed = before * F64(@note_ms) / 1000.0 + since * ratios[notes % 4] + vibrato.lead(time)
+  hertz = F64(@harmonic) * mains.hertz * (1.0 + F64(@per_mille_off) / 1000.0)
+  overtones = 0.5 * sine(swayed, 2.0 * hertz) + 0.3 * sine(swayed, 3.0 * hertz)
+  amplitude_of(@decibels) * (sine(swayed, hertz) + if @has_overtones { overtones } else { 0.0 })
+}
+
 // Returns the pitch of a lone tone in each tenth of a second, from the times at which it crosses 0.
 pub fn pitches(samples: [F32], sample_rate: Int) -> List<F64> {
   samples.chunks(sample_rate / 10).map(part => {

@@ -29,6 +29,8 @@ None.
 - A tone counts as hum if it's at least 30 dB below full scale, and sounds for 95% of some 16 seconds,
   or of the whole recording if that's shorter. Hum that comes in shorter bursts is flagged. A tone
   that's over 86 dB below the sound around it doesn't count.
+- A tone that README.md's rule takes for a tune is set aside in its own band and channel. The hum's other
+  harmonics are still followed there.
 - A quiet drone near one of the first three harmonics, such as a motor's, is set aside if more harmonics
   agree against it than with it. Its band is then ignored until another harmonic agrees with it again.
   Otherwise the lowest tone sets the pitch, even if that's the drone, except as README.md says of a

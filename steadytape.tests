@@ -363,12 +363,55 @@ test "a steady tape stays steady, where a soft tune covers some of its hum" (
 ) {
   set_time_limit(240s)
   (deck, covered) = (Deck { hiss: 0.00043, seed }, F64(melody.harmonic) * mains.hertz)
+
+  // A tune that's nearly as faint as the hum beats with it, and README.md gives that as a limit.
+  gain = amplitude_of(melody.decibels) / 0.025
   input = deck.play(24, 2000, time => {
-    partial = hum_of([0.003, 0.001], time, covered)
-    melody.sound(time, mains) + if is_partial { partial } else { plain_hum(time, mains.hertz) }
+    real = if is_partial {
+      hum_of([0.003, 0.001], time, covered)
+    } else {
+      plain_hum(time, mains.hertz)
+    }
+
+    melody.sound(time, mains) + gain * real
   })
 
   expect outcome_of(Plan(input, lowest_rate, mains), deck).worst_error <= 0.3
+}
+
+test "a tune's overtone isn't followed, where it's only heard during one of the notes" {
+  melody = Melody {
+    harmonic: 1,
+    per_mille_off: 3,
+    others: [2, 2],
+    note_ms: 2000,
+    decibels: 31,
+    has_overtones: true,
+    has_vibrato: false,
+  }
+
+  deck = Deck { hiss: 0.00043, seed: 211 }
+  input = deck.play(24, 2000, time => {
+    melody.sound(time, :sixty_hertz) + hum_of([0.00338, 0.00113], time, 60.0)
+  })
+
+  expect outcome_of(Plan(input, lowest_rate, :sixty_hertz), deck).worst_error <= 0.3
+}
+
+test "a tune with vibrato is still heard stepping by a semitone, on a wavering tape" {
+  melody = Melody {
+    harmonic: 1,
+    per_mille_off: 0,
+    others: [1, 1],
+    note_ms: 2420,
+    decibels: 31,
+    has_overtones: true,
+    has_vibrato: true,
+  }
+
+  deck = Deck { speed: 1.02, wows: usual_wow, hiss: 0.00043, seed: 0 }
+  input = deck.play(24, 2000, time => melody.sound(time, :fifty_hertz))
+  expect is_flagged_whole_and_unchanged(input, lowest_rate, :fifty_hertz)
 }
 
 // A tape whose hum is one tone, played on a deck that buzzes at some of the other harmonics.

@@ -150,7 +150,7 @@ pub data Melody {
   harmonic: Int where 1 <= it <= 3,
   per_mille_off: Int where -50 <= it <= 50,
   others: [Interval; 2],
-  note_ms: Int where 400 <= it <= 5000,
+  note_ms: Int where 500 <= it <= 5000,
   decibels: Int where 31 <= it <= 50,
   has_overtones: Bool,
   has_vibrato: Bool,

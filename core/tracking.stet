@@ -15,6 +15,7 @@ import ./player { PlayerHum }
 import ./pooling { max_gap, pool_timings }
 import ./runs { Run, runs }
 import ./smoothing { Estimate, Timing }
+import ./tunes { Tune, tunes_in }
 
 // Each pass tunes the bands to the last one's speeds. That brings higher harmonics into their
 // bands. The final pass hears them all.
@@ -60,14 +61,14 @@ pub data Track { speeds: List<F64>, is_weak: List<Bool> }
 
 // If a player was named, its hum has been taken out of the recording already.
 pub fn track(low: LowBand, mains: Mains, player: PlayerHum? = none) -> Track {
-  var speeds = List.filled(low.hop_count, 1.0)
+  var speeds = List.filled(low.hop_count, 1.0), tunes = List<Tune>()
   for pass, harmonics in harmonics_by_early_pass {
-    bands = listen(low, mains, player, speeds, harmonics, is_tuned: pass > 0)
+    bands = listen(low, mains, player, speeds, harmonics, is_tuned: pass > 0, edit tunes)
     timings = pool_timings(bands, speeds, is_tuned: pass > 0)
     speeds = bridge(followed_speeds(timings, min_weight: 0.0, is_final: false)).speeds
   }
 
-  bands = listen(low, mains, player, speeds, harmonic_count, is_tuned: true)
+  bands = listen(low, mains, player, speeds, harmonic_count, is_tuned: true, edit tunes)
   var timings = pool_timings(bands, speeds, is_tuned: true)
   for edge, share in shares_under_claps(bands, timings.map(timing => timing.weight)) {
     timings[edge].share_under_clap = share
@@ -86,6 +87,7 @@ pub fn track(low: LowBand, mains: Mains, player: PlayerHum? = none) -> Track {
   bridge(followed)
 }
 
+// `tunes` are those that the passes have found so far.
 fn listen(
   low: LowBand,
   mains: Mains,
@@ -93,6 +95,7 @@ fn listen(
   speeds: [F64],
   harmonics: Size,
   is_tuned: Bool,
+  edit tunes: List<Tune>,
 ) -> List<Heard> {
   var bands = hear(low, mains, speeds, harmonics)
 
@@ -100,6 +103,10 @@ fn listen(
     named.drop_unseparated(mains, edit bands)
     if named.mains == mains { drop_still(edit bands, speeds) }
   }
+
+  // A tune may only show in some passes, and mustn't be followed in the others.
+  tunes.append(tunes_in(bands, speeds))
+  for tune in tunes { bands[tune.band].drop(tune.edges) }
 
   // Until the bands are tuned, the wow itself would look like a disturbance.
   if is_tuned { distrust_disturbed(edit bands) }

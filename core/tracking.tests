@@ -1,8 +1,8 @@
 import math { tau }
 import ./format { Format }
 import ./tapes {
-  Deck, Disturbance, Joins, Knocks, Patch, Plucks, Setup, Wow, bad_wow, hum, hum_of, interleave,
-  singing, tone,
+  Deck, Disturbance, Joins, Knocks, Melody, Patch, Plucks, Setup, Wow, bad_wow, hum, hum_of,
+  interleave, singing, tone,
 }
 
 const sample_rate = 4000
@@ -145,6 +145,52 @@ test "any rough patch is followed, and the steady tape around it stays steady" (
   expect found.weak_seconds() < 0.5
   expect found.worst_percent(deck, Run { start: 500, end: 1800 }) <= 0.5
   expect found.worst_percent(deck, Run { start: 1800, end: 3000 }) <= 0.3
+}
+
+test "one change of speed between two takes isn't a tune, even with a lone harmonic" {
+  (change, hiss_share) = (each(-0.05, 0.07), each(0.05, 1.0))
+  found = track_of(Deck { hiss: hiss_share * hiss }, 40, :fifty_hertz, time => {
+    0.003 * tone(time + change * max(time - 20.0, 0.0), 100.0)
+  })
+
+  expect found.weak_seconds() < 1.0
+  expect found.speeds[900].is_near(1.0, 0.001) and found.speeds[1100].is_near(1.0 + change, 0.001)
+}
+
+test "nor is wow that swings by more than a semitone, at any pace" {
+  wow = Wow { hertz: each(0.1, 0.3, 0.6, 1.0, 1.5, 2.5), depth: 0.04 }
+  deck = Deck { wows: [wow], hiss }
+  found = track_of(deck, 20, :fifty_hertz, time => 0.003 * tone(time, 100.0))
+  expect found.weak_seconds() < 0.3 and found.error_percent(deck) < 0.12
+}
+
+test "nor is awful wow at two paces, though it can look like a staircase" {
+  wows: List<Wow> = [
+    Wow { hertz: each(0.55, 0.7, 0.85), depth: 0.05 },
+    Wow { hertz: each(2.8, 3.1), depth: 0.02 },
+  ]
+
+  found = track_of(Deck { wows, hiss }, 30, :fifty_hertz, time => hum(time, 50.0))
+  expect found.weak_seconds() < 0.5
+}
+
+test "the hum is followed again once a tune has stopped" {
+  melody = Melody {
+    harmonic: 2,
+    per_mille_off: 20,
+    others: [1, -1],
+    note_ms: 1500,
+    decibels: 40,
+    has_overtones: false,
+    has_vibrato: false,
+  }
+
+  found = track_of(steady, 60, :fifty_hertz, time => {
+    0.003 * tone(time, 100.0) + if time < 20.0 { melody.sound(time, :fifty_hertz) } else { 0.0 }
+  })
+
+  expect not found.is_weak[..1000].has(false) and not found.is_weak[1850..2990].has(true)
+  expect found.worst_percent(steady, Run { start: 0, end: 3000 }) <= 0.3
 }
 
 test "hum that a recorder's automatic gain turns down and up is followed" {

@@ -40,6 +40,14 @@ test "it's told from the tape's hum, even if that only wavers around the same pi
   if player.strength == 0.0 { expect measured(tape, :fifty_hertz).hum.level() == 0.0 }
 }
 
+test "it's found where the tape's hum cancels it, as slow wow lingers at the true speed" {
+  deck = Deck { speed: 1.01, wows: [Wow { hertz: 0.1, depth: 0.01 }], hiss }
+  player = Player { mains: :fifty_hertz, strength: 0.0029, harmonics: 1, drift: 0.0 }
+  start = each(0..8)
+  tape = deck.play(20, sample_rate, time => plain_hum(time + 0.0025 * F64(start), 50.0))
+  expect miss(tape, :fifty_hertz, played => player.sound(played)) < 0.0002
+}
+
 test "hiss, silence and singing aren't a player's hum" {
   gain = each(0.0, 0.05, 1.0)
   lowest_note = each(98.0, 220.0)

@@ -8,6 +8,7 @@ import math
 import ./bands { Band, Phasor }
 import ./clarity { around, block_size, lasting_floors }
 import ./evidence { is_inner }
+import ./runs { runs }
 
 // A band holds a loud sound wherever it's over this many times its floor, or within two hops of
 // that.
@@ -43,7 +44,17 @@ pub fn Weighed.new(take band: Band) -> Weighed {
     if shakes[edge] > allowed { (allowed / shakes[edge]).powi(2) } else { 1.0 }
   })
 
-  weights = where_quiet(calm, band.phasors.map(phasor => phasor.amplitude()))
+  // Where the two hums cancel, the floor is so low that the rest of their beat seems loud. But a
+  // note shakes the band as it starts or stops, and a beat never does.
+  var weights = where_quiet(calm, band.phasors.map(phasor => phasor.amplitude()))
+  is_loud =
+    List.filled_by(weights.size, edge => weights[edge] == 0.0 and is_inner(edge, weights.size))
+  for loud in runs(is_loud) {
+    if calm[loud.start..loud.end].all(share => share == 1.0) {
+      weights[loud.start..loud.end].fill(1.0)
+    }
+  }
+
   Weighed { band, weights, calm }
 }
 

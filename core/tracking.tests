@@ -2,7 +2,7 @@ import math { tau }
 import ./format { Format }
 import ./tapes {
   Deck, Disturbance, Joins, Knocks, Melody, Patch, Plucks, Setup, Wow, bad_wow, hum, hum_of,
-  interleave, singing, tone,
+  interleave, plain_hum, singing, tone,
 }
 
 const sample_rate = 4000
@@ -145,6 +145,31 @@ test "any rough patch is followed, and the steady tape around it stays steady" (
   expect found.weak_seconds() < 0.5
   expect found.worst_percent(deck, Run { start: 500, end: 1800 }) <= 0.5
   expect found.worst_percent(deck, Run { start: 1800, end: 3000 }) <= 0.3
+}
+
+// A tape that flutters by up to 0.3%, with more hum than usual and less hiss.
+data CleanTape {
+  decihertz: Int where 50 <= it <= 480,
+  per_myriad: Int where 1 <= it <= 30,
+  gain: Int where 1 <= it <= 8,
+  hiss_percent: Int where 0 <= it <= 100,
+}
+
+test "no flutter gets clear hum flagged, however strong the hum or clean the tape" (
+  tape: CleanTape,
+  setup: Setup,
+) {
+  set_time_limit(120s)
+  depth = F64(tape.per_myriad) / 10_000.0
+  var deck = setup.deck(2000)
+  deck.hiss *= F64(tape.hiss_percent) / 100.0
+  deck.wows.push(Wow { hertz: F64(tape.decihertz) / 10.0, depth })
+  samples = deck.play(12, 2000, time => F64(tape.gain) * plain_hum(time, setup.mains.hertz))
+  found = track(LowBand(samples, Format { sample_rate: 2000, channels: :mono }), setup.mains)
+  expect found.weak_seconds() < 0.3
+
+  // No more than the flutter is left, where the wow's would be 1%.
+  expect found.error_percent(deck) < 0.05 + 100.0 * depth
 }
 
 test "one change of speed between two takes isn't a tune, even with a lone harmonic" {

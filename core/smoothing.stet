@@ -12,7 +12,11 @@ import math
 // most leaves the speeds almost as they are.
 const least_wobble = 1e-10
 const wobble_ratio = 4.0
-const wobble_count = 20
+const most_wobble = 20.0
+
+// Flutter is no smaller where the timings are surer, so the wobbles always reach this one too.
+// Without it, each swing of a clean tape's flutter would be so surprising as to pass for a join.
+const flutter_wobble = 1e-5
 
 // Each rise in wobble has to lower the surprise by this much. Without that, a short run of noisy
 // measurements is too often explained as wobble by chance.
@@ -54,17 +58,22 @@ pub data Timing {
 // may have moved the speed.
 pub data Estimate { speed: F64, error: F64, jump: F64, clap_sway: F64 = 0.0 }
 
-fn first_wobble(timings: [Timing]) -> F64 {
+fn wobbles_to_try(timings: [Timing]) -> List<F64> {
   heard = timings.count(timing => timing.weight > 0.0)
-  variance = F64(heard) / math.sum_of(timings, timing => timing.weight)
-  least_wobble * (variance + min_variance)
+  variance = F64(heard) / math.sum_of(timings, timing => timing.weight) + min_variance
+  var wobble = least_wobble * variance, wobbles: List<F64> = [wobble]
+  while wobble < max(most_wobble * variance, flutter_wobble) {
+    wobble *= wobble_ratio
+    wobbles.push(wobble)
+  }
+
+  wobbles
 }
 
 pub fn likeliest_wobble(timings: [Timing]) -> F64 {
-  var wobble = first_wobble(timings)
-  var best = wobble, least_surprise = surprise(timings, wobble), best_rises = 0
-  for rises in 1..wobble_count {
-    wobble *= wobble_ratio
+  wobbles = wobbles_to_try(timings)
+  var best = wobbles[0], least_surprise = F64.infinity(), best_rises = 0
+  for rises, wobble in wobbles {
     found = surprise(timings, wobble)
     if found + cost_of_rise * F64(rises - best_rises) < least_surprise {
       (best, least_surprise, best_rises) = (wobble, found, rises)
@@ -123,9 +132,7 @@ data Passage { wobble: F64, start: Size = 0, end: Size = 0, cost: F64 = 0.0 }
 // Cuts the timings into the passages that best explain them, by Viterbi's algorithm, and returns
 // those from last to first.
 fn likeliest_passages(timings: [Timing]) -> List<Passage> {
-  first = first_wobble(timings)
-  var latest =
-    List.filled_by(wobble_count, rises => Passage { wobble: first * wobble_ratio.powi(rises) })
+  var latest = wobbles_to_try(timings).map(wobble => Passage { wobble })
   var filters = latest.map(passage => Filter(timings, passage.wobble))
   var best = latest[0], best_before = List<Passage>()
   for block in timings.chunks(block_size) {

@@ -3,7 +3,7 @@
 mod side;
 
 use side::{check_at_most, sine, wow, Restored, RATE};
-use std::f64::consts::TAU;
+use std::{f64::consts::TAU, ops::Range};
 use stet_steadytape::{Channels, Format, Mains, Plan};
 
 const FORMAT: Format = Format {
@@ -92,4 +92,98 @@ fn strong_clear_hum_is_followed_through_flutter() {
         check_at_most(restored.error_percent(false), 0.5);
         check_at_most(restored.hum_left(0, 0..0), max_low_sound);
     }
+}
+
+fn side(time: f64, hiss: f64) -> f64 {
+    note(time) + hum(time) + 0.0015 * hiss
+}
+
+fn player(strength: f64, played: f64) -> f64 {
+    let drifted = played + 0.006 * sine(0.01, played);
+    let harmonic = |k: f64| strength / k * (TAU * k * 50.0 * drifted + k * k).sin();
+    (1..=8).map(f64::from).map(harmonic).sum()
+}
+
+fn restored_with_player(deck: Deck, input: &[f32]) -> Restored {
+    let plan = Plan::with_player(input, &FORMAT, Mains::FiftyHertz, Mains::FiftyHertz).unwrap();
+    Restored::new(deck, plan, input)
+}
+
+fn rms(samples: &[f32]) -> f64 {
+    let power: f64 = samples.iter().map(|&it| f64::from(it).powi(2)).sum();
+    (power / samples.len() as f64).sqrt()
+}
+
+fn with_pause(strength: f64, seconds: Range<usize>, hiss_level: f64) -> Vec<f32> {
+    transfer(|played, hiss| {
+        if seconds.contains(&(played as usize)) {
+            hiss_level * hiss
+        } else {
+            side(WAVERING(played), hiss) + player(strength, played)
+        }
+    })
+}
+
+/// The frames of the transfer in a pause, apart from 0.25 s at each end.
+fn middle_of(seconds: Range<usize>) -> Range<usize> {
+    seconds.start * RATE + RATE / 4..seconds.end * RATE - RATE / 4
+}
+
+impl Restored {
+    #[track_caller]
+    fn check_in_tune(&self, max_flagged_seconds: f64) {
+        check_at_most(self.error_percent(false), 0.5);
+        let seconds = self.output.len() as f64 / RATE as f64;
+        check_at_most(
+            self.flagged_percent() / 100.0 * seconds,
+            max_flagged_seconds,
+        );
+    }
+
+    /// Where these frames of the transfer are, in a part of the output that begins at `start`.
+    fn read_from(&self, frames: Range<usize>, start: usize) -> Range<usize> {
+        let samples_up_to = |end| self.plan.part_samples(start, end).unwrap();
+        samples_up_to(frames.start)..samples_up_to(frames.end)
+    }
+}
+
+#[test]
+fn no_hum_is_put_into_a_silent_lead_in_or_pause() {
+    for (strength, seconds) in [(0.006, 0..3), (0.009, 60..61), (0.009, 60..63)] {
+        let restored = restored_with_player(WAVERING, &with_pause(strength, seconds.clone(), 0.0));
+        let silence = restored.read_from(middle_of(seconds), 0);
+        check_at_most(rms(&restored.output[silence]), 0.0005);
+        restored.check_in_tune(12.0);
+    }
+}
+
+#[test]
+fn nor_into_a_pause_in_a_part() {
+    let input = with_pause(0.009, 60..63, 0.0);
+    let whole = restored_with_player(WAVERING, &input);
+    let (start, end) = (440_000, 560_000);
+    let mut part = vec![0.0; whole.plan.part_samples(start, end).unwrap()];
+    whole
+        .plan
+        .restore_part(&input, start, end, &mut part)
+        .unwrap();
+    check_at_most(
+        rms(&part[whole.read_from(middle_of(60..63), start)]),
+        0.0005,
+    );
+}
+
+#[test]
+fn a_pause_that_holds_hiss_gets_no_hum_and_is_flagged() {
+    let restored = restored_with_player(WAVERING, &with_pause(0.009, 60..63, 0.0015));
+    let pause = middle_of(60..63);
+    check_at_most(
+        rms(&restored.output[restored.read_from(pause.clone(), 0)]),
+        0.0012,
+    );
+    restored.check_in_tune(12.0);
+    let weak = restored.plan.weak_stretches().unwrap();
+    assert!(weak
+        .iter()
+        .any(|it| it.input_start <= pause.start && pause.end <= it.input_end));
 }

@@ -677,6 +677,45 @@ test "any song with no hum is flagged whole, and loses only a named player's" (
   expect decibels_from_hum(restored(plan, input), tape) < -5.8
 }
 
+// A lead-in, a pause or a run-out, in which the transfer has hiss or nothing at all.
+data Silence {
+  start_ms: Int where 0 <= it <= 24_000,
+  ms: Int where 1000 <= it <= 6000,
+  has_hiss: Bool,
+  spares_right_channel: Bool,
+}
+
+test "any silence comes out as quiet as it went in, with any player named" (
+  silence: Silence,
+  fault: Fault,
+  humming: HummingPlayer,
+  voice: Voice?,
+  mains: Mains,
+  seed: u8,
+) {
+  set_time_limit(240s)
+  (deck, player) = (fault.deck(seed), humming.over([0.005]))
+  tape = deck.play(25, 2000, time => {
+    plain_hum(time, mains.hertz) + (voice.map(singer => singing(time, singer.lowest_note)) else 0.0)
+  })
+
+  right = mixed(tape, 2000, played => player.sound(played))
+  (start, end) = (2 * silence.start_ms, min(2 * (silence.start_ms + silence.ms), tape.size))
+  quiet = Deck { hiss: if silence.has_hiss { deck.hiss } else { 0.0 } }.play(25, 2000, _ => 0.0)
+  left = List.filled_by(tape.size, at => if start <= at < end { quiet[at] } else { right[at] })
+  channels: Channels = if silence.spares_right_channel { :stereo } else { :mono }
+  input = if channels == :stereo { interleave(left, right) } else { left }
+  plan = Plan.with_player(input, Format { sample_rate: 2000, channels }, mains, player.mains)
+
+  // This leaves out 0.25 s at each end.
+  middle = restored_part(plan, input, start + 500, end - 500)
+  power =
+    math.sum_of(middle.chunks(channels.count).map(frame => frame[0]), sample => F64(sample).powi(2))
+  rms = (power * F64(channels.count) / F64(middle.size)).sqrt()
+  expect rms <= if silence.has_hiss { 1.1 * deck.hiss } else { 0.0 }
+  expect outcome_of(plan, deck).worst_followed_error <= 0.5
+}
+
 test "no tone is added beneath a long phrase, where it covers one of the player's harmonics" {
   deck = Deck { speed: 0.989, hiss: 0.0005, seed: 19 }
   player = Player {

@@ -22,6 +22,7 @@ None.
 11. Parts that meet end to end have, between them, exactly as many samples as the whole.
 12. A part that's the whole transfer comes out as `restore` gives it, sample for sample, and a caller that
     uses no parts needs no change.
+13. Taking out hum never puts hum into a silence, beyond the limit that README.md gives.
 
 ## Other rules
 - A tape that runs steadily fast or slow is corrected too, so the output can be longer or shorter than
@@ -39,6 +40,8 @@ None.
   So the stretch stays flagged until that tone's band is heard again or falls quiet.
 - A named player's hum that's too brief or too loud to count is left in. The tape's isn't followed in a band
   where what may be left of the player's is over a fifth as loud.
+- A silence is judged in each channel, from the bands that hold a named player's hum. If they have under a quarter
+  of it for 0.6 s, and little but hiss for half of that, none is taken out there.
 - With the player named at the other mains, still tones at the tape's own harmonics are judged as with no
   player named.
 - The player's level is averaged over the whole input's samples, in all channels, even when only a part is

@@ -712,7 +712,10 @@ test "any silence comes out as quiet as it went in, with any player named" (
   power =
     math.sum_of(middle.chunks(channels.count).map(frame => frame[0]), sample => F64(sample).powi(2))
   rms = (power * F64(channels.count) / F64(middle.size)).sqrt()
-  expect rms <= if silence.has_hiss { 1.1 * deck.hiss } else { 0.0 }
+
+  // Hiss can hide that a hum which is fainter than itself has stopped.
+  allowed = if player.strength < deck.hiss { 1.25 } else { 1.1 }
+  expect rms <= if silence.has_hiss { allowed * deck.hiss } else { 0.0 }
   expect outcome_of(plan, deck).worst_followed_error <= 0.5
 }
 

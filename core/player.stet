@@ -12,6 +12,7 @@ import ./drift { Drift, lasting_pieces, piece_size, stays_at_mains }
 import ./evidence { Heard }
 import ./format { Format, Mains }
 import ./runs { Run, runs }
+import ./silences { silences_in }
 import ./stills { Still, between_pieces, phasors_of, stills_of, surest_circles }
 import ./switches { between_switches, broken_pieces }
 import ./weights { Weighed }
@@ -39,8 +40,18 @@ pub fn PlayerHum.new(samples: [F32], format: Format, mains: Mains) -> PlayerHum 
   claim result.mains == mains and result.hum.channels == format.channels
 
   low = LowBand(samples, format)
-  shares = shares_of(low, mains)
-  hum = Hum.of_bands(shares.map(share => share.hum), low, format, mains)
+  heard = low.bands(mains, List.filled(low.hop_count, 1.0), harmonic_count)
+  shares = shares_of(heard, low, mains)
+  var bands = shares.map(share => share.hum)
+  silences =
+    parallel.filled_by(format.channels.count, channel => silences_in(heard, bands, channel))
+  for edit band in bands {
+    for silence in silences[band.channel] {
+      band.phasors[silence.start..silence.end].fill(Phasor {})
+    }
+  }
+
+  hum = Hum.of_bands(bands, low, format, mains)
   doubts = shares.map(share => List.filled_by(share.doubts.size, piece => {
     is_broken = is_broken_at(piece, share.hum.channel, shares)
     if is_broken { F64.infinity() } else { share.doubts[piece] }
@@ -75,12 +86,8 @@ pub fn PlayerHum.removed_from(self, samples: [F32], first_hop: Size = 0) -> List
   rest
 }
 
-fn shares_of(low: LowBand, mains: Mains) -> List<Share> {
-  var bands = parallel.map(
-    low.bands(mains, List.filled(low.hop_count, 1.0), harmonic_count),
-    band => Weighed(band),
-  )
-
+fn shares_of(heard: [Band], low: LowBand, mains: Mains) -> List<Share> {
+  var bands = parallel.map(heard, band => Weighed(band))
   var survey = Survey(low, mains, bands)
 
   // Each guess at the hum shows better where a band holds nothing else. The first is too rough to

@@ -187,3 +187,28 @@ fn a_pause_that_holds_hiss_gets_no_hum_and_is_flagged() {
         .iter()
         .any(|it| it.input_start <= pause.start && pause.end <= it.input_end));
 }
+
+#[test]
+fn a_faded_side_is_in_tune_or_flagged() {
+    let gains: [fn(f64) -> f64; 2] = [
+        |played| f64::min(played, 120.0 - played) / 5.0,
+        |played| ((played - 60.0).abs() - 1.0) / 3.0,
+    ];
+    for gain in gains {
+        let input = transfer(|played, hiss| {
+            (side(WAVERING(played), hiss) + player(0.006, played)) * gain(played).clamp(0.0, 1.0)
+        });
+        restored_with_player(WAVERING, &input).check_in_tune(18.0);
+    }
+}
+
+#[test]
+fn so_is_one_whose_player_swells() {
+    let deck: Deck = |played| WAVERING(played) + wobble(3.9, played);
+    let input = transfer(|played, hiss| {
+        side(deck(played), hiss) + player(0.009, played) * (1.0 + 0.2 * sine(0.1, played))
+    });
+    let restored = restored_with_player(deck, &input);
+    check_at_most(restored.error_percent(false), 0.5);
+    check_at_most(restored.flagged_percent(), 15.0);
+}

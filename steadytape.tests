@@ -677,6 +677,63 @@ test "any song with no hum is flagged whole, and loses only a named player's" (
   expect decibels_from_hum(restored(plan, input), tape) < -5.8
 }
 
+type FadeMs = Int where 1000 <= it <= 8000
+type SwellPercent = Int where 1 <= it <= 20
+type SwellSeconds = Int where 8 <= it <= 40
+
+// How the level of a 48-second transfer changes, or just that of its player.
+type Fading = at_ends(FadeMs) | between_songs(FadeMs) | swell(SwellPercent, SwellSeconds)
+
+fn Fading.transfer(self, tape: F64, player: F64, played: F64) -> F64 {
+  from_middle = (played - 24.0).abs()
+  match self {
+    :at_ends(ms) => (tape + player) * min(1000.0 * (24.0 - from_middle) / F64(ms), 1.0)
+    :between_songs(ms) => (tape + player) * (1000.0 * (from_middle - 0.5) / F64(ms)).clamp(0.0, 1.0)
+    :swell(percent, seconds) =>
+      tape + player * (1.0 + F64(percent) / 100.0 * sine(played, 1.0 / F64(seconds)))
+  }
+}
+
+fn Fading.max_flagged_seconds(self) -> F64 {
+  match self {
+    :at_ends(ms) | :between_songs(ms) => 2.0 * F64(ms) / 1000.0 + 5.0
+    :swell(..) => 0.15 * 48.0
+  }
+}
+
+test "a named player never sets the pitch while it fades or swells, and the rest is followed" (
+  fading: Fading,
+  fault: Fault,
+  humming: HummingPlayer,
+  has_hum: Bool,
+  is_sung: Bool,
+  mains: Mains,
+  seed: u8,
+) {
+  set_time_limit(240s)
+
+  // README.md asks that the player have harmonics that the tape lacks.
+  player = HummingPlayer { ..humming, harmonics: max(humming.harmonics, 6) }.over([0.005])
+  deck = fault.deck(seed)
+  tape = deck.play(48, 2000, time => {
+    sung = if is_sung { singing(time, 220.0) } else { 0.0 }
+    sung + if has_hum { plain_hum(time, mains.hertz) } else { 0.0 }
+  })
+
+  input = List.filled_by(tape.size, at => {
+    played = F64(at) / 2000.0
+    F32(fading.transfer(F64(tape[at]), player.sound(played), played))
+  })
+
+  outcome = outcome_of(Plan.with_player(input, lowest_rate, mains, player.mains), deck)
+  if has_hum {
+    expect outcome.worst_followed_error <= 0.5
+    expect 48.0 * outcome.flagged_share <= fading.max_flagged_seconds()
+  } else {
+    expect outcome.flagged_share == 1.0
+  }
+}
+
 // A lead-in, a pause or a run-out, in which the transfer has hiss or nothing at all.
 data Silence {
   start_ms: Int where 0 <= it <= 24_000,

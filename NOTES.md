@@ -17,7 +17,7 @@ None.
 7. A steady tape never comes out wavering, beyond the limits that README.md gives.
 8. No hum is taken out of a flagged stretch, and a tape that's flagged whole comes out unchanged. The one
    exception is a named player's hum, which is taken out of the whole recording.
-9. Once the player is named, its hum never sets the pitch.
+9. Once the player is named, its hum never sets the pitch, even while it fades or swells.
 10. With no player named, nothing is measured or taken out as the player's, and its level is 0.
 11. Parts that meet end to end have, between them, exactly as many samples as the whole.
 12. A part that's the whole transfer comes out as `restore` gives it, sample for sample, and a caller that
@@ -40,6 +40,8 @@ None.
   So the stretch stays flagged until that tone's band is heard again or falls quiet.
 - A named player's hum that's too brief or too loud to count is left in. The tape's isn't followed in a band
   where what may be left of the player's is over a fifth as loud.
+- A named player's hum is followed as it fades, or swells to up to twice its usual level, and what's taken out
+  follows it. The tape's hum isn't followed where the doubt in that level could leave over a fifth as much.
 - A silence is judged in each channel, from the bands that hold a named player's hum. If they have under a quarter
   of it for 0.6 s, and little but hiss for half of that, none is taken out there.
 - With the player named at the other mains, still tones at the tape's own harmonics are judged as with no

@@ -677,6 +677,13 @@ test "any song with no hum is flagged whole, and loses only a named player's" (
   expect decibels_from_hum(restored(plan, input), tape) < -5.8
 }
 
+test "a held note doesn't pass for a great swell of a player's faint hum" {
+  deck = Deck { speed: 1.034, hiss: 0.0005, seed: 99 }
+  tape = deck.play(20, 4000, time => singing(time, Voice.alto.lowest_note))
+  plan = Plan.with_player(tape, low_rate, :fifty_hertz, :sixty_hertz)
+  expect decibels_from_hum(restored(plan, tape), tape) < -30.0
+}
+
 type FadeMs = Int where 1000 <= it <= 8000
 type SwellPercent = Int where 1 <= it <= 20
 type SwellSeconds = Int where 8 <= it <= 40

@@ -14,6 +14,7 @@ import ./format { Format, Mains }
 import ./runs { Run, runs }
 import ./silences { silences_in }
 import ./stills { Still, between_pieces, phasors_of, stills_of, surest_circles }
+import ./swells { Gain, gains_in, leveled }
 import ./switches { between_switches, broken_pieces }
 import ./weights { Weighed }
 
@@ -27,12 +28,13 @@ const spilled_share = 0.002
 // A ringing note and its overtone can leave still tones in two bands.
 const min_broken_bands = 3
 
-// For each piece of each band, `doubts` has the amplitude of what may be left of the hum. Any
-// band may have the `spill` too.
+// For each piece of each band, `doubts` has the amplitude of what may be left of the hum, and for
+// each edge, `gain_doubts` has what a swell or a fade may leave. Any band may have the `spill` too.
 pub type PlayerHum {
   pub readonly mains: Mains,
   pub readonly hum: Hum,
   doubts: List<List<F64>>,
+  gain_doubts: List<List<F64>>,
   spill: F64,
 }
 
@@ -41,11 +43,15 @@ pub fn PlayerHum.new(samples: [F32], format: Format, mains: Mains) -> PlayerHum 
 
   low = LowBand(samples, format)
   heard = low.bands(mains, List.filled(low.hop_count, 1.0), harmonic_count)
-  shares = shares_of(heard, low, mains)
+  (shares, gains) = shares_and_gains(heard, low, mains)
   var bands = shares.map(share => share.hum)
-  silences =
-    parallel.filled_by(format.channels.count, channel => silences_in(heard, bands, channel))
+  gain_doubts = bands.map(band => List.filled_by(band.phasors.size, edge => {
+    gains[band.channel][edge].doubt * band.phasors[edge].amplitude()
+  }))
+
+  silences = parallel.filled_by(gains.size, channel => silences_in(heard, bands, channel))
   for edit band in bands {
+    for edge, edit phasor in band.phasors { phasor *= gains[band.channel][edge].share }
     for silence in silences[band.channel] {
       band.phasors[silence.start..silence.end].fill(Phasor {})
     }
@@ -57,16 +63,19 @@ pub fn PlayerHum.new(samples: [F32], format: Format, mains: Mains) -> PlayerHum 
     if is_broken { F64.infinity() } else { share.doubts[piece] }
   }))
 
-  PlayerHum { mains, hum, doubts, spill: spilled_share * hum.level() }
+  PlayerHum { mains, hum, doubts, gain_doubts, spill: spilled_share * hum.level() }
 }
 
 // Drops the tones that don't stand well clear of what may be left of this hum. The bands are at the
-// harmonics of `mains`. If that isn't the player's, only its spill could pass for the tape's hum.
+// harmonics of `mains`. If that isn't the player's, only its spill could pass for the tape's hum,
+// or what's left of a fade, which is taken to be in the band with the same number.
 pub fn PlayerHum.drop_unseparated(self, mains: Mains, edit bands: [Heard]) {
   for at, edit band in bands {
     for edge, edit tone in band.tones {
       doubt = if mains == @mains { @doubts[at][edge / piece_size] } else { 0.0 }
-      if tone.level < (min_clearance * (doubt + @spill)).ln() { tone.drop() }
+      if tone.level < (min_clearance * (max(doubt, @gain_doubts[at][edge]) + @spill)).ln() {
+        tone.drop()
+      }
     }
   }
 }
@@ -84,6 +93,27 @@ pub fn PlayerHum.removed_from(self, samples: [F32], first_hop: Size = 0) -> List
   var rest = copy samples
   @hum.remove_from(edit rest, first_hop)
   rest
+}
+
+// Returns each band's share of the hum at its usual level, and each channel's gain at each edge.
+fn shares_and_gains(heard: [Band], low: LowBand, mains: Mains) -> (List<Share>, List<List<Gain>>) {
+  shares = shares_of(heard, low, mains)
+  found = shares.map(share => share.hum)
+  gains = List.filled_by(heard.size / harmonic_count, channel => gains_in(heard, found, channel))
+  if gains.all(channel => channel.all(gain => gain == Gain {})) { return (shares, gains) }
+  var better = shares_of(heard.map(band => leveled(band, gains[band.channel])), low, mains)
+
+  // Leveling can hide a switch, so a hum that was off stays off.
+  for edge in 0..found[0].phasors.size {
+    for channel in 0..gains.size {
+      if found.any(band => band.channel == channel and band.phasors[edge] != Phasor {}) { continue }
+      for edit share in better {
+        if share.hum.channel == channel { share.hum.phasors[edge] = Phasor {} }
+      }
+    }
+  }
+
+  (better, gains)
 }
 
 fn shares_of(heard: [Band], low: LowBand, mains: Mains) -> List<Share> {

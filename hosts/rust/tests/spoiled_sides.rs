@@ -212,3 +212,16 @@ fn so_is_one_whose_player_swells() {
     check_at_most(restored.error_percent(false), 0.5);
     check_at_most(restored.flagged_percent(), 15.0);
 }
+
+#[test]
+fn a_crossfaded_join_leaves_a_steady_tape_steady() {
+    for seconds in [0.1, 0.3] {
+        let input = transfer(|played, hiss| {
+            let share = ((played - 60.0) / seconds).clamp(0.0, 1.0);
+            note(played) + (1.0 - share) * hum(played) + share * hum(played + 0.003) + 0.0015 * hiss
+        });
+        let restored = restored(STEADY, &input, Mains::FiftyHertz);
+        check_at_most(restored.error_percent(true), 0.3);
+        check_at_most(restored.flagged_percent(), 100.0 * 2.0 / 120.0);
+    }
+}

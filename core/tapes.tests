@@ -211,7 +211,7 @@ pub fn Claps.add_to(self, edit samples: [F32], sample_rate: Int, seed: Int) {
 
 // Sounds that disturb the hum. Each comes again after `period_ms`, and is `decibels` below full
 // scale.
-pub type Disturbance = knocks(Knocks) | plucks(Plucks) | joins(Joins)
+pub type Disturbance = knocks(Knocks) | plucks(Plucks) | joins(Joins) | crossfade(Crossfade)
 
 type KnockHertz = Int where 40 <= it <= 250
 
@@ -240,6 +240,14 @@ pub data Joins {
   period_ms: Int where 2500 <= it <= 6000,
 }
 
+// Two takes are crossfaded. README.md asks that their hums be at least 2 ms from a whole cycle.
+pub data Crossfade {
+  percent_of_cycle: Int where 12 <= it <= 88,
+  start_ms: Int where 2000 <= it <= 9000,
+  ms: Int where 1 <= it <= 1000,
+  keeps_power: Bool,
+}
+
 // Returns a hum of four harmonics, with this disturbance.
 pub fn Disturbance.over_hum(self, time: F64, mains: F64) -> F64 {
   match self {
@@ -249,6 +257,12 @@ pub fn Disturbance.over_hum(self, time: F64, mains: F64) -> F64 {
       (count, since) = repeats(time, joins.period_ms)
       thump = if joins.has_thump { dying(since, 20, 20) * sine(since, 70.0) } else { 0.0 }
       plain_hum(time + F64(count * joins.percent_of_cycle) / 100.0 / mains, mains) + thump
+    }
+    :crossfade(fade) => {
+      way = ((1000.0 * time - F64(fade.start_ms)) / F64(fade.ms)).clamp(0.0, 1.0)
+      (old, new) = if fade.keeps_power { ((1.0 - way).sqrt(), way.sqrt()) } else { (1.0 - way, way) }
+      shift = F64(fade.percent_of_cycle) / 100.0 / mains
+      old * plain_hum(time, mains) + new * plain_hum(time + shift, mains)
     }
   }
 }
@@ -260,6 +274,7 @@ pub fn Disturbance.max_flagged_share(self) -> F64 {
     :plucks(plucks) => loud_share(plucks.decibels, plucks.decay_ms, plucks.period_ms)
     // The tape's start counts as a join, and so does its end.
     :joins(joins) => 0.4 * F64(12_240 / joins.period_ms + 2) / 12.0
+    :crossfade(fade) => (2.0 + 1.5 * F64(fade.ms) / 1000.0) / 12.0
   }
 }
 
@@ -271,11 +286,17 @@ fn loud_share(decibels: Int, decay_ms: Int, period_ms: Int) -> F64 {
 
 // Returns the most that this may move the pitch where a wavering tape is followed, in percent.
 pub fn Disturbance.max_wavering_error(self, mains: F64) -> F64 {
-  :joins(joins) = self else return 0.5
-
   // A join that barely shifts the hum can pass for wow, and may then leave a larger error.
-  shift_ms = 10.0 * F64(min(joins.percent_of_cycle, 100 - joins.percent_of_cycle)) / mains
-  if shift_ms < 1.5 { 1.5 } else { 0.5 }
+  match self {
+    :joins(joins) => if shift_ms(joins.percent_of_cycle, mains) < 1.5 { 1.5 } else { 0.5 }
+    :crossfade(fade) => if shift_ms(fade.percent_of_cycle, mains) < 4.5 { 2.0 } else { 0.5 }
+    :knocks(_) | :plucks(_) => 0.5
+  }
+}
+
+// Returns how far a shift is from a whole cycle of the hum.
+fn shift_ms(percent_of_cycle: Int, mains: F64) -> F64 {
+  10.0 * F64(min(percent_of_cycle, 100 - percent_of_cycle)) / mains
 }
 
 // The tape that a disturbance is tried on.

@@ -1,8 +1,8 @@
 import math { tau }
 import ./format { Format }
 import ./tapes {
-  Deck, Disturbance, Joins, Knocks, Melody, Patch, Plucks, Setup, Wow, bad_wow, hum, hum_of,
-  interleave, plain_hum, singing, tone,
+  Crossfade, Deck, Disturbance, Joins, Knocks, Melody, Patch, Plucks, Setup, Wow, bad_wow, hum,
+  hum_of, interleave, plain_hum, singing, tone,
 }
 
 const sample_rate = 4000
@@ -404,4 +404,9 @@ test "a busy bass line that once made a steady tape waver doesn't" {
 test "no join gets into the pitch, or costs more than a moment" (joins: Joins, setup: Setup) {
   set_time_limit(120s)
   check_disturbed(:joins(joins), setup)
+}
+
+test "no crossfade gets into the pitch, or costs much" (fade: Crossfade, setup: Setup) {
+  set_time_limit(120s)
+  check_disturbed(:crossfade(fade), setup)
 }

@@ -30,8 +30,8 @@ None.
 - A tone counts as hum if it's at least 30 dB below full scale, and sounds for 95% of some 16 seconds,
   or of the whole recording if that's shorter. Hum that comes in shorter bursts is flagged. A tone
   that's over 86 dB below the sound around it doesn't count.
-- A tone that README.md's rule takes for a tune is set aside in its own band and channel. The hum's other
-  harmonics are still followed there.
+- A tone that README.md's rule takes for a tune is set aside in its own band and channel, and so are its overtones.
+  The hum's other harmonics are still followed there.
 - A quiet drone near one of the first three harmonics, such as a motor's, is set aside if more harmonics
   agree against it than with it. Its band is then ignored until another harmonic agrees with it again.
   Otherwise the lowest tone sets the pitch, even if that's the drone, except as README.md says of a
@@ -65,6 +65,7 @@ None.
 - A clap on a steady tape is passed over. In a rough patch, it's flagged if it may have moved the pitch
   by over 0.3%.
 - A join is flagged for about 0.1 to 0.3 s. So is a jerk of the tape that's too quick to tell from one.
+- A crossfade is flagged for 0.3 to 3 s. So is a real lurch of the tape that comes with a change in the hum's level.
 - The first and last 60 to 80 ms of every recording are flagged, and up to 140 ms at the start of one
   with no hiss.
 - A flagged stretch plays at the average speed of the nearest 4 seconds of followed tape on each side,

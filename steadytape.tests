@@ -355,13 +355,7 @@ test "no soft tune is taken for hum, on a steady tape or a wavering one" (
   expect is_flagged_whole_and_unchanged(input, lowest_rate, setup.mains)
 }
 
-test "a steady tape stays steady, where a soft tune covers some of its hum" (
-  melody: Melody,
-  is_partial: Bool,
-  mains: Mains,
-  seed: u8,
-) {
-  set_time_limit(240s)
+fn check_steady_beneath(melody: Melody, is_partial: Bool, mains: Mains, seed: u8) {
   (deck, covered) = (Deck { hiss: 0.00043, seed }, F64(melody.harmonic) * mains.hertz)
 
   // A tune that's nearly as faint as the hum beats with it, and README.md gives that as a limit.
@@ -377,6 +371,30 @@ test "a steady tape stays steady, where a soft tune covers some of its hum" (
   })
 
   expect outcome_of(Plan(input, lowest_rate, mains), deck).worst_error <= 0.3
+}
+
+test "a steady tape stays steady, where a soft tune covers some of its hum" (
+  melody: Melody,
+  is_partial: Bool,
+  mains: Mains,
+  seed: u8,
+) {
+  set_time_limit(240s)
+  check_steady_beneath(melody, is_partial, mains, seed)
+}
+
+test "a tune's overtones at the fourth and sixth harmonics don't pull the pitch" {
+  melody = Melody {
+    harmonic: 2,
+    per_mille_off: -17,
+    others: [1, 1],
+    note_ms: 2100,
+    decibels: 31,
+    has_overtones: true,
+    has_vibrato: false,
+  }
+
+  check_steady_beneath(melody, is_partial: false, :sixty_hertz, seed: 0)
 }
 
 test "a tune's overtone isn't followed, where it's only heard during one of the notes" {

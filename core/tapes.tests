@@ -260,7 +260,12 @@ pub fn Disturbance.over_hum(self, time: F64, mains: F64) -> F64 {
     }
     :crossfade(fade) => {
       way = ((1000.0 * time - F64(fade.start_ms)) / F64(fade.ms)).clamp(0.0, 1.0)
-      (old, new) = if fade.keeps_power { ((1.0 - way).sqrt(), way.sqrt()) } else { (1.0 - way, way) }
+      (old, new) = if fade.keeps_power {
+        ((1.0 - way).sqrt(), way.sqrt())
+      } else {
+        (1.0 - way, way)
+      }
+
       shift = F64(fade.percent_of_cycle) / 100.0 / mains
       old * plain_hum(time, mains) + new * plain_hum(time + shift, mains)
     }

@@ -5,6 +5,7 @@ import ./bands { LowBand, band_reach, harmonic_count, hops_per_second }
 import ./buzz { drop_buzz, drop_still }
 import ./claps { shares_under_claps }
 import ./clarity { overlap, quantile }
+import ./crossfades { crossfades }
 import ./disturbance { distrust_disturbed }
 import ./evidence { Heard, drop_unbelievable, hear, highest_anchor, max_speed, min_speed }
 import ./format { Mains }
@@ -76,6 +77,16 @@ pub fn track(low: LowBand, mains: Mains, player: PlayerHum? = none) -> Track {
 
   min_weight = (low.seconds_per_hop / max_timing_error).powi(2) / F64(overlap)
   var followed = followed_speeds(timings, min_weight, is_final: true)
+  crossfaded = crossfades(bands, followed)
+  for hops in crossfaded {
+    for edit timing in timings[hops.start..hops.end] { timing.weight = 0.0 }
+    timings[hops.end - 1].is_restart = true
+  }
+
+  if not crossfaded.is_empty() {
+    followed = followed_speeds(timings, min_weight, is_final: true)
+  }
+
   for hop, edit speed in followed {
     if speed is some(found) and (found - speeds[hop]).abs() > max_mistuning { speed = none }
   }

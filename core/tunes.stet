@@ -36,16 +36,16 @@ pub data Tune { band: Size, edges: Run }
 
 // The bands were tuned to `speeds`. Only those that can set the pitch by themselves are searched.
 pub fn tunes_in(bands: [Heard], speeds: [F64]) -> List<Tune> {
-  anchors = bands[..bands.count(band => band.harmonic <= highest_anchor)]
-  measured = parallel.map(anchors, band => measure(band, speeds))
+  measured = parallel.map(bands, band => measure(band, speeds))
+  anchors = measured[..bands.count(band => band.harmonic <= highest_anchor)]
   var tunes = List<Tune>()
-  for at, found in parallel.map(measured, heard => tuneful_runs(steps_in(heard), speeds.size)) {
+  for at, found in parallel.map(anchors, heard => tuneful_runs(steps_in(heard), speeds.size)) {
     for hops in found {
       // An overtone steps further, and may only be heard during one note.
       own = measured[at][hops.start..hops.end]
-      for band, other in anchors {
+      for band, other in bands {
         offset = disagreement(own, measured[band][hops.start..hops.end]) else continue
-        if other.harmonic % anchors[at].harmonic == 0 and offset.abs() <= max_offset {
+        if other.harmonic % bands[at].harmonic == 0 and offset.abs() <= max_offset {
           tunes.push(Tune { band, edges: Run { start: hops.start, end: hops.end + 1 } })
         }
       }

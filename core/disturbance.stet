@@ -27,7 +27,7 @@ const jolt_gap = 4
 const jolt_span = 9
 
 // A click can jolt all the bands alike, so even a shared jolt is doubted this much.
-const shared_jolt_doubt = 0.03
+const shared_jolt_doubt = 0.045
 
 // A sound may ring for this long after a clear jolt, or after it has hidden the hum.
 const ringing_time = 3 * hops_per_second

@@ -401,6 +401,12 @@ test "a busy bass line that once made a steady tape waver doesn't" {
   check_disturbed(:plucks(plucks), setup)
 }
 
+test "quick, short plucks whose clicks jolt every band don't pass for wow" {
+  plucks = Plucks { tune: [each(28, 29)], decibels: 28, decay_ms: 100, period_ms: 300 }
+  setup = Setup { is_wavering: true, mains: :sixty_hertz, channels: :mono, seed: 0 }
+  check_disturbed(:plucks(plucks), setup)
+}
+
 test "no join gets into the pitch, or costs more than a moment" (joins: Joins, setup: Setup) {
   set_time_limit(120s)
   check_disturbed(:joins(joins), setup)

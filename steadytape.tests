@@ -929,7 +929,12 @@ fn check_sung(disturbance: Disturbance, voice: Voice, setup: Setup) -> F64 {
 
   plan = Plan(input, Format { sample_rate: 4000, channels: setup.channels }, setup.mains)
   outcome = outcome_of(plan, setup.deck(4000))
-  if setup.is_wavering {
+  if voice.hides_hum
+      and disturbance is :plucks(plucks)
+      and plucks.drones_near_hum(setup.mains.hertz) {
+    // README.md says that such a note can set the pitch, which is then off by as much as the note.
+    expect outcome.worst_followed_error <= 10.0
+  } else if setup.is_wavering {
     expect outcome.worst_followed_error <= disturbance.max_wavering_error(setup.mains.hertz)
   } else {
     expect outcome.worst_error <= 0.3

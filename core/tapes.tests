@@ -338,12 +338,23 @@ fn Knocks.sound(self, time: F64) -> F64 {
   dying(since, @decibels, @decay_ms) * wave
 }
 
+fn hertz_of(note: Note) -> F64 { 41.2 * (F64(note) / 12.0).exp2() }
+
+// Returns whether this is one note within 9% of one of the first three harmonics, which is plucked
+// again before it has fallen by 9 dB.
+pub fn Plucks.drones_near_hum(self, mains: F64) -> Bool {
+  harmonics = hertz_of(@tune[0]) / mains
+  @period_ms <= @decay_ms
+    and @tune.all(note => note == @tune[0])
+    and [1.0, 2.0, 3.0].any(harmonic => (harmonics / harmonic - 1.0).abs() <= 0.09)
+}
+
 fn Plucks.sound(self, time: F64) -> F64 {
   (latest, _) = repeats(time, @period_ms)
   var total = 0.0
   for pluck in max(latest - 8 * @decay_ms / @period_ms, 0)..latest + 1 {
     since = time - F64(pluck * @period_ms) / 1000.0
-    hertz = 41.2 * (F64(@tune[pluck % @tune.size]) / 12.0).exp2()
+    hertz = hertz_of(@tune[pluck % @tune.size])
     overtones = 0.5 * sine(since, 2.0 * hertz) + 0.3 * sine(since, 3.0 * hertz)
     total += dying(since, @decibels, @decay_ms) * (sine(since, hertz) + overtones)
   }

@@ -12,8 +12,8 @@ None.
    writes nothing.
 5. Where the hum is reported as followed, a note that was sung steadily comes out steady, at its true
    pitch.
-6. The singing isn't mistaken for hum, the tape's or the player's: its vibrato stays, and its notes
-   aren't removed.
+6. Singing or a tune isn't mistaken for hum, the tape's or the player's: its vibrato stays, and its notes
+   aren't removed, beyond the limits that README.md gives.
 7. A steady tape never comes out wavering, beyond the limits that README.md gives.
 8. No hum is taken out of a flagged stretch, and a tape that's flagged whole comes out unchanged. The one
    exception is a named player's hum, which is taken out of the whole recording.

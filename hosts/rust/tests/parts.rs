@@ -1,9 +1,11 @@
 //! Saving one part of a side, with the sides made sample for sample as they were asked for.
 
+mod common;
 mod side;
 
+use common::program::{folder_with_tape, take_output, transfer, Ran};
 use side::{check_at_most, hum_left, sine, Transfer, FADE, FAST, RATE, WINDOW};
-use std::{f64::consts::TAU, fs, ops::Range, path::Path, process::Command};
+use std::{f64::consts::TAU, ops::Range};
 use stet_steadytape::{
     stet::Error::Failed, BadPart, Channels, Mains, Plan, PlanRestorePartFailure, Problem,
     WeakStretch,
@@ -169,35 +171,12 @@ fn a_part_that_runs_backward_or_past_the_end_is_refused() {
 
 #[test]
 fn the_transfer_program_saves_a_part_or_says_why_it_cant() {
-    let folder = Path::new(env!("CARGO_TARGET_TMPDIR")).join("part");
-    if folder.exists() {
-        fs::remove_dir_all(&folder).unwrap();
-    }
-    fs::create_dir_all(&folder).unwrap();
-    fs::write(
-        folder.join("side.wav"),
-        wav::encode(&recording(SIDE)).unwrap(),
-    )
-    .unwrap();
+    let folder = folder_with_tape("part", &wav::encode(&recording(SIDE)).unwrap());
 
-    // Returns the exit code, the complaint, and the number of samples in any file that was saved.
+    // Returns how it ended, and the number of samples in any file that was saved.
     let run = |options: &str| {
-        let mut command = Command::new(env!("CARGO_BIN_EXE_transfer"));
-        command
-            .args(options.split(' '))
-            .args(["side.wav", "song.wav"]);
-        let ran = command.current_dir(&folder).output().unwrap();
-        let song = folder.join("song.wav");
-        let saved = song.exists().then(|| {
-            let file = fs::read(&song).unwrap();
-            fs::remove_file(&song).unwrap();
-            wav::decode(&file).unwrap().samples.len()
-        });
-        (
-            ran.status.code().unwrap(),
-            String::from_utf8(ran.stderr).unwrap(),
-            saved,
-        )
+        let ran = transfer(&folder, &format!("{options} tape.wav out.wav"));
+        (ran, take_output(&folder).map(|saved| saved.samples.len()))
     };
 
     for (options, samples) in [
@@ -207,18 +186,18 @@ fn the_transfer_program_saves_a_part_or_says_why_it_cant() {
         ("--part 90 500 50", 244_800),
         ("--part 90 99999999999999999999999999 50", 244_800),
     ] {
-        let (code, _, saved) = run(options);
-        assert_eq!(code, 0, "{options}");
+        let (ran, saved) = run(options);
+        assert_eq!(ran.code, 0, "{options}");
         assert!(saved.unwrap().abs_diff(samples) <= 16, "{options}");
     }
     for empty in ["--part 30 30.0 50", "--part 120 130 50"] {
-        assert_eq!(run(empty), (0, String::new(), Some(0)), "{empty}");
+        let report = "wrote 0 samples to out.wav\n";
+        assert_eq!(run(empty), (Ran::success(report), Some(0)), "{empty}");
     }
 
     let complaint = "transfer: the part starts past the end of the recording\n";
-    assert_eq!(run("--part 121 130 50"), (1, complaint.into(), None));
+    assert_eq!(run("--part 121 130 50"), (Ran::failure(1, complaint), None));
 
-    let usage = "usage: transfer [--player 50|60] [--part FROM TO] 50|60 INPUT.wav OUTPUT.wav\n";
     for options in [
         "--part 90 30 50",
         "--part -1 30 50",
@@ -232,7 +211,7 @@ fn the_transfer_program_saves_a_part_or_says_why_it_cant() {
         "--player 60 --part 30 90 --player 60 50",
         "50 --part 30 90",
     ] {
-        assert_eq!(run(options), (2, usage.into(), None), "{options}");
+        assert_eq!(run(options), (Ran::usage(), None), "{options}");
     }
 }
 

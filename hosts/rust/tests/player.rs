@@ -1,9 +1,11 @@
 //! Transfers from a player that hums, made sample for sample as they were reported.
 
+mod common;
 mod side;
 
+use common::program::{folder_with_tape, take_output, transfer, Ran};
 use side::{check_at_most, sine, wow, Restored, Transfer, FAST, RATE};
-use std::{f64::consts::TAU, fs, path::Path, process::Command};
+use std::f64::consts::TAU;
 use stet_steadytape::{Channels, Mains, Plan};
 use transfer::{wav, Recording};
 
@@ -136,39 +138,29 @@ fn the_players_hum_may_be_in_one_channel_and_stop_partway() {
 
 #[test]
 fn the_transfer_program_takes_the_players_hum_out_and_gives_its_level() {
-    let transfer = Transfer { hum: &[], ..FAST };
+    let side = Transfer { hum: &[], ..FAST };
     let tape = Recording {
-        format: transfer.format(),
-        samples: transfer.samples(),
+        format: side.format(),
+        samples: side.samples(),
     };
-    let folder = Path::new(env!("CARGO_TARGET_TMPDIR")).join("humming_player");
-    if folder.exists() {
-        fs::remove_dir_all(&folder).unwrap();
-    }
-    fs::create_dir_all(&folder).unwrap();
-    fs::write(folder.join("tape.wav"), wav::encode(&tape).unwrap()).unwrap();
-    let run = |player| {
-        let mut command = Command::new(env!("CARGO_BIN_EXE_transfer"));
-        command.args(["--player", player, "50", "tape.wav", "out.wav"]);
-        command.current_dir(&folder).output().unwrap()
-    };
-
-    let refused = run("55");
-    assert_eq!(refused.status.code(), Some(2));
-    assert!(refused.stderr.starts_with(b"usage: ") && !folder.join("out.wav").exists());
-
-    let ran = run("50");
-    assert_eq!(ran.status.code(), Some(0));
+    let folder = folder_with_tape("humming_player", &wav::encode(&tape).unwrap());
     assert_eq!(
-        String::from_utf8(ran.stdout).unwrap(),
-        "wrote 960000 samples to out.wav\n\
-         hum too weak to follow from 0.00 s to 120.00 s\n\
-         the player's hum was 41.2 dB below full scale\n"
+        transfer(&folder, "--player 55 50 tape.wav out.wav"),
+        Ran::usage()
     );
-    let saved = wav::decode(&fs::read(folder.join("out.wav")).unwrap()).unwrap();
+    assert!(take_output(&folder).is_none());
+
+    let report = "wrote 960000 samples to out.wav\n\
+                  hum too weak to follow from 0.00 s to 120.00 s\n\
+                  the player's hum was 41.2 dB below full scale\n";
+    assert_eq!(
+        transfer(&folder, "--player 50 50 tape.wav out.wav"),
+        Ran::success(report)
+    );
+    let saved = take_output(&folder).unwrap();
     let clean = Transfer {
         strength: 0.0,
-        ..transfer
+        ..side
     }
     .samples();
     assert_eq!(saved.samples.len(), 960_000);

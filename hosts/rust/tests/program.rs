@@ -1,35 +1,10 @@
 //! The built transfer program, run on real files.
 
-use std::{
-    fs,
-    path::{Path, PathBuf},
-    process::Command,
-};
+mod common;
+
+use common::program::{folder_with_tape, run, take_output, transfer, Ran, TRANSFER};
+use std::{fs, path::Path, process::Command};
 use transfer::{demo, wav};
-
-const TRANSFER: &str = env!("CARGO_BIN_EXE_transfer");
-
-/// Makes an empty folder that has the given bytes in tape.wav.
-fn folder_with_tape(name: &str, tape: &[u8]) -> PathBuf {
-    let folder = PathBuf::from(env!("CARGO_TARGET_TMPDIR")).join(name);
-    if folder.exists() {
-        fs::remove_dir_all(&folder).unwrap();
-    }
-    fs::create_dir_all(&folder).unwrap();
-    fs::write(folder.join("tape.wav"), tape).unwrap();
-    folder
-}
-
-/// Returns the exit code, and all that was printed.
-fn transfer<const N: usize>(folder: &Path, arguments: [&str; N]) -> (i32, String) {
-    finish(folder, Command::new(TRANSFER).args(arguments))
-}
-
-fn finish(folder: &Path, command: &mut Command) -> (i32, String) {
-    let ran = command.current_dir(folder).output().unwrap();
-    let printed = String::from_utf8([ran.stdout, ran.stderr].concat()).unwrap();
-    (ran.status.code().unwrap(), printed)
-}
 
 fn tape() -> Vec<u8> {
     wav::encode(&demo::cassette(5, 60.0)).unwrap()
@@ -38,10 +13,12 @@ fn tape() -> Vec<u8> {
 #[test]
 fn a_tape_is_saved_at_its_true_length() {
     let folder = folder_with_tape("steadied", &tape());
-    let (code, printed) = transfer(&folder, ["60", "tape.wav", "out.wav"]);
-    let saved = wav::decode(&fs::read(folder.join("out.wav")).unwrap()).unwrap();
-    assert_eq!(code, 0);
-    assert!(printed.starts_with(&format!("wrote {} samples", saved.samples.len())));
+    let ran = transfer(&folder, "60 tape.wav out.wav");
+    let saved = take_output(&folder).unwrap();
+    assert_eq!(ran.code, 0);
+    assert!(ran
+        .stdout
+        .starts_with(&format!("wrote {} samples", saved.samples.len())));
     let seconds = saved.samples.len() as f64 / f64::from(2 * demo::SAMPLE_RATE);
     assert!((seconds - demo::recorded_time(5.0)).abs() < 0.005);
 }
@@ -51,8 +28,8 @@ fn a_tape_that_cant_be_followed_is_reported_and_copied_exactly() {
     let folder = folder_with_tape("copied", &tape());
     let report = "wrote 441000 samples to out.wav\nhum too weak to follow from 0.00 s to 5.00 s\n";
     assert_eq!(
-        transfer(&folder, ["50", "tape.wav", "out.wav"]),
-        (0, report.into())
+        transfer(&folder, "50 tape.wav out.wav"),
+        Ran::success(report)
     );
     assert!(fs::read(folder.join("out.wav")).unwrap() == tape());
 }
@@ -60,11 +37,11 @@ fn a_tape_that_cant_be_followed_is_reported_and_copied_exactly() {
 #[test]
 fn a_named_player_that_doesnt_hum_is_reported_and_changes_nothing() {
     let folder = folder_with_tape("silent_player", &tape());
-    let (_, plain) = transfer(&folder, ["60", "tape.wav", "plain.wav"]);
+    let plain = transfer(&folder, "60 tape.wav plain.wav").stdout;
     let report = plain.replace("plain.wav", "out.wav") + "found no hum from the player\n";
     assert_eq!(
-        transfer(&folder, ["--player", "50", "60", "tape.wav", "out.wav"]),
-        (0, report)
+        transfer(&folder, "--player 50 60 tape.wav out.wav"),
+        Ran::success(&report)
     );
     let saved = |name| fs::read(folder.join(name)).unwrap();
     assert!(saved("out.wav") == saved("plain.wav"));
@@ -73,28 +50,15 @@ fn a_named_player_that_doesnt_hum_is_reported_and_changes_nothing() {
 #[test]
 fn a_player_with_no_mains_or_an_unknown_one_is_refused() {
     let folder = folder_with_tape("unknown_player", &tape());
-    let usage = (
-        2,
-        "usage: transfer [--player 50|60] [--part FROM TO] 50|60 INPUT.wav OUTPUT.wav\n"
-            .to_string(),
-    );
-    assert_eq!(
-        transfer(&folder, ["--player", "55", "50", "tape.wav", "out.wav"]),
-        usage
-    );
-    assert_eq!(
-        transfer(&folder, ["--player", "50", "tape.wav", "out.wav"]),
-        usage
-    );
-    assert_eq!(
-        transfer(&folder, ["--player", "tape.wav", "out.wav"]),
-        usage
-    );
-    assert_eq!(transfer(&folder, ["--player"]), usage);
-    assert_eq!(
-        transfer(&folder, ["50", "--player", "50", "tape.wav", "out.wav"]),
-        usage
-    );
+    for arguments in [
+        "--player 55 50 tape.wav out.wav",
+        "--player 50 tape.wav out.wav",
+        "--player tape.wav out.wav",
+        "--player",
+        "50 --player 50 tape.wav out.wav",
+    ] {
+        assert_eq!(transfer(&folder, arguments), Ran::usage(), "{arguments}");
+    }
     assert_eq!(fs::read_dir(&folder).unwrap().count(), 1);
 }
 
@@ -103,22 +67,19 @@ fn a_part_of_a_stereo_tape_is_cut_at_the_nearest_frames_and_reported_in_its_own_
     let folder = folder_with_tape("cut", &tape());
     let report = "wrote 352358 samples to out.wav\nhum too weak to follow from 0.00 s to 3.99 s\n";
     assert_eq!(
-        transfer(
-            &folder,
-            ["--part", "1.005", "7", "50", "tape.wav", "out.wav"]
-        ),
-        (0, report.into())
+        transfer(&folder, "--part 1.005 7 50 tape.wav out.wav"),
+        Ran::success(report)
     );
 
     // 1.005 s is 44,320.5 frames, but a little less if it's worked out in floats.
-    let saved = wav::decode(&fs::read(folder.join("out.wav")).unwrap()).unwrap();
+    let saved = take_output(&folder).unwrap();
     assert!(saved.samples == wav::decode(&tape()).unwrap().samples[2 * 44_321..]);
 }
 
 #[test]
 fn the_original_is_never_replaced() {
     let folder = folder_with_tape("kept", &tape());
-    assert_eq!(transfer(&folder, ["60", "tape.wav", "tape.wav"]).0, 1);
+    assert_eq!(transfer(&folder, "60 tape.wav tape.wav").code, 1);
     assert!(fs::read(folder.join("tape.wav")).unwrap() == tape());
 }
 
@@ -127,10 +88,10 @@ fn a_damaged_file_or_an_unknown_mains_is_refused() {
     let folder = folder_with_tape("refused", &tape()[..1000]);
     let complaint = "transfer: can't read tape.wav: it's cut short\n";
     assert_eq!(
-        transfer(&folder, ["60", "tape.wav", "out.wav"]),
-        (1, complaint.into())
+        transfer(&folder, "60 tape.wav out.wav"),
+        Ran::failure(1, complaint)
     );
-    assert_eq!(transfer(&folder, ["55", "tape.wav", "out.wav"]).0, 2);
+    assert_eq!(transfer(&folder, "55 tape.wav out.wav").code, 2);
     assert!(!folder.join("out.wav").exists());
 
     let whole = tape();
@@ -147,41 +108,42 @@ fn a_recording_whose_header_was_never_finished_is_refused() {
         let folder = folder_with_tape("unfinished", &file);
         let complaint = "transfer: can't read tape.wav: its header leaves out some of its sound\n";
         assert_eq!(
-            transfer(&folder, ["60", "tape.wav", "out.wav"]),
-            (1, complaint.into())
+            transfer(&folder, "60 tape.wav out.wav"),
+            Ran::failure(1, complaint)
         );
         assert!(!folder.join("out.wav").exists());
     }
 }
 
 /// Runs the program as if the disk had room for only this many blocks of 512 bytes.
-fn transfer_with_room(folder: &Path, blocks: usize) -> (i32, String) {
+fn transfer_with_room(folder: &Path, blocks: usize) -> Ran {
     let script = format!("trap '' XFSZ; ulimit -f {blocks}; exec \"$0\" 60 tape.wav out.wav");
-    finish(folder, Command::new("sh").args(["-c", &script, TRANSFER]))
+    run(folder, Command::new("sh").args(["-c", &script, TRANSFER]))
 }
 
 #[test]
 fn a_transfer_that_filled_the_disk_can_be_tried_again() {
     let folder = folder_with_tape("full", &tape());
-    let (code, printed) = transfer_with_room(&folder, 200);
-    assert!(code == 1 && printed.starts_with("transfer: can't write out.wav: "));
-    assert_eq!(transfer(&folder, ["60", "tape.wav", "out.wav"]).0, 0);
+    let ran = transfer_with_room(&folder, 200);
+    assert!(ran.code == 1 && ran.stderr.starts_with("transfer: can't write out.wav: "));
+    assert_eq!(ran.stdout, "");
+    assert_eq!(transfer(&folder, "60 tape.wav out.wav").code, 0);
 }
 
 #[test]
 fn wherever_the_disk_fills_the_output_is_whole_or_absent() {
     let folder = folder_with_tape("whole_or_absent", &tape());
     let output = folder.join("out.wav");
-    assert_eq!(transfer(&folder, ["60", "tape.wav", "out.wav"]).0, 0);
+    assert_eq!(transfer(&folder, "60 tape.wav out.wav").code, 0);
     let whole = fs::read(&output).unwrap();
     fs::remove_file(&output).unwrap();
 
     let needed = whole.len().div_ceil(512);
     for blocks in (0..needed).step_by(needed / 8).chain([needed - 1]) {
-        assert_eq!(transfer_with_room(&folder, blocks).0, 1);
+        assert_eq!(transfer_with_room(&folder, blocks).code, 1);
         assert!(!output.exists(), "with room for {blocks} blocks");
     }
-    assert_eq!(transfer_with_room(&folder, needed).0, 0);
+    assert_eq!(transfer_with_room(&folder, needed).code, 0);
     assert!(fs::read(&output).unwrap() == whole);
     assert!(fs::read(folder.join("tape.wav")).unwrap() == tape());
 }
@@ -194,8 +156,8 @@ fn a_file_may_be_named_in_shift_jis() {
     let [mains, from, to] = [&b"60"[..], b"\x89\xcc.wav", b"\x89\xcc2.wav"].map(OsStr::from_bytes);
     let folder = folder_with_tape("named", &tape());
     fs::rename(folder.join("tape.wav"), folder.join(from)).unwrap();
-    let (code, _) = finish(&folder, Command::new(TRANSFER).args([mains, from, to]));
-    assert_eq!(code, 0);
+    let ran = run(&folder, Command::new(TRANSFER).args([mains, from, to]));
+    assert_eq!(ran.code, 0);
     assert!(folder.join(to).exists());
 }
 
@@ -206,8 +168,10 @@ fn a_report_that_cant_be_printed_is_a_plain_failure_and_the_song_is_kept() {
     let mut command = Command::new(TRANSFER);
     command.args(["60", "tape.wav", "out.wav"]);
     command.stdout(fs::File::create("/dev/full").unwrap());
-    let (code, printed) = finish(&folder, &mut command);
-    assert_eq!(code, 1);
-    assert!(printed.starts_with("transfer: wrote out.wav, but can't print the report: "));
-    assert!(wav::decode(&fs::read(folder.join("out.wav")).unwrap()).is_ok());
+    let ran = run(&folder, &mut command);
+    assert_eq!(ran.code, 1);
+    assert!(ran
+        .stderr
+        .starts_with("transfer: wrote out.wav, but can't print the report: "));
+    assert!(take_output(&folder).is_some());
 }

@@ -1,0 +1,6 @@
+//! What the test files share.
+
+// Each of them uses only some of this.
+#![allow(dead_code)]
+
+pub mod program;

@@ -1,41 +1,31 @@
-//! Saving one part of a side, with the sides made sample for sample as they were asked for.
+//! Saving one part of a side.
 
 mod common;
-mod side;
 
-use common::program::{folder_with_tape, take_output, transfer, Ran};
-use side::{check_at_most, hum_left, sine, Transfer, FADE, FAST, RATE, WINDOW};
+use common::{judge::*, program::*, tape::*};
 use std::{f64::consts::TAU, ops::Range};
 use stet_steadytape::{
-    stet::Error::Failed, BadPart, Channels, Mains, Plan, PlanRestorePartFailure, Problem,
-    WeakStretch,
+    stet::Error::Failed, BadPart, Mains::*, Plan, PlanRestorePartFailure, Problem, WeakStretch,
 };
 use transfer::{restore, restore_part, wav, Recording};
 
-const SIDE: Transfer = Transfer {
-    song: |time| {
-        if (51.0..52.0).contains(&time) {
-            0.2 * sine(2000.0, time)
-        } else {
-            0.0
-        }
-    },
-    strength: 0.0,
-    ..FAST
-};
-
+const WINDOW: usize = window(RATE);
 const MIDDLE_MINUTE: Range<usize> = 240_000..720_000;
 
-fn recording(side: Transfer) -> Recording {
-    Recording {
-        format: side.format(),
-        samples: side.samples(),
-    }
+/// A wavering side, with a whistle of one second that shows where a part was cut from.
+fn whistled_side(played: f64, noise: f64) -> f64 {
+    let time = WAVERING(played);
+    let level = if (51.0..52.0).contains(&time) {
+        0.2
+    } else {
+        0.0
+    };
+    side(time, noise) + level * sine(2000.0, time)
 }
 
-fn planned(side: Transfer) -> (Recording, Plan) {
-    let tape = recording(side);
-    let plan = Plan::new(&tape.samples, &tape.format, Mains::FiftyHertz).unwrap();
+fn planned(sound: impl FnMut(f64, f64) -> f64) -> (Recording, Plan) {
+    let tape = mono(120, sound);
+    let plan = plan(&tape, FiftyHertz);
     (tape, plan)
 }
 
@@ -54,12 +44,13 @@ fn tone_at(samples: &[f32], frame: usize, hertz: f64) -> (f64, f64) {
 
 #[test]
 fn a_part_comes_out_steady_and_without_its_hum() {
-    let (tape, plan) = planned(SIDE);
-    let (Recording { samples, .. }, weak) = restore_part(&tape, &plan, MIDDLE_MINUTE).unwrap();
+    let (tape, plan) = planned(whistled_side);
+    let (part, weak) = restore_part(&tape, &plan, MIDDLE_MINUTE).unwrap();
+    check_at_most(low_sound(&part, 0), 0.001);
+    let samples = part.samples;
     assert!(samples.len().abs_diff(489_600) <= 16);
     let flagged: usize = weak.iter().map(|it| it.output_end - it.output_start).sum();
     assert!(100 * flagged <= samples.len());
-    check_at_most(hum_left(&samples, 1, 0, 0..0), 0.001);
 
     let frames = (WINDOW / 2..samples.len() - 3 * WINDOW / 2).step_by(4);
     let is_whistled = |frame: &usize| tone_at(&samples, *frame, 2000.0).0 > 0.1;
@@ -68,20 +59,18 @@ fn a_part_comes_out_steady_and_without_its_hum() {
     check_at_most((seconds(whistled[0]) - 20.4).abs(), 0.005);
     check_at_most((seconds(whistled[whistled.len() - 1]) - 21.4).abs(), 0.005);
 
-    let is_followed = |start: &usize| {
-        weak.iter()
-            .all(|it| start + WINDOW + FADE <= it.output_start || it.output_end + FADE <= *start)
-    };
-    for start in frames.filter(is_followed) {
-        let gain = tone_at(&samples, start + WINDOW, 880.0).1 - tone_at(&samples, start, 880.0).1;
+    // This hears the note itself, where the other tests trust the map.
+    for start in frames.filter(|&start| is_followed(start, &weak, RATE)) {
+        let gain = tone_at(&samples, start + WINDOW, NOTE_HERTZ).1
+            - tone_at(&samples, start, NOTE_HERTZ).1;
         let hertz_off = (gain - gain.round()) / seconds(WINDOW);
-        check_at_most(hertz_off.abs(), 0.005 * 880.0);
+        check_at_most(hertz_off.abs(), 0.005 * NOTE_HERTZ);
     }
 }
 
 #[test]
 fn parts_that_meet_end_to_end_add_up_to_the_whole() {
-    let (tape, plan) = planned(SIDE);
+    let (tape, plan) = planned(whistled_side);
     let (whole, weak) = restore(&tape, &plan).unwrap();
     let part = |frames| {
         let (restored, weak) = restore_part(&tape, &plan, frames).unwrap();
@@ -106,10 +95,14 @@ fn parts_that_meet_end_to_end_add_up_to_the_whole() {
 
 #[test]
 fn a_flagged_stretch_is_cut_at_the_parts_start() {
-    let (_, plan) = planned(Transfer {
-        song: |_| 0.0,
-        has_hum: |time| !(51.0..61.2).contains(&time),
-        ..SIDE
+    let (_, plan) = planned(|played, noise| {
+        let time = WAVERING(played);
+        let gain = if (51.0..61.2).contains(&time) {
+            0.0
+        } else {
+            1.0
+        };
+        note(time) + gain * hum(time) + HISS * noise
     });
     let first = &plan.part_weak_stretches(440_000, 800_000).unwrap()[0];
     assert_eq!((first.input_start, first.output_start), (440_000, 0));
@@ -118,28 +111,22 @@ fn a_flagged_stretch_is_cut_at_the_parts_start() {
 
 #[test]
 fn a_part_loses_a_named_players_hum_too() {
-    let tape = recording(Transfer {
-        channels: Channels::Stereo,
-        strength: 0.01,
-        ..SIDE
+    let tape = stereo(120, |played, noise| {
+        let sound = whistled_side(played, noise);
+        [sound + player(0.01, 50.0, played), sound]
     });
-    let mains = Mains::FiftyHertz;
-    let plan = Plan::with_player(&tape.samples, &tape.format, mains, mains).unwrap();
+    let plan = plan_with_player(&tape, FiftyHertz);
     let (part, _) = restore_part(&tape, &plan, MIDDLE_MINUTE).unwrap();
     assert!(part.samples.len().abs_diff(2 * 489_600) <= 2 * 16);
     for channel in 0..2 {
-        check_at_most(hum_left(&part.samples, 2, channel, 0..0), 0.001);
+        check_at_most(low_sound(&part, channel), 0.001);
     }
     check_at_most((plan.player_hum_level().unwrap() / 0.0062 - 1.0).abs(), 0.2);
 }
 
 #[test]
 fn a_part_of_a_side_with_no_hum_is_flagged_whole_and_unchanged() {
-    let (tape, plan) = planned(Transfer {
-        song: |_| 0.0,
-        hum: &[],
-        ..SIDE
-    });
+    let (tape, plan) = planned(|played, noise| note(WAVERING(played)) + HISS * noise);
     let (part, weak) = restore_part(&tape, &plan, MIDDLE_MINUTE).unwrap();
     assert!(part.samples == tape.samples[MIDDLE_MINUTE]);
     let whole = WeakStretch {
@@ -153,7 +140,7 @@ fn a_part_of_a_side_with_no_hum_is_flagged_whole_and_unchanged() {
 
 #[test]
 fn a_part_that_runs_backward_or_past_the_end_is_refused() {
-    let (tape, plan) = planned(SIDE);
+    let (tape, plan) = planned(whistled_side);
     let mut output = vec![7.0; plan.output_samples().unwrap()];
     for (start, end, why) in [
         (500_000, 400_000, BadPart::EndsBeforeStart),
@@ -171,7 +158,7 @@ fn a_part_that_runs_backward_or_past_the_end_is_refused() {
 
 #[test]
 fn the_transfer_program_saves_a_part_or_says_why_it_cant() {
-    let folder = folder_with_tape("part", &wav::encode(&recording(SIDE)).unwrap());
+    let folder = folder_with_tape("part", &wav::encode(&mono(120, whistled_side)).unwrap());
 
     // Returns how it ended, and the number of samples in any file that was saved.
     let run = |options: &str| {

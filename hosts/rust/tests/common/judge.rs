@@ -123,6 +123,16 @@ pub fn rms(samples: &[f32]) -> f64 {
     (power / samples.len() as f64).sqrt()
 }
 
+/// The amplitude of a tone in mono samples, which have to hold a whole number of its cycles.
+pub fn amplitude_at(hertz: f64, samples: &[f32]) -> f64 {
+    let along = |wave: fn(f64) -> f64| -> f64 {
+        let turned =
+            |(at, &it): (usize, &f32)| f64::from(it) * wave(TAU * hertz * at as f64 / RATE as f64);
+        samples.iter().enumerate().map(turned).sum()
+    };
+    2.0 * along(f64::sin).hypot(along(f64::cos)) / samples.len() as f64
+}
+
 /// The RMS of one channel below 600 Hz, apart from its first and last 2 s.
 pub fn low_sound(output: &Recording, channel: usize) -> f64 {
     low_sound_outside(0..0, output, channel)

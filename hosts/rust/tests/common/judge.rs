@@ -28,6 +28,9 @@ pub fn played_at(frame: usize, plan: &Plan, rate: usize) -> f64 {
     plan.tape_position(frame).unwrap() as f64 / UNITS_PER_FRAME as f64 / rate as f64
 }
 
+/// A new window starts this many times in each one.
+const OVERLAP: usize = 8;
+
 /// One window of the output. The error in its pitch is in percent.
 pub struct Moment {
     pub played: f64,
@@ -59,7 +62,7 @@ impl Outcome {
             }
         };
         let moments = (0..frames - window)
-            .step_by(window / 8)
+            .step_by(window / OVERLAP)
             .map(moment)
             .collect();
         Outcome {
@@ -90,6 +93,21 @@ impl Outcome {
         self.weak
             .iter()
             .any(|it| it.input_start <= frames.start && frames.end <= it.input_end)
+    }
+
+    pub fn rms_followed_error(&self) -> f64 {
+        let followed = self.moments.iter().filter(|it| it.is_followed);
+        let power: f64 = followed.clone().map(|it| it.error * it.error).sum();
+        (power / followed.count() as f64).sqrt()
+    }
+
+    /// Checks that all but the first and last quarter of a second is followed.
+    #[track_caller]
+    pub fn check_only_the_ends_are_flagged(&self) {
+        assert_eq!(self.weak.len(), 2);
+        let margin = self.rate / 4 / (window(self.rate) / OVERLAP);
+        let middle = &self.moments[margin..self.moments.len() - margin];
+        assert!(middle.iter().all(|it| it.is_followed));
     }
 
     #[track_caller]

@@ -5,22 +5,15 @@ pub mod seconds;
 pub mod wav;
 
 use std::{error::Error, ops::Range};
-use stet_steadytape::{Format, Mains, Plan, WeakStretch};
+use stet_steadytape::{Format, Plan, WeakStretch};
 
 pub struct Recording {
     pub format: Format,
     pub samples: Vec<f32>,
 }
 
-/// Returns the steadied recording, and the stretches where the hum was too weak to follow.
-pub fn steady(
-    tape: &Recording,
-    mains: Mains,
-) -> Result<(Recording, Vec<WeakStretch>), Box<dyn Error>> {
-    restore(tape, &Plan::new(&tape.samples, &tape.format, mains)?)
-}
-
-/// Does the same by a plan that was made from this recording.
+/// Returns the steadied recording, and the stretches where the hum was too weak to follow. The plan
+/// has to have been made from this recording.
 pub fn restore(
     tape: &Recording,
     plan: &Plan,

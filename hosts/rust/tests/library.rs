@@ -1,7 +1,10 @@
 //! The library, as a Rust program sees it.
 
+mod common;
+
+use common::{judge::restored, tape::plan};
 use stet_steadytape::{stet, Channels, Format, Mains, Plan, Problem, UNITS_PER_FRAME};
-use transfer::{demo, restore, restore_part, steady};
+use transfer::{demo, restore, restore_part};
 
 const RATE: usize = demo::SAMPLE_RATE as usize;
 
@@ -28,7 +31,7 @@ fn cents_off(pitch: f64, wanted: f64) -> f64 {
 fn the_song_comes_back_in_tune_at_either_mains_frequency() {
     for (mains, hertz) in [(Mains::FiftyHertz, 50.0), (Mains::SixtyHertz, 60.0)] {
         let tape = demo::cassette(10, hertz);
-        let (steadied, weak) = steady(&tape, mains).unwrap();
+        let (steadied, weak) = restore(&tape, &plan(&tape, mains)).unwrap();
         assert!(cents_off(pitch(&tape.samples, 3.5), 440.0) > 50.0);
         // These are the seconds in which the song has an A.
         for second in [1.0, 3.0, 4.0, 6.0] {
@@ -47,7 +50,7 @@ fn a_whole_side_of_the_longest_cassette_stays_in_tune_to_its_end() {
     // These 100 seconds hold whole notes and whole cycles, so their copies join without a seam.
     let mut tape = demo::cassette(100, 50.0);
     tape.samples = tape.samples.repeat(36);
-    let plan = Plan::new(&tape.samples, &tape.format, Mains::FiftyHertz).unwrap();
+    let plan = plan(&tape, Mains::FiftyHertz);
     let (steadied, weak) = restore(&tape, &plan).unwrap();
     let seconds = steadied.samples.len() as f64 / (2 * RATE) as f64;
     assert!((seconds - 36.0 * 103.0).abs() < 0.02, "{seconds} s");
@@ -71,7 +74,7 @@ fn a_whole_side_of_the_longest_cassette_stays_in_tune_to_its_end() {
 #[test]
 fn the_map_moves_forward_and_every_announced_sample_is_written() {
     let tape = demo::cassette(3, 50.0);
-    let plan = Plan::new(&tape.samples, &tape.format, Mains::FiftyHertz).unwrap();
+    let plan = plan(&tape, Mains::FiftyHertz);
     let frames = plan.output_frames().unwrap();
     let positions: Vec<i64> = (0..frames)
         .map(|at| plan.tape_position(at).unwrap())
@@ -88,7 +91,7 @@ fn the_map_moves_forward_and_every_announced_sample_is_written() {
 #[test]
 fn with_the_wrong_mains_the_tape_is_flagged_and_unchanged() {
     let tape = demo::cassette(5, 60.0);
-    let (steadied, weak) = steady(&tape, Mains::FiftyHertz).unwrap();
+    let (steadied, weak) = restore(&tape, &plan(&tape, Mains::FiftyHertz)).unwrap();
     assert!(steadied.samples == tape.samples);
     assert_eq!(weak.len(), 1);
     assert_eq!((weak[0].input_start, weak[0].input_end), (0, 5 * RATE));
@@ -97,8 +100,8 @@ fn with_the_wrong_mains_the_tape_is_flagged_and_unchanged() {
 #[test]
 fn threads_that_share_a_plan_get_the_same_output() {
     let tape = demo::cassette(3, 50.0);
-    let (expected, _) = steady(&tape, Mains::FiftyHertz).unwrap();
-    let plan = Plan::new(&tape.samples, &tape.format, Mains::FiftyHertz).unwrap();
+    let expected = restored(&tape, &plan(&tape, Mains::FiftyHertz));
+    let plan = plan(&tape, Mains::FiftyHertz);
     std::thread::scope(|scope| {
         for _ in 0..4 {
             scope.spawn(|| {

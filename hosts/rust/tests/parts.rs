@@ -138,6 +138,27 @@ fn a_part_of_a_side_with_no_hum_is_flagged_whole_and_unchanged() {
     assert_eq!(weak, [whole]);
 }
 
+/// README.md gives this as a limit. Steadying takes the clipped second beyond 1, which raises the
+/// whole's full scale, and so how loud its hum may be. The part doesn't hear that second.
+#[test]
+fn a_part_keeps_a_loud_harmonic_that_the_whole_loses_if_the_side_clips_elsewhere() {
+    let tape = in_16_bits(mono(120, |played, noise| {
+        let time = WAVERING(played);
+        let blast = if (5.0..6.0).contains(&played) {
+            1.5
+        } else {
+            0.0
+        };
+        side(time, noise) + 0.03 * sine(50.0, time) + blast * sine(880.0, time)
+    }));
+    let plan = plan(&tape, FiftyHertz);
+    let whole = restored(&tape, &plan).samples;
+    check_at_most(amplitude_at(50.0, &whole[70 * RATE..80 * RATE]), 0.0001);
+    let (part, _) = restore_part(&tape, &plan, 480_000..720_000).unwrap();
+    let kept = amplitude_at(50.0, &part.samples[10 * RATE..20 * RATE]);
+    check_at_most((kept - 0.033).abs(), 0.001);
+}
+
 #[test]
 fn a_part_that_runs_backward_or_past_the_end_is_refused() {
     let (tape, plan) = planned(whistled_side);

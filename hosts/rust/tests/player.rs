@@ -159,6 +159,26 @@ fn the_transfer_program_takes_the_players_hum_out_and_gives_its_level() {
 }
 
 #[test]
+fn the_transfer_program_gives_the_whole_sides_level_beside_a_part_with_none_of_that_hum() {
+    let tape = mono(120, |played, noise| {
+        side(WAVERING(played), noise) + unplugged_player(played)
+    });
+    let folder = folder_with_tape("unplugged_player", &wav::encode(&tape).unwrap());
+    let level = "the player's hum was 44.2 dB below full scale";
+
+    let ran = transfer(&folder, "--player 50 --part 80 110 50 tape.wav out.wav");
+    let samples = take_output(&folder).unwrap().samples.len();
+    assert!(samples.abs_diff(244_800) <= 16);
+    assert_eq!(
+        ran,
+        Ran::success(&format!("wrote {samples} samples to out.wav\n{level}\n"))
+    );
+
+    let whole = transfer(&folder, "--player 50 50 tape.wav out.wav");
+    assert_eq!((whole.code, whole.stdout.lines().last()), (0, Some(level)));
+}
+
+#[test]
 fn with_no_player_named_its_hum_is_still_followed_and_has_no_level() {
     let plan = plan(&humless_side_from_player(0.01), FiftyHertz);
     assert_eq!(plan.weak_stretches().unwrap().len(), 2);

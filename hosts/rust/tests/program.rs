@@ -2,7 +2,7 @@
 
 mod common;
 
-use common::program::{folder_with_tape, run, take_output, transfer, Ran, TRANSFER};
+use common::{program::*, tape::mono};
 use std::{fs, path::Path, process::Command};
 use transfer::{demo, wav};
 
@@ -74,6 +74,23 @@ fn a_part_of_a_stereo_tape_is_cut_at_the_nearest_frames_and_reported_in_its_own_
     // 1.005 s is 44,320.5 frames, but a little less if it's worked out in floats.
     let saved = take_output(&folder).unwrap();
     assert!(saved.samples == wav::decode(&tape()).unwrap().samples[2 * 44_321..]);
+}
+
+#[test]
+fn a_file_with_no_samples_is_saved_with_none() {
+    let empty = wav::encode(&mono(0, |_, _| 0.0)).unwrap();
+    for (options, ending) in [
+        ("50", ""),
+        ("--player 60 50", "found no hum from the player\n"),
+    ] {
+        let folder = folder_with_tape("empty", &empty);
+        let ran = transfer(&folder, &format!("{options} tape.wav out.wav"));
+        assert_eq!(
+            ran,
+            Ran::success(&format!("wrote 0 samples to out.wav\n{ending}"))
+        );
+        assert_eq!(fs::read(folder.join("out.wav")).unwrap().len(), 44);
+    }
 }
 
 #[test]

@@ -47,6 +47,24 @@ fn a_soft_tune_over_a_little_hum_is_kept_and_leaves_the_pitch_alone() {
 }
 
 #[test]
+fn a_soft_tune_in_one_channel_is_kept_while_the_others_hum_is_followed() {
+    let mut tune = soft_tune(AROUND_G);
+    let tape = in_16_bits(stereo(120, |played, noise| {
+        [
+            side(played, noise),
+            note(played) + tune(played) + HISS * noise,
+        ]
+    }));
+    let plan = plan(&tape, FiftyHertz);
+    let outcome = Outcome::new(STEADY, &tape, &plan);
+    outcome.check_steady();
+    check_at_most(outcome.flagged_seconds(), 1.0);
+    let output = restored(&tape, &plan);
+    check_at_most(low_sound(&output, 0), 0.001);
+    check_at_most(0.016, low_sound(&output, 1));
+}
+
+#[test]
 fn strong_clear_hum_is_followed_through_flutter() {
     let deck: Deck = |played| WAVERING(played) + wow(12.0, 0.003, played);
     for (gain, hiss, max_low_sound) in [(3.0, 0.0003, 0.001), (8.0, HISS, 0.0015)] {
@@ -142,6 +160,29 @@ fn a_faded_side_is_in_tune_or_flagged() {
 }
 
 #[test]
+fn a_faded_side_is_in_tune_and_loses_the_hum_of_a_player_on_the_other_mains() {
+    let tape = faded(fade_between_songs, 60.0);
+    let plan = plan_with_player(&tape, SixtyHertz);
+    let outcome = Outcome::new(WAVERING, &tape, &plan);
+    outcome.check_in_tune();
+    check_at_most(outcome.flagged_seconds(), 6.0);
+    check_at_most(low_sound(&restored(&tape, &plan), 0), 0.001);
+}
+
+#[test]
+fn a_part_that_starts_in_a_fade_is_that_stretch_of_the_whole() {
+    let tape = faded(fade_between_songs, 60.0);
+    let plan = plan_with_player(&tape, SixtyHertz);
+    let (part, _) = restore_part(&tape, &plan, 496_000..560_000).unwrap();
+    assert!(part.samples.len().abs_diff(65_280) <= 80);
+    let whole = restored(&tape, &plan).samples;
+    let stretch = &whole[plan.part_samples(0, 496_000).unwrap()..][..part.samples.len()];
+    for (found, wanted) in part.samples.iter().zip(stretch) {
+        check_at_most(f64::from(found - wanted).abs(), 5e-6);
+    }
+}
+
+#[test]
 fn a_side_whose_player_swells_is_in_tune_or_flagged() {
     let deck: Deck = |played| WAVERING(played) + wow(3.9, 0.003, played);
     let tape = in_16_bits(mono(120, |played, noise| {
@@ -163,4 +204,18 @@ fn a_crossfaded_join_leaves_a_steady_tape_steady() {
         outcome.check_steady();
         check_at_most(outcome.flagged_percent(), 100.0 * 2.0 / 120.0);
     }
+}
+
+#[test]
+fn a_crossfade_in_stereo_at_sixty_hertz_is_flagged_and_the_rest_is_in_tune() {
+    let tape = in_16_bits(stereo(120, |played, noise| {
+        let (time, way) = (WAVERING(played), ((played - 60.0) / 0.3).clamp(0.0, 1.0));
+        let hums = (1.0 - way) * hum(1.2 * time) + way * hum(1.2 * (time + 0.006));
+        let left = note(time) + hums + HISS * noise;
+        [left, left / 2.0]
+    }));
+    let outcome = Outcome::new(WAVERING, &tape, &plan(&tape, SixtyHertz));
+    outcome.check_in_tune();
+    assert!(outcome.flags(480_000..482_400));
+    check_at_most(outcome.flagged_seconds(), 2.0);
 }

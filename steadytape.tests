@@ -2,8 +2,8 @@ import math
 import ./core/format { Channels }
 import ./core/tapes {
   Claps, Deck, Disturbance, Joins, Knocks, Melody, Patch, Player, Plucks, Setup, Voice, Wow,
-  amplitude_of, bad_wow, decibels_from_hum, hum, hum_of, interleave, mixed, pitches, plain_hum,
-  sine, singing, tone, usual_wow,
+  amplitude_of, bad_wow, cosine, decibels_from_hum, four_tone_hum, hum_of, interleave, mixed,
+  pitches, seven_tone_hum, sine, singing, sung_by, usual_wow,
 }
 
 const sample_rate = 8000
@@ -22,7 +22,7 @@ type SpeedPercent = Int where 70 <= it <= 130
 data Scene { speed_percent: SpeedPercent, hum: u8, hiss: u8, note: u8, hertz: u8 }
 type Scenes = List<Scene> where it.size <= 6
 
-fn held_note(time: F64) -> F64 { hum(time, 50.0) + 0.3 * tone(time, 523.0) }
+fn held_note(time: F64) -> F64 { seven_tone_hum(time, 50.0) + 0.3 * cosine(time, 523.0) }
 
 test "a wavering note comes out steady, at its true pitch and length" {
   input = wavering.play(10, sample_rate, held_note)
@@ -36,15 +36,19 @@ test "a wavering note comes out steady, at its true pitch and length" {
 
 test "wavering hum is taken out" {
   mains = each(Mains.all)
-  input = Deck { ..wavering, hiss: 0.0 }.play(10, sample_rate, time => hum(time, mains.hertz))
+  input =
+    Deck { ..wavering, hiss: 0.0 }.play(10, sample_rate, time => seven_tone_hum(time, mains.hertz))
   middle = restored(Plan(input, mono, mains), input)[sample_rate / 2..sample_rate * 19 / 2]
   expect decibels_from_hum(middle, List.filled(middle.size, F32(0))) < -40.0
 }
 
 test "a join is reported, and the hum is taken out on both sides of it" {
   shift = each(0.002, 0.01)
-  input =
-    Deck {}.play(6, sample_rate, time => hum(if time < 3.0 { time } else { time + shift }, 50.0))
+  input = Deck {}.play(
+    6,
+    sample_rate,
+    time => seven_tone_hum(if time < 3.0 { time } else { time + shift }, 50.0),
+  )
   plan = Plan(input, mono, :fifty_hertz)
   [_, join, _] = plan.weak_stretches() else panic("expected the two ends and the join")
   expect join.input_start < 3 * sample_rate < join.input_end < join.input_start + sample_rate / 4
@@ -58,7 +62,7 @@ test "a join is reported, and the hum is taken out on both sides of it" {
 }
 
 test "singing on a steady tape comes out as it was sung" {
-  input = Deck {}.play(20, sample_rate, time => hum(time, 50.0) + singing(time, 131.0))
+  input = Deck {}.play(20, sample_rate, time => seven_tone_hum(time, 50.0) + singing(time, 131.0))
   plan = Plan(input, mono, :fifty_hertz)
   output = restored(plan, input)
   sung = List.filled_by(output.size, frame => {
@@ -70,7 +74,7 @@ test "singing on a steady tape comes out as it was sung" {
 }
 
 test "a channel with no hum is steadied along with the one that has it" {
-  right = wavering.play(10, sample_rate, time => 0.3 * tone(time, 660.0))
+  right = wavering.play(10, sample_rate, time => 0.3 * cosine(time, 660.0))
   input = interleave(wavering.play(10, sample_rate, held_note), right)
   output = restored(Plan(input, stereo, :fifty_hertz), input)
   new_right = List.filled_by(output.size / 2, frame => output[2 * frame + 1])
@@ -78,8 +82,13 @@ test "a channel with no hum is steadied along with the one that has it" {
 }
 
 test "a channel that falls silent stays silent, while the other hums on" {
-  left = Deck { hiss: 0.0007 }.play(24, sample_rate, time => hum(time, 50.0))
-  right = Deck {}.play(24, sample_rate, time => if time < 20.0 { hum(time, 50.0) } else { 0.0 })
+  left = Deck { hiss: 0.0007 }.play(24, sample_rate, time => seven_tone_hum(time, 50.0))
+  right = Deck {}.play(24, sample_rate, time => if time < 20.0 {
+    seven_tone_hum(time, 50.0)
+  } else {
+    0.0
+  })
+
   input = interleave(left, right)
   output = restored(Plan(input, stereo, :fifty_hertz), input)
   expect output[2 * sample_rate * 201 / 10..].chunks(2).all(frame => frame[1] == 0.0)
@@ -93,7 +102,7 @@ test "channels that were the same stay the same" {
 }
 
 test "a recording with no hum is flagged whole, and comes out unchanged" {
-  input = wavering.play(5, sample_rate, time => 0.3 * tone(time, 523.0))
+  input = wavering.play(5, sample_rate, time => 0.3 * cosine(time, 523.0))
   plan = Plan(input, mono, :fifty_hertz)
   whole = WeakStretch { input_start: 0, input_end: 40_000, output_start: 0, output_end: 40_000 }
   expect plan.weak_stretches() == [whole]
@@ -109,7 +118,7 @@ fn is_flagged_whole_and_unchanged(input: [F32], format: Format, mains: Mains) ->
 
 test "a clean note with no hum or hiss keeps its pitch" {
   hertz = each(196.0, 261.6, 440.0)
-  input = Deck {}.play(5, 4000, time => 0.5 * tone(time, hertz))
+  input = Deck {}.play(5, 4000, time => 0.5 * cosine(time, hertz))
   expect is_flagged_whole_and_unchanged(input, low_rate, :fifty_hertz)
 }
 
@@ -117,7 +126,7 @@ test "two loud notes aren't hum, though each is faint in a band that's tuned to 
   input = Deck { hiss: 0.0005 }.play(
     4,
     4000,
-    time => 0.444 * tone(time, 140.2) + 0.042 * tone(time, 108.3),
+    time => 0.444 * cosine(time, 140.2) + 0.042 * cosine(time, 108.3),
   )
   expect is_flagged_whole_and_unchanged(input, low_rate, :fifty_hertz)
 }
@@ -137,7 +146,7 @@ test "loud notes with no hum come out unchanged, however clean the tape" (
   input = deck.play(4, 4000, time => {
     math.sum_of(
       drones,
-      drone => amplitude_of(drone.decibels) * tone(time, F64(drone.decihertz) / 10.0),
+      drone => amplitude_of(drone.decibels) * cosine(time, F64(drone.decihertz) / 10.0),
     )
   })
 
@@ -177,8 +186,7 @@ fn HummingTape.deck(self) -> Deck {
 fn HummingTape.play(self) -> List<F32> {
   amplitudes = @levels.map(level => 0.0005 * F64(level))
   @deck().play(6, 4000, time => {
-    sung = if @voice is some(voice) { singing(time, voice.lowest_note) } else { 0.0 }
-    hum_of(amplitudes, time, @mains.hertz) + sung
+    hum_of(amplitudes, time, @mains.hertz) + sung_by(@voice, time)
   })
 }
 
@@ -246,7 +254,7 @@ test "with the right mains, any tape comes out at its true pitch" (tape: Humming
 test "a second of bad wow is steadied, though the five minutes around it are steady" {
   patch = Patch { start: 20.0, seconds: 1.0, wow: Wow { hertz: 3.0, depth: 0.03 } }
   deck = Deck { patches: [patch], hiss: 0.0005 }
-  input = deck.play(300, 4000, time => hum(time, 50.0) + singing(time, 220.0))
+  input = deck.play(300, 4000, time => seven_tone_hum(time, 50.0) + singing(time, 220.0))
   outcome = outcome_of(Plan(input, low_rate, :fifty_hertz), deck)
   expect outcome.worst_followed_error <= 0.5
   expect outcome.flagged_share < 0.001
@@ -256,7 +264,7 @@ test "a bass's notes aren't taken for claps, which would hide a rough patch" {
   patch = Patch { start: 20.0, seconds: 6.0, wow: Wow { hertz: 2.5, depth: each(0.01, 0.025) } }
   deck = Deck { patches: [patch], hiss: 0.0005 }
   mains = each(Mains.all)
-  input = deck.play(60, 4000, time => hum(time, mains.hertz) + singing(time, 98.0))
+  input = deck.play(60, 4000, time => seven_tone_hum(time, mains.hertz) + singing(time, 98.0))
   outcome = outcome_of(Plan(input, low_rate, mains), deck)
   expect outcome.worst_followed_error <= 0.5
   expect outcome.flagged_share < 0.01
@@ -265,8 +273,11 @@ test "a bass's notes aren't taken for claps, which would hide a rough patch" {
 test "a refrigerator that drowns the hum's first harmonic doesn't set the pitch" {
   (hertz, level) = each((48.5, 0.025), (49.5, 0.003))
   deck = Deck { speed: each(1.0, 1.002, 1.02), hiss: 0.0005 }
-  input =
-    deck.play(30, 4000, time => hum(time, 50.0) + level * tone(time, hertz) + singing(time, 220.0))
+  input = deck.play(
+    30,
+    4000,
+    time => seven_tone_hum(time, 50.0) + level * cosine(time, hertz) + singing(time, 220.0),
+  )
   outcome = outcome_of(Plan(input, low_rate, :fifty_hertz), deck)
   expect outcome.worst_error <= 0.3
 
@@ -276,15 +287,18 @@ test "a refrigerator that drowns the hum's first harmonic doesn't set the pitch"
 
 test "nor does one beneath a bass, who seldom lets the other harmonics be heard" {
   deck = Deck { hiss: 0.0006, seed: 61 }
-  input =
-    deck.play(24, 4000, time => hum(time, 60.0) + 0.028 * tone(time, 63.78) + singing(time, 98.0))
+  input = deck.play(
+    24,
+    4000,
+    time => seven_tone_hum(time, 60.0) + 0.028 * cosine(time, 63.78) + singing(time, 98.0),
+  )
   expect outcome_of(Plan(input, low_rate, :sixty_hertz), deck).worst_error <= 0.3
 }
 
 test "a motor that's right at the mains' frequency is still outvoted on a fast tape" {
   deck = Deck { speed: 1.02, hiss: 0.0005 }
   hertz = each(50.0, 100.0, 150.0) / 1.02
-  input = deck.play(30, 4000, time => plain_hum(time, 50.0) + 0.02 * tone(time, hertz))
+  input = deck.play(30, 4000, time => four_tone_hum(time, 50.0) + 0.02 * cosine(time, hertz))
   outcome = outcome_of(Plan(input, low_rate, :fifty_hertz), deck)
   expect outcome.worst_error <= 0.3
   expect outcome.flagged_share < 0.05
@@ -294,7 +308,7 @@ test "a motor isn't taken for hum that wavers, because it starts up or beats wit
   (hertz, level) = (each(45.9, 48.5, 52.5, 54.0), each(0.004, 0.02))
   deck = Deck { hiss: 0.0005 }
   input = deck.play(40, 4000, time => {
-    plain_hum(time, 50.0) + if time < 20.0 { 0.0 } else { level * tone(time, hertz) }
+    four_tone_hum(time, 50.0) + if time < 20.0 { 0.0 } else { level * cosine(time, hertz) }
   })
 
   expect outcome_of(Plan(input, low_rate, :fifty_hertz), deck).worst_error <= 0.3
@@ -303,7 +317,7 @@ test "a motor isn't taken for hum that wavers, because it starts up or beats wit
 test "a tape that runs true is followed again once a motor has stopped" {
   deck = Deck { hiss: 0.0005 }
   input = deck.play(60, 4000, time => {
-    0.003 * tone(time, 50.0) + if time < 20.0 { 0.01 * tone(time, 97.0) } else { 0.0 }
+    0.003 * cosine(time, 50.0) + if time < 20.0 { 0.01 * cosine(time, 97.0) } else { 0.0 }
   })
 
   [motor, _] =
@@ -323,7 +337,7 @@ data Motor {
 fn Motor.sound(self, time: F64, mains: Mains) -> F64 {
   if @starts_late and time < 5.0 { return 0.0 }
   off = F64(if @is_sharp { @per_mille_off } else { -@per_mille_off }) / 1000.0
-  amplitude_of(@decibels) * tone(time, F64(@harmonic) * mains.hertz * (1.0 + off))
+  amplitude_of(@decibels) * cosine(time, F64(@harmonic) * mains.hertz * (1.0 + off))
 }
 
 test "no motor sets the pitch, where the other harmonics can be heard" (
@@ -334,8 +348,7 @@ test "no motor sets the pitch, where the other harmonics can be heard" (
   set_time_limit(240s)
   deck = setup.deck(4000)
   input = deck.play(24, 4000, time => {
-    sung = if voice is some(singer) { singing(time, singer.lowest_note) } else { 0.0 }
-    hum(time, setup.mains.hertz) + motor.sound(time, setup.mains) + sung
+    seven_tone_hum(time, setup.mains.hertz) + motor.sound(time, setup.mains) + sung_by(voice, time)
   })
 
   outcome = outcome_of(Plan(input, low_rate, setup.mains), deck)
@@ -364,7 +377,7 @@ fn check_steady_beneath(melody: Melody, is_partial: Bool, mains: Mains, seed: u8
     real = if is_partial {
       hum_of([0.003, 0.001], time, covered)
     } else {
-      plain_hum(time, mains.hertz)
+      four_tone_hum(time, mains.hertz)
     }
 
     melody.sound(time, mains) + gain * real
@@ -455,7 +468,7 @@ fn BuzzingTape.deck(self) -> Deck {
 
 fn BuzzingTape.outcome(self, seconds: Int, song: fn(F64) -> F64) -> Outcome {
   var input = @deck().play(seconds, 4000, time => {
-    0.004 * tone(time, F64(@harmonic) * @mains.hertz) + song(time)
+    0.004 * cosine(time, F64(@harmonic) * @mains.hertz) + song(time)
   })
 
   var amplitudes = @buzz.map(level => 0.0005 * F64(level))
@@ -532,7 +545,8 @@ test "a buzz doesn't take over while a long note hides the tape's hum" {
     seed: 1,
   }
 
-  outcome = tape.outcome(100, time => if 25.0 < time < 75.0 { 0.2 * tone(time, 98.0) } else { 0.0 })
+  outcome =
+    tape.outcome(100, time => if 25.0 < time < 75.0 { 0.2 * cosine(time, 98.0) } else { 0.0 })
   expect outcome.worst_followed_error <= 0.5
   if tape.wow_per_mille > 0 { expect outcome.flagged_share < 0.55 }
 }
@@ -565,7 +579,7 @@ test "no player is followed on a silent tape, where there's no hiss to cover wha
 
 test "a player that's too loud to be taken out doesn't set the pitch, where it beats with the tape's hum" {
   deck = Deck { speed: 1.02, hiss: 0.0005 }
-  tape = deck.play(30, 4000, time => 0.012 * tone(time, 50.0))
+  tape = deck.play(30, 4000, time => 0.012 * cosine(time, 50.0))
   plan = Player { mains: :fifty_hertz, strength: 0.035 }.plan_for(tape, :fifty_hertz)
   expect outcome_of(plan, deck).worst_followed_error <= 0.3
 }
@@ -574,7 +588,7 @@ test "nor does one that drops out for a moment, or only hums for a moment" {
   (seconds, is_gap) = (each(0.6, 1.3, 6.0), each(false, true))
   deck = Deck { speed: each(0.996, 1.02), wows: [Wow { hertz: 0.95, depth: 0.012 }], hiss: 0.0005 }
   player = Player { mains: :fifty_hertz, strength: 0.005 }
-  transfer = mixed(deck.play(44, 4000, time => hum(time, 50.0)), 4000, played => {
+  transfer = mixed(deck.play(44, 4000, time => seven_tone_hum(time, 50.0)), 4000, played => {
     if (19.8 < played < 19.8 + seconds) == is_gap { 0.0 } else { player.sound(played) }
   })
 
@@ -583,8 +597,11 @@ test "nor does one that drops out for a moment, or only hums for a moment" {
 }
 
 test "a motor on a steady tape that runs true passes for its hum, once the player is named" {
-  tape =
-    Deck { hiss: 0.0005 }.play(30, 4000, time => plain_hum(time, 50.0) + 0.01 * tone(time, 48.5))
+  tape = Deck { hiss: 0.0005 }.play(
+    30,
+    4000,
+    time => four_tone_hum(time, 50.0) + 0.01 * cosine(time, 48.5),
+  )
   plan = Player { mains: :fifty_hertz, strength: 0.003, drift: 0.0 }.plan_for(tape, :fifty_hertz)
   outcome = outcome_of(plan, Deck { speed: 0.97 })
   expect outcome.worst_followed_error <= 0.3 and outcome.flagged_share < 0.05
@@ -593,7 +610,7 @@ test "a motor on a steady tape that runs true passes for its hum, once the playe
 test "a tape that's too close to true for its hum to be separated is flagged, and not misread" {
   wow = Wow { hertz: each(0.6, 3.0), depth: each(0.001, 0.004, 0.008) }
   deck = Deck { speed: each(1.0, 1.002), wows: [wow], hiss: 0.0005 }
-  tape = deck.play(24, 4000, time => 0.004 * tone(time, 50.0))
+  tape = deck.play(24, 4000, time => 0.004 * cosine(time, 50.0))
   plan = Player { mains: :fifty_hertz, strength: 0.01 }.plan_for(tape, :fifty_hertz)
   expect outcome_of(plan, deck).worst_followed_error <= 0.3
 }
@@ -665,10 +682,9 @@ test "any faulty tape is followed beneath a named player's hum, and comes out as
 ) {
   set_time_limit(240s)
   amplitudes: List<F64> = if is_lone { [0.004] } else { [0.003, 0.003, 0.002, 0.001] }
-  (deck, player, gain) =
-    (fault.deck(seed), humming.over(amplitudes), if is_sung { 1.0 } else { 0.0 })
-  tape =
-    deck.play(20, 4000, time => hum_of(amplitudes, time, mains.hertz) + gain * singing(time, 220.0))
+  voice: Voice? = if is_sung { :alto } else { none }
+  (deck, player) = (fault.deck(seed), humming.over(amplitudes))
+  tape = deck.play(20, 4000, time => hum_of(amplitudes, time, mains.hertz) + sung_by(voice, time))
   input = mixed(tape, 4000, played => player.sound(played))
   plan = Plan.with_player(input, low_rate, mains, player.mains)
   outcome = outcome_of(plan, deck)
@@ -676,7 +692,7 @@ test "any faulty tape is followed beneath a named player's hum, and comes out as
   expect outcome.flagged_share < 0.05
 
   // This is a root mean square of 0.001, of which the hiss is half.
-  expect decibels_from_song(plan, input, deck, time => gain * singing(time, 220.0)) < -5.8
+  expect decibels_from_song(plan, input, deck, time => sung_by(voice, time)) < -5.8
 }
 
 test "any song with no hum is flagged whole, and loses only a named player's" (
@@ -688,7 +704,7 @@ test "any song with no hum is flagged whole, and loses only a named player's" (
 ) {
   set_time_limit(240s)
   (deck, player) = (fault.deck(seed), humming.over([0.005]))
-  tape = deck.play(20, 4000, time => singing(time, voice.lowest_note))
+  tape = deck.play(20, 4000, time => sung_by(voice, time))
   input = mixed(tape, 4000, played => player.sound(played))
   plan = Plan.with_player(input, low_rate, mains, player.mains)
   expect outcome_of(plan, deck).flagged_share == 1.0
@@ -697,7 +713,7 @@ test "any song with no hum is flagged whole, and loses only a named player's" (
 
 test "a held note doesn't pass for a great swell of a player's faint hum" {
   deck = Deck { speed: 1.034, hiss: 0.0005, seed: 99 }
-  tape = deck.play(20, 4000, time => singing(time, Voice.alto.lowest_note))
+  tape = deck.play(20, 4000, time => sung_by(:alto, time))
   plan = Plan.with_player(tape, low_rate, :fifty_hertz, :sixty_hertz)
   expect decibels_from_hum(restored(plan, tape), tape) < -30.0
 }
@@ -740,9 +756,9 @@ test "a named player never sets the pitch while it fades or swells, and the rest
   // README.md asks that the player have harmonics that the tape lacks.
   player = HummingPlayer { ..humming, harmonics: max(humming.harmonics, 6) }.over([0.005])
   deck = fault.deck(seed)
+  voice: Voice? = if is_sung { :alto } else { none }
   tape = deck.play(48, 2000, time => {
-    sung = if is_sung { singing(time, 220.0) } else { 0.0 }
-    sung + if has_hum { plain_hum(time, mains.hertz) } else { 0.0 }
+    sung_by(voice, time) + if has_hum { four_tone_hum(time, mains.hertz) } else { 0.0 }
   })
 
   input = List.filled_by(tape.size, at => {
@@ -777,9 +793,7 @@ test "any silence comes out as quiet as it went in, with any player named" (
 ) {
   set_time_limit(240s)
   (deck, player) = (fault.deck(seed), humming.over([0.005]))
-  tape = deck.play(25, 2000, time => {
-    plain_hum(time, mains.hertz) + (voice.map(singer => singing(time, singer.lowest_note)) else 0.0)
-  })
+  tape = deck.play(25, 2000, time => { four_tone_hum(time, mains.hertz) + sung_by(voice, time) })
 
   right = mixed(tape, 2000, played => player.sound(played))
   (start, end) = (2 * silence.start_ms, min(2 * (silence.start_ms + silence.ms), tape.size))
@@ -828,7 +842,7 @@ test "a harmonic that a bass only leaves clear in his breaths is measured there"
 test "a tape that's flagged for the wrong mains keeps its own hum, and loses the player's" {
   deck = Deck { speed: each(1.0, 1.02), wows: usual_wow, hiss: 0.0005 }
   player = Player { mains: :fifty_hertz, strength: 0.01 }
-  tape = deck.play(30, 4000, time => plain_hum(time, 50.0))
+  tape = deck.play(30, 4000, time => four_tone_hum(time, 50.0))
   input = mixed(tape, 4000, played => player.sound(played))
   plan = Plan.with_player(input, low_rate, :sixty_hertz, :fifty_hertz)
   expect outcome_of(plan, deck).flagged_share == 1.0
@@ -847,12 +861,13 @@ test "a player's hum is measured and taken out at any sample rate and scale" {
 
   unscaled = restored(plan, input).map(sample => F32(F64(sample) / scale))
   note =
-    List.filled_by(unscaled.size, at => F32(0.3 * tone(recorded_time(plan, wavering, at), 523.0)))
+    List.filled_by(unscaled.size, at => F32(0.3 * cosine(recorded_time(plan, wavering, at), 523.0)))
   expect decibels_from_hum(unscaled[rate..5 * rate], note[rate..5 * rate]) < -5.8
 }
 
 test "a tape that was made at half or double speed passes for one that runs true" {
-  input = Deck { speed: each(0.5, 2.0), hiss: 0.0005 }.play(10, 4000, time => hum(time, 50.0))
+  input =
+    Deck { speed: each(0.5, 2.0), hiss: 0.0005 }.play(10, 4000, time => seven_tone_hum(time, 50.0))
   outcome = outcome_of(Plan(input, low_rate, :fifty_hertz), Deck {})
   expect outcome.worst_error <= 0.3 and outcome.flagged_share < 0.05
 }
@@ -892,10 +907,7 @@ test "any singing comes out as it was sung, and never with more hum" (
   plan = Plan(input, low_rate, tape.mains)
   output = restored(plan, input)
   deck = tape.deck()
-  sung = List.filled_by(
-    output.size,
-    frame => F32(singing(recorded_time(plan, deck, frame), voice.lowest_note)),
-  )
+  sung = List.filled_by(output.size, frame => F32(sung_by(voice, recorded_time(plan, deck, frame))))
 
   // The filter hears the tape start and stop, so its ends are left out.
   left = decibels_from_hum(output[40..output.size - 40], sung[40..sung.size - 40])
@@ -908,7 +920,7 @@ test "a tape comes out steady and without its hum at any sample rate" {
   rate = each(2000, 3999, 11_025, 22_050, 48_000, 96_000)
   mains = each(Mains.all)
   deck = Deck { ..wavering, hiss: 0.0 }
-  input = deck.play(4, rate, time => hum(time, mains.hertz))
+  input = deck.play(4, rate, time => seven_tone_hum(time, mains.hertz))
   plan = Plan(input, Format { sample_rate: u32(rate), channels: :mono }, mains)
   expect outcome_of(plan, deck).worst_followed_error < 0.1
 
@@ -924,7 +936,7 @@ test "a tape comes out steady and without its hum at any sample rate" {
 // A long search can find the rare exceptions that README.md lists.
 fn check_sung(disturbance: Disturbance, voice: Voice, setup: Setup) -> F64 {
   input = setup.play(4000, time => {
-    disturbance.over_hum(time, setup.mains.hertz) + singing(time, voice.lowest_note)
+    disturbance.over_hum(time, setup.mains.hertz) + sung_by(voice, time)
   })
 
   plan = Plan(input, Format { sample_rate: 4000, channels: setup.channels }, setup.mains)
@@ -974,12 +986,11 @@ test "no claps make a steady tape lurch" (
   set_time_limit(240s)
   deck = Deck { hiss: 0.0006, seed }
   var left = deck.play(60, 4000, time => {
-    sung = if voice is some(singer) { singing(time, singer.lowest_note) } else { 0.0 }
-    sung
+    sung_by(voice, time)
       + if has_one_harmonic {
         0.004 * sine(time, mains.hertz)
       } else {
-        plain_hum(time, mains.hertz)
+        four_tone_hum(time, mains.hertz)
       }
   })
 
@@ -1011,7 +1022,7 @@ test "a bass's lowest note, plucked now and then, leaves a steady minute steady"
     since = time - 18.9 * (time / 18.9).floor()
     note = 0.05 * (-since / 0.43).exp()
       * (sine(since, 41.2) + 0.5 * sine(since, 82.4) + 0.3 * sine(since, 123.6))
-    plain_hum(time, 50.0) + note + singing(time, 220.0)
+    four_tone_hum(time, 50.0) + note + singing(time, 220.0)
   })
 
   expect outcome_of(Plan(input, low_rate, :fifty_hertz), deck).worst_error <= 0.3
@@ -1035,7 +1046,12 @@ test "most of any voice's song is followed through taps, a guitar or joins" {
 }
 
 test "a weak stretch is reported where it is in the input and in the output" {
-  input = wavering.play(40, sample_rate, time => if time < 20.0 { hum(time, 60.0) } else { 0.0 })
+  input = wavering.play(40, sample_rate, time => if time < 20.0 {
+    seven_tone_hum(time, 60.0)
+  } else {
+    0.0
+  })
+
   plan = Plan(input, mono, :sixty_hertz)
   [start, rest] = plan.weak_stretches() else panic("expected two stretches")
   expect start.input_start == 0 and start.input_end < sample_rate / 10
@@ -1080,8 +1096,8 @@ test "any mix of hum, notes, clicks and silence gives sound of a sane level" (
     }
 
     input.append(deck.play(1, 2000, time => {
-      F64(scene.hum) / 32.0 * hum(time, 50.0)
-        + F64(scene.note) / 512.0 * tone(time, 40.0 + F64(scene.hertz))
+      F64(scene.hum) / 32.0 * seven_tone_hum(time, 50.0)
+        + F64(scene.note) / 512.0 * cosine(time, 40.0 + F64(scene.hertz))
     }))
   }
 
@@ -1217,9 +1233,9 @@ type Cut = Int where 0 <= it <= 48 * 2205
 fn Side.play(self) -> List<F32> {
   (deck, hertz) = (@setup.deck(2205), @setup.mains.hertz)
   tape = deck.play(48, 2205, time => {
-    var sound = if 0.0 < time - F64(@gap_at) < 3.0 { 0.0 } else { plain_hum(time, hertz) }
-    if 0.0 < time - F64(@note_at) < 5.0 { sound += 0.1 * tone(time, 4.0 * hertz) }
-    if 16.0 < time < 32.0 { sound += 0.002 * tone(time, 5.0 * hertz) }
+    var sound = if 0.0 < time - F64(@gap_at) < 3.0 { 0.0 } else { four_tone_hum(time, hertz) }
+    if 0.0 < time - F64(@note_at) < 5.0 { sound += 0.1 * cosine(time, 4.0 * hertz) }
+    if 16.0 < time < 32.0 { sound += 0.002 * cosine(time, 5.0 * hertz) }
     sound
   })
 
@@ -1260,7 +1276,7 @@ test "a part that's the whole transfer is just what `restore` gives, at any scal
 
 test "a quiet part loses its hum, though only a far-off sample shows the full scale" {
   input = wavering
-    .play(60, 4000, time => if time < 5.0 { held_note(time) } else { hum(time, 50.0) })
+    .play(60, 4000, time => if time < 5.0 { held_note(time) } else { seven_tone_hum(time, 50.0) })
     .map(sample => 32_768.0 * sample)
   plan = Plan(input, low_rate, :fifty_hertz)
   expect worst_difference(plan, input, [0, 200_000, 204_000, 240_000]) < 32_768.0 * 1e-6

@@ -1,5 +1,7 @@
 import math
-import ./tapes { Deck, amplitude_of, decibels_from_hum, hum, interleave, singing, tone }
+import ./tapes {
+  Deck, amplitude_of, cosine, decibels_from_hum, interleave, seven_tone_hum, singing,
+}
 
 const sample_rate = 4410
 const mono = Format { sample_rate, channels: :mono }
@@ -11,7 +13,7 @@ fn remove_hum(edit samples: [F32], format: Format, mains: Mains, weak_spans: [Sp
 
 // Returns how much the cleaned sound differs from one that never had hum.
 fn decibels_left(mains: Mains, sound: fn(F64) -> F64) -> F64 {
-  var samples = deck.play(20, sample_rate, time => sound(time) + hum(time, mains.hertz))
+  var samples = deck.play(20, sample_rate, time => sound(time) + seven_tone_hum(time, mains.hertz))
   remove_hum(edit samples, mono, mains, [])
   decibels_from_hum(samples, deck.play(20, sample_rate, sound))
 }
@@ -26,7 +28,7 @@ test "hum is taken out from under singing" {
 
 test "a note at a harmonic's own pitch is kept" {
   left = decibels_left(:fifty_hertz, time => if 5.0 < time < 15.0 {
-    0.2 * tone(time, 200.0)
+    0.2 * cosine(time, 200.0)
   } else {
     0.0
   })
@@ -35,16 +37,19 @@ test "a note at a harmonic's own pitch is kept" {
 }
 
 test "each channel has its own hum taken out" {
-  left = Deck {}.play(5, sample_rate, time => hum(time, 50.0))
-  right = Deck {}.play(5, sample_rate, time => -0.5 * hum(time + 0.004, 50.0))
+  left = Deck {}.play(5, sample_rate, time => seven_tone_hum(time, 50.0))
+  right = Deck {}.play(5, sample_rate, time => -0.5 * seven_tone_hum(time + 0.004, 50.0))
   var samples = interleave(left, right)
   remove_hum(edit samples, Format { sample_rate, channels: :stereo }, :fifty_hertz, [])
   expect decibels_from_hum(samples, List.filled(samples.size, F32(0))) < -40.0
 }
 
 test "a weak span is left alone, and the hum may come back from it in another phase" {
-  input =
-    Deck {}.play(6, sample_rate, time => hum(if time < 3.0 { time } else { time + 0.007 }, 50.0))
+  input = Deck {}.play(
+    6,
+    sample_rate,
+    time => seven_tone_hum(if time < 3.0 { time } else { time + 0.007 }, 50.0),
+  )
   (start, end) = (12_500, 14_000)
   var samples = copy input
   remove_hum(edit samples, mono, :fifty_hertz, [Span { start, end }])
@@ -65,7 +70,7 @@ data Buzz {
 fn Buzz.sound(self, time: F64, mains: Mains) -> F64 {
   if (time < 20.0) != @starts_on { return 0.0 }
   hertz = F64(@harmonic) * mains.hertz
-  amplitude_of(@decibels) * tone(time + F64(@percent_of_cycle) / 100.0 / hertz, hertz)
+  amplitude_of(@decibels) * cosine(time + F64(@percent_of_cycle) / 100.0 / hertz, hertz)
 }
 
 test "whatever is switched on or off, no moment comes out louder than it went in" (
@@ -75,7 +80,7 @@ test "whatever is switched on or off, no moment comes out louder than it went in
 ) {
   set_time_limit(120s)
   input = deck.play(40, 2000, time => {
-    buzz.sound(time, mains) + if has_hum { hum(time, mains.hertz) } else { 0.0 }
+    buzz.sound(time, mains) + if has_hum { seven_tone_hum(time, mains.hertz) } else { 0.0 }
   })
 
   var output = copy input

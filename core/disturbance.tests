@@ -1,6 +1,6 @@
 import ./bands { LowBand }
 import ./format { Format }
-import ./tapes { Deck, hum, tone }
+import ./tapes { Deck, cosine, seven_tone_hum }
 
 // Returns the first three harmonics of six seconds of a steady tape, once they've been judged.
 fn judged(sound: fn(F64) -> F64) -> List<Heard> {
@@ -20,13 +20,14 @@ fn inner(band: Heard) -> [Tone] { band.tones[5..band.tones.size - 6] }
 
 // A note that's plucked after three seconds, which is at edge 150.
 fn pluck(time: F64, hertz: F64, decay: F64) -> F64 {
-  if time < 3.0 { 0.0 } else { ((3.0 - time) / decay).exp() * tone(time, hertz) }
+  if time < 3.0 { 0.0 } else { ((3.0 - time) / decay).exp() * cosine(time, hertz) }
 }
 
 test "hum is trusted, even while a recorder's automatic gain moves it" {
   depth = each(0.0, 0.3)
   bands = judged(time => {
-    (if time < 3.0 { 1.0 } else { 1.0 - depth }) * (1.0 + depth * tone(time, 0.3)) * hum(time, 50.0)
+    (if time < 3.0 { 1.0 } else { 1.0 - depth }) * (1.0 + depth * cosine(time, 0.3))
+      * seven_tone_hum(time, 50.0)
   })
 
   expect bands.all(band => inner(band).all(is_trusted))
@@ -34,7 +35,7 @@ test "hum is trusted, even while a recorder's automatic gain moves it" {
 
 test "a soft note near one harmonic casts doubt on that one, while it rings" {
   hertz = each(97.0, 102.0, 106.0)
-  bands = judged(time => hum(time, 50.0) + 0.0015 * pluck(time, hertz, 0.3))
+  bands = judged(time => seven_tone_hum(time, 50.0) + 0.0015 * pluck(time, hertz, 0.3))
   expect not bands[1].tones[150..165].any(is_trusted)
   expect bands[1].tones[5..145].all(is_trusted) and bands[1].tones[220..290].all(is_trusted)
   expect bands[2].tones[155..290].all(is_trusted)
@@ -42,13 +43,13 @@ test "a soft note near one harmonic casts doubt on that one, while it rings" {
 
 test "a soft tap is doubted, even if it moves the phase and not the level" {
   // The hum's first harmonic is a cosine, and this is a sine.
-  bands = judged(time => hum(time, 50.0) + 0.002 * pluck(time - 0.005, 50.0, 0.02))
+  bands = judged(time => seven_tone_hum(time, 50.0) + 0.002 * pluck(time - 0.005, 50.0, 0.02))
   expect bands[0].tones[151].weight > 0.0 and not is_trusted(bands[0].tones[151])
 }
 
 test "a note isn't trusted because its overtones die away with it" {
   bands = judged(time => {
-    hum(time, 50.0)
+    seven_tone_hum(time, 50.0)
       + 0.02 * (pluck(time, 49.0, 0.3) + pluck(time, 98.0, 0.3) + pluck(time, 147.0, 0.3))
   })
 

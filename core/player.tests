@@ -1,5 +1,8 @@
 import math
-import ./tapes { Deck, Player, Voice, Wow, hum, mixed, plain_hum, singing, tone, usual_wow }
+import ./tapes {
+  Deck, Player, Voice, Wow, cosine, four_tone_hum, mixed, seven_tone_hum, singing, sung_by,
+  usual_wow,
+}
 
 const sample_rate = 2000
 const mono = Format { sample_rate, channels: :mono }
@@ -35,7 +38,7 @@ test "it's told from the tape's hum, even if that only wavers around the same pi
   )
 
   player = Player { mains: :fifty_hertz, strength: each(0.0, 0.001, 0.003, 0.01) }
-  tape = deck.play(40, sample_rate, time => plain_hum(time, 50.0))
+  tape = deck.play(40, sample_rate, time => four_tone_hum(time, 50.0))
   expect miss(tape, player.mains, played => player.sound(played)) < 0.0002
   if player.strength == 0.0 { expect measured(tape, :fifty_hertz).hum.level() == 0.0 }
 }
@@ -44,7 +47,7 @@ test "it's found where the tape's hum cancels it, as slow wow lingers at the tru
   deck = Deck { speed: 1.01, wows: [Wow { hertz: 0.1, depth: 0.01 }], hiss }
   player = Player { mains: :fifty_hertz, strength: 0.0029, harmonics: 1, drift: 0.0 }
   start = each(0..8)
-  tape = deck.play(20, sample_rate, time => plain_hum(time + 0.0025 * F64(start), 50.0))
+  tape = deck.play(20, sample_rate, time => four_tone_hum(time + 0.0025 * F64(start), 50.0))
   expect miss(tape, :fifty_hertz, played => player.sound(played)) < 0.0002
 }
 
@@ -71,7 +74,7 @@ test "the drift is followed to the recording's ends, even from high harmonics al
 
 test "the hum of a tape that runs true holds still too, and goes with the player's" {
   player = Player { mains: :fifty_hertz, strength: each(0.003, 0.01), drift: each(0.0004, 0.001) }
-  tape = Deck { hiss }.play(60, sample_rate, time => plain_hum(time, 50.0))
+  tape = Deck { hiss }.play(60, sample_rate, time => four_tone_hum(time, 50.0))
   transfer = mixed(tape, sample_rate, played => player.sound(played))
   rest = measured(transfer, :fifty_hertz).removed_from(transfer)
   bare = Deck { hiss }.play(60, sample_rate, _ => 0.0)
@@ -85,7 +88,7 @@ test "the hum of a tape that runs true holds still too, and goes with the player
 test "that of a steady tape that's just beyond the mains' range is kept" {
   player = Player { mains: :fifty_hertz, strength: each(0.0, 0.003) }
   deck = Deck { speed: each(0.998, 1.002, 1.005), hiss }
-  tape = deck.play(60, sample_rate, time => plain_hum(time, 50.0))
+  tape = deck.play(60, sample_rate, time => four_tone_hum(time, 50.0))
   expect miss(tape, :fifty_hertz, played => player.sound(played)) < 0.0002
 }
 
@@ -93,7 +96,7 @@ test "the player's hum is found beneath a man's or a woman's voice, loud or soft
   (voice, gain) = (each(Voice.all), each(0.05, 1.0))
   deck = each(Deck { speed: 1.013, hiss }, Deck { wows: usual_wow, hiss })
   tape =
-    deck.play(60, sample_rate, time => hum(time, 50.0) + gain * singing(time, voice.lowest_note))
+    deck.play(60, sample_rate, time => seven_tone_hum(time, 50.0) + gain * sung_by(voice, time))
   player = Player { mains: :fifty_hertz, strength: 0.007 }
   expect miss(tape, :fifty_hertz, played => player.sound(played)) < 0.1 * player.level()
 }
@@ -102,7 +105,7 @@ test "the hum may stop and start again, and then nothing is subtracted from the 
   gap = each(5.0, 11.0)
   voice: Voice? = each(none, Voice.alto, Voice.bass)
   tape = Deck { speed: 1.02, wows: usual_wow, hiss }.play(60, sample_rate, time => {
-    hum(time, 50.0) + if voice is some(singer) { singing(time, singer.lowest_note) } else { 0.0 }
+    seven_tone_hum(time, 50.0) + sung_by(voice, time)
   })
 
   player = Player { mains: :fifty_hertz, strength: 0.008 }
@@ -122,7 +125,7 @@ fn frame_at(seconds: F64) -> Size { (seconds * F64(sample_rate)).to_int_clamped(
 test "a note at one of the player's pitches is kept, and the hum is taken from beneath it" {
   (seconds, level, hertz) = (each(3.0, 12.0), each(0.015, 0.2), each(100.0, 250.0))
   tape = Deck { hiss }.play(50, sample_rate, time => {
-    if 20.0 < time < 20.0 + seconds { level * tone(time, hertz) } else { 0.0 }
+    if 20.0 < time < 20.0 + seconds { level * cosine(time, hertz) } else { 0.0 }
   })
 
   player = Player { mains: :fifty_hertz, strength: 0.01, drift: 0.0 }

@@ -62,7 +62,9 @@ pub fn Deck.play(self, seconds: Int, sample_rate: Int, sound: fn(F64) -> F64) ->
   })
 }
 
-pub fn tone(time: F64, hertz: F64) -> F64 { (tau * hertz * time).cos() }
+pub fn sine(time: F64, hertz: F64) -> F64 { (tau * hertz * time).sin() }
+
+pub fn cosine(time: F64, hertz: F64) -> F64 { (tau * hertz * time).cos() }
 
 // The amplitude of a sound that's this far below full scale.
 pub fn amplitude_of(decibels: Int) -> F64 { (10.0).pow(-F64(decibels) / 20.0) }
@@ -71,15 +73,23 @@ pub fn interleave(left: [F32], right: [F32]) -> List<F32> {
   List.filled_by(2 * left.size, at => if at % 2 == 0 { left[at / 2] } else { right[at / 2] })
 }
 
-// The amplitudes of a typical hum's harmonics. The loudest is 54 dB below full scale.
-const hum_amplitudes = [0.0015, 0.002, 0.001, 0.0004, 0.0005, 0.0002, 0.0003]
+const seven_amplitudes = [0.0015, 0.002, 0.001, 0.0004, 0.0005, 0.0002, 0.0003]
 
-pub fn hum(time: F64, mains: F64) -> F64 { hum_of(hum_amplitudes, time, mains) }
+// A typical hum, whose harmonics are out of phase. The loudest is 54 dB below full scale.
+pub fn seven_tone_hum(time: F64, mains: F64) -> F64 { hum_of(seven_amplitudes, time, mains) }
 
+// A louder and simpler hum, whose harmonics are all sines. The Rust tests have the same one.
+pub fn four_tone_hum(time: F64, mains: F64) -> F64 {
+  0.003 * (sine(time, mains) + sine(time, 2.0 * mains))
+    + 0.002 * sine(time, 3.0 * mains)
+    + 0.001 * sine(time, 4.0 * mains)
+}
+
+// A hum whose harmonics have these amplitudes, and are out of phase.
 pub fn hum_of(amplitudes: [F64], time: F64, mains: F64) -> F64 {
   var total = 0.0
   for at, amplitude in amplitudes {
-    total += amplitude * tone(time + 0.003 * F64(at * at), F64(at + 1) * mains)
+    total += amplitude * cosine(time + 0.003 * F64(at * at), F64(at + 1) * mains)
   }
 
   total
@@ -106,7 +116,12 @@ pub fn Player.sound(self, played: F64) -> F64 {
   total
 }
 
-pub fn Player.level(self) -> F64 { 0.874 * @strength }
+// Returns the root mean square of that sound. A sine's power is half its amplitude's square.
+pub fn Player.level(self) -> F64 {
+  var power = 0.0
+  for harmonic in 1..=@harmonics { power += (@strength / F64(harmonic)).powi(2) / 2.0 }
+  power.sqrt()
+}
 
 // Adds a sound that isn't on the tape to one channel of a transfer.
 pub fn mixed(samples: [F32], sample_rate: Int, sound: fn(F64) -> F64) -> List<F32> {
@@ -129,7 +144,7 @@ pub fn singing(time: F64, lowest_note: F64) -> F64 {
   rise = min(min(since, 0.9 - since) / 0.06, 1.0)
   var total = 0.0
   for overtone in 1..=4 {
-    total += 0.2 / F64(overtone) * tone(swayed, F64(overtone) * hertz)
+    total += 0.2 / F64(overtone) * cosine(swayed, F64(overtone) * hertz)
   }
 
   total * rise * rise * (3.0 - 2.0 * rise)
@@ -140,6 +155,11 @@ pub table Voice | lowest_note: F64 | hides_hum: Bool {
   bass          | 98.0             | true
   tenor         | 131.0            | true
   alto          | 220.0            | false
+}
+
+// With no voice, this is silence.
+pub fn sung_by(voice: Voice?, time: F64) -> F64 {
+  if voice is some(singer) { singing(time, singer.lowest_note) } else { 0.0 }
 }
 
 type Interval = Int where -2 <= it <= 2 and it != 0
@@ -187,10 +207,10 @@ pub fn pitches(samples: [F32], sample_rate: Int) -> List<F64> {
   })
 }
 
-// Returns the power of the difference between two sounds, in decibels from that of `hum`.
+// Returns the power of the difference between two sounds, in decibels from `seven_tone_hum`'s.
 pub fn decibels_from_hum(a: [F32], b: [F32]) -> F64 {
   power = math.sum_of_pairs(a, b, (x, y) => F64(x - y).powi(2)) / F64(a.size)
-  10.0 * (power / (math.dot(hum_amplitudes, hum_amplitudes) / 2.0)).log10()
+  10.0 * (power / (math.dot(seven_amplitudes, seven_amplitudes) / 2.0)).log10()
 }
 
 // Hand claps, each of which is a fresh burst of noise.
@@ -251,12 +271,12 @@ pub data Crossfade {
 // Returns a hum of four harmonics, with this disturbance.
 pub fn Disturbance.over_hum(self, time: F64, mains: F64) -> F64 {
   match self {
-    :knocks(knocks) => plain_hum(time, mains) + knocks.sound(time)
-    :plucks(plucks) => plain_hum(time, mains) + plucks.sound(time)
+    :knocks(knocks) => four_tone_hum(time, mains) + knocks.sound(time)
+    :plucks(plucks) => four_tone_hum(time, mains) + plucks.sound(time)
     :joins(joins) => {
       (count, since) = repeats(time, joins.period_ms)
       thump = if joins.has_thump { dying(since, 20, 20) * sine(since, 70.0) } else { 0.0 }
-      plain_hum(time + F64(count * joins.percent_of_cycle) / 100.0 / mains, mains) + thump
+      four_tone_hum(time + F64(count * joins.percent_of_cycle) / 100.0 / mains, mains) + thump
     }
     :crossfade(fade) => {
       way = ((1000.0 * time - F64(fade.start_ms)) / F64(fade.ms)).clamp(0.0, 1.0)
@@ -267,7 +287,7 @@ pub fn Disturbance.over_hum(self, time: F64, mains: F64) -> F64 {
       }
 
       shift = F64(fade.percent_of_cycle) / 100.0 / mains
-      old * plain_hum(time, mains) + new * plain_hum(time + shift, mains)
+      old * four_tone_hum(time, mains) + new * four_tone_hum(time + shift, mains)
     }
   }
 }
@@ -323,18 +343,17 @@ pub fn Setup.play(self, sample_rate: Int, sound: fn(F64) -> F64) -> List<F32> {
   interleave(left, List.filled_by(left.size, at => 0.7 * left[at] + hiss[at]))
 }
 
-pub fn plain_hum(time: F64, mains: F64) -> F64 {
-  0.003 * (sine(time, mains) + sine(time, 2.0 * mains))
-    + 0.002 * sine(time, 3.0 * mains)
-    + 0.001 * sine(time, 4.0 * mains)
-}
-
 fn Knocks.sound(self, time: F64) -> F64 {
   (_, since) = repeats(time, @period_ms)
 
   // A sweep this fast is sampled as a buzz. Its overtones lie close to those of 50 Hz, so it's
   // harder than a real clap.
-  wave = if @hertz is some(hertz) { sine(since, F64(hertz)) } else { tone(time * time, 987_654.3) }
+  wave = if @hertz is some(hertz) {
+    sine(since, F64(hertz))
+  } else {
+    cosine(time * time, 987_654.3)
+  }
+
   dying(since, @decibels, @decay_ms) * wave
 }
 
@@ -371,5 +390,3 @@ fn repeats(time: F64, period_ms: Int) -> (Int, F64) {
 fn dying(since: F64, decibels: Int, decay_ms: Int) -> F64 {
   amplitude_of(decibels) * (-1000.0 * since / F64(decay_ms)).exp()
 }
-
-pub fn sine(time: F64, hertz: F64) -> F64 { (tau * hertz * time).sin() }

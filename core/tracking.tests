@@ -1,8 +1,8 @@
 import math { tau }
 import ./format { Format }
 import ./tapes {
-  Crossfade, Deck, Disturbance, Joins, Knocks, Melody, Patch, Plucks, Setup, Wow, bad_wow, hum,
-  hum_of, interleave, plain_hum, singing, tone,
+  Crossfade, Deck, Disturbance, Joins, Knocks, Melody, Patch, Plucks, Setup, Wow, bad_wow, cosine,
+  four_tone_hum, hum_of, interleave, seven_tone_hum, singing,
 }
 
 const sample_rate = 4000
@@ -40,38 +40,48 @@ fn Track.is_untouched(self) -> Bool {
 test "bad wow is followed at either mains frequency, on a fast or a slow tape" {
   mains = each(Mains.all)
   deck = Deck { ..wavering, speed: each(0.92, 1.0, 1.08) }
-  found = track_of(deck, 10, mains, time => hum(time, mains.hertz))
+  found = track_of(deck, 10, mains, time => seven_tone_hum(time, mains.hertz))
   expect found.weak_seconds() < 0.2
   expect found.error_percent(deck) < 0.07
 }
 
 test "awful wow is followed" {
   deck = Deck { wows: awful_wow, hiss }
-  found = track_of(deck, 10, :fifty_hertz, time => hum(time, 50.0))
+  found = track_of(deck, 10, :fifty_hertz, time => seven_tone_hum(time, 50.0))
   expect found.weak_seconds() < 0.2 and found.error_percent(deck) < 0.12
 }
 
 test "any one of the first three harmonics is enough" {
   hertz = each(50.0, 100.0, 150.0)
-  found = track_of(wavering, 10, :fifty_hertz, time => 0.003 * tone(time, hertz))
+  found = track_of(wavering, 10, :fifty_hertz, time => 0.003 * cosine(time, hertz))
   expect found.weak_seconds() < 0.3 and found.error_percent(wavering) < 0.1
 }
 
 test "hum is followed under a man's or a woman's singing" {
   lowest_note = each(98.0, 131.0, 220.0)
-  found = track_of(wavering, 20, :fifty_hertz, time => hum(time, 50.0) + singing(time, lowest_note))
+  found = track_of(
+    wavering,
+    20,
+    :fifty_hertz,
+    time => seven_tone_hum(time, 50.0) + singing(time, lowest_note),
+  )
   expect found.weak_seconds() < 0.6 and found.error_percent(wavering) < 0.12
 }
 
 test "hum is followed beside a louder motor" {
   hertz = each(146.0, 255.0)
-  found = track_of(wavering, 10, :fifty_hertz, time => hum(time, 50.0) + 0.01 * tone(time, hertz))
+  found = track_of(
+    wavering,
+    10,
+    :fifty_hertz,
+    time => seven_tone_hum(time, 50.0) + 0.01 * cosine(time, hertz),
+  )
   expect found.weak_seconds() < 0.2 and found.error_percent(wavering) < 0.07
 }
 
 test "a quiet drone and its overtones don't outvote a lone harmonic of the hum" {
   found = track_of(wavering, 10, :fifty_hertz, time => {
-    0.003 * (tone(time, 50.0) + tone(time, 103.0) + tone(time, 206.0) + tone(time, 309.0))
+    0.003 * (cosine(time, 50.0) + cosine(time, 103.0) + cosine(time, 206.0) + cosine(time, 309.0))
   })
 
   expect found.weak_seconds() < 0.3 and found.error_percent(wavering) < 0.1
@@ -80,7 +90,7 @@ test "a quiet drone and its overtones don't outvote a lone harmonic of the hum" 
 test "a player's own buzz doesn't outvote a lone harmonic that wavers" {
   mains = each(Mains.all)
   deck = Deck { ..wavering, speed: each(0.95, 1.0, 1.03) }
-  var samples = deck.play(20, sample_rate, time => 0.003 * tone(time, mains.hertz))
+  var samples = deck.play(20, sample_rate, time => 0.003 * cosine(time, mains.hertz))
   for at, edit sample in samples {
     sample += F32(
       hum_of([0.0, 0.002, 0.002, 0.001, 0.001], F64(at) / F64(sample_rate), mains.hertz)
@@ -93,8 +103,8 @@ test "a player's own buzz doesn't outvote a lone harmonic that wavers" {
 
 test "hum that's in one channel, or in opposite phase in the two, is followed" {
   gain = each(0.0, -1.0)
-  left = wavering.play(10, sample_rate, time => gain * hum(time, 60.0))
-  right = Deck { ..wavering, seed: 2 }.play(10, sample_rate, time => hum(time, 60.0))
+  left = wavering.play(10, sample_rate, time => gain * seven_tone_hum(time, 60.0))
+  right = Deck { ..wavering, seed: 2 }.play(10, sample_rate, time => seven_tone_hum(time, 60.0))
   low = LowBand(interleave(left, right), Format { sample_rate, channels: :stereo })
   found = track(low, :sixty_hertz)
   expect found.weak_seconds() < 0.2 and found.error_percent(wavering) < 0.07
@@ -105,7 +115,7 @@ test "a jerk of the tape is followed, and isn't flagged" {
   speed = each(0.98, 1.02)
   found = track_of(Deck { speed, hiss }, 10, :fifty_hertz, time => {
     part = ((time - 5.0 * speed) / (0.3 * speed)).clamp(0.0, 1.0)
-    hum(time - 0.003 * (part - (tau * part).sin() / tau), 50.0)
+    seven_tone_hum(time - 0.003 * (part - (tau * part).sin() / tau), 50.0)
   })
 
   expect found.weak_seconds() < 0.2 and found.speeds[257].is_near(speed - 0.02, 0.003)
@@ -164,7 +174,7 @@ test "no flutter gets clear hum flagged, however strong the hum or clean the tap
   var deck = setup.deck(2000)
   deck.hiss *= F64(tape.hiss_percent) / 100.0
   deck.wows.push(Wow { hertz: F64(tape.decihertz) / 10.0, depth })
-  samples = deck.play(12, 2000, time => F64(tape.gain) * plain_hum(time, setup.mains.hertz))
+  samples = deck.play(12, 2000, time => F64(tape.gain) * four_tone_hum(time, setup.mains.hertz))
   found = track(LowBand(samples, Format { sample_rate: 2000, channels: :mono }), setup.mains)
   expect found.weak_seconds() < 0.3
 
@@ -175,7 +185,7 @@ test "no flutter gets clear hum flagged, however strong the hum or clean the tap
 test "one change of speed between two takes isn't a tune, even with a lone harmonic" {
   (change, hiss_share) = (each(-0.05, 0.07), each(0.05, 1.0))
   found = track_of(Deck { hiss: hiss_share * hiss }, 40, :fifty_hertz, time => {
-    0.003 * tone(time + change * max(time - 20.0, 0.0), 100.0)
+    0.003 * cosine(time + change * max(time - 20.0, 0.0), 100.0)
   })
 
   expect found.weak_seconds() < 1.0
@@ -185,7 +195,7 @@ test "one change of speed between two takes isn't a tune, even with a lone harmo
 test "nor is wow that swings by more than a semitone, at any pace" {
   wow = Wow { hertz: each(0.1, 0.3, 0.6, 1.0, 1.5, 2.5), depth: 0.04 }
   deck = Deck { wows: [wow], hiss }
-  found = track_of(deck, 20, :fifty_hertz, time => 0.003 * tone(time, 100.0))
+  found = track_of(deck, 20, :fifty_hertz, time => 0.003 * cosine(time, 100.0))
   expect found.weak_seconds() < 0.3 and found.error_percent(deck) < 0.12
 }
 
@@ -195,7 +205,7 @@ test "nor is awful wow at two paces, though it can look like a staircase" {
     Wow { hertz: each(2.8, 3.1), depth: 0.02 },
   ]
 
-  found = track_of(Deck { wows, hiss }, 30, :fifty_hertz, time => hum(time, 50.0))
+  found = track_of(Deck { wows, hiss }, 30, :fifty_hertz, time => seven_tone_hum(time, 50.0))
   expect found.weak_seconds() < 0.5
 }
 
@@ -211,7 +221,7 @@ test "the hum is followed again once a tune has stopped" {
   }
 
   found = track_of(steady, 60, :fifty_hertz, time => {
-    0.003 * tone(time, 100.0) + if time < 20.0 { melody.sound(time, :fifty_hertz) } else { 0.0 }
+    0.003 * cosine(time, 100.0) + if time < 20.0 { melody.sound(time, :fifty_hertz) } else { 0.0 }
   })
 
   expect not found.is_weak[..1000].has(false) and not found.is_weak[1850..2990].has(true)
@@ -221,7 +231,7 @@ test "the hum is followed again once a tune has stopped" {
 test "hum that a recorder's automatic gain turns down and up is followed" {
   found = track_of(wavering, 20, :fifty_hertz, time => {
     since = time - 2.3 * (time / 2.3).floor()
-    (1.0 - 0.4 * min(since / 0.03, 1.0) * (1.0 - since / 2.3).powi(2)) * hum(time, 50.0)
+    (1.0 - 0.4 * min(since / 0.03, 1.0) * (1.0 - since / 2.3).powi(2)) * seven_tone_hum(time, 50.0)
   })
 
   expect found.weak_seconds() < 0.2 and found.error_percent(wavering) < 0.07
@@ -229,7 +239,7 @@ test "hum that a recorder's automatic gain turns down and up is followed" {
 
 test "a short dropout in the hum is flagged, even on a steady tape" {
   found = track_of(Deck { hiss }, 10, :fifty_hertz, time => {
-    if 5.0 < time < 5.16 { 0.0 } else { hum(time, 50.0) }
+    if 5.0 < time < 5.16 { 0.0 } else { seven_tone_hum(time, 50.0) }
   })
 
   expect not found.is_weak[250..258].has(false) and found.weak_seconds() < 0.5
@@ -237,19 +247,25 @@ test "a short dropout in the hum is flagged, even on a steady tape" {
 
 test "a singer's vibrato doesn't get into a steady tape's speed" {
   lowest_note = each(65.0, 98.0, 131.0)
-  found = track_of(steady, 20, :sixty_hertz, time => hum(time, 60.0) + singing(time, lowest_note))
+  found = track_of(
+    steady,
+    20,
+    :sixty_hertz,
+    time => seven_tone_hum(time, 60.0) + singing(time, lowest_note),
+  )
   expect found.error_percent(steady) < 0.02
 }
 
 test "hum that's barely followed doesn't make a steady tape waver" {
   deck = Deck { ..steady, seed: each(1..5) }
-  found = track_of(deck, 20, :fifty_hertz, time => 0.16 * hum(time, 50.0))
+  found = track_of(deck, 20, :fifty_hertz, time => 0.16 * seven_tone_hum(time, 50.0))
   expect found.weak_seconds() < 18.0 and found.error_percent(deck) < 0.04
 }
 
 test "hiss, or hum that's lost in it, is flagged and left alone" {
   gain = each(0.0, 0.05)
-  expect track_of(wavering, 20, :fifty_hertz, time => gain * hum(time, 50.0)).is_untouched()
+  expect track_of(wavering, 20, :fifty_hertz, time => gain * seven_tone_hum(time, 50.0))
+    .is_untouched()
 }
 
 test "singing with no hum is flagged and left alone" {
@@ -262,7 +278,7 @@ test "singing with no hum is flagged and left alone" {
 test "a long note at the hum's own pitch is flagged and left alone" {
   level = each(0.2, 0.01)
   sound = wavering.play(20, sample_rate, time => {
-    if 4.0 < time < 16.0 { level * (tone(time, 100.0) + 0.5 * tone(time, 200.0)) } else { 0.0 }
+    if 4.0 < time < 16.0 { level * (cosine(time, 100.0) + 0.5 * cosine(time, 200.0)) } else { 0.0 }
   })
 
   expect track(LowBand(sound, Format { sample_rate, channels: :mono }), :fifty_hertz).is_untouched()
@@ -271,20 +287,21 @@ test "a long note at the hum's own pitch is flagged and left alone" {
 test "the wrong mains frequency is flagged and left alone" {
   (told, real) = each((Mains.fifty_hertz, 60.0), (Mains.sixty_hertz, 50.0))
   deck = Deck { ..wavering, speed: each(0.96, 1.0, 1.04) }
-  expect track_of(deck, 10, told, time => hum(time, real)).is_untouched()
+  expect track_of(deck, 10, told, time => seven_tone_hum(time, real)).is_untouched()
 }
 
 test "the wrong mains is flagged on a tape whose speed brings its hum within 10% of the other's" {
   (told, real, speed) = each((Mains.sixty_hertz, 50.0, 1.08), (Mains.fifty_hertz, 60.0, 0.92))
   deck = Deck { speed, wows: each([], bad_wow, awful_wow), hiss }
-  expect track_of(deck, 10, told, time => hum(time, real) + singing(time, 220.0)).is_untouched()
+  expect track_of(deck, 10, told, time => seven_tone_hum(time, real) + singing(time, 220.0))
+    .is_untouched()
 }
 
 test "any one harmonic of 50 Hz gives away its fourth, which would pass for the third of 60 Hz" {
   deck = Deck { ..wavering, speed: 0.96 }
   witness = each(50.0, 100.0, 150.0, 250.0, 300.0, 350.0)
   found =
-    track_of(deck, 10, :sixty_hertz, time => 0.002 * (tone(time, 200.0) + tone(time, witness)))
+    track_of(deck, 10, :sixty_hertz, time => 0.002 * (cosine(time, 200.0) + cosine(time, witness)))
   expect found.is_untouched()
 }
 
@@ -295,7 +312,7 @@ test "the third harmonic of 60 Hz is still enough, with higher ones or beside a 
   var samples =
     deck.play(10, sample_rate, time => hum_of([0.0, 0.0, 0.003, higher, higher], time, 60.0))
   for at, edit sample in samples {
-    sample += F32(player * tone(F64(at) / F64(sample_rate), 50.0))
+    sample += F32(player * cosine(F64(at) / F64(sample_rate), 50.0))
   }
 
   found = track(LowBand(samples, Format { sample_rate, channels: :mono }), :sixty_hertz)
@@ -313,7 +330,7 @@ test "on a tape from both halves of Japan, just the half with the other mains is
 
 test "a gap in the hum is flagged, and holds the speed of the tape around it" {
   found = track_of(wavering, 44, :fifty_hertz, time => {
-    if 20.0 * 1.03 < time < 24.0 * 1.03 { 0.0 } else { hum(time, 50.0) }
+    if 20.0 * 1.03 < time < 24.0 * 1.03 { 0.0 } else { seven_tone_hum(time, 50.0) }
   })
 
   expect not found.is_weak[1000..1200].has(false) and found.weak_seconds() < 4.6
@@ -334,7 +351,7 @@ test "the correction fades toward a weak stretch" {
 
 test "a loud drone at the hum's own pitch isn't hum, though it never stops" {
   seconds = each(5, 20)
-  expect track_of(wavering, seconds, :fifty_hertz, time => 0.2 * tone(time, 147.0)).is_untouched()
+  expect track_of(wavering, seconds, :fifty_hertz, time => 0.2 * cosine(time, 147.0)).is_untouched()
 }
 
 // Returns which hops are left weak, on a tape whose hum is clear but for a gap that starts at 250.

@@ -5,17 +5,10 @@ import ./core/tapes {
   amplitude_of, bad_wow, cosine, decibels_from_hum, four_tone_hum, hum_of, interleave, mixed,
   pitches, seven_tone_hum, sine, singing, sung_by, usual_wow,
 }
+import ./tests/trials { Outcome, Trial, mono, stereo }
 
 const sample_rate = 8000
-const mono = Format { sample_rate, channels: :mono }
-const stereo = Format { sample_rate, channels: :stereo }
 const wavering = Deck { speed: 1.03, wows: bad_wow, hiss: 0.0007 }
-
-fn restored(plan: Plan, input: [F32]) -> List<F32> {
-  var output = List.filled(plan.output_samples(), F32.nan())
-  plan.restore(input, edit output)
-  output
-}
 
 // One second of a tape. Scenes are spliced together with no care for clicks.
 type SpeedPercent = Int where 70 <= it <= 130
@@ -28,8 +21,8 @@ test "a wavering note comes out steady, at its true pitch and length" {
   input = wavering.play(10, sample_rate, held_note)
   expect pitches(input, sample_rate).any(pitch => pitch > 523.0 * 1.05)
 
-  plan = Plan(input, mono, :fifty_hertz)
-  output = restored(plan, input)
+  trial = Trial(input, mono(sample_rate), :fifty_hertz)
+  output = trial.restored()
   expect (F64(output.size) / F64(sample_rate)).is_near(wavering.recorded_time(10.0), 0.005)
   expect pitches(output, sample_rate)[2..100].all(pitch => pitch.is_near(523.0, 523.0 * 0.001))
 }
@@ -38,7 +31,7 @@ test "wavering hum is taken out" {
   mains = each(Mains.all)
   input =
     Deck { ..wavering, hiss: 0.0 }.play(10, sample_rate, time => seven_tone_hum(time, mains.hertz))
-  middle = restored(Plan(input, mono, mains), input)[sample_rate / 2..sample_rate * 19 / 2]
+  middle = Trial(input, mono(sample_rate), mains).restored()[sample_rate / 2..sample_rate * 19 / 2]
   expect decibels_from_hum(middle, List.filled(middle.size, F32(0))) < -40.0
 }
 
@@ -49,11 +42,11 @@ test "a join is reported, and the hum is taken out on both sides of it" {
     sample_rate,
     time => seven_tone_hum(if time < 3.0 { time } else { time + shift }, 50.0),
   )
-  plan = Plan(input, mono, :fifty_hertz)
-  [_, join, _] = plan.weak_stretches() else panic("expected the two ends and the join")
+  trial = Trial(input, mono(sample_rate), :fifty_hertz)
+  [_, join, _] = trial.plan.weak_stretches() else panic("expected the two ends and the join")
   expect join.input_start < 3 * sample_rate < join.input_end < join.input_start + sample_rate / 4
 
-  output = restored(plan, input)
+  output = trial.restored()
   silence = List.filled(sample_rate / 4, F32(0))
   expect decibels_from_hum(output[..join.output_start - 400].last_items(silence.size), silence)
     < -30.0
@@ -63,12 +56,9 @@ test "a join is reported, and the hum is taken out on both sides of it" {
 
 test "singing on a steady tape comes out as it was sung" {
   input = Deck {}.play(20, sample_rate, time => seven_tone_hum(time, 50.0) + singing(time, 131.0))
-  plan = Plan(input, mono, :fifty_hertz)
-  output = restored(plan, input)
-  sung = List.filled_by(output.size, frame => {
-    F32(singing(F64(plan.tape_position(frame)) / F64(units_per_frame * sample_rate), 131.0))
-  })
-
+  trial = Trial(input, mono(sample_rate), :fifty_hertz)
+  output = trial.restored()
+  sung = trial.as_sung(Deck {}, time => singing(time, 131.0))
   expect (output.size - input.size).abs() <= 2
   expect decibels_from_hum(output, sung) < -10.0
 }
@@ -76,7 +66,7 @@ test "singing on a steady tape comes out as it was sung" {
 test "a channel with no hum is steadied along with the one that has it" {
   right = wavering.play(10, sample_rate, time => 0.3 * cosine(time, 660.0))
   input = interleave(wavering.play(10, sample_rate, held_note), right)
-  output = restored(Plan(input, stereo, :fifty_hertz), input)
+  output = Trial(input, stereo(sample_rate), :fifty_hertz).restored()
   new_right = List.filled_by(output.size / 2, frame => output[2 * frame + 1])
   expect pitches(new_right, sample_rate)[2..100].all(pitch => pitch.is_near(660.0, 660.0 * 0.001))
 }
@@ -90,36 +80,26 @@ test "a channel that falls silent stays silent, while the other hums on" {
   })
 
   input = interleave(left, right)
-  output = restored(Plan(input, stereo, :fifty_hertz), input)
+  output = Trial(input, stereo(sample_rate), :fifty_hertz).restored()
   expect output[2 * sample_rate * 201 / 10..].chunks(2).all(frame => frame[1] == 0.0)
 }
 
 test "channels that were the same stay the same" {
   side = wavering.play(3, sample_rate, held_note)
   input = interleave(side, side)
-  output = restored(Plan(input, stereo, :fifty_hertz), input)
+  output = Trial(input, stereo(sample_rate), :fifty_hertz).restored()
   expect output.chunks(2).all(frame => frame[0] == frame[1])
 }
 
 test "a recording with no hum is flagged whole, and comes out unchanged" {
   input = wavering.play(5, sample_rate, time => 0.3 * cosine(time, 523.0))
-  plan = Plan(input, mono, :fifty_hertz)
-  whole = WeakStretch { input_start: 0, input_end: 40_000, output_start: 0, output_end: 40_000 }
-  expect plan.weak_stretches() == [whole]
-  expect restored(plan, input) == input
-}
-
-fn is_flagged_whole_and_unchanged(input: [F32], format: Format, mains: Mains) -> Bool {
-  plan = Plan(input, format, mains)
-  frames = input.size / format.channels.count
-  whole = WeakStretch { input_start: 0, input_end: frames, output_start: 0, output_end: frames }
-  plan.weak_stretches() == [whole] and restored(plan, input) == input
+  expect Trial(input, mono(sample_rate), :fifty_hertz).is_flagged_whole_and_unchanged()
 }
 
 test "a clean note with no hum or hiss keeps its pitch" {
   hertz = each(196.0, 261.6, 440.0)
   input = Deck {}.play(5, 4000, time => 0.5 * cosine(time, hertz))
-  expect is_flagged_whole_and_unchanged(input, low_rate, :fifty_hertz)
+  expect Trial(input, mono(4000), :fifty_hertz).is_flagged_whole_and_unchanged()
 }
 
 test "two loud notes aren't hum, though each is faint in a band that's tuned to the other" {
@@ -128,7 +108,7 @@ test "two loud notes aren't hum, though each is faint in a band that's tuned to 
     4000,
     time => 0.444 * cosine(time, 140.2) + 0.042 * cosine(time, 108.3),
   )
-  expect is_flagged_whole_and_unchanged(input, low_rate, :fifty_hertz)
+  expect Trial(input, mono(4000), :fifty_hertz).is_flagged_whole_and_unchanged()
 }
 
 // A note that's too loud to be hum, and never stops.
@@ -150,7 +130,7 @@ test "loud notes with no hum come out unchanged, however clean the tape" (
     )
   })
 
-  expect is_flagged_whole_and_unchanged(input, low_rate, mains)
+  expect Trial(input, mono(4000), mains).is_flagged_whole_and_unchanged()
 }
 
 test "the fourth harmonic of a slow 50 Hz tape isn't taken for the third of 60 Hz" {
@@ -159,7 +139,7 @@ test "the fourth harmonic of a slow 50 Hz tape isn't taken for the third of 60 H
     hum_of([0.003, 0.003, 0.002, 0.001, 0.0007, 0.0005], time, 50.0) + singing(time, 220.0)
   })
 
-  expect is_flagged_whole_and_unchanged(input, mono, :sixty_hertz)
+  expect Trial(input, mono(sample_rate), :sixty_hertz).is_flagged_whole_and_unchanged()
 }
 
 // A tape that runs up to 8% fast or slow. Each of its hum's harmonics is missing or over the hiss,
@@ -174,9 +154,6 @@ data HummingTape {
   voice: Voice?,
   seed: u8,
 }
-
-const low_rate = Format { sample_rate: 4000, channels: :mono }
-const lowest_rate = Format { sample_rate: 2000, channels: :mono }
 
 fn HummingTape.deck(self) -> Deck {
   wows: List<Wow> = if @is_wavering { usual_wow } else { [] }
@@ -193,7 +170,7 @@ fn HummingTape.play(self) -> List<F32> {
 test "with the wrong mains, any tape is flagged whole and comes out unchanged" (tape: HummingTape) {
   set_time_limit(120s)
   told: Mains = if tape.mains == :fifty_hertz { :sixty_hertz } else { :fifty_hertz }
-  expect is_flagged_whole_and_unchanged(tape.play(), low_rate, told)
+  expect Trial(tape.play(), mono(4000), told).is_flagged_whole_and_unchanged()
 }
 
 test "no scrap of the wrong mains is followed where the wow brings it nearest" {
@@ -206,44 +183,12 @@ test "no scrap of the wrong mains is followed where the wow brings it nearest" {
     seed: 60,
   }
 
-  expect is_flagged_whole_and_unchanged(tape.play(), low_rate, :fifty_hertz)
-}
-
-// The errors are in the output's pitch over 10 ms, in percent. The followed error leaves out the
-// flagged stretches, and the 0.1 s fades beside them.
-data Outcome { worst_error: F64 = 0.0, worst_followed_error: F64 = 0.0, flagged_share: F64 = 0.0 }
-
-// Judges a plan by its map, since `restore` reads the tape just where the map says.
-fn outcome_of(plan: Plan, deck: Deck) -> Outcome {
-  rate = Int(plan.format.sample_rate)
-  (window, fade, stretches) = (rate / 100, rate / 10, plan.weak_stretches())
-  flagged = stretches.sum(stretch => stretch.output_end - stretch.output_start)
-  var outcome = Outcome { flagged_share: F64(flagged) / F64(plan.output_frames()) }
-  for start in 0..plan.output_frames() - window by window / 4 {
-    seconds = recorded_time(plan, deck, start + window) - recorded_time(plan, deck, start)
-    error = 100.0 * (seconds * F64(rate) / F64(window) - 1.0).abs()
-    outcome.worst_error = max(outcome.worst_error, error)
-    is_near_flag = stretches.any(stretch => {
-      stretch.output_start < start + window + fade and start < stretch.output_end + fade
-    })
-
-    if not is_near_flag {
-      outcome.worst_followed_error = max(outcome.worst_followed_error, error)
-    }
-  }
-
-  outcome
-}
-
-// Returns the moment of the recording that a frame of the output holds.
-fn recorded_time(plan: Plan, deck: Deck, frame: Size) -> F64 {
-  units_per_second = units_per_frame * Int(plan.format.sample_rate)
-  deck.recorded_time(F64(plan.tape_position(frame)) / F64(units_per_second))
+  expect Trial(tape.play(), mono(4000), :fifty_hertz).is_flagged_whole_and_unchanged()
 }
 
 test "with the right mains, any tape comes out at its true pitch" (tape: HummingTape) {
   set_time_limit(120s)
-  outcome = outcome_of(Plan(tape.play(), low_rate, tape.mains), tape.deck())
+  outcome = Trial(tape.play(), mono(4000), tape.mains).outcome(tape.deck())
   expect outcome.worst_followed_error <= if tape.is_wavering { 0.5 } else { 0.3 }
 
   // Fainter hum may rightly be flagged as too weak.
@@ -255,7 +200,7 @@ test "a second of bad wow is steadied, though the five minutes around it are ste
   patch = Patch { start: 20.0, seconds: 1.0, wow: Wow { hertz: 3.0, depth: 0.03 } }
   deck = Deck { patches: [patch], hiss: 0.0005 }
   input = deck.play(300, 4000, time => seven_tone_hum(time, 50.0) + singing(time, 220.0))
-  outcome = outcome_of(Plan(input, low_rate, :fifty_hertz), deck)
+  outcome = Trial(input, mono(4000), :fifty_hertz).outcome(deck)
   expect outcome.worst_followed_error <= 0.5
   expect outcome.flagged_share < 0.001
 }
@@ -265,7 +210,7 @@ test "a bass's notes aren't taken for claps, which would hide a rough patch" {
   deck = Deck { patches: [patch], hiss: 0.0005 }
   mains = each(Mains.all)
   input = deck.play(60, 4000, time => seven_tone_hum(time, mains.hertz) + singing(time, 98.0))
-  outcome = outcome_of(Plan(input, low_rate, mains), deck)
+  outcome = Trial(input, mono(4000), mains).outcome(deck)
   expect outcome.worst_followed_error <= 0.5
   expect outcome.flagged_share < 0.01
 }
@@ -278,7 +223,7 @@ test "a refrigerator that drowns the hum's first harmonic doesn't set the pitch"
     4000,
     time => seven_tone_hum(time, 50.0) + level * cosine(time, hertz) + singing(time, 220.0),
   )
-  outcome = outcome_of(Plan(input, low_rate, :fifty_hertz), deck)
+  outcome = Trial(input, mono(4000), :fifty_hertz).outcome(deck)
   expect outcome.worst_error <= 0.3
 
   // On a tape that runs true, the hum could be the player's, and the refrigerator the tape's hum.
@@ -292,14 +237,14 @@ test "nor does one beneath a bass, who seldom lets the other harmonics be heard"
     4000,
     time => seven_tone_hum(time, 60.0) + 0.028 * cosine(time, 63.78) + singing(time, 98.0),
   )
-  expect outcome_of(Plan(input, low_rate, :sixty_hertz), deck).worst_error <= 0.3
+  expect Trial(input, mono(4000), :sixty_hertz).outcome(deck).worst_error <= 0.3
 }
 
 test "a motor that's right at the mains' frequency is still outvoted on a fast tape" {
   deck = Deck { speed: 1.02, hiss: 0.0005 }
   hertz = each(50.0, 100.0, 150.0) / 1.02
   input = deck.play(30, 4000, time => four_tone_hum(time, 50.0) + 0.02 * cosine(time, hertz))
-  outcome = outcome_of(Plan(input, low_rate, :fifty_hertz), deck)
+  outcome = Trial(input, mono(4000), :fifty_hertz).outcome(deck)
   expect outcome.worst_error <= 0.3
   expect outcome.flagged_share < 0.05
 }
@@ -311,7 +256,7 @@ test "a motor isn't taken for hum that wavers, because it starts up or beats wit
     four_tone_hum(time, 50.0) + if time < 20.0 { 0.0 } else { level * cosine(time, hertz) }
   })
 
-  expect outcome_of(Plan(input, low_rate, :fifty_hertz), deck).worst_error <= 0.3
+  expect Trial(input, mono(4000), :fifty_hertz).outcome(deck).worst_error <= 0.3
 }
 
 test "a tape that runs true is followed again once a motor has stopped" {
@@ -320,8 +265,8 @@ test "a tape that runs true is followed again once a motor has stopped" {
     0.003 * cosine(time, 50.0) + if time < 20.0 { 0.01 * cosine(time, 97.0) } else { 0.0 }
   })
 
-  [motor, _] =
-    Plan(input, low_rate, :fifty_hertz).weak_stretches() else panic("expected two stretches")
+  [motor, _] = Trial(input, mono(4000), :fifty_hertz).plan.weak_stretches()
+    else panic("expected two stretches")
   expect motor.input_start == 0 and 20 * 4000 < motor.input_end < 33 * 4000
 }
 
@@ -351,7 +296,7 @@ test "no motor sets the pitch, where the other harmonics can be heard" (
     seven_tone_hum(time, setup.mains.hertz) + motor.sound(time, setup.mains) + sung_by(voice, time)
   })
 
-  outcome = outcome_of(Plan(input, low_rate, setup.mains), deck)
+  outcome = Trial(input, mono(4000), setup.mains).outcome(deck)
   if setup.is_wavering {
     expect outcome.worst_followed_error <= 0.5
   } else {
@@ -365,7 +310,7 @@ test "no soft tune is taken for hum, on a steady tape or a wavering one" (
 ) {
   set_time_limit(240s)
   input = setup.deck(2000).play(24, 2000, time => melody.sound(time, setup.mains))
-  expect is_flagged_whole_and_unchanged(input, lowest_rate, setup.mains)
+  expect Trial(input, mono(2000), setup.mains).is_flagged_whole_and_unchanged()
 }
 
 fn check_steady_beneath(melody: Melody, is_partial: Bool, mains: Mains, seed: u8) {
@@ -383,7 +328,7 @@ fn check_steady_beneath(melody: Melody, is_partial: Bool, mains: Mains, seed: u8
     melody.sound(time, mains) + gain * real
   })
 
-  expect outcome_of(Plan(input, lowest_rate, mains), deck).worst_error <= 0.3
+  expect Trial(input, mono(2000), mains).outcome(deck).worst_error <= 0.3
 }
 
 test "a steady tape stays steady, where a soft tune covers some of its hum" (
@@ -426,7 +371,7 @@ test "a tune's overtone isn't followed, where it's only heard during one of the 
     melody.sound(time, :sixty_hertz) + hum_of([0.00338, 0.00113], time, 60.0)
   })
 
-  expect outcome_of(Plan(input, lowest_rate, :sixty_hertz), deck).worst_error <= 0.3
+  expect Trial(input, mono(2000), :sixty_hertz).outcome(deck).worst_error <= 0.3
 }
 
 test "a tune with vibrato is still heard stepping by a semitone, on a wavering tape" {
@@ -442,7 +387,7 @@ test "a tune with vibrato is still heard stepping by a semitone, on a wavering t
 
   deck = Deck { speed: 1.02, wows: usual_wow, hiss: 0.00043, seed: 0 }
   input = deck.play(24, 2000, time => melody.sound(time, :fifty_hertz))
-  expect is_flagged_whole_and_unchanged(input, lowest_rate, :fifty_hertz)
+  expect Trial(input, mono(2000), :fifty_hertz).is_flagged_whole_and_unchanged()
 }
 
 // A tape whose hum is one tone, played on a deck that buzzes at some of the other harmonics.
@@ -475,7 +420,7 @@ fn BuzzingTape.outcome(self, seconds: Int, song: fn(F64) -> F64) -> Outcome {
   amplitudes[@harmonic - 1] = 0.0
   hertz = @mains.hertz * (1.0 + F64(@buzz_per_million_off) / 1e6)
   for at, edit sample in input { sample += F32(hum_of(amplitudes, F64(at) / 4000.0, hertz)) }
-  outcome_of(Plan(input, low_rate, @mains), @deck())
+  Trial(input, mono(4000), @mains).outcome(@deck())
 }
 
 test "no buzz sets the pitch, and hum that plainly wavers is followed" (tape: BuzzingTape) {
@@ -551,11 +496,6 @@ test "a buzz doesn't take over while a long note hides the tape's hum" {
   if tape.wow_per_mille > 0 { expect outcome.flagged_share < 0.55 }
 }
 
-// Returns the plan for a tape that's transferred by this player, once that has been named.
-fn Player.plan_for(self, tape: [F32], mains: Mains) -> Plan {
-  Plan.with_player(mixed(tape, 4000, played => @sound(played)), low_rate, mains, @mains)
-}
-
 test "a named player never sets the pitch of a tape with no hum, however clean or loud it is" {
   player = Player {
     mains: :fifty_hertz,
@@ -564,8 +504,8 @@ test "a named player never sets the pitch of a tape with no hum, however clean o
   }
 
   deck = Deck { speed: 1.02, wows: usual_wow, hiss: each(0.0, 0.0005) }
-  plan = player.plan_for(deck.play(30, 4000, _ => 0.0), each(Mains.all))
-  expect outcome_of(plan, deck).flagged_share == 1.0
+  trial = Trial.from_player(player, deck.play(30, 4000, _ => 0.0), 4000, each(Mains.all))
+  expect trial.outcome(deck).flagged_share == 1.0
 }
 
 test "no player is followed on a silent tape, where there's no hiss to cover what's left of it" (
@@ -573,15 +513,16 @@ test "no player is followed on a silent tape, where there's no hiss to cover wha
   mains: Mains,
 ) {
   set_time_limit(240s)
-  plan = humming.over([0.005]).plan_for(List.filled(20 * 4000, F32(0)), mains)
-  expect outcome_of(plan, Deck {}).flagged_share == 1.0
+  trial = Trial.from_player(humming.over([0.005]), List.filled(20 * 4000, F32(0)), 4000, mains)
+  expect trial.outcome(Deck {}).flagged_share == 1.0
 }
 
 test "a player that's too loud to be taken out doesn't set the pitch, where it beats with the tape's hum" {
   deck = Deck { speed: 1.02, hiss: 0.0005 }
   tape = deck.play(30, 4000, time => 0.012 * cosine(time, 50.0))
-  plan = Player { mains: :fifty_hertz, strength: 0.035 }.plan_for(tape, :fifty_hertz)
-  expect outcome_of(plan, deck).worst_followed_error <= 0.3
+  player = Player { mains: :fifty_hertz, strength: 0.035 }
+  trial = Trial.from_player(player, tape, 4000, :fifty_hertz)
+  expect trial.outcome(deck).worst_followed_error <= 0.3
 }
 
 test "nor does one that drops out for a moment, or only hums for a moment" {
@@ -592,7 +533,7 @@ test "nor does one that drops out for a moment, or only hums for a moment" {
     if (19.8 < played < 19.8 + seconds) == is_gap { 0.0 } else { player.sound(played) }
   })
 
-  outcome = outcome_of(Plan.with_player(transfer, low_rate, :fifty_hertz, :fifty_hertz), deck)
+  outcome = Trial(transfer, mono(4000), :fifty_hertz, :fifty_hertz).outcome(deck)
   expect outcome.worst_followed_error <= 0.5 and outcome.flagged_share < (seconds + 4.0) / 44.0
 }
 
@@ -602,8 +543,9 @@ test "a motor on a steady tape that runs true passes for its hum, once the playe
     4000,
     time => four_tone_hum(time, 50.0) + 0.01 * cosine(time, 48.5),
   )
-  plan = Player { mains: :fifty_hertz, strength: 0.003, drift: 0.0 }.plan_for(tape, :fifty_hertz)
-  outcome = outcome_of(plan, Deck { speed: 0.97 })
+  player = Player { mains: :fifty_hertz, strength: 0.003, drift: 0.0 }
+  trial = Trial.from_player(player, tape, 4000, :fifty_hertz)
+  outcome = trial.outcome(Deck { speed: 0.97 })
   expect outcome.worst_followed_error <= 0.3 and outcome.flagged_share < 0.05
 }
 
@@ -611,8 +553,9 @@ test "a tape that's too close to true for its hum to be separated is flagged, an
   wow = Wow { hertz: each(0.6, 3.0), depth: each(0.001, 0.004, 0.008) }
   deck = Deck { speed: each(1.0, 1.002), wows: [wow], hiss: 0.0005 }
   tape = deck.play(24, 4000, time => 0.004 * cosine(time, 50.0))
-  plan = Player { mains: :fifty_hertz, strength: 0.01 }.plan_for(tape, :fifty_hertz)
-  expect outcome_of(plan, deck).worst_followed_error <= 0.3
+  player = Player { mains: :fifty_hertz, strength: 0.01 }
+  trial = Trial.from_player(player, tape, 4000, :fifty_hertz)
+  expect trial.outcome(deck).worst_followed_error <= 0.3
 }
 
 // A player whose mains drifts within 0.1%, and whose hum is up to three times as loud as a tape's.
@@ -660,18 +603,6 @@ fn Fault.deck(self, seed: Int) -> Deck {
   }
 }
 
-// Returns how far the output is from a song, in decibels from `hum`, apart from its first and last
-// half second.
-fn decibels_from_song(plan: Plan, input: [F32], deck: Deck, song: fn(F64) -> F64) -> F64 {
-  output = restored(plan, input)
-  margin = Int(plan.format.sample_rate) / 2
-  sung = List.filled_by(
-    output.size - 2 * margin,
-    at => F32(song(recorded_time(plan, deck, at + margin))),
-  )
-  decibels_from_hum(output[margin..output.size - margin], sung)
-}
-
 test "any faulty tape is followed beneath a named player's hum, and comes out as it was sung" (
   fault: Fault,
   humming: HummingPlayer,
@@ -685,14 +616,15 @@ test "any faulty tape is followed beneath a named player's hum, and comes out as
   voice: Voice? = if is_sung { :alto } else { none }
   (deck, player) = (fault.deck(seed), humming.over(amplitudes))
   tape = deck.play(20, 4000, time => hum_of(amplitudes, time, mains.hertz) + sung_by(voice, time))
-  input = mixed(tape, 4000, played => player.sound(played))
-  plan = Plan.with_player(input, low_rate, mains, player.mains)
-  outcome = outcome_of(plan, deck)
+  trial = Trial.from_player(player, tape, 4000, mains)
+  outcome = trial.outcome(deck)
   expect outcome.worst_followed_error <= if fault is :wow(..) { 0.5 } else { 0.3 }
   expect outcome.flagged_share < 0.05
 
-  // This is a root mean square of 0.001, of which the hiss is half.
-  expect decibels_from_song(plan, input, deck, time => sung_by(voice, time)) < -5.8
+  // This is a root mean square of 0.001, of which the hiss is half. It leaves out the first and
+  // last half second.
+  (output, sung) = (trial.restored(), trial.as_sung(deck, time => sung_by(voice, time)))
+  expect decibels_from_hum(output[2000..output.size - 2000], sung[2000..sung.size - 2000]) < -5.8
 }
 
 test "any song with no hum is flagged whole, and loses only a named player's" (
@@ -705,17 +637,16 @@ test "any song with no hum is flagged whole, and loses only a named player's" (
   set_time_limit(240s)
   (deck, player) = (fault.deck(seed), humming.over([0.005]))
   tape = deck.play(20, 4000, time => sung_by(voice, time))
-  input = mixed(tape, 4000, played => player.sound(played))
-  plan = Plan.with_player(input, low_rate, mains, player.mains)
-  expect outcome_of(plan, deck).flagged_share == 1.0
-  expect decibels_from_hum(restored(plan, input), tape) < -5.8
+  trial = Trial.from_player(player, tape, 4000, mains)
+  expect trial.outcome(deck).flagged_share == 1.0
+  expect decibels_from_hum(trial.restored(), tape) < -5.8
 }
 
 test "a held note doesn't pass for a great swell of a player's faint hum" {
   deck = Deck { speed: 1.034, hiss: 0.0005, seed: 99 }
   tape = deck.play(20, 4000, time => sung_by(:alto, time))
-  plan = Plan.with_player(tape, low_rate, :fifty_hertz, :sixty_hertz)
-  expect decibels_from_hum(restored(plan, tape), tape) < -30.0
+  trial = Trial(tape, mono(4000), :fifty_hertz, :sixty_hertz)
+  expect decibels_from_hum(trial.restored(), tape) < -30.0
 }
 
 type FadeMs = Int where 1000 <= it <= 8000
@@ -766,7 +697,7 @@ test "a named player never sets the pitch while it fades or swells, and the rest
     F32(fading.transfer(F64(tape[at]), player.sound(played), played))
   })
 
-  outcome = outcome_of(Plan.with_player(input, lowest_rate, mains, player.mains), deck)
+  outcome = Trial(input, mono(2000), mains, player.mains).outcome(deck)
   if has_hum {
     expect outcome.worst_followed_error <= 0.5
     expect 48.0 * outcome.flagged_share <= fading.max_flagged_seconds()
@@ -801,10 +732,10 @@ test "any silence comes out as quiet as it went in, with any player named" (
   left = List.filled_by(tape.size, at => if start <= at < end { quiet[at] } else { right[at] })
   channels: Channels = if silence.spares_right_channel { :stereo } else { :mono }
   input = if channels == :stereo { interleave(left, right) } else { left }
-  plan = Plan.with_player(input, Format { sample_rate: 2000, channels }, mains, player.mains)
+  trial = Trial(input, Format { sample_rate: 2000, channels }, mains, player.mains)
 
   // This leaves out 0.25 s at each end.
-  middle = restored_part(plan, input, start + 500, end - 500)
+  middle = trial.restored_part(start + 500, end - 500)
   power =
     math.sum_of(middle.chunks(channels.count).map(frame => frame[0]), sample => F64(sample).powi(2))
   rms = (power * F64(channels.count) / F64(middle.size)).sqrt()
@@ -812,7 +743,7 @@ test "any silence comes out as quiet as it went in, with any player named" (
   // Hiss can hide that a hum which is fainter than itself has stopped.
   allowed = if player.strength < deck.hiss { 1.25 } else { 1.1 }
   expect rms <= if silence.has_hiss { allowed * deck.hiss } else { 0.0 }
-  expect outcome_of(plan, deck).worst_followed_error <= 0.5
+  expect trial.outcome(deck).worst_followed_error <= 0.5
 }
 
 test "no tone is added beneath a long phrase, where it covers one of the player's harmonics" {
@@ -826,27 +757,24 @@ test "no tone is added beneath a long phrase, where it covers one of the player'
   }
 
   tape = deck.play(20, 4000, time => singing(time, 131.0))
-  input = mixed(tape, 4000, played => player.sound(played))
-  plan = Plan.with_player(input, low_rate, :fifty_hertz, :sixty_hertz)
-  expect decibels_from_hum(restored(plan, input), tape) < -20.0
+  trial = Trial.from_player(player, tape, 4000, :fifty_hertz)
+  expect decibels_from_hum(trial.restored(), tape) < -20.0
 }
 
 test "a harmonic that a bass only leaves clear in his breaths is measured there" {
   player = Player { mains: :sixty_hertz, strength: 0.002236, harmonics: 2, drift: 0.0 }
   tape = Deck { speed: 0.921, hiss: 0.0005, seed: 0 }.play(20, 4000, time => singing(time, 98.0))
-  input = mixed(tape, 4000, played => player.sound(played))
-  plan = Plan.with_player(input, low_rate, :sixty_hertz, :sixty_hertz)
-  expect decibels_from_hum(restored(plan, input), tape) < -20.0
+  trial = Trial.from_player(player, tape, 4000, :sixty_hertz)
+  expect decibels_from_hum(trial.restored(), tape) < -20.0
 }
 
 test "a tape that's flagged for the wrong mains keeps its own hum, and loses the player's" {
   deck = Deck { speed: each(1.0, 1.02), wows: usual_wow, hiss: 0.0005 }
   player = Player { mains: :fifty_hertz, strength: 0.01 }
   tape = deck.play(30, 4000, time => four_tone_hum(time, 50.0))
-  input = mixed(tape, 4000, played => player.sound(played))
-  plan = Plan.with_player(input, low_rate, :sixty_hertz, :fifty_hertz)
-  expect outcome_of(plan, deck).flagged_share == 1.0
-  expect decibels_from_hum(restored(plan, input), tape) < -25.0
+  trial = Trial.from_player(player, tape, 4000, :sixty_hertz)
+  expect trial.outcome(deck).flagged_share == 1.0
+  expect decibels_from_hum(trial.restored(), tape) < -25.0
 }
 
 test "a player's hum is measured and taken out at any sample rate and scale" {
@@ -854,28 +782,26 @@ test "a player's hum is measured and taken out at any sample rate and scale" {
   player = Player { mains: each(Mains.all), strength: 0.004 }
   input = mixed(wavering.play(6, rate, held_note), rate, played => player.sound(played))
     .map(sample => F32(scale * F64(sample)))
-  format = Format { sample_rate: u32(rate), channels: :mono }
-  plan = Plan.with_player(input, format, :fifty_hertz, player.mains)
-  expect (plan.player_hum_level() / scale).is_near(player.level(), 0.05 * player.level())
-  expect outcome_of(plan, wavering).worst_followed_error <= 0.5
+  trial = Trial(input, mono(rate), :fifty_hertz, player.mains)
+  expect (trial.plan.player_hum_level() / scale).is_near(player.level(), 0.05 * player.level())
+  expect trial.outcome(wavering).worst_followed_error <= 0.5
 
-  unscaled = restored(plan, input).map(sample => F32(F64(sample) / scale))
-  note =
-    List.filled_by(unscaled.size, at => F32(0.3 * cosine(recorded_time(plan, wavering, at), 523.0)))
+  unscaled = trial.restored().map(sample => F32(F64(sample) / scale))
+  note = trial.as_sung(wavering, time => 0.3 * cosine(time, 523.0))
   expect decibels_from_hum(unscaled[rate..5 * rate], note[rate..5 * rate]) < -5.8
 }
 
 test "a tape that was made at half or double speed passes for one that runs true" {
   input =
     Deck { speed: each(0.5, 2.0), hiss: 0.0005 }.play(10, 4000, time => seven_tone_hum(time, 50.0))
-  outcome = outcome_of(Plan(input, low_rate, :fifty_hertz), Deck {})
+  outcome = Trial(input, mono(4000), :fifty_hertz).outcome(Deck {})
   expect outcome.worst_error <= 0.3 and outcome.flagged_share < 0.05
 }
 
 test "a harmonic within 30 dB of full scale is left in, while the others are taken out" {
   deck = Deck { hiss: 0.0005 }
   input = deck.play(10, 4000, time => hum_of([0.003, 0.05, 0.003], time, 50.0))
-  output = restored(Plan(input, low_rate, :fifty_hertz), input)
+  output = Trial(input, mono(4000), :fifty_hertz).restored()
   loud = Deck {}.play(10, 4000, time => hum_of([0.0, 0.05], time, 50.0))
   expect decibels_from_hum(output[2000..38_000], loud[2000..38_000]) < -8.0
 }
@@ -891,11 +817,10 @@ test "a lone faint harmonic that's far off its true pitch is too weak, and is le
     seed: 0,
   }
 
-  expect is_flagged_whole_and_unchanged(tape.play(), low_rate, :sixty_hertz)
-  expect outcome_of(
-    Plan(HummingTape { ..tape, speed_per_mille: 1000 }.play(), low_rate, :sixty_hertz),
-    Deck {},
-  ).flagged_share < 0.05
+  expect Trial(tape.play(), mono(4000), :sixty_hertz).is_flagged_whole_and_unchanged()
+
+  true_tape = HummingTape { ..tape, speed_per_mille: 1000 }
+  expect Trial(true_tape.play(), mono(4000), :sixty_hertz).outcome(Deck {}).flagged_share < 0.05
 }
 
 test "any singing comes out as it was sung, and never with more hum" (
@@ -904,10 +829,9 @@ test "any singing comes out as it was sung, and never with more hum" (
 ) {
   set_time_limit(120s)
   input = HummingTape { ..tape, voice }.play()
-  plan = Plan(input, low_rate, tape.mains)
-  output = restored(plan, input)
-  deck = tape.deck()
-  sung = List.filled_by(output.size, frame => F32(sung_by(voice, recorded_time(plan, deck, frame))))
+  trial = Trial(input, mono(4000), tape.mains)
+  output = trial.restored()
+  sung = trial.as_sung(tape.deck(), time => sung_by(voice, time))
 
   // The filter hears the tape start and stop, so its ends are left out.
   left = decibels_from_hum(output[40..output.size - 40], sung[40..sung.size - 40])
@@ -921,14 +845,14 @@ test "a tape comes out steady and without its hum at any sample rate" {
   mains = each(Mains.all)
   deck = Deck { ..wavering, hiss: 0.0 }
   input = deck.play(4, rate, time => seven_tone_hum(time, mains.hertz))
-  plan = Plan(input, Format { sample_rate: u32(rate), channels: :mono }, mains)
-  expect outcome_of(plan, deck).worst_followed_error < 0.1
+  trial = Trial(input, mono(rate), mains)
+  expect trial.outcome(deck).worst_followed_error < 0.1
 
   // With no hiss at all, 80 ms more can be flagged at the start, whatever the rate.
-  [start, end] = plan.weak_stretches() else panic("expected only the two ends")
+  [start, end] = trial.plan.weak_stretches() else panic("expected only the two ends")
   expect start.input_end < rate * 15 / 100 and end.input_start > input.size - rate * 8 / 100
 
-  middle = restored(plan, input)[rate / 2..rate * 7 / 2]
+  middle = trial.restored()[rate / 2..rate * 7 / 2]
   expect decibels_from_hum(middle, List.filled(middle.size, F32(0))) < -35.0
 }
 
@@ -939,8 +863,8 @@ fn check_sung(disturbance: Disturbance, voice: Voice, setup: Setup) -> F64 {
     disturbance.over_hum(time, setup.mains.hertz) + sung_by(voice, time)
   })
 
-  plan = Plan(input, Format { sample_rate: 4000, channels: setup.channels }, setup.mains)
-  outcome = outcome_of(plan, setup.deck(4000))
+  trial = Trial(input, Format { sample_rate: 4000, channels: setup.channels }, setup.mains)
+  outcome = trial.outcome(setup.deck(4000))
   if voice.hides_hum
       and disturbance is :plucks(plucks)
       and plucks.drones_near_hum(setup.mains.hertz) {
@@ -999,8 +923,8 @@ test "no claps make a steady tape lurch" (
   claps.add_to(edit left, 4000, -1 - Int(seed))
   if channels == :stereo { claps.add_to(edit right, 4000, 70_000 + Int(seed)) }
   input = if channels == :stereo { interleave(left, right) } else { left }
-  plan = Plan(input, Format { sample_rate: 4000, channels }, mains)
-  expect outcome_of(plan, deck).worst_error <= 0.3
+  trial = Trial(input, Format { sample_rate: 4000, channels }, mains)
+  expect trial.outcome(deck).worst_error <= 0.3
 }
 
 test "a quiet note beside the first harmonic, while a man's voice hides the rest, isn't followed" {
@@ -1025,7 +949,7 @@ test "a bass's lowest note, plucked now and then, leaves a steady minute steady"
     four_tone_hum(time, 50.0) + note + singing(time, 220.0)
   })
 
-  expect outcome_of(Plan(input, low_rate, :fifty_hertz), deck).worst_error <= 0.3
+  expect Trial(input, mono(4000), :fifty_hertz).outcome(deck).worst_error <= 0.3
 }
 
 test "most of any voice's song is followed through taps, a guitar or joins" {
@@ -1052,34 +976,34 @@ test "a weak stretch is reported where it is in the input and in the output" {
     0.0
   })
 
-  plan = Plan(input, mono, :sixty_hertz)
-  [start, rest] = plan.weak_stretches() else panic("expected two stretches")
+  trial = Trial(input, mono(sample_rate), :sixty_hertz)
+  [start, rest] = trial.plan.weak_stretches() else panic("expected two stretches")
   expect start.input_start == 0 and start.input_end < sample_rate / 10
   expect (F64(rest.input_start) / F64(sample_rate)).is_near(20.0 / 1.03, 0.1)
   expect (F64(rest.output_start) / F64(sample_rate)).is_near(20.0, 0.1)
-  expect rest.input_end == input.size and rest.output_end == plan.output_frames()
+  expect rest.input_end == input.size and rest.output_end == trial.plan.output_frames()
 }
 
 test "samples may have any scale" {
   scale = each(1e-20, 32_768.0, 1e30)
   input = wavering.play(3, sample_rate, held_note).map(sample => F32(scale * F64(sample)))
-  output = restored(Plan(input, mono, :fifty_hertz), input)
+  output = Trial(input, mono(sample_rate), :fifty_hertz).restored()
   expect pitches(output, sample_rate)[2..28].all(pitch => pitch.is_near(523.0, 523.0 * 0.001))
 }
 
 test "a recording too short to follow is copied" (samples: List<i16>, rate: u16, mains: Mains) {
   channels = each(Channels.all)
   input = samples[..samples.size - samples.size % channels.count].map(sample => F32(sample))
-  plan = Plan(input, Format { sample_rate: 2000 + u32(rate), channels }, mains)
-  expect restored(plan, input) == input
-  expect restored(Plan.with_player(input, plan.format, mains, each(Mains.all)), input) == input
+  trial = Trial(input, Format { sample_rate: 2000 + u32(rate), channels }, mains)
+  expect trial.restored() == input
+  expect Trial(input, trial.format, mains, each(Mains.all)).restored() == input
 }
 
 test "an absurd sample rate costs nothing" {
   input: List<F32> = [0.1, 0.2, 0.3, 0.4]
-  plan = Plan(input, Format { sample_rate: u32.max_value(), channels: :stereo }, :fifty_hertz)
-  expect restored(plan, input) == input
-  expect restored(Plan.with_player(input, plan.format, :fifty_hertz, :fifty_hertz), input) == input
+  trial = Trial(input, Format { sample_rate: u32.max_value(), channels: :stereo }, :fifty_hertz)
+  expect trial.restored() == input
+  expect Trial(input, trial.format, :fifty_hertz, :fifty_hertz).restored() == input
 }
 
 test "any mix of hum, notes, clicks and silence gives sound of a sane level" (
@@ -1101,28 +1025,31 @@ test "any mix of hum, notes, clicks and silence gives sound of a sane level" (
     }))
   }
 
-  plan = Plan(input, Format { sample_rate: 2000, channels: :mono }, :fifty_hertz)
-  expect restored(plan, input).all(sample => sample.abs() < 2.0)
-  for stretch in plan.weak_stretches() {
+  trial = Trial(input, mono(2000), :fifty_hertz)
+  expect trial.restored().all(sample => sample.abs() < 2.0)
+  for stretch in trial.plan.weak_stretches() {
     expect stretch.input_start <= stretch.input_end <= input.size
   }
 
-  named = Plan.with_player(input, plan.format, :fifty_hertz, :fifty_hertz)
-  expect restored(named, input).all(sample => sample.abs() < 2.0)
-  expect 0.0 <= named.player_hum_level() < 0.1
+  named = Trial(input, trial.format, :fifty_hertz, :fifty_hertz)
+  expect named.restored().all(sample => sample.abs() < 2.0)
+  expect 0.0 <= named.plan.player_hum_level() < 0.1
 }
 
 test "half a frame and bad samples are refused" {
-  expect Plan([0.0, 0.0, 0.0], stereo, :fifty_hertz) fails :half_frame
+  expect Plan([0.0, 0.0, 0.0], stereo(sample_rate), :fifty_hertz) fails :half_frame
 
-  bad = each(F32.nan(), F32.infinity(), F32(-2e30))
-  expect Plan([0.0, bad], mono, :fifty_hertz) fails :bad_sample(1)
-  expect Plan.with_player([0.0, bad], mono, :fifty_hertz, :sixty_hertz) fails :bad_sample(1)
-  expect restored(Plan([0.0, 0.0], mono, :fifty_hertz), [0.0, bad]) fails :bad_sample(1)
+  (format, bad) = (mono(sample_rate), each(F32.nan(), F32.infinity(), F32(-2e30)))
+  expect Plan([0.0, bad], format, :fifty_hertz) fails :bad_sample(1)
+  expect Plan.with_player([0.0, bad], format, :fifty_hertz, :sixty_hertz) fails :bad_sample(1)
+
+  plan = Plan([0.0, 0.0], format, :fifty_hertz)
+  var output = List.filled(2, F32(0))
+  expect plan.restore([0.0, bad], edit output) fails :bad_sample(1)
 }
 
 test "a buffer of the wrong size is refused, and isn't written" {
-  plan = Plan([0.5, 0.5], mono, :fifty_hertz)
+  plan = Plan([0.5, 0.5], mono(sample_rate), :fifty_hertz)
   var output = List.filled(each(1, 3), F32(7))
   expect plan.restore([0.5, 0.5], edit output) fails :wrong_output_size(2)
   expect plan.restore([0.5], edit output) fails :wrong_input_size(2)
@@ -1132,7 +1059,7 @@ test "a buffer of the wrong size is refused, and isn't written" {
 // A plan for a mono tape with these readings, one for every 64 frames.
 fn plan_of(readings: [Reading]) -> Plan {
   map = TimeMap(readings.size * 64 - 1, 64, readings)
-  Plan { ..Plan([], mono, :fifty_hertz), map }
+  Plan { ..Plan([], mono(sample_rate), :fifty_hertz), map }
 }
 
 type Readings = List<Reading> where 1 <= it.size <= 8
@@ -1184,7 +1111,7 @@ test "a part's flags are cut at its ends, and only count from its start in the o
 }
 
 test "an empty part has no samples and no flags, even inside a flagged stretch" {
-  plan = Plan(List.filled(8, F32(0.5)), stereo, :fifty_hertz)
+  plan = Plan(List.filled(8, F32(0.5)), stereo(sample_rate), :fifty_hertz)
   at = each(0, 2, 4)
   expect plan.part_samples(at, at) == 0 and plan.part_weak_stretches(at, at) == []
   expect plan.part_samples(0, at) == 2 * at
@@ -1192,7 +1119,7 @@ test "an empty part has no samples and no flags, even inside a flagged stretch" 
 
 test "a part that ends before it starts, or past the recording, is refused" {
   input = List.filled(8, F32(0.5))
-  plan = Plan(input, stereo, :fifty_hertz)
+  plan = Plan(input, stereo(sample_rate), :fifty_hertz)
   var output = List.filled(each(0, 2, 10), F32(7))
   expect plan.restore_part(input, 3, 2, edit output) fails BadPart.ends_before_start
   expect plan.part_samples(3, 2) fails :ends_before_start
@@ -1204,21 +1131,13 @@ test "a part that ends before it starts, or past the recording, is refused" {
   expect output.all(sample => sample == 7.0)
 }
 
-fn restored_part(plan: Plan, input: [F32], start: Size, end: Size) -> List<F32> {
-  var output = List.filled(plan.part_samples(start, end), F32.nan())
-  plan.restore_part(input, start, end, edit output)
-  output
-}
-
 // Returns the most that any sample differs from the whole's, if the parts between these cuts are
 // joined up again.
-fn worst_difference(plan: Plan, input: [F32], cuts: [Size]) -> F64 {
+fn worst_difference(trial: Trial, cuts: [Size]) -> F64 {
   var joined = List<F32>(), worst = 0.0
-  for at in 1..cuts.size {
-    joined.append(restored_part(plan, input, cuts[at - 1], cuts[at]))
-  }
+  for at in 1..cuts.size { joined.append(trial.restored_part(cuts[at - 1], cuts[at])) }
 
-  whole = restored(plan, input)
+  whole = trial.restored()
   expect joined.size == whole.size and joined.all(sample => sample.is_finite())
   for at, sample in whole { worst = max(worst, F64(sample - joined[at]).abs()) }
   worst
@@ -1252,39 +1171,31 @@ test "any side can be cut anywhere, and its parts join up to its whole" (side: S
   set_time_limit(240s)
   (input, mains) = (side.play(), side.setup.mains)
   format = Format { sample_rate: 2205, channels: side.setup.channels }
-  plan = if side.player is some(player) {
-    Plan.with_player(input, format, mains, player)
-  } else {
-    Plan(input, format, mains)
-  }
+  trial = Trial(input, format, mains, side.player)
 
   // That's under a thirtieth of a 16-bit sample's step.
-  expect worst_difference(plan, input, [0, cut, 48 * 2205]) < 1e-6
+  expect worst_difference(trial, [0, cut, 48 * 2205]) < 1e-6
 }
 
 test "a part that's the whole transfer is just what `restore` gives, at any scale" {
   scale = each(1.0, 32_768.0)
   input = wavering.play(30, 4000, held_note).map(sample => F32(scale * F64(sample)))
-  plan = if each(false, true) {
-    Plan.with_player(input, low_rate, :fifty_hertz, :sixty_hertz)
-  } else {
-    Plan(input, low_rate, :fifty_hertz)
-  }
-
-  expect restored_part(plan, input, 0, input.size) == restored(plan, input)
+  player: Mains? = each(none, Mains.sixty_hertz)
+  trial = Trial(input, mono(4000), :fifty_hertz, player)
+  expect trial.restored_part(0, input.size) == trial.restored()
 }
 
 test "a quiet part loses its hum, though only a far-off sample shows the full scale" {
   input = wavering
     .play(60, 4000, time => if time < 5.0 { held_note(time) } else { seven_tone_hum(time, 50.0) })
     .map(sample => 32_768.0 * sample)
-  plan = Plan(input, low_rate, :fifty_hertz)
-  expect worst_difference(plan, input, [0, 200_000, 204_000, 240_000]) < 32_768.0 * 1e-6
+  trial = Trial(input, mono(4000), :fifty_hertz)
+  expect worst_difference(trial, [0, 200_000, 204_000, 240_000]) < 32_768.0 * 1e-6
 }
 
 test "a part with a buffer of the wrong size, or a bad sample in it, is refused and isn't written" {
   var input = List.filled(60 * sample_rate, F32(0.5))
-  plan = Plan(input, mono, :fifty_hertz)
+  plan = Plan(input, mono(sample_rate), :fifty_hertz)
   var output = List.filled(2, F32(7))
   expect plan.restore_part(input, 0, 3, edit output) fails Problem.wrong_output_size(3)
   expect plan.restore_part(input[..2], 0, 2, edit output) fails Problem.wrong_input_size(480_000)
@@ -1294,5 +1205,6 @@ test "a part with a buffer of the wrong size, or a bad sample in it, is refused 
   expect output == [7.0, 7.0]
 
   // A part that's far from the bad sample never reads it.
-  expect restored_part(plan, input, 0, 2) == [0.5, 0.5]
+  plan.restore_part(input, 0, 2, edit output)
+  expect output == [0.5, 0.5]
 }

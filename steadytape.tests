@@ -1,219 +1,18 @@
 import math
 import ./core/format { Channels }
 import ./core/tapes {
-  Claps, Deck, Disturbance, Joins, Knocks, Melody, Patch, Player, Plucks, Setup, Voice, Wow,
-  amplitude_of, bad_wow, cosine, decibels_from_hum, four_tone_hum, hum_of, interleave, mixed,
-  pitches, seven_tone_hum, sine, singing, sung_by, usual_wow,
+  Claps, Deck, Disturbance, Joins, Knocks, Level, Melody, Player, Plucks, Setup, Voice, Wow,
+  amplitude_of, bad_wow, cosine, decibels_from_hum, four_tone_hum, hum_of, interleave, level_step,
+  mixed, seven_tone_hum, sine, singing, sung_by, usual_wow,
 }
-import ./tests/trials { Outcome, Trial, mono, stereo }
+import ./tests/trials { Outcome, Trial, hum_and_note, mono, stereo, wavering }
 
 const sample_rate = 8000
-const wavering = Deck { speed: 1.03, wows: bad_wow, hiss: 0.0007 }
 
 // One second of a tape. Scenes are spliced together with no care for clicks.
 type SpeedPercent = Int where 70 <= it <= 130
 data Scene { speed_percent: SpeedPercent, hum: u8, hiss: u8, note: u8, hertz: u8 }
 type Scenes = List<Scene> where it.size <= 6
-
-fn held_note(time: F64) -> F64 { seven_tone_hum(time, 50.0) + 0.3 * cosine(time, 523.0) }
-
-test "a wavering note comes out steady, at its true pitch and length" {
-  input = wavering.play(10, sample_rate, held_note)
-  expect pitches(input, sample_rate).any(pitch => pitch > 523.0 * 1.05)
-
-  trial = Trial(input, mono(sample_rate), :fifty_hertz)
-  output = trial.restored()
-  expect (F64(output.size) / F64(sample_rate)).is_near(wavering.recorded_time(10.0), 0.005)
-  expect pitches(output, sample_rate)[2..100].all(pitch => pitch.is_near(523.0, 523.0 * 0.001))
-}
-
-test "wavering hum is taken out" {
-  mains = each(Mains.all)
-  input =
-    Deck { ..wavering, hiss: 0.0 }.play(10, sample_rate, time => seven_tone_hum(time, mains.hertz))
-  middle = Trial(input, mono(sample_rate), mains).restored()[sample_rate / 2..sample_rate * 19 / 2]
-  expect decibels_from_hum(middle, List.filled(middle.size, F32(0))) < -40.0
-}
-
-test "a join is reported, and the hum is taken out on both sides of it" {
-  shift = each(0.002, 0.01)
-  input = Deck {}.play(
-    6,
-    sample_rate,
-    time => seven_tone_hum(if time < 3.0 { time } else { time + shift }, 50.0),
-  )
-  trial = Trial(input, mono(sample_rate), :fifty_hertz)
-  [_, join, _] = trial.plan.weak_stretches() else panic("expected the two ends and the join")
-  expect join.input_start < 3 * sample_rate < join.input_end < join.input_start + sample_rate / 4
-
-  output = trial.restored()
-  silence = List.filled(sample_rate / 4, F32(0))
-  expect decibels_from_hum(output[..join.output_start - 400].last_items(silence.size), silence)
-    < -30.0
-  expect decibels_from_hum(output[join.output_end + 400..].first_items(silence.size), silence)
-    < -30.0
-}
-
-test "singing on a steady tape comes out as it was sung" {
-  input = Deck {}.play(20, sample_rate, time => seven_tone_hum(time, 50.0) + singing(time, 131.0))
-  trial = Trial(input, mono(sample_rate), :fifty_hertz)
-  output = trial.restored()
-  sung = trial.as_sung(Deck {}, time => singing(time, 131.0))
-  expect (output.size - input.size).abs() <= 2
-  expect decibels_from_hum(output, sung) < -10.0
-}
-
-test "a channel with no hum is steadied along with the one that has it" {
-  right = wavering.play(10, sample_rate, time => 0.3 * cosine(time, 660.0))
-  input = interleave(wavering.play(10, sample_rate, held_note), right)
-  output = Trial(input, stereo(sample_rate), :fifty_hertz).restored()
-  new_right = List.filled_by(output.size / 2, frame => output[2 * frame + 1])
-  expect pitches(new_right, sample_rate)[2..100].all(pitch => pitch.is_near(660.0, 660.0 * 0.001))
-}
-
-test "a channel that falls silent stays silent, while the other hums on" {
-  left = Deck { hiss: 0.0007 }.play(24, sample_rate, time => seven_tone_hum(time, 50.0))
-  right = Deck {}.play(24, sample_rate, time => if time < 20.0 {
-    seven_tone_hum(time, 50.0)
-  } else {
-    0.0
-  })
-
-  input = interleave(left, right)
-  output = Trial(input, stereo(sample_rate), :fifty_hertz).restored()
-  expect output[2 * sample_rate * 201 / 10..].chunks(2).all(frame => frame[1] == 0.0)
-}
-
-test "channels that were the same stay the same" {
-  side = wavering.play(3, sample_rate, held_note)
-  input = interleave(side, side)
-  output = Trial(input, stereo(sample_rate), :fifty_hertz).restored()
-  expect output.chunks(2).all(frame => frame[0] == frame[1])
-}
-
-test "a recording with no hum is flagged whole, and comes out unchanged" {
-  input = wavering.play(5, sample_rate, time => 0.3 * cosine(time, 523.0))
-  expect Trial(input, mono(sample_rate), :fifty_hertz).is_flagged_whole_and_unchanged()
-}
-
-test "a clean note with no hum or hiss keeps its pitch" {
-  hertz = each(196.0, 261.6, 440.0)
-  input = Deck {}.play(5, 4000, time => 0.5 * cosine(time, hertz))
-  expect Trial(input, mono(4000), :fifty_hertz).is_flagged_whole_and_unchanged()
-}
-
-test "two loud notes aren't hum, though each is faint in a band that's tuned to the other" {
-  input = Deck { hiss: 0.0005 }.play(
-    4,
-    4000,
-    time => 0.444 * cosine(time, 140.2) + 0.042 * cosine(time, 108.3),
-  )
-  expect Trial(input, mono(4000), :fifty_hertz).is_flagged_whole_and_unchanged()
-}
-
-// A note that's too loud to be hum, and never stops.
-data Drone { decihertz: Int where 300 <= it <= 19_000, decibels: Int where 6 <= it <= 28 }
-type Drones = List<Drone> where 1 <= it.size <= 3
-type HissDecibels = Int where 60 <= it <= 160
-
-test "loud notes with no hum come out unchanged, however clean the tape" (
-  drones: Drones,
-  hiss_decibels: HissDecibels?,
-  mains: Mains,
-) {
-  set_time_limit(120s)
-  deck = Deck { hiss: hiss_decibels.map(decibels => amplitude_of(decibels)) else 0.0 }
-  input = deck.play(4, 4000, time => {
-    math.sum_of(
-      drones,
-      drone => amplitude_of(drone.decibels) * cosine(time, F64(drone.decihertz) / 10.0),
-    )
-  })
-
-  expect Trial(input, mono(4000), mains).is_flagged_whole_and_unchanged()
-}
-
-test "the fourth harmonic of a slow 50 Hz tape isn't taken for the third of 60 Hz" {
-  deck = Deck { speed: each(0.93, 0.96), wows: usual_wow, hiss: 0.0007 }
-  input = deck.play(20, sample_rate, time => {
-    hum_of([0.003, 0.003, 0.002, 0.001, 0.0007, 0.0005], time, 50.0) + singing(time, 220.0)
-  })
-
-  expect Trial(input, mono(sample_rate), :sixty_hertz).is_flagged_whole_and_unchanged()
-}
-
-// A tape that runs up to 8% fast or slow. Each of its hum's harmonics is missing or over the hiss,
-// and one of the first three is there, as NOTES.md asks.
-type Level = Int where 0 <= it <= 6
-
-data HummingTape {
-  mains: Mains,
-  levels: [Level; 7] where it[0] + it[1] + it[2] > 0,
-  speed_per_mille: Int where 920 <= it <= 1080,
-  is_wavering: Bool,
-  voice: Voice?,
-  seed: u8,
-}
-
-fn HummingTape.deck(self) -> Deck {
-  wows: List<Wow> = if @is_wavering { usual_wow } else { [] }
-  Deck { speed: F64(@speed_per_mille) / 1000.0, wows, hiss: 0.0005, seed: @seed }
-}
-
-fn HummingTape.play(self) -> List<F32> {
-  amplitudes = @levels.map(level => 0.0005 * F64(level))
-  @deck().play(6, 4000, time => {
-    hum_of(amplitudes, time, @mains.hertz) + sung_by(@voice, time)
-  })
-}
-
-test "with the wrong mains, any tape is flagged whole and comes out unchanged" (tape: HummingTape) {
-  set_time_limit(120s)
-  told: Mains = if tape.mains == :fifty_hertz { :sixty_hertz } else { :fifty_hertz }
-  expect Trial(tape.play(), mono(4000), told).is_flagged_whole_and_unchanged()
-}
-
-test "no scrap of the wrong mains is followed where the wow brings it nearest" {
-  tape = HummingTape {
-    mains: :sixty_hertz,
-    levels: [2, 1, 3, 3, 0, 0, 0],
-    speed_per_mille: 920,
-    is_wavering: true,
-    voice: none,
-    seed: 60,
-  }
-
-  expect Trial(tape.play(), mono(4000), :fifty_hertz).is_flagged_whole_and_unchanged()
-}
-
-test "with the right mains, any tape comes out at its true pitch" (tape: HummingTape) {
-  set_time_limit(120s)
-  outcome = Trial(tape.play(), mono(4000), tape.mains).outcome(tape.deck())
-  expect outcome.worst_followed_error <= if tape.is_wavering { 0.5 } else { 0.3 }
-
-  // Fainter hum may rightly be flagged as too weak.
-  is_plain = tape.levels[..3].any(level => level >= 3) and not (tape.voice?.hides_hum else false)
-  if is_plain { expect outcome.flagged_share < 0.05 }
-}
-
-test "a second of bad wow is steadied, though the five minutes around it are steady" {
-  patch = Patch { start: 20.0, seconds: 1.0, wow: Wow { hertz: 3.0, depth: 0.03 } }
-  deck = Deck { patches: [patch], hiss: 0.0005 }
-  input = deck.play(300, 4000, time => seven_tone_hum(time, 50.0) + singing(time, 220.0))
-  outcome = Trial(input, mono(4000), :fifty_hertz).outcome(deck)
-  expect outcome.worst_followed_error <= 0.5
-  expect outcome.flagged_share < 0.001
-}
-
-test "a bass's notes aren't taken for claps, which would hide a rough patch" {
-  patch = Patch { start: 20.0, seconds: 6.0, wow: Wow { hertz: 2.5, depth: each(0.01, 0.025) } }
-  deck = Deck { patches: [patch], hiss: 0.0005 }
-  mains = each(Mains.all)
-  input = deck.play(60, 4000, time => seven_tone_hum(time, mains.hertz) + singing(time, 98.0))
-  outcome = Trial(input, mono(4000), mains).outcome(deck)
-  expect outcome.worst_followed_error <= 0.5
-  expect outcome.flagged_share < 0.01
-}
 
 test "a refrigerator that drowns the hum's first harmonic doesn't set the pitch" {
   (hertz, level) = each((48.5, 0.025), (49.5, 0.003))
@@ -416,7 +215,7 @@ fn BuzzingTape.outcome(self, seconds: Int, song: fn(F64) -> F64) -> Outcome {
     0.004 * cosine(time, F64(@harmonic) * @mains.hertz) + song(time)
   })
 
-  var amplitudes = @buzz.map(level => 0.0005 * F64(level))
+  var amplitudes = @buzz.map(level => level_step * F64(level))
   amplitudes[@harmonic - 1] = 0.0
   hertz = @mains.hertz * (1.0 + F64(@buzz_per_million_off) / 1e6)
   for at, edit sample in input { sample += F32(hum_of(amplitudes, F64(at) / 4000.0, hertz)) }
@@ -780,7 +579,7 @@ test "a tape that's flagged for the wrong mains keeps its own hum, and loses the
 test "a player's hum is measured and taken out at any sample rate and scale" {
   (rate, scale) = each((2000, 1.0), (3999, 1e-20), (11_025, 32_768.0), (48_000, 1e29))
   player = Player { mains: each(Mains.all), strength: 0.004 }
-  input = mixed(wavering.play(6, rate, held_note), rate, played => player.sound(played))
+  input = mixed(wavering.play(6, rate, hum_and_note), rate, played => player.sound(played))
     .map(sample => F32(scale * F64(sample)))
   trial = Trial(input, mono(rate), :fifty_hertz, player.mains)
   expect (trial.plan.player_hum_level() / scale).is_near(player.level(), 0.05 * player.level())
@@ -789,71 +588,6 @@ test "a player's hum is measured and taken out at any sample rate and scale" {
   unscaled = trial.restored().map(sample => F32(F64(sample) / scale))
   note = trial.as_sung(wavering, time => 0.3 * cosine(time, 523.0))
   expect decibels_from_hum(unscaled[rate..5 * rate], note[rate..5 * rate]) < -5.8
-}
-
-test "a tape that was made at half or double speed passes for one that runs true" {
-  input =
-    Deck { speed: each(0.5, 2.0), hiss: 0.0005 }.play(10, 4000, time => seven_tone_hum(time, 50.0))
-  outcome = Trial(input, mono(4000), :fifty_hertz).outcome(Deck {})
-  expect outcome.worst_error <= 0.3 and outcome.flagged_share < 0.05
-}
-
-test "a harmonic within 30 dB of full scale is left in, while the others are taken out" {
-  deck = Deck { hiss: 0.0005 }
-  input = deck.play(10, 4000, time => hum_of([0.003, 0.05, 0.003], time, 50.0))
-  output = Trial(input, mono(4000), :fifty_hertz).restored()
-  loud = Deck {}.play(10, 4000, time => hum_of([0.0, 0.05], time, 50.0))
-  expect decibels_from_hum(output[2000..38_000], loud[2000..38_000]) < -8.0
-}
-
-test "a lone faint harmonic that's far off its true pitch is too weak, and is left alone" {
-  // The bands start at the true speed, and hear this one 9 dB down.
-  tape = HummingTape {
-    mains: :sixty_hertz,
-    levels: [0, 0, 1, 0, 0, 0, 0],
-    speed_per_mille: 1069,
-    is_wavering: false,
-    voice: none,
-    seed: 0,
-  }
-
-  expect Trial(tape.play(), mono(4000), :sixty_hertz).is_flagged_whole_and_unchanged()
-
-  true_tape = HummingTape { ..tape, speed_per_mille: 1000 }
-  expect Trial(true_tape.play(), mono(4000), :sixty_hertz).outcome(Deck {}).flagged_share < 0.05
-}
-
-test "any singing comes out as it was sung, and never with more hum" (
-  tape: HummingTape,
-  voice: Voice,
-) {
-  set_time_limit(120s)
-  input = HummingTape { ..tape, voice }.play()
-  trial = Trial(input, mono(4000), tape.mains)
-  output = trial.restored()
-  sung = trial.as_sung(tape.deck(), time => sung_by(voice, time))
-
-  // The filter hears the tape start and stop, so its ends are left out.
-  left = decibels_from_hum(output[40..output.size - 40], sung[40..sung.size - 40])
-  hum_and_hiss = HummingTape { ..tape, voice: none }.play()
-  expect left < decibels_from_hum(hum_and_hiss, List.filled(input.size, F32(0))) + 0.5
-}
-
-test "a tape comes out steady and without its hum at any sample rate" {
-  // Most of these don't divide into whole hops.
-  rate = each(2000, 3999, 11_025, 22_050, 48_000, 96_000)
-  mains = each(Mains.all)
-  deck = Deck { ..wavering, hiss: 0.0 }
-  input = deck.play(4, rate, time => seven_tone_hum(time, mains.hertz))
-  trial = Trial(input, mono(rate), mains)
-  expect trial.outcome(deck).worst_followed_error < 0.1
-
-  // With no hiss at all, 80 ms more can be flagged at the start, whatever the rate.
-  [start, end] = trial.plan.weak_stretches() else panic("expected only the two ends")
-  expect start.input_end < rate * 15 / 100 and end.input_start > input.size - rate * 8 / 100
-
-  middle = trial.restored()[rate / 2..rate * 7 / 2]
-  expect decibels_from_hum(middle, List.filled(middle.size, F32(0))) < -35.0
 }
 
 // Holds a disturbance beneath singing to README.md's limits, and returns the share that's flagged.
@@ -967,28 +701,6 @@ test "most of any voice's song is followed through taps, a guitar or joins" {
 
   setup = Setup { is_wavering: each(false, true), mains: each(Mains.all), channels: :mono, seed: 1 }
   expect check_sung(disturbance, each(Voice.all), setup) < 0.35
-}
-
-test "a weak stretch is reported where it is in the input and in the output" {
-  input = wavering.play(40, sample_rate, time => if time < 20.0 {
-    seven_tone_hum(time, 60.0)
-  } else {
-    0.0
-  })
-
-  trial = Trial(input, mono(sample_rate), :sixty_hertz)
-  [start, rest] = trial.plan.weak_stretches() else panic("expected two stretches")
-  expect start.input_start == 0 and start.input_end < sample_rate / 10
-  expect (F64(rest.input_start) / F64(sample_rate)).is_near(20.0 / 1.03, 0.1)
-  expect (F64(rest.output_start) / F64(sample_rate)).is_near(20.0, 0.1)
-  expect rest.input_end == input.size and rest.output_end == trial.plan.output_frames()
-}
-
-test "samples may have any scale" {
-  scale = each(1e-20, 32_768.0, 1e30)
-  input = wavering.play(3, sample_rate, held_note).map(sample => F32(scale * F64(sample)))
-  output = Trial(input, mono(sample_rate), :fifty_hertz).restored()
-  expect pitches(output, sample_rate)[2..28].all(pitch => pitch.is_near(523.0, 523.0 * 0.001))
 }
 
 test "a recording too short to follow is copied" (samples: List<i16>, rate: u16, mains: Mains) {
@@ -1179,7 +891,7 @@ test "any side can be cut anywhere, and its parts join up to its whole" (side: S
 
 test "a part that's the whole transfer is just what `restore` gives, at any scale" {
   scale = each(1.0, 32_768.0)
-  input = wavering.play(30, 4000, held_note).map(sample => F32(scale * F64(sample)))
+  input = wavering.play(30, 4000, hum_and_note).map(sample => F32(scale * F64(sample)))
   player: Mains? = each(none, Mains.sixty_hertz)
   trial = Trial(input, mono(4000), :fifty_hertz, player)
   expect trial.restored_part(0, input.size) == trial.restored()
@@ -1187,7 +899,11 @@ test "a part that's the whole transfer is just what `restore` gives, at any scal
 
 test "a quiet part loses its hum, though only a far-off sample shows the full scale" {
   input = wavering
-    .play(60, 4000, time => if time < 5.0 { held_note(time) } else { seven_tone_hum(time, 50.0) })
+    .play(60, 4000, time => if time < 5.0 {
+      hum_and_note(time)
+    } else {
+      seven_tone_hum(time, 50.0)
+    })
     .map(sample => 32_768.0 * sample)
   trial = Trial(input, mono(4000), :fifty_hertz)
   expect worst_difference(trial, [0, 200_000, 204_000, 240_000]) < 32_768.0 * 1e-6

@@ -95,6 +95,10 @@ pub fn hum_of(amplitudes: [F64], time: F64, mains: F64) -> F64 {
   total
 }
 
+// The amplitude of a drawn harmonic, in steps that are about as loud as the hiss.
+pub type Level = Int where 0 <= it <= 6
+pub const level_step = 0.0005
+
 // The hum of the player that makes a transfer, whose loudest harmonic has this `strength`. Its
 // mains swings by `drift` each way, where 0.001 is 0.1%.
 pub data Player {

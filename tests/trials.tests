@@ -1,8 +1,13 @@
 // Puts a made-up transfer through the library, and judges how it came out.
 
 import ../core/format { Format, Mains }
-import ../core/tapes { Deck, Player, mixed }
+import ../core/tapes { Deck, Player, bad_wow, cosine, mixed, seven_tone_hum }
 import ../steadytape { Plan, WeakStretch, units_per_frame }
+
+// The deck and the sound for a test that needs only some wavering tape.
+pub const wavering = Deck { speed: 1.03, wows: bad_wow, hiss: 0.0007 }
+
+pub fn hum_and_note(time: F64) -> F64 { seven_tone_hum(time, 50.0) + 0.3 * cosine(time, 523.0) }
 
 pub fn mono(sample_rate: Int) -> Format {
   Format { sample_rate: u32(sample_rate), channels: :mono }

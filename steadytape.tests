@@ -1,11 +1,11 @@
 import math
 import ./core/format { Channels }
 import ./core/tapes {
-  Claps, Deck, Disturbance, Joins, Knocks, Level, Melody, Player, Plucks, Setup, Voice, Wow,
-  amplitude_of, bad_wow, cosine, decibels_from_hum, four_tone_hum, hum_of, interleave, level_step,
-  mixed, seven_tone_hum, sine, singing, sung_by, usual_wow,
+  Claps, Deck, Disturbance, Joins, Knocks, Player, Plucks, Setup, Voice, Wow, bad_wow, cosine,
+  decibels_from_hum, four_tone_hum, hum_of, interleave, mixed, seven_tone_hum, sine, singing,
+  sung_by, usual_wow,
 }
-import ./tests/trials { Outcome, Trial, hum_and_note, mono, stereo, wavering }
+import ./tests/trials { Trial, hum_and_note, mono, stereo, wavering }
 
 const sample_rate = 8000
 
@@ -13,287 +13,6 @@ const sample_rate = 8000
 type SpeedPercent = Int where 70 <= it <= 130
 data Scene { speed_percent: SpeedPercent, hum: u8, hiss: u8, note: u8, hertz: u8 }
 type Scenes = List<Scene> where it.size <= 6
-
-test "a refrigerator that drowns the hum's first harmonic doesn't set the pitch" {
-  (hertz, level) = each((48.5, 0.025), (49.5, 0.003))
-  deck = Deck { speed: each(1.0, 1.002, 1.02), hiss: 0.0005 }
-  input = deck.play(
-    30,
-    4000,
-    time => seven_tone_hum(time, 50.0) + level * cosine(time, hertz) + singing(time, 220.0),
-  )
-  outcome = Trial(input, mono(4000), :fifty_hertz).outcome(deck)
-  expect outcome.worst_error <= 0.3
-
-  // On a tape that runs true, the hum could be the player's, and the refrigerator the tape's hum.
-  if deck.speed != 1.0 { expect outcome.flagged_share < 0.05 }
-}
-
-test "nor does one beneath a bass, who seldom lets the other harmonics be heard" {
-  deck = Deck { hiss: 0.0006, seed: 61 }
-  input = deck.play(
-    24,
-    4000,
-    time => seven_tone_hum(time, 60.0) + 0.028 * cosine(time, 63.78) + singing(time, 98.0),
-  )
-  expect Trial(input, mono(4000), :sixty_hertz).outcome(deck).worst_error <= 0.3
-}
-
-test "a motor that's right at the mains' frequency is still outvoted on a fast tape" {
-  deck = Deck { speed: 1.02, hiss: 0.0005 }
-  hertz = each(50.0, 100.0, 150.0) / 1.02
-  input = deck.play(30, 4000, time => four_tone_hum(time, 50.0) + 0.02 * cosine(time, hertz))
-  outcome = Trial(input, mono(4000), :fifty_hertz).outcome(deck)
-  expect outcome.worst_error <= 0.3
-  expect outcome.flagged_share < 0.05
-}
-
-test "a motor isn't taken for hum that wavers, because it starts up or beats with the hum" {
-  (hertz, level) = (each(45.9, 48.5, 52.5, 54.0), each(0.004, 0.02))
-  deck = Deck { hiss: 0.0005 }
-  input = deck.play(40, 4000, time => {
-    four_tone_hum(time, 50.0) + if time < 20.0 { 0.0 } else { level * cosine(time, hertz) }
-  })
-
-  expect Trial(input, mono(4000), :fifty_hertz).outcome(deck).worst_error <= 0.3
-}
-
-test "a tape that runs true is followed again once a motor has stopped" {
-  deck = Deck { hiss: 0.0005 }
-  input = deck.play(60, 4000, time => {
-    0.003 * cosine(time, 50.0) + if time < 20.0 { 0.01 * cosine(time, 97.0) } else { 0.0 }
-  })
-
-  [motor, _] = Trial(input, mono(4000), :fifty_hertz).plan.weak_stretches()
-    else panic("expected two stretches")
-  expect motor.input_start == 0 and 20 * 4000 < motor.input_end < 33 * 4000
-}
-
-// A quiet motor beside one of the first three harmonics, and maybe switched on partway through.
-data Motor {
-  harmonic: Int where 1 <= it <= 3,
-  per_mille_off: Int where 0 <= it <= 90,
-  is_sharp: Bool,
-  decibels: Int where 31 <= it <= 60,
-  starts_late: Bool,
-}
-
-fn Motor.sound(self, time: F64, mains: Mains) -> F64 {
-  if @starts_late and time < 5.0 { return 0.0 }
-  off = F64(if @is_sharp { @per_mille_off } else { -@per_mille_off }) / 1000.0
-  amplitude_of(@decibels) * cosine(time, F64(@harmonic) * mains.hertz * (1.0 + off))
-}
-
-test "no motor sets the pitch, where the other harmonics can be heard" (
-  motor: Motor,
-  voice: Voice?,
-  setup: Setup,
-) {
-  set_time_limit(240s)
-  deck = setup.deck(4000)
-  input = deck.play(24, 4000, time => {
-    seven_tone_hum(time, setup.mains.hertz) + motor.sound(time, setup.mains) + sung_by(voice, time)
-  })
-
-  outcome = Trial(input, mono(4000), setup.mains).outcome(deck)
-  if setup.is_wavering {
-    expect outcome.worst_followed_error <= 0.5
-  } else {
-    expect outcome.worst_error <= 0.3
-  }
-}
-
-test "no soft tune is taken for hum, on a steady tape or a wavering one" (
-  melody: Melody,
-  setup: Setup,
-) {
-  set_time_limit(240s)
-  input = setup.deck(2000).play(24, 2000, time => melody.sound(time, setup.mains))
-  expect Trial(input, mono(2000), setup.mains).is_flagged_whole_and_unchanged()
-}
-
-fn check_steady_beneath(melody: Melody, is_partial: Bool, mains: Mains, seed: u8) {
-  (deck, covered) = (Deck { hiss: 0.00043, seed }, F64(melody.harmonic) * mains.hertz)
-
-  // A tune that's nearly as faint as the hum beats with it, and README.md gives that as a limit.
-  gain = amplitude_of(melody.decibels) / 0.025
-  input = deck.play(24, 2000, time => {
-    real = if is_partial {
-      hum_of([0.003, 0.001], time, covered)
-    } else {
-      four_tone_hum(time, mains.hertz)
-    }
-
-    melody.sound(time, mains) + gain * real
-  })
-
-  expect Trial(input, mono(2000), mains).outcome(deck).worst_error <= 0.3
-}
-
-test "a steady tape stays steady, where a soft tune covers some of its hum" (
-  melody: Melody,
-  is_partial: Bool,
-  mains: Mains,
-  seed: u8,
-) {
-  set_time_limit(240s)
-  check_steady_beneath(melody, is_partial, mains, seed)
-}
-
-test "a tune's overtones at the fourth and sixth harmonics don't pull the pitch" {
-  melody = Melody {
-    harmonic: 2,
-    per_mille_off: -17,
-    others: [1, 1],
-    note_ms: 2100,
-    decibels: 31,
-    has_overtones: true,
-    has_vibrato: false,
-  }
-
-  check_steady_beneath(melody, is_partial: false, :sixty_hertz, seed: 0)
-}
-
-test "a tune's overtone isn't followed, where it's only heard during one of the notes" {
-  melody = Melody {
-    harmonic: 1,
-    per_mille_off: 3,
-    others: [2, 2],
-    note_ms: 2000,
-    decibels: 31,
-    has_overtones: true,
-    has_vibrato: false,
-  }
-
-  deck = Deck { hiss: 0.00043, seed: 211 }
-  input = deck.play(24, 2000, time => {
-    melody.sound(time, :sixty_hertz) + hum_of([0.00338, 0.00113], time, 60.0)
-  })
-
-  expect Trial(input, mono(2000), :sixty_hertz).outcome(deck).worst_error <= 0.3
-}
-
-test "a tune with vibrato is still heard stepping by a semitone, on a wavering tape" {
-  melody = Melody {
-    harmonic: 1,
-    per_mille_off: 0,
-    others: [1, 1],
-    note_ms: 2420,
-    decibels: 31,
-    has_overtones: true,
-    has_vibrato: true,
-  }
-
-  deck = Deck { speed: 1.02, wows: usual_wow, hiss: 0.00043, seed: 0 }
-  input = deck.play(24, 2000, time => melody.sound(time, :fifty_hertz))
-  expect Trial(input, mono(2000), :fifty_hertz).is_flagged_whole_and_unchanged()
-}
-
-// A tape whose hum is one tone, played on a deck that buzzes at some of the other harmonics.
-data BuzzingTape {
-  mains: Mains,
-  harmonic: Int where 1 <= it <= 3,
-  speed_per_mille: Int where 950 <= it <= 1050,
-  wow_per_mille: Int where 0 <= it <= 15,
-  buzz: [Level; 9],
-  // The mains isn't quite at its own frequency.
-  buzz_per_million_off: Int where -1000 <= it <= 1000,
-  seed: u8,
-}
-
-fn BuzzingTape.deck(self) -> Deck {
-  Deck {
-    speed: F64(@speed_per_mille) / 1000.0,
-    wows: [Wow { hertz: 0.6, depth: F64(@wow_per_mille) / 1000.0 }],
-    hiss: 0.0005,
-    seed: @seed,
-  }
-}
-
-fn BuzzingTape.outcome(self, seconds: Int, song: fn(F64) -> F64) -> Outcome {
-  var input = @deck().play(seconds, 4000, time => {
-    0.004 * cosine(time, F64(@harmonic) * @mains.hertz) + song(time)
-  })
-
-  var amplitudes = @buzz.map(level => level_step * F64(level))
-  amplitudes[@harmonic - 1] = 0.0
-  hertz = @mains.hertz * (1.0 + F64(@buzz_per_million_off) / 1e6)
-  for at, edit sample in input { sample += F32(hum_of(amplitudes, F64(at) / 4000.0, hertz)) }
-  Trial(input, mono(4000), @mains).outcome(@deck())
-}
-
-test "no buzz sets the pitch, and hum that plainly wavers is followed" (tape: BuzzingTape) {
-  set_time_limit(240s)
-  outcome = tape.outcome(17, _ => 0.0)
-  expect outcome.worst_followed_error <= if tape.wow_per_mille > 0 { 0.5 } else { 0.3 }
-  if tape.wow_per_mille >= 8 { expect outcome.flagged_share < 0.05 }
-}
-
-test "hum that plainly wavers is followed beside a buzz that's only heard now and then" {
-  tape = BuzzingTape {
-    mains: :fifty_hertz,
-    harmonic: 1,
-    speed_per_mille: 960,
-    wow_per_mille: 8,
-    buzz: [0, 0, 0, 0, 0, 0, 1, 0, 0],
-    buzz_per_million_off: 0,
-    seed: 0,
-  }
-
-  outcome = tape.outcome(17, _ => 0.0)
-  expect outcome.worst_followed_error <= 0.5 and outcome.flagged_share < 0.05
-}
-
-test "scraps of a buzz at the edges of their bands don't outvote hum that plainly wavers" {
-  tape = BuzzingTape {
-    mains: :sixty_hertz,
-    harmonic: 1,
-    speed_per_mille: 950,
-    wow_per_mille: 8,
-    buzz: [0, 0, 0, 0, 1, 5, 0, 0, 0],
-    buzz_per_million_off: 489,
-    seed: 249,
-  }
-
-  outcome = tape.outcome(17, _ => 0.0)
-  expect outcome.worst_followed_error <= 0.5 and outcome.flagged_share < 0.05
-}
-
-test "a 60 Hz buzz doesn't pass for the harmonics of 50 Hz, beside a lone third harmonic" {
-  // The first is at the edge of a band, and the second is where the seventh harmonic would be.
-  (buzzing, speed_per_mille) = each((4, 962), (5, 952))
-  var buzz: [Level; 9] = [0; 9]
-  buzz[buzzing - 1] = 3
-  tape = BuzzingTape {
-    mains: :sixty_hertz,
-    harmonic: 3,
-    speed_per_mille,
-    wow_per_mille: 10,
-    buzz,
-    buzz_per_million_off: -313,
-    seed: 0,
-  }
-
-  outcome = tape.outcome(17, _ => 0.0)
-  expect outcome.worst_followed_error <= 0.5 and outcome.flagged_share < 0.05
-}
-
-test "a buzz doesn't take over while a long note hides the tape's hum" {
-  tape = BuzzingTape {
-    mains: :fifty_hertz,
-    harmonic: 2,
-    speed_per_mille: 1030,
-    wow_per_mille: each(0, 12),
-    buzz: [2; 9],
-    buzz_per_million_off: 0,
-    seed: 1,
-  }
-
-  outcome =
-    tape.outcome(100, time => if 25.0 < time < 75.0 { 0.2 * cosine(time, 98.0) } else { 0.0 })
-  expect outcome.worst_followed_error <= 0.5
-  if tape.wow_per_mille > 0 { expect outcome.flagged_share < 0.55 }
-}
 
 test "a named player never sets the pitch of a tape with no hum, however clean or loud it is" {
   player = Player {

@@ -1,5 +1,5 @@
-// What the calls refuse, and how they count a part's frames. The tests of how a tape comes out are
-// in tests/, with a file for each subject.
+// How the calls take odd input, what they refuse, and how they count a part's frames. The tests of
+// how a tape sounds are in tests/, with a file for each subject.
 
 import ./core/format { Channels }
 import ./core/tapes { Deck, bad_wow, cosine, seven_tone_hum }
@@ -7,8 +7,9 @@ import ./tests/trials { Trial, mono, stereo }
 
 const sample_rate = 8000
 
-// One second of a tape. Scenes are spliced together with no care for clicks.
 type SpeedPercent = Int where 70 <= it <= 130
+
+// One second of a tape. Scenes are spliced together with no care for clicks.
 data Scene { speed_percent: SpeedPercent, hum: u8, hiss: u8, note: u8, hertz: u8 }
 type Scenes = List<Scene> where it.size <= 6
 

@@ -66,6 +66,6 @@ test "hum that swells and sinks doesn't seem clearer than it is" {
   }
 }
 
-test "hiss that once passed for hum doesn't" {
+test "hiss that's steady for a moment by chance doesn't pass for hum" {
   expect faint_clarity(noisy_band(20, each(11, 242), _ => 0.0)).all(ratio => ratio == 0.0)
 }

@@ -29,7 +29,7 @@ test "a player's hum is measured as its mains drifts, on a tape with no hum" {
   expect miss(tape, player.mains, played => player.sound(played)) < 0.02 * player.level()
 }
 
-test "it's told from the tape's hum, even if that only wavers around the same pitch" {
+test "a player's hum is told from the tape's, even if that only wavers around the same pitch" {
   deck = each(
     Deck { speed: 1.01, hiss },
     Deck { speed: 1.02, wows: usual_wow, hiss },
@@ -43,7 +43,7 @@ test "it's told from the tape's hum, even if that only wavers around the same pi
   if player.strength == 0.0 { expect measured(tape, :fifty_hertz).hum.level() == 0.0 }
 }
 
-test "it's found where the tape's hum cancels it, as slow wow lingers at the true speed" {
+test "a player's hum is found where the tape's cancels it, as slow wow lingers at the true speed" {
   deck = Deck { speed: 1.01, wows: [Wow { hertz: 0.1, depth: 0.01 }], hiss }
   player = Player { mains: :fifty_hertz, strength: 0.0029, harmonics: 1, drift: 0.0 }
   start = each(0..8)
@@ -85,7 +85,7 @@ test "the hum of a tape that runs true holds still too, and goes with the player
   expect rms_between(rest[start..end], bare[start..end]) < 0.0002
 }
 
-test "that of a steady tape that's just beyond the mains' range is kept" {
+test "the hum of a steady tape that's just beyond the mains' range isn't taken for the player's" {
   player = Player { mains: :fifty_hertz, strength: each(0.0, 0.003) }
   deck = Deck { speed: each(0.998, 1.002, 1.005), hiss }
   tape = deck.play(60, sample_rate, time => four_tone_hum(time, 50.0))
@@ -101,7 +101,7 @@ test "the player's hum is found beneath a man's or a woman's voice, loud or soft
   expect miss(tape, :fifty_hertz, played => player.sound(played)) < 0.1 * player.level()
 }
 
-test "the hum may stop and start again, and then nothing is subtracted from the gap" {
+test "a player's hum may stop and start again, and then nothing is subtracted from the gap" {
   gap = each(5.0, 11.0)
   voice: Voice? = each(none, Voice.alto, Voice.bass)
   tape = Deck { speed: 1.02, wows: usual_wow, hiss }.play(60, sample_rate, time => {

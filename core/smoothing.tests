@@ -70,7 +70,7 @@ test "a steady tape isn't given the noise as wobble" {
   expect rms_difference(smoothed(timings), speeds) < 1e-4
 }
 
-test "nor is the steady half of a tape whose other half wavers" {
+test "the steady half of a tape isn't given the noise as wobble, though its other half wavers" {
   wow = true_speeds(Deck { wows: bad_wow })
   speeds = wow + List.filled(1000, wow[999])
   found = smoothed(measured(speeds, List.filled(2001, 1e-5)))

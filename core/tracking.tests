@@ -192,14 +192,14 @@ test "one change of speed between two takes isn't a tune, even with a lone harmo
   expect found.speeds[900].is_near(1.0, 0.001) and found.speeds[1100].is_near(1.0 + change, 0.001)
 }
 
-test "nor is wow that swings by more than a semitone, at any pace" {
+test "wow that swings by more than a semitone isn't a tune, at any pace" {
   wow = Wow { hertz: each(0.1, 0.3, 0.6, 1.0, 1.5, 2.5), depth: 0.04 }
   deck = Deck { wows: [wow], hiss }
   found = track_of(deck, 20, :fifty_hertz, time => 0.003 * cosine(time, 100.0))
   expect found.weak_seconds() < 0.3 and found.error_percent(deck) < 0.12
 }
 
-test "nor is awful wow at two paces, though it can look like a staircase" {
+test "awful wow at two paces isn't a tune, though it can look like a staircase" {
   wows: List<Wow> = [
     Wow { hertz: each(0.55, 0.7, 0.85), depth: 0.05 },
     Wow { hertz: each(2.8, 3.1), depth: 0.02 },
@@ -412,7 +412,7 @@ test "no plucked note gets into the pitch, or costs more than it rings for" (
   check_disturbed(:plucks(plucks), setup)
 }
 
-test "a busy bass line that once made a steady tape waver doesn't" {
+test "a busy bass line doesn't make a steady tape waver" {
   plucks = Plucks { tune: [12, 9, 10, 0], decibels: 31, decay_ms: 130, period_ms: 301 }
   setup = Setup { is_wavering: false, mains: :sixty_hertz, channels: :mono, seed: 0 }
   check_disturbed(:plucks(plucks), setup)

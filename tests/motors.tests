@@ -36,7 +36,7 @@ test "a refrigerator that drowns the hum's first harmonic doesn't set the pitch"
   if deck.speed != 1.0 { expect outcome.flagged_share < 0.05 }
 }
 
-test "nor does one beneath a bass, who seldom lets the other harmonics be heard" {
+test "a motor doesn't set the pitch beneath a bass, who seldom lets the other harmonics be heard" {
   deck = Deck { hiss: 0.0006, seed: 61 }
   input = deck.play(
     24,

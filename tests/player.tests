@@ -82,7 +82,7 @@ test "a player that's too loud to be taken out doesn't set the pitch, where it b
   expect trial.outcome(deck).worst_followed_error <= 0.3
 }
 
-test "nor does one that drops out for a moment, or only hums for a moment" {
+test "a player that drops out for a moment, or only hums for a moment, doesn't set the pitch" {
   (seconds, is_gap) = (each(0.6, 1.3, 6.0), each(false, true))
   deck = Deck { speed: each(0.996, 1.02), wows: [Wow { hertz: 0.95, depth: 0.012 }], hiss: 0.0005 }
   player = Player { mains: :fifty_hertz, strength: 0.005 }

@@ -363,13 +363,13 @@ fn Knocks.sound(self, time: F64) -> F64 {
 
 fn hertz_of(note: Note) -> F64 { 41.2 * (F64(note) / 12.0).exp2() }
 
-// Returns whether this is one note within 9% of one of the first three harmonics, which is plucked
-// again before it has fallen by 9 dB.
-pub fn Plucks.drones_near_hum(self, mains: F64) -> Bool {
-  harmonics = hertz_of(@tune[0]) / mains
+// Returns whether this is one note within 9% of the hum's first harmonic and far louder than it,
+// which is plucked again before it has fallen by 9 dB.
+pub fn Plucks.drowns_first_harmonic(self, mains: F64) -> Bool {
   @period_ms <= @decay_ms
+    and @decibels <= 35
     and @tune.all(note => note == @tune[0])
-    and [1.0, 2.0, 3.0].any(harmonic => (harmonics / harmonic - 1.0).abs() <= 0.09)
+    and (hertz_of(@tune[0]) / mains - 1.0).abs() <= 0.09
 }
 
 fn Plucks.sound(self, time: F64) -> F64 {

@@ -5,23 +5,22 @@ import ../core/tapes {
   Claps, Deck, Disturbance, Joins, Knocks, Plucks, Setup, Voice, four_tone_hum, interleave, sine,
   singing, sung_by,
 }
-import ./trials { Trial, mono }
+import ./trials { Outcome, Trial, mono }
 
-// Holds a disturbance beneath singing to README.md's limits, and returns the share that's flagged.
-// A long search can find the rare exceptions that README.md lists.
-fn check_sung(disturbance: Disturbance, voice: Voice, setup: Setup) -> F64 {
+fn outcome_beneath(voice: Voice, disturbance: Disturbance, setup: Setup) -> Outcome {
   input = setup.play(4000, time => {
     disturbance.over_hum(time, setup.mains.hertz) + sung_by(voice, time)
   })
 
-  trial = Trial(input, Format { sample_rate: 4000, channels: setup.channels }, setup.mains)
-  outcome = trial.outcome(setup.deck(4000))
-  if voice.hides_hum
-      and disturbance is :plucks(plucks)
-      and plucks.drones_near_hum(setup.mains.hertz) {
-    // README.md says that such a note can set the pitch, which is then off by as much as the note.
-    expect outcome.worst_followed_error <= 10.0
-  } else if setup.is_wavering {
+  format = Format { sample_rate: 4000, channels: setup.channels }
+  Trial(input, format, setup.mains).outcome(setup.deck(4000))
+}
+
+// Holds a disturbance beneath singing to README.md's limits, and returns the share that's flagged.
+// A long search can find the rare exceptions that README.md lists.
+fn check_sung(disturbance: Disturbance, voice: Voice, setup: Setup) -> F64 {
+  outcome = outcome_beneath(voice, disturbance, setup)
+  if setup.is_wavering {
     expect outcome.worst_followed_error <= disturbance.max_wavering_error(setup.mains.hertz)
   } else {
     expect outcome.worst_error <= 0.3
@@ -41,7 +40,29 @@ test "knocks under singing stay out of the pitch" (knocks: Knocks, voice: Voice,
 
 test "plucks under singing stay out of the pitch" (plucks: Plucks, voice: Voice, setup: Setup) {
   set_time_limit(240s)
-  _ = check_sung(:plucks(plucks), voice, setup)
+  if voice.hides_hum and plucks.drowns_first_harmonic(setup.mains.hertz) {
+    // README.md says that such a note can set the pitch, which is then off by as much as the note.
+    // Few do, and the next test holds some of the others to the usual limits.
+    expect outcome_beneath(voice, :plucks(plucks), setup).worst_followed_error <= 10.0
+  } else {
+    _ = check_sung(:plucks(plucks), voice, setup)
+  }
+}
+
+test "a note that's plucked again while it rings stays out of the pitch, beneath a man's voice" {
+  // There's a note beside each of the first three harmonics.
+  (mains, note) = each(
+    (Mains.fifty_hertz, 3),
+    (Mains.fifty_hertz, 15),
+    (Mains.fifty_hertz, 22),
+    (Mains.sixty_hertz, 6),
+    (Mains.sixty_hertz, 19),
+    (Mains.sixty_hertz, 25),
+  )
+
+  plucks = Plucks { tune: [note], decibels: each(30, 40, 50), decay_ms: 400, period_ms: 300 }
+  setup = Setup { is_wavering: each(false, true), mains, channels: :mono, seed: 0 }
+  _ = check_sung(:plucks(plucks), each(Voice.bass, Voice.tenor), setup)
 }
 
 test "joins under singing stay out of the pitch" (joins: Joins, voice: Voice, setup: Setup) {

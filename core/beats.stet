@@ -6,12 +6,13 @@
 
 import math { tau }
 import ./bands { Phasor }
-import ./clarity { around, block_size, lasting_floors }
+import ./clarity { block_size, lasting_floors }
 import ./drift { lasting_pieces, piece_size, stays_at_mains }
 import ./evidence { is_inner }
 import ./runs { runs }
 import ./smoothing { Timing, smooth }
-import ./weights { mean, own_shake, shakes_of }
+import ./statistics { around, mean }
+import ./weights { own_shake, shakes_of }
 
 // The smoothing halves a tone that's this far off. It takes under 2% from one that holds still.
 const cutoff = 0.0022

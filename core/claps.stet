@@ -4,11 +4,11 @@
 // then one leaves the hum's levels alone, and moves its phases just as a lurch of the tape would.
 // It can't also miss the higher bands, which have little hum in them or none.
 
-import math
 import parallel
 import ./bands { hops_per_second }
-import ./clarity { around, independent, overlap, quantile }
+import ./clarity { independent, overlap }
 import ./evidence { Heard, highest_anchor }
+import ./statistics { around, mean_square, quantile }
 
 // Singing shakes many of the bands too, so the noise is read from the calmest share of them.
 const calm_share = 0.25
@@ -86,8 +86,5 @@ fn shakes_of(band: Heard) -> List<F64> {
 
   deviations =
     List.filled_by(amplitudes.size, edge => amplitudes[edge] - usual[edge / hops_per_second])
-  List.filled_by(deviations.size, edge => {
-    nearby = around(deviations, edge, 1)
-    math.dot(nearby, nearby) / F64(nearby.size)
-  })
+  List.filled_by(deviations.size, edge => mean_square(around(deviations, edge, 1)))
 }

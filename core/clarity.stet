@@ -4,8 +4,8 @@
 // note. So this looks only at a band's amplitude. It never sees the phase, which gives the speed,
 // and so a wrong guess at the speed can't make itself look right.
 
-import math
 import ./bands { Phasor, band_reach, hops_per_second }
+import ./statistics { around, mean_square, quantile }
 
 // A tone has to sound for nearly all of this long to count as hum. That outlasts a singer's breath.
 pub const persistence = 16 * hops_per_second
@@ -70,8 +70,7 @@ pub fn clarity(phasors: [Phasor], full_scale: F64) -> List<F64> {
       if deviations[at] > max_deviation * levels[at] + usual.sqrt() { continue }
 
       // So few values often have twice the usual variance by chance. Only more is a disturbance.
-      nearby = around(deviations, at, band_reach)
-      variance = max(usual, math.dot(nearby, nearby) / F64(nearby.size) / 2.0)
+      variance = max(usual, mean_square(around(deviations, at, band_reach)) / 2.0)
       ratio = signal_to_noise(levels[at], variance)
       if ratio >= min_clarity { ratios[at] = ratio }
     }
@@ -92,11 +91,6 @@ fn bends_of(amplitudes: [F64]) -> List<F64> {
     if not (overlap <= at < amplitudes.size - overlap) { return 0.0 }
     (amplitudes[at - overlap] - 2.0 * amplitudes[at] + amplitudes[at + overlap]).abs()
   })
-}
-
-// Returns the values that are within `reach` of a position.
-pub fn around(values: [F64], at: Size, reach: Size) -> [F64] {
-  values[max(at - reach, 0)..min(at + reach + 1, values.size)]
 }
 
 // Returns for each block the highest amplitude that the band keeps up through some long window
@@ -147,18 +141,4 @@ fn signal_to_noise(level: F64, variance: F64) -> F64 {
 // Leaves out the values that overlap their neighbors.
 pub fn independent(values: [F64]) -> List<F64> {
   List.filled_by(values.size.ceil_div(overlap), at => values[at * overlap])
-}
-
-// Returns the value that this share of the others are below.
-pub fn quantile(take values: List<F64>, share: F64) -> F64 {
-  require not values.is_empty()
-
-  var sorted = take values
-  sorted.sort_by(value => value)
-  sorted[(share * F64(sorted.size)).to_int_clamped(0, sorted.size - 1)]
-}
-
-pub fn variance(values: [F64]) -> F64 {
-  mean = math.sum(values) / F64(values.size)
-  math.sum_of(values, value => (value - mean).powi(2)) / F64(values.size)
 }

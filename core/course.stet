@@ -1,10 +1,9 @@
 // Sums up how one band's tone ran through some seconds of tape: whether it held still or wavered.
 
-import math
 import ./bands { hops_per_second }
-import ./clarity { quantile, variance }
 import ./evidence { Heard, measure }
 import ./runs { runs }
+import ./statistics { mean, mean_of, mean_square, quantile, variance }
 
 // Speeds are averaged over spans of this many hops, which keeps the wow and loses most of the
 // noise.
@@ -42,7 +41,7 @@ pub type Course {
 pub fn Course.new(band: Heard, tuned: [F64]) -> Course {
   spans = measure(band, tuned).chunks(span_size).map(hops => {
     if hops.count(hop => hop.weight > 0.0) < span_size { return none }
-    math.sum_of(hops, hop => hop.speed) / F64(span_size)
+    mean_of(hops, hop => hop.speed)
   })
 
   // Noise and beats move a tone's level as much as its phase. A beat can keep time with the spans,
@@ -60,7 +59,7 @@ pub fn Course.new(band: Heard, tuned: [F64]) -> Course {
     level: quantile(List.filled_by(spans.size, span => band.tones[span * span_size].level), 0.5),
     speeds: spans.filter_map(speed => speed),
     spans,
-    noise: math.dot(swells, swells) / F64(swells.size) / band.sharpness(),
+    noise: mean_square(swells) / band.sharpness(),
   }
 }
 
@@ -73,7 +72,7 @@ pub fn Course.during(self, other: Course) -> Course {
 // The methods below are only for a tone that was heard.
 pub fn Course.is_heard(self) -> Bool { @speeds.size >= min_spans }
 
-pub fn Course.speed(self) -> F64 { math.sum(@speeds) / F64(@speeds.size) }
+pub fn Course.speed(self) -> F64 { mean(@speeds) }
 
 // Returns the standard error of `speed`. Only the ends of each unbroken run add to it.
 pub fn Course.error(self) -> F64 {

@@ -7,10 +7,10 @@
 import math
 import parallel
 import ./bands { hops_per_second }
-import ./clarity { around, overlap, quantile }
+import ./clarity { overlap }
 import ./evidence { Heard, Tone }
 import ./runs { Run, runs }
-import ./weights { mean }
+import ./statistics { around, mean, quantile }
 
 // A lurch is sought within each of these numbers of hops of its middle, and compared with twice as
 // many on each side. It has to move the speed by this much.

@@ -10,6 +10,7 @@ import ./bands { Band, LowBand, Phasor, harmonic_count, hop_size, hops_per_secon
 import ./clarity { block_size, clarity, overlap, persistence }
 import ./format { Channels, Format, Mains }
 import ./runs { Run, runs }
+import ./statistics { mean_of }
 import ./time_map { Span }
 
 // A clear value's weight in the average falls by this factor with each hop of distance, so it
@@ -102,10 +103,7 @@ fn waves_of(format: Format, mains: Mains, frames_per_hop: Size) -> List<Wave> {
 
 // Returns the hum's root mean square, over the whole recording and all of its channels.
 pub fn Hum.level(self) -> F64 {
-  power = math.sum_of(@bands, band => {
-    math.sum_of(band.phasors, phasor => phasor.power()) / F64(2 * band.phasors.size)
-  })
-
+  power = math.sum_of(@bands, band => mean_of(band.phasors, phasor => phasor.power()) / 2.0)
   (power / F64(@channels.count)).sqrt()
 }
 

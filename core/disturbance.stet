@@ -8,8 +8,8 @@
 import math { tau }
 import parallel
 import ./bands { hops_per_second }
-import ./clarity { quantile }
 import ./evidence { Heard, Tone, highest_anchor, is_inner, wrapped }
+import ./statistics { quantile }
 
 // A band's habits are found for each second, from a sample of the tones within this many hops.
 const habit_reach = 4 * hops_per_second

@@ -3,9 +3,10 @@
 import math { tau }
 import parallel
 import ./bands { Band, LowBand, Phasor, band_reach, hops_per_second }
-import ./clarity { clarity, variance }
+import ./clarity { clarity }
 import ./format { Mains }
 import ./runs { Run }
+import ./statistics { variance }
 
 // A tone that would put the tape's speed further off than this is something else, such as the hum
 // of the other mains frequency. A tape may be 8% off, and 50 Hz on such a tape passes for 60 Hz on

@@ -3,13 +3,12 @@
 // Such a tone is as faint and lasting as hum, and the lowest tone is the one that's believed. But
 // the hum's other harmonics are still there, and they agree with each other and not with it.
 
-import math
 import parallel
 import ./bands { hops_per_second }
-import ./clarity { variance }
 import ./course { Course, max_offset }
 import ./evidence { Heard, Measurement, disagreement, highest_anchor, measure }
 import ./runs { Run, runs }
+import ./statistics { mean, variance }
 
 // A vote is taken for each block, in which a singer breathes once or twice.
 pub const block_size = 8 * hops_per_second
@@ -87,7 +86,7 @@ fn wavers_alone(suspect: Voter, voter: Voter) -> Bool {
 
   // A buzz at a band's edge is only heard in scraps, which are too noisy to show that it's still.
   is_scrap = 4 * other.size < suspect.heard.count(heard => heard.weight > 0.0)
-  is_at_mains = (math.sum(other) / F64(other.size) - 1.0).abs() <= max_mains_error
+  is_at_mains = (mean(other) - 1.0).abs() <= max_mains_error
   if is_scrap and is_at_mains and Course(suspect.band, suspect.tuned).plainly_wavers() {
     return true
   }

@@ -4,8 +4,8 @@
 // it there would add it.
 
 import ./bands { Band, Phasor, hops_per_second }
-import ./clarity { around }
 import ./runs { Run, runs }
+import ./statistics { largest_around }
 
 // The bands are heard within this many hops at once, so that hiss averages out.
 const reach = 5
@@ -40,7 +40,7 @@ pub fn silences_in(heard: [Band], hum: [Band], channel: Size) -> List<Run> {
   // Where what was found tails off into hiss, it's judged by its level nearby.
   found = instants.map(instant => instant.found)
   is_missing = List.filled_by(edges, edge => {
-    nearby = around(found, edge, min_size / 2).max() else panic("an edge is around itself")
+    nearby = largest_around(found, edge, min_size / 2)
     instants[edge].still <= max_share * (found[edge] * nearby).sqrt()
   })
 

@@ -6,9 +6,9 @@
 
 import parallel
 import ./bands { Band, Phasor, band_reach, hops_per_second }
-import ./clarity { around, quantile }
 import ./drift { piece_size }
-import ./weights { mean, shakes_of }
+import ./statistics { around, largest_around, mean, quantile }
+import ./weights { shakes_of }
 
 // A level is measured within this many hops, and compared with what's usual within this many
 // pieces.
@@ -63,9 +63,7 @@ pub fn gains_in(heard: [Band], hum: [Band], channel: Size) -> List<Gain> {
 
   swells = pools.map(pool => pool.swell())
   plain = swells.map(swell => if swell.is_plain() { swell.size.abs() } else { 0.0 })
-  List.filled_by(swells.size, edge => {
-    swells[edge].gain(around(plain, edge, swell_reach).max() else panic("an edge is around itself"))
-  })
+  List.filled_by(swells.size, edge => swells[edge].gain(largest_around(plain, edge, swell_reach)))
 }
 
 // What one band says of the swell. The weight is 1 over its variance.

@@ -4,7 +4,7 @@ import math { pi }
 import ./bands { LowBand, band_reach, harmonic_count, hops_per_second }
 import ./buzz { drop_buzz, drop_still }
 import ./claps { shares_under_claps }
-import ./clarity { overlap, quantile }
+import ./clarity { overlap }
 import ./crossfades { crossfades }
 import ./disturbance { distrust_disturbed }
 import ./evidence { Heard, drop_unbelievable, hear, highest_anchor, max_speed, min_speed }
@@ -16,6 +16,7 @@ import ./player { PlayerHum }
 import ./pooling { max_gap, pool_timings }
 import ./runs { Run, runs }
 import ./smoothing { Estimate, Timing }
+import ./statistics { mean, quantile, variance }
 import ./tunes { Tune, tunes_in }
 
 // Each pass tunes the bands to the last one's speeds. That brings higher harmonics into their
@@ -221,8 +222,7 @@ fn doubtful_hops(run: [Timing], estimates: [Estimate], min_weight: F64) -> List<
 fn allowed_error(run: [Timing], estimates: [Estimate]) -> F64 {
   is_rare = F64(run.count(timing => timing.is_disturbed)) < rare_share * F64(run.size)
   undisturbed_error = quantile(estimates.map(estimate => estimate.error), 0.1)
-  average = math.sum_of(estimates, estimate => estimate.speed) / F64(estimates.size)
-  wow = math.sum_of(estimates, estimate => (estimate.speed - average).powi(2)) / F64(estimates.size)
+  wow = variance(estimates.map(estimate => estimate.speed))
   disturbed_error = (wow.sqrt() / 2.0).clamp(max_steady_error, max_wavering_error)
   max(disturbed_error, if is_rare { 1.5 * undisturbed_error } else { 0.0 })
 }
@@ -235,7 +235,7 @@ fn bridge(followed: [F64?]) -> Track {
   for gap in runs(is_weak) {
     known_before = gap.start - weak_hops
     nearby = known[max(known_before - hold_reach, 0)..min(known_before + hold_reach, known.size)]
-    held = if nearby.is_empty() { 1.0 } else { math.sum(nearby) / F64(nearby.size) }
+    held = if nearby.is_empty() { 1.0 } else { mean(nearby) }
     speeds[gap.start..gap.end].fill(held)
     fade_toward(held, gap, is_weak, edit speeds)
     weak_hops += gap.end - gap.start

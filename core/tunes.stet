@@ -3,13 +3,13 @@
 // Such a tune can be as faint and lasting as hum, and stay in one band. But it holds a note and
 // then steps to another, again and again. Wow swings smoothly, and holds still at neither end.
 
-import math
 import parallel
 import ./bands { hops_per_second }
-import ./clarity { persistence, quantile }
+import ./clarity { persistence }
 import ./course { max_offset }
 import ./evidence { Heard, Measurement, disagreement, highest_anchor, measure }
 import ./runs { Run, runs }
+import ./statistics { mean_of, quantile }
 
 // A semitone is 6%, and wow can hide some of it.
 const min_step = 0.04
@@ -104,7 +104,7 @@ fn has_step(pitches: [Pitch], at: Size, span_size: Size) -> Bool {
   sway <= max_sway * heard_share * step and step > min_excess * usual_change(nearby, span_size)
 }
 
-fn speed_of(span: [Pitch]) -> F64 { math.sum_of(span, pitch => pitch.speed) / F64(span.size) }
+fn speed_of(span: [Pitch]) -> F64 { mean_of(span, pitch => pitch.speed) }
 
 // Returns how far apart a note's highest and lowest spans are.
 fn sway_of(note: [Pitch], span_size: Size) -> F64 {

@@ -4,11 +4,11 @@
 // The two hums beat, so the band's level isn't steady even where there's nothing else. But singing
 // is louder than they ever are, or moves more quickly.
 
-import math
 import ./bands { Band, Phasor }
-import ./clarity { around, block_size, lasting_floors }
+import ./clarity { block_size, lasting_floors }
 import ./evidence { is_inner }
 import ./runs { runs }
+import ./statistics { around, largest_around, mean }
 
 // A band holds a loud sound wherever it's over this many times its floor, or within two hops of
 // that.
@@ -80,14 +80,9 @@ pub fn shakes_of(phasors: [Phasor]) -> List<F64> {
   List.filled_by(bends.size, edge => mean(around(bends, edge, shake_reach)))
 }
 
-pub fn mean(values: [F64]) -> F64 { math.sum(values) / F64(values.size) }
-
 // Keeps the weights of the edges that are free of loud sounds.
 fn where_quiet(weights: [F64], amplitudes: [F64]) -> List<F64> {
-  peaks = List.filled_by(amplitudes.size, edge => {
-    around(amplitudes, edge, swell_reach).max() else panic("an edge is around itself")
-  })
-
+  peaks = List.filled_by(amplitudes.size, edge => largest_around(amplitudes, edge, swell_reach))
   floors = lasting_floors(peaks, breath_share)
   List.filled_by(peaks.size, edge => {
     is_quiet = peaks[edge] <= max_swell * floors[edge / block_size]

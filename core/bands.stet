@@ -20,6 +20,9 @@ const low_pass_reach = 20
 // A band hears this many hops on each side. That passes wow, and shuts out what's 33 Hz away.
 pub const band_reach = 3
 
+// A band's neighboring values overlap, so only one in this many is independent.
+pub const overlap = 3
+
 // The filters let in 93 dB less of a sound that they shut out. This allows for two such sounds.
 const leak_share = 5e-5
 
@@ -154,6 +157,16 @@ simd fn decimate(samples: [F32], taps: [F32], factor: Size, edit low: [F32]) {
 
 // One harmonic of the hum, in one channel.
 pub data Band { channel: Size, harmonic: Size, phasors: List<Phasor> }
+
+// The bands can't be trusted where they hear the recording start or stop.
+pub fn is_inner(edge: Int, edge_count: Size) -> Bool {
+  band_reach <= edge < edge_count - 1 - band_reach
+}
+
+// Leaves out the values that overlap their neighbors.
+pub fn independent(values: [F64]) -> List<F64> {
+  List.filled_by(values.size.ceil_div(overlap), at => values[at * overlap])
+}
 
 // Returns the bands of the first few harmonics, lowest first. They're tuned to the hum of a tape
 // that has the given speed in each hop, so wherever that's right, the hum's phasors stand still.

@@ -5,14 +5,13 @@
 // nothing else in the band, they're what's left when it's smoothed.
 
 import math { tau }
-import ./bands { Phasor }
-import ./clarity { block_size, lasting_floors }
+import ./bands { Phasor, is_inner }
 import ./drift { lasting_pieces, piece_size, stays_at_mains }
-import ./evidence { is_inner }
+import ./floors { floor_block_size, lasting_floors }
 import ./runs { runs }
+import ./shakes { calm_weight, shakes_of }
 import ./smoothing { Timing, smooth }
 import ./statistics { around, mean }
-import ./weights { own_shake, shakes_of }
 
 // The smoothing halves a tone that's this far off. It takes under 2% from one that holds still.
 const cutoff = 0.0022
@@ -43,15 +42,14 @@ pub fn Beats.new(heard: [Phasor], hum: [Phasor], turns_per_hop: F64, loudest: F6
   hiss = lasting_floors(shakes).map(floor => max_hiss * floor)
   weights = List.filled_by(heard.size, edge => {
     if not is_inner(edge, heard.size) or heard[edge].amplitude() > 2.0 * loudest { return 0.0 }
-    allowed = hiss[edge / block_size] + own_shake * hum[edge].power()
-    if shakes[edge] > allowed { (allowed / shakes[edge]).powi(2) } else { 1.0 }
+    calm_weight(shakes[edge], hiss[edge / floor_block_size], hum[edge])
   })
 
   phasors = smoothed(heard, weights, tau * cutoff * turns_per_hop)
   left = by_piece(weights, edge => (heard[edge] - phasors[edge]).power())
   left_before = by_piece(weights, edge => (heard[edge] - hum[edge]).power())
   powers = by_piece(weights, edge => phasors[edge].power())
-  noises = by_piece(weights, edge => hiss[edge / block_size])
+  noises = by_piece(weights, edge => hiss[edge / floor_block_size])
   clear_hops = by_piece(weights, _ => 1.0)
   is_still = List.filled_by(left.size, piece => {
     left[piece] <= noises[piece] + missed_share * mean_around(powers, piece)

@@ -8,8 +8,7 @@
 // least squares, as Kåsa did.
 
 import math { tau }
-import ./bands { Phasor }
-import ./clarity { overlap }
+import ./bands { Phasor, overlap }
 
 // A circle isn't fitted to fewer independent values than this.
 const min_values = 6.0

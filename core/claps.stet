@@ -5,8 +5,7 @@
 // It can't also miss the higher bands, which have little hum in them or none.
 
 import parallel
-import ./bands { hops_per_second }
-import ./clarity { independent, overlap }
+import ./bands { hops_per_second, independent, overlap }
 import ./evidence { Heard, highest_anchor }
 import ./statistics { around, mean_square, quantile }
 

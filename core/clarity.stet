@@ -4,14 +4,9 @@
 // note. So this looks only at a band's amplitude. It never sees the phase, which gives the speed,
 // and so a wrong guess at the speed can't make itself look right.
 
-import ./bands { Phasor, band_reach, hops_per_second }
+import ./bands { Phasor, band_reach, hops_per_second, independent, overlap }
+import ./floors { floor_block_size, lasting_floors }
 import ./statistics { around, mean_square, quantile }
-
-// A tone has to sound for nearly all of this long to count as hum. That outlasts a singer's breath.
-pub const persistence = 16 * hops_per_second
-
-// The share of that time for which it may drop out.
-const dropout_share = 0.05
 
 // Hum is faint. A tone within 30 dB of full scale is music, such as a chant, however long it lasts.
 pub const max_share_of_full_scale = 0.03
@@ -19,17 +14,13 @@ pub const max_share_of_full_scale = 0.03
 // A recorder's automatic gain moves the hum's level, so it may be this many times its floor.
 const max_swell = 3.0
 
-// A band's neighboring values overlap, so only one in this many is independent.
-pub const overlap = 3
-
 // The level is the median of the independent values within about a quarter of a second.
 const level_reach = 4
 
 // A value that's off its level by this share, beyond the noise, is where the hum starts or stops.
 const max_deviation = 1.0 / 3.0
 
-// The noise is measured afresh for each block, from the tape on both sides of it.
-pub const block_size = hops_per_second / 2
+// The noise is measured afresh for each floor's block, from the tape on both sides of it.
 const noise_reach = 2 * hops_per_second
 
 // A quiet level is at most this many times the floor. That has to take in all of the hiss, since a
@@ -59,13 +50,13 @@ pub fn clarity(phasors: [Phasor], full_scale: F64) -> List<F64> {
   var ratios = List.filled(amplitudes.size, 0.0)
   for block, floor in lasting_floors(amplitudes) {
     if floor > max_share_of_full_scale * full_scale { continue }
-    start = block * block_size
-    middle = start + block_size / 2
+    start = block * floor_block_size
+    middle = start + floor_block_size / 2
     near_levels = around(levels, middle, noise_reach)
     near_deviations = around(deviations, middle, noise_reach)
     near_bends = around(bends, middle, noise_reach)
     usual = usual_variance(near_levels, near_deviations, near_bends, floor) else continue
-    for at in start..min(start + block_size, amplitudes.size) {
+    for at in start..min(start + floor_block_size, amplitudes.size) {
       if not (floor / 2.0 < levels[at] <= max_swell * floor) { continue }
       if deviations[at] > max_deviation * levels[at] + usual.sqrt() { continue }
 
@@ -91,22 +82,6 @@ fn bends_of(amplitudes: [F64]) -> List<F64> {
     if not (overlap <= at < amplitudes.size - overlap) { return 0.0 }
     (amplitudes[at - overlap] - 2.0 * amplitudes[at] + amplitudes[at + overlap]).abs()
   })
-}
-
-// Returns for each block the highest amplitude that the band keeps up through some long window
-// around it. A recording that's shorter than such a window is judged as a whole.
-pub fn lasting_floors(amplitudes: [F64], share_below: F64 = dropout_share) -> List<F64> {
-  var floors = List.filled(amplitudes.size.ceil_div(block_size), 0.0)
-  if floors.is_empty() { return floors }
-
-  window_blocks = min(persistence / block_size, floors.size)
-  for first in 0..floors.size - window_blocks + 1 {
-    end = min((first + window_blocks) * block_size, amplitudes.size)
-    floor = quantile(independent(amplitudes[first * block_size..end]), share_below)
-    for edit highest in floors[first..first + window_blocks] { highest = max(highest, floor) }
-  }
-
-  floors
 }
 
 // Returns the variance of the amplitude around its level, where the band is quiet.
@@ -136,9 +111,4 @@ fn usual_variance(levels: [F64], deviations: [F64], bends: [F64], floor: F64) ->
 
 fn signal_to_noise(level: F64, variance: F64) -> F64 {
   min(level * level / (2.0 * variance), max_clarity)
-}
-
-// Leaves out the values that overlap their neighbors.
-pub fn independent(values: [F64]) -> List<F64> {
-  List.filled_by(values.size.ceil_div(overlap), at => values[at * overlap])
 }

@@ -6,8 +6,7 @@
 
 import math
 import parallel
-import ./bands { hops_per_second }
-import ./clarity { overlap }
+import ./bands { hops_per_second, overlap }
 import ./evidence { Heard, Tone }
 import ./runs { Run, runs }
 import ./statistics { around, mean, quantile }

@@ -6,8 +6,9 @@
 
 import math
 import parallel
-import ./bands { Band, LowBand, Phasor, harmonic_count, hop_size, hops_per_second }
-import ./clarity { block_size, clarity, overlap, persistence }
+import ./bands { Band, LowBand, Phasor, harmonic_count, hop_size, hops_per_second, overlap }
+import ./clarity { clarity }
+import ./floors { floor_block_size, persistence }
 import ./format { Channels, Format, Mains }
 import ./runs { Run, runs }
 import ./statistics { mean_of }
@@ -25,7 +26,7 @@ const full_weight = 0.015
 const context_hops = 6 * hops_per_second + persistence
 
 // Clarity is judged in blocks, from one value in every few. Both patterns repeat in this many hops.
-const pattern_hops = block_size * overlap
+const pattern_hops = floor_block_size * overlap
 
 // Returns the frames that have to be heard for the hum in a span to be measured as it is in the
 // whole recording, which has this many frames.

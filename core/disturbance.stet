@@ -7,8 +7,8 @@
 
 import math { tau }
 import parallel
-import ./bands { hops_per_second }
-import ./evidence { Heard, Tone, highest_anchor, is_inner, wrapped }
+import ./bands { hops_per_second, is_inner }
+import ./evidence { Heard, Tone, highest_anchor, wrapped }
 import ./statistics { quantile }
 
 // A band's habits are found for each second, from a sample of the tones within this many hops.

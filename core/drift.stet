@@ -6,7 +6,7 @@
 import parallel
 import ./bands { Phasor, hops_per_second }
 import ./circles { Circle, Sums, Turning }
-import ./clarity { persistence }
+import ./floors { persistence }
 import ./motors { max_mains_error }
 import ./weights { Weighed }
 

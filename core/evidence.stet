@@ -2,7 +2,7 @@
 
 import math { tau }
 import parallel
-import ./bands { Band, LowBand, Phasor, band_reach, hops_per_second }
+import ./bands { Band, LowBand, Phasor, hops_per_second, is_inner }
 import ./clarity { clarity }
 import ./format { Mains }
 import ./runs { Run }
@@ -100,11 +100,6 @@ pub fn Heard.drop(edit self, edges: Run) {
 
 // Turns the weight of a phase into that of a time in hops.
 pub fn Heard.sharpness(self) -> F64 { (tau * @turns_per_hop).powi(2) }
-
-// The bands can't be trusted where they hear the recording start or stop.
-pub fn is_inner(edge: Int, edge_count: Size) -> Bool {
-  band_reach <= edge < edge_count - 1 - band_reach
-}
 
 // Returns the same phase, from -0.5 to 0.5 of a turn.
 pub fn wrapped(turns: F64) -> F64 { turns - turns.round() }

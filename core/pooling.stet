@@ -5,8 +5,7 @@
 // up.
 
 import math
-import ./bands { hops_per_second }
-import ./clarity { overlap }
+import ./bands { hops_per_second, overlap }
 import ./evidence { Heard, wrapped }
 import ./smoothing { Timing }
 

@@ -4,6 +4,7 @@ import ./bands { Band, LowBand, Phasor }
 import ./circles { Circle, Sums }
 import ./clarity { max_share_of_full_scale }
 import ./drift { Drift, circles_along, lasting_pieces, piece_size, window_size }
+import ./floors { highest_floors }
 import ./runs { Run }
 
 // A long window sees through singing and hiss, and a short one fits between a start and a stop.
@@ -62,14 +63,9 @@ pub fn stills_of(pieces: [Sums], spans: [Run], low: LowBand) -> List<Still> {
 
 // Returns for each piece the largest size that's kept up through some long window around it.
 fn lasting_sizes(sizes: [F64]) -> List<F64> {
-  window = min(lasting_pieces, sizes.size)
-  var floors = List.filled(sizes.size, 0.0)
-  for first in 0..sizes.size - window + 1 {
-    floor = sizes[first..first + window].min() else panic("a window has pieces")
-    for edit highest in floors[first..first + window] { highest = max(highest, floor) }
-  }
-
-  floors
+  highest_floors(sizes.size, lasting_pieces, (first, end) => {
+    sizes[first..end].min() else panic("a window has pieces")
+  })
 }
 
 // Returns a circle for each piece, from the windows around it that fit best. One that spans a start

@@ -7,8 +7,8 @@
 import parallel
 import ./bands { Band, Phasor, band_reach, hops_per_second }
 import ./drift { piece_size }
+import ./shakes { shakes_of }
 import ./statistics { around, largest_around, mean, quantile }
-import ./weights { shakes_of }
 
 // A level is measured within this many hops, and compared with what's usual within this many
 // pieces.

@@ -1,10 +1,9 @@
 // Follows the hum through a recording, to find the tape's speed in each hop.
 
 import math { pi }
-import ./bands { LowBand, band_reach, harmonic_count, hops_per_second }
+import ./bands { LowBand, band_reach, harmonic_count, hops_per_second, overlap }
 import ./buzz { drop_buzz, drop_still }
 import ./claps { shares_under_claps }
-import ./clarity { overlap }
 import ./crossfades { crossfades }
 import ./disturbance { distrust_disturbed }
 import ./evidence { Heard, drop_unbelievable, hear, highest_anchor, max_speed, min_speed }

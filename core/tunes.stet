@@ -5,9 +5,9 @@
 
 import parallel
 import ./bands { hops_per_second }
-import ./clarity { persistence }
 import ./course { max_offset }
 import ./evidence { Heard, Measurement, disagreement, highest_anchor, measure }
+import ./floors { persistence }
 import ./runs { Run, runs }
 import ./statistics { mean_of, quantile }
 

@@ -4,27 +4,22 @@
 // The two hums beat, so the band's level isn't steady even where there's nothing else. But singing
 // is louder than they ever are, or moves more quickly.
 
-import ./bands { Band, Phasor }
-import ./clarity { block_size, lasting_floors }
-import ./evidence { is_inner }
+import ./bands { Band, Phasor, is_inner }
+import ./floors { floor_block_size, lasting_floors }
 import ./runs { runs }
-import ./statistics { around, largest_around, mean }
+import ./shakes { calm_weight, shakes_of }
+import ./statistics { largest_around }
 
 // A band holds a loud sound wherever it's over this many times its floor, or within two hops of
 // that.
 const max_swell = 3.0
 const swell_reach = 2
 
-// Shakes are measured within this many hops, and count against a phasor once they're over this many
-// times their floor.
-const shake_reach = 3
+// Shakes count against a phasor once they're over this many times their floor.
 const max_shake = 30.0
 
 // A floor is found from this share of the time, since a singer's breaths may leave no more clear.
 const breath_share = 0.02
-
-// Even with no hiss, a still tone shakes its band by this share of its power.
-pub const own_shake = 1e-8
 
 // A guess at the player's hum may miss this share of it. With no hiss, that would pass for singing.
 const missed_share = 0.03
@@ -40,8 +35,7 @@ pub fn Weighed.new(take band: Band) -> Weighed {
   shakes = shakes_of(band.phasors)
   floors = lasting_floors(shakes, breath_share)
   calm = List.filled_by(shakes.size, edge => {
-    allowed = max_shake * floors[edge / block_size] + own_shake * band.phasors[edge].power()
-    if shakes[edge] > allowed { (allowed / shakes[edge]).powi(2) } else { 1.0 }
+    calm_weight(shakes[edge], max_shake * floors[edge / floor_block_size], band.phasors[edge])
   })
 
   // Where the two hums cancel, the floor is so low that the rest of their beat seems loud. But a
@@ -70,22 +64,12 @@ pub fn Weighed.without(self, hum: [Phasor]) -> Weighed {
 
 pub fn Weighed.ignore(edit self, start: Size, end: Size) { @weights[start..end].fill(0.0) }
 
-// Returns the mean square of the band's second differences around each edge.
-pub fn shakes_of(phasors: [Phasor]) -> List<F64> {
-  bends = List.filled_by(phasors.size, edge => {
-    if not is_inner(edge, phasors.size) { return 0.0 }
-    (phasors[edge - 1] - phasors[edge] * 2.0 + phasors[edge + 1]).power()
-  })
-
-  List.filled_by(bends.size, edge => mean(around(bends, edge, shake_reach)))
-}
-
 // Keeps the weights of the edges that are free of loud sounds.
 fn where_quiet(weights: [F64], amplitudes: [F64]) -> List<F64> {
   peaks = List.filled_by(amplitudes.size, edge => largest_around(amplitudes, edge, swell_reach))
   floors = lasting_floors(peaks, breath_share)
   List.filled_by(peaks.size, edge => {
-    is_quiet = peaks[edge] <= max_swell * floors[edge / block_size]
+    is_quiet = peaks[edge] <= max_swell * floors[edge / floor_block_size]
     if is_quiet and is_inner(edge, peaks.size) { weights[edge] } else { 0.0 }
   })
 }

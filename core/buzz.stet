@@ -5,9 +5,10 @@
 // the rival wavers, it's the tape's. If it's steady, it may as well be a motor.
 
 import parallel
-import ./course { Course, max_offset }
+import ./course { Course, course_block_size, max_speed_gap }
 import ./evidence { Heard, highest_anchor, max_speed_error }
-import ./motors { are_overtones, block_size, max_mains_error }
+import ./format { max_mains_error }
+import ./motors { are_overtones }
 import ./runs { Run, runs }
 
 // A band has lost its tone if its level has fallen by this much, which is 6 dB.
@@ -16,7 +17,7 @@ const min_fall = 0.7
 // Drops the tones that may be the player's, wherever their rival is the tape's. Returns the edges
 // where it can't be told whose hum is whose. The bands were tuned to `speeds`.
 pub fn drop_buzz(edit bands: [Heard], speeds: [F64]) -> List<Run> {
-  blocks = parallel.filled_by(speeds.size.ceil_div(block_size), block => {
+  blocks = parallel.filled_by(speeds.size.ceil_div(course_block_size), block => {
     Block(courses_in(block, bands, speeds))
   })
 
@@ -43,7 +44,7 @@ pub fn drop_buzz(edit bands: [Heard], speeds: [F64]) -> List<Run> {
 
 // Drops every tone that holds still. Once the caller has named the player, they need no rival.
 pub fn drop_still(edit bands: [Heard], speeds: [F64]) {
-  blocks = parallel.filled_by(speeds.size.ceil_div(block_size), block => {
+  blocks = parallel.filled_by(speeds.size.ceil_div(course_block_size), block => {
     still_bands(courses_in(block, bands, speeds))
   })
 
@@ -54,13 +55,13 @@ pub fn drop_still(edit bands: [Heard], speeds: [F64]) {
 
 fn courses_in(block: Size, bands: [Heard], speeds: [F64]) -> List<Course> {
   // The last block reaches back, so that it has as much to go on as the others.
-  end = min((block + 1) * block_size, speeds.size)
-  start = max(end - block_size, 0)
+  end = min((block + 1) * course_block_size, speeds.size)
+  start = max(end - course_block_size, 0)
   bands.map(band => Course(band.excerpt(start, end), speeds[start..end]))
 }
 
 fn edges_of(block: Size, hop_count: Size) -> Run {
-  Run { start: block * block_size, end: min((block + 1) * block_size, hop_count + 1) }
+  Run { start: block * course_block_size, end: min((block + 1) * course_block_size, hop_count + 1) }
 }
 
 // Returns the runs of blocks that have a rival. Singing can hide one for a long time, so it lasts
@@ -112,7 +113,7 @@ fn Block.hides(self, rival: Rival) -> Bool {
 fn still_bands(courses: [Course]) -> List<Size> {
   var still = List<Size>()
   for at, course in courses {
-    if course.is_heard() and (course.speed() - 1.0).abs() <= max_offset and course.is_steady() {
+    if course.is_heard() and (course.speed() - 1.0).abs() <= max_speed_gap and course.is_steady() {
       still.push(at)
     }
   }
@@ -150,7 +151,7 @@ fn outvotes(rival: Course, still: [Size], courses: [Course]) -> Bool {
   for at, course in courses {
     if course.is_heard()
         and not still.has(at)
-        and (course.speed() - rival.speed()).abs() <= max_offset {
+        and (course.speed() - rival.speed()).abs() <= max_speed_gap {
       allies.push_unique(course.harmonic)
     }
   }

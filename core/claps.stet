@@ -60,9 +60,9 @@ fn clap_noise(bands: [Heard], channel: Size) -> List<F64> {
     if band.channel == channel and band.harmonic > highest_anchor { higher.push(at) }
   }
 
-  shakes = parallel.map(higher, at => shakes_of(bands[at]))
-  noise = parallel.filled_by(shakes[0].size, edge => {
-    quantile(shakes.map(band => band[edge]), calm_share)
+  by_band = parallel.map(higher, at => squared_deviations(bands[at]))
+  noise = parallel.filled_by(by_band[0].size, edge => {
+    quantile(by_band.map(band => band[edge]), calm_share)
   })
 
   usual = parallel.filled_by(noise.size.ceil_div(noise_block_size), block => {
@@ -76,7 +76,7 @@ fn clap_noise(bands: [Heard], channel: Size) -> List<F64> {
 }
 
 // Returns the mean square of how far the amplitude is from its usual one, at and beside each edge.
-fn shakes_of(band: Heard) -> List<F64> {
+fn squared_deviations(band: Heard) -> List<F64> {
   amplitudes = band.tones.map(tone => tone.level.exp())
   usual = List.filled_by(amplitudes.size.ceil_div(hops_per_second), second => {
     middle = second * hops_per_second + hops_per_second / 2

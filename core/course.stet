@@ -5,6 +5,9 @@ import ./evidence { Heard, measure }
 import ./runs { runs }
 import ./statistics { mean, mean_of, mean_square, quantile, variance }
 
+// Tones are compared through blocks of this many hops, in which a singer breathes once or twice.
+pub const course_block_size = 8 * hops_per_second
+
 // Speeds are averaged over spans of this many hops, which keeps the wow and loses most of the
 // noise.
 const span_size = 5
@@ -12,7 +15,7 @@ const spans_per_second = hops_per_second / span_size
 
 // Two tones agree if their speeds are this close. Following either then keeps the pitch within
 // 0.3%.
-pub const max_offset = 0.0025
+pub const max_speed_gap = 0.0025
 
 // Nothing is judged from fewer spans than this.
 const min_spans = 5
@@ -101,8 +104,8 @@ pub fn Course.plainly_wavers(self) -> Bool {
 // or a third of the time, or swing widely in the few moments when it's heard.
 pub fn Course.differs_from(self, speed: F64) -> Bool {
   (spread, noise) = (variance(@speeds).sqrt(), @noise.sqrt())
-  far = max(max_offset, 2.0 * noise)
-  (@speed() - speed).abs() > max(max_offset, max(4.0 * @error(), spread - noise))
+  far = max(max_speed_gap, 2.0 * noise)
+  (@speed() - speed).abs() > max(max_speed_gap, max(4.0 * @error(), spread - noise))
     or 3 * @speeds.count(own => (own - speed).abs() > far) > @spans.size
     or spread > 2.5 * far
 }

@@ -23,7 +23,7 @@ const plain_excess = 6.0
 const usual_reach = 6 * hops_per_second
 
 // The hum has to be followed within this many hops on each side.
-const max_gap = 2 * hops_per_second
+const take_reach = 2 * hops_per_second
 
 // The level in a lurch is compared with that of this many hops on each side. Even with no noise,
 // it's only trusted to this share of itself.
@@ -88,8 +88,8 @@ fn Lurch.hops(self) -> Run {
 
 // Where the hum just starts or stops, its level changes too.
 fn Lurch.is_between_takes(self, followed: [F64?]) -> Bool {
-  followed[..@hops().start].last_items(max_gap).any(speed => speed is not none)
-    and followed[@hops().end..].first_items(max_gap).any(speed => speed is not none)
+  followed[..@hops().start].last_items(take_reach).any(speed => speed is not none)
+    and followed[@hops().end..].first_items(take_reach).any(speed => speed is not none)
 }
 
 fn lurches_in(leads: [F64], followed: [F64?], reach: Size) -> List<Lurch> {

@@ -7,7 +7,7 @@ import parallel
 import ./bands { Phasor, hops_per_second }
 import ./circles { Circle, Sums, Turning }
 import ./floors { persistence }
-import ./motors { max_mains_error }
+import ./format { max_mains_error }
 import ./weights { Weighed }
 
 // The bands are cut into pieces of this many hops. The mains keeps one frequency through each.
@@ -41,7 +41,7 @@ const best_error = 2e-5
 
 // A tone that's further than this from the mains isn't the player's. That's 0.1%, with room for a
 // jump in its phase.
-const max_offset = 0.0012
+const max_stray = 0.0012
 
 pub type Drift {
   // The turns that the first harmonic would make in a hop, if it didn't drift.
@@ -207,5 +207,5 @@ fn Drift.slips(self, weighed: Weighed) -> List<Reading> {
 pub fn stays_at_mains(phasors: [Phasor], turns_per_hop: F64) -> Bool {
   var turning = Phasor {}
   for edge in 1..phasors.size { turning += phasors[edge] * phasors[edge - 1].mirrored() }
-  turning.turns_from(Phasor { re: 1.0 }).abs() <= max_offset * turns_per_hop
+  turning.turns_from(Phasor { re: 1.0 }).abs() <= max_stray * turns_per_hop
 }

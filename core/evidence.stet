@@ -22,7 +22,7 @@ pub const max_speed = 1.15
 pub const highest_anchor = 3
 
 // A band is accepted or not for a block at a time, by how it agrees on both sides of that block.
-const block_size = hops_per_second / 2
+const verdict_block_size = hops_per_second / 2
 const agreement_reach = 2 * hops_per_second
 const min_shared_hops = 15
 const max_disagreement = 0.005
@@ -113,7 +113,7 @@ pub fn drop_unbelievable(edit bands: [Heard], speeds: [F64]) {
     verdicts = add_band(edit pool, measured, band.harmonic)
     drop_impossible(edit band, measured)
     for edge, edit tone in band.tones[..speeds.size] {
-      if not verdicts[edge / block_size] { tone.drop() }
+      if not verdicts[edge / verdict_block_size] { tone.drop() }
     }
   }
 }
@@ -150,14 +150,14 @@ pub fn measure(band: Heard, speeds: [F64]) -> List<Measurement> {
 fn add_band(edit pool: [Measurement], band: [Measurement], harmonic: Size) -> List<Bool> {
   require band.size == pool.size
 
-  verdicts = List.filled_by(band.size.ceil_div(block_size), block => {
-    start = max(block * block_size - agreement_reach, 0)
-    end = min((block + 1) * block_size + agreement_reach, band.size)
+  verdicts = List.filled_by(band.size.ceil_div(verdict_block_size), block => {
+    start = max(block * verdict_block_size - agreement_reach, 0)
+    end = min((block + 1) * verdict_block_size + agreement_reach, band.size)
     is_believable(pool[start..end], band[start..end], harmonic)
   })
 
   for hop, heard in band {
-    if heard.weight > 0.0 and verdicts[hop / block_size] {
+    if heard.weight > 0.0 and verdicts[hop / verdict_block_size] {
       edit pooled = pool[hop]
       pooled.weight += heard.weight
       pooled.speed += (heard.speed - pooled.speed) * heard.weight / pooled.weight

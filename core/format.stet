@@ -1,4 +1,4 @@
-// How a recording's samples are laid out.
+// How a recording's samples are laid out, and the mains that it was made beside.
 
 // Stereo samples are interleaved, with the left one first.
 pub table Channels | count: Int {
@@ -16,3 +16,6 @@ pub table Mains | hertz: F64 {
   fifty_hertz   | 50.0
   sixty_hertz   | 60.0
 }
+
+// The mains is within 0.1% of its own frequency. The rest is for the error in measuring it.
+pub const max_mains_error = 0.0011

@@ -4,25 +4,19 @@
 // the hum's other harmonics are still there, and they agree with each other and not with it.
 
 import parallel
-import ./bands { hops_per_second }
-import ./course { Course, max_offset }
+import ./course { Course, course_block_size, max_speed_gap }
 import ./evidence { Heard, Measurement, disagreement, highest_anchor, measure }
+import ./format { max_mains_error }
 import ./runs { Run, runs }
 import ./statistics { mean, variance }
-
-// A vote is taken for each block, in which a singer breathes once or twice.
-pub const block_size = 8 * hops_per_second
-
-// The mains is within 0.1% of its own frequency. The rest is for the error in measuring it.
-pub const max_mains_error = 0.0011
 
 // A tone plainly wavers if its speed has this many times the variance that's otherwise explained.
 const plain_waver = 4.0
 
-// The bands were tuned to `speeds`.
+// Takes a vote in each block. The bands were tuned to `speeds`.
 pub fn drop_motors(edit bands: [Heard], speeds: [F64]) {
-  verdicts = parallel.filled_by(speeds.size.ceil_div(block_size), block => {
-    (start, end) = (block * block_size, min((block + 1) * block_size, speeds.size))
+  verdicts = parallel.filled_by(speeds.size.ceil_div(course_block_size), block => {
+    (start, end) = (block * course_block_size, min((block + 1) * course_block_size, speeds.size))
     voters = bands.map(band => Voter(band.excerpt(start, end), speeds[start..end]))
     voters.map(voter => if voter.band.harmonic <= highest_anchor {
       verdict_on(voter, voters)
@@ -37,8 +31,8 @@ pub fn drop_motors(edit bands: [Heard], speeds: [F64]) {
   for at, edit band in bands {
     for doubted in runs(verdicts.map(block => block[at] != :upheld)) {
       if not verdicts[doubted.start..doubted.end].any(block => block[at] == :outvoted) { continue }
-      start = max(doubted.start - 1, 0) * block_size
-      end = min((doubted.end + 1) * block_size, band.tones.size)
+      start = max(doubted.start - 1, 0) * course_block_size
+      end = min((doubted.end + 1) * course_block_size, band.tones.size)
       band.drop(Run { start, end })
     }
   }
@@ -59,12 +53,12 @@ data Vote { harmonic: Size, offset: F64 }
 fn verdict_on(suspect: Voter, voters: [Voter]) -> Verdict {
   votes = voters.filter_map(voter => {
     offset = try disagreement(suspect.heard, voter.heard)
-    if offset.abs() > max_offset and wavers_alone(suspect, voter) { return none }
+    if offset.abs() > max_speed_gap and wavers_alone(suspect, voter) { return none }
     Vote { harmonic: voter.band.harmonic, offset }
   })
 
   allies = harmonics_near(0.0, votes)
-  against = votes.filter(vote => vote.offset.abs() > max_offset)
+  against = votes.filter(vote => vote.offset.abs() > max_speed_gap)
   is_outvoted = against.any(vote => {
     rivals = harmonics_near(vote.offset, against)
     rivals.size > allies.size and not are_overtones(rivals)
@@ -99,7 +93,7 @@ fn wavers_alone(suspect: Voter, voter: Voter) -> Bool {
 fn harmonics_near(offset: F64, votes: [Vote]) -> List<Size> {
   var harmonics = List<Size>()
   for vote in votes {
-    if (vote.offset - offset).abs() <= max_offset { harmonics.push_unique(vote.harmonic) }
+    if (vote.offset - offset).abs() <= max_speed_gap { harmonics.push_unique(vote.harmonic) }
   }
 
   harmonics

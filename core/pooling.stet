@@ -10,7 +10,7 @@ import ./evidence { Heard, wrapped }
 import ./smoothing { Timing }
 
 // The hum can be picked up again after it has been hidden for this many hops.
-pub const max_gap = hops_per_second * 3 / 10
+pub const max_hidden_hops = hops_per_second * 3 / 10
 
 // A memory's weight halves in about half a second, so a band whose hum has changed is soon learned
 // again. Below the least weight, it's forgotten.
@@ -47,12 +47,17 @@ pub fn pool_timings(bands: [Heard], speeds: [F64], is_tuned: Bool) -> List<Timin
   for edge in 0..speeds.size + 1 {
     if edge > 0 { tuned_lead += speeds[edge - 1] - 1.0 }
     pool.age(if is_tuned { tuned_drift } else { untuned_drift })
-    if gap > 0 and (gap > max_gap or not is_tuned or pool.has_stopped(edge)) { pool.forget() }
+    if gap > 0 and (gap > max_hidden_hops or not is_tuned or pool.has_stopped(edge)) {
+      pool.forget()
+    }
 
     var votes = pool.votes(edge)
     if pool.last_before_jump(votes, edge) is some(last) {
       // The bands that happened to stay in step were crossing the jump too.
-      for edit timing in timings[max(last + 1, edge - max_gap / 2)..] { timing.weight = 0.0 }
+      for edit timing in timings[max(last + 1, edge - max_hidden_hops / 2)..] {
+        timing.weight = 0.0
+      }
+
       pool.forget()
       votes = pool.votes(edge)
     }
@@ -155,7 +160,7 @@ fn Pool.votes(self, edge: Size) -> List<Vote> {
 fn Pool.last_before_jump(self, votes: [Vote], edge: Size) -> Size? {
   _ = try furthest_out_of_step(votes)
   jumped = votes.filter(vote => {
-    was_in_step = vote.weight > 0.0 and edge - @memories[vote.band].edge <= max_gap
+    was_in_step = vote.weight > 0.0 and edge - @memories[vote.band].edge <= max_hidden_hops
     was_in_step and (vote.lead - @expected_lead).abs() > min_jump
   })
 

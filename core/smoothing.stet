@@ -24,7 +24,7 @@ const cost_of_rise = 1.0
 
 // The wobble may change after each block of this many timings, if that lowers the surprise by this
 // much. A lower cost lets other sounds pass for rough patches, and a higher one misses slight ones.
-const block_size = 10
+const wobble_block_size = 10
 const cost_of_change = 25.0
 
 // As a disturbance dies away, the lead swings back as if the tape had lurched. So for this many
@@ -111,7 +111,10 @@ fn local_wobbles(timings: [Timing], overall: F64) -> List<F64> {
   var wobbles = List.filled(timings.size, 0.0)
   for passage in passages {
     // A rough patch swells and dies away, so it's wider than the part that stands out.
-    (start, end) = (max(passage.start - block_size, 0), min(passage.end + block_size, timings.size))
+    (start, end) = (
+      max(passage.start - wobble_block_size, 0),
+      min(passage.end + wobble_block_size, timings.size),
+    )
     for edit wobble in wobbles[start..end] { wobble = max(wobble, passage.wobble) }
   }
 
@@ -135,7 +138,7 @@ fn likeliest_passages(timings: [Timing]) -> List<Passage> {
   var latest = wobbles_to_try(timings).map(wobble => Passage { wobble })
   var filters = latest.map(passage => Filter(timings, passage.wobble))
   var best = latest[0], best_before = List<Passage>()
-  for block in timings.chunks(block_size) {
+  for block in timings.chunks(wobble_block_size) {
     best_before.push(best)
     for at, edit passage in latest {
       if best.cost + cost_of_change < passage.cost {
@@ -151,7 +154,7 @@ fn likeliest_passages(timings: [Timing]) -> List<Passage> {
 
   var passages: List<Passage> = [best]
   while best.start > 0 {
-    best = best_before[best.start / block_size]
+    best = best_before[best.start / wobble_block_size]
     passages.push(best)
   }
 

@@ -12,7 +12,7 @@ import ./joins { smooth_between_joins }
 import ./motors { drop_motors }
 import ./other_mains { mistaken_runs }
 import ./player { PlayerHum }
-import ./pooling { max_gap, pool_timings }
+import ./pooling { max_hidden_hops, pool_timings }
 import ./runs { Run, runs }
 import ./smoothing { Estimate, Timing }
 import ./statistics { mean, quantile, variance }
@@ -205,7 +205,9 @@ fn doubtful_hops(run: [Timing], estimates: [Estimate], min_weight: F64) -> List<
 
   for gap in runs(is_unheard) {
     has_restart = run[gap.start + 1..gap.end + 1].any(timing => timing.is_restart)
-    if has_restart or gap.end - gap.start > max_gap { is_doubtful[gap.start..gap.end].fill(true) }
+    if has_restart or gap.end - gap.start > max_hidden_hops {
+      is_doubtful[gap.start..gap.end].fill(true)
+    }
   }
 
   for piece in runs(is_doubtful.map(doubtful => not doubtful)) {

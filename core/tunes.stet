@@ -5,7 +5,7 @@
 
 import parallel
 import ./bands { hops_per_second }
-import ./course { max_offset }
+import ./course { max_speed_gap }
 import ./evidence { Heard, Measurement, disagreement, highest_anchor, measure }
 import ./floors { persistence }
 import ./runs { Run, runs }
@@ -45,7 +45,7 @@ pub fn tunes_in(bands: [Heard], speeds: [F64]) -> List<Tune> {
       own = measured[at][hops.start..hops.end]
       for band, other in bands {
         offset = disagreement(own, measured[band][hops.start..hops.end]) else continue
-        if other.harmonic % bands[at].harmonic == 0 and offset.abs() <= max_offset {
+        if other.harmonic % bands[at].harmonic == 0 and offset.abs() <= max_speed_gap {
           tunes.push(Tune { band, edges: Run { start: hops.start, end: hops.end + 1 } })
         }
       }

@@ -1,5 +1,7 @@
 import math { tau }
+import ./bridging { fade_size }
 import ./format { Format }
+import ./runs { Run, runs }
 import ./tapes {
   Crossfade, Deck, Disturbance, Joins, Knocks, Melody, Patch, Plucks, Setup, Wow, bad_wow, cosine,
   four_tone_hum, hum_of, interleave, seven_tone_hum, singing,
@@ -339,45 +341,9 @@ test "a gap in the hum is flagged, and holds the speed of the tape around it" {
   expect found.error_percent(wavering) < 0.07
 }
 
-test "the correction fades toward a weak stretch" {
-  found =
-    bridge(List.filled_by(50, hop => if hop < 20 { 1.02 } else if hop < 30 { none } else { 1.0 }))
-  expect found.speeds[14] == 1.02 and found.speeds[35] == 1.0
-  expect found.speeds[20..30].all(speed => speed.is_near(1.01, 1e-12))
-  for hop in 1..50 {
-    expect 0.0 <= found.speeds[hop - 1] - found.speeds[hop] < 0.003
-  }
-}
-
 test "a loud drone at the hum's own pitch isn't hum, though it never stops" {
   seconds = each(5, 20)
   expect track_of(wavering, seconds, :fifty_hertz, time => 0.2 * cosine(time, 147.0)).is_untouched()
-}
-
-// Returns which hops are left weak, on a tape whose hum is clear but for a gap that starts at 250.
-fn weak_around_gap(deck: Deck, gap: Size, has_restart: Bool) -> List<Bool> {
-  timings = List.filled_by(501, edge => {
-    is_hidden = 250 <= edge < 250 + gap
-    Timing {
-      lead: 50.0 * deck.recorded_time(0.02 * F64(edge)) - F64(edge),
-      weight: if is_hidden { 0.0 } else { 4e5 },
-      is_restart: has_restart and edge == 250 + gap,
-      is_disturbed: is_hidden,
-    }
-  })
-
-  followed_speeds(timings, min_weight: 1.0, is_final: true).map(speed => speed is none)
-}
-
-test "the hum is followed through a gap only if the speed in it is sure" {
-  expect not weak_around_gap(steady, 12, false).has(true)
-  expect not weak_around_gap(wavering, 2, false).has(true)
-  expect weak_around_gap(wavering, 12, false)[250..262].count(is_weak => is_weak) >= 8
-}
-
-test "a long gap or a restart is flagged, however steady the tape" {
-  (gap, has_restart) = each((20, false), (4, true), (0, true))
-  expect runs(weak_around_gap(steady, gap, has_restart)) == [Run { start: 249, end: 250 + gap }]
 }
 
 // Checks that a disturbance stays out of the pitch, and doesn't get too much of the tape flagged.

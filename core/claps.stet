@@ -7,6 +7,7 @@
 import parallel
 import ./bands { hops_per_second, independent, overlap }
 import ./evidence { Heard, highest_anchor }
+import ./smoothing { Timing }
 import ./statistics { around, mean_square, quantile }
 
 // Singing shakes many of the bands too, so the noise is read from the calmest share of them.
@@ -31,12 +32,12 @@ const clap_harm = 8.0
 // A timing keeps this share of its weight whatever is heard, in case that wasn't a clap.
 const min_share = 0.01
 
-// Returns the share of each timing's weight that's left once claps are allowed for. The weights
+// Gives each timing the share of its weight that's left once claps are allowed for. The timings
 // were pooled from these bands, which have to be all of the harmonics.
-pub fn shares_under_claps(bands: [Heard], weights: [F64]) -> List<F64> {
+pub fn allow_for_claps(edit timings: [Timing], bands: [Heard]) {
   channels = bands.count(band => band.harmonic == 1)
   noises = List.filled_by(channels, channel => clap_noise(bands, channel))
-  List.filled_by(weights.size, edge => {
+  for edge, edit timing in timings {
     var total_weight = 0.0, total_noise = 0.0
     for band in bands {
       (tone, noise) = (band.tones[edge], noises[band.channel][edge])
@@ -47,10 +48,10 @@ pub fn shares_under_claps(bands: [Heard], weights: [F64]) -> List<F64> {
       }
     }
 
-    if total_noise == 0.0 { return 1.0 }
+    if total_noise == 0.0 { continue }
     lead_variance = F64(overlap * channels) * total_noise / total_weight.powi(2)
-    max(1.0 / (1.0 + weights[edge] * lead_variance), min_share)
-  })
+    timing.share_under_clap = max(1.0 / (1.0 + timing.weight * lead_variance), min_share)
+  }
 }
 
 // Returns the variance that claps add to each part of a phasor, at each edge of this channel.

@@ -9,6 +9,7 @@ import parallel
 import ./bands { hops_per_second, overlap }
 import ./evidence { Heard, Tone }
 import ./runs { Run, runs }
+import ./smoothing { Timing }
 import ./statistics { around, mean, quantile }
 
 // A lurch is sought within each of these numbers of hops of its middle, and compared with twice as
@@ -58,6 +59,12 @@ pub fn crossfades(bands: [Heard], followed: [F64?]) -> List<Run> {
   }
 
   found
+}
+
+// Drops the timings in a crossfade's hops, after which the hum starts afresh.
+pub fn cut_out(edit timings: [Timing], hops: Run) {
+  for edit timing in timings[hops.start..hops.end] { timing.weight = 0.0 }
+  timings[hops.end - 1].is_restart = true
 }
 
 // Returns the hops that the tape has gained by each edge. In a gap, its speed changes evenly.

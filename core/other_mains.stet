@@ -2,6 +2,7 @@
 // caller named the wrong one. Following it would put the pitch 10% off.
 
 import ./bands { LowBand }
+import ./bridging { bridge }
 import ./evidence { Heard, hear }
 import ./format { Mains }
 import ./runs { Run, runs }
@@ -10,27 +11,22 @@ import ./runs { Run, runs }
 const highest_witness = 7
 
 // On a slow tape, the fourth harmonic of 50 Hz passes for the third of 60 Hz on a fast one. This
-// returns the followed runs where it may have. `bands` are the ones that were followed, and
-// `speeds` are `followed` with its gaps bridged.
-pub fn mistaken_runs(
-  low: LowBand,
-  mains: Mains,
-  bands: [Heard],
-  followed: [F64?],
-  speeds: [F64],
-) -> List<Run> {
-  if mains != :sixty_hertz { return [] }
+// drops the followed runs where it may have. `bands` are the ones that were followed.
+pub fn drop_other_mains(edit followed: [F64?], bands: [Heard], low: LowBand, mains: Mains) {
+  if mains != :sixty_hertz { return }
   suspects =
     runs(followed.map(speed => speed is not none)).filter(run => rests_on_third(bands, run))
-  if suspects.is_empty() { return [] }
+  if suspects.is_empty() { return }
 
   // If that tone is a fourth harmonic, the others waver along with it, where 60 Hz has none.
   // Singing may hide them in some runs, so what's found in one counts against all.
-  other_speeds = speeds.map(speed => speed * (3.0 * 60.0) / (4.0 * 50.0))
+  other_speeds = bridge(followed).speeds.map(speed => speed * (3.0 * 60.0) / (4.0 * 50.0))
   has_witness = hear(low, :fifty_hertz, other_speeds, highest_witness)
     .any(band => band.harmonic != 4 and band.keeps_to(other_speeds, suspects))
 
-  if has_witness { suspects } else { [] }
+  if has_witness {
+    for run in suspects { followed[run.start..run.end].fill(none) }
+  }
 }
 
 // Returns whether the first two harmonics are missing from most of a run.

@@ -34,8 +34,15 @@ const step_blur = 18
 // The edges where one of the bands may hold a tune, or an overtone of one.
 pub data Tune { band: Size, edges: Run }
 
-// The bands were tuned to `speeds`. Only those that can set the pitch by themselves are searched.
-pub fn tunes_in(bands: [Heard], speeds: [F64]) -> List<Tune> {
+// Adds this pass's tunes to those that are `known`, and drops them all. A tune may only show in
+// some passes, and mustn't be followed in the others. The bands were tuned to `speeds`.
+pub fn drop_tunes(edit bands: [Heard], speeds: [F64], edit known: List<Tune>) {
+  known.append(tunes_in(bands, speeds))
+  for tune in known { bands[tune.band].drop(tune.edges) }
+}
+
+// Only the bands that can set the pitch by themselves are searched.
+fn tunes_in(bands: [Heard], speeds: [F64]) -> List<Tune> {
   measured = parallel.map(bands, band => measure(band, speeds))
   anchors = measured[..bands.count(band => band.harmonic <= highest_anchor)]
   var tunes = List<Tune>()

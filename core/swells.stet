@@ -31,13 +31,13 @@ const min_errors = 4.0
 const harmless_share = 0.01
 const swell_reach = hops_per_second
 
-// Where the hum is under this share of its usual level, it's too faint to be measured afresh.
-// What's over `max_share` of that level is a note.
-const min_share = 0.25
-const max_share = 2.0
+// Where the hum's gain is under the least factor, it's too faint to be measured afresh. What's over
+// the most is a note.
+const min_factor = 0.25
+const max_factor = 2.0
 
-// The hum has this `share` of its usual level. Another share, `doubt`, may have been missed.
-pub data Gain { share: F64 = 1.0, doubt: F64 = 0.0 }
+// The hum is at `factor` times its usual level. Another `doubt` times that may have been missed.
+pub data Gain { factor: F64 = 1.0, doubt: F64 = 0.0 }
 
 // Returns the band as it would be if the hum had kept its usual level.
 pub fn leveled(band: Band, gains: [Gain]) -> Band {
@@ -45,7 +45,7 @@ pub fn leveled(band: Band, gains: [Gain]) -> Band {
     ..band,
     phasors: List.filled_by(
       gains.size,
-      edge => band.phasors[edge] / max(gains[edge].share, min_share),
+      edge => band.phasors[edge] / max(gains[edge].factor, min_factor),
     ),
   }
 }
@@ -87,7 +87,7 @@ fn readings_of(heard: [Phasor], hum: [Phasor]) -> List<Reading> {
   (levels, least_noises) = (usual_by_piece(amplitudes, 0.5), usual_by_piece(across, calm_share))
   List.filled_by(hum.size, edge => {
     level = levels[edge / piece_size]
-    if amplitudes[edge] == 0.0 or along[edge].abs() >= max_share * level { return Reading {} }
+    if amplitudes[edge] == 0.0 or along[edge].abs() >= max_factor * level { return Reading {} }
     noise = max(least_noises[edge / piece_size], max(across[edge], shakes[edge]))
     Reading {
       size: along[edge] / level - 1.0,
@@ -131,7 +131,7 @@ fn Swell.is_plain(self) -> Bool { @size.abs() > min_errors * @error + harmless_s
 fn Swell.gain(self, nearby: F64) -> Gain {
   if nearby == 0.0 { return Gain {} }
   trust = if @is_plain() { 1.0 } else { 1.0 / (1.0 + (min_errors * @error / nearby).powi(2)) }
-  share = max(1.0 + trust * @size, 0.0)
+  factor = max(1.0 + trust * @size, 0.0)
   doubt = min(@error + (1.0 - trust) * @size.abs(), nearby)
-  Gain { share, doubt: if share < min_share { share + doubt } else { doubt } }
+  Gain { factor, doubt: if factor < min_factor { factor + doubt } else { doubt } }
 }

@@ -60,10 +60,10 @@ pub fn broken_pieces(weighed: Weighed, hum: [Phasor], radii: [F64], loudest: F64
   for start in 0..hum.size by moment_size {
     var weight = 0.0, total = Phasor {}, power = 0.0
     for edge in start..min(start + moment_size, hum.size) {
-      (rest, share) = (weighed.band.phasors[edge] - hum[edge], weighed.calm[edge])
-      weight += share
-      total += rest * share
-      power += rest.power() * share
+      (rest, calm) = (weighed.band.phasors[edge] - hum[edge], weighed.calm[edge])
+      weight += calm
+      total += rest * calm
+      power += rest.power() * calm
     }
 
     if 2.0 * weight < F64(moment_size) { continue }

@@ -44,7 +44,7 @@ pub fn Weighed.new(take band: Band) -> Weighed {
   is_loud =
     List.filled_by(weights.size, edge => weights[edge] == 0.0 and is_inner(edge, weights.size))
   for loud in runs(is_loud) {
-    if calm[loud.start..loud.end].all(share => share == 1.0) {
+    if calm[loud.start..loud.end].all(weight => weight == 1.0) {
       weights[loud.start..loud.end].fill(1.0)
     }
   }

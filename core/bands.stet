@@ -110,6 +110,8 @@ pub fn LowBand.new(samples: [F32], format: Format) -> LowBand {
   }
 }
 
+pub fn LowBand.channel_count(self) -> Size { @channels.size }
+
 fn peak_of(samples: [F32]) -> F32 {
   var peak = F32(0)
   for sample in samples {
@@ -175,12 +177,6 @@ pub fn LowBand.bands(self, mains: Mains, speeds: [F64], harmonics: Size) -> List
 
   turns = @hum_turns(mains, speeds)
   window = band_window(band_reach * @samples_per_hop)
-  var bands = List.filled_by(harmonics * @channels.size, at => Band {
-    channel: at % @channels.size,
-    harmonic: at / @channels.size + 1,
-    phasors: [],
-  })
-
   edges = @hop_count + 1
   jobs = parallel.filled_by(edges.ceil_div(edges_per_job), job => {
     first = job * edges_per_job
@@ -190,8 +186,13 @@ pub fn LowBand.bands(self, mains: Mains, speeds: [F64], harmonics: Size) -> List
     @channels.map(low => demodulate(low[start..end], carrier, window, @samples_per_hop, harmonics))
   })
 
-  for edit band in bands {
-    for job in jobs { band.phasors.extend(job[band.channel][band.harmonic - 1]) }
+  var bands = List<Band>()
+  for harmonic in 1..=harmonics {
+    for channel in 0..@channels.size {
+      var phasors = List<Phasor>()
+      for job in jobs { phasors.extend(job[channel][harmonic - 1]) }
+      bands.push(Band { channel, harmonic, phasors })
+    }
   }
 
   bands

@@ -6,7 +6,7 @@
 
 import parallel
 import ./bands { hops_per_second, independent, overlap }
-import ./evidence { Heard, highest_anchor }
+import ./evidence { Heard, channel_count, highest_anchor }
 import ./smoothing { Timing }
 import ./statistics { around, mean_square, quantile }
 
@@ -35,7 +35,7 @@ const min_share = 0.01
 // Gives each timing the share of its weight that's left once claps are allowed for. The timings
 // were pooled from these bands, which have to be all of the harmonics.
 pub fn allow_for_claps(edit timings: [Timing], bands: [Heard]) {
-  channels = bands.count(band => band.harmonic == 1)
+  channels = channel_count(bands)
   noises = List.filled_by(channels, channel => clap_noise(bands, channel))
   for edge, edit timing in timings {
     var total_weight = 0.0, total_noise = 0.0

@@ -84,6 +84,8 @@ pub fn hear(low: LowBand, mains: Mains, speeds: [F64], harmonics: Size) -> List<
   })
 }
 
+pub fn channel_count(bands: [Heard]) -> Size { bands.count(band => band.harmonic == 1) }
+
 // Returns what's heard in the hops from `start` up to `end`.
 pub fn Heard.excerpt(self, start: Size, end: Size) -> Heard {
   Heard {

@@ -9,6 +9,7 @@ import ./dehum { Hum }
 import ./drift { piece_size }
 import ./evidence { Heard }
 import ./format { Format, Mains }
+import ./runs { Run, runs }
 import ./silences { silences_in }
 import ./survey { BandHum, survey_bands }
 import ./swells { Gain, gains_in, leveled }
@@ -23,13 +24,11 @@ const spilled_share = 0.002
 // A ringing note and its overtone can leave still tones in two bands.
 const min_broken_bands = 3
 
-// For each piece of each band, `doubts` has the amplitude of what may be left of the hum, and for
-// each edge, `gain_doubts` has what a swell or a fade may leave. Any band may have the `spill` too.
+// Each band has a `Residue`, and any band may have the `spill` too.
 pub type PlayerHum {
   pub readonly mains: Mains,
   pub readonly hum: Hum,
-  doubts: List<List<F64>>,
-  gain_doubts: List<List<F64>>,
+  residues: List<Residue>,
   spill: F64,
 }
 
@@ -39,38 +38,23 @@ pub fn PlayerHum.new(samples: [F32], format: Format, mains: Mains) -> PlayerHum 
   low = LowBand(samples, format)
   heard = low.bands(mains, List.filled(low.hop_count, 1.0), harmonic_count)
   (usual, gains) = hums_and_gains(heard, low, mains)
-  var bands = usual.map(found => found.band)
-  gain_doubts = bands.map(band => List.filled_by(band.phasors.size, edge => {
-    gains[band.channel][edge].doubt * band.phasors[edge].amplitude()
-  }))
-
-  silences = parallel.filled_by(gains.size, channel => silences_in(heard, bands, channel))
-  for edit band in bands {
-    for edge, edit phasor in band.phasors { phasor *= gains[band.channel][edge].factor }
-    for silence in silences[band.channel] {
-      band.phasors[silence.start..silence.end].fill(Phasor {})
-    }
-  }
-
-  hum = Hum.of_bands(bands, low, format, mains)
-  doubts = usual.map(found => List.filled_by(found.doubts.size, piece => {
-    is_broken = is_broken_at(piece, found.band.channel, usual)
-    if is_broken { F64.infinity() } else { found.doubts[piece] }
-  }))
-
-  PlayerHum { mains, hum, doubts, gain_doubts, spill: spilled_share * hum.level() }
+  hum = Hum.of_bands(as_transferred(usual, gains, heard), low, format, mains)
+  residues = usual.map(found => Residue(found, usual, gains[found.band.channel]))
+  PlayerHum { mains, hum, residues, spill: spilled_share * hum.level() }
 }
 
 // Drops the tones that don't stand well clear of what may be left of this hum. The bands are at the
 // harmonics of `mains`. If that isn't the player's, only its spill could pass for the tape's hum,
 // or what's left of a fade, which is taken to be in the band with the same number.
 pub fn PlayerHum.drop_unseparated(self, mains: Mains, edit bands: [Heard]) {
-  for at, edit band in bands {
+  for edit band in bands {
+    residue = @residues.first_where(
+      found => found.channel == band.channel and found.harmonic == band.harmonic
+    ) else panic("every band was measured")
     for edge, edit tone in band.tones {
-      doubt = if mains == @mains { @doubts[at][edge / piece_size] } else { 0.0 }
-      if tone.level < (min_clearance * (max(doubt, @gain_doubts[at][edge]) + @spill)).ln() {
-        tone.drop()
-      }
+      missed = if mains == @mains { residue.from_survey[edge / piece_size] } else { 0.0 }
+      left = max(missed, residue.from_gain[edge]) + @spill
+      if tone.level < (min_clearance * left).ln() { tone.drop() }
     }
   }
 }
@@ -92,23 +76,63 @@ pub fn PlayerHum.removed_from(self, samples: [F32], first_hop: Size = 0) -> List
 
 // Returns each band's hum at its usual level, and each channel's gain at each edge.
 fn hums_and_gains(heard: [Band], low: LowBand, mains: Mains) -> (List<BandHum>, List<List<Gain>>) {
-  usual = survey_bands(heard, low, mains)
-  bands = usual.map(found => found.band)
-  gains = List.filled_by(heard.size / harmonic_count, channel => gains_in(heard, bands, channel))
-  if gains.all(channel => channel.all(gain => gain == Gain {})) { return (usual, gains) }
-  var better = survey_bands(heard.map(band => leveled(band, gains[band.channel])), low, mains)
+  first = survey_bands(heard, low, mains)
+  bands = first.map(found => found.band)
+  gains = List.filled_by(low.channel_count(), channel => gains_in(heard, bands, channel))
+  if gains.all(channel => channel.all(gain => gain == Gain {})) { return (first, gains) }
 
-  // Leveling can hide a switch, so a hum that was off stays off.
-  for edge in 0..bands[0].phasors.size {
-    for channel in 0..gains.size {
-      if bands.any(band => band.channel == channel and band.phasors[edge] != Phasor {}) { continue }
-      for edit found in better {
-        if found.band.channel == channel { found.band.phasors[edge] = Phasor {} }
-      }
-    }
+  // A swell or a fade blurs the survey, so it's made again with those leveled out. Leveling can
+  // hide a switch, so a hum that was off stays off.
+  var second = survey_bands(heard.map(band => leveled(band, gains[band.channel])), low, mains)
+  offs = List.filled_by(low.channel_count(), channel => switched_off(bands, channel))
+  for edit found in second { blank(edit found.band, offs[found.band.channel]) }
+  (second, gains)
+}
+
+// Returns the runs of edges where no hum was found in any of a channel's bands.
+fn switched_off(bands: [Band], channel: Size) -> List<Run> {
+  runs(List.filled_by(bands[0].phasors.size, edge => {
+    not bands.any(band => band.channel == channel and band.phasors[edge] != Phasor {})
+  }))
+}
+
+// Returns the hum as the transfer has it, with its swells, fades and silences.
+fn as_transferred(usual: [BandHum], gains: [List<Gain>], heard: [Band]) -> List<Band> {
+  var bands = usual.map(found => found.band)
+
+  // A silence is judged against the hum's usual level, so it's found before the gains are applied.
+  silences = parallel.filled_by(gains.size, channel => silences_in(heard, bands, channel))
+  for edit band in bands {
+    for edge, edit phasor in band.phasors { phasor *= gains[band.channel][edge].factor }
+    blank(edit band, silences[band.channel])
   }
 
-  (better, gains)
+  bands
+}
+
+fn blank(edit band: Band, edges: [Run]) {
+  for run in edges { band.phasors[run.start..run.end].fill(Phasor {}) }
+}
+
+// The amplitude that may be left of the hum in one band, once it has been subtracted.
+data Residue {
+  channel: Size,
+  harmonic: Size,
+  // What the survey may have missed, in each piece.
+  from_survey: List<F64>,
+  // What a swell or a fade may leave, at each edge.
+  from_gain: List<F64>,
+}
+
+// `found` is one of the `usual` bands, and `gains` are those of its channel.
+fn Residue.new(found: BandHum, usual: [BandHum], gains: [Gain]) -> Residue {
+  band = found.band
+  from_survey = List.filled_by(found.doubts.size, piece => {
+    if is_broken_at(piece, band.channel, usual) { F64.infinity() } else { found.doubts[piece] }
+  })
+
+  from_gain = List.filled_by(gains.size, edge => gains[edge].doubt * band.phasors[edge].amplitude())
+  Residue { channel: band.channel, harmonic: band.harmonic, from_survey, from_gain }
 }
 
 // A gap or a burst doesn't show where the tape's hum is as loud, so the other bands speak for

@@ -6,7 +6,7 @@
 
 import math
 import ./bands { hops_per_second, overlap }
-import ./evidence { Heard, wrapped }
+import ./evidence { Heard, channel_count, wrapped }
 import ./smoothing { Timing }
 
 // The hum can be picked up again after it has been hidden for this many hops.
@@ -41,7 +41,7 @@ const untuned_drift = 1.0
 // only a guess, which is too poor to count the hum's turns across a gap.
 pub fn pool_timings(bands: [Heard], speeds: [F64], is_tuned: Bool) -> List<Timing> {
   // Two channels often carry the same noise, so together they only count as one.
-  copies = F64(overlap * bands.count(band => band.harmonic == 1))
+  copies = F64(overlap * channel_count(bands))
   var pool = Pool { bands, memories: List.filled(bands.size, Memory {}) }
   var timings = List<Timing>(), tuned_lead = 0.0, gap = 0
   for edge in 0..speeds.size + 1 {

@@ -2,8 +2,9 @@
 // at its usual level, and misses a quick change in that.
 
 import parallel
-import ./bands { Band, LowBand, Phasor, harmonic_count }
+import ./bands { Band, LowBand, Phasor }
 import ./beats { Beats }
+import ./circles { Circle }
 import ./clarity { max_share_of_full_scale }
 import ./drift { Drift, lasting_pieces, piece_size, stays_at_mains }
 import ./format { Mains }
@@ -39,13 +40,12 @@ fn Survey.new(low: LowBand, mains: Mains, bands: [Weighed]) -> Survey {
   from low
 
   drift = Drift(bands, mains.hertz * low.seconds_per_hop).refined(bands).refined(bands)
-  found = parallel.map(bands, band => surest_circles(drift.pieces(band)))
-  channels = bands.size / harmonic_count
-  spans = List.filled_by(channels, channel => {
-    between_switches(List.filled_by(harmonic_count, at => found[at * channels + channel]))
-  })
+  var by_channel = List.filled(low.channel_count(), List<List<Circle?>>())
+  for at, circles in parallel.map(bands, band => surest_circles(drift.pieces(band))) {
+    by_channel[bands[at].band.channel].push(circles)
+  }
 
-  Survey { low, drift, spans }
+  Survey { low, drift, spans: by_channel.map(circles => between_switches(circles)) }
 }
 
 fn Survey.stills_in(self, weighed: Weighed) -> List<Still> {

@@ -3,6 +3,10 @@
 // Make a Plan from the recording, ask it how long the output will be, and have it restore the
 // recording, or just a part of it, into a buffer of that size. A frame is one sample from each
 // channel.
+//
+// This file has the calls that Rust sees, and what each one claims. The rest is in plan/.
+
+part plan/planning, plan/restoring, plan/terms, plan/laws
 
 import ./core/bands { LowBand }
 import ./core/dehum { Hum, context_of }
@@ -14,9 +18,6 @@ import ./core/tracking { track }
 
 // Positions on the tape count in these parts of a frame.
 export const units_per_frame = time_map.units_per_frame
-
-// Samples may go beyond full scale, which is 1, but near F32's limit the filters would overflow.
-const max_sample: F32 = 1e30
 
 pub type Problem =
   // A stereo recording has an odd number of samples.
@@ -138,42 +139,6 @@ export fn Plan.with_player(input: [F32], format: Format, mains: Mains, player: M
   plan_for(found.removed_from(input), format, mains, found)
 }
 
-fn plan_for(tape: [F32], format: Format, mains: Mains, take player: PlayerHum?) -> Plan {
-  proved require if player is some(named) { named.hum.channels == format.channels }
-
-  low = LowBand(tape, format)
-  found = track(low, mains, player)
-  readings = List.filled_by(low.hop_count, hop => Reading {
-    step: step_for(found.speeds[hop]),
-    is_weak: found.is_weak[hop],
-  })
-
-  map = TimeMap(tape.size / format.channels.count, low.frames_per_hop, readings)
-  Plan { format, mains, player, map, full_scale: low.full_scale }
-}
-
-// Where the tape played fast, it has to be read slowly.
-fn step_for(speed: F64) -> Step {
-  (F64(units_per_frame) / speed).round().to_int() else panic("a tracked speed is near 1")
-}
-
-fn is_sound(sample: F32) -> Bool {
-  claim result == (-1e30 <= sample <= 1e30)
-
-  sample.abs() <= max_sample
-}
-
-fn check_recording(input: [F32], format: Format) fails Problem {
-  if input.size % format.channels.count != 0 { fail :half_frame }
-  check_samples(input, 0, input.size)
-}
-
-fn check_samples(samples: [F32], start: Size, end: Size) fails Problem {
-  if samples[start..end].find_where(sample => not is_sound(sample)) is some(at) {
-    fail :bad_sample(start + at)
-  }
-}
-
 // The number of samples in the recording that the plan was made from, counting every channel.
 export fn Plan.input_samples(self) -> Size { @map.input_frames * @format.channels.count }
 
@@ -197,15 +162,6 @@ export fn Plan.tape_position(self, frame: Size) -> Int {
 
   @map.position(frame)
 }
-
-// From each frame of the output to the next, the tape moves forward by 3/4 to 5/4 of a frame.
-pub proof fn always_moves_forward(plan: Plan, frame: Size) {
-  require frame < plan.output_frames()
-
-  claim units_per_frame * 3 / 4 <= plan.advance(frame) <= units_per_frame * 5 / 4
-}
-
-spec fn Plan.advance(self, frame: Int) -> Int { @tape_position(frame + 1) - @tape_position(frame) }
 
 // Returns the stretches where the hum was too weak to follow, in order.
 export fn Plan.weak_stretches(self) -> List<WeakStretch> {
@@ -262,11 +218,6 @@ export fn Plan.weak_stretches(self) -> List<WeakStretch> {
     output_start: span.start,
     output_end: span.end,
   })
-}
-
-// The output's end can fall a fraction of a frame past the input's.
-fn Plan.input_frame(self, frame: Size) -> Size {
-  min(@map.position(frame).ceil_div(units_per_frame), @map.input_frames)
 }
 
 // Writes the steadied recording, less its hum, to `output`, which must hold exactly
@@ -329,15 +280,6 @@ export fn Plan.part_samples(self, start: Size, end: Size) -> Size fails BadPart 
   }
 
   @span_of(start, end).size() * @format.channels.count
-}
-
-// Parts that meet end to end have, between them, exactly as many samples as the whole.
-pub proof fn parts_add_up(plan: Plan, start: Size, cut: Size, end: Size) {
-  require start <= cut <= end <= plan.map.input_frames
-
-  claim plan.part_samples(start, cut) + plan.part_samples(cut, end) == plan.part_samples(start, end)
-  claim plan.part_samples(0, plan.map.input_frames) == plan.output_samples()
-  claim plan.part_samples(cut, cut) == 0
 }
 
 // Returns the weak stretches that fall in a part, cut at its ends. Their frames in the output count
@@ -453,149 +395,4 @@ export fn Plan.restore_part(self, input: [F32], start: Size, end: Size, edit out
   @restore_span(input, context, edit restored)
   output.copy_from(restored[(span.start - context.start) * count..][..output.size])
   prove if @is_flagged_whole() { @map.is_untouched } by { time_map.is_untouched_if_all_weak(@map) }
-}
-
-spec fn Plan.has_part(self, start: Int, end: Int) -> Bool { start <= end <= @map.input_frames }
-
-// Returns the frames of the whole output that are read from a part of the input.
-fn Plan.span_of(self, start: Size, end: Size) -> Span fails BadPart {
-  claim succeeds == @has_part(start, end)
-  claim if succeeds {
-    result.start <= result.end <= @output_frames() and every frame in 0..@output_frames() {
-      (result.start <= frame < result.end)
-        == (start * units_per_frame <= @tape_position(frame) < end * units_per_frame)
-    }
-  }
-
-  if end < start { fail :ends_before_start }
-  if end > @map.input_frames { fail :ends_past_input(@map.input_frames) }
-  Span { start: @map.output_frame(start), end: @map.output_frame(end) }
-}
-
-fn Plan.whole(self) -> Span { Span { start: 0, end: @output_frames() } }
-
-// Writes a span of the steadied recording, less the hum that's measured in just that span.
-fn Plan.restore_span(self, input: [F32], span: Span, edit output: [F32]) fails Problem {
-  spec count = @format.channels.count
-  proved require span.start <= span.end <= @output_frames()
-  proved require input.size == @input_samples() and output.size == span.size() * count
-
-  spec reached = frames_read(@map, span)
-  claim succeeds == every at in reached.start * count..reached.end * count { is_sound(input[at]) }
-  claim if fails { identical(output, old output) }
-
-  spec first = span.start * count
-  claim if succeeds and span == @whole() { @tape_in(input) returns _ }
-  claim if succeeds and @tape_in(input) returns tape {
-    every at in 0..output.size {
-      identical(
-        output[at],
-        @hum_of(@steadied(tape, span), span)
-          .taken_from(@sound(tape, first + at), at / count, at % count),
-      )
-    }
-  }
-
-  claim if succeeds and @tape_in(input) returns tape {
-    every at in 0..output.size {
-      if @map.is_weak(span.start + at / count) { identical(output[at], @sound(tape, first + at)) }
-    }
-  }
-
-  needed = frames_read(@map, span)
-  check_samples(input, needed.start * @format.channels.count, needed.end * @format.channels.count)
-  @steady(input, span, edit output)
-  prove if @tape_in(input) returns tape { identical(output, @steadied(tape, span)) }
-  hum = @hum_of(output, span)
-  prove every frame in span.start..span.end {
-    if @map.is_weak(frame) { not hum.knows(frame - span.start) }
-  }
-
-  hum.remove_from(edit output)
-}
-
-// Writes a span of the steadied recording, with the tape's hum still in it. A player's is taken out
-// of a copy of just the frames that are read.
-fn Plan.steady(self, input: [F32], span: Span, edit output: [F32]) {
-  spec count = @format.channels.count
-  proved require span.start <= span.end <= @output_frames()
-  proved require input.size == @input_samples() and output.size == span.size() * count
-
-  spec tape = @tape_in(input)
-  claim if span == @whole() { @tape_in(input) returns _ }
-  claim if @tape_in(input) returns _ {
-    every at in 0..output.size { identical(output[at], @sound(tape, span.start * count + at)) }
-  }
-
-  channels = @format.channels
-  if @player is some(player) {
-    needed = frames_read(@map, span)
-    first_hop = needed.start / player.hum.frames_per_hop
-    skipped = first_hop * player.hum.frames_per_hop
-    excerpt = input[skipped * channels.count..needed.end * channels.count]
-    cleaned = player.removed_from(excerpt, first_hop)
-    prove if span == @whole() { first_hop == 0 and identical(excerpt, input) }
-    resample(cleaned, channels, @map, edit output, span.start, skipped)
-    prove if @tape_in(input) returns _ {
-      every at in 0..output.size { identical(output[at], @sound(tape, span.start * count + at)) }
-    } by {
-      prove every at in 0..cleaned.size { identical(cleaned[at], tape[skipped * count + at]) }
-      prove every at in 0..output.size {
-        identical(output[at], @sound(tape, span.start * count + at))
-      } by {
-        excerpt_is_enough(
-          tape,
-          cleaned,
-          skipped,
-          channels,
-          @map,
-          span,
-          span.start + at / count,
-          at % count,
-        )
-      }
-    }
-  } else {
-    resample(input, channels, @map, edit output, span.start)
-  }
-}
-
-// Measures the hum in a span of the steadied recording. The whole shows its own full scale.
-fn Plan.hum_of(self, steadied: [F32], span: Span) -> Hum {
-  full_scale = if span == @whole() { 1.0 } else { @full_scale }
-  Hum(steadied, @format, @mains, @map.weak_spans_in(span), full_scale)
-}
-
-spec fn Plan.is_flagged_whole(self) -> Bool {
-  any stretch in @weak_stretches() {
-    stretch.output_start == 0 and stretch.output_end == @output_frames()
-  }
-}
-
-// What the tape itself gave to a transfer. That's all of it, unless a player was named. Only claims
-// call this. It isn't a spec function so that they can ask whether it returns, since a part never
-// cleans the whole transfer.
-fn Plan.tape_in(self, input: [F32]) -> List<F32> {
-  if @player is some(player) { player.removed_from(input) } else { input }
-}
-
-// The tape's sound for one sample of the output, with its hum still in it.
-spec fn Plan.sound(self, input: [F32], at: Int) -> F32 {
-  count = @format.channels.count
-  sound_at(input, @format.channels, @map, @tape_position(at / count), at % count)
-}
-
-spec fn Plan.steadied(self, input: [F32], span: Span) -> [F32] {
-  count = @format.channels.count
-  range_list(0, span.size() * count).map(at => @sound(input, span.start * count + at))
-}
-
-// A part that's the whole transfer is what `restore` gives, sample for sample.
-pub fn whole_part_is_restore(plan: Plan, input: [F32]) -> ProofOnly<Bool> {
-  claim if succeeds { result }
-
-  var whole = List.filled(plan.output_samples(), F32(0)), part = copy whole
-  plan.restore(input, edit whole)
-  plan.restore_part(input, 0, plan.map.input_frames, edit part)
-  proof_only(identical(part, whole))
 }

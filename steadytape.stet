@@ -9,7 +9,7 @@
 part plan/planning, plan/restoring, plan/terms, plan/laws
 
 import ./core/bands { LowBand }
-import ./core/dehum { Hum, context_of }
+import ./core/dehum { FullScale, Hum, context_of }
 import ./core/format { Format, Mains }
 import ./core/player { PlayerHum }
 import ./core/resample { excerpt_is_enough, frames_read, resample, sound_at }
@@ -190,6 +190,9 @@ export fn Plan.weak_stretches(self) -> List<WeakStretch> {
       }
   }
 
+  // A very short stretch may pass over no frame, and the claim above then leaves open where its
+  // empty range is. This one settles that, which `part_weak_stretches` needs. It can't stand alone,
+  // since it uses the same helper as the code.
   claim every stretch in result {
     stretch.input_start == @input_frame(stretch.output_start)
       and stretch.input_end == @input_frame(stretch.output_end)
@@ -279,7 +282,7 @@ export fn Plan.part_samples(self, start: Size, end: Size) -> Size fails BadPart 
     result == (@map.output_frame(end) - @map.output_frame(start)) * @format.channels.count
   }
 
-  @span_of(start, end).size() * @format.channels.count
+  @samples_in(@span_of(start, end).size())
 }
 
 // Returns the weak stretches that fall in a part, cut at its ends. Their frames in the output count
@@ -343,13 +346,13 @@ export fn Plan.part_weak_stretches(self, start: Size, end: Size) -> List<WeakStr
 // the part and up to half a minute on each side of it are read.
 export fn Plan.restore_part(self, input: [F32], start: Size, end: Size, edit output: [F32])
     fails BadPart | Problem {
-  spec width = @format.channels.count
+  spec count = @format.channels.count
   spec fits = @has_part(start, end)
     and input.size == @input_samples()
     and output.size == @part_samples(start, end)
   claim if fits and input.all(is_sound) { succeeds }
   claim if succeeds {
-    fits and every at in start * width..end * width { is_sound(input[at]) }
+    fits and every at in start * count..end * count { is_sound(input[at]) }
   }
 
   claim if fails { identical(output, old output) }
@@ -364,9 +367,9 @@ export fn Plan.restore_part(self, input: [F32], start: Size, end: Size, edit out
       identical(
         output[at],
         @hum_of(@steadied(tape, heard), heard).taken_from(
-          @sound(tape, first * width + at),
-          first - heard.start + at / width,
-          at % width,
+          @sound(tape, first * count + at),
+          first - heard.start + at / count,
+          at % count,
         ),
       )
     }
@@ -375,24 +378,25 @@ export fn Plan.restore_part(self, input: [F32], start: Size, end: Size, edit out
   // Nothing more is taken from a stretch that `part_weak_stretches` reports.
   claim if succeeds and @tape_in(input) returns _ {
     every stretch in @part_weak_stretches(start, end) {
-      every at in stretch.output_start * width..stretch.output_end * width {
-        identical(output[at], @sound(tape, first * width + at))
+      every at in stretch.output_start * count..stretch.output_end * count {
+        identical(output[at], @sound(tape, first * count + at))
       }
     }
   }
 
   // A part of a tape that's flagged whole is just those samples, less the hum of a named player.
   claim if succeeds and @tape_in(input) returns _ and @is_flagged_whole() {
-    identical(output, tape[start * width..end * width])
+    identical(output, tape[start * count..end * count])
   }
 
-  (span, count) = (@span_of(start, end), @format.channels.count)
+  span = @span_of(start, end)
+  size = @samples_in(span.size())
   if input.size != @input_samples() { fail Problem.wrong_input_size(@input_samples()) }
-  if output.size != span.size() * count { fail Problem.wrong_output_size(span.size() * count) }
+  if output.size != size { fail Problem.wrong_output_size(size) }
 
   context = context_of(span, @output_frames(), @format)
-  var restored = List.filled(context.size() * count, F32(0))
+  var restored = List.filled(@samples_in(context.size()), F32(0))
   @restore_span(input, context, edit restored)
-  output.copy_from(restored[(span.start - context.start) * count..][..output.size])
+  output.copy_from(restored[@samples_in(span.start - context.start)..][..size])
   prove if @is_flagged_whole() { @map.is_untouched } by { time_map.is_untouched_if_all_weak(@map) }
 }

@@ -42,6 +42,10 @@ pub fn context_of(span: Span, frames: Size, format: Format) -> Span {
   }
 }
 
+// Where full scale is, which sets how loud a hum can be. That's the samples' own peak, or 1 if
+// they have none beyond it. An excerpt may leave out the loudest sample, so it can be given more.
+pub type FullScale = own_peak | at_least(F64)
+
 // The hum that was measured in a recording.
 pub type Hum {
   pub readonly channels: Channels,
@@ -53,13 +57,13 @@ pub type Hum {
 }
 
 // The hum isn't known in the weak spans. Its phase is lost there, so subtracting a tone could add
-// hum instead. An excerpt may leave out the loudest sample, so it's given the whole's `full_scale`.
+// hum instead.
 pub fn Hum.new(
   samples: [F32],
   format: Format,
   mains: Mains,
   weak_spans: [Span],
-  full_scale: F64 = 1.0,
+  full_scale: FullScale = :own_peak,
 ) -> Hum {
   claim result.channels == format.channels
   claim every span in weak_spans {
@@ -72,9 +76,14 @@ pub fn Hum.new(
   var hum = Hum { channels: format.channels, frames_per_hop: low.frames_per_hop, is_followed }
   if followed.is_empty() { return hum }
 
+  scale = match full_scale {
+    :own_peak => low.full_scale
+    :at_least(least) => max(low.full_scale, least)
+  }
+
   bands = low.bands(mains, List.filled(low.hop_count, 1.0), harmonic_count)
   hum.bands = parallel.map(bands, band => {
-    clarities = clarity(band.phasors, max(low.full_scale, full_scale))
+    clarities = clarity(band.phasors, scale)
     Band { ..band, phasors: hum_in(band.phasors, clarities, followed) }
   })
 

@@ -17,6 +17,8 @@ fn Plan.span_of(self, start: Size, end: Size) -> Span fails BadPart {
   Span { start: @map.output_frame(start), end: @map.output_frame(end) }
 }
 
+fn Plan.samples_in(self, frames: Size) -> Size { frames * @format.channels.count }
+
 fn Plan.whole(self) -> Span { Span { start: 0, end: @output_frames() } }
 
 // The output's end can fall a fraction of a frame past the input's.
@@ -53,7 +55,7 @@ fn Plan.restore_span(self, input: [F32], span: Span, edit output: [F32]) fails P
   }
 
   needed = frames_read(@map, span)
-  check_samples(input, needed.start * @format.channels.count, needed.end * @format.channels.count)
+  check_samples(input, @samples_in(needed.start), @samples_in(needed.end))
   @steady(input, span, edit output)
   prove if @tape_in(input) returns tape { identical(output, @steadied(tape, span)) }
   hum = @hum_of(output, span)
@@ -110,8 +112,10 @@ fn Plan.steady(self, input: [F32], span: Span, edit output: [F32]) {
   }
 }
 
-// Measures the hum in a span of the steadied recording. The whole shows its own full scale.
+// Measures the hum in a span of the steadied recording. The whole side is judged by its own peak,
+// which steadying can take beyond the input's if that clips. A part may be far from any peak, so
+// it's given the input's full scale. README.md says how the two can then differ.
 fn Plan.hum_of(self, steadied: [F32], span: Span) -> Hum {
-  full_scale = if span == @whole() { 1.0 } else { @full_scale }
+  full_scale: FullScale = if span == @whole() { :own_peak } else { :at_least(@full_scale) }
   Hum(steadied, @format, @mains, @map.weak_spans_in(span), full_scale)
 }

@@ -6,7 +6,7 @@
 //
 // This file has the calls that Rust sees, and what each one claims. The rest is in plan/.
 
-part plan/planning, plan/restoring, plan/terms, plan/laws
+part plan/planning, plan/restoring, plan/terms, plan/laws, plan/lemmas
 
 import ./core/bands { LowBand }
 import ./core/dehum { FullScale, Hum, context_of }
@@ -204,18 +204,8 @@ export fn Plan.weak_stretches(self) -> List<WeakStretch> {
       and result[at - 1].input_end <= result[at].input_start
   }
 
-  spans = @map.weak_spans()
-  prove every span in spans { @map.position(span.start) <= @map.position(span.end) } by {
-    time_map.keeps_order(@map, span.start, span.end)
-  }
-
-  prove every at in 1..spans.size {
-    @map.position(spans[at - 1].end) <= @map.position(spans[at].start)
-  } by {
-    time_map.keeps_order(@map, spans[at - 1].end, spans[at].start)
-  }
-
-  spans.map(span => WeakStretch {
+  proof weak_spans_keep_order(@map)
+  @map.weak_spans().map(span => WeakStretch {
     input_start: @input_frame(span.start),
     input_end: @input_frame(span.end),
     output_start: span.start,
@@ -264,13 +254,8 @@ export fn Plan.restore(self, input: [F32], edit output: [F32]) fails Problem {
   if input.size != @input_samples() { fail :wrong_input_size(@input_samples()) }
   if output.size != @output_samples() { fail :wrong_output_size(@output_samples()) }
   @restore_span(input, @whole(), edit output)
-  prove every stretch in @weak_stretches() {
-    every at in stretch.output_start * count..stretch.output_end * count {
-      at < output.size and @map.is_weak(at / count)
-    }
-  }
-
-  prove if @is_flagged_whole() { @map.is_untouched } by { time_map.is_untouched_if_all_weak(@map) }
+  proof flagged_samples_are_weak(self)
+  proof is_untouched_if_flagged_whole(self)
   prove if @map.is_untouched { identical(output, tape) }
 }
 
@@ -323,14 +308,7 @@ export fn Plan.part_weak_stretches(self, start: Size, end: Size) -> List<WeakStr
   }
 
   span = @span_of(start, end)
-  prove every stretch in @weak_stretches() {
-    if max(stretch.output_start, span.start) < min(stretch.output_end, span.end) {
-      stretch.input_start <= end and start <= stretch.input_end
-    }
-  } by {
-    time_map.keeps_order(@map, min(span.start, stretch.output_end), stretch.output_end)
-  }
-
+  proof overlapping_stretches_meet_the_part(self, start, end)
   @weak_stretches()
     .filter(stretch => max(stretch.output_start, span.start) < min(stretch.output_end, span.end))
     .map(stretch => WeakStretch {
@@ -398,5 +376,5 @@ export fn Plan.restore_part(self, input: [F32], start: Size, end: Size, edit out
   var restored = List.filled(@samples_in(context.size()), F32(0))
   @restore_span(input, context, edit restored)
   output.copy_from(restored[@samples_in(span.start - context.start)..][..size])
-  prove if @is_flagged_whole() { @map.is_untouched } by { time_map.is_untouched_if_all_weak(@map) }
+  proof is_untouched_if_flagged_whole(self)
 }

@@ -190,9 +190,9 @@ export fn Plan.weak_stretches(self) -> List<WeakStretch> {
       }
   }
 
-  // A very short stretch may pass over no frame, and the claim above then leaves open where its
-  // empty range is. This one settles that, which `part_weak_stretches` needs. It can't stand alone,
-  // since it uses the same helper as the code.
+  // A very short stretch may pass over no frame, and the claim above would then allow its empty
+  // range to be anywhere. This one says where it is. But it shares `input_frame` with the code, so
+  // only the claim above would catch a slip in that.
   claim every stretch in result {
     stretch.input_start == @input_frame(stretch.output_start)
       and stretch.input_end == @input_frame(stretch.output_end)

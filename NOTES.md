@@ -59,8 +59,6 @@ None.
   with no hiss.
 
 ### The output
-- A tape that runs steadily fast or slow is corrected too, so the output can be longer or shorter than
-  the input.
 - A flagged stretch plays at the average speed of the nearest 4 seconds of followed tape on each side.
 - The mains is taken to be exactly 50 or 60 Hz, so its own small drift is corrected as if it were the
   tape's.
@@ -83,7 +81,7 @@ None.
   of this rule.
 
 ### The transfer program
-- It clips at 16 bits, never replaces a file, and removes its output if it can't write all of it.
+- It clips at 16 bits, and removes its output if it can't write all of it.
 - It refuses a WAV file whose header gives too large or too small a size for its sound, as after a crash or
   from a pipe.
 - It prints the player's level to 0.1 dB, and says that it found none only if that's exactly 0.

@@ -7,6 +7,11 @@ pub mod wav;
 use std::{error::Error, ops::Range};
 use stet_steadytape::{Format, Plan, WeakStretch};
 
+/// `cargo test` runs the Rust example in README.md.
+#[cfg(doctest)]
+#[doc = include_str!("../../../README.md")]
+struct Readme;
+
 pub struct Recording {
     pub format: Format,
     pub samples: Vec<f32>,
